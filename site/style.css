@@ -7,6 +7,21 @@
 h1 { font-size: clamp(1.75rem, 3.5vw, 2.5rem); line-height: 1.12 }
 h2 { font-size: 1.375rem }
 
+/* Each team has one of these, and whatever is inside takes its color from --team. */
+.team-0 { --team: light-dark(#1f6fb8, #5aa7ea) }
+.team-1 { --team: light-dark(#c4501b, #f08c58) }
+.team-2 { --team: light-dark(#17806d, #4cc2a9) }
+.team-3 { --team: light-dark(#8549b5, #bb8ce6) }
+.team-4 { --team: light-dark(#9a6d00, #e0b23e) }
+.team-5 { --team: light-dark(#bd3767, #f07ba4) }
+.team-6 { --team: light-dark(#587a16, #a2c653) }
+.team-7 { --team: light-dark(#4a4fb8, #9a9ef5) }
+.no-team { --team: light-dark(#64707d, #9aa6b2) }
+.team-label::before {
+  content: ""; display: inline-block; width: .65em; height: .65em; margin-inline-end: .4em;
+  border-radius: 50%; background: var(--team); print-color-adjust: exact;
+}
+
 .short { max-width: 28rem }
 .own-name { max-width: 12rem; overflow: hidden; text-overflow: ellipsis; white-space: nowrap }
 

@@ -1,6 +1,39 @@
 // Who may see and do what. Queries and mutations get their rows from these functions, and don't
 // test the user themselves.
+import calls
 import server/backend { User }
 import ./roles
+import ./state { State, Team }
 
 pub fn is_engineer(user: User) -> Bool { roles.with_rank(user.role) is :engineer }
+
+// An engineer is never put on a team. If one got a seat anyway, it wouldn't count.
+pub fn team_of(db: State, user: User) -> Team? {
+  if is_engineer(user) { return none }
+  db.teams.get(try db.seats.get(user.id))
+}
+
+// Anyone can make an account, so that alone shows them nothing.
+pub fn admit(db: State, user: User) {
+  if not is_engineer(user) and team_of(db, user) is none {
+    fail calls.forbidden("You aren't on a team yet.")
+  }
+}
+
+pub fn own_team(db: State, user: User) -> Team {
+  if is_engineer(user) {
+    fail calls.forbidden("The release engineer isn't on any team.")
+  }
+
+  team_of(db, user) else fail calls.forbidden("You aren't on a team yet.")
+}
+
+pub fn teams(db: State, user: User) -> List<Team> {
+  admit(db, user)
+  db.teams.all().values()
+}
+
+// A name can be anything, so a team sees the address of everyone who can read its bids.
+pub fn may_see_addresses(db: State, user: User, team_id: Str) -> Bool {
+  is_engineer(user) or team_of(db, user)?.id == team_id
+}

@@ -4,6 +4,8 @@ import server/two_worlds
 import ./account { joined, signed_in }
 import ./main { play }
 import ./people { invited }
+import ./teams
+import ./seats
 
 // This fails if a user can see or change what's another's, or use what's only for the engineer. It
 // finds each export by itself.
@@ -12,33 +14,43 @@ test "each route keeps users apart" with scenarios {
   access_test.run(play, set_up_users, [
     :shared("/_calls/account/join"),
     :shared("/_calls/reset/*"),
+    :shared("/_calls/teams/list"),
   ])
 }
 
 // This plays a scene twice, changing only a secret, and fails if any route then sends an outsider
 // something different.
-test "only the engineer can tell what a member's email address is" with scenarios {
+test "only the engineer and their team can tell what a member's address is" with scenarios {
   set_time_limit(5m)
   two_worlds.run(play, worlds => {
-    (engineer, (bo, _)) = (signed_in("engineer"), invited("bo"))
+    engineer = signed_in("engineer")
+    red = engineer.send(Server.teams.add("Red"))
+    (bo, _) = invited("bo", engineer.send(Server.teams.add("Blue")))
     _ = worlds.secretly_either(
       owner: engineer,
       outsiders: [bo, anonymous()],
-      () => engineer.post_call(Server.people.invite("Ann", "ann@example.com", :member)),
-      () => engineer.post_call(Server.people.invite("Ann", "amy@example.com", :member)),
+      () => engineer.post_call(Server.people.invite("Ann", "ann@example.com", red)),
+      () => engineer.post_call(Server.people.invite("Ann", "amy@example.com", red)),
     )
   })
 }
 
 // This is called for each of two users, on one server.
 fn set_up_users(name: Str) -> Customer {
-  (user, signed_out, engineer) = (joined(name), joined("old-{name}"), signed_in("engineer"))
+  (signed_out, engineer) = (joined("old-{name}"), signed_in("engineer"))
+  team_id = engineer.send(Server.teams.add("Team {name}"))
+  (user, _) = invited(name, team_id)
+  _ = joined("new-{name}")
+  user.send(Server.seats.add_colleague("new-{name}@example.com"))
   expect signed_out.post("/_calls/sign_out", "").status() == 204
-  (leaver, leaver_id) = invited("left-{name}", :engineer)
+  (leaver, leaver_id) = invited("left-{name}", team_id)
   Customer {
     people: [user],
     staff: [copy engineer],
-    staff_only: ["/_calls/people/*", "/_calls/teams/*"],
+    staff_only: [
+      "/_calls/people/*", "/_calls/teams/add", "/_calls/teams/rename", "/_calls/teams/remove",
+      "/_calls/seats/assign",
+    ],
     refused: [(signed_out, "/_calls/account/me")],
     leavers: [(leaver, engineer.new_call(Server.people.set_disabled(leaver_id, true)))],
   }

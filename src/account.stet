@@ -5,15 +5,21 @@ import ../share/joining { anyone_may_join }
 import ./access
 import ./account_mail
 import ./state { database, State }
+import ./teams { TeamTag }
 
 pub type UserName = state.UserName
 
 pub fn name_of(db: State, user_id: Str) -> Text { db.names.get(user_id) else "" }
 
-pub data Me { name: Text, is_engineer: Bool }
+// `team` is none for an engineer, and for someone who is waiting to be put on one.
+pub data Me { name: Text, is_engineer: Bool, team: TeamTag? }
 
 export query me(user: User, db: State) -> Me {
-  Me { name: name_of(db, user.id), is_engineer: access.is_engineer(user) }
+  Me {
+    name: name_of(db, user.id),
+    is_engineer: access.is_engineer(user),
+    team: access.team_of(db, user).map(teams.tag_of),
+  }
 }
 
 // The page calls this twice: the first call mails a code, and the second brings it. Without that, a

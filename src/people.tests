@@ -4,17 +4,22 @@ import ./account { mailed_code, signed_in }
 import ./main { play }
 import ./people
 import ./reset
-import ./roles { Role }
 
 // Returns someone whom the engineer has invited, and their account's id.
-pub fn invited(name: Str, role: Role = :member) -> (TestClient, Text) {
+pub fn invited(name: Str, team_id: Text? = none) -> (TestClient, Text) {
   (engineer, since) = (signed_in("engineer"), checkpoint())
-  engineer.send(Server.people.invite(name, "{name}@example.com", role))
+  engineer.send(Server.people.invite(name, "{name}@example.com", team_id))
   anonymous().send(Server.reset.set_password(mailed_code(name, since), "a-password"))
   (signed_in(name), id_of(engineer, name))
 }
 
-fn id_of(engineer: TestClient, name: Str) -> Text {
+pub fn second_engineer(name: Str) -> (TestClient, Text) {
+  (person, id) = invited(name)
+  signed_in("engineer").send(Server.people.set_role(id, :engineer))
+  (person, id)
+}
+
+pub fn id_of(engineer: TestClient, name: Str) -> Text {
   everyone = engineer.send(Server.people.list())
   copy (everyone.first_where(it => it.email == "{name}@example.com") else panic("not listed")).id
 }
@@ -25,22 +30,25 @@ test "the engineer invites another, demotes them, and disables them" with scenar
     office.click("People")
     office.type("Their name", "ann")
     office.type("Their email", "ann@example.com")
-    office.type("Their role", "engineer")
     office.click("Invite")
     anonymous().send(Server.reset.set_password(mailed_code("ann", since), "a-password"))
 
     ann = signed_in("ann")
+    office.click("Manage ann@example.com")
+    office.click("Make release engineer")
     expect ann.send(Server.people.list()).size == 2
-    office.click("Make ann@example.com member")
+    office.click("Manage ann@example.com")
+    office.click("Make ordinary member")
     expect ann.send(Server.people.list()) fails e and e.kind is :forbidden
-    office.click("Disable ann@example.com")
+    office.click("Manage ann@example.com")
+    office.click("Disable account")
     expect ann.send(Server.people.list()) fails e and e.kind is :signed_out
   })
 }
 
 test "an engineer can disable another, even the first, but not themselves" with scenarios {
   play(() => {
-    ((ann, ann_id), first) = (invited("ann", :engineer), signed_in("engineer"))
+    ((ann, ann_id), first) = (second_engineer("ann"), signed_in("engineer"))
     ann.send(Server.people.set_disabled(id_of(ann, "engineer"), true))
     expect first.send(Server.people.list()) fails e and e.kind is :signed_out
     expect ann.send(Server.people.set_disabled(ann_id, true)) fails e and e.kind is :forbidden

@@ -17,12 +17,25 @@ pub const color_count = 8
 
 pub data Team { key id: Text, name: TeamName, color: Int }
 
+pub data SeatIndexes { team: store.Index<Text> }
+
+pub SeatIndexes is store.Indexes<Text, Text> {
+  fn add_keys(edit self, _user_id: Text, team_id: Text) { @team.add(team_id) }
+}
+
 pub type State {
   pub names: store.Table<Text, UserName> = store.Table(),  // by user id
   pub teams: store.Table<Text, Team> = store.Table(),      // by id
+
+  // Each person's team id, by their user id.
+  pub seats: store.Table<Text, Text, store.InMemory, SeatIndexes> = store.Table(),
 }
 
 pub State is store.Tables
+
+pub fn State.members_of(self, team_id: Str) -> List<Text> {
+  @seats.all_with_key(it => it.team, team_id).keys()
+}
 
 pub const database = saved_state.Database<State>.new()
 
@@ -43,7 +56,7 @@ pub State is saved_state.Stored {
   // This runs after every change, whichever mutation, job or sign-up made it. If a rule is broken,
   // nothing is saved.
   fn rules(before: State, after: State, edit tx: saved_state.Tx) {
-    State { names, teams } = after
+    State { names, teams, seats } = after
     is_engineer = tx.role >= Role.engineer.rank()
 
     only_own_name = names.all_changes(before.names, (user_id, _, _) => user_id == tx.user_id)
@@ -51,5 +64,11 @@ pub State is saved_state.Stored {
 
     teams_ok = teams.all_changes(before.teams, (_, _, _) => is_engineer)
     tx.guard_rule("only the engineer changes the teams", teams_ok)
+
+    seats_ok = seats.all_changes(before.seats, (_, old_team, new_team) => {
+      is_engineer or (old_team is none and new_team == before.seats.get(tx.user_id))
+    })
+
+    tx.guard_rule("a member can only add a newcomer to their own team", seats_ok)
   }
 }

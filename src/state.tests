@@ -3,7 +3,9 @@
 
 // Returns whether the rules let `user_id` make this edit.
 fn is_allowed(user_id: Str, make_edit: fn(edit State)) -> Bool {
-  before = State {}
+  var before = State {}
+  before.seats.put("ann", "red")
+  before.seats.put("bo", "blue")
   role = if user_id == "engineer" { Role.engineer } else { Role.member }
   var after = copy before, tx = saved_state.fake_tx(user_id, Moment.epoch(), role.rank())
   make_edit(edit after)
@@ -20,4 +22,11 @@ test "only the engineer changes the teams" {
   green = Team { id: "green", name: "Green", color: 2 }
   expect is_allowed("engineer", db => db.teams.put("green", green))
   expect not is_allowed("ann", db => db.teams.put("green", green))
+}
+
+test "a member can only add a newcomer to their own team" {
+  expect is_allowed(each("ann", "engineer"), db => db.seats.put("cy", "red"))
+  expect not is_allowed(each("bo", "cy"), db => db.seats.put("cy", "red"))
+  expect not is_allowed("ann", db => db.seats.put("bo", "red"))
+  expect not is_allowed(each("ann", "cy"), db => db.seats.remove("bo"))
 }

@@ -1,27 +1,68 @@
 // The teams that bid.
-import calls
+import calls { Edit, Seen }
 import unicode
-import server/backend { Staff, Tx }
-import ./state { State, Team, color_count }
+import server/backend { Staff, Tx, User }
+import ./access
+import ./account
+import ./state { State, Team, color_count, database }
 
 pub type TeamName = state.TeamName
 
 // How a team is named on any screen.
-pub data TeamTag { key id: Text, name: Text, color: Int }
+pub data TeamTag { key id: Text, name: TeamName, color: Int }
 
 pub fn tag_of(team: Team) -> TeamTag { TeamTag { id: team.id, name: team.name, color: team.color } }
 
-export query list(_: Staff, db: State) -> List<TeamTag> { db.teams.all().values().map(tag_of) }
+pub data Teammate { key id: Text, name: Text, email: Text? }
+pub data Roster { team: TeamTag, members: List<Teammate> }
+
+export query list(user: User) -> List<Roster> {
+  db = database.state()
+  access.teams(db, user).map(team => roster(db, team, access.may_see_addresses(db, user, team.id)))
+}
+
+fn roster(db: State, team: Team, has_addresses: Bool) -> Roster {
+  members = db.members_of(team.id).map(id => Teammate {
+    id,
+    name: account.name_of(db, id),
+    email: if has_addresses { database.members().get(id)?.name } else { none },
+  })
+
+  Roster { team: tag_of(team), members }
+}
 
 export mutation add(_: Staff, edit db: State, edit tx: Tx, name: TeamName) -> Text {
-  teams = db.teams.all().values()
-  if teams.any(team => unicode.name_key(team.name) == unicode.name_key(name)) {
+  create(edit db, edit tx, name)
+}
+
+pub fn create(edit db: State, edit tx: Tx, name: TeamName) -> Text {
+  id = tx.new_id()
+  check_name_is_free(db, id, name)
+  db.teams.insert(id, Team { id, name, color: least_used_color(db.teams.all().values()) })
+  id
+}
+
+export mutation rename(_: Staff, edit db: State, id: Text, name: Edit<TeamName>) -> TeamName {
+  var team = db.teams.get(id) else fail calls.not_found("That team has been removed.")
+  team.name = name.over(team.name)
+  check_name_is_free(db, id, team.name)
+  db.teams.put(id, team)
+  team.name
+}
+
+// Its members keep their accounts, and wait to be put on another team.
+export mutation remove(_: Staff, edit db: State, seen: Seen<TeamTag>) {
+  team = db.teams.get(seen.value.id) else return
+  seen.check_unchanged(tag_of(team))
+  for user_id in db.members_of(team.id) { db.seats.remove(user_id) }
+  db.teams.remove(team.id)
+}
+
+fn check_name_is_free(db: State, id: Str, name: Str) {
+  key = unicode.name_key(name)
+  if db.teams.all().values().any(other => other.id != id and unicode.name_key(other.name) == key) {
     fail calls.invalid("There's already a team with that name.", field: "name")
   }
-
-  id = tx.new_id()
-  db.teams.insert(id, Team { id, name, color: least_used_color(teams) })
-  id
 }
 
 fn least_used_color(teams: [Team]) -> Int {

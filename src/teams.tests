@@ -1,17 +1,83 @@
 import test_tabs { css }
-import server/scenarios
-import ./account { signed_in }
+import server/scenarios { becomes_true }
+import ./account { joined, signed_in }
 import ./main { play }
+import ./people { id_of, invited }
+import ./seats
 
-test "the engineer adds teams, but not two with one name" with scenarios, test_tabs {
+with scenarios
+
+test "the engineer adds teams, but not two with one name" with test_tabs {
   play(() => {
-    tab = signed_in("engineer").open_tab("/")
+    tab = signed_in("engineer").open_tab("/teams")
     for name in ["Search", "Mobile", " search"] {
       tab.type("New team", name)
       tab.click("Add team")
     }
 
     expect tab.is_visible("There's already a team with that name.")
-    expect tab.texts(css("main li")) == ["Search", "Mobile"]
+    expect tab.texts(css("main h2")) == ["Search", "Mobile"]
+  })
+}
+
+test "the engineer renames a team, and removing it leaves its members waiting" with test_tabs {
+  play(() => {
+    engineer = signed_in("engineer")
+    (ann, _) = invited("ann", engineer.send(Server.teams.add("Red")))
+    _ = engineer.send(Server.teams.add("Blue"))
+    tab = engineer.open_tab("/teams")
+    tab.click("Rename Red")
+    tab.type("Team name", "Blue")
+    tab.click("Save")
+    expect tab.has_text(css("main"), "There's already a team with that name.")
+    tab.type("Team name", "Rose")
+    tab.click("Save")
+    expect ann.send(Server.account.me()).team?.name == "Rose"
+
+    tab.click("Remove Rose")
+    tab.click("Remove")
+    expect tab.texts(css("main h2")) == ["Blue"]
+    expect ann.send(Server.teams.list()) fails e and e.message == "You aren't on a team yet."
+  })
+}
+
+test "a newcomer waits until the engineer puts them on a team" with test_tabs {
+  play(() => {
+    (engineer, newcomer) = (signed_in("engineer"), joined("ann").open_tab("/"))
+    expect newcomer.is_visible("You aren't on a team yet") and not newcomer.is_visible("Teams")
+    _ = engineer.send(Server.teams.add("Red"))
+    office = engineer.open_tab("/people")
+    expect office.is_visible("Needs a team")
+    office.click("Manage ann@example.com")
+    office.click("Put on Red")
+    expect becomes_true(5s, () => newcomer.is_visible("Teams"))
+  })
+}
+
+test "a member adds a colleague, but can't take someone from another team" with test_tabs {
+  play(() => {
+    engineer = signed_in("engineer")
+    (ann, _) = invited("ann", engineer.send(Server.teams.add("Red")))
+    _ = (invited("bo", engineer.send(Server.teams.add("Blue"))), joined("cy"))
+    tab = ann.open_tab("/teams")
+    for name in ["bo", "di", "engineer", "Cy"] {
+      tab.type("A colleague's email", "{name}@example.com")
+      tab.click("Add to your team")
+      expect tab.is_visible("Nobody with that address is waiting for a team.") == (name != "Cy")
+    }
+
+    expect tab.texts(css("main li small")).sorted() == ["ann@example.com", "cy@example.com"]
+    expect tab.is_visible("bo")
+  })
+}
+
+test "nobody is both an engineer and on a team" {
+  play(() => {
+    engineer = signed_in("engineer")
+    red = engineer.send(Server.teams.add("Red"))
+    (_, ann_id) = invited("ann", red)
+    expect engineer.send(Server.people.set_role(ann_id, :engineer)) fails e and e.kind is :invalid
+    expect engineer.send(Server.seats.assign(id_of(engineer, "engineer"), red)) fails e
+      and e.kind is :invalid
   })
 }

@@ -3,6 +3,7 @@ import icons { Icon }
 import router
 import widgets/dialog
 import widgets/toasts
+import ../../src/teams { TeamTag }
 import ./sign_in { SignInAgain }
 import ../../src/account
 
@@ -34,15 +35,14 @@ pub view Shell(children: view()) in Layout {
     <header>
       <a class="brand" href="/"><Icon name={icons.snowflake}/>"Last Release"</a>
       <nav>
-        <a href="/" aria-current={if @section == "" { "page" }}>
-          <Icon name={icons.flag}/>
-          "Teams"
-        </a>
+        <NavLink to="/" icon={icons.gavel} is_current={@section == ""}>"Auction"</NavLink>
+        if @me.is_engineer or @me.team is not none {
+          <NavLink to="/teams" icon={icons.flag} is_current={@section == "teams"}>"Teams"</NavLink>
+        }
         if @me.is_engineer {
-          <a href="/people" aria-current={if @section == "people" { "page" }}>
-            <Icon name={icons.users}/>
+          <NavLink to="/people" icon={icons.users} is_current={@section == "people"}>
             "People"
-          </a>
+          </NavLink>
         }
       </nav>
       <div class="row">
@@ -52,6 +52,17 @@ pub view Shell(children: view()) in Layout {
     </header>
     <main class="flow">children()</main>
   </div>
+}
+
+view NavLink(to: Href, icon: icons.Drawing, is_current: Bool, children: view()) {
+  <a href={to} aria-current={if is_current { "page" }}>
+    <Icon name={icon}/>children()
+  </a>
+}
+
+// A team's name, after a dot of its color.
+pub view TeamLabel(team: TeamTag) {
+  <span class="team-label team-{team.color}">{team.name}</span>
 }
 
 // An input and its label. If what's typed is refused, Stet puts the reason after the label, inside

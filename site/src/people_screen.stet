@@ -1,20 +1,92 @@
 // The engineer's list of accounts. For anyone else the query is refused, and they get the error
 // page.
+import icons { Icon }
+import extra/data_table
+import widgets/menus { MenuItem }
 import ../../src/people { Person }
-import ../../src/roles { Role }
+import ../../src/seats
+import ../../src/teams { TeamTag }
 import ./layout { Field, Shell }
 
 view PeopleScreen() at "/people" in Shell {
   live everyone = await Server.people.list()
+  live rosters = await Server.teams.list()
+  live tags = @rosters.map(roster => roster.team)
+  live columns = [
+    data_table.column("name", "Name"),
+    data_table.column("email", "Email"),
+    data_table.column("team", "Team"),
+    data_table.actions_column("Manage"),
+  ]
+  live table = data_table.table(@everyone, person => person.id, @columns, default_sort: "name")
 
   <title>"People"</title>
-  <h1>"People"</h1>
-  <ul class="list">
-    for person in @everyone { <PersonRow person={person}/> }
-  </ul>
-  <h2>"Invite someone"</h2>
+  <hgroup>
+    <h1>"People"</h1>
+    <p>"Anyone can create an account, but sees nothing until they're on a team."</p>
+  </hgroup>
+  <data_table.DataTable table={@table} label="People">
+    view cell(person, field) {
+      match field {
+        "team" => <Standing person={person}/>
+        "actions" => if person.may_change { <PersonMenu person={person} tags={@tags}/> }
+        else => "{@table.cell_text(person, field)}"
+      }
+    }
+  </data_table.DataTable>
+  <section>
+    <h2>"Invite someone"</h2>
+    <InvitationForm tags={@tags}/>
+  </section>
+}
+
+view Standing(person: Person) {
+  <span class="row">
+    if person.role is :engineer {
+      <span class="badge primary">"Release engineer"</span>
+    } else if person.team is some(team) {
+      <span>{team}</span>
+    } else {
+      <span class="badge warning">"Needs a team"</span>
+    }
+    if person.is_invited { <span class="badge">"Invited"</span> }
+    if person.is_disabled { <span class="badge danger">"Disabled"</span> }
+  </span>
+}
+
+view PersonMenu(person: Person, tags: List<TeamTag>) {
+  live id = person.id
+
+  <menus.Menu class="ghost icon" aria-label="Manage {person.email}">
+    view label() { <Icon name={icons.ellipsis}/> }
+    if person.role is :engineer {
+      <MenuItem on.click={await Server.people.set_role(@id, :member)}>
+        "Make ordinary member"
+      </MenuItem>
+    } else {
+      for team in tags if person.team != team.name {
+        <MenuItem on.click={await Server.seats.assign(@id, team.id)}>"Put on {team.name}"</MenuItem>
+      }
+      if person.team is some(team) {
+        <MenuItem on.click={await Server.seats.assign(@id, none)}>"Take off {team}"</MenuItem>
+      } else {
+        <MenuItem on.click={await Server.people.set_role(@id, :engineer)}>
+          "Make release engineer"
+        </MenuItem>
+      }
+    }
+    <MenuItem on.click={await Server.people.set_disabled(@id, not person.is_disabled)}>
+      if person.is_disabled { "Enable account" } else { "Disable account" }
+    </MenuItem>
+    if person.is_invited {
+      <MenuItem on.click={await Server.people.withdraw(@id)}>"Withdraw invitation"</MenuItem>
+    }
+  </menus.Menu>
+}
+
+view InvitationForm(tags: List<TeamTag>) {
   <form
-    class="card"
+    class="short"
     on.submit={
       await Server.people.invite(form)
       form.reset()
@@ -23,50 +95,12 @@ view PeopleScreen() at "/people" in Shell {
     <Field label="Their name" name="name" required autocomplete="off"/>
     <Field label="Their email" name="email" type="email" required autocomplete="off"/>
     <label>
-      "Their role"
-      <select name="role">
-        for role in Role.all key role {
-          <option value={role}>{role.name}</option>
-        }
+      "Their team"
+      <select name="team_id">
+        <option value="">"None yet"</option>
+        for team in tags { <option value={team.id}>{team.name}</option> }
       </select>
     </label>
-    <button class="primary">"Invite"</button>
+    <footer><button class="primary">"Invite"</button></footer>
   </form>
-}
-
-view PersonRow(person: Person) {
-  <li tabindex="-1">
-    <div>
-      "{person.name} ({person.email})"
-      <small>
-        {person.role.name}
-        if person.is_invited { ", invited" }
-      </small>
-    </div>
-    if person.may_change {
-      for role in Role.all.filter(it => it != person.role) key role {
-        <button
-          aria-label="Make {person.email} {role.name}"
-          on.click={await Server.people.set_role(person.id, role)}
-        >
-          "Make {role.name}"
-        </button>
-      }
-      verb = if person.is_disabled { "Enable" } else { "Disable" }
-      <button
-        aria-label="{verb} {person.email}"
-        on.click={await Server.people.set_disabled(person.id, not person.is_disabled)}
-      >
-        {verb}
-      </button>
-      if person.is_invited {
-        <button
-          aria-label="Delete {person.email}"
-          on.click={await Server.people.withdraw(person.id)}
-        >
-          "Delete"
-        </button>
-      }
-    }
-  </li>
 }

@@ -1,0 +1,42 @@
+// Who is on which team.
+import calls
+import server/backend { Staff, Tx, User }
+import server/members { Member }
+import ./access
+import ./roles
+import ./state { State }
+
+// Puts someone on a team, moves them to another, or with none takes them off theirs.
+export mutation assign(_: Staff, edit db: State, edit tx: Tx, person_id: Text, team_id: Text?) {
+  person = tx.members.get(person_id) else fail calls.not_found("That account has been deleted.")
+  match team_id {
+    some(id) => seat(edit db, person, id)
+    none => unseat(edit db, person.id)
+  }
+}
+
+// Lets a colleague who has an account into the caller's own team.
+export mutation add_colleague(user: User, edit db: State, edit tx: Tx, email: Text) {
+  team = access.own_team(db, user)
+  if tx.members.by_name(email.trim()) is some(colleague) and is_waiting(db, colleague) {
+    return seat(edit db, colleague, team.id)
+  }
+
+  // Every case gets these words, so that nobody can test guesses at another team's addresses.
+  fail calls.invalid("Nobody with that address is waiting for a team.", field: "email")
+}
+
+fn is_waiting(db: State, person: Member) -> Bool {
+  roles.with_rank(person.role) is :member and not db.seats.has(person.id)
+}
+
+pub fn seat(edit db: State, person: Member, team_id: Str) {
+  if not db.teams.has(team_id) { fail calls.not_found("That team has been removed.") }
+  if roles.with_rank(person.role) is :engineer {
+    fail calls.invalid("A release engineer can't be on a team.")
+  }
+
+  db.seats.put(person.id, team_id)
+}
+
+pub fn unseat(edit db: State, person_id: Str) { db.seats.remove(person_id) }
