@@ -14,10 +14,12 @@ pub fn team_of(db: State, user: User) -> Team? {
 }
 
 // Anyone can make an account, so that alone shows them nothing.
+pub fn is_admitted(db: State, user: User) -> Bool {
+  is_engineer(user) or team_of(db, user) is not none
+}
+
 pub fn admit(db: State, user: User) {
-  if not is_engineer(user) and team_of(db, user) is none {
-    fail calls.forbidden("You aren't on a team yet.")
-  }
+  if not is_admitted(db, user) { fail calls.forbidden("You aren't on a team yet.") }
 }
 
 pub fn own_team(db: State, user: User) -> Team {

@@ -4,6 +4,7 @@ import server/members
 import server/saved_state
 import server/store
 import ./roles { Role }
+import ./terms { Terms }
 
 // A form shows the message that follows each `where`.
 pub type UserName = Text
@@ -23,15 +24,24 @@ pub SeatIndexes is store.Indexes<Text, Text> {
   fn add_keys(edit self, _user_id: Text, team_id: Text) { @team.add(team_id) }
 }
 
+pub data Auction { terms: Terms = Terms {} }
+
 pub type State {
   pub names: store.Table<Text, UserName> = store.Table(),  // by user id
   pub teams: store.Table<Text, Team> = store.Table(),      // by id
 
   // Each person's team id, by their user id.
   pub seats: store.Table<Text, Text, store.InMemory, SeatIndexes> = store.Table(),
+
+  // Auctions are numbered from 1, and only the current one can change.
+  pub current: Int = 1,
+  pub auctions: store.Table<Int, Auction> = store.Table(),
 }
 
 pub State is store.Tables
+
+// A new auction has no row until the engineer first changes it.
+pub fn State.auction(self) -> Auction { @auctions.get(@current) else Auction {} }
 
 pub fn State.members_of(self, team_id: Str) -> List<Text> {
   @seats.all_with_key(it => it.team, team_id).keys()
@@ -56,7 +66,7 @@ pub State is saved_state.Stored {
   // This runs after every change, whichever mutation, job or sign-up made it. If a rule is broken,
   // nothing is saved.
   fn rules(before: State, after: State, edit tx: saved_state.Tx) {
-    State { names, teams, seats } = after
+    State { names, teams, seats, current: _, auctions } = after
     is_engineer = tx.role >= Role.engineer.rank()
 
     only_own_name = names.all_changes(before.names, (user_id, _, _) => user_id == tx.user_id)
@@ -70,5 +80,11 @@ pub State is saved_state.Stored {
     })
 
     tx.guard_rule("a member can only add a newcomer to their own team", seats_ok)
+
+    terms_ok = auctions.all_changes(before.auctions, (_, _, auction) => {
+      is_engineer and auction is some(it) and terms.is_well_formed(it.terms.candidates)
+    })
+
+    tx.guard_rule("only the engineer sets the terms, and nothing needs itself", terms_ok)
   }
 }

@@ -30,3 +30,13 @@ test "a member can only add a newcomer to their own team" {
   expect not is_allowed("ann", db => db.seats.put("bo", "red"))
   expect not is_allowed(each("ann", "cy"), db => db.seats.remove("bo"))
 }
+
+test "only the engineer sets the terms, and nothing needs itself" {
+  expect is_allowed("engineer", db => db.auctions.put(1, Auction {}))
+  expect not is_allowed("ann", db => db.auctions.put(1, Auction {}))
+
+  circular = terms.Candidate { id: "a", title: "A", hours: 1, needs: [0] }
+  expect not is_allowed("engineer", db => {
+    db.auctions.put(1, Auction { terms: Terms { candidates: [circular] } })
+  })
+}

@@ -4,6 +4,7 @@ import unicode
 import server/backend { Staff, Tx, User }
 import ./access
 import ./account
+import ./candidates
 import ./state { State, Team, color_count, database }
 
 pub type TeamName = state.TeamName
@@ -55,6 +56,7 @@ export mutation remove(_: Staff, edit db: State, seen: Seen<TeamTag>) {
   team = db.teams.get(seen.value.id) else return
   seen.check_unchanged(tag_of(team))
   for user_id in db.members_of(team.id) { db.seats.remove(user_id) }
+  candidates.forget_team(edit db, team.id)
   db.teams.remove(team.id)
 }
 

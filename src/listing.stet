@@ -1,0 +1,39 @@
+// An auction's terms, as the page shows them.
+import ./state { Team }
+import ./teams { TeamTag }
+import ./terms { Allowance, Candidate, Hours, Terms, Title }
+
+pub data Settings { title: Title, hours: Hours, credits: Allowance }
+
+pub fn settings_of(given: Terms) -> Settings {
+  Settings { title: given.title, hours: given.hours, credits: given.credits }
+}
+
+// A candidate. `needs` has the numbers of its own prerequisites, and `total_hours` counts theirs
+// too.
+pub data Listing {
+  key id: Text,
+  number: Int,
+  title: Text,
+  summary: Text,
+  hours: Int,
+  total_hours: Int,
+  team: TeamTag?,
+  needs: List<Int>,
+}
+
+pub fn listings(candidates: [Candidate], all_teams: [Team]) -> List<Listing> {
+  List.filled_by(candidates.size, position => {
+    candidate = candidates[position]
+    Listing {
+      id: candidate.id,
+      number: position + 1,
+      title: candidate.title,
+      summary: candidate.summary,
+      hours: candidate.hours,
+      total_hours: terms.hours_with_prerequisites(candidates, position),
+      team: all_teams.first_where(team => candidate.team_id == team.id).map(teams.tag_of),
+      needs: candidate.needs.map(need => need + 1).sorted(),
+    }
+  })
+}
