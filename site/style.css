@@ -22,6 +22,21 @@ h2 { font-size: 1.375rem }
   border-radius: 50%; background: var(--team); print-color-adjust: exact;
 }
 
+/* A candidate's number, in the color of the team that wrote it. */
+.ticket {
+  display: inline-grid; place-items: center; flex: none; min-width: 1.5rem; height: 1.5rem;
+  border-radius: 4px; background: var(--team); color: var(--background);
+  font: 700 .8125rem/1 var(--font-sans); print-color-adjust: exact;
+}
+.change { display: flex; gap: .75rem; text-align: start; overflow-wrap: anywhere }
+.change strong { font-weight: 600 }
+.change small { display: block }
+.needs { display: inline-flex; flex-wrap: wrap; gap: .25rem .75rem; font-size: .8125rem }
+.needs .ticket { min-width: 1.15rem; height: 1.15rem; font-size: .6875rem }
+
+.kicker { color: var(--primary-text); font-size: .75rem; font-weight: 700; letter-spacing: .08em; text-transform: uppercase }
+.prose { max-width: 44rem }
+.pair { --column-width: 9rem; --gap: 1rem }
 .short { max-width: 28rem }
 .own-name { max-width: 12rem; overflow: hidden; text-overflow: ellipsis; white-space: nowrap }
 

@@ -49,8 +49,9 @@ fn set_up_users(name: Str) -> Customer {
     people: [user],
     staff: [copy engineer],
     staff_only: [
-      "/_calls/people/*", "/_calls/candidates/*", "/_calls/auction/change_settings",
-      "/_calls/teams/add", "/_calls/teams/rename", "/_calls/teams/remove", "/_calls/seats/assign",
+      "/_calls/people/*", "/_calls/candidates/*", "/_calls/samples/*",
+      "/_calls/auction/change_settings", "/_calls/teams/add", "/_calls/teams/rename",
+      "/_calls/teams/remove", "/_calls/seats/assign",
     ],
     refused: [(signed_out, "/_calls/account/me")],
     leavers: [(leaver, engineer.new_call(Server.people.set_disabled(leaver_id, true)))],

@@ -1,9 +1,11 @@
-import server/scenarios { TestClient }
+import test_tabs { BrowserTab, css, role }
+import server/scenarios { TestClient, becomes_true }
 import ./account { joined, signed_in }
 import ./auction { Overview }
 import ./main { play }
 import ./people { invited }
 import ./teams
+import ./samples
 
 with scenarios
 
@@ -65,5 +67,61 @@ test "a candidate outlives its team, and can still be edited" {
     engineer.send(Server.teams.remove(Seen.of(current(engineer).teams[0])))
     _ = engineer.send(Server.candidates.update(id, Edit.of(change("Base", 3), change("Base", 5))))
     expect current(engineer).candidates[0].hours == 5
+  })
+}
+
+// ## Through the page
+
+test "the engineer sets the terms, and a team watches them change" with test_tabs {
+  play(() => {
+    engineer = signed_in("engineer")
+    ann = invited("ann", engineer.send(Server.teams.add("Red"))).0.open_tab("/")
+    expect ann.is_visible("The release engineer hasn't listed any yet.")
+
+    tab = engineer.open_tab("/")
+    tab.click("Set hours and credits")
+    tab.type("Hours to verify in", "0")
+    tab.click("Save")
+    expect tab.is_visible("Enter a whole number of hours, from 1 to 9,999.")
+    tab.type("Hours to verify in", "12")
+    tab.type("Credits for each team", "50")
+    tab.click("Save")
+
+    add_by_form(tab, "Base", 3)
+    tab.click("Save")
+    add_by_form(tab, "Top", 4)
+    tab.type("Written by", "Red")
+    tab.type("Prerequisites", "ba")
+    tab.click(role(:option, "Base"))
+    tab.click("Save")
+
+    expect becomes_true(5s, () => ann.texts(css(".stats dd")) == ["12", "7", "1", "50"])
+    expect ann.texts(css("tbody tr:last-child td")) == ["2 Top", "Red", "1 Base", "4", "7"]
+    expect ann.is_visible("The tie rule") and not ann.is_visible("Add a candidate")
+  })
+}
+
+fn add_by_form(tab: BrowserTab, title: Str, hours: Int) {
+  tab.click("Add a candidate")
+  tab.type("Title", title)
+  tab.type("Hours to verify", "{hours}")
+}
+
+test "the engineer loads the samples once, and edits and removes some" with test_tabs {
+  play(() => {
+    engineer = signed_in("engineer")
+    tab = engineer.open_tab("/")
+    tab.click("Load 12 sample candidates")
+    expect tab.texts(css(".stats dd")) == ["40", "90", "4", "100"]
+    expect engineer.send(Server.samples.load()) fails e and e.kind is :invalid
+
+    tab.click("Remove Gift cards")
+    tab.click("Remove")
+    tab.click("Edit Holiday gift finder")
+    tab.type("Hours to verify", "12")
+    tab.click("Save")
+    finder = copy current(engineer).candidates[5]
+    expect (finder.title, finder.needs[0], finder.total_hours) == ("Holiday gift finder", 5, 25)
+    expect finder.team?.name == "Search"
   })
 }

@@ -1,4 +1,5 @@
 // An auction's terms, as the page shows them.
+import fields
 import ./state { Team }
 import ./teams { TeamTag }
 import ./terms { Allowance, Candidate, Hours, Terms, Title }
@@ -21,6 +22,8 @@ pub data Listing {
   team: TeamTag?,
   needs: List<Int>,
 }
+
+pub Listing is fields.Fields
 
 pub fn listings(candidates: [Candidate], all_teams: [Team]) -> List<Listing> {
   List.filled_by(candidates.size, position => {

@@ -7,6 +7,7 @@ import ./auction
 import ./candidates
 import ./people
 import ./reset
+import ./samples
 import ./seats
 import ./state { database }
 import ./teams
@@ -25,6 +26,7 @@ pub fn add(edit router: backend.Router) {
   candidates.add_routes(edit router)
   people.add_routes(edit router)
   reset.add_routes(edit router)
+  samples.add_routes(edit router)
   seats.add_routes(edit router)
   teams.add_routes(edit router)
   backend.add_sign_out(edit router, database)

@@ -1,12 +1,20 @@
-// The first screen.
+// The first screen, which shows the current auction.
 import icons { Icon }
 import ../../src/account
+import ../../src/auction
 import ./layout { Shell }
+import ./preparing { Preparing }
 
 view AuctionScreen() at "/" in Shell {
   live me = await Server.account.me()
+  live current = await Server.auction.current()
 
-  if not @me.is_engineer and @me.team is none { <Waiting/> }
+  if @current is some(overview) {
+    <title>{overview.settings.title}</title>
+    <Preparing overview={overview} is_engineer={@me.is_engineer}/>
+  } else {
+    <Waiting/>
+  }
 }
 
 view Waiting() {

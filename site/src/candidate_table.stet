@@ -1,0 +1,49 @@
+// The list of candidates, for whoever isn't bidding on it.
+import extra/data_table
+import ../../src/listing { Listing }
+import ./layout { TeamLabel }
+import ./terms_parts { Number, Prerequisites }
+
+pub view CandidateTable(
+  candidates: List<Listing>,
+  has_buttons: Bool = false,
+  buttons: view(Listing),
+) {
+  live columns = columns_for(has_buttons)
+  live table = data_table.table(candidates, listed => listed.id, @columns, default_sort: "number")
+
+  <data_table.Table table={@table} label="Candidates">
+    view cell(listed, field) {
+      match field {
+        "number" => <Change listed={listed}/>
+        "team.name" => if listed.team is some(team) { <TeamLabel team={team}/> }
+        "needs" => <Prerequisites listed={listed} candidates={candidates}/>
+        "actions" => buttons(listed)
+        else => "{@table.cell_text(listed, field)}"
+      }
+    }
+  </data_table.Table>
+}
+
+fn columns_for(has_buttons: Bool) -> List<data_table.Column> {
+  var columns: List<data_table.Column> = [
+    data_table.column("number", "Change", cell_class: "wrap"),
+    data_table.column("team.name", "From"),
+    data_table.column("needs", "Needs", cell_class: "wrap", has_data: false),
+    data_table.column("hours", "Hours"),
+    data_table.column("total_hours", "With prerequisites"),
+  ]
+
+  if has_buttons {
+    columns.push(data_table.actions_column("Edit or remove", width: 96))
+  }
+
+  columns
+}
+
+view Change(listed: Listing) {
+  <div class="change">
+    <Number listed={listed}/>
+    <div><strong>{listed.title}</strong><small class="muted">{listed.summary}</small></div>
+  </div>
+}

@@ -1,0 +1,88 @@
+// The auction before bidding opens. The engineer edits it, and the teams can read it.
+import calls
+import icons { Icon }
+import widgets/dialog
+import ../../src/auction { Overview }
+import ../../src/candidates
+import ../../src/listing { Listing }
+import ../../src/samples
+import ./candidate_table { CandidateTable }
+import ./terms_forms { CandidateDialog, SettingsDialog }
+import ./terms_parts { Figures, TieRule }
+
+type Editing = nothing | settings | new_candidate | candidate(id: Text)
+
+pub view Preparing(overview: Overview, is_engineer: Bool) {
+  var editing = Editing.nothing
+
+  <header>
+    <hgroup>
+      <p class="kicker">"Bidding hasn't opened"</p>
+      <h1>{overview.settings.title}</h1>
+    </hgroup>
+    if is_engineer {
+      <button on.click={@editing = :settings}>"Set hours and credits"</button>
+    }
+  </header>
+  <Figures overview={overview}/>
+  <section>
+    <header>
+      <h2>"The candidates"</h2>
+      if is_engineer {
+        <button on.click={@editing = :new_candidate}>
+          <Icon name={icons.plus}/>"Add a candidate"
+        </button>
+      }
+    </header>
+    if overview.candidates.is_empty() {
+      <NoCandidates is_engineer={is_engineer}/>
+    } else {
+      <CandidateTable candidates={overview.candidates} has_buttons={is_engineer}>
+        view buttons(listed) {
+          <RowButtons listed={listed} on.edit={@editing = :candidate(listed.id)}/>
+        }
+      </CandidateTable>
+    }
+  </section>
+  <TieRule/>
+  match @editing {
+    :nothing => {}
+    :settings => <SettingsDialog settings={overview.settings} on.close={@editing = :nothing}/>
+    :new_candidate => <CandidateDialog
+      overview={overview}
+      id={none}
+      on.close={@editing = :nothing}
+    />
+    :candidate(id) => <CandidateDialog overview={overview} id={id} on.close={@editing = :nothing}/>
+  }
+}
+
+view NoCandidates(is_engineer: Bool) {
+  <div class="empty">
+    if is_engineer {
+      <p>"List the changes that want aboard, or start from a dozen samples and edit those."</p>
+      <button on.click={await Server.samples.load()}>"Load 12 sample candidates"</button>
+    } else {
+      <p>"The release engineer hasn't listed any yet."</p>
+    }
+  </div>
+}
+
+view RowButtons(listed: Listing, on.edit) {
+  live decision = calls.deciding_on(listed.title)
+
+  <button class="ghost icon" aria-label="Edit {listed.title}" on.click={on.edit()}>
+    <Icon name={icons.pencil}/>
+  </button>
+  <button
+    class="ghost icon"
+    aria-label="Remove {listed.title}"
+    on.click={
+      if await dialog.confirm("Remove “{listed.title}”?", accept: "Remove", is_destructive: true) {
+        await Server.candidates.remove(listed.id, @decision.seen)
+      }
+    }
+  >
+    <Icon name={icons.trash_2}/>
+  </button>
+}
