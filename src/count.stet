@@ -1,0 +1,213 @@
+// The count: which candidates win, and how far short each of the others fell. It tries every set
+// of candidates, so its answer is exact.
+import ../share/limits { max_candidates }
+import ./terms { Hours, Position }
+
+// A candidate, with the credits that all the teams together put on it.
+pub data Entry { hours: Hours, credits: Size, needs: List<Position> }
+
+pub data Ballot { entries: List<Entry>, hours: Hours } where entries.size <= max_candidates
+
+// A set of candidates, with a bit for each position.
+pub type Slate = u32
+
+pub fn has(slate: Slate, position: Int) -> Bool {
+  0 <= position < max_candidates and (slate >> position) & 1 == 1
+}
+
+// The slates of this ballot are those below this number.
+pub fn Ballot.slate_count(self) -> u32 { u32(1) << @entries.size }
+
+pub fn Ballot.hours_of(self, slate: Slate) -> Int {
+  claim result == range_list(0, @entries.size)
+    .sum(at => if has(slate, at) { Int(@entries[at].hours) } else { 0 })
+
+  var total = 0
+  for at, entry in @entries {
+    if has(slate, at) { total += entry.hours }
+  }
+
+  total
+}
+
+pub fn Ballot.credits_of(self, slate: Slate) -> Int {
+  claim result == range_list(0, @entries.size)
+    .sum(at => if has(slate, at) { Int(@entries[at].credits) } else { 0 })
+
+  var total = 0
+  for at, entry in @entries {
+    if has(slate, at) { total += entry.credits }
+  }
+
+  total
+}
+
+// Whether a slate could ship.
+pub fn Ballot.allows(self, slate: Slate) -> Bool {
+  claim result
+    == (@hours_of(slate) <= @hours and every at, entry in @entries {
+      every need in entry.needs {
+        if has(slate, at) { has(slate, need) }
+      }
+    })
+
+  if @hours_of(slate) > @hours { return false }
+  for at, entry in @entries {
+    if has(slate, at) and not entry.needs.all(need => has(slate, need)) { return false }
+  }
+
+  true
+}
+
+pub fn Ballot.beats(self, slate: Slate, other: Slate) -> Bool {
+  lead = @credits_of(slate) - @credits_of(other)
+  lead > 0 or (lead == 0 and @wins_tie(slate, other))
+}
+
+// The published tie rule.
+pub fn Ballot.wins_tie(self, slate: Slate, other: Slate) -> Bool {
+  saved = @hours_of(other) - @hours_of(slate)
+  saved > 0 or (saved == 0 and has_first_difference(slate, other))
+}
+
+// Whether the lowest bit in which they differ is the first slate's.
+fn has_first_difference(slate: Slate, other: Slate) -> Bool {
+  claim if slate < 1 << max_candidates and other < 1 << max_candidates {
+    result == any at in 0..max_candidates {
+      has(slate, at)
+        and not has(other, at)
+        and every earlier in 0..at { has(slate, earlier) == has(other, earlier) }
+    }
+  }
+
+  differences = slate ^ other
+  slate & differences & ~(differences -% 1) != 0
+}
+
+// The slate that wins. There always is one, since the empty slate is allowed.
+pub fn Ballot.winner(self) -> Slate {
+  claim result < @slate_count() and @allows(result)
+  claim every other in 0..@slate_count() {
+    if @allows(other) and other != result { @beats(result, other) }
+  }
+
+  var best: Slate = 0
+  for slate in 0..@slate_count() {
+    if @allows(slate) and @beats(slate, best) { best = slate }
+  }
+
+  best
+}
+
+// The best slate that has this candidate, or none if no such slate is allowed.
+fn Ballot.best_with(self, position: Position) -> Slate? {
+  claim if result is some(best) {
+    best < @slate_count() and has(best, position) and @allows(best)
+  }
+
+  claim every other in 0..@slate_count() {
+    if has(other, position) and @allows(other) {
+      result is some(best) and (other == best or @beats(best, other))
+    }
+  }
+
+  var best: Slate? = none
+  for slate in 0..@slate_count() {
+    invariant if best is some(leader) {
+      leader < slate and has(leader, position) and @allows(leader)
+    }
+
+    invariant every other in 0..slate {
+      if has(other, position) and @allows(other) {
+        best is some(leader) and (other == leader or @beats(leader, other))
+      }
+    }
+
+    if not has(slate, position) or not @allows(slate) { continue }
+    if best is some(leader) and not @beats(slate, leader) { continue }
+    prove every other: Slate {
+      if best is some(leader) and @beats(leader, other) { @beats(slate, other) }
+    } by {
+      beats_is_transitive(self, slate, best else 0, other)
+    }
+
+    best = slate
+  }
+
+  best
+}
+
+proof fn beats_is_transitive(ballot: Ballot, first: Slate, second: Slate, third: Slate) {
+  claim if ballot.beats(first, second) and ballot.beats(second, third) {
+    ballot.beats(first, third)
+  }
+}
+
+pub type Fate =
+  | aboard
+  // With this many more credits on the candidate, `rival` would have won.
+  | short(credits: Int, rival: Slate)
+  // It doesn't fit with its prerequisites, so no backing would have helped.
+  | too_big
+
+// More credits on one candidate lift every slate that has it by the same amount. So the best of
+// those is the first to overtake the winner.
+pub fn Ballot.fate(self, winner: Slate, position: Position) -> Fate {
+  if has(winner, position) { return :aboard }
+  rival = @best_with(position) else return :too_big
+  gap = @credits_of(winner) - @credits_of(rival)
+  :short(if @wins_tie(rival, winner) { gap } else { gap + 1 }, rival)
+}
+
+pub fn Ballot.fates(self) -> List<Fate> {
+  winner = @winner()
+  List.filled_by(@entries.size, position => @fate(winner, position))
+}
+
+// Recounts with `extra` more credits on one candidate. It wins just when that's as many as it was
+// said to be short, and then so does the rest of its rival slate.
+pub proof fn shortfall_is_exact(ballot: Ballot, recount: Ballot, position: Position, extra: Size) {
+  require position < ballot.entries.size and is_topped_up(ballot, recount, position, extra)
+  claim match ballot.fate(ballot.winner(), position) {
+    :aboard => has(recount.winner(), position)
+    :short(credits, rival) => if extra >= credits {
+      recount.winner() == rival
+    } else {
+      not has(recount.winner(), position)
+    }
+    :too_big => not has(recount.winner(), position)
+  }
+
+  prove every slate: Slate {
+    recount.hours_of(slate) == ballot.hours_of(slate)
+      and recount.allows(slate) == ballot.allows(slate)
+      and recount.credits_of(slate)
+        == ballot.credits_of(slate) + (if has(slate, position) { extra } else { 0 })
+  } by {
+    top_up_lifts_slate(ballot, recount, position, extra, slate)
+  }
+}
+
+spec fn is_topped_up(ballot: Ballot, recount: Ballot, position: Int, extra: Int) -> Bool {
+  recount.hours == ballot.hours
+    and recount.entries.size == ballot.entries.size
+    and every at, entry in ballot.entries {
+      recount.entries[at].hours == entry.hours
+        and recount.entries[at].needs == entry.needs
+        and recount.entries[at].credits == entry.credits + (if at == position { extra } else { 0 })
+    }
+}
+
+proof fn top_up_lifts_slate(
+  ballot: Ballot,
+  recount: Ballot,
+  position: Position,
+  extra: Size,
+  slate: Slate,
+) {
+  require position < ballot.entries.size and is_topped_up(ballot, recount, position, extra)
+  claim recount.hours_of(slate) == ballot.hours_of(slate)
+  claim recount.allows(slate) == ballot.allows(slate)
+  claim recount.credits_of(slate)
+    == ballot.credits_of(slate) + (if has(slate, position) { extra } else { 0 })
+}

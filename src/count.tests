@@ -1,0 +1,97 @@
+fn entry(hours: Hours, credits: Size, needs: List<Position> = []) -> Entry {
+  Entry { hours, credits, needs }
+}
+
+fn winners(ballot: Ballot) -> List<Int> {
+  var positions = List<Int>()
+  for position, fate in ballot.fates() {
+    if fate is :aboard { positions.push(position) }
+  }
+
+  positions
+}
+
+test "two small changes beat a larger one that has more credits than either" {
+  ballot = Ballot { hours: 10, entries: [entry(6, 70), entry(5, 40), entry(5, 40)] }
+  expect ballot.fates() == [:short(10, 0b001), :aboard, :aboard]
+}
+
+test "a feature pulls its unbacked prerequisites aboard, and has to pay for their hours" {
+  chain: List<Entry> = [entry(2, 50, [1]), entry(3, 0, [2]), entry(4, 0), entry(5, 49)]
+  expect winners(Ballot { hours: 9, entries: chain }) == [0, 1, 2]
+  expect Ballot { hours: 8, entries: chain }.fates()[0] == :too_big
+}
+
+test "a tie goes to fewer hours, and then to the lowest number that only one set has" {
+  expect winners(Ballot { hours: 5, entries: [entry(5, 9), entry(4, 9)] }) == [1]
+  expect winners(Ballot { hours: 5, entries: [entry(5, 9), entry(5, 9)] }) == [0]
+  pairs: List<Entry> = [entry(1, 1), entry(2, 2), entry(3, 3), entry(4, 4)]
+  expect winners(Ballot { hours: 5, entries: pairs }) == [0, 3]
+}
+
+test "with no bids nothing wins, and one credit would have done" {
+  expect Ballot { hours: 5, entries: [entry(1, 0)] }.fates() == [:short(1, 0b1)]
+  expect Ballot { hours: 5, entries: [] }.fates().is_empty()
+}
+
+// ## Against a plain model
+// The numbers are small, so that ties are common. A prerequisite may come before or after.
+
+data Drawn {
+  hours: Int where 1 <= it <= 4,
+  credits: Int where 0 <= it <= 4,
+  need: Int where 0 <= it <= 11,
+}
+
+type FewHours = Int where 1 <= it <= 14
+
+fn ballot_of(drawn: [Drawn], hours: Hours) -> Ballot {
+  size = min(drawn.size, 7)
+  entries = drawn[..size].map(it => {
+    entry(it.hours, it.credits, if it.need < size { [Position(it.need)] } else { [] })
+  })
+
+  Ballot { entries, hours }
+}
+
+// Lists every set as its positions, and ranks them by the rules as they're worded.
+fn model_winners(ballot: Ballot) -> List<Int> {
+  var sets: List<List<Int>> = [[]]
+  for position in 0..ballot.entries.size { sets = sets + sets.map(set => set + [position]) }
+  sets.retain(set => set.sum(at => Int(ballot.entries[at].hours)) <= ballot.hours)
+  sets.retain(set => set.all(at => ballot.entries[at].needs.all(need => set.has(need))))
+  sets.sort_by(
+    set => (
+      -set.sum(at => Int(ballot.entries[at].credits)),
+      set.sum(at => Int(ballot.entries[at].hours)),
+      List.filled_by(ballot.entries.size, at => not set.has(at)),
+    )
+  )
+  copy sets[0]
+}
+
+fn with_more(ballot: Ballot, position: Int, credits: Int) -> Ballot {
+  var entries = copy ballot.entries
+  entries[position].credits += credits
+  Ballot { ..ballot, entries }
+}
+
+test "the winners are the model's, and each shortfall is just enough" (
+  drawn: List<Drawn>,
+  hours: FewHours,
+) {
+  ballot = ballot_of(drawn, hours)
+  expect winners(ballot) == model_winners(ballot)
+  for position, fate in ballot.fates() {
+    match fate {
+      :aboard => {}
+      :too_big => expect not model_winners(with_more(ballot, position, 1_000)).has(position)
+      :short(credits, rival) => {
+        expect not model_winners(with_more(ballot, position, credits - 1)).has(position)
+        would_win = model_winners(with_more(ballot, position, credits))
+        expect would_win.has(position)
+        for at in 0..ballot.entries.size { expect has(rival, at) == would_win.has(at) }
+      }
+    }
+  }
+}
