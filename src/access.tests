@@ -50,7 +50,8 @@ fn set_up_users(name: Str) -> Customer {
     staff: [copy engineer],
     staff_only: [
       "/_calls/people/*", "/_calls/candidates/*", "/_calls/samples/*",
-      "/_calls/auction/change_settings", "/_calls/teams/add", "/_calls/teams/rename",
+      "/_calls/auction/change_settings", "/_calls/auction/open", "/_calls/auction/extend",
+      "/_calls/auction/call_off", "/_calls/teams/add", "/_calls/teams/rename",
       "/_calls/teams/remove", "/_calls/seats/assign",
     ],
     refused: [(signed_out, "/_calls/account/me")],

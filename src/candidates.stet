@@ -3,7 +3,7 @@ import calls { Edit, Seen }
 import server/backend { Staff, Tx }
 import ../share/limits { max_candidates }
 import ./auction
-import ./state { State }
+import ./state { Auction, State }
 import ./terms { Candidate, Hours, Position, Summary, Terms, Title }
 
 // What the engineer types. `needs` has ids, since a number changes when a candidate is removed.
@@ -77,7 +77,7 @@ fn from_details(db: State, candidates: terms.Candidates, id: Str, details: Detai
 
 // For a team that's being removed. Its candidates stay in the list.
 pub fn forget_team(edit db: State, team_id: Str) {
-  draft = auction.draft_terms(db)
+  Auction { terms: draft, stage: :draft } = db.auction() else return
   candidates = draft.candidates.map(it => {
     if it.team_id == team_id { Candidate { ..it, team_id: none } } else { it }
   })

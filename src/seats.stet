@@ -19,7 +19,7 @@ export mutation assign(_: Staff, edit db: State, edit tx: Tx, person_id: Text, t
 export mutation add_colleague(user: User, edit db: State, edit tx: Tx, email: Text) {
   team = access.own_team(db, user)
   if tx.members.by_name(email.trim()) is some(colleague) and is_waiting(db, colleague) {
-    return seat(edit db, colleague, team.id)
+    return db.seats.put(colleague.id, team.id)
   }
 
   // Every case gets these words, so that nobody can test guesses at another team's addresses.
@@ -30,13 +30,29 @@ fn is_waiting(db: State, person: Member) -> Bool {
   roles.with_rank(person.role) is :member and not db.seats.has(person.id)
 }
 
+// The engineer's way to seat someone. During bidding she could otherwise read a team's bids, by
+// adding an account of her own to it.
 pub fn seat(edit db: State, person: Member, team_id: Str) {
   if not db.teams.has(team_id) { fail calls.not_found("That team has been removed.") }
   if roles.with_rank(person.role) is :engineer {
     fail calls.invalid("A release engineer can't be on a team.")
   }
 
+  if db.seats.get(person.id) == team_id { return }
+  unseat(edit db, person.id)
+  if db.auction().stage is :open(_) and db.has_members(team_id) {
+    fail calls.forbidden("While bidding is open, only a team's own members can add someone to it.")
+  }
+
   db.seats.put(person.id, team_id)
 }
 
-pub fn unseat(edit db: State, person_id: Str) { db.seats.remove(person_id) }
+pub fn unseat(edit db: State, person_id: Str) {
+  if db.auction().stage is :open(_) and db.seats.has(person_id) {
+    fail calls.forbidden(
+      "Nobody leaves a team while bidding is open. You can disable their account."
+    )
+  }
+
+  db.seats.remove(person_id)
+}

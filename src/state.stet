@@ -1,5 +1,7 @@
-// What the server saves. Rows are held in memory, and each change is synced to a log on disk before
-// the reply is sent.
+// What the server saves, and the rules that every change has to follow. Rows are held in memory,
+// and each change is synced to a log on disk before the reply is sent.
+part changes
+
 import server/members
 import server/saved_state
 import server/store
@@ -24,7 +26,9 @@ pub SeatIndexes is store.Indexes<Text, Text> {
   fn add_keys(edit self, _user_id: Text, team_id: Text) { @team.add(team_id) }
 }
 
-pub data Auction { terms: Terms = Terms {} }
+pub type Stage = draft | open(closes_at: Moment) | called_off
+
+pub data Auction { terms: Terms = Terms {}, stage: Stage = :draft }
 
 pub type State {
   pub names: store.Table<Text, UserName> = store.Table(),  // by user id
@@ -47,6 +51,8 @@ pub fn State.members_of(self, team_id: Str) -> List<Text> {
   @seats.all_with_key(it => it.team, team_id).keys()
 }
 
+pub fn State.has_members(self, team_id: Str) -> Bool { @seats.count_by(it => it.team, team_id) > 0 }
+
 pub const database = saved_state.Database<State>.new()
 
 // Users sign in with an email address that they've shown is theirs. Their session is in a cookie.
@@ -66,25 +72,44 @@ pub State is saved_state.Stored {
   // This runs after every change, whichever mutation, job or sign-up made it. If a rule is broken,
   // nothing is saved.
   fn rules(before: State, after: State, edit tx: saved_state.Tx) {
-    State { names, teams, seats, current: _, auctions } = after
+    State { names, teams, seats, current, auctions } = after
+    (user_id, now) = (copy tx.user_id, tx.now)
     is_engineer = tx.role >= Role.engineer.rank()
+    is_open = before.auction().stage is :open(_)
 
-    only_own_name = names.all_changes(before.names, (user_id, _, _) => user_id == tx.user_id)
+    only_own_name = names.all_changes(before.names, (id, _, _) => id == user_id)
     tx.guard_rule("only the engineer sets someone else's name", only_own_name or is_engineer)
 
-    teams_ok = teams.all_changes(before.teams, (_, _, _) => is_engineer)
-    tx.guard_rule("only the engineer changes the teams", teams_ok)
+    teams_ok = teams.all_changes(before.teams, (_, _, _) => is_engineer and not is_open)
+    tx.guard_rule("only the engineer changes the teams, and not during bidding", teams_ok)
 
     seats_ok = seats.all_changes(before.seats, (_, old_team, new_team) => {
-      is_engineer or (old_team is none and new_team == before.seats.get(tx.user_id))
+      may_change_seat(before, user_id, is_engineer, old_team, new_team)
     })
 
-    tx.guard_rule("a member can only add a newcomer to their own team", seats_ok)
+    tx.guard_rule("during bidding nobody leaves a team, and only it lets someone in", seats_ok)
 
-    terms_ok = auctions.all_changes(before.auctions, (_, _, auction) => {
-      is_engineer and auction is some(it) and terms.is_well_formed(it.terms.candidates)
+    stages_ok = auctions.all_changes(before.auctions, (number, old_auction, new_auction) => {
+      (number == before.current or number == current)
+        and new_auction is some(changed)
+        and may_change_auction(old_auction else Auction {}, changed, is_engineer, now)
     })
 
-    tx.guard_rule("only the engineer sets the terms, and nothing needs itself", terms_ok)
+    tx.guard_rule("an auction only moves forward, and its terms are fixed once it opens", stages_ok)
+
+    is_next = is_engineer and current - 1 == before.current and after.has_ended(before.current)
+    tx.guard_rule(
+      "an auction starts only once the last has ended",
+      current == before.current or is_next,
+    )
+  }
+
+  fn invariants(before: State, after: State, edit checks: saved_state.Checks) {
+    is_well_formed = after.auctions.all_new_values(
+      before.auctions,
+      auction => auction.terms.candidates,
+      candidates => terms.is_well_formed(candidates),
+    )
+    checks.guard_rule("every prerequisite is listed, and nothing needs itself", is_well_formed)
   }
 }

@@ -1,42 +1,105 @@
 // These tests break each rule in `State.rules` on purpose. The mutations never do, so nothing else
 // would notice if a rule were weakened or removed.
+import ./terms { Candidate }
 
-// Returns whether the rules let `user_id` make this edit.
-fn is_allowed(user_id: Str, make_edit: fn(edit State)) -> Bool {
-  var before = State {}
-  before.seats.put("ann", "red")
-  before.seats.put("bo", "blue")
+// Every change is made at `noon`.
+const noon = Moment.epoch() + 12h
+const bidding: Stage = :open(noon + 1h)
+const overdue: Stage = :open(noon)
+
+// Top needs Base, and only two of the three fit.
+const sample_terms = Terms {
+  hours: 5,
+  credits: 10,
+  candidates: [
+    Candidate { id: "base", title: "Base", hours: 2 },
+    Candidate { id: "top", title: "Top", hours: 3, needs: [0] },
+    Candidate { id: "solo", title: "Solo", hours: 3 },
+  ],
+}
+
+// Ann is on Red and Bo is on Blue. Nobody is on Green, and Cy has no team.
+fn sample_state(stage: Stage) -> State {
+  var db = State {}
+  for id in ["red", "blue", "green"] { db.teams.put(id, Team { id, name: id, color: 0 }) }
+  db.seats.put("ann", "red")
+  db.seats.put("bo", "blue")
+  set_stage(edit db, stage)
+  db
+}
+
+fn set_stage(edit db: State, stage: Stage) {
+  db.auctions.put(1, Auction { terms: sample_terms, stage })
+}
+
+fn is_allowed(stage: Stage, user_id: Str, make_edit: fn(edit State)) -> Bool {
+  before = sample_state(stage)
   role = if user_id == "engineer" { Role.engineer } else { Role.member }
-  var after = copy before, tx = saved_state.fake_tx(user_id, Moment.epoch(), role.rank())
+  var after = copy before, tx = saved_state.fake_tx(user_id, noon, role.rank())
   make_edit(edit after)
   saved_state.run_rules(before, after, edit tx)
   tx.broken_rule is none
 }
 
 test "only the engineer sets someone else's name" {
-  expect is_allowed(each("ann", "engineer"), db => db.names.put("ann", "Ann"))
-  expect not is_allowed("bo", db => db.names.put("ann", "Ann"))
+  expect is_allowed(:draft, each("ann", "engineer"), db => db.names.put("ann", "Ann"))
+  expect not is_allowed(:draft, "bo", db => db.names.put("ann", "Ann"))
 }
 
-test "only the engineer changes the teams" {
-  green = Team { id: "green", name: "Green", color: 2 }
-  expect is_allowed("engineer", db => db.teams.put("green", green))
-  expect not is_allowed("ann", db => db.teams.put("green", green))
+test "only the engineer changes the teams, and not during bidding" {
+  expect is_allowed(:draft, "engineer", db => db.teams.remove("green"))
+  expect not is_allowed(:draft, "ann", db => db.teams.remove("green"))
+  expect not is_allowed(bidding, "engineer", db => db.teams.remove("green"))
 }
 
 test "a member can only add a newcomer to their own team" {
-  expect is_allowed(each("ann", "engineer"), db => db.seats.put("cy", "red"))
-  expect not is_allowed(each("bo", "cy"), db => db.seats.put("cy", "red"))
-  expect not is_allowed("ann", db => db.seats.put("bo", "red"))
-  expect not is_allowed(each("ann", "cy"), db => db.seats.remove("bo"))
+  stage = each(Stage.draft, bidding)
+  expect is_allowed(stage, "ann", db => db.seats.put("cy", "red"))
+  expect not is_allowed(stage, each("bo", "cy"), db => db.seats.put("cy", "red"))
+  expect not is_allowed(stage, "ann", db => db.seats.put("bo", "red"))
+  expect not is_allowed(stage, each("ann", "cy"), db => db.seats.remove("bo"))
 }
 
-test "only the engineer sets the terms, and nothing needs itself" {
-  expect is_allowed("engineer", db => db.auctions.put(1, Auction {}))
-  expect not is_allowed("ann", db => db.auctions.put(1, Auction {}))
+test "during bidding the engineer can only seat a newcomer, on an empty team" {
+  expect is_allowed(:draft, "engineer", db => db.seats.put("bo", "red"))
+  expect is_allowed(bidding, "engineer", db => db.seats.put("cy", "green"))
+  expect not is_allowed(bidding, "engineer", db => db.seats.put("cy", "red"))
+  expect not is_allowed(bidding, "engineer", db => db.seats.put("bo", "green"))
+  expect not is_allowed(bidding, "engineer", db => db.seats.remove("bo"))
+}
 
-  circular = terms.Candidate { id: "a", title: "A", hours: 1, needs: [0] }
-  expect not is_allowed("engineer", db => {
-    db.auctions.put(1, Auction { terms: Terms { candidates: [circular] } })
+test "only the engineer sets the terms, and only before bidding opens" {
+  richer = Terms { ..sample_terms, credits: 11 }
+  expect is_allowed(:draft, "engineer", db => db.auctions.put(1, Auction { terms: richer }))
+  expect not is_allowed(:draft, "ann", db => db.auctions.put(1, Auction { terms: richer }))
+  expect not is_allowed(bidding, "engineer", db => {
+    db.auctions.put(1, Auction { terms: richer, stage: bidding })
   })
+}
+
+test "every prerequisite is listed, and nothing needs itself" {
+  broken = Candidate { id: "a", title: "A", hours: 1, needs: [each(0, 1)] }
+  expect not is_allowed(:draft, "engineer", db => {
+    db.auctions.put(1, Auction { terms: Terms { candidates: [broken] } })
+  })
+}
+
+test "an auction only moves forward" {
+  expect is_allowed(:draft, "engineer", db => set_stage(edit db, bidding))
+  expect not is_allowed(:draft, "ann", db => set_stage(edit db, bidding))
+  expect is_allowed(bidding, "engineer", db => set_stage(edit db, :open(noon + 2h)))
+  expect not is_allowed(bidding, "engineer", db => set_stage(edit db, each(Stage.draft, overdue)))
+  expect not is_allowed(
+    overdue,
+    "engineer",
+    db => set_stage(edit db, each(Stage.called_off, bidding)),
+  )
+  expect not is_allowed(bidding, "engineer", db => db.auctions.remove(1))
+}
+
+test "an auction starts only once the last has ended" {
+  expect is_allowed(:called_off, "engineer", db => db.current = 2)
+  expect not is_allowed(each(Stage.draft, bidding), "engineer", db => db.current = 2)
+  expect not is_allowed(:called_off, "ann", db => db.current = 2)
+  expect not is_allowed(bidding, "engineer", db => db.auctions.put(2, Auction {}))
 }

@@ -37,6 +37,7 @@ export mutation add(_: Staff, edit db: State, edit tx: Tx, name: TeamName) -> Te
 }
 
 pub fn create(edit db: State, edit tx: Tx, name: TeamName) -> Text {
+  check_not_bidding(db)
   id = tx.new_id()
   check_name_is_free(db, id, name)
   db.teams.insert(id, Team { id, name, color: least_used_color(db.teams.all().values()) })
@@ -44,6 +45,7 @@ pub fn create(edit db: State, edit tx: Tx, name: TeamName) -> Text {
 }
 
 export mutation rename(_: Staff, edit db: State, id: Text, name: Edit<TeamName>) -> TeamName {
+  check_not_bidding(db)
   var team = db.teams.get(id) else fail calls.not_found("That team has been removed.")
   team.name = name.over(team.name)
   check_name_is_free(db, id, team.name)
@@ -53,11 +55,18 @@ export mutation rename(_: Staff, edit db: State, id: Text, name: Edit<TeamName>)
 
 // Its members keep their accounts, and wait to be put on another team.
 export mutation remove(_: Staff, edit db: State, seen: Seen<TeamTag>) {
+  check_not_bidding(db)
   team = db.teams.get(seen.value.id) else return
   seen.check_unchanged(tag_of(team))
   for user_id in db.members_of(team.id) { db.seats.remove(user_id) }
   candidates.forget_team(edit db, team.id)
   db.teams.remove(team.id)
+}
+
+fn check_not_bidding(db: State) {
+  if db.auction().stage is :open(_) {
+    fail calls.invalid("The teams are fixed while bidding is open.")
+  }
 }
 
 fn check_name_is_free(db: State, id: Str, name: Str) {

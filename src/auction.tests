@@ -1,0 +1,140 @@
+import server/scenarios { TestClient, wait }
+import ./account { joined, signed_in }
+import ./candidates { change, current }
+import ./main { play }
+import ./people { id_of, invited }
+import ./seats
+
+with scenarios
+
+// Ann is on Red, and Bo is on Blue.
+pub data Cast { engineer: TestClient, ann: TestClient, bo: TestClient }
+
+// There are 10 hours, and each team has 100 credits for these:
+//
+//     1 Migration  4 hours
+//     2 Checkout   5 hours, needs 1
+//     3 Search     6 hours
+//     4 Typo fix   1 hour
+//     5 Rewrite    7 hours, needs 1
+pub fn prepared() -> Cast {
+  engineer = signed_in("engineer")
+  (ann, _) = invited("ann", engineer.send(Server.teams.add("Red")))
+  (bo, _) = invited("bo", engineer.send(Server.teams.add("Blue")))
+  settings = Settings { title: "Release 9", hours: 10, credits: 100 }
+  _ = engineer.send(Server.auction.change_settings(Edit.of(current(engineer).settings, settings)))
+
+  migration = engineer.send(Server.candidates.add(change("Migration", 4)))
+  for details in [
+    change("Checkout", 5, [migration]),
+    change("Search", 6),
+    change("Typo fix", 1),
+    change("Rewrite", 7, [migration]),
+  ] {
+    _ = engineer.send(Server.candidates.add(details))
+  }
+
+  Cast { engineer, ann, bo }
+}
+
+// The same, with bidding open for an hour.
+pub fn bidding() -> Cast {
+  cast = prepared()
+  open_for(cast.engineer, 1h)
+  cast
+}
+
+pub fn open_for(engineer: TestClient, time: Duration) {
+  engineer.send(Server.auction.open(Seen.of(current(engineer)), Clock.now() + time))
+}
+
+test "bidding opens only with a candidate, two teams and a deadline that's still to come" {
+  play(() => {
+    engineer = signed_in("engineer")
+    expect open_for(engineer, 1h) fails e and e.message == "List at least one candidate first."
+    _ = engineer.send(Server.candidates.add(change("Base", 1)))
+    _ = engineer.send(Server.teams.add("Red"))
+    expect open_for(engineer, 1h) fails e and e.message == "An auction needs at least two teams."
+    _ = engineer.send(Server.teams.add("Blue"))
+    expect open_for(engineer, -1s) fails e and e.message == "That time has already passed."
+    open_for(engineer, 1h)
+    expect current(engineer).phase is :bidding(_)
+  })
+}
+
+test "the engineer can't open terms that have changed since she saw them" {
+  play(() => {
+    engineer = prepared().engineer
+    opening = Server.auction.open(Seen.of(current(engineer)), Clock.now() + 1h)
+    _ = engineer.send(Server.candidates.add(change("Slipped in", 1)))
+    expect engineer.send(opening) fails e and e.code == "changed_elsewhere"
+  })
+}
+
+test "once bidding opens, the terms and the teams are fixed" {
+  play(() => {
+    engineer = bidding().engineer
+    seen = current(engineer)
+    (id, richer) = (seen.candidates[3].id, Settings { ..seen.settings, credits: 200 })
+    for reply in [
+      engineer.post_call(Server.auction.change_settings(Edit.of(seen.settings, richer))),
+      engineer.post_call(Server.candidates.add(change("Late", 1))),
+      engineer.post_call(
+        Server.candidates.update(id, Edit.of(change("Typo fix", 1), change("Typo fix", 2)))
+      ),
+      engineer.post_call(Server.candidates.remove(id, Seen.of("Typo fix"))),
+      engineer.post_call(Server.teams.add("Green")),
+      engineer.post_call(Server.teams.rename(seen.teams[0].id, Edit.of("Red", "Rose"))),
+      engineer.post_call(Server.teams.remove(Seen.of(seen.teams[0]))),
+    ] {
+      expect reply.status() == 400 and reply.contains("are fixed")
+    }
+  })
+}
+
+test "during bidding a team lets people in, and the engineer only starts an empty one" {
+  play(() => {
+    Cast { engineer, ann, .. } = prepared()
+    (red, green) = (current(engineer).teams[0].id, engineer.send(Server.teams.add("Green")))
+    open_for(engineer, 1h)
+    _ = (joined("cy"), joined("di"))
+    (ann_id, cy_id) = (id_of(engineer, "ann"), id_of(engineer, "cy"))
+    for reply in [
+      engineer.post_call(Server.seats.assign(cy_id, red)),
+      engineer.post_call(Server.people.invite("Spy", "spy@example.com", red)),
+      engineer.post_call(Server.seats.assign(ann_id, green)),
+      engineer.post_call(Server.seats.assign(ann_id, none)),
+    ] {
+      expect reply.status() == 403 and reply.contains("bidding is open")
+    }
+
+    engineer.send(Server.seats.assign(cy_id, green))
+    ann.send(Server.seats.add_colleague("di@example.com"))
+    expect ann.send(Server.teams.list()).map(it => it.members.size) == [2, 1, 1]
+  })
+}
+
+test "the deadline only moves later, and not once it has passed" {
+  play(() => {
+    (engineer, later) = (bidding().engineer, Clock.now() + 2h)
+    expect engineer.send(Server.auction.extend(1, Clock.now() + 30m)) fails e
+      and e.message == "Choose a time after the current deadline."
+    engineer.send(Server.auction.extend(1, later))
+    expect current(engineer).phase == :bidding(later)
+    wait(2h)
+    expect engineer.send(Server.auction.extend(1, later + 1h)) fails e
+      and e.message == "Bidding has closed."
+  })
+}
+
+test "calling off keeps the terms for another round, which an old screen can't call off" {
+  play(() => {
+    engineer = bidding().engineer
+    engineer.send(Server.auction.call_off(1))
+    rerun = current(engineer)
+    expect rerun.phase is :preparing and rerun.is_rerun and rerun.candidates.size == 5
+    open_for(engineer, 1h)
+    expect engineer.send(Server.auction.call_off(1)) fails e
+      and e.message == "That round of bidding was called off."
+  })
+}
