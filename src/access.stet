@@ -2,16 +2,18 @@
 // test the user themselves.
 import calls
 import server/backend { User }
+import server/private_rows
 import ./roles
-import ./state { State, Team }
+import ./state { Sheet, State, Team }
 
 pub fn is_engineer(user: User) -> Bool { roles.with_rank(user.role) is :engineer }
 
 // An engineer is never put on a team. If one got a seat anyway, it wouldn't count.
-pub fn team_of(db: State, user: User) -> Team? {
-  if is_engineer(user) { return none }
-  db.teams.get(try db.seats.get(user.id))
+fn seat_of(db: State, user: User) -> Text? {
+  if is_engineer(user) { none } else { db.seats.get(user.id) }
 }
+
+pub fn team_of(db: State, user: User) -> Team? { db.teams.get(try seat_of(db, user)) }
 
 // Anyone can make an account, so that alone shows them nothing.
 pub fn is_admitted(db: State, user: User) -> Bool {
@@ -38,4 +40,17 @@ pub fn teams(db: State, user: User) -> List<Team> {
 // A name can be anything, so a team sees the address of everyone who can read its bids.
 pub fn may_see_addresses(db: State, user: User, team_id: Str) -> Bool {
   is_engineer(user) or team_of(db, user)?.id == team_id
+}
+
+// The user's own team's bids in the current auction, if it has saved any.
+pub fn own_sheet(db: State, user: User) -> Sheet? {
+  claim if result is not none {
+    user.role < roles.Role.engineer.rank()
+      and db.seats.row(user.id) is some(team_id)
+      and db.sheets.row((db.current, team_id))?.owner == team_id
+  }
+
+  team_id = try seat_of(db, user)
+  sealed = try db.sheets.get((db.current, team_id))
+  sealed.read(private_rows.read_as(team_id))
 }

@@ -2,6 +2,8 @@ import server/access_test { Customer }
 import server/scenarios { anonymous }
 import server/two_worlds
 import ./account { joined, signed_in }
+import ./auction { bidding }
+import ./bids { bid, bidding_call }
 import ./main { play }
 import ./people { invited }
 import ./teams
@@ -33,6 +35,20 @@ test "only the engineer and their team can tell what a member's address is" with
       () => engineer.post_call(Server.people.invite("Ann", "ann@example.com", red)),
       () => engineer.post_call(Server.people.invite("Ann", "amy@example.com", red)),
     )
+  })
+}
+
+test "nobody else can tell whether a team has bid, or what" with scenarios {
+  set_time_limit(5m)
+  two_worlds.run(play, worlds => {
+    (cast, stranger) = (bidding(), joined("mal"))
+    outsiders = [cast.bo, cast.engineer, stranger, anonymous()]
+    bid(cast.bo, [0, 0, 30, 0, 0])
+    _ = worlds.secretly(owner: cast.ann, outsiders: outsiders, () => {
+      cast.ann.post_call(bidding_call(cast.ann, [10, 60, 0, 5, 0]))
+    })
+
+    bid(cast.bo, [0, 0, 100, 0, 0])
   })
 }
 

@@ -16,6 +16,7 @@ pub data Overview {
   settings: Settings,
   candidates: List<Listing>,
   teams: List<TeamTag>,
+  finished: List<Text>,  // the ids of the teams that say they need no more time
 }
 
 // This is none for someone who is waiting to be put on a team.
@@ -36,6 +37,7 @@ fn overview(db: State) -> Overview {
     settings: listing.settings_of(auction.terms),
     candidates: listing.listings(auction.terms.candidates, all_teams),
     teams: all_teams.map(teams.tag_of),
+    finished: db.finished.all().under(db.current).keys().map(key => key.1),
   }
 }
 

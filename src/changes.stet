@@ -30,3 +30,11 @@ fn may_change_auction(was: Auction, is_now: Auction, is_engineer: Bool, now: Mom
 }
 
 fn State.has_ended(self, number: Int) -> Bool { @auctions.get(number)?.stage is some(:called_off) }
+
+// `key` is an auction's number and a team's id.
+fn may_bid(before: State, user_id: Str, key: (Int, Text), now: Moment) -> Bool {
+  key.0 == before.current
+    and before.seats.get(user_id) == key.1
+    and before.auction().stage is :open(closes_at)
+    and now < closes_at
+}

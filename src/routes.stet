@@ -4,6 +4,7 @@ import server/http
 import ./account
 import ./account_mail
 import ./auction
+import ./bids
 import ./candidates
 import ./people
 import ./reset
@@ -23,6 +24,7 @@ pub fn config() -> http.Config {
 pub fn add(edit router: backend.Router) {
   account.add_routes(edit router)
   auction.add_routes(edit router)
+  bids.add_routes(edit router)
   candidates.add_routes(edit router)
   people.add_routes(edit router)
   reset.add_routes(edit router)

@@ -3,10 +3,11 @@
 part changes
 
 import server/members
+import server/private_rows { Private }
 import server/saved_state
 import server/store
 import ./roles { Role }
-import ./terms { Terms }
+import ./terms { Credits, Terms }
 
 // A form shows the message that follows each `where`.
 pub type UserName = Text
@@ -30,6 +31,9 @@ pub type Stage = draft | open(closes_at: Moment) | called_off
 
 pub data Auction { terms: Terms = Terms {}, stage: Stage = :draft }
 
+// A team's bids, with a pledge for each candidate in the list's order.
+pub data Sheet { pledges: List<Credits>, saved_by: Text, saved_at: Moment }
+
 pub type State {
   pub names: store.Table<Text, UserName> = store.Table(),  // by user id
   pub teams: store.Table<Text, Team> = store.Table(),      // by id
@@ -40,6 +44,10 @@ pub type State {
   // Auctions are numbered from 1, and only the current one can change.
   pub current: Int = 1,
   pub auctions: store.Table<Int, Auction> = store.Table(),
+
+  // These are by auction and team id. A sheet's owner is its team, and only access.stet opens one.
+  pub sheets: store.Table<(Int, Text), Private<Sheet>> = store.Table(),
+  pub finished: store.Table<(Int, Text), Moment> = store.Table(),  // when a team said it was done
 }
 
 pub State is store.Tables
@@ -72,7 +80,7 @@ pub State is saved_state.Stored {
   // This runs after every change, whichever mutation, job or sign-up made it. If a rule is broken,
   // nothing is saved.
   fn rules(before: State, after: State, edit tx: saved_state.Tx) {
-    State { names, teams, seats, current, auctions } = after
+    State { names, teams, seats, current, auctions, sheets, finished } = after
     (user_id, now) = (copy tx.user_id, tx.now)
     is_engineer = tx.role >= Role.engineer.rank()
     is_open = before.auction().stage is :open(_)
@@ -96,6 +104,25 @@ pub State is saved_state.Stored {
     })
 
     tx.guard_rule("an auction only moves forward, and its terms are fixed once it opens", stages_ok)
+
+    own_bids = sheets.all_changes(before.sheets, (key, _, sheet) => {
+      not is_engineer and may_bid(before, user_id, key, now) and sheet?.owner == key.1
+    })
+
+    tx.guard_rule("only a team changes its bids, and only while bidding is open", own_bids)
+
+    affordable = sheets.all_changes(before.sheets, (_, _, sealed) => {
+      stored = sealed else return true
+      stored.read(private_rows.read_as(stored.owner)) is some(sheet)
+        and sheet.pledges.size == before.auction().terms.candidates.size
+        and terms.total(sheet.pledges) <= before.auction().terms.credits
+    })
+
+    tx.guard_rule("a team never pledges more than it holds", affordable)
+
+    own_word =
+      finished.all_changes(before.finished, (key, _, _) => may_bid(before, user_id, key, now))
+    tx.guard_rule("only a team says that it has finished", own_word)
 
     is_next = is_engineer and current - 1 == before.current and after.has_ended(before.current)
     tx.guard_rule(

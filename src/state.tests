@@ -103,3 +103,32 @@ test "an auction starts only once the last has ended" {
   expect not is_allowed(:called_off, "ann", db => db.current = 2)
   expect not is_allowed(bidding, "engineer", db => db.auctions.put(2, Auction {}))
 }
+
+fn put_sheet(edit db: State, team_id: Str, pledges: List<Credits>, number: Int = 1) {
+  db.sheets.put((number, team_id), Private(team_id, Sheet {
+    pledges,
+    saved_by: "",
+    saved_at: noon,
+  }))
+}
+
+test "only a team changes its bids, and only while bidding is open" {
+  expect is_allowed(bidding, "ann", db => put_sheet(edit db, "red", [1, 2, 3]))
+  expect not is_allowed(bidding, each("bo", "cy", "engineer"), db => put_sheet(edit db, "red", [
+    1, 2, 3,
+  ]))
+  expect not is_allowed(each(Stage.draft, overdue), "ann", db => put_sheet(edit db, "red", [
+    1, 2, 3,
+  ]))
+  expect not is_allowed(bidding, "ann", db => put_sheet(edit db, "red", [1, 2, 3], number: 2))
+}
+
+test "a team never pledges more than it holds" {
+  expect is_allowed(bidding, "ann", db => put_sheet(edit db, "red", [5, 0, 5]))
+  expect not is_allowed(bidding, "ann", db => put_sheet(edit db, "red", [5, 1, 5]))
+}
+
+test "only a team says that it has finished" {
+  expect is_allowed(bidding, "ann", db => db.finished.put((1, "red"), noon))
+  expect not is_allowed(bidding, each("bo", "engineer"), db => db.finished.put((1, "red"), noon))
+}

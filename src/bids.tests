@@ -1,0 +1,118 @@
+import calls { ExportCall }
+import tasks
+import server/scenarios { TestClient, anonymous, kill, start, wait }
+import ./account { joined }
+import ./auction { Cast, bidding, open_for, prepared }
+import ./candidates { current }
+import ./main { play }
+import ./seats
+
+with scenarios
+
+fn own_bids(member: TestClient) -> Bids {
+  (member.send(Server.bids.mine()) else panic("they aren't on a team")).bids
+}
+
+pub fn pledges_of(member: TestClient) -> List<Int> {
+  own_bids(member).all.map(it => Int(it.credits else 0))
+}
+
+// The call that the member's page would make now, with a pledge for each candidate.
+pub fn bidding_call(member: TestClient, pledges: [Credits]) -> ExportCall<Bids> {
+  seen = own_bids(member)
+  all = List.filled_by(pledges.size, at => Bid { id: seen.all[at].id, credits: pledges[at] })
+  Server.bids.save(current(member).number, Edit.of(seen, Bids { all }))
+}
+
+pub fn bid(member: TestClient, pledges: [Credits]) {
+  _ = member.send(bidding_call(member, pledges))
+}
+
+pub fn teammate_of(member: TestClient, name: Str) -> TestClient {
+  colleague = joined(name)
+  member.send(Server.seats.add_colleague("{name}@example.com"))
+  colleague
+}
+
+test "a team can pledge all its credits and change its mind, but not pledge one more" {
+  play(() => {
+    Cast { ann, bo, .. } = bidding()
+    bid(ann, [40, 60, 0, 0, 0])
+    bid(ann, [0, 0, 100, 0, 0])
+    expect bid(ann, [0, 1, 100, 0, 0]) fails e
+      and e.message == "That pledges 101 credits, and your team has 100."
+    expect pledges_of(ann) == [0, 0, 100, 0, 0] and pledges_of(bo) == [0, 0, 0, 0, 0]
+  })
+}
+
+test "bids have to be for exactly the listed candidates, and can't be negative" {
+  play(() => {
+    ann = bidding().ann
+    expect bid(ann, [10, 10]) fails e and e.message.contains("don't match the candidates")
+    call = ann.new_call(bidding_call(ann, [77, 0, 0, 0, 0]))
+    expect ann.post(call.path, call.body.replace(":77", ":-77")).status() == 400
+    expect pledges_of(ann) == [0, 0, 0, 0, 0]
+  })
+}
+
+test "the engineer, a newcomer and a visitor can't bid" {
+  play(() => {
+    Cast { engineer, ann, .. } = bidding()
+    call = bidding_call(ann, [1, 0, 0, 0, 0])
+    expect engineer.send(call) fails e and e.message == "The release engineer isn't on any team."
+    expect joined("mal").send(call) fails e and e.message == "You aren't on a team yet."
+    expect anonymous().send(call) fails e and e.kind is :signed_out
+    expect engineer.send(Server.bids.set_finished(1, true)) fails e and e.kind is :forbidden
+    expect engineer.send(Server.bids.mine()) is none
+  })
+}
+
+test "a bid is refused before the opening and after the deadline" {
+  play(() => {
+    Cast { engineer, ann, .. } = prepared()
+    call = bidding_call(ann, [1, 0, 0, 0, 0])
+    expect ann.send(call) fails e and e.message == "Bidding hasn't opened yet."
+    open_for(engineer, 1h)
+    wait(1h)
+    expect ann.send(call) fails e and e.message == "Bidding has closed."
+  })
+}
+
+test "bids from a round that was called off don't reach the next one" {
+  play(() => {
+    Cast { engineer, ann, .. } = bidding()
+    late = bidding_call(ann, [1, 0, 0, 0, 0])
+    bid(ann, [0, 50, 0, 0, 0])
+    ann.send(Server.bids.set_finished(1, true))
+    engineer.send(Server.auction.call_off(1))
+    open_for(engineer, 1h)
+    expect ann.send(late) fails e and e.message == "That round of bidding was called off."
+    expect pledges_of(ann) == [0, 0, 0, 0, 0] and current(ann).finished.is_empty()
+  })
+}
+
+test "three teammates each spend everything at once, and only one is saved" {
+  play(() => {
+    simulate(only: [], () => {
+      ann = bidding().ann
+      team = [teammate_of(ann, "cy"), teammate_of(ann, "di"), copy ann]
+      sent = List.filled_by(3, who => {
+        bidding_call(ann, List.filled_by(5, at => if at == who { Credits(100) } else { 0 }))
+      })
+
+      replies = tasks.map_index(3, who => team[who].post_call(sent[who]))
+      expect replies.count(reply => reply.status() == 200) == 1
+      expect pledges_of(ann).sum() == 100
+    })
+  })
+}
+
+test "bids survive a restart" {
+  play(() => {
+    ann = bidding().ann
+    bid(ann, [40, 60, 0, 0, 0])
+    kill()
+    start([])
+    expect pledges_of(ann) == [40, 60, 0, 0, 0]
+  })
+}
