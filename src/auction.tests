@@ -1,4 +1,5 @@
-import server/scenarios { TestClient, wait }
+import test_tabs
+import server/scenarios { TestClient, becomes_true, wait }
 import ./account { joined, signed_in }
 import ./candidates { change, current }
 import ./main { play }
@@ -136,5 +137,33 @@ test "calling off keeps the terms for another round, which an old screen can't c
     open_for(engineer, 1h)
     expect engineer.send(Server.auction.call_off(1)) fails e
       and e.message == "That round of bidding was called off."
+  })
+}
+
+// ## Through the page
+
+test "the engineer opens, extends and calls off the bidding, as a team watches" with test_tabs {
+  play(() => {
+    Cast { engineer, ann, .. } = prepared()
+    _ = engineer.send(Server.teams.add("Green"))
+    (office, team) = (engineer.open_tab("/"), ann.open_tab("/"))
+    office.click("Open the bidding")
+    expect office.is_visible("Nobody is on Green yet.")
+    expect office.is_visible("Your hours are too few for Rewrite to win.")
+    office.type("Bidding closes at", "2027-02-01T17:00")
+    office.click("Open it")
+    expect office.is_visible("That time has already passed.")
+    office.type("Bidding closes at", "2027-03-03T17:00")
+    office.click("Open it")
+    expect becomes_true(5s, () => team.is_visible("Seal bids"))
+
+    office.click("Extend the deadline")
+    office.type("New deadline", "2027-03-05T12:00")
+    office.click("Extend")
+    expect becomes_true(5s, () => team.screen().contains("on Mar 5, 2027"))
+
+    office.click("Call off")
+    office.click("Call it off")
+    expect becomes_true(5s, () => team.screen().contains("The last round was called off"))
   })
 }

@@ -1,6 +1,7 @@
 import calls { ExportCall }
 import tasks
-import server/scenarios { TestClient, anonymous, kill, start, wait }
+import test_tabs { css }
+import server/scenarios { TestClient, anonymous, becomes_true, kill, start, wait }
 import ./account { joined }
 import ./auction { Cast, bidding, open_for, prepared }
 import ./candidates { current }
@@ -114,5 +115,68 @@ test "bids survive a restart" {
     kill()
     start([])
     expect pledges_of(ann) == [40, 60, 0, 0, 0]
+  })
+}
+
+// ## Through the page
+
+test "a member sees what's left as they bid, and is stopped from overspending" with test_tabs {
+  play(() => {
+    ann = bidding().ann
+    tab = ann.open_tab("/")
+    expect tab.is_visible("100 of 100 credits left") and tab.is_visible("No bids yet")
+    expect tab.texts(css(".bids .danger")) == ["This can't win, since there are only 10 hours."]
+
+    tab.type("Credits on Checkout", "70")
+    tab.type("Slide credits onto Migration", "45")
+    expect tab.is_visible("15 more than your 100 credits") and tab.is_visible("Not sealed yet")
+    tab.click("Seal bids")
+    expect tab.is_visible("That pledges 115 credits, and your team has 100.")
+
+    tab.type("Credits on Migration", "20")
+    tab.type("Credits on Search", "0")
+    tab.click("Seal bids")
+    expect tab.is_visible("10 of 100 credits left") and tab.is_visible("Sealed by ann")
+    expect tab.texts(css(".spent span")) == ["1", "2"] and pledges_of(ann) == [20, 70, 0, 0, 0]
+  })
+}
+
+test "two teammates' bids on different changes are both kept" with test_tabs {
+  play(() => {
+    ann = bidding().ann
+    (first, second) = (ann.open_tab("/"), teammate_of(ann, "cy").open_tab("/"))
+    first.type("Credits on Checkout", "70")
+    second.type("Credits on Search", "25")
+    first.click("Seal bids")
+    expect becomes_true(5s, () => second.is_visible("5 of 100 credits left"))
+
+    // The first press is stopped, to point out the other's change.
+    second.click("Seal bids")
+    expect pledges_of(ann) == [0, 70, 0, 0, 0]
+    second.click("Seal bids")
+    expect pledges_of(ann) == [0, 70, 25, 0, 0]
+  })
+}
+
+test "bids are sealed, whatever the network does" with test_tabs {
+  play(() => {
+    ann = bidding().ann
+    tab = ann.open_tab("/")
+    tab.type("Credits on Search", "60")
+    tab.set_network(each(:lost_request(1), :lost_reply(1), :repeat(5s)))
+    tab.click("Seal bids")
+    wait(45s)
+    expect tab.is_visible("Sealed by ann") and pledges_of(ann) == [0, 0, 60, 0, 0]
+  })
+}
+
+test "the engineer sees who says they're done, and has no bid sheet" with test_tabs {
+  play(() => {
+    Cast { engineer, bo, .. } = bidding()
+    office = engineer.open_tab("/")
+    bo.open_tab("/").click("We're done")
+    expect becomes_true(5s, () => office.is_visible("1 of 2 teams are done"))
+    expect office.texts(css(".envelopes li")) == ["Red Still deciding", "Blue Done"]
+    expect not office.is_visible("Seal bids")
   })
 }

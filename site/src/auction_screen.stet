@@ -2,16 +2,27 @@
 import icons { Icon }
 import ../../src/account
 import ../../src/auction
+import ../../src/bids
+import ./bidding { Bidding }
 import ./layout { Shell }
 import ./preparing { Preparing }
 
 view AuctionScreen() at "/" in Shell {
   live me = await Server.account.me()
   live current = await Server.auction.current()
+  live own = await Server.bids.mine()
 
   if @current is some(overview) {
     <title>{overview.settings.title}</title>
-    <Preparing overview={overview} is_engineer={@me.is_engineer}/>
+    match overview.phase {
+      :preparing => <Preparing overview={overview} is_engineer={@me.is_engineer}/>
+      :bidding(closes_at) => <Bidding
+        overview={overview}
+        closes_at={closes_at}
+        me={@me}
+        own={@own}
+      />
+    }
   } else {
     <Waiting/>
   }

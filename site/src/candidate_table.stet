@@ -10,12 +10,12 @@ pub view CandidateTable(
   buttons: view(Listing),
 ) {
   live columns = columns_for(has_buttons)
-  live table = data_table.table(candidates, listed => listed.id, @columns, default_sort: "number")
+  live table = data_table.table(candidates, listed => listed.id, @columns)
 
   <data_table.Table table={@table} label="Candidates">
     view cell(listed, field) {
       match field {
-        "number" => <Change listed={listed}/>
+        "title" => <Change listed={listed}/>
         "team.name" => if listed.team is some(team) { <TeamLabel team={team}/> }
         "needs" => <Prerequisites listed={listed} candidates={candidates}/>
         "actions" => buttons(listed)
@@ -27,7 +27,7 @@ pub view CandidateTable(
 
 fn columns_for(has_buttons: Bool) -> List<data_table.Column> {
   var columns: List<data_table.Column> = [
-    data_table.column("number", "Change", cell_class: "wrap"),
+    data_table.column("title", "Change", cell_class: "wrap"),
     data_table.column("team.name", "From"),
     data_table.column("needs", "Needs", cell_class: "wrap", has_data: false),
     data_table.column("hours", "Hours"),

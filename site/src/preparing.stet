@@ -7,10 +7,11 @@ import ../../src/candidates
 import ../../src/listing { Listing }
 import ../../src/samples
 import ./candidate_table { CandidateTable }
+import ./deadline_forms { OpeningDialog }
 import ./terms_forms { CandidateDialog, SettingsDialog }
 import ./terms_parts { Figures, TieRule }
 
-type Editing = nothing | settings | new_candidate | candidate(id: Text)
+type Editing = nothing | settings | new_candidate | candidate(id: Text) | opening
 
 pub view Preparing(overview: Overview, is_engineer: Bool) {
   var editing = Editing.nothing
@@ -21,9 +22,17 @@ pub view Preparing(overview: Overview, is_engineer: Bool) {
       <h1>{overview.settings.title}</h1>
     </hgroup>
     if is_engineer {
-      <button on.click={@editing = :settings}>"Set hours and credits"</button>
+      <div class="row">
+        <button on.click={@editing = :settings}>"Set hours and credits"</button>
+        <button class="primary" on.click={@editing = :opening}>"Open the bidding"</button>
+      </div>
     }
   </header>
+  if overview.is_rerun {
+    <p class="alert">
+      "The last round was called off, and its bids were never opened. Every team will bid again."
+    </p>
+  }
   <Figures overview={overview}/>
   <section>
     <header>
@@ -47,6 +56,7 @@ pub view Preparing(overview: Overview, is_engineer: Bool) {
   <TieRule/>
   match @editing {
     :nothing => {}
+    :opening => <OpeningDialog overview={overview} on.close={@editing = :nothing}/>
     :settings => <SettingsDialog settings={overview.settings} on.close={@editing = :nothing}/>
     :new_candidate => <CandidateDialog
       overview={overview}

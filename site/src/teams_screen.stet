@@ -4,6 +4,7 @@ import editing { Draft }
 import icons { Icon }
 import widgets/dialog
 import ../../src/account
+import ../../src/auction
 import ../../src/seats
 import ../../src/teams { Roster, TeamTag }
 import ./layout { Field, Shell, TeamLabel }
@@ -11,6 +12,9 @@ import ./layout { Field, Shell, TeamLabel }
 view TeamsScreen() at "/teams" in Shell {
   live me = await Server.account.me()
   live rosters = await Server.teams.list()
+  live current = await Server.auction.current()
+  live is_bidding = @current?.phase is some(:bidding(_))
+  live may_edit = @me.is_engineer and not @is_bidding
 
   <title>"Teams"</title>
   <header>
@@ -18,18 +22,19 @@ view TeamsScreen() at "/teams" in Shell {
       <h1>"Teams"</h1>
       <p>"Everyone on a team shares its credits, and can see and change its bids."</p>
     </hgroup>
-    if @me.is_engineer { <NewTeamForm/> }
+    if @may_edit { <NewTeamForm/> }
   </header>
+  if @is_bidding {
+    <p class="alert">
+      "While bidding is open, nobody leaves a team, and only its own members can add someone."
+    </p>
+  }
   if @rosters.is_empty() {
     <p class="empty">"There are no teams yet. Add the first one above."</p>
   }
   <div class="rosters">
     for roster in @rosters key roster.team.id {
-      <RosterCard
-        roster={roster}
-        may_edit={@me.is_engineer}
-        is_own={@me.team?.id == roster.team.id}
-      />
+      <RosterCard roster={roster} may_edit={@may_edit} is_own={@me.team?.id == roster.team.id}/>
     }
   </div>
   if @me.is_engineer and not @rosters.is_empty() {

@@ -1,0 +1,107 @@
+// The auction while bidding is open. A team gets its bid sheet, and the engineer her controls.
+import icons { Icon }
+import locale
+import widgets/dialog
+import widgets/relative_time { RelativeTime }
+import ../../src/account { Me }
+import ../../src/auction { Overview }
+import ../../src/bids { OwnBids }
+import ./bid_sheet { BidSheet }
+import ./candidate_table { CandidateTable }
+import ./deadline_forms { ExtendDialog }
+import ./layout { TeamLabel }
+import ./terms_parts { Figures, TieRule }
+
+pub view Bidding(overview: Overview, closes_at: Moment, me: Me, own: OwnBids?) {
+  <header>
+    <hgroup>
+      <p class="kicker">"Bidding is open"</p>
+      <h1>{overview.settings.title}</h1>
+      <p>"Closes " <RelativeTime at={closes_at}/> ", on {locale.date_time(closes_at)}."</p>
+    </hgroup>
+    if me.is_engineer { <Controls overview={overview} closes_at={closes_at}/> }
+  </header>
+  if overview.is_rerun {
+    <p class="alert">"This is a new round. Bids from the one that was called off don't count."</p>
+  }
+  <Figures overview={overview}/>
+  if me.team is some(team) and own is some(saved) {
+    <BidSheet overview={overview} team={team} own={saved} key={(overview.number, team.id)}/>
+    <Progress overview={overview} own_id={team.id}/>
+  } else {
+    <Progress overview={overview} own_id={none}/>
+    <section>
+      <h2>"The candidates"</h2>
+      <CandidateTable candidates={overview.candidates}/>
+    </section>
+  }
+  <TieRule/>
+}
+
+view Controls(overview: Overview, closes_at: Moment) {
+  var is_extending = false
+
+  <div class="row">
+    <button class="ghost" on.click={await call_off(overview.number)}>"Call off"</button>
+    <button on.click={@is_extending = true}>"Extend the deadline"</button>
+  </div>
+  if @is_extending {
+    <ExtendDialog number={overview.number} closes_at={closes_at} on.close={@is_extending = false}/>
+  }
+}
+
+fn call_off(number: Int) {
+  is_sure = await dialog.confirm(
+    "Call off the bidding?",
+    detail: "The bids so far are never opened. You can then mend the list, and every team bids again.",
+    accept: "Call it off",
+    is_destructive: true,
+  )
+
+  if is_sure { await Server.auction.call_off(number) }
+}
+
+// Which teams have said that they're done. That's all that anyone learns before closing.
+view Progress(overview: Overview, own_id: Text?) {
+  <section>
+    <header>
+      <hgroup>
+        <h2>"{overview.finished.size} of {overview.teams.size} teams are done"</h2>
+        <p>
+          "Each team says so itself. Until closing, nobody else can see its bids, or whether it has any."
+        </p>
+      </hgroup>
+      if own_id is some(id) {
+        <DoneSwitch number={overview.number} is_saved={overview.finished.has(id)}/>
+      }
+    </header>
+    <ul class="envelopes">
+      for team in overview.teams {
+        is_done = overview.finished.has(team.id)
+        <li class="card" class.done={is_done}>
+          <Icon name={if is_done { icons.mail_check } else { icons.mail }}/>
+          <div>
+            <TeamLabel team={team}/>
+            <small class="muted">
+              if is_done { "Done" } else { "Still deciding" }
+            </small>
+          </div>
+        </li>
+      }
+    </ul>
+  </section>
+}
+
+view DoneSwitch(number: Int, is_saved: Bool) {
+  live is_done = Server.bids.set_finished.pending_for(number)?.is_finished else is_saved
+
+  <label>
+    <input
+      type="checkbox"
+      role="switch"
+      checked={@is_done}
+      on.change={Server.bids.set_finished(number, checked)}
+    />
+    "We're done"
+  </label>
+}
