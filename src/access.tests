@@ -40,7 +40,7 @@ test "only the engineer and their team can tell what a member's address is" with
 
 test "nobody else can tell whether a team has bid, or what" with scenarios {
   set_time_limit(5m)
-  two_worlds.run(play, worlds => {
+  two_worlds.run(play, except: ["POST /_calls/closing/close_now"], worlds => {
     (cast, stranger) = (bidding(), joined("mal"))
     outsiders = [cast.bo, cast.engineer, stranger, anonymous()]
     bid(cast.bo, [0, 0, 30, 0, 0])
@@ -65,7 +65,7 @@ fn set_up_users(name: Str) -> Customer {
     people: [user],
     staff: [copy engineer],
     staff_only: [
-      "/_calls/people/*", "/_calls/candidates/*", "/_calls/samples/*",
+      "/_calls/people/*", "/_calls/candidates/*", "/_calls/closing/*", "/_calls/samples/*",
       "/_calls/auction/change_settings", "/_calls/auction/open", "/_calls/auction/extend",
       "/_calls/auction/call_off", "/_calls/teams/add", "/_calls/teams/rename",
       "/_calls/teams/remove", "/_calls/seats/assign",

@@ -3,11 +3,12 @@ import calls { Edit, Seen }
 import server/backend { Staff, Tx, User }
 import ./access
 import ./listing { Listing, Settings }
+import ./report { Report }
 import ./state { Auction, State }
 import ./teams { TeamTag }
 import ./terms { Terms }
 
-pub type Phase = preparing | bidding(closes_at: Moment)
+pub type Phase = preparing | bidding(closes_at: Moment) | closed(Report)
 
 pub data Overview {
   number: Int,
@@ -32,6 +33,7 @@ fn overview(db: State) -> Overview {
     phase: match auction.stage {
       :draft | :called_off => :preparing
       :open(closes_at) => :bidding(closes_at)
+      :closed(decided) => :closed(report.report_of(auction.terms, decided))
     },
     is_rerun: db.auctions.get(db.current - 1)?.stage is some(:called_off),
     settings: listing.settings_of(auction.terms),

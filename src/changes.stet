@@ -25,11 +25,14 @@ fn may_change_auction(was: Auction, is_now: Auction, is_engineer: Bool, now: Mom
     (:draft, :open(closes_at)) => is_engineer and now < closes_at
     (:open(closes_at), :open(later)) => is_engineer and now < closes_at <= later
     (:open(closes_at), :called_off) => is_engineer and now < closes_at
+    (:open(closes_at), :closed(_)) => is_engineer or now >= closes_at
     else => false
   }
 }
 
-fn State.has_ended(self, number: Int) -> Bool { @auctions.get(number)?.stage is some(:called_off) }
+fn State.has_ended(self, number: Int) -> Bool {
+  @auctions.get(number)?.stage is some(:called_off | :closed(_))
+}
 
 // `key` is an auction's number and a team's id.
 fn may_bid(before: State, user_id: Str, key: (Int, Text), now: Moment) -> Bool {

@@ -13,13 +13,14 @@ import server/http
 import server/private_rows
 import server/saved_state
 import ./access
+import ./closing
 import ./people
 import ./routes
 import ./state { database }
 
-// Only these can look inside a team's bids. The rules return nothing, and the others each have a
-// claim about whom they read for.
-claim never uses private_rows.read_as except [access.own_sheet, state.State.rules]
+// Only these can look inside a team's bids. The first gives a user their own team's, the second
+// closes the auction as it opens them, and the rules keep nothing that they read.
+claim never uses private_rows.read_as except [access.own_sheet, closing.close, state.State.rules]
 
 fn main() {
   system.private_file_modes()  // so that this machine's other users can't read what it saves

@@ -6,6 +6,7 @@ import ./account_mail
 import ./auction
 import ./bids
 import ./candidates
+import ./closing
 import ./people
 import ./reset
 import ./samples
@@ -26,12 +27,14 @@ pub fn add(edit router: backend.Router) {
   auction.add_routes(edit router)
   bids.add_routes(edit router)
   candidates.add_routes(edit router)
+  closing.add_routes(edit router)
   people.add_routes(edit router)
   reset.add_routes(edit router)
   samples.add_routes(edit router)
   seats.add_routes(edit router)
   teams.add_routes(edit router)
   backend.add_sign_out(edit router, database)
+  router.background(() => closing.close_at_deadlines())
   router.background(() => account_mail.send_codes(database))
   router.background(() => account_mail.send_links(database))
 }

@@ -6,6 +6,7 @@ import server/members
 import server/private_rows { Private }
 import server/saved_state
 import server/store
+import ./outcome { Outcome }
 import ./roles { Role }
 import ./terms { Credits, Terms }
 
@@ -27,9 +28,17 @@ pub SeatIndexes is store.Indexes<Text, Text> {
   fn add_keys(edit self, _user_id: Text, team_id: Text) { @team.add(team_id) }
 }
 
-pub type Stage = draft | open(closes_at: Moment) | called_off
+pub type Stage = draft | open(closes_at: Moment) | called_off | closed(Outcome)
 
 pub data Auction { terms: Terms = Terms {}, stage: Stage = :draft }
+
+pub data AuctionIndexes { deadline: store.Due }
+
+pub AuctionIndexes is store.Indexes<Int, Auction> {
+  fn add_keys(edit self, _number: Int, auction: Auction) {
+    if auction.stage is :open(closes_at) { @deadline.add(closes_at) }
+  }
+}
 
 // A team's bids, with a pledge for each candidate in the list's order.
 pub data Sheet { pledges: List<Credits>, saved_by: Text, saved_at: Moment }
@@ -43,7 +52,7 @@ pub type State {
 
   // Auctions are numbered from 1, and only the current one can change.
   pub current: Int = 1,
-  pub auctions: store.Table<Int, Auction> = store.Table(),
+  pub auctions: store.Table<Int, Auction, store.InMemory, AuctionIndexes> = store.Table(),
 
   // These are by auction and team id. A sheet's owner is its team, and only access.stet opens one.
   pub sheets: store.Table<(Int, Text), Private<Sheet>> = store.Table(),
@@ -104,6 +113,13 @@ pub State is saved_state.Stored {
     })
 
     tx.guard_rule("an auction only moves forward, and its terms are fixed once it opens", stages_ok)
+
+    shippable = auctions.all_changes(before.auctions, (_, _, auction) => {
+      some(Auction { terms: given, stage: :closed(decided) }) = auction else return true
+      outcome.can_ship(given, decided.fates)
+    })
+
+    tx.guard_rule("the winners fit the hours, and have all their prerequisites", shippable)
 
     own_bids = sheets.all_changes(before.sheets, (key, _, sheet) => {
       not is_engineer and may_bid(before, user_id, key, now) and sheet?.owner == key.1

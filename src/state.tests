@@ -1,5 +1,6 @@
 // These tests break each rule in `State.rules` on purpose. The mutations never do, so nothing else
 // would notice if a rule were weakened or removed.
+import ./count { Fate }
 import ./terms { Candidate }
 
 // Every change is made at `noon`.
@@ -131,4 +132,32 @@ test "a team never pledges more than it holds" {
 test "only a team says that it has finished" {
   expect is_allowed(bidding, "ann", db => db.finished.put((1, "red"), noon))
   expect not is_allowed(bidding, each("bo", "engineer"), db => db.finished.put((1, "red"), noon))
+}
+
+fn closed_with(fates: List<Fate>) -> Stage { :closed(Outcome { closed_at: noon, bids: [], fates }) }
+
+const lost: Fate = :short(1, 0)
+const base_and_top = closed_with([:aboard, :aboard, lost])
+
+test "the winners fit the hours, and have all their prerequisites" {
+  expect is_allowed(bidding, "engineer", db => set_stage(edit db, base_and_top))
+  expect not is_allowed(bidding, "engineer", db => set_stage(edit db, closed_with([
+    lost,
+    :aboard,
+    lost,
+  ])))
+  expect not is_allowed(bidding, "engineer", db => set_stage(edit db, closed_with([
+    :aboard, :aboard, :aboard,
+  ])))
+}
+
+test "only the engineer closes before the deadline" {
+  expect is_allowed(overdue, "", db => set_stage(edit db, base_and_top))
+  expect not is_allowed(bidding, each("", "ann"), db => set_stage(edit db, base_and_top))
+}
+
+test "a result never changes" {
+  other = each(Stage.draft, bidding, closed_with([:aboard, lost, :aboard]))
+  expect not is_allowed(base_and_top, "engineer", db => set_stage(edit db, other))
+  expect not is_allowed(base_and_top, "ann", db => put_sheet(edit db, "red", [1, 2, 3]))
 }

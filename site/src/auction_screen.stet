@@ -15,6 +15,7 @@ view AuctionScreen() at "/" in Shell {
   if @current is some(overview) {
     <title>{overview.settings.title}</title>
     match overview.phase {
+      :closed(_) => <h1>"Bidding has closed"</h1>
       :preparing => <Preparing overview={overview} is_engineer={@me.is_engineer}/>
       :bidding(closes_at) => <Bidding
         overview={overview}

@@ -1,0 +1,57 @@
+// Closing an auction, at its deadline or when the engineer says so.
+import calls
+import server/backend { Staff, Tx }
+import server/jobs
+import server/private_rows
+import ./auction
+import ./outcome { TeamBids }
+import ./state { Auction, State, database }
+import ./terms { Credits, Terms }
+
+export mutation close_now(_: Staff, edit db: State, edit tx: Tx, number: Int) {
+  if db.auctions.get(number)?.stage is some(:closed(_)) { return }
+  _ = auction.open_auction(db, number, tx.now)
+  close(edit db, tx.now)
+}
+
+// Bids are refused from the deadline on, even if this runs late, as it does after a restart.
+pub fn close_at_deadlines() {
+  jobs.when_due(database, db => db.auctions.times(it => it.deadline), close_when_due)
+}
+
+fn close_when_due(edit db: State, edit tx: Tx, number: Int) {
+  if number != db.current or db.auction().stage is not :open(closes_at) or tx.now < closes_at {
+    panic("only the current auction can be open, and its deadline has come")
+  }
+
+  close(edit db, tx.now)
+}
+
+// This is the only place where the teams' bids are opened together.
+pub fn close(edit db: State, now: Moment) {
+  claim db.auctions.row(db.current)?.stage is some(:closed(_))
+
+  given = db.auction().terms
+  bids = db.teams.all().values().map(team => {
+    sealed = db.sheets.get((db.current, team.id))
+    sheet = if sealed is some(row) { row.read(private_rows.read_as(team.id)) } else { none }
+    TeamBids { team, pledges: sheet?.pledges else List.filled(given.candidates.size, Credits(0)) }
+  })
+
+  db.auctions.put(db.current, Auction {
+    terms: given,
+    stage: :closed(outcome.decide(given, bids, now)),
+  })
+}
+
+// Starts an empty auction with the same hours and credits. The result of the last one is kept.
+export mutation start_next(_: Staff, edit db: State, number: Int) {
+  last = db.auction()
+  if number != db.current {
+    fail calls.invalid("The next auction has already been started.")
+  }
+
+  if last.stage is not :closed(_) { fail calls.invalid("This auction hasn't closed yet.") }
+  db.current += 1
+  auction.save_terms(edit db, Terms { hours: last.terms.hours, credits: last.terms.credits })
+}

@@ -1,0 +1,116 @@
+import tasks
+import server/scenarios { TestClient, becomes_true, kill, start, wait }
+import ./auction { Cast, bidding, prepared }
+import ./bids { bid, bidding_call }
+import ./candidates { current }
+import ./main { play }
+import ./report { Report, Shortfall }
+import ./teams
+
+with scenarios
+
+// Migration, Checkout and Typo fix fill the 10 hours with 15 + 50 + 8 = 73 credits. The best set
+// with Search has Migration too, and 15 + 45 = 60 credits for the same hours. It loses a tie, since
+// number 2 is in the other set, so Search is 14 short. Rewrite needs 11 hours.
+pub fn contested() -> Cast {
+  cast = bidding()
+  bid(cast.ann, [10, 50, 0, 3, 30])
+  bid(cast.bo, [5, 0, 45, 5, 0])
+  cast
+}
+
+fn report_for(client: TestClient) -> Report {
+  :closed(closed) = current(client).phase else panic("it hasn't closed")
+  closed
+}
+
+fn paid(client: TestClient) -> List<Int> { report_for(client).bills.map(bill => bill.paid) }
+
+test "the best-backed set wins, and teams pay only for that" {
+  play(() => {
+    Cast { engineer, bo, .. } = contested()
+    engineer.send(Server.closing.close_now(1))
+    closed = report_for(bo)
+    search = Shortfall { credits: 14, joins: [], displaces: [2, 4], lost_a_tie: false }
+    expect closed.standings.map(it => it.verdict)
+      == [:aboard, :aboard, :short(search), :aboard, :too_big]
+    expect closed.standings.map(it => it.credits) == [15, 50, 45, 8, 30]
+    expect closed.bills.map(it => (it.pledged, it.paid, it.kept)) == [(93, 63, 37), (55, 10, 90)]
+  })
+}
+
+test "it closes by itself at the deadline, even if the server was down then" {
+  play(() => {
+    ann = contested().ann
+    wait(59m)
+    expect current(ann).phase is :bidding(_)
+    if each(false, true) {
+      kill()
+      wait(1h)
+      start([])
+    }
+
+    expect becomes_true(2m, () => current(ann).phase is :closed(_)) and paid(ann) == [63, 10]
+  })
+}
+
+test "an extended auction doesn't close at its first deadline" {
+  play(() => {
+    engineer = contested().engineer
+    engineer.send(Server.auction.extend(1, Clock.now() + 3h))
+    wait(2h)
+    expect current(engineer).phase is :bidding(_)
+  })
+}
+
+test "only the engineer closes early or starts the next auction, and only in that order" {
+  play(() => {
+    Cast { engineer, ann, .. } = prepared()
+    expect ann.send(Server.closing.close_now(1)) fails e and e.kind is :forbidden
+    expect ann.send(Server.closing.start_next(1)) fails e and e.kind is :forbidden
+    expect engineer.send(Server.closing.close_now(1)) fails e
+      and e.message == "Bidding hasn't opened yet."
+    expect engineer.send(Server.closing.start_next(1)) fails e
+      and e.message == "This auction hasn't closed yet."
+  })
+}
+
+test "a bid that races the closing is either counted or refused" {
+  play(() => {
+    simulate(only: [], () => {
+      Cast { engineer, bo, .. } = contested()
+      raised = bidding_call(bo, [5, 0, 59, 5, 0])
+      replies = tasks.map_index(2, who => {
+        if who == 0 {
+          bo.post_call(raised)
+        } else {
+          engineer.post_call(Server.closing.close_now(1))
+        }
+      })
+
+      expect paid(bo) == (if replies[0].status() == 200 { [10, 64] } else { [63, 10] })
+    })
+  })
+}
+
+test "a closing that meets a crash or a failing disk still gives the one result" {
+  play(() => {
+    engineer = contested().engineer
+    _ = simulate(() => engineer.post_call(Server.closing.close_now(1)))
+    engineer.send(Server.closing.close_now(1))
+    expect paid(engineer) == [63, 10]
+  })
+}
+
+test "a result outlasts late bids, a call-off and changes to the teams" {
+  play(() => {
+    Cast { engineer, ann, .. } = contested()
+    late = bidding_call(ann, [0, 0, 100, 0, 0])
+    engineer.send(Server.closing.close_now(1))
+    closed = report_for(ann)
+    expect ann.send(late) fails e and e.message == "Bidding has closed."
+    expect engineer.send(Server.auction.call_off(1)) fails e and e.message == "Bidding has closed."
+    engineer.send(Server.teams.remove(calls.Seen.of(current(engineer).teams[1])))
+    expect report_for(ann) == closed
+  })
+}
