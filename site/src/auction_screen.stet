@@ -1,11 +1,14 @@
 // The first screen, which shows the current auction.
 import icons { Icon }
+import widgets/dialog
 import ../../src/account
 import ../../src/auction
 import ../../src/bids
+import ../../src/closing
 import ./bidding { Bidding }
 import ./layout { Shell }
 import ./preparing { Preparing }
+import ./result { Result }
 
 view AuctionScreen() at "/" in Shell {
   live me = await Server.account.me()
@@ -15,7 +18,11 @@ view AuctionScreen() at "/" in Shell {
   if @current is some(overview) {
     <title>{overview.settings.title}</title>
     match overview.phase {
-      :closed(_) => <h1>"Bidding has closed"</h1>
+      :closed(closed) => <Result closed={closed} kicker={result.kicker_for(closed)}>
+        if @me.is_engineer {
+          <button on.click={await start_next(overview.number)}>"Start the next auction"</button>
+        }
+      </Result>
       :preparing => <Preparing overview={overview} is_engineer={@me.is_engineer}/>
       :bidding(closes_at) => <Bidding
         overview={overview}
@@ -26,6 +33,13 @@ view AuctionScreen() at "/" in Shell {
     }
   } else {
     <Waiting/>
+  }
+}
+
+fn start_next(number: Int) {
+  detail = "The new list takes this result's place on everyone's first screen."
+  if await dialog.confirm("Start the next auction?", detail: detail, accept: "Start it") {
+    await Server.closing.start_next(number)
   }
 }
 

@@ -6,6 +6,7 @@ import widgets/relative_time { RelativeTime }
 import ../../src/account { Me }
 import ../../src/auction { Overview }
 import ../../src/bids { OwnBids }
+import ../../src/closing
 import ./bid_sheet { BidSheet }
 import ./candidate_table { CandidateTable }
 import ./deadline_forms { ExtendDialog }
@@ -44,10 +45,28 @@ view Controls(overview: Overview, closes_at: Moment) {
   <div class="row">
     <button class="ghost" on.click={await call_off(overview.number)}>"Call off"</button>
     <button on.click={@is_extending = true}>"Extend the deadline"</button>
+    <button class="primary" on.click={await close_now(overview)}>"Close now"</button>
   </div>
   if @is_extending {
     <ExtendDialog number={overview.number} closes_at={closes_at} on.close={@is_extending = false}/>
   }
+}
+
+fn close_now(overview: Overview) {
+  waiting = overview.teams.filter(it => not overview.finished.has(it.id)).map(it => Text(it.name))
+  warning = if waiting.is_empty() {
+    "Every team is done."
+  } else {
+    "Still deciding: {locale.list(waiting)}."
+  }
+
+  is_sure = await dialog.confirm(
+    "Close the bidding early?",
+    detail: "{warning} Closing opens all the bids and picks the winners, for good.",
+    accept: "Close and count",
+  )
+
+  if is_sure { await Server.closing.close_now(overview.number) }
 }
 
 fn call_off(number: Int) {

@@ -1,0 +1,122 @@
+// The result of an auction.
+import locale
+import extra/data_table
+import ../../src/report { Bill, Report, Standing }
+import ./layout { TeamLabel }
+import ./terms_parts { Number, TieRule }
+import ./wording
+
+// `children` are the buttons beside the headline.
+pub view Result(closed: Report, kicker: Str, children: view()) {
+  live winners = wording.winners(closed)
+  live losers = wording.losers(closed)
+
+  <header>
+    <hgroup>
+      <p class="kicker">{kicker}</p>
+      <h1>{wording.headline(closed)}</h1>
+      <p>{wording.summary(closed)}</p>
+    </hgroup>
+    children()
+  </header>
+  <div class="columns">
+    <section>
+      <h2>"Aboard"</h2>
+      <Standings closed={closed} standings={@winners} class="aboard" empty="Nothing won."/>
+    </section>
+    <section>
+      <h2>"Left behind"</h2>
+      <Standings
+        closed={closed}
+        standings={@losers}
+        class="behind"
+        empty="There was room for everything."
+      />
+    </section>
+  </div>
+  <section>
+    <hgroup>
+      <h2>"What each team pays"</h2>
+      <p>
+        "Each had {wording.credits(closed.settings.credits)}, and pays only what it pledged on the winners."
+      </p>
+    </hgroup>
+    <Bills bills={closed.bills}/>
+  </section>
+  <TieRule/>
+}
+
+pub fn kicker_for(closed: Report) -> Text {
+  "{closed.settings.title} · closed {locale.date_time(closed.closed_at)}"
+}
+
+view Standings(closed: Report, standings: List<Standing>, empty: Str, ...ol) {
+  // Every bar of credits is drawn to the same scale.
+  live longest =
+    max(1, closed.standings.map(it => it.credits + wording.credits_short(it)).max() else 1)
+
+  if standings.is_empty() { <p class="muted">{empty}</p> }
+  <ol ...>
+    for standing in standings key standing.change.id {
+      sentence = wording.sentence(closed, standing)
+      <li class="change">
+        <Number listed={standing.change}/>
+        <div class="told">
+          <div class="row">
+            <strong>{standing.change.title}</strong>
+            <span class="muted end figures">
+              "{wording.credits(standing.credits)} · {standing.change.hours} h"
+            </span>
+          </div>
+          <Backing standing={standing} longest={@longest}/>
+          if not sentence.is_empty() { <p class="sentence">{sentence}</p> }
+        </div>
+      </li>
+    }
+  </ol>
+}
+
+// A bar of who backed a change, which for a loser goes on in outline as far as it needed to reach.
+view Backing(standing: Standing, longest: Int) {
+  live missing = wording.credits_short(standing)
+
+  <div class="backing" aria-hidden="true">
+    for backer in standing.backers key backer.team.id {
+      <span
+        class="team-{backer.team.color}"
+        style.width="{percent(backer.credits, longest)}%"
+      ></span>
+    }
+    if @missing > 0 {
+      <span class="missing" style.width="{percent(@missing, longest)}%"></span>
+    }
+  </div>
+  <small class="backers muted">
+    if standing.backers.is_empty() { "No bids" }
+    for backer in standing.backers key backer.team.id {
+      <span><TeamLabel team={backer.team}/>" {backer.credits.with_commas()}"</span>
+    }
+  </small>
+}
+
+fn percent(part: Int, whole: Int) -> F64 { F64(part) * 100.0 / F64(whole) }
+
+view Bills(bills: List<Bill>) {
+  live columns = [
+    data_table.column("team.name", "Team"),
+    data_table.column("pledged", "Pledged"),
+    data_table.column("paid", "Pays"),
+    data_table.column("kept", "Keeps"),
+  ]
+  live table = data_table.table(bills, bill => bill.team.id, @columns)
+
+  <data_table.Table table={@table} label="What each team pays" cards={false} class="prose">
+    view cell(bill, field) {
+      if field == "team.name" {
+        <TeamLabel team={bill.team}/>
+      } else {
+        "{@table.cell_text(bill, field)}"
+      }
+    }
+  </data_table.Table>
+}

@@ -1,0 +1,74 @@
+// The order in which a result is told, and its sentences.
+import locale
+import ../../src/report { Report, Shortfall, Standing }
+
+// The best-backed come first.
+pub fn winners(closed: Report) -> List<Standing> {
+  closed.standings.filter(it => it.verdict is :aboard).sorted_by(it => -it.credits)
+}
+
+// The nearest misses come first.
+pub fn losers(closed: Report) -> List<Standing> {
+  closed.standings
+    .filter(it => it.verdict is not :aboard)
+    .sorted_by(it => (it.verdict is :too_big, credits_short(it)))
+}
+
+// This is 0 for a winner, and for a change that no credits could have helped.
+pub fn credits_short(standing: Standing) -> Int {
+  if standing.verdict is :short(shortfall) { shortfall.credits } else { 0 }
+}
+
+pub fn credits(count: Int) -> Text { count.with_noun("credit", "credits") }
+pub fn hours(count: Int) -> Text { count.with_noun("hour", "hours") }
+
+pub fn headline(closed: Report) -> Text {
+  (won, all) = (winners(closed).size, closed.standings.size)
+  match won {
+    0 => "No change makes the release"
+    _ if won == all => "Every change makes the release"
+    1 => "1 of {all} changes makes the release"
+    else => "{won} of {all} changes make the release"
+  }
+}
+
+pub fn summary(closed: Report) -> Text {
+  (aboard, pledged) = (winners(closed), closed.bills.sum(bill => bill.pledged))
+  if pledged == 0 { return "No team placed a bid." }
+  if aboard.is_empty() {
+    return "Nothing that the teams backed fits in {hours(closed.settings.hours)}."
+  }
+
+  (used, behind) = (aboard.sum(it => it.change.hours), aboard.sum(it => it.credits))
+  "The winning set takes {used.with_commas()} of the {hours(closed.settings.hours)}, and has {behind.with_commas()} of the {credits(pledged)} pledged behind it."
+}
+
+// For a loser, how much more backing would have got it aboard. For a winner, what it carries.
+pub fn sentence(closed: Report, standing: Standing) -> Text {
+  match standing.verdict {
+    :aboard => needed_by(closed, standing.change.number)
+    :short(shortfall) => near_miss(closed, shortfall)
+    :too_big => {
+      change = standing.change
+      with_others = if change.needs.is_empty() { "" } else { " with its prerequisites" }
+      "No backing could have got it aboard: it takes {hours(change.total_hours)}{with_others}, and the release has {closed.settings.hours.with_commas()}."
+    }
+  }
+}
+
+fn near_miss(closed: Report, shortfall: Shortfall) -> Text {
+  var words = if shortfall.lost_a_tie { "It lost only on the tie rule, so " } else { "" }
+  words += "{shortfall.credits.with_noun("more credit", "more credits")} would have got it aboard"
+  if not shortfall.joins.is_empty() { words += ", along with {titles(closed, shortfall.joins)}" }
+  if shortfall.displaces.is_empty() { return "{words}, in the hours that were spare." }
+  "{words}, in place of {titles(closed, shortfall.displaces)}."
+}
+
+fn needed_by(closed: Report, number: Int) -> Text {
+  dependents = winners(closed).filter(it => it.change.needs.has(number)).map(it => it.change.number)
+  if dependents.is_empty() { "" } else { "Needed by {titles(closed, dependents)}." }
+}
+
+fn titles(closed: Report, numbers: [Int]) -> Text {
+  locale.list(numbers.map(number => closed.standings[number - 1].change.title))
+}

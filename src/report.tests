@@ -1,0 +1,83 @@
+// These read the result off the page. closing.tests works out the figures for `contested`.
+import test_tabs { BrowserTab, css }
+import server/scenarios { becomes_true, wait }
+import ./auction { Cast, bidding }
+import ./bids { bid }
+import ./closing { contested }
+import ./main { play }
+
+with scenarios, test_tabs
+
+pub fn result_tab(cast: Cast) -> BrowserTab {
+  cast.engineer.send(Server.closing.close_now(1))
+  cast.ann.open_tab("/")
+}
+
+test "the engineer closes early, and a team's bid sheet turns into the result" {
+  play(() => {
+    Cast { engineer, ann, bo } = contested()
+    bo.send(Server.bids.set_finished(1, true))
+    (office, tab) = (engineer.open_tab("/"), ann.open_tab("/"))
+    office.click("Close now")
+    expect office.screen().contains("Still deciding: Red.")
+    office.click("Close and count")
+
+    expect becomes_true(5s, () => tab.is_visible("3 of 5 changes make the release"))
+    expect tab.is_visible(
+      "The winning set takes 10 of the 10 hours, and has 73 of the 148 credits pledged behind it."
+    )
+    expect not tab.is_visible("Start the next auction") and not tab.is_visible("Seal bids")
+  })
+}
+
+test "the result lists each change with its backers, and what each team pays" {
+  play(() => {
+    tab = result_tab(contested())
+    expect tab.texts(css(".aboard strong")) == ["Checkout", "Migration", "Typo fix"]
+    expect tab.texts(css(".aboard .figures"))
+      == ["50 credits · 5 h", "15 credits · 4 h", "8 credits · 1 h"]
+    expect tab.texts(css(".aboard .backers > span"))
+      == ["Red 50", "Red 10", "Blue 5", "Blue 5", "Red 3"]
+    expect tab.texts(css(".aboard .sentence")) == ["Needed by Checkout."]
+    expect tab.texts(css(".behind strong")) == ["Search", "Rewrite"]
+    expect tab.texts(css(".behind .sentence")) == [
+      "14 more credits would have got it aboard, in place of Checkout and Typo fix.",
+      "No backing could have got it aboard: it takes 11 hours with its prerequisites, and the release has 10.",
+    ]
+    expect tab.texts(css("tbody td")) == ["Red", "93", "63", "37", "Blue", "55", "10", "90"]
+  })
+}
+
+test "a loser's sentence says when it lost a tie, had room, or would have brought another" {
+  play(() => {
+    // Search takes 6 hours for 40 credits, and Checkout with Migration takes 9. A credit on
+    // Migration would lift both to 41, and then Search with Migration would take 10.
+    cast = bidding()
+    bid(cast.ann, [0, 40, 0, 0, 0])
+    bid(cast.bo, [0, 0, 40, 0, 0])
+    tab = result_tab(cast)
+    expect tab.is_visible("1 of 5 changes makes the release")
+    expect tab.texts(css(".behind .sentence"))[..3] == [
+      "It lost only on the tie rule, so 1 more credit would have got it aboard, along with Checkout, in place of Search.",
+      "It lost only on the tie rule, so 1 more credit would have got it aboard, along with Migration, in place of Search.",
+      "1 more credit would have got it aboard, in the hours that were spare.",
+    ]
+  })
+}
+
+test "an auction with no bids has a result too" {
+  play(() => {
+    tab = result_tab(bidding())
+    expect tab.is_visible("No change makes the release") and tab.is_visible("No team placed a bid.")
+    expect tab.count(css(".behind .sentence")) == 5
+  })
+}
+
+test "someone who is still typing at the deadline gets the result, without those bids" {
+  play(() => {
+    tab = contested().bo.open_tab("/")
+    tab.type("Credits on Search", "90")
+    wait(61m)
+    expect tab.texts(css(".behind strong")) == ["Search", "Rewrite"]
+  })
+}
