@@ -9,6 +9,7 @@ import ./candidates
 import ./closing
 import ./people
 import ./reset
+import ./results
 import ./samples
 import ./seats
 import ./state { database }
@@ -30,6 +31,7 @@ pub fn add(edit router: backend.Router) {
   closing.add_routes(edit router)
   people.add_routes(edit router)
   reset.add_routes(edit router)
+  results.add_routes(edit router)
   samples.add_routes(edit router)
   seats.add_routes(edit router)
   teams.add_routes(edit router)

@@ -7,6 +7,8 @@ import ./account_screen
 import ./auction_screen
 import ./people_screen
 import ./reset_screens
+import ./results_screens
+import ./rules_screen
 import ./teams_screen
 import ./welcome { Welcome }
 

@@ -38,12 +38,16 @@ pub view Shell(children: view()) in Layout {
         <NavLink to="/" icon={icons.gavel} is_current={@section == ""}>"Auction"</NavLink>
         if @me.is_engineer or @me.team is not none {
           <NavLink to="/teams" icon={icons.flag} is_current={@section == "teams"}>"Teams"</NavLink>
+          <NavLink to="/results" icon={icons.archive} is_current={@section == "results"}>
+            "Results"
+          </NavLink>
         }
         if @me.is_engineer {
           <NavLink to="/people" icon={icons.users} is_current={@section == "people"}>
             "People"
           </NavLink>
         }
+        <NavLink to="/rules" icon={icons.scale} is_current={@section == "rules"}>"Rules"</NavLink>
       </nav>
       <div class="row">
         <a class="own-name" href="/account">{@me.name}</a>

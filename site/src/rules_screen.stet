@@ -1,0 +1,45 @@
+// How the auction works. Anyone who is signed in can read this, at any stage.
+import ./layout { Shell }
+import ./terms_parts { TieRule }
+
+view RulesScreen() at "/rules" in Shell {
+  <title>"How it works"</title>
+  <header>
+    <h1>"How it works"</h1>
+    <a class="button" href="/example">"See an example result"</a>
+  </header>
+  <div class="columns">
+    <Step title="1. The list">
+      "The release engineer lists the changes, with the hours that each takes to verify and the others that it needs. She says how many hours she has, and gives every team the same credits. None of that changes once bidding opens."
+    </Step>
+    <Step title="2. The bids">
+      "Each team divides its credits as it likes, among its own changes or anyone else's. It can change its bids until closing. Until then nobody outside the team can see them, not even the engineer."
+    </Step>
+    <Step title="3. The count">
+      "Every set of changes that fits her hours, and has all its own prerequisites, is tried. The one with the most credits behind it wins. Teams pay what they pledged on the winners, and every bid is published."
+    </Step>
+  </div>
+  <TieRule/>
+  <section>
+    <h2>"Worth knowing"</h2>
+    <ul class="prose">
+      <li>
+        "Credits on a feature pull its prerequisites aboard too, but have to outweigh everything else that those hours could have carried."
+      </li>
+      <li>
+        "Credits on a prerequisite help every change that needs it. You pay them if it wins, even if your feature doesn't."
+      </li>
+      <li>
+        "A change that nobody backs stays behind even if there's room, unless a winner needs it."
+      </li>
+      <li>"Credits that you keep don't carry over to the next auction."</li>
+      <li>
+        "The engineer can extend the deadline or close early. To mend the list she has to call the round off, and its bids are then never opened."
+      </li>
+    </ul>
+  </section>
+}
+
+view Step(title: Str, children: view()) {
+  <section><h2>{title}</h2><p>children()</p></section>
+}

@@ -1,0 +1,53 @@
+import test_tabs { css }
+import server/scenarios
+import ./account { joined }
+import ./auction { Cast }
+import ./closing { contested }
+import ./main { play }
+
+with scenarios
+
+test "a result stays on file once the next auction has started" with test_tabs {
+  play(() => {
+    Cast { engineer, ann, .. } = contested()
+    engineer.send(Server.closing.close_now(1))
+    office = engineer.open_tab("/")
+    office.click("Start the next auction")
+    office.click("Start it")
+    expect office.texts(css(".stats dd")) == ["10", "0", "2", "100"]
+    expect engineer.send(Server.closing.start_next(1)) fails e
+      and e.message == "The next auction has already been started."
+
+    tab = ann.open_tab("/results")
+    tab.click("Release 9")
+    expect tab.texts(css(".aboard strong")) == ["Checkout", "Migration", "Typo fix"]
+  })
+}
+
+test "there's no result during bidding or after a call-off, and never for a newcomer" {
+  play(() => {
+    (engineer, newcomer) = (contested().engineer, joined("mal"))
+    expect engineer.send(Server.results.one(1)) fails e and e.kind is :not_found
+    if each(true, false) {
+      engineer.send(Server.auction.call_off(1))
+      expect engineer.send(Server.results.one(1)) fails e and e.kind is :not_found
+      expect engineer.send(Server.results.list()).is_empty()
+    } else {
+      engineer.send(Server.closing.close_now(1))
+      expect newcomer.send(Server.results.one(1)) fails e and e.kind is :forbidden
+      expect newcomer.send(Server.results.list()).is_empty()
+    }
+  })
+}
+
+test "a newcomer can read the tie rule and the example" with test_tabs {
+  play(() => {
+    tab = joined("ann").open_tab("/")
+    tab.click("Rules")
+    expect tab.is_visible("The tie rule")
+    tab.click("See an example result")
+    expect tab.count(css(".aboard li")) + tab.count(css(".behind li")) == 12
+  })
+}
+
+expect example_report.bills.all(bill => bill.pledged <= example_terms.credits)
