@@ -1,5 +1,5 @@
 // These read the result off the page. closing.tests works out the figures for `contested`.
-import test_tabs { BrowserTab, css }
+import test_tabs { BrowserTab, css, role }
 import server/scenarios { becomes_true, wait }
 import ./auction { Cast, bidding }
 import ./bids { bid }
@@ -24,7 +24,7 @@ test "the engineer closes early, and a team's bid sheet turns into the result" {
 
     expect becomes_true(5s, () => tab.is_visible("3 of 5 changes make the release"))
     expect tab.is_visible(
-      "The winning set takes 10 of the 10 hours, and has 73 of the 148 credits pledged behind it."
+      "The winning set takes 10 of the 10 hours, and is backed by 73 of the 148 credits that were pledged."
     )
     expect not tab.is_visible("Start the next auction") and not tab.is_visible("Seal bids")
   })
@@ -79,5 +79,59 @@ test "someone who is still typing at the deadline gets the result, without those
     tab.type("Credits on Search", "90")
     wait(61m)
     expect tab.texts(css(".behind strong")) == ["Search", "Rewrite"]
+  })
+}
+
+// ## The bar of hours
+
+// Where each element starts and ends, in hours from the left of a bar that's `hours` long.
+fn spans(tab: BrowserTab, selector: Str, hours: F64) -> List<Text> {
+  bar = tab.bounding_box(css(".bar"))
+  tab.bounding_boxes(css(selector)).map(box => {
+    (from, width) = ((box.x - bar.x) * hours / bar.width, box.width * hours / bar.width)
+    "{from.to_fixed(1)} to {(from + width).to_fixed(1)}"
+  })
+}
+
+test "each block is as wide as its hours, and threads run from a change to what it needs" {
+  play(() => {
+    // The bar has Checkout, Migration and Typo fix, and then Search and Rewrite, in 23 hours.
+    tab = result_tab(contested())
+    expect spans(tab, ".block:not(.lost)", 23.0) == ["0.0 to 5.0", "5.0 to 9.0", "9.0 to 10.0"]
+    expect spans(tab, ".block.lost", 23.0) == ["10.0 to 16.0", "16.0 to 23.0"]
+    expect spans(tab, ".limit", 23.0)[0].starts_with("10.0 to")
+    expect spans(tab, ".pole", 23.0).map(it => Text(it.cut(' ').0))
+      == ["2.5", "7.0", "9.5", "13.0", "19.5"]
+    expect spans(tab, ".thread:not(.lost):not(.leftward)", 23.0) == ["2.5 to 7.0"]
+    expect spans(tab, ".thread.lost.leftward", 23.0) == ["7.0 to 19.5"]
+    expect tab.is_visible(role(:img, "Rewrite needs Migration")) and tab.count(css(".thread")) == 2
+    expect tab.texts(css(".labels li")) == [
+      "2 Checkout 50 credits",
+      "1 Migration 15 credits",
+      "4 Typo fix 8 credits",
+      "3 Search 14 credits short",
+      "5 Rewrite can't fit",
+    ]
+  })
+}
+
+test "spare hours are drawn, and losers that would crowd out the winners are said to be squeezed" {
+  play(() => {
+    // Only Typo fix wins. Its 1 hour and the 9 spare take up 36% of the bar, in place of 31%.
+    cast = bidding()
+    bid(cast.ann, [0, 0, 0, 1, 0])
+    tab = result_tab(cast)
+    expect tab.texts(css(".limit")) == ["10 hours to verify in, with 9 to spare"]
+    expect spans(tab, ".spare", 100.0) == ["3.6 to 36.0"]
+    expect spans(tab, ".block.lost", 100.0)[3].ends_with("to 100.0")
+    expect tab.has_text(css("figcaption"), "drawn at a smaller scale")
+  })
+}
+
+test "pointing at a change picks out the ones that it's joined to" {
+  play(() => {
+    tab = result_tab(contested())
+    tab.hover(css(".label .title", text: "Migration"))
+    expect tab.texts(css(".labels .lit .title")) == ["Checkout", "Migration", "Rewrite"]
   })
 }

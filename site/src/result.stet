@@ -2,6 +2,7 @@
 import locale
 import extra/data_table
 import ../../src/report { Bill, Report, Standing }
+import ./hours_bar { HoursBar }
 import ./layout { TeamLabel }
 import ./terms_parts { Number, TieRule }
 import ./wording
@@ -19,6 +20,7 @@ pub view Result(closed: Report, kicker: Str, children: view()) {
     </hgroup>
     children()
   </header>
+  <HoursBar closed={closed}/>
   <div class="columns">
     <section>
       <h2>"Aboard"</h2>
@@ -34,16 +36,18 @@ pub view Result(closed: Report, kicker: Str, children: view()) {
       />
     </section>
   </div>
-  <section>
-    <hgroup>
-      <h2>"What each team pays"</h2>
-      <p>
-        "Each had {wording.credits(closed.settings.credits)}, and pays only what it pledged on the winners."
-      </p>
-    </hgroup>
-    <Bills bills={closed.bills}/>
-  </section>
-  <TieRule/>
+  <div class="columns">
+    <section>
+      <hgroup>
+        <h2>"What each team pays"</h2>
+        <p>
+          "Each had {wording.credits(closed.settings.credits)}, and pays only what it pledged on the winners."
+        </p>
+      </hgroup>
+      <Bills bills={closed.bills}/>
+    </section>
+    <TieRule/>
+  </div>
 }
 
 pub fn kicker_for(closed: Report) -> Text {
@@ -110,7 +114,7 @@ view Bills(bills: List<Bill>) {
   ]
   live table = data_table.table(bills, bill => bill.team.id, @columns)
 
-  <data_table.Table table={@table} label="What each team pays" cards={false} class="prose">
+  <data_table.Table table={@table} label="What each team pays" cards={false}>
     view cell(bill, field) {
       if field == "team.name" {
         <TeamLabel team={bill.team}/>

@@ -40,7 +40,7 @@ pub fn summary(closed: Report) -> Text {
   }
 
   (used, behind) = (aboard.sum(it => it.change.hours), aboard.sum(it => it.credits))
-  "The winning set takes {used.with_commas()} of the {hours(closed.settings.hours)}, and has {behind.with_commas()} of the {credits(pledged)} pledged behind it."
+  "The winning set takes {used.with_commas()} of the {hours(closed.settings.hours)}, and is backed by {behind.with_commas()} of the {credits(pledged)} that were pledged."
 }
 
 // For a loser, how much more backing would have got it aboard. For a winner, what it carries.
