@@ -35,6 +35,7 @@ h2 { font-family: var(--font-heading); font-size: 1.5rem }
 .needs .ticket { min-width: 1.15rem; height: 1.15rem; font-size: .6875rem }
 
 .kicker { color: var(--primary-text); font-size: .75rem; font-weight: 700; letter-spacing: .08em; text-transform: uppercase }
+.empty h1 { font-size: 1.75rem }
 .prose { max-width: 44rem }
 .pair { --column-width: 9rem; --gap: 1rem }
 .short { max-width: 28rem }

@@ -130,8 +130,7 @@ test "a member sees what's left as they bid, and is stopped from overspending" w
     tab.type("Credits on Checkout", "70")
     tab.type("Slide credits onto Migration", "45")
     expect tab.is_visible("15 more than your 100 credits") and tab.is_visible("Not sealed yet")
-    tab.click("Seal bids")
-    expect tab.is_visible("That pledges 115 credits, and your team has 100.")
+    expect tab.is_disabled("Seal bids") and tab.is_disabled("We're done")
 
     tab.type("Credits on Migration", "20")
     tab.type("Credits on Search", "0")
@@ -175,7 +174,7 @@ test "the engineer sees who says they're done, and has no bid sheet" with test_t
     Cast { engineer, bo, .. } = bidding()
     office = engineer.open_tab("/")
     bo.open_tab("/").click("We're done")
-    expect becomes_true(5s, () => office.is_visible("1 of 2 teams are done"))
+    expect becomes_true(5s, () => office.is_visible("Teams that are done: 1 of 2"))
     expect office.texts(css(".envelopes li")) == ["Red Still deciding", "Blue Done"]
     expect not office.is_visible("Seal bids")
   })

@@ -2,7 +2,7 @@ form { max-width: none }
 
 /* The balance stays in view, since every bid below changes it. */
 .purse {
-  position: sticky; top: 4rem; z-index: 1;
+  position: sticky; top: 3.25rem; z-index: 1;
   display: flex; flex-wrap: wrap; align-items: center; gap: .5rem 1.5rem; padding: .75rem 1rem;
   box-shadow: 0 4px 14px #0001;
 }
@@ -22,7 +22,9 @@ form { max-width: none }
   margin: 0; padding-block: .75rem; border-bottom: 1px solid var(--border);
 }
 .bids input { scroll-margin-top: 11rem }
-.bids [type=range] { width: 100%; accent-color: var(--team) }
+.bids [type=range] { --primary: var(--team); --ring: var(--team); width: 100% }
+.bids .unbacked [type=range]:not(:hover) { --primary: var(--input); --ring: var(--input); opacity: .55 }
+.amount::placeholder { font-weight: 400 }
 .amount { width: 100%; text-align: end; font-weight: 600 }
 .waits-on { margin-top: .25rem; font-size: .8125rem }
 

@@ -1,8 +1,8 @@
 // Where a team divides its credits among the candidates.
 import editing { Draft }
 import icons { Icon }
+import locale
 import router
-import widgets/relative_time { RelativeTime }
 import widgets/toasts
 import ../../src/auction { Overview }
 import ../../src/bids { OwnBids, Signature }
@@ -43,7 +43,9 @@ pub view BidSheet(overview: Overview, team: TeamTag, own: OwnBids) {
       <div class="purse card">
         <Balance overview={overview} pledges={@pledges}/>
         <SavedNote signature={own.last_saved} is_unsaved={@is_unsaved}/>
-        <button class="primary"><Icon name={icons.lock}/>"Seal bids"</button>
+        <button class="primary" disabled={@pledges.sum() > overview.settings.credits}>
+          <Icon name={icons.lock}/>"Seal bids"
+        </button>
       </div>
       <ol class="bids">
         for at, bid in @draft.all {
@@ -52,7 +54,37 @@ pub view BidSheet(overview: Overview, team: TeamTag, own: OwnBids) {
         }
       </ol>
     </form>
+    <DoneSwitch
+      number={overview.number}
+      is_saved={overview.finished.has(team.id)}
+      is_unsaved={@is_unsaved}
+    />
   </section>
+}
+
+// The engineer may close as soon as every team is done, so this waits for the bids to be sealed.
+view DoneSwitch(number: Int, is_saved: Bool, is_unsaved: Bool) {
+  live is_done = Server.bids.set_finished.pending_for(number)?.is_finished else is_saved
+
+  <div class="row">
+    <label>
+      <input
+        type="checkbox"
+        role="switch"
+        checked={@is_done}
+        disabled={is_unsaved and not @is_done}
+        on.change={Server.bids.set_finished(number, checked)}
+      />
+      "We're done"
+    </label>
+    <small class="muted">
+      if is_unsaved {
+        "Seal your bids first."
+      } else {
+        "This tells the engineer that you need no more time."
+      }
+    </small>
+  </div>
 }
 
 view Balance(overview: Overview, pledges: List<Int>) {
@@ -87,7 +119,7 @@ view SavedNote(signature: Signature?, is_unsaved: Bool) {
       <span class="status warning">"Not sealed yet"</span>
     } else if signature is some(last) {
       <span class="status success">"Sealed by {last.name}"</span>
-      <small class="muted"><RelativeTime at={last.at} is_past={true}/></small>
+      <small class="muted">{locale.date_time(last.at)}</small>
     } else {
       <span class="status">"No bids yet"</span>
     }
@@ -97,7 +129,7 @@ view SavedNote(signature: Signature?, is_unsaved: Bool) {
 view BidRow(listed: Listing, overview: Overview, edit credits: Draft<Credits?>) {
   live amount = Int(@credits.value() else 0)
 
-  <li class={color_class(listed)}>
+  <li class={color_class(listed)} class.unbacked={@amount == 0}>
     <div class="change">
       <Number listed={listed}/>
       <div>

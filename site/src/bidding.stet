@@ -28,9 +28,9 @@ pub view Bidding(overview: Overview, closes_at: Moment, me: Me, own: OwnBids?) {
   <Figures overview={overview}/>
   if me.team is some(team) and own is some(saved) {
     <BidSheet overview={overview} team={team} own={saved} key={(overview.number, team.id)}/>
-    <Progress overview={overview} own_id={team.id}/>
+    <Progress overview={overview}/>
   } else {
-    <Progress overview={overview} own_id={none}/>
+    <Progress overview={overview}/>
     <section>
       <h2>"The candidates"</h2>
       <CandidateTable candidates={overview.candidates}/>
@@ -81,19 +81,14 @@ fn call_off(number: Int) {
 }
 
 // Which teams have said that they're done. That's all that anyone learns before closing.
-view Progress(overview: Overview, own_id: Text?) {
+view Progress(overview: Overview) {
   <section>
-    <header>
-      <hgroup>
-        <h2>"{overview.finished.size} of {overview.teams.size} teams are done"</h2>
-        <p>
-          "Each team says so itself. Until closing, nobody else can see its bids, or whether it has any."
-        </p>
-      </hgroup>
-      if own_id is some(id) {
-        <DoneSwitch number={overview.number} is_saved={overview.finished.has(id)}/>
-      }
-    </header>
+    <hgroup>
+      <h2>"Teams that are done: {overview.finished.size} of {overview.teams.size}"</h2>
+      <p>
+        "Each team says so itself. Until closing, nobody else can see its bids, or whether it has any."
+      </p>
+    </hgroup>
     <ul class="envelopes">
       for team in overview.teams {
         is_done = overview.finished.has(team.id)
@@ -109,18 +104,4 @@ view Progress(overview: Overview, own_id: Text?) {
       }
     </ul>
   </section>
-}
-
-view DoneSwitch(number: Int, is_saved: Bool) {
-  live is_done = Server.bids.set_finished.pending_for(number)?.is_finished else is_saved
-
-  <label>
-    <input
-      type="checkbox"
-      role="switch"
-      checked={@is_done}
-      on.change={Server.bids.set_finished(number, checked)}
-    />
-    "We're done"
-  </label>
 }

@@ -17,8 +17,10 @@ pub view CandidateTable(
       match field {
         "title" => <Change listed={listed}/>
         "team.name" => if listed.team is some(team) { <TeamLabel team={team}/> }
-        "needs" => <Prerequisites listed={listed} candidates={candidates}/>
-        "actions" => buttons(listed)
+        "needs" => if not listed.needs.is_empty() {
+          <Prerequisites listed={listed} candidates={candidates}/>
+        }
+        "actions" => <span>buttons(listed)</span>
         else => "{@table.cell_text(listed, field)}"
       }
     }

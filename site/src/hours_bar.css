@@ -16,7 +16,7 @@ figure { direction: ltr; break-inside: avoid; print-color-adjust: exact }
 .below .label :global(.ticket) { margin-right: -.75rem; border: 1.5px solid var(--team); background: var(--background); color: var(--team) }
 .title { overflow: hidden; text-overflow: ellipsis }
 .above .title { font-weight: 600 }
-.note { color: var(--muted-foreground); font-size: .8125rem; font-variant-numeric: tabular-nums }
+.note { padding-top: 1px; color: var(--muted-foreground); font-size: .8125rem; font-variant-numeric: tabular-nums }
 .below .note { order: 1 }
 
 .bar { position: relative; height: 3.75rem }

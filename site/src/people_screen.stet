@@ -3,15 +3,21 @@
 import icons { Icon }
 import extra/data_table
 import widgets/menus { MenuItem }
+import ../../src/auction
 import ../../src/people { Person }
 import ../../src/seats
 import ../../src/teams { TeamTag }
 import ./layout { Field, Shell }
+import ./teams_screen { TeamsLocked }
 
 view PeopleScreen() at "/people" in Shell {
   live everyone = await Server.people.list()
   live rosters = await Server.teams.list()
-  live tags = @rosters.map(roster => roster.team)
+  live current = await Server.auction.current()
+  live is_bidding = @current?.phase is some(:bidding(_))
+
+  // During bidding, the engineer can only put someone on a team that has no members.
+  live tags = @rosters.filter(it => not @is_bidding or it.members.is_empty()).map(it => it.team)
   live columns = [
     data_table.column("name", "Name"),
     data_table.column("email", "Email"),
@@ -23,13 +29,18 @@ view PeopleScreen() at "/people" in Shell {
   <title>"People"</title>
   <hgroup>
     <h1>"People"</h1>
-    <p>"Anyone can create an account, but sees nothing until they're on a team."</p>
+    <p>
+      "Anyone can create an account, but sees nothing until they're on a team. Put them on one from the menu at the end of their row."
+    </p>
   </hgroup>
+  if @is_bidding { <TeamsLocked/> }
   <data_table.DataTable table={@table} label="People">
     view cell(person, field) {
       match field {
         "team" => <Standing person={person}/>
-        "actions" => if person.may_change { <PersonMenu person={person} tags={@tags}/> }
+        "actions" => if person.may_change {
+          <PersonMenu person={person} tags={@tags} is_bidding={@is_bidding}/>
+        }
         else => "{@table.cell_text(person, field)}"
       }
     }
@@ -54,8 +65,9 @@ view Standing(person: Person) {
   </span>
 }
 
-view PersonMenu(person: Person, tags: List<TeamTag>) {
+view PersonMenu(person: Person, tags: List<TeamTag>, is_bidding: Bool) {
   live id = person.id
+  live may_move = not is_bidding or person.team is none
 
   <menus.Menu class="ghost icon" aria-label="Manage {person.email}">
     view label() { <Icon name={icons.ellipsis}/> }
@@ -63,7 +75,7 @@ view PersonMenu(person: Person, tags: List<TeamTag>) {
       <MenuItem on.click={await Server.people.set_role(@id, :member)}>
         "Make ordinary member"
       </MenuItem>
-    } else {
+    } else if @may_move {
       for team in tags if person.team != team.name {
         <MenuItem on.click={await Server.seats.assign(@id, team.id)}>"Put on {team.name}"</MenuItem>
       }
@@ -78,7 +90,7 @@ view PersonMenu(person: Person, tags: List<TeamTag>) {
     <MenuItem on.click={await Server.people.set_disabled(@id, not person.is_disabled)}>
       if person.is_disabled { "Enable account" } else { "Disable account" }
     </MenuItem>
-    if person.is_invited {
+    if person.is_invited and @may_move {
       <MenuItem on.click={await Server.people.withdraw(@id)}>"Withdraw invitation"</MenuItem>
     }
   </menus.Menu>

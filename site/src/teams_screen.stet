@@ -24,11 +24,7 @@ view TeamsScreen() at "/teams" in Shell {
     </hgroup>
     if @may_edit { <NewTeamForm/> }
   </header>
-  if @is_bidding {
-    <p class="alert">
-      "While bidding is open, nobody leaves a team, and only its own members can add someone."
-    </p>
-  }
+  if @is_bidding { <TeamsLocked/> }
   if @rosters.is_empty() {
     <p class="empty">"There are no teams yet. Add the first one above."</p>
   }
@@ -40,6 +36,12 @@ view TeamsScreen() at "/teams" in Shell {
   if @me.is_engineer and not @rosters.is_empty() {
     <p class="muted">"Put people on teams under " <a href="/people">"People"</a> "."</p>
   }
+}
+
+pub view TeamsLocked() {
+  <p class="alert">
+    "While bidding is open, nobody leaves a team, and only its own members can add someone."
+  </p>
 }
 
 view RosterCard(roster: Roster, may_edit: Bool, is_own: Bool) {
@@ -58,7 +60,7 @@ view RosterCard(roster: Roster, may_edit: Bool, is_own: Bool) {
       </div>
     }
     if roster.members.is_empty() { <p class="muted">"Nobody is on this team yet."</p> }
-    <ul class="list">
+    <ul class="list" hidden={roster.members.is_empty()}>
       for member in roster.members {
         <li>
           <div>

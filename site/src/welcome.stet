@@ -8,7 +8,7 @@ pub view Welcome() {
       <Icon name={icons.snowflake} class="emblem"/>
       <h1>"Last Release Before Freeze"</h1>
       <p>
-        "More changes want aboard than there are hours to verify them. Skip the meeting: every team gets the same credits, bids in secret, and the best-backed set that fits gets in."
+        "More changes want aboard than there are hours to verify them. Skip the meeting: every team gets the same credits and bids in secret, and the best-backed set that fits gets in."
       </p>
     </div>
     <SignInForm/>
