@@ -24,12 +24,12 @@ pub fn admit(db: State, user: User) {
   if not is_admitted(db, user) { fail calls.forbidden("You aren't on a team yet.") }
 }
 
-pub fn own_team(db: State, user: User) -> Team {
+pub fn own_team_id(db: State, user: User) -> Text {
   if is_engineer(user) {
     fail calls.forbidden("The release engineer isn't on any team.")
   }
 
-  team_of(db, user) else fail calls.forbidden("You aren't on a team yet.")
+  seat_of(db, user) else fail calls.forbidden("You aren't on a team yet.")
 }
 
 pub fn teams(db: State, user: User) -> List<Team> {

@@ -82,8 +82,12 @@ export mutation extend(_: Staff, edit db: State, edit tx: Tx, number: Int, close
 export mutation call_off(_: Staff, edit db: State, edit tx: Tx, number: Int) {
   auction = open_auction(db, number, tx.now)
   db.auctions.put(number, Auction { ..auction, stage: :called_off })
+  start_another(edit db, auction.terms)
+}
+
+pub fn start_another(edit db: State, take first_terms: Terms) {
   db.current += 1
-  save_terms(edit db, auction.terms)
+  db.auctions.insert(db.current, Auction { terms: first_terms })
 }
 
 // Returns the terms, if they can still be changed.

@@ -48,7 +48,7 @@ export mutation save(
   number: Int,
   change: Edit<Bids>,
 ) -> Bids {
-  team = access.own_team(db, user)
+  team_id = access.own_team_id(db, user)
   given = auction.open_auction(db, number, tx.now).terms
   bids = change.over(bids_of(given.candidates, access.own_sheet(db, user)))
   if bids.all.map(bid => bid.id) != given.candidates.map(candidate => candidate.id) {
@@ -58,14 +58,14 @@ export mutation save(
   pledges: List<Credits> = bids.all.map(bid => bid.credits else 0)
   check_affordable(pledges, given.credits)
   sheet = Sheet { pledges, saved_by: user.id, saved_at: tx.now }
-  db.sheets.put((number, team.id), Private(team.id, sheet))
+  db.sheets.put((number, team_id), Private(team_id, sheet))
   bids_of(given.candidates, sheet)
 }
 
 fn check_affordable(pledges: [Credits], allowance: Int) {
-  claim succeeds == (terms.total(pledges) <= allowance)
+  claim succeeds == (pledges.sum() <= allowance)
 
-  pledged = terms.total(pledges)
+  pledged = pledges.sum()
   if pledged > allowance {
     fail calls.invalid("That pledges {pledged} credits, and your team has {allowance}.")
   }
@@ -80,11 +80,11 @@ export mutation set_finished(
   number: Int,
   is_finished: Bool,
 ) {
-  team = access.own_team(db, user)
+  team_id = access.own_team_id(db, user)
   _ = auction.open_auction(db, number, tx.now)
   if is_finished {
-    db.finished.put((number, team.id), tx.now)
+    db.finished.put((number, team_id), tx.now)
   } else {
-    db.finished.remove((number, team.id))
+    db.finished.remove((number, team_id))
   }
 }

@@ -52,6 +52,5 @@ export mutation start_next(_: Staff, edit db: State, number: Int) {
   }
 
   if last.stage is not :closed(_) { fail calls.invalid("This auction hasn't closed yet.") }
-  db.current += 1
-  auction.save_terms(edit db, Terms { hours: last.terms.hours, credits: last.terms.credits })
+  auction.start_another(edit db, Terms { hours: last.terms.hours, credits: last.terms.credits })
 }

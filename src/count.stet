@@ -91,6 +91,16 @@ pub fn Ballot.winner(self) -> Slate {
     if @allows(other) and other != result { @beats(result, other) }
   }
 
+  // This says the same without `beats` or `slate_count`, which the search uses too.
+  claim every other in 0..(u32(1) << @entries.size) {
+    if @allows(other) and other != result {
+      (-@credits_of(result), @hours_of(result)) < (-@credits_of(other), @hours_of(other))
+        or (@credits_of(result) == @credits_of(other)
+          and @hours_of(result) == @hours_of(other)
+          and has_first_difference(result, other))
+    }
+  }
+
   var best: Slate = 0
   for slate in 0..@slate_count() {
     if @allows(slate) and @beats(slate, best) { best = slate }
@@ -160,6 +170,10 @@ pub fn Ballot.fate(self, winner: Slate, position: Position) -> Fate {
 }
 
 pub fn Ballot.fates(self) -> List<Fate> {
+  claim result.size == @entries.size
+  claim every at, fate in result { fate == @fate(@winner(), at) }
+  claim every at, fate in result { (fate is :aboard) == has(@winner(), at) }
+
   winner = @winner()
   List.filled_by(@entries.size, position => @fate(winner, position))
 }

@@ -16,6 +16,7 @@ import ./access
 import ./closing
 import ./people
 import ./routes
+import ./secrecy
 import ./state { database }
 
 // Only these can look inside a team's bids. The first gives a user their own team's, the second

@@ -11,12 +11,20 @@ pub data Outcome { closed_at: Moment, bids: List<TeamBids>, fates: List<Fate> }
 
 pub fn decide(given: Terms, take bids: List<TeamBids>, now: Moment) -> Outcome {
   claim can_ship(given, result.fates)
+  claim result.bids == bids and result.fates == ballot_of(given, bids).fates()
 
   fates = ballot_of(given, bids).fates()
   Outcome { closed_at: now, bids, fates }
 }
 
 pub fn ballot_of(given: Terms, bids: [TeamBids]) -> Ballot {
+  claim result.hours == given.hours and result.entries.size == given.candidates.size
+  claim every at, entry in result.entries {
+    entry.hours == given.candidates[at].hours
+      and entry.needs == given.candidates[at].needs
+      and entry.credits == bids.sum(team_bids => Int(team_bids.pledges[at]))
+  }
+
   entries = List.filled_by(given.candidates.size, position => Entry {
     hours: given.candidates[position].hours,
     credits: backing(bids, position),
@@ -34,6 +42,17 @@ pub fn backing(bids: [TeamBids], position: Int) -> Int {
 // Whether the winners fit the hours, and each has its prerequisites. This shares no code with the
 // count, since it's what the count is checked against.
 pub fn can_ship(given: Terms, fates: [Fate]) -> Bool {
+  claim result
+    == (fates.size == given.candidates.size
+      and range_list(0, fates.size)
+          .sum(at => if fates[at] is :aboard { Int(given.candidates[at].hours) } else { 0 })
+        <= given.hours
+      and every at, candidate in given.candidates {
+        every need in candidate.needs {
+          if fates[at] is :aboard { need < fates.size and fates[need] is :aboard }
+        }
+      })
+
   if fates.size != given.candidates.size { return false }
   var hours = 0
   for position, candidate in given.candidates {
@@ -50,7 +69,7 @@ pub fn price(pledges: [Credits], fates: [Fate]) -> Int {
   require pledges.size == fates.size
   claim result
     == range_list(0, fates.size).sum(at => if fates[at] is :aboard { Int(pledges[at]) } else { 0 })
-  claim 0 <= result <= terms.total(pledges)
+  claim 0 <= result <= pledges.sum()
 
   var paid = 0
   for position, fate in fates {

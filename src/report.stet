@@ -72,7 +72,7 @@ fn bill_of(given: Terms, decided: Outcome, team_bids: TeamBids) -> Bill {
   paid = outcome.price(team_bids.pledges, decided.fates)
   Bill {
     team: teams.tag_of(team_bids.team),
-    pledged: terms.total(team_bids.pledges),
+    pledged: team_bids.pledges.sum(),
     paid,
     kept: given.credits - paid,
   }

@@ -17,9 +17,9 @@ export mutation assign(_: Staff, edit db: State, edit tx: Tx, person_id: Text, t
 
 // Lets a colleague who has an account into the caller's own team.
 export mutation add_colleague(user: User, edit db: State, edit tx: Tx, email: Text) {
-  team = access.own_team(db, user)
+  team_id = access.own_team_id(db, user)
   if tx.members.by_name(email.trim()) is some(colleague) and is_waiting(db, colleague) {
-    return db.seats.put(colleague.id, team.id)
+    return db.seats.put(colleague.id, team_id)
   }
 
   // Every case gets these words, so that nobody can test guesses at another team's addresses.

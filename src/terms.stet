@@ -12,8 +12,6 @@ pub type Allowance = Int where 1 <= it <= 100_000, "Enter from 1 to 100,000 cred
 pub type Credits = Int
   where 0 <= it <= 100_000, "Enter a whole number of credits, or leave it blank."
 
-pub fn total(pledges: [Credits]) -> Int { pledges.sum(credits => Int(credits)) }
-
 // A candidate's place in the list. People see its number, which is one more.
 pub type Position = Int where 0 <= it < max_candidates
 

@@ -1,0 +1,125 @@
+// The rules that every change has to follow, whichever mutation, job or sign-up made it. If one is
+// broken, nothing is saved. Those with a `proved require` are also proved of every such change.
+part of state
+
+pub State is saved_state.Stored {
+  keeps_members = true
+  keeps_jobs = true
+  staff_role = Role.engineer.rank()
+
+  fn rules(before: State, after: State, edit tx: saved_state.Tx) {
+    // A new table won't compile until it's listed here. Give it a rule.
+    State { names, teams, seats, current, auctions, sheets, finished } = after
+    actor = Actor { id: tx.user_id, is_engineer: tx.role >= Role.engineer.rank(), now: tx.now }
+
+    own_name = names.all_changes(before.names, (id, _, _) => id == actor.id or actor.is_engineer)
+    tx.guard_rule("only the engineer sets someone else's name", own_name)
+
+    fixed_teams = teams.all_changes(before.teams, (_, _, _) => actor.may_arrange_teams(before))
+    kept_teams =
+      tx.keeps_rule("only the engineer changes teams, and not during bidding", fixed_teams)
+    proved require kept_teams
+
+    fixed_seats = seats.all_changes(before.seats, (_, from, to) => actor.may_move(before, from, to))
+    kept_seats = tx.keeps_rule("during bidding, a team decides who joins it", fixed_seats)
+    proved require kept_seats
+
+    in_order = auctions.all_changes(before.auctions, (number, was, becomes) => {
+      (number == before.current or number == current)
+        and becomes is some(changed)
+        and actor.may_change(was else Auction {}, changed)
+    })
+
+    kept_order =
+      tx.keeps_rule("an auction only moves forward, on the terms it opened with", in_order)
+    proved require kept_order
+
+    in_turn = current == before.current
+      or (actor.is_engineer and current - 1 == before.current and after.has_ended(before.current))
+    kept_turn = tx.keeps_rule("an auction starts only once the last has ended", in_turn)
+    proved require kept_turn
+
+    own_bids = sheets.all_changes(before.sheets, (key, _, sheet) => {
+      actor.may_bid(before, key) and sheet?.owner == key.1
+    })
+
+    kept_own_bids = tx.keeps_rule("only a team changes its bids, and only in time", own_bids)
+    proved require kept_own_bids
+
+    affordable = sheets.all_changes(before.sheets, (_, _, sheet) => {
+      if sheet is some(sealed) { is_affordable(sealed, before.auction().terms) } else { true }
+    })
+
+    kept_affordable = tx.keeps_rule("a team never pledges more than it holds", affordable)
+    proved require kept_affordable
+
+    own_word = finished.all_changes(before.finished, (key, _, _) => actor.may_bid(before, key))
+    tx.guard_rule("only a team says that it has finished", own_word)
+
+    shippable = auctions.all_changes(before.auctions, (_, _, auction) => {
+      some(Auction { terms: given, stage: :closed(decided) }) = auction else return true
+      outcome.can_ship(given, decided.fates)
+    })
+
+    kept_shippable = tx.keeps_rule("the winners fit, and have their prerequisites", shippable)
+    proved require kept_shippable
+  }
+
+  fn invariants(before: State, after: State, edit checks: saved_state.Checks) {
+    is_well_formed = after.auctions.all_new_values(
+      before.auctions,
+      auction => auction.terms.candidates,
+      candidates => terms.is_well_formed(candidates),
+    )
+    checks.guard_rule("every prerequisite is listed, and nothing needs itself", is_well_formed)
+  }
+}
+
+// Who is making a change, and when. The job that closes an auction has the id "".
+data Actor { id: Text, is_engineer: Bool, now: Moment }
+
+fn Actor.may_arrange_teams(self, before: State) -> Bool {
+  @is_engineer and before.auction().stage is not :open(_)
+}
+
+// Whoever is on a team can read its bids. So during bidding the engineer can only seat someone on a
+// team that has no members, and therefore no bids.
+fn Actor.may_move(self, before: State, old_team: Text?, new_team: Text?) -> Bool {
+  if @may_arrange_teams(before) { return true }
+  (none, some(team_id)) = (old_team, new_team) else return false
+  if @is_engineer { not before.has_members(team_id) } else { before.seats.get(@id) == team_id }
+}
+
+fn Actor.may_change(self, was: Auction, becomes: Auction) -> Bool {
+  if was.terms != becomes.terms and (was.stage is not :draft or becomes.stage is not :draft) {
+    return false
+  }
+
+  match (was.stage, becomes.stage) {
+    (:draft, :draft) => @is_engineer
+    (:draft, :open(closes_at)) => @is_engineer and @now < closes_at
+    (:open(closes_at), :open(later)) => @is_engineer and @now < closes_at <= later
+    (:open(closes_at), :called_off) => @is_engineer and @now < closes_at
+    (:open(closes_at), :closed(_)) => @is_engineer or @now >= closes_at
+    else => false
+  }
+}
+
+// `key` is an auction's number and a team's id.
+fn Actor.may_bid(self, before: State, key: (Int, Text)) -> Bool {
+  not @is_engineer
+    and key.0 == before.current
+    and before.seats.get(@id) == key.1
+    and before.auction().stage is :open(closes_at)
+    and @now < closes_at
+}
+
+fn is_affordable(sealed: Private<Sheet>, given: Terms) -> Bool {
+  sealed.read(private_rows.read_as(sealed.owner)) is some(sheet)
+    and sheet.pledges.size == given.candidates.size
+    and sheet.pledges.sum() <= given.credits
+}
+
+fn State.has_ended(self, number: Int) -> Bool {
+  @auctions.get(number)?.stage is some(:called_off | :closed(_))
+}
