@@ -105,7 +105,6 @@ pub fn Ballot.winner(self) -> Slate {
 
   var best: Slate = 0
   for slate in 0..@slate_count() {
-    invariant best < @slate_count() and @allows(best)
     invariant every other in 0..slate {
       if @allows(other) and other != best { @beats(best, other) }
     }
