@@ -1,25 +1,41 @@
 import server/access_test { Customer }
+import server/request_search
 import server/scenarios { anonymous }
 import server/two_worlds
 import ./account { joined, signed_in }
-import ./auction { bidding }
-import ./bids { bid, bidding_call }
+import ./auction { bidding, open_for }
+import ./bids { bid, bidding_call, teammate_of }
+import ./candidates { change, current }
 import ./main { play }
-import ./people { invited }
+import ./people { id_of, invited }
 import ./teams
-import ./seats
 
-// This fails if a user can see or change what's another's, or use what's only for the engineer. It
-// finds each export by itself.
-test "each route keeps users apart" with scenarios {
+const shared: List<access_test.Exception> = [
+  :shared("/_calls/account/join"),
+  :shared("/_calls/reset/*"),
+  :shared("/_calls/teams/list"),
+  :shared("/_calls/auction/current"),
+  :shared("/_calls/results/*"),
+]
+
+// These fail if a team can see or change what's another's, or use what's only for the engineer.
+// They find each export by themselves. Some exports only work before bidding and some only during
+// it, so each test leaves those of the other stage to the other.
+test "each route keeps teams apart before bidding" with scenarios {
   set_time_limit(5m)
-  access_test.run(play, set_up_users, [
-    :shared("/_calls/account/join"),
-    :shared("/_calls/reset/*"),
-    :shared("/_calls/teams/list"),
-    :shared("/_calls/auction/current"),
-    :shared("/_calls/results/*"),
-  ])
+  access_test.run(play_with_teams, set_up_team, shared + [:untested("/_calls/bids/*")])
+}
+
+test "each route keeps teams apart during bidding" with scenarios {
+  set_time_limit(5m)
+  access_test.run(play_during_bidding, set_up_bidder, shared)
+}
+
+// This sends thousands of generated requests, and moves the clock and restarts the server between
+// them. A panic or a broken rule means that some export lacks a refusal.
+test "no request breaks a rule" (seed: request_search.Seed) with scenarios {
+  set_time_limit(5m)
+  request_search.run(play_during_bidding, seed, set_up_bidder)
 }
 
 // This plays a scene twice, changing only a secret, and fails if any route then sends an outsider
@@ -39,6 +55,7 @@ test "only the engineer and their team can tell what a member's address is" with
   })
 }
 
+// Closing is the one call that's meant to tell.
 test "nobody else can tell whether a team has bid, or what" with scenarios {
   set_time_limit(5m)
   two_worlds.run(play, except: ["POST /_calls/closing/close_now"], worlds => {
@@ -53,17 +70,34 @@ test "nobody else can tell whether a team has bid, or what" with scenarios {
   })
 }
 
-// This is called for each of two users, on one server.
-fn set_up_users(name: Str) -> Customer {
+fn play_with_teams(scene: fn()) {
+  play(() => {
+    engineer = signed_in("engineer")
+    for name in access_test.names { _ = engineer.send(Server.teams.add("Team {name}")) }
+    scene()
+  })
+}
+
+fn play_during_bidding(scene: fn()) {
+  play_with_teams(() => {
+    engineer = signed_in("engineer")
+    base = engineer.send(Server.candidates.add(change("Base", 3)))
+    _ = engineer.send(Server.candidates.add(change("Top", 4, [base])))
+    open_for(engineer, 48h)
+    scene()
+  })
+}
+
+// This is called for each of two teams, on one server.
+fn set_up_team(name: Str) -> Customer {
   (signed_out, engineer) = (joined("old-{name}"), signed_in("engineer"))
-  team_id = engineer.send(Server.teams.add("Team {name}"))
-  (user, _) = invited(name, team_id)
-  _ = joined("new-{name}")
-  user.send(Server.seats.add_colleague("new-{name}@example.com"))
   expect signed_out.post("/_calls/sign_out", "").status() == 204
-  (leaver, leaver_id) = invited("left-{name}", team_id)
+  (member, _) =
+    invited(name, current(engineer).teams.first_where(it => it.name == "Team {name}")?.id)
+  leaver = teammate_of(member, "left-{name}")
+  disabling = Server.people.set_disabled(id_of(engineer, "left-{name}"), true)
   Customer {
-    people: [user],
+    people: [member],
     staff: [copy engineer],
     staff_only: [
       "/_calls/people/*", "/_calls/candidates/*", "/_calls/closing/*", "/_calls/samples/*",
@@ -72,6 +106,14 @@ fn set_up_users(name: Str) -> Customer {
       "/_calls/teams/remove", "/_calls/seats/assign",
     ],
     refused: [(signed_out, "/_calls/account/me")],
-    leavers: [(leaver, engineer.new_call(Server.people.set_disabled(leaver_id, true)))],
+    leavers: [(leaver, engineer.new_call(disabling))],
   }
+}
+
+fn set_up_bidder(name: Str) -> Customer {
+  team = set_up_team(name)
+  bid(team.people[0], [10, 60])
+  team.people[0].send(Server.bids.set_finished(1, true))
+  team.staff[0].send(Server.auction.extend(1, Clock.now() + 72h))
+  team
 }

@@ -167,3 +167,15 @@ test "the engineer opens, extends and calls off the bidding, as a team watches" 
     expect becomes_true(5s, () => team.screen().contains("The last round was called off"))
   })
 }
+
+test "a deadline with a mistyped year is shown, and the engineer can still close" with test_tabs {
+  play(() => {
+    engineer = prepared().engineer
+    open_for(engineer, 7_000 * 365 * 24h)
+    office = engineer.open_tab("/")
+    expect office.screen().contains("9022")
+    office.click("Close now")
+    office.click("Close and count")
+    expect office.is_visible("No change makes the release")
+  })
+}
