@@ -33,7 +33,7 @@ pub view Bidding(overview: Overview, closes_at: Moment, me: Me, own: OwnBids?) {
     <Progress overview={overview}/>
     <section>
       <h2>"The candidates"</h2>
-      <CandidateTable candidates={overview.candidates}/>
+      <CandidateTable all={overview.candidates}/>
     </section>
   }
   <TieRule/>

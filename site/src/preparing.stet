@@ -1,10 +1,6 @@
 // The auction before bidding opens. The engineer edits it, and the teams can read it.
-import calls
 import icons { Icon }
-import widgets/dialog
 import ../../src/auction { Overview }
-import ../../src/candidates
-import ../../src/listing { Listing }
 import ../../src/samples
 import ./candidate_table { CandidateTable }
 import ./deadline_forms { OpeningDialog }
@@ -46,11 +42,7 @@ pub view Preparing(overview: Overview, is_engineer: Bool) {
     if overview.candidates.is_empty() {
       <NoCandidates is_engineer={is_engineer}/>
     } else {
-      <CandidateTable candidates={overview.candidates} has_buttons={is_engineer}>
-        view buttons(listed) {
-          <RowButtons listed={listed} on.edit={@editing = :candidate(listed.id)}/>
-        }
-      </CandidateTable>
+      <CandidateTable all={overview.candidates} has_buttons={is_engineer} on.edit={@editing = :candidate(value)}/>
     }
   </section>
   <TieRule/>
@@ -76,23 +68,4 @@ view NoCandidates(is_engineer: Bool) {
       <p>"The release engineer hasn't listed any yet."</p>
     }
   </div>
-}
-
-view RowButtons(listed: Listing, on.edit) {
-  live decision = calls.deciding_on(listed.title)
-
-  <button class="ghost icon" aria-label="Edit {listed.title}" on.click={on.edit()}>
-    <Icon name={icons.pencil}/>
-  </button>
-  <button
-    class="ghost icon"
-    aria-label="Remove {listed.title}"
-    on.click={
-      if await dialog.confirm("Remove “{listed.title}”?", accept: "Remove", is_destructive: true) {
-        await Server.candidates.remove(listed.id, @decision.seen)
-      }
-    }
-  >
-    <Icon name={icons.trash_2}/>
-  </button>
 }
