@@ -1,4 +1,4 @@
-import test_tabs
+import test_tabs { role }
 import server/scenarios { TestClient, becomes_true, wait }
 import ./account { joined, signed_in }
 import ./candidates { change, current }
@@ -177,5 +177,22 @@ test "a deadline with a mistyped year is shown, and the engineer can still close
     office.click("Close now")
     office.click("Close and count")
     expect office.is_visible("No change makes the release")
+  })
+}
+
+test "during bidding, the engineer's page offers only the moves that she may make" with test_tabs {
+  play(() => {
+    engineer = prepared().engineer
+    _ = (engineer.send(Server.teams.add("Green")), joined("cy"))
+    open_for(engineer, 1h)
+    office = engineer.open_tab("/people")
+    office.click("Manage ann@example.com")
+    expect office.texts(role(:menuitem)) == ["Disable account"]
+    office.press("escape")
+    office.click("Manage cy@example.com")
+    expect office.texts(role(:menuitem))
+      == ["Put on Green", "Make release engineer", "Disable account"]
+    office.visit("/teams")
+    expect not office.is_visible("Add team") and not office.is_visible("Remove Red")
   })
 }

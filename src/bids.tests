@@ -126,6 +126,8 @@ test "a member sees what's left as they bid, and is stopped from overspending" w
     tab = ann.open_tab("/")
     expect tab.is_visible("100 of 100 credits left") and tab.is_visible("No bids yet")
     expect tab.texts(css(".bids .danger")) == ["This can't win, since there are only 10 hours."]
+    expect tab.has_text(css(".bids li:nth-child(2)"), "5 hours, or 9 with prerequisites")
+    expect tab.texts(css(".waits-on")) == ["Needs 1 Migration", "Needs 1 Migration"]
 
     tab.type("Credits on Checkout", "70")
     tab.type("Slide credits onto Migration", "45")
@@ -137,6 +139,9 @@ test "a member sees what's left as they bid, and is stopped from overspending" w
     tab.click("Seal bids")
     expect tab.is_visible("10 of 100 credits left") and tab.is_visible("Sealed by ann")
     expect tab.texts(css(".spent span")) == ["1", "2"] and pledges_of(ann) == [20, 70, 0, 0, 0]
+    whole = tab.bounding_box(css(".spent")).width
+    expect tab.bounding_boxes(css(".spent span")).map(box => (box.width * 100.0 / whole).round())
+      == [20.0, 70.0]
   })
 }
 

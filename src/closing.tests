@@ -1,6 +1,6 @@
 import tasks
 import server/scenarios { TestClient, becomes_true, kill, start, wait }
-import ./auction { Cast, bidding, prepared }
+import ./auction { Cast, bidding, open_for, prepared }
 import ./bids { bid, bidding_call }
 import ./candidates { current }
 import ./main { play }
@@ -60,6 +60,17 @@ test "an extended auction doesn't close at its first deadline" {
     engineer.send(Server.auction.extend(1, Clock.now() + 3h))
     wait(2h)
     expect current(engineer).phase is :bidding(_)
+  })
+}
+
+test "a second round counts its own bids, and none from the one that was called off" {
+  play(() => {
+    Cast { engineer, bo, .. } = contested()
+    engineer.send(Server.auction.call_off(1))
+    open_for(engineer, 1h)
+    bid(bo, [0, 0, 7, 0, 0])
+    wait(61m)
+    expect report_for(bo).standings.map(it => it.credits) == [0, 0, 7, 0, 0] and paid(bo) == [0, 7]
   })
 }
 

@@ -65,6 +65,21 @@ test "a loser's sentence says when it lost a tie, had room, or would have brough
   })
 }
 
+test "the nearest miss comes first, and every bar of credits has one scale" {
+  play(() => {
+    // Migration and Search win with 43. Search with Typo fix has 41 in fewer hours, and Checkout
+    // with Migration and Typo fix has 34 and a lower number, so each would win a tie.
+    cast = bidding()
+    bid(cast.ann, [0, 30, 0, 0, 0])
+    bid(cast.bo, [3, 0, 40, 1, 0])
+    tab = result_tab(cast)
+    expect tab.texts(css(".behind strong")) == ["Typo fix", "Checkout", "Rewrite"]
+    widths = tab.bounding_boxes(css(".backing span")).map(box => box.width)
+    expect widths.map(width => (width * 40.0 / widths[0]).round())
+      == [40.0, 3.0, 1.0, 2.0, 30.0, 9.0]
+  })
+}
+
 test "an auction with no bids has a result too" {
   play(() => {
     tab = result_tab(bidding())

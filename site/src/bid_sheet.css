@@ -11,7 +11,7 @@ form { max-width: none }
 .spent { display: flex; height: 1.25rem; margin-top: .25rem; overflow: hidden; border-radius: 4px; background: var(--accent) }
 .spent span {
   overflow: hidden; background: var(--team); color: var(--background); box-shadow: inset -1px 0 var(--card);
-  font-size: .6875rem; font-weight: 700; line-height: 1.25rem; text-align: center; transition: width .15s;
+  font-size: .6875rem; font-weight: 700; line-height: 1.25rem; text-align: center;
 }
 .saved { min-width: 9rem; margin: 0 }
 .saved small { display: block }

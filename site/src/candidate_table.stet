@@ -9,11 +9,7 @@ import ./layout { TeamLabel }
 import ./terms_parts { Number, Prerequisites }
 
 // `on.edit` is given a candidate's id.
-pub view CandidateTable(
-  all: List<Listing>,
-  has_buttons: Bool = false,
-  on.edit: Text,
-) {
+pub view CandidateTable(all: List<Listing>, has_buttons: Bool = false, on.edit: Text) {
   live columns = columns_for(has_buttons)
   live table = data_table.table(all, listed => listed.id, @columns)
 

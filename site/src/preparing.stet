@@ -42,7 +42,11 @@ pub view Preparing(overview: Overview, is_engineer: Bool) {
     if overview.candidates.is_empty() {
       <NoCandidates is_engineer={is_engineer}/>
     } else {
-      <CandidateTable all={overview.candidates} has_buttons={is_engineer} on.edit={@editing = :candidate(value)}/>
+      <CandidateTable
+        all={overview.candidates}
+        has_buttons={is_engineer}
+        on.edit={@editing = :candidate(value)}
+      />
     }
   </section>
   <TieRule/>
