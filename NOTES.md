@@ -12,7 +12,7 @@ The brief is silent on these. Each has the answer that the app gives today.
 ## Rules that must always hold
 Who may see and do what:
 
-- A **visitor** sees only the sign-in form. Someone who has joined, but isn't on a team, sees nothing of the auction or the teams.
+- A **visitor** sees only the sign-in form. Someone who has joined, but isn't on a team, sees only the rules and the made-up example.
 - A **team member** sees the candidates, the teams and the results. They see and change their own team's bids, and can add a colleague to their own team.
 - The **release engineer** lists the candidates, sets the hours and the credits, makes the teams, and opens and closes the bidding. She is never on a team, and never bids.
 
@@ -29,3 +29,17 @@ The auction:
 9. A team pays what it pledged on the winners, and nothing else.
 10. Each loser is told the fewest extra credits on it that would have got it aboard, or that none would have.
 11. A result never changes.
+
+## Other rules that a user would notice
+- An auction opens only with a candidate, two teams and a deadline that's still to come.
+- The engineer can move the deadline later, but not earlier and not once it has passed. She can close early, whether or not every team is done.
+- To mend the terms she calls the round off. They're copied to a new one, and the old bids are never opened.
+- "We're done" is a team's own word, and everyone sees it. The team can still change its bids.
+- Hours and credits are whole numbers, up to 9,999 and 100,000.
+- A change's number is its place in the list, and moves up if an earlier one is removed.
+- A change can't be removed while another needs it. One that can't fit may be listed, and bidders are warned.
+- The team that wrote a change gives it its color, and has no bearing on the count.
+- A person is on at most one team. A team's addresses are shown only to it and to the engineer.
+- The samples only go into an empty list. They bring four teams if there are none.
+- The next auction starts with no candidates, and the same teams, hours and credits. Past results stay, for anyone who is on a team.
+- Bids that haven't been sealed aren't kept on the device, and don't count.
