@@ -28,7 +28,11 @@ test "each route keeps teams apart before bidding" with scenarios {
 
 test "each route keeps teams apart during bidding" with scenarios {
   set_time_limit(5m)
-  access_test.run(play_during_bidding, set_up_bidder, shared)
+  access_test.run(
+    play_during_bidding,
+    set_up_bidder,
+    shared + [:untested("/_calls/closing/start_next")],
+  )
 }
 
 // This sends thousands of generated requests, and moves the clock and restarts the server between

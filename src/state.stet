@@ -62,13 +62,28 @@ pub type State {
 pub State is store.Tables
 
 // A new auction has no row until the engineer first changes it.
-pub fn State.auction(self) -> Auction { @auctions.get(@current) else Auction {} }
+pub fn State.auction(self) -> Auction {
+  claim if @auctions.row(@current) is some(saved) {
+    result == saved
+  } else {
+    result.stage is :draft
+  }
+
+  @auctions.get(@current) else Auction {}
+}
 
 pub fn State.members_of(self, team_id: Str) -> List<Text> {
   @seats.all_with_key(it => it.team, team_id).keys()
 }
 
-pub fn State.has_members(self, team_id: Str) -> Bool { @seats.count_by(it => it.team, team_id) > 0 }
+pub fn State.has_members(self, team_id: Str) -> Bool {
+  // The rules and the mutations both call this, so only this claim would notice a mistake in it.
+  claim every user_id: Text {
+    if @seats.row(user_id) == team_id { result }
+  }
+
+  @seats.count_by(it => it.team, team_id) > 0
+}
 
 pub const database = saved_state.Database<State>.new()
 
