@@ -120,6 +120,7 @@ test "each block is as wide as its hours, and threads run from a change to what 
     expect spans(tab, ".thread:not(.lost):not(.leftward)", 23.0) == ["2.5 to 7.0"]
     expect spans(tab, ".thread.lost.leftward", 23.0) == ["7.0 to 19.5"]
     expect tab.is_visible(role(:img, "Rewrite needs Migration")) and tab.count(css(".thread")) == 2
+    expect tab.texts(css("figcaption .team-label")) == ["No one team"]
     expect tab.texts(css(".labels li")) == [
       "2 Checkout 50 credits",
       "1 Migration 15 credits",

@@ -47,6 +47,7 @@ test "a newcomer can read the tie rule and the example" with test_tabs {
     expect tab.is_visible("The tie rule")
     tab.click("See an example result")
     expect tab.count(css(".aboard li")) + tab.count(css(".behind li")) == 12
+    expect tab.texts(css("figcaption .team-label")) == ["Checkout", "Mobile", "Platform", "Search"]
   })
 }
 

@@ -1,5 +1,5 @@
 /* Places are measured from the left, so the graphic keeps its direction in any language. */
-figure { direction: ltr; break-inside: avoid; print-color-adjust: exact }
+figure { isolation: isolate; direction: ltr; break-inside: avoid; print-color-adjust: exact }
 
 .labels { margin: 0; padding: 0; list-style: none }
 .labels li { height: 1.75rem; margin: 0 }
@@ -10,7 +10,7 @@ figure { direction: ltr; break-inside: avoid; print-color-adjust: exact }
 .below .pole { top: 0; opacity: .45 }
 
 /* A label's number sits on its pole. */
-.label { position: relative; display: flex; align-items: center; gap: .5rem; height: 100%; white-space: nowrap; cursor: default }
+.label { position: relative; z-index: 1; display: flex; align-items: center; gap: .5rem; height: 100%; white-space: nowrap; cursor: default }
 .above .label { translate: -.75rem }
 .below .label { flex-direction: row-reverse }
 .below .label :global(.ticket) { margin-right: -.75rem; border: 1.5px solid var(--team); background: var(--background); color: var(--team) }

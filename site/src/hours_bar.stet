@@ -150,10 +150,15 @@ view Arc(thread: Thread, ...div) {
 }
 
 view Key(closed: Report, is_squeezed: Bool) {
+  live authors = closed.standings.map(it => it.change.team)
+
   <figcaption>
     <p>
       "Written by"
-      for bill in closed.bills key bill.team.id { <TeamLabel team={bill.team}/> }
+      for bill in closed.bills key bill.team.id {
+        if @authors.has(bill.team) { <TeamLabel team={bill.team}/> }
+      }
+      if @authors.has(none) { <span class="team-label no-team">"No one team"</span> }
     </p>
     <p>
       "Each block is as wide as its hours"
