@@ -9,6 +9,9 @@ import ./state { Auction, State, database }
 import ./terms { Credits, Terms }
 
 export mutation close_now(_: Staff, edit db: State, edit tx: Tx, number: Int) {
+  claim if (old db).takes_bids(number, tx.now) { succeeds }
+  claim if succeeds { db.auctions.row(number)?.stage is some(:closed(_)) }
+
   if db.auctions.get(number)?.stage is some(:closed(_)) { return }
   _ = auction.open_auction(db, number, tx.now)
   close(edit db, tx.now)
@@ -20,6 +23,8 @@ pub fn close_at_deadlines() {
 }
 
 fn close_when_due(edit db: State, edit tx: Tx, number: Int) {
+  claim db.auctions.row(number)?.stage is some(:closed(_))
+
   if number != db.current or db.auction().stage is not :open(closes_at) or tx.now < closes_at {
     panic("only the current auction can be open, and its deadline has come")
   }
@@ -29,19 +34,28 @@ fn close_when_due(edit db: State, edit tx: Tx, number: Int) {
 
 // This is the only place where the teams' bids are opened together.
 pub fn close(edit db: State, now: Moment) {
-  claim db.auctions.row(db.current)?.stage is some(:closed(_))
+  claim db.auctions.differs_only_at(old db.auctions, db.current)
+  claim db.auction().terms == (old db).auction().terms
+  claim db.auction().stage is :closed(decided)
+    and decided.closed_at == now
+    and decided.fates == outcome.ballot_of(db.auction().terms, decided.bids).fates()
+    and decided.bids.map(it => it.team) == db.teams.entries().map(entry => entry.1)
+    and every it in decided.bids { db.has_pledged(it.team.id, it.pledges) }
 
   given = db.auction().terms
-  bids = db.teams.all().values().map(team => {
-    sealed = db.sheets.get((db.current, team.id))
-    sheet = if sealed is some(row) { row.read(private_rows.read_as(team.id)) } else { none }
-    TeamBids { team, pledges: sheet?.pledges else List.filled(given.candidates.size, Credits(0)) }
-  })
-
+  bids = db.teams.all().values().map(team => TeamBids { team, pledges: unseal(db, team.id) })
   db.auctions.put(db.current, Auction {
     terms: given,
     stage: :closed(outcome.decide(given, bids, now)),
   })
+}
+
+fn unseal(db: State, team_id: Text) -> List<Credits> {
+  claim db.has_pledged(team_id, result)
+
+  sealed = db.sheets.get((db.current, team_id))
+    else return List.filled(db.auction().terms.candidates.size, Credits(0))
+  sealed.read(private_rows.read_as(team_id))?.pledges else panic("a sheet's owner is its team")
 }
 
 // Starts an empty auction with the same hours and credits. The result of the last one is kept.

@@ -63,6 +63,23 @@ pub State is saved_state.Stored {
 
     kept_shippable = tx.keeps_rule("the winners fit, and have their prerequisites", shippable)
     proved require kept_shippable
+
+    as_sealed = auctions.all_changes(before.auctions, (number, _, auction) => {
+      some(Auction { terms: given, stage: :closed(decided) }) = auction else return true
+      before.are_sealed_bids(number, given, decided.bids)
+    })
+
+    kept_as_sealed = tx.keeps_rule("a result has each team's bids, as it sealed them", as_sealed)
+    proved require kept_as_sealed
+
+    // This has no guard, since counting a second time would double the wait at closing.
+    if not tx.skips_proof {
+      proved require every number: Int {
+        if after.auctions.row(number) is some(auction) and before.auctions.row(number) != auction {
+          auction.is_counted()
+        }
+      }
+    }
   }
 
   fn invariants(before: State, after: State, edit checks: saved_state.Checks) {
@@ -100,7 +117,8 @@ fn Actor.may_change(self, was: Auction, becomes: Auction) -> Bool {
     (:draft, :open(closes_at)) => @is_engineer and @now < closes_at
     (:open(closes_at), :open(later)) => @is_engineer and @now < closes_at <= later
     (:open(closes_at), :called_off) => @is_engineer and @now < closes_at
-    (:open(closes_at), :closed(_)) => @is_engineer or @now >= closes_at
+    (:open(closes_at), :closed(decided)) =>
+      (@is_engineer or @now >= closes_at) and decided.closed_at == @now
     else => false
   }
 }
@@ -118,6 +136,23 @@ fn is_affordable(sealed: Private<Sheet>, given: Terms) -> Bool {
   sealed.read(private_rows.read_as(sealed.owner)) is some(sheet)
     and sheet.pledges.size == given.candidates.size
     and sheet.pledges.sum() <= given.credits
+}
+
+// Whether `bids` lists the teams, each with its own sheet's pledges, or with zeros if it has none.
+// This shares no code with the closing, since it's what the closing is checked against.
+fn State.are_sealed_bids(self, number: Int, given: Terms, bids: [TeamBids]) -> Bool {
+  bids.map(it => it.team) == @teams.all().values()
+    and bids.all(it => match @sheets.get((number, it.team.id)) {
+      some(sealed) => sealed.read(private_rows.read_as(it.team.id))?.pledges == it.pledges
+      none => it.pledges.size == given.candidates.size and it.pledges.all(credits => credits == 0)
+    })
+}
+
+// If it has closed, its fates are the count of the bids that it saved.
+spec fn Auction.is_counted(self) -> Bool {
+  if @stage is :closed(decided) {
+    decided.fates == outcome.ballot_of(@terms, decided.bids).fates()
+  }
 }
 
 fn State.has_ended(self, number: Int) -> Bool {

@@ -6,7 +6,7 @@ import server/members
 import server/private_rows { Private }
 import server/saved_state
 import server/store
-import ./outcome { Outcome }
+import ./outcome { Outcome, TeamBids }
 import ./roles { Role }
 import ./terms { Credits, Terms }
 
@@ -70,6 +70,18 @@ pub fn State.auction(self) -> Auction {
   }
 
   @auctions.get(@current) else Auction {}
+}
+
+pub spec fn State.takes_bids(self, number: Int, now: Moment) -> Bool {
+  number == @current and @auctions.row(number)?.stage is some(:open(closes_at)) and now < closes_at
+}
+
+// Whether these are a team's pledges in the current auction. One that hasn't bid pledges nothing.
+pub spec fn State.has_pledged(self, team_id: Text, pledges: [Credits]) -> Bool {
+  match @sheets.row((@current, team_id)) {
+    some(sealed) => sealed.read(private_rows.read_as(team_id))?.pledges == pledges
+    none => pledges.size == @auction().terms.candidates.size and pledges.all(it => it == 0)
+  }
 }
 
 pub fn State.members_of(self, team_id: Str) -> List<Text> {

@@ -19,15 +19,19 @@ const sample_terms = Terms {
   ],
 }
 
-// Ann is on Red and Bo is on Blue. Nobody is on Green, and Cy has no team.
+// Ann is on Red and Bo is on Blue. Nobody is on Green, and Cy has no team. Once bidding has opened,
+// Blue has a bid.
 fn sample_state(stage: Stage) -> State {
   var db = State {}
-  for id in ["red", "blue", "green"] { db.teams.put(id, Team { id, name: id, color: 0 }) }
+  for id in ["red", "blue", "green"] { db.teams.put(id, team_named(id)) }
   db.seats.put("ann", "red")
   db.seats.put("bo", "blue")
   set_stage(edit db, stage)
+  if stage is not :draft { put_sheet(edit db, "blue", [1, 4, 0]) }
   db
 }
+
+fn team_named(name: TeamName) -> Team { Team { id: name, name, color: 0 } }
 
 fn set_stage(edit db: State, stage: Stage) {
   db.auctions.put(1, Auction { terms: sample_terms, stage })
@@ -134,10 +138,43 @@ test "only a team says that it has finished" {
   expect not is_allowed(bidding, each("bo", "engineer"), db => db.finished.put((1, "red"), noon))
 }
 
-fn closed_with(fates: List<Fate>) -> Stage { :closed(Outcome { closed_at: noon, bids: [], fates }) }
+fn bids_of(name: TeamName, pledges: List<Credits>) -> TeamBids {
+  TeamBids { team: team_named(name), pledges }
+}
+
+const sealed_bids: List<TeamBids> = [
+  bids_of("blue", [1, 4, 0]),
+  bids_of("green", [0, 0, 0]),
+  bids_of("red", [0, 0, 0]),
+]
+
+fn closed_with(fates: List<Fate>, bids: List<TeamBids> = sealed_bids, at: Moment = noon) -> Stage {
+  :closed(Outcome { closed_at: at, bids, fates })
+}
 
 const lost: Fate = :short(1, 0)
 const base_and_top = closed_with([:aboard, :aboard, lost])
+
+test "a result has each team's bids, as it sealed them" {
+  [blue, green, red] = sealed_bids[..] else panic("there are three teams")
+  tampered: List<List<TeamBids>> = [
+    [green, red],                                                    // a bidder left out
+    [blue, red],                                                     // a team with no bids left out
+    [blue, blue, green, red],                                        // counted twice
+    [bids_of("blue", [4, 1, 0]), green, red],                        // moved to another change
+    [bids_of("blue", [0, 0, 0]), green, red],                        // dropped
+    [blue, green, bids_of("red", [1, 0, 0])],                        // made up
+    [bids_of("blue", [0, 0, 0]), green, bids_of("red", [1, 4, 0])],  // under another team
+  ]
+
+  result = closed_with([:aboard, :aboard, lost], bids: tampered[each(0..7)])
+  expect not is_allowed(bidding, "engineer", db => set_stage(edit db, result))
+}
+
+test "a result says when it closed" {
+  backdated = closed_with([:aboard, :aboard, lost], at: noon - 1m)
+  expect not is_allowed(bidding, "engineer", db => set_stage(edit db, backdated))
+}
 
 test "the winners fit the hours, and have all their prerequisites" {
   expect is_allowed(bidding, "engineer", db => set_stage(edit db, base_and_top))
