@@ -42,6 +42,21 @@ pub fn close(edit db: State, now: Moment) {
     and decided.bids.map(it => it.team) == db.teams.entries().map(entry => entry.1)
     and every it in decided.bids { db.has_pledged(it.team.id, it.pledges) }
 
+  // No sealed bid is left out, no team is counted twice, and none is counted for more than it
+  // holds.
+  claim if (old db).is_valid() and (old db).auction().stage is :open(_) {
+    db.auction().stage is :closed(decided)
+      and (every team_id: Text {
+        if db.sheets.row((db.current, team_id)) is not none {
+          any it in decided.bids { it.team.id == team_id }
+        }
+      })
+      and every at, it in decided.bids {
+        it.pledges.sum() <= db.auction().terms.credits
+          and every earlier in 0..at { decided.bids[earlier].team.id != it.team.id }
+      }
+  }
+
   given = db.auction().terms
   bids = db.teams.all().values().map(team => TeamBids { team, pledges: unseal(db, team.id) })
   db.auctions.put(db.current, Auction {

@@ -20,8 +20,13 @@ import ./secrecy
 import ./state { database }
 
 // Only these can look inside a team's bids. The first gives a user their own team's, the second
-// closes the auction as it opens them, and the rules keep nothing that they read.
-claim never uses private_rows.read_as except [access.own_sheet, closing.close, state.State.rules]
+// closes the auction as it opens them, and the rules and invariants keep nothing that they read.
+claim never uses private_rows.read_as except [
+  access.own_sheet,
+  closing.close,
+  state.State.rules,
+  state.State.invariants,
+]
 
 fn main() {
   system.private_file_modes()  // so that this machine's other users can't read what it saves

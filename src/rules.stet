@@ -72,8 +72,8 @@ pub State is saved_state.Stored {
     kept_as_sealed = tx.keeps_rule("a result has each team's bids, as it sealed them", as_sealed)
     proved require kept_as_sealed
 
-    // This has no guard, since counting a second time would double the wait at closing.
     if not tx.skips_proof {
+      // This has no guard, since counting a second time would double the wait at closing.
       proved require every number: Int {
         if after.auctions.row(number) is some(auction) and before.auctions.row(number) != auction {
           auction.is_counted()
@@ -89,6 +89,11 @@ pub State is saved_state.Stored {
       candidates => terms.is_well_formed(candidates),
     )
     checks.guard_rule("every prerequisite is listed, and nothing needs itself", is_well_formed)
+
+    // A start tests the stored rows against an empty `before`. Every change is proved to keep this.
+    is_sound = before.teams.size() > 0 or after.has_valid_rows()
+    checks.guard_rule("every seat and sealed bid belongs to a team", is_sound)
+    proved require if before.is_valid() and is_sound and checks.have_passed() { after.is_valid() }
   }
 }
 

@@ -133,6 +133,36 @@ test "a team never pledges more than it holds" {
   expect not is_allowed(bidding, "ann", db => put_sheet(edit db, "red", [5, 1, 5]))
 }
 
+test "the stored rows are tested when there's nothing before them, as at a start" {
+  (empty, has_team) = (State {}, each(true, false))
+  var db = copy empty, tx = saved_state.fake_tx("engineer", noon, Role.engineer.rank())
+  if has_team { db.teams.put("red", team_named("red")) }
+  db.seats.put("ann", "red")
+  saved_state.run_rules(empty, db, edit tx)
+  expect (tx.broken_rule is none) == has_team
+}
+
+test "a server doesn't start on a seat or a sealed bid that has no team" {
+  expect would_start(db => {})
+  expect not would_start(db => db.teams.put("pink", team_named("red")))
+  expect not would_start(db => db.seats.put("cy", "pink"))
+  expect not would_start(db => put_sheet(edit db, "pink", [1, 2, 3]))
+}
+
+test "a server doesn't start on a sealed bid that couldn't be counted" {
+  expect not would_start(db => put_sheet(edit db, "red", [1, 2]))
+  expect not would_start(db => put_sheet(edit db, "red", [5, 1, 5]))
+  expect not would_start(db => put_sheet(edit db, "red", [1, 2, 3], number: 2))
+  expect not would_start(db => set_stage(edit db, :draft))
+  expect not would_start(db => db.sheets.put((1, "red"), db.sheets.get((1, "blue")) else return))
+}
+
+fn would_start(spoil: fn(edit State)) -> Bool {
+  var db = sample_state(bidding)
+  spoil(edit db)
+  db.has_valid_rows()
+}
+
 test "only a team says that it has finished" {
   expect is_allowed(bidding, "ann", db => db.finished.put((1, "red"), noon))
   expect not is_allowed(bidding, each("bo", "engineer"), db => db.finished.put((1, "red"), noon))
