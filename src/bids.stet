@@ -6,6 +6,7 @@ import server/private_rows { Private }
 import ./access
 import ./account
 import ./auction
+import ./roles { Role }
 import ./state { Sheet, State }
 import ./terms { Candidate, Credits }
 
@@ -20,6 +21,19 @@ pub data OwnBids { bids: Bids, last_saved: Signature? }
 
 // This is none for someone who has no team.
 export query mine(user: User, db: State) -> OwnBids? {
+  claim if db.is_valid() {
+    succeeds
+      and (result is not none)
+        == (user.role < Role.engineer.rank() and db.seats.row(user.id) is not none)
+  }
+
+  // A team is shown what it has sealed, with each pledge beside its own candidate.
+  claim if succeeds and db.is_valid() and db.auction().stage is :open(_) and result is some(own) {
+    db.seats.row(user.id) is some(team_id)
+      and own.bids.all.map(bid => bid.id) == db.auction().terms.candidates.map(it => it.id)
+      and db.has_pledged(team_id, pledges_in(own.bids))
+  }
+
   if access.team_of(db, user) is none { return none }
   sheet = access.own_sheet(db, user)
   OwnBids {
@@ -48,6 +62,27 @@ export mutation save(
   number: Int,
   change: Edit<Bids>,
 ) -> Bids {
+  // `over` gives the bids that were sent, unless a teammate has saved others since they were begun.
+  spec shown = bids_of((old db).auction().terms.candidates, access.own_sheet(old db, user))
+
+  // A valid bid is accepted.
+  claim if change.over(shown) returns sent {
+    if is_valid_bid(old db, user, number, tx.now, sent) { succeeds }
+  }
+
+  // No other is, and it's sealed as it was sent, under the sender's team.
+  claim if succeeds {
+    is_valid_bid(old db, user, number, tx.now, change.over(shown))
+      and db.seats.row(user.id) is some(team_id)
+      and db.sheets.differs_only_at(old db.sheets, (number, team_id))
+      and db.sheets.row((number, team_id)) is not none
+      and db.has_pledged(team_id, pledges_in(change.over(shown)))
+      and db.has_pledged(team_id, pledges_in(result))
+  }
+
+  // It changes nothing but the sheets.
+  claim identical(db, State { ..old db, sheets: db.sheets })
+
   team_id = access.own_team_id(db, user)
   given = auction.open_auction(db, number, tx.now).terms
   bids = change.over(bids_of(given.candidates, access.own_sheet(db, user)))
@@ -60,6 +95,22 @@ export mutation save(
   sheet = Sheet { pledges, saved_by: user.id, saved_at: tx.now }
   db.sheets.put((number, team_id), Private(team_id, sheet))
   bids_of(given.candidates, sheet)
+}
+
+spec fn pledges_in(bids: Bids) -> [Credits] { bids.all.map(bid => bid.credits else 0) }
+
+spec fn may_bid(db: State, user: User, number: Int, now: Moment) -> Bool {
+  user.role < Role.engineer.rank()
+    and db.seats.row(user.id) is not none
+    and db.takes_bids(number, now)
+}
+
+// A team's member sends it in time, with a pledge for each candidate, and the team can afford it.
+spec fn is_valid_bid(db: State, user: User, number: Int, now: Moment, sent: Bids) -> Bool {
+  given = db.auction().terms
+  may_bid(db, user, number, now)
+    and sent.all.map(bid => bid.id) == given.candidates.map(candidate => candidate.id)
+    and pledges_in(sent).sum() <= given.credits
 }
 
 fn check_affordable(pledges: [Credits], allowance: Int) {
@@ -80,6 +131,12 @@ export mutation set_finished(
   number: Int,
   is_finished: Bool,
 ) {
+  claim succeeds == may_bid(old db, user, number, tx.now)
+  claim if succeeds {
+    db.seats.row(user.id) is some(team_id)
+      and (db.finished.row((number, team_id)) is not none) == is_finished
+  }
+
   team_id = access.own_team_id(db, user)
   _ = auction.open_auction(db, number, tx.now)
   if is_finished {

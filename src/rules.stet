@@ -54,7 +54,8 @@ pub State is saved_state.Stored {
     proved require kept_affordable
 
     own_word = finished.all_changes(before.finished, (key, _, _) => actor.may_bid(before, key))
-    tx.guard_rule("only a team says that it has finished", own_word)
+    kept_own_word = tx.keeps_rule("only a team says that it has finished", own_word)
+    proved require kept_own_word
 
     shippable = auctions.all_changes(before.auctions, (_, _, auction) => {
       some(Auction { terms: given, stage: :closed(decided) }) = auction else return true
