@@ -22,6 +22,15 @@ pub data Overview {
 
 // This is none for someone who is waiting to be put on a team.
 export query current(user: User, db: State) -> Overview? {
+  claim if succeeds and result is some(shown) {
+    match db.auction().stage {
+      :draft | :called_off => shown.phase is :preparing
+      :open(closes_at) => shown.phase is :bidding(deadline) and deadline == closes_at
+      :closed(decided) =>
+        shown.phase is :closed(closed) and closed.reports(db.auction().terms, decided)
+    }
+  }
+
   if not access.is_admitted(db, user) { return none }
   overview(db)
 }

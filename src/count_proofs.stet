@@ -8,7 +8,7 @@ pub proof fn shortfall_is_exact(ballot: Ballot, recount: Ballot, position: Posit
   claim match ballot.fate(ballot.winner(), position) {
     :aboard => has(recount.winner(), position)
     :short(credits, rival) => if extra >= credits {
-      recount.winner() == rival
+      recount.winner() == rival and has(rival, position) and extra >= 1
     } else {
       not has(recount.winner(), position)
     }
@@ -25,7 +25,7 @@ pub proof fn shortfall_is_exact(ballot: Ballot, recount: Ballot, position: Posit
   }
 }
 
-spec fn is_topped_up(ballot: Ballot, recount: Ballot, position: Int, extra: Int) -> Bool {
+pub spec fn is_topped_up(ballot: Ballot, recount: Ballot, position: Int, extra: Int) -> Bool {
   recount.hours == ballot.hours
     and recount.entries.size == ballot.entries.size
     and every at, entry in ballot.entries {

@@ -9,6 +9,8 @@ pub data TeamBids { team: Team, pledges: List<Credits> }
 // `fates` and each team's `pledges` are in the order of the candidates.
 pub data Outcome { closed_at: Moment, bids: List<TeamBids>, fates: List<Fate> }
 
+pub fn Outcome.has_every_pledge(self) -> Bool { @bids.all(it => it.pledges.size == @fates.size) }
+
 pub fn decide(given: Terms, take bids: List<TeamBids>, now: Moment) -> Outcome {
   claim can_ship(given, result.fates)
   claim result.bids == bids and result.fates == ballot_of(given, bids).fates()

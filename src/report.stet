@@ -1,10 +1,12 @@
 // A closed auction, as the page shows it.
+part report_proofs
+
 import fields
-import ./count { Slate }
+import ./count { Ballot, Fate, Slate }
 import ./listing { Listing, Settings }
 import ./outcome { Outcome, TeamBids }
 import ./teams { TeamTag }
-import ./terms { Terms }
+import ./terms { Position, Terms }
 
 // With `credits` more, a loser would have won. The changes numbered in `joins` would have come
 // aboard with it, and those in `displaces` would have stayed behind.
@@ -26,6 +28,9 @@ pub data Report {
 }
 
 pub fn report_of(given: Terms, decided: Outcome) -> Report {
+  require decided.has_every_pledge() and decided.fates.size == given.candidates.size
+  claim result.reports(given, decided)
+
   changes = listing.listings(given.candidates, decided.bids.map(it => it.team))
   Report {
     settings: listing.settings_of(given),
@@ -36,6 +41,11 @@ pub fn report_of(given: Terms, decided: Outcome) -> Report {
 }
 
 fn standing_of(decided: Outcome, change: Listing) -> Standing {
+  require decided.has_every_pledge()
+  claim result.change == change
+  claim result.shows_backing(decided.bids, change.number - 1)
+  claim result.verdict.tells(decided, change.number - 1)
+
   position = change.number - 1
   backers = decided.bids
     .map(it => Backer { team: teams.tag_of(it.team), credits: it.pledges[position] })
@@ -51,8 +61,17 @@ fn standing_of(decided: Outcome, change: Listing) -> Standing {
 }
 
 fn shortfall_of(decided: Outcome, loser: Int, credits: Int, rival: Slate) -> Shortfall {
+  require decided.has_every_pledge()
+  claim result.credits == credits and result.explains(decided, loser, rival)
+
   var joins = List<Int>(), displaces = List<Int>(), winners_lead = 0
   for position, fate in decided.fates {
+    invariant winners_lead
+      == range_list(0, position)
+          .sum(at => if decided.fates[at] is :aboard { credits_on(decided.bids, at) } else { 0 })
+        - range_list(0, position)
+          .sum(at => if count.has(rival, at) { credits_on(decided.bids, at) } else { 0 })
+
     is_winner = fate is :aboard
     if is_winner == count.has(rival, position) { continue }
     backing = outcome.backing(decided.bids, position)
@@ -69,6 +88,8 @@ fn shortfall_of(decided: Outcome, loser: Int, credits: Int, rival: Slate) -> Sho
 }
 
 fn bill_of(given: Terms, decided: Outcome, team_bids: TeamBids) -> Bill {
+  claim result.charges(given, decided.fates, team_bids)
+
   paid = outcome.price(team_bids.pledges, decided.fates)
   Bill {
     team: teams.tag_of(team_bids.team),
@@ -76,4 +97,90 @@ fn bill_of(given: Terms, decided: Outcome, team_bids: TeamBids) -> Bill {
     paid,
     kept: given.credits - paid,
   }
+}
+
+// ## What a report has to say
+
+// It has a standing for each candidate and a bill for each team, in their saved order.
+pub spec fn Report.reports(self, given: Terms, decided: Outcome) -> Bool {
+  @closed_at == decided.closed_at
+    and @settings == Settings { title: given.title, hours: given.hours, credits: given.credits }
+    and @standings.size == given.candidates.size
+    and @bills.size == decided.bids.size
+    and (every at, standing in @standings {
+      standing.change.describes(given.candidates, at)
+        and standing.shows_backing(decided.bids, at)
+        and standing.verdict.tells(decided, at)
+    })
+    and every at, bill in @bills { bill.charges(given, decided.fates, decided.bids[at]) }
+}
+
+// Each team that pledged on it is listed with that pledge, the largest first, and no other is.
+pub spec fn Standing.shows_backing(self, bids: [TeamBids], position: Int) -> Bool {
+  @credits == credits_on(bids, position)
+    and @backers.sum(backer => backer.credits) == @credits
+    and (every backer in @backers {
+      backer.credits > 0 and any it in bids {
+        backer.team.names(it.team) and backer.credits == it.pledges[position]
+      }
+    })
+    and (every it in bids {
+      if it.pledges[position] > 0 {
+        any backer in @backers {
+          backer.team.names(it.team) and backer.credits == it.pledges[position]
+        }
+      }
+    })
+    and every at in 1..@backers.size { @backers[at - 1].credits >= @backers[at].credits }
+}
+
+pub spec fn Verdict.tells(self, decided: Outcome, position: Int) -> Bool {
+  match decided.fates[position] {
+    :aboard => self is :aboard
+    :too_big => self is :too_big
+    :short(credits, rival) => self is :short(shortfall)
+      and shortfall.credits == credits
+      and shortfall.explains(decided, position, rival)
+  }
+}
+
+// It names just the changes in which the rival slate differs from the winners, each once. It speaks
+// of a tie just when the two have equal credits, and the rival would have pushed a winner out.
+pub spec fn Shortfall.explains(self, decided: Outcome, loser: Int, rival: Slate) -> Bool {
+  positions = range_list(0, decided.fates.size)
+  @joins
+      == positions
+        .filter(at => at != loser and count.has(rival, at) and decided.fates[at] is not :aboard)
+        .map(at => at + 1)
+    and @displaces
+      == positions
+        .filter(at => not count.has(rival, at) and decided.fates[at] is :aboard)
+        .map(at => at + 1)
+    and @lost_a_tie
+      == (not @displaces.is_empty()
+        and positions.sum(at => if decided.fates[at] is :aboard {
+          credits_on(decided.bids, at)
+        } else {
+          0
+        })
+          == positions.sum(at => if count.has(rival, at) {
+            credits_on(decided.bids, at)
+          } else {
+            0
+          }))
+}
+
+pub spec fn credits_on(bids: [TeamBids], position: Int) -> Int {
+  bids.sum(it => Int(it.pledges.get(position) else 0))
+}
+
+// A team pays what it pledged on the winners, and keeps the rest of its credits.
+pub spec fn Bill.charges(self, given: Terms, fates: [Fate], team_bids: TeamBids) -> Bool {
+  pledges = team_bids.pledges
+  @team.names(team_bids.team)
+    and @pledged == pledges.sum()
+    and @paid == range_list(0, fates.size)
+      .sum(at => if fates[at] is :aboard { Int(pledges[at]) } else { 0 })
+    and 0 <= @paid <= @pledged
+    and @paid + @kept == given.credits
 }

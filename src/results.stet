@@ -20,6 +20,14 @@ export query list(user: User, db: State) -> List<Past> {
 }
 
 export query one(user: User, db: State, number: Int) -> Report {
+  claim succeeds
+    == (access.is_admitted(db, user) and db.auctions.row(number)?.stage is some(:closed(_)))
+  claim if succeeds {
+    db.auctions.row(number) is some(auction)
+      and auction.stage is :closed(decided)
+      and result.reports(auction.terms, decided)
+  }
+
   access.admit(db, user)
   if db.auctions.get(number) is some(auction) and auction.stage is :closed(decided) {
     return report.report_of(auction.terms, decided)

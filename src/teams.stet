@@ -14,6 +14,10 @@ pub data TeamTag { key id: Text, name: TeamName, color: Int }
 
 pub fn tag_of(team: Team) -> TeamTag { TeamTag { id: team.id, name: team.name, color: team.color } }
 
+pub spec fn TeamTag.names(self, team: Team) -> Bool {
+  @id == team.id and @name == team.name and @color == team.color
+}
+
 pub data Teammate { key id: Text, name: Text, email: Text? }
 pub data Roster { team: TeamTag, members: List<Teammate> }
 

@@ -1,0 +1,64 @@
+// Proves that a report's figures agree with the count, and with one another.
+part of report
+
+// Recounts with as many more credits as a loser's sentence asks for. The loser then wins, and the
+// other winners change by just the changes that the sentence names.
+pub proof fn sentence_comes_true(
+  ballot: Ballot,
+  decided: Outcome,
+  loser: Position,
+  shortfall: Shortfall,
+  recount: Ballot,
+) {
+  require decided.fates == ballot.fates() and loser < decided.fates.size
+  require Verdict.short(shortfall).tells(decided, loser)
+  require count.is_topped_up(ballot, recount, loser, shortfall.credits)
+  claim shortfall.credits >= 1
+  claim every at, fate in decided.fates {
+    count.has(recount.winner(), at)
+      == (at == loser
+        or shortfall.joins.has(at + 1)
+        or (fate is :aboard and not shortfall.displaces.has(at + 1)))
+  }
+
+  count.shortfall_is_exact(ballot, ballot, loser, 0)
+  count.shortfall_is_exact(ballot, recount, loser, shortfall.credits)
+  :short(_, rival) = decided.fates[loser] else return
+  prove every at in 0..decided.fates.size {
+    shortfall.joins.has(at + 1)
+        == (at != loser and count.has(rival, at) and decided.fates[at] is not :aboard)
+      and shortfall.displaces.has(at + 1)
+        == (not count.has(rival, at) and decided.fates[at] is :aboard)
+  } by {
+    names_each_difference(decided, loser, shortfall, rival, at)
+  }
+}
+
+proof fn names_each_difference(
+  decided: Outcome,
+  loser: Int,
+  shortfall: Shortfall,
+  rival: Slate,
+  at: Int,
+) {
+  require 0 <= at < decided.fates.size and shortfall.explains(decided, loser, rival)
+
+  spec is_winner = decided.fates[at] is :aboard
+  claim shortfall.joins.has(at + 1) == (at != loser and count.has(rival, at) and not is_winner)
+  claim shortfall.displaces.has(at + 1) == (not count.has(rival, at) and is_winner)
+
+  prove range_list(0, decided.fates.size)[at] == at
+}
+
+// Together the teams pay just the credits that are behind the winners.
+pub proof fn bills_add_up(given: Terms, fates: [Fate], bids: [TeamBids], bills: [Bill]) {
+  require bills.size == bids.size and every it in bids { it.pledges.size == fates.size }
+  require every at, bill in bills { bill.charges(given, fates, bids[at]) }
+  claim bills.sum(bill => bill.paid)
+    == range_list(0, fates.size)
+      .sum(at => if fates[at] is :aboard { credits_on(bids, at) } else { 0 })
+
+  if bids.size > 0 {
+    bills_add_up(given, fates, bids[..bids.size - 1], bills[..bills.size - 1])
+  }
+}
