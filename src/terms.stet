@@ -66,8 +66,23 @@ pub fn is_well_formed(candidates: [Candidate]) -> Bool {
 // Takes out a candidate that no other needs. Those after it move up, and are still needed by the
 // same ones.
 pub fn without(candidates: Candidates, position: Position) -> Candidates {
+  require position < candidates.size
+  proved require every candidate in candidates { not candidate.needs.has(position) }
+  claim result.size == candidates.size - 1
+  claim every at, kept in result {
+    was = candidates[if at < position { at } else { at + 1 }]
+    kept == Candidate { ..was, needs: kept.needs }
+      and kept.needs.size == was.needs.size
+      and every which, need in kept.needs {
+        was.needs[which] == (if need < position { need } else { need + 1 })
+      }
+  }
+
   var rest = List<Candidate>()
   for at, candidate in candidates {
+    // Without this, the proof takes a long search.
+    invariant rest.size == (if at <= position { at } else { at - 1 })
+
     if at == position { continue }
     needs = candidate.needs.map(need => if need > position { Position(need - 1) } else { need })
     rest.push(Candidate { ..candidate, needs })
