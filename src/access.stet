@@ -47,10 +47,10 @@ pub fn own_sheet(db: State, user: User) -> Sheet? {
   claim if result is not none {
     user.role < roles.Role.engineer.rank()
       and db.seats.row(user.id) is some(team_id)
-      and db.sheets.row((db.current, team_id))?.owner == team_id
+      and db.sealed(team_id)?.owner == team_id
   }
 
   team_id = try seat_of(db, user)
-  sealed = try db.sheets.get((db.current, team_id))
+  sealed = try db.sheet_of(team_id)
   sealed.read(private_rows.read_as(team_id))
 }

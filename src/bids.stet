@@ -2,7 +2,6 @@
 // them away.
 import calls { Edit }
 import server/backend { Tx, User }
-import server/private_rows { Private }
 import ./access
 import ./account
 import ./auction
@@ -70,18 +69,15 @@ export mutation save(
     if is_valid_bid(old db, user, number, tx.now, sent) { succeeds }
   }
 
-  // No other is, and it's sealed as it was sent, under the sender's team.
+  // No other is, and it's sealed as it was sent, under the sender's team. Nothing else changes.
   claim if succeeds {
     is_valid_bid(old db, user, number, tx.now, change.over(shown))
       and db.seats.row(user.id) is some(team_id)
-      and db.sheets.differs_only_at(old db.sheets, (number, team_id))
-      and db.sheets.row((number, team_id)) is not none
+      and db.differs_only_in_sheet(old db, team_id)
+      and db.sealed(team_id) is not none
       and db.has_pledged(team_id, pledges_in(change.over(shown)))
       and db.has_pledged(team_id, pledges_in(result))
   }
-
-  // It changes nothing but the sheets.
-  claim identical(db, State { ..old db, sheets: db.sheets })
 
   team_id = access.own_team_id(db, user)
   given = auction.open_auction(db, number, tx.now).terms
@@ -93,7 +89,7 @@ export mutation save(
   pledges: List<Credits> = bids.all.map(bid => bid.credits else 0)
   check_affordable(pledges, given.credits)
   sheet = Sheet { pledges, saved_by: user.id, saved_at: tx.now }
-  db.sheets.put((number, team_id), Private(team_id, sheet))
+  db.seal(team_id, sheet)
   bids_of(given.candidates, sheet)
 }
 

@@ -47,7 +47,7 @@ pub fn close(edit db: State, now: Moment) {
   claim if (old db).is_valid() and (old db).auction().stage is :open(_) {
     db.auction().stage is :closed(decided)
       and (every team_id: Text {
-        if db.sheets.row((db.current, team_id)) is not none {
+        if db.sealed(team_id) is not none {
           any it in decided.bids { it.team.id == team_id }
         }
       })
@@ -68,8 +68,8 @@ pub fn close(edit db: State, now: Moment) {
 fn unseal(db: State, team_id: Text) -> List<Credits> {
   claim db.has_pledged(team_id, result)
 
-  sealed = db.sheets.get((db.current, team_id))
-    else return List.filled(db.auction().terms.candidates.size, Credits(0))
+  sealed =
+    db.sheet_of(team_id) else return List.filled(db.auction().terms.candidates.size, Credits(0))
   sealed.read(private_rows.read_as(team_id))?.pledges else panic("a sheet's owner is its team")
 }
 

@@ -13,6 +13,7 @@ import server/http
 import server/private_rows
 import server/saved_state
 import ./access
+import ./bids
 import ./closing
 import ./people
 import ./routes
@@ -27,6 +28,13 @@ claim never uses private_rows.read_as except [
   state.State.rules,
   state.State.invariants,
 ]
+
+// Nothing else can even tell whether a team has bid, which covers any export that's added later.
+// secrecy.stet proves that the three exports listed here give nothing away.
+claim never uses state.State.sheet_of except [access.own_sheet, closing.close]
+claim never uses access.own_sheet except [bids.mine, bids.save]
+claim never uses state.State.seal except [bids.save]
+claim never uses closing.close except [closing.close_now, closing.close_when_due]
 
 fn main() {
   system.private_file_modes()  // so that this machine's other users can't read what it saves

@@ -41,9 +41,13 @@ pub data Person {
 
 pub Person is fields.Fields
 
+// secrecy.stet can't call a query that uses the database, so keep all its work in `everyone`.
 export query list(staff: Staff) -> List<Person> {
-  db = database.state()
-  database.members().list().items.map(member => Person {
+  everyone(staff, database.state(), database.members())
+}
+
+pub fn everyone(staff: Staff, db: State, accounts: members.Members) -> List<Person> {
+  accounts.list().items.map(member => Person {
     id: member.id,
     name: account.name_of(db, member.id),
     email: member.name,

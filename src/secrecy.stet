@@ -1,42 +1,69 @@
-// Proves that what someone is shown doesn't depend on another team's sealed bids. Nothing calls
-// this code.
-import calls { CallError }
+// Proves that no reply depends on bids that are sealed from the caller. Nothing calls this code.
+//
+// Each proof makes one call in two worlds. They may differ in any number of sheets, of any round,
+// and a sheet may be missing from one of them.
+import calls { CallError, Edit }
 import error
-import server/backend { User }
-import server/private_rows { Private }
+import server/backend { Staff, Tx, User }
+import server/members { Members }
 import ./account { Me }
 import ./auction { Overview }
-import ./bids { OwnBids }
+import ./bids { Bids, OwnBids }
+import ./closing
+import ./people { Person }
 import ./report { Report }
 import ./results { Past }
 import ./roles { Role }
-import ./state { Sheet, State }
+import ./state { State }
+import ./teams { Roster }
 
-// Every query that takes the State. Add a case for each new one.
-pub type Query = me | current_auction | own_bids | past_results | one_result(number: Int)
+// The worlds are the same apart from their sheets, and agree on the only one that this user may
+// see. This doesn't ask access.stet, or a mistake there would change the rule along with the code.
+spec fn look_alike(db: State, other: State, user: User) -> Bool {
+  db.differs_only_in_sheets(other)
+    and if user.role < Role.engineer.rank() and db.seats.row(user.id) is some(team_id) {
+      identical(db.sealed(team_id), other.sealed(team_id))
+    }
+}
 
-type Reply =
+// A refusal could give a secret away too.
+type Reply<T> = replied(T) | refused(CallError) | failed(error.Error)
+
+// ## Queries
+
+// Every query that reads the State. Add a case for each new one.
+pub type Query =
+  | me
+  | current_auction
+  | own_bids
+  | past_results
+  | one_result(number: Int)
+  | teams(Members)
+  | people(Staff, Members)
+
+type Answer =
   | me(Me)
   | current_auction(Overview?)
   | own_bids(OwnBids?)
   | past_results(List<Past>)
   | one_result(Report)
-  | refused(CallError)
-  | failed(error.Error)
+  | teams(List<Roster>)
+  | people(List<Person>)
 
-fn answer(db: State, user: User, query: Query) -> Reply {
+fn answer(db: State, user: User, query: Query) -> Answer {
   match query {
     :me => :me(account.me(user, db))
     :current_auction => :current_auction(auction.current(user, db))
     :own_bids => :own_bids(bids.mine(user, db))
     :past_results => :past_results(results.list(user, db))
     :one_result(number) => :one_result(results.one(user, db, number))
+    :teams(accounts) => :teams(teams.rosters(user, db, accounts))
+    :people(staff, accounts) => :people(people.everyone(staff, db, accounts))
   }
 }
 
-// A refusal could give a secret away too.
-fn reply_to(db: State, user: User, query: Query) -> Reply {
-  answer(db, user, query) catch failure {
+fn reply_to_query(db: State, user: User, query: Query) -> Reply<Answer> {
+  Reply.replied(answer(db, user, query)) catch failure {
     match failure {
       CallError(refusal) => :refused(refusal)
       error.Error(problem) => :failed(problem)
@@ -44,23 +71,60 @@ fn reply_to(db: State, user: User, query: Query) -> Reply {
   }
 }
 
-// Placing or changing a team's bids makes no difference to any reply to an engineer, or to someone
-// who isn't on that team.
-pub fn bids_change_no_reply(
+pub fn bids_change_no_answer(db: State, other: State, user: User, query: Query) -> ProofOnly<Bool>
+    fails nothing {
+  claim result
+
+  first = reply_to_query(db, user, query)
+  second = reply_to_query(other, user, query)
+  proof_only(if look_alike(db, other, user) { identical(first, second) })
+}
+
+// ## Mutations
+
+// The claims in main.stet show that no other mutation can reach a sheet.
+pub type Mutation = save_bids(number: Int, change: Edit<Bids>) | close_now(Staff, number: Int)
+
+fn run(edit db: State, edit tx: Tx, user: User, mutation: Mutation) -> Bids? {
+  match mutation {
+    :save_bids(number, change) => bids.save(user, edit db, edit tx, number, change)
+    :close_now(staff, number) => {
+      closing.close_now(staff, edit db, edit tx, number)
+      none
+    }
+  }
+}
+
+fn reply_to_mutation(edit db: State, edit tx: Tx, user: User, mutation: Mutation) -> Reply<Bids?> {
+  Reply.replied(run(edit db, edit tx, user, mutation)) catch failure {
+    match failure {
+      CallError(refusal) => :refused(refusal)
+      error.Error(problem) => :failed(problem)
+    }
+  }
+}
+
+pub fn bids_change_no_mutation(
   edit db: State,
+  edit other: State,
+  edit tx: Tx,
+  edit other_tx: Tx,
   user: User,
-  query: Query,
-  key: (Int, Text),
-  other_bids: Private<Sheet>,
+  mutation: Mutation,
 ) -> ProofOnly<Bool> fails nothing {
   claim result
 
-  // This doesn't ask access.stet, or a mistake there would change the rule along with the code.
-  is_on_team = user.role < Role.engineer.rank() and db.seats.get(user.id) == key.1
-  if is_on_team { return proof_only(true) }
+  spec were_alike = look_alike(db, other, user) and identical(tx, other_tx)
+  first = reply_to_mutation(edit db, edit tx, user, mutation)
+  second = reply_to_mutation(edit other, edit other_tx, user, mutation)
 
-  before = reply_to(db, user, query)
-  db.sheets.put(key, other_bids)
-  after = reply_to(db, user, query)
-  proof_only(identical(before, after))
+  // Nor does a later reply depend on them, unless this closed the auction and so published them.
+  spec was_published = mutation is :close_now(_, _) and first is :replied(_)
+  proof_only(
+    if were_alike {
+      identical(first, second)
+        and identical(tx, other_tx)
+        and (was_published or look_alike(db, other, user))
+    }
+  )
 }

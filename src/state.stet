@@ -55,8 +55,9 @@ pub type State {
   pub current: Int = 1,
   pub auctions: store.Table<Int, Auction, store.InMemory, AuctionIndexes> = store.Table(),
 
-  // These are by auction and team id. A sheet's owner is its team, and only access.stet opens one.
-  pub sheets: store.Table<(Int, Text), Private<Sheet>> = store.Table(),
+  // These are by auction and team id. A sheet's owner is its team. Even whether it's there is a
+  // secret, so add no way to the sheets besides `sheet_of` and `seal`, whose users main.stet lists.
+  sheets: store.Table<(Int, Text), Private<Sheet>> = store.Table(),
   pub finished: store.Table<(Int, Text), Moment> = store.Table(),  // when a team said it was done
 }
 
@@ -77,12 +78,32 @@ pub spec fn State.takes_bids(self, number: Int, now: Moment) -> Bool {
   number == @current and @auctions.row(number)?.stage is some(:open(closes_at)) and now < closes_at
 }
 
+// Only the current auction's sheets can be reached, so those of one that was called off stay shut.
+pub fn State.sheet_of(self, team_id: Str) -> Private<Sheet>? { @sheets.get((@current, team_id)) }
+
+pub fn State.seal(edit self, team_id: Str, take sheet: Sheet) {
+  @sheets.put((@current, team_id), Private(team_id, sheet))
+}
+
+// A claim's version of `sheet_of`.
+pub spec fn State.sealed(self, team_id: Text) -> Private<Sheet>? {
+  @sheets.row((@current, team_id))
+}
+
 // Whether these are a team's pledges in the current auction. One that hasn't bid pledges nothing.
 pub spec fn State.has_pledged(self, team_id: Text, pledges: [Credits]) -> Bool {
-  match @sheets.row((@current, team_id)) {
+  match @sealed(team_id) {
     some(sealed) => sealed.read(private_rows.read_as(team_id))?.pledges == pledges
     none => pledges.size == @auction().terms.candidates.size and pledges.all(it => it == 0)
   }
+}
+
+pub spec fn State.differs_only_in_sheets(self, other: State) -> Bool {
+  identical(self, State { ..other, sheets: @sheets })
+}
+
+pub spec fn State.differs_only_in_sheet(self, was: State, team_id: Text) -> Bool {
+  @differs_only_in_sheets(was) and @sheets.differs_only_at(was.sheets, (@current, team_id))
 }
 
 pub fn State.members_of(self, team_id: Str) -> List<Text> {

@@ -2,6 +2,7 @@
 import calls { Edit, Seen }
 import unicode
 import server/backend { Staff, Tx, User }
+import server/members { Members }
 import ./access
 import ./account
 import ./candidates
@@ -21,16 +22,21 @@ pub spec fn TeamTag.names(self, team: Team) -> Bool {
 pub data Teammate { key id: Text, name: Text, email: Text? }
 pub data Roster { team: TeamTag, members: List<Teammate> }
 
+// secrecy.stet can't call a query that uses the database, so keep all its work in `rosters`.
 export query list(user: User) -> List<Roster> {
-  db = database.state()
-  access.teams(db, user).map(team => roster(db, team, access.may_see_addresses(db, user, team.id)))
+  rosters(user, database.state(), database.members())
 }
 
-fn roster(db: State, team: Team, has_addresses: Bool) -> Roster {
+pub fn rosters(user: User, db: State, accounts: Members) -> List<Roster> {
+  access.teams(db, user)
+    .map(team => roster(db, accounts, team, access.may_see_addresses(db, user, team.id)))
+}
+
+fn roster(db: State, accounts: Members, team: Team, has_addresses: Bool) -> Roster {
   members = db.members_of(team.id).map(id => Teammate {
     id,
     name: account.name_of(db, id),
-    email: if has_addresses { database.members().get(id)?.name } else { none },
+    email: if has_addresses { accounts.get(id)?.name } else { none },
   })
 
   Roster { team: tag_of(team), members }
