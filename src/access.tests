@@ -1,14 +1,18 @@
+import calls { Edit, Seen }
 import server/access_test { Customer }
 import server/request_search
-import server/scenarios { anonymous }
+import server/scenarios { TestClient, anonymous }
 import server/two_worlds
 import ./account { joined, signed_in }
-import ./auction { bidding, open_for }
-import ./bids { bid, bidding_call, teammate_of }
+import ./auction { Cast, bidding, list_candidates, open_for }
+import ./bids { bid, bidding_call, pledges_of, teammate_of }
 import ./candidates { change, current }
+import ./closing { contested }
 import ./main { play }
 import ./people { id_of, invited }
 import ./teams
+import ./seats
+import ./samples
 
 const shared: List<access_test.Exception> = [
   :shared("/_calls/account/join"),
@@ -59,11 +63,14 @@ test "only the engineer and their team can tell what a member's address is" with
   })
 }
 
+type Earlier = nothing | called_off | closed
+
 // Closing is the one call that's meant to tell.
 test "nobody else can tell whether a team has bid, or what" with scenarios {
   set_time_limit(5m)
+  earlier = each(Earlier.nothing, :called_off, :closed)
   two_worlds.run(play, except: ["POST /_calls/closing/close_now"], worlds => {
-    (cast, stranger) = (bidding(), joined("mal"))
+    (cast, stranger) = (bidding_after(earlier), joined("mal"))
     outsiders = [cast.bo, cast.engineer, stranger, anonymous()]
     bid(cast.bo, [0, 0, 30, 0, 0])
     _ = worlds.secretly(owner: cast.ann, outsiders: outsiders, () => {
@@ -71,7 +78,60 @@ test "nobody else can tell whether a team has bid, or what" with scenarios {
     })
 
     bid(cast.bo, [0, 0, 100, 0, 0])
+    try_to_change_the_terms(cast.engineer)
   })
+}
+
+// Bo has moved to Ann's team by the end, and sees the next round's result.
+test "the bids of a round that was called off are never opened" with scenarios {
+  set_time_limit(5m)
+  two_worlds.run(play, worlds => {
+    Cast { engineer, ann, bo } = bidding()
+    _ = worlds.secretly(owner: ann, outsiders: [bo, engineer], () => {
+      ann.post_call(bidding_call(ann, [10, 60, 0, 5, 0]))
+    })
+
+    _ = pledges_of(ann)  // The test insists that the owner can tell the worlds apart.
+    engineer.send(Server.auction.call_off(1))
+    engineer.send(Server.seats.assign(id_of(engineer, "bo"), current(engineer).teams[0].id))
+    open_for(engineer, 1h)
+    bid(bo, [0, 0, 30, 0, 0])
+    engineer.send(Server.closing.close_now(2))
+  })
+}
+
+// Bidding is open on the five candidates, perhaps after a round in which both teams bid.
+fn bidding_after(earlier: Earlier) -> Cast {
+  if earlier is :nothing { return bidding() }
+  cast = contested()
+  if earlier is :called_off {
+    cast.engineer.send(Server.auction.call_off(1))
+  } else {
+    cast.engineer.send(Server.closing.close_now(1))
+    cast.engineer.send(Server.closing.start_next(1))
+    list_candidates(cast.engineer)
+  }
+
+  open_for(cast.engineer, 1h)
+  cast
+}
+
+// two_worlds can't make up arguments for these, since they're all refused during bidding.
+fn try_to_change_the_terms(engineer: TestClient) {
+  seen = current(engineer)
+  (team, id) = (seen.teams[0], seen.candidates[3].id)
+  for reply in [
+    engineer.post_call(Server.teams.rename(team.id, Edit.of("Red", "Rose"))),
+    engineer.post_call(Server.teams.remove(Seen.of(team))),
+    engineer.post_call(
+      Server.candidates.update(id, Edit.of(change("Typo fix", 1), change("Typo fix", 2)))
+    ),
+    engineer.post_call(Server.candidates.remove(id, Seen.of("Typo fix"))),
+    engineer.post_call(Server.closing.start_next(seen.number)),
+    engineer.post_call(Server.samples.load()),
+  ] {
+    expect reply.status() == 400
+  }
 }
 
 fn play_with_teams(scene: fn()) {

@@ -24,7 +24,11 @@ pub fn prepared() -> Cast {
   (bo, _) = invited("bo", engineer.send(Server.teams.add("Blue")))
   settings = Settings { title: "Release 9", hours: 10, credits: 100 }
   _ = engineer.send(Server.auction.change_settings(Edit.of(current(engineer).settings, settings)))
+  list_candidates(engineer)
+  Cast { engineer, ann, bo }
+}
 
+pub fn list_candidates(engineer: TestClient) {
   migration = engineer.send(Server.candidates.add(change("Migration", 4)))
   for details in [
     change("Checkout", 5, [migration]),
@@ -34,11 +38,9 @@ pub fn prepared() -> Cast {
   ] {
     _ = engineer.send(Server.candidates.add(details))
   }
-
-  Cast { engineer, ann, bo }
 }
 
-// The same, with bidding open for an hour.
+// The same as `prepared`, with bidding open for an hour.
 pub fn bidding() -> Cast {
   cast = prepared()
   open_for(cast.engineer, 1h)
