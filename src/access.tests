@@ -13,6 +13,7 @@ import ./people { id_of, invited }
 import ./teams
 import ./seats
 import ./samples
+import ./listing { Settings }
 
 const shared: List<access_test.Exception> = [
   :shared("/_calls/account/join"),
@@ -39,11 +40,29 @@ test "each route keeps teams apart during bidding" with scenarios {
   )
 }
 
-// This sends thousands of generated requests, and moves the clock and restarts the server between
+// These send thousands of generated requests, and move the clock and restart the server between
 // them. A panic or a broken rule means that some export lacks a refusal.
-test "no request breaks a rule" (seed: request_search.Seed) with scenarios {
+test "no request breaks a rule while the terms are drafted" (seed: request_search.Seed)
+    with scenarios {
   set_time_limit(5m)
-  request_search.run(play_during_bidding, seed, set_up_bidder)
+  request_search.run(play_with_teams, seed, set_up_drafter)
+}
+
+// A search only opens the bidding by replaying a request that did, and an auction opens once. So
+// every other server shows it that request, and the rest leave the draft for it to open. There's
+// one candidate, since a replay varies each id and number in what the engineer saw.
+test "no request breaks a rule as bidding opens" (seed: request_search.Seed) with scenarios {
+  set_time_limit(5m)
+  var shows_how = false
+  request_search.run(scene => {
+    shows_how = not shows_how
+    play_with_one_candidate(shows_how, scene)
+  }, seed, set_up_team)
+}
+
+test "no request breaks a rule during bidding" (seed: request_search.Seed) with scenarios {
+  set_time_limit(5m)
+  request_search.run(play_during_bidding, seed, set_up_rebidder)
 }
 
 // This plays a scene twice, changing only a secret, and fails if any route then sends an outsider
@@ -142,6 +161,15 @@ fn play_with_teams(scene: fn()) {
   })
 }
 
+fn play_with_one_candidate(is_open: Bool, scene: fn()) {
+  play_with_teams(() => {
+    engineer = signed_in("engineer")
+    _ = engineer.send(Server.candidates.add(change("Base", 3)))
+    if is_open { open_for(engineer, 48h) }
+    scene()
+  })
+}
+
 fn play_during_bidding(scene: fn()) {
   play_with_teams(() => {
     engineer = signed_in("engineer")
@@ -179,5 +207,42 @@ fn set_up_bidder(name: Str) -> Customer {
   bid(team.people[0], [10, 60])
   team.people[0].send(Server.bids.set_finished(1, true))
   team.staff[0].send(Server.auction.extend(1, Clock.now() + 72h))
+  team
+}
+
+// A search replays these set-ups' requests, and an Edit is refused unless it starts from what's
+// saved. So each edit is followed by one that undoes it.
+fn set_up_rebidder(name: Str) -> Customer {
+  team = set_up_bidder(name)
+  bid(team.people[0], [100, 0])
+  bid(team.people[0], [10, 60])
+  team
+}
+
+fn set_up_drafter(name: Str) -> Customer {
+  team = set_up_team(name)
+  engineer = team.staff[0]
+  base = engineer.send(Server.candidates.add(change("Base", 3)))
+  top = engineer.send(Server.candidates.add(change("Top", 4, [base])))
+  (tied, loose) = (change("Top", 4, [base]), change("Top", 5))
+  _ = engineer.send(Server.candidates.update(top, Edit.of(tied, loose)))
+  _ = engineer.send(Server.candidates.update(top, Edit.of(loose, tied)))
+  spare = engineer.send(Server.candidates.add(change("Top", 1)))
+  engineer.send(Server.candidates.remove(spare, Seen.of("Top")))
+
+  for guest in ["gone-{name}", "due-{name}"] {
+    engineer.send(Server.people.invite(guest, "{guest}@example.com", none))
+  }
+
+  engineer.send(Server.people.withdraw(id_of(engineer, "gone-{name}")))
+
+  usual = copy current(engineer).settings
+  tight = Settings { ..usual, hours: 7, credits: 2 }
+  _ = engineer.send(Server.auction.change_settings(Edit.of(usual, tight)))
+  _ = engineer.send(Server.auction.change_settings(Edit.of(tight, usual)))
+
+  own = team.people[0].send(Server.account.me()).team else panic("they're on a team")
+  _ = engineer.send(Server.teams.rename(own.id, Edit.of(own.name, "Other {name}")))
+  _ = engineer.send(Server.teams.rename(own.id, Edit.of("Other {name}", own.name)))
   team
 }
