@@ -17,6 +17,10 @@ pub fn team_of(db: State, user: User) -> Team? { db.teams.get(try seat_of(db, us
 
 // Anyone can make an account, so that alone shows them nothing.
 pub fn is_admitted(db: State, user: User) -> Bool {
+  claim result
+    == (user.role >= roles.Role.engineer.rank()
+      or (db.seats.row(user.id) is some(team_id) and db.teams.row(team_id) is not none))
+
   is_engineer(user) or team_of(db, user) is not none
 }
 

@@ -23,6 +23,9 @@ const shared: List<access_test.Exception> = [
   :shared("/_calls/results/*"),
 ]
 
+// The queries that are excepted answer a newcomer with nothing, or with the made-up example.
+const closed_to_newcomers = "/_calls/* except /_calls/account/* /_calls/reset/* /_calls/session /_calls/sign_out /_calls/auction/current /_calls/bids/mine /_calls/results/list /_calls/results/example"
+
 // These fail if a team can see or change what's another's, or use what's only for the engineer.
 // They find each export by themselves. Some exports only work before bidding and some only during
 // it, so each test leaves those of the other stage to the other.
@@ -197,7 +200,7 @@ fn set_up_team(name: Str) -> Customer {
       "/_calls/auction/call_off", "/_calls/teams/add", "/_calls/teams/rename",
       "/_calls/teams/remove", "/_calls/seats/assign",
     ],
-    refused: [(signed_out, "/_calls/account/me")],
+    refused: [(signed_out, "/_calls/account/me"), (joined("new-{name}"), closed_to_newcomers)],
     leavers: [(leaver, engineer.new_call(disabling))],
   }
 }

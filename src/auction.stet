@@ -22,6 +22,7 @@ pub data Overview {
 
 // This is none for someone who is waiting to be put on a team.
 export query current(user: User, db: State) -> Overview? {
+  claim succeeds and (result is not none) == access.is_admitted(db, user)
   claim if succeeds and result is some(shown) {
     match db.auction().stage {
       :draft | :called_off => shown.phase is :preparing
@@ -67,6 +68,19 @@ export mutation open(
   seen: Seen<Overview>,
   closes_at: Moment,
 ) {
+  spec was = (old db).auction()
+  claim if seen.check_unchanged(overview(old db)) returns _ {
+    succeeds
+      == (was.stage is :draft
+        and was.terms.candidates.size >= 1
+        and db.teams.size() >= 2
+        and tx.now < closes_at)
+  }
+
+  claim if succeeds {
+    db.auction() == Auction { terms: was.terms, stage: :open(closes_at) }
+  }
+
   draft = draft_terms(db)
   seen.check_unchanged(overview(db))
   if draft.candidates.is_empty() { fail calls.invalid("List at least one candidate first.") }
@@ -79,6 +93,12 @@ export mutation open(
 }
 
 export mutation extend(_: Staff, edit db: State, edit tx: Tx, number: Int, closes_at: Moment) {
+  claim succeeds
+    == ((old db).takes_bids(number, tx.now)
+      and (old db).auction().stage is :open(promised)
+      and promised < closes_at)
+  claim if succeeds { db.auction().stage == :open(closes_at) }
+
   auction = open_auction(db, number, tx.now)
   if auction.stage is :open(promised) and closes_at <= promised {
     fail calls.invalid("Choose a time after the current deadline.", field: "closes_at")
@@ -89,6 +109,11 @@ export mutation extend(_: Staff, edit db: State, edit tx: Tx, number: Int, close
 
 // For a mistake in the terms. They're copied to a new auction, and the old bids are never opened.
 export mutation call_off(_: Staff, edit db: State, edit tx: Tx, number: Int) {
+  claim succeeds == (old db).takes_bids(number, tx.now)
+  claim if succeeds {
+    db.auction() == Auction { terms: (old db).auction().terms, stage: :draft }
+  }
+
   auction = open_auction(db, number, tx.now)
   db.auctions.put(number, Auction { ..auction, stage: :called_off })
   start_another(edit db, auction.terms)

@@ -12,6 +12,8 @@ pub data Past { key number: Int, title: Text, closed_at: Moment }
 
 // The newest comes first.
 export query list(user: User, db: State) -> List<Past> {
+  claim if not access.is_admitted(db, user) { succeeds and result.is_empty() }
+
   if not access.is_admitted(db, user) { return [] }
   db.auctions.all().reversed().to_list().filter_map(((number, auction)) => {
     :closed(decided) = auction.stage else return none

@@ -28,6 +28,8 @@ export query list(user: User) -> List<Roster> {
 }
 
 pub fn rosters(user: User, db: State, accounts: Members) -> List<Roster> {
+  claim succeeds == access.is_admitted(db, user)
+
   access.teams(db, user)
     .map(team => roster(db, accounts, team, access.may_see_addresses(db, user, team.id)))
 }
