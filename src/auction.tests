@@ -117,6 +117,21 @@ test "during bidding a team lets people in, and the engineer only starts an empt
   })
 }
 
+test "withdrawing an invitation frees its seat, but not during bidding" {
+  play(() => {
+    Cast { engineer, ann, .. } = prepared()
+    for name in ["cy", "di"] {
+      engineer.send(Server.people.invite(name, "{name}@example.com", current(engineer).teams[0].id))
+    }
+
+    engineer.send(Server.people.withdraw(id_of(engineer, "cy")))
+    open_for(engineer, 1h)
+    expect engineer.send(Server.people.withdraw(id_of(engineer, "di"))) fails e
+      and e.kind is :forbidden
+    expect ann.send(Server.teams.list())[0].members.map(it => it.name) == ["ann", "di"]
+  })
+}
+
 test "the deadline only moves later, and not once it has passed" {
   play(() => {
     (engineer, later) = (bidding().engineer, Clock.now() + 2h)
@@ -196,5 +211,16 @@ test "during bidding, the engineer's page offers only the moves that she may mak
       == ["Put on Green", "Make release engineer", "Disable account"]
     office.visit("/teams")
     expect not office.is_visible("Add team") and not office.is_visible("Remove Red")
+  })
+}
+
+test "the tie rule that the count follows is published before bidding, and during it"
+    with test_tabs {
+  play(() => {
+    Cast { engineer, ann, .. } = prepared()
+    if each(false, true) { open_for(engineer, 1h) }
+    expect ann.open_tab(each("/", "/rules")).is_visible(
+      "The set with the most credits behind it wins. If two sets have equal credits, the one that takes fewer hours wins. If their hours are equal too, find the lowest-numbered change that's in only one of them, and that set wins."
+    )
   })
 }

@@ -108,6 +108,20 @@ test "three teammates each spend everything at once, and only one is saved" {
   })
 }
 
+test "a team is told who last sealed its bids, and when" {
+  play(() => {
+    ann = bidding().ann
+    bid(ann, [40, 0, 0, 0, 0])
+    cy = teammate_of(ann, "cy")
+    wait(10m)
+    from = Clock.now()
+    bid(cy, [0, 40, 0, 0, 0])
+    expect ann.send(Server.bids.mine())?.last_saved is some(last)
+      and last.name == "cy"
+      and from - 1ms <= last.at <= Clock.now()
+  })
+}
+
 test "bids survive a restart" {
   play(() => {
     ann = bidding().ann
@@ -171,6 +185,28 @@ test "bids are sealed, whatever the network does" with test_tabs {
     tab.click("Seal bids")
     wait(45s)
     expect tab.is_visible("Sealed by ann") and pledges_of(ann) == [0, 0, 60, 0, 0]
+  })
+}
+
+test "bids that haven't been sealed aren't kept on the device" with test_tabs {
+  play(() => {
+    ann = bidding().ann
+    tab = ann.open_tab("/")
+    tab.type("Credits on Search", "60")
+    wait(10s)
+    tab.reload()
+    expect tab.value("Credits on Search") == "" and pledges_of(ann).sum() == 0
+  })
+}
+
+test "a team can take back its word that it's done" with test_tabs {
+  play(() => {
+    ann = bidding().ann
+    tab = ann.open_tab("/")
+    for done in [1, 0] {
+      tab.click("We're done")
+      expect current(ann).finished.size == done
+    }
   })
 }
 

@@ -3,6 +3,7 @@ import server/scenarios { TestClient, becomes_true, kill, start, wait }
 import ./auction { Cast, bidding, open_for, prepared }
 import ./bids { bid, bidding_call }
 import ./candidates { current }
+import ./listing { Settings }
 import ./main { play }
 import ./report { Report, Shortfall }
 import ./teams
@@ -83,6 +84,24 @@ test "only the engineer closes early or starts the next auction, and only in tha
       and e.message == "Bidding hasn't opened yet."
     expect engineer.send(Server.closing.start_next(1)) fails e
       and e.message == "This auction hasn't closed yet."
+  })
+}
+
+test "the next auction gives every team the same credits afresh, and has the same hours" {
+  play(() => {
+    Cast { engineer, ann, .. } = prepared()
+    seen = copy current(engineer).settings
+    _ = engineer.send(Server.auction.change_settings(calls.Edit.of(seen, Settings {
+      ..seen,
+      credits: 70,
+    })))
+
+    open_for(engineer, 1h)
+    bid(ann, [30, 0, 0, 0, 0])
+    engineer.send(Server.closing.close_now(1))
+    engineer.send(Server.closing.start_next(1))
+    next = current(ann)
+    expect (next.settings.hours, next.settings.credits) == (10, 70) and next.candidates.is_empty()
   })
 }
 

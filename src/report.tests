@@ -1,9 +1,12 @@
 // These read the result off the page. closing.tests works out the figures for `contested`.
+import calls { Edit }
 import test_tabs { BrowserTab, css, role }
 import server/scenarios { becomes_true, wait }
-import ./auction { Cast, bidding }
+import ./auction { Cast, bidding, open_for, prepared }
 import ./bids { bid }
+import ./candidates { current }
 import ./closing { contested }
+import ./listing { Settings }
 import ./main { play }
 
 with scenarios, test_tabs
@@ -85,6 +88,32 @@ test "an auction with no bids has a result too" {
     tab = result_tab(bidding())
     expect tab.is_visible("No change makes the release") and tab.is_visible("No team placed a bid.")
     expect tab.count(css(".behind .sentence")) == 5
+  })
+}
+
+test "the result says so when nothing that was backed fits, and when everything does" {
+  play(() => {
+    (cast, hours) = (prepared(), each(5, 30))
+    seen = copy current(cast.engineer).settings
+    _ = cast.engineer.send(Server.auction.change_settings(Edit.of(seen, Settings {
+      ..seen,
+      hours,
+    })))
+
+    open_for(cast.engineer, 1h)
+    bid(cast.ann, [0, 1, 2, if hours == 5 { 0 } else { 3 }, 4])
+    tab = result_tab(cast)
+    if hours == 5 {
+      expect tab.is_visible("Nothing that the teams backed fits in 5 hours.")
+      expect tab.is_visible(
+        "No backing could have got it aboard: it takes 6 hours, and the release has 5."
+      )
+    } else {
+      expect tab.is_visible("Every change makes the release")
+      expect tab.is_visible(
+        "The winning set takes 23 of the 30 hours, and is backed by 10 of the 10 credits that were pledged."
+      )
+    }
   })
 }
 
