@@ -103,7 +103,8 @@ test "three teammates each spend everything at once, and only one is saved" {
 
       replies = tasks.map_index(3, who => team[who].post_call(sent[who]))
       expect replies.count(reply => reply.status() == 200) == 1
-      expect pledges_of(ann).sum() == 100
+      expect pledges_of(ann)
+        == List.filled_by(5, at => if replies.get(at)?.status() == 200 { 100 } else { 0 })
     })
   })
 }

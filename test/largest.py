@@ -1,9 +1,10 @@
 #!/usr/bin/env python3
-"""Closes the slowest auction that there can be, on the built server.
+"""Closes the slowest auction that there can be, on the built server, early and at its deadline.
 
 Twenty one-hour candidates compete for nineteen hours, and nobody bids. So nearly every set is
 allowed, and all twenty lose and need a search of their own.
 """
+import datetime
 import json
 import os
 import subprocess
@@ -37,28 +38,49 @@ def wait_for_server():
     raise SystemExit("the server didn't start")
 
 
-def open_auction():
-    call("account/sign_in", email=EMAIL, password=PASSWORD)
-    for name in ["Red", "Blue"]:
-        call("teams/add", name=name)
+def open_auction(seconds):
     for number in range(20):
         call("candidates/add", details={"title": f"Change {number}", "summary": "", "hours": 1, "needs": []})
     settings = call("auction/current")["settings"]
     call("auction/change_settings", change={"was": settings, "now": {**settings, "hours": 19}})
-    call("auction/open", seen=call("auction/current"), closes_at="2999-01-01T00:00:00Z")
+    seen = call("auction/current")
+    deadline = datetime.datetime.now(datetime.timezone.utc) + datetime.timedelta(seconds=seconds)
+    call("auction/open", seen=seen, closes_at=deadline.strftime("%Y-%m-%dT%H:%M:%SZ"))
+
+
+def wait_for_result(number):
+    for _ in range(240):
+        if any(past["number"] == number for past in call("results/list")):
+            return
+        time.sleep(0.25)
+    raise SystemExit("the auction didn't close at its deadline")
+
+
+def check_result(number):
+    verdicts = [standing["verdict"] for standing in call("results/one", number=number)["standings"]]
+    one_short = {"short": {"credits": 1, "joins": [], "displaces": [], "lost_a_tie": False}}
+    assert verdicts == [one_short] * 20, verdicts
 
 
 settings = {**os.environ, "ADMIN_EMAIL": EMAIL, "ADMIN_PASSWORD": PASSWORD}
 server = subprocess.Popen([os.environ["PROGRAM"]], env=settings)
 try:
     wait_for_server()
-    open_auction()
+    call("account/sign_in", email=EMAIL, password=PASSWORD)
+    for name in ["Red", "Blue"]:
+        call("teams/add", name=name)
+
+    open_auction(seconds=3600)
     started = time.monotonic()
     call("closing/close_now", number=1)
     print(f"The count took {time.monotonic() - started:.1f} s.")
-    verdicts = [standing["verdict"] for standing in call("results/one", number=1)["standings"]]
-    one_short = {"short": {"credits": 1, "joins": [], "displaces": [], "lost_a_tie": False}}
-    assert verdicts == [one_short] * 20, verdicts
+    check_result(1)
+
+    # The deadline's job has limits of its own, and nobody can close the auction in its place.
+    call("closing/start_next", number=1)
+    open_auction(seconds=6)
+    wait_for_result(2)
+    check_result(2)
 finally:
     server.terminate()
     server.wait()
