@@ -28,7 +28,7 @@ The auction:
 8. The tie rule is published before bidding. Of sets with equal credits, the one with fewer hours wins. If those are equal too, the one that has the lowest-numbered change that the other lacks wins.
 9. A team pays what it pledged on the winners, and nothing else.
 10. Each loser is told the fewest extra credits on it that would have got it aboard, or that none would have.
-11. A result never changes.
+11. A result is the count of every team's bids, as it sealed them for that round, and it never changes.
 
 ## Other rules that a user would notice
 - An auction opens only with a candidate, two teams and a deadline that's still to come.

@@ -9,24 +9,32 @@ Open http://127.0.0.1:8081 and sign in with those, which makes you the release e
 NOTES.md has the rules and the open questions. In the code, start at src/rules.stet, src/access.stet and src/count.stet. The page is in site/.
 
 ## What's proved
-`stet prove` shows these for every input. It takes Stet's store and its sign-in on trust.
+`stet prove` shows these for every input, of calls that don't panic. It takes Stet's store, its sign-in and its check for an edit that's out of date on trust. The proofs stop at the server's replies.
 
-- **The count.** For the bids that it's given, the winners fit the hours and have all their prerequisites. No other such set has more credits, and a tie goes by the published rule.
-- **Each loser's number.** A recount with that many more credits on it would put it aboard, and any fewer wouldn't. One that's said not to fit loses with any backing.
-- **The price.** A team's price is the sum of its pledges on the winners.
-- **Every mutation and job keeps these rules.** A team never pledges more than the credits that each is given. Only its own members change its bids, and only before the deadline. Once bidding opens, the terms don't change. Until it ends, the teams don't change, nobody leaves one, and the engineer can only add someone to an empty one. A result never changes.
-- **Sealed bids.** Changing a team's sealed bids makes no difference to what the engineer or an outsider gets from the queries for the auction, their own bids, their account and the results. Only a team's own read, the closing and the rules can look inside them.
+- **A bid.** One is accepted if it's from a team's member before the deadline, lists the candidates, is within the team's credits, and wasn't overtaken by a teammate's. No other is. It's sealed as it was sent, under the sender's team, and nothing else changes. During bidding, that's what the team is shown.
+- **Closing.** Whichever mutation or job closes an auction, the result lists the teams, each with the pledges that it sealed for that round, or zeros if it sealed none. The winners are the count of those. Today's closing leaves no bid out and counts none twice.
+- **The count.** The winners fit the hours and have all their prerequisites. No other such set has more credits, and a tie goes by the published rule.
+- **Each loser's sentence.** A recount with that many more credits on it would put it aboard, and any fewer wouldn't. The other winners would then change by just the changes that it names. It's only said to have lost a tie if that set has as many credits as the winners. One that's said not to fit loses with any backing.
+- **The rest of the report.** Each change has its saved fate, its total and its backers, the largest first. A team pays what it pledged on the winners and keeps the rest, and the bills add up to the winners' credits.
+- **Every mutation and job keeps these rules.** A team never pledges more than the credits that each is given. Only its own members change its bids or say that it's done, and only before the deadline. Once bidding opens, the terms don't change. Until it ends, the teams don't change, nobody leaves one, and the engineer can only add someone to an empty one. Every seat is on a team that exists. A result never changes.
+- **The engineer's steps.** Opening, extending, calling off and closing early are accepted whenever NOTES.md allows them, and save the deadline that she sent. Removing a candidate leaves the others their prerequisites.
+- **Sealed bids.** Only three exports can reach a sealed bid, or tell whether there is one: a team's own read, its save, and closing. No reply of theirs, or of any query that reads the data, depends on another team's bids or on a round that was called off, until closing publishes them. That includes refusals. It doesn't cover how long a reply takes. For the lists of teams and people, it leaves out the one line that fetches the data. For the other mutations, it relies on src/state.stet and its parts offering no other way to the bids.
+- **Newcomers.** Someone who isn't on a team gets nothing from the queries for the auction, the teams, the bids and the results, unless they're an engineer.
 
 ## What's only tested
 `stet test --scripts` covers the rest, mostly with the real page against the real server.
 
-- That a bid is saved as it was typed, that closing hands every team's sealed bids to the count, and that it happens at the deadline, even after a restart.
-- That no other call gives away a bid, or whether a team has made one. How long a reply takes isn't tested.
-- That a newcomer sees nothing of the auction, and that only the engineer manages accounts.
-- Everything on the page, including the bar, the bills, and the changes that a sentence names.
-- That the largest auction closes. Its count took 2 seconds here, and other saves wait meanwhile.
+- Everything on the page, including the bar, the words of each sentence and of the tie rule, and that a bid is sent as it was typed.
+- That an auction closes at its deadline, even after a restart, and that whole runs of rounds agree with a plain model.
+- A change's hours with its prerequisites, which is the figure that's given for one that can't fit.
+- Who sealed a bid and when, the list of past results, and which team wrote a change.
+- That only the engineer manages accounts, that she's never on a team, and that a team's addresses are kept from the others.
+- That no request makes the server panic. Three searches send generated requests to a draft, an opening and a round of bidding. Between them they get every mutation of the auction to save, and each notes those that it leaves to the others.
+- That the largest auction closes, early or at its deadline. Its count took 2 seconds here, and other saves wait meanwhile.
 
-That no change needs itself is checked at every save.
+## What's checked as it runs
+- At every save, that no change needs itself, and that only the engineer sets someone else's name.
+- At a start on data that another release saved, that no change needs itself, and that every seat and every bid of an open round belongs to a team. The server won't start otherwise. Results that an earlier release saved aren't recounted.
 
 Bids are sealed from the app's users, and not from whoever can read the server's disk or its mail. So someone other than the engineer should run it. She also chooses who starts on each team, so every team is shown the addresses of its members.
 
