@@ -17,7 +17,7 @@ NOTES.md has the rules and the open questions. In the code, start at src/rules.s
 - **Each loser's sentence.** A recount with that many more credits on it would put it aboard, and any fewer wouldn't. The other winners would then change by just the changes that it names. It's only said to have lost a tie if that set has as many credits as the winners. One that's said not to fit loses with any backing.
 - **The rest of the report.** Each change has its saved fate, its total and its backers, the largest first. A team pays what it pledged on the winners and keeps the rest, and the bills add up to the winners' credits.
 - **Every mutation and job keeps these rules.** A team never pledges more than the credits that each is given. Only its own members change its bids or say that it's done, and only before the deadline. Once bidding opens, the terms don't change. Until it ends, the teams don't change, nobody leaves one, and the engineer can only add someone to an empty one. Every seat is on a team that exists. A result never changes.
-- **The engineer's steps.** Opening, extending, calling off and closing early are accepted whenever NOTES.md allows them, and save the deadline that she sent. Removing a candidate leaves the others their prerequisites.
+- **The engineer's steps.** Opening, extending, calling off and closing early are accepted whenever NOTES.md allows them, as long as the draft that she opens is the one that she saw. A deadline is saved as she sent it. The renumbering after a candidate is removed leaves the others their prerequisites.
 - **Sealed bids.** Only three exports can reach a sealed bid, or tell whether there is one: a team's own read, its save, and closing. No reply of theirs, or of any query that reads the data, depends on another team's bids or on a round that was called off, until closing publishes them. That includes refusals. It doesn't cover how long a reply takes. For the lists of teams and people, it leaves out the one line that fetches the data. For the other mutations, it relies on src/state.stet and its parts offering no other way to the bids.
 - **Newcomers.** Someone who isn't on a team gets nothing from the queries for the auction, the teams, the bids and the results, unless they're an engineer.
 
@@ -27,7 +27,7 @@ NOTES.md has the rules and the open questions. In the code, start at src/rules.s
 - Everything on the page, including the bar, the words of each sentence and of the tie rule, and that a bid is sent as it was typed.
 - That an auction closes at its deadline, even after a restart, and that whole runs of rounds agree with a plain model.
 - A change's hours with its prerequisites, which is the figure that's given for one that can't fit.
-- Who sealed a bid and when, the list of past results, and which team wrote a change.
+- Editing the candidates and the teams, who sealed a bid and when, the list of past results, and which team wrote a change.
 - That only the engineer manages accounts, that she's never on a team, and that a team's addresses are kept from the others.
 - That no request makes the server panic. Three searches send generated requests to a draft, an opening and a round of bidding. Between them they get every mutation of the auction to save, and each notes those that it leaves to the others.
 - That the largest auction closes, early or at its deadline. Its count took 2 seconds here, and other saves wait meanwhile.
