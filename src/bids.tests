@@ -160,6 +160,18 @@ test "a member sees what's left as they bid, and is stopped from overspending" w
   })
 }
 
+test "an amount that can't be read isn't said to be sealed" with test_tabs {
+  play(() => {
+    ann = bidding().ann
+    bid(ann, [10, 0, 0, 0, 0])
+    tab = ann.open_tab("/")
+    tab.type("Credits on Search", "12.5")
+    expect tab.is_visible("Not sealed yet") and tab.is_disabled("We're done")
+    tab.click("Teams")
+    expect tab.address() == "/"  // It asked before leaving, and the tab said no.
+  })
+}
+
 test "two teammates' bids on different changes are both kept" with test_tabs {
   play(() => {
     ann = bidding().ann
