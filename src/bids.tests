@@ -172,6 +172,45 @@ test "an amount that can't be read isn't said to be sealed" with test_tabs {
   })
 }
 
+// What someone might type as an amount, and the credits that it stands for, if any.
+table Typed | text: Str | credits: Int? {
+  blank     | ""        | 0
+  zero      | "0"       | 0
+  part      | "30"      | 30
+  padded    | " 30 "    | 30
+  all       | "100"     | 100
+  fraction  | "12.5"    | none
+  slip      | "6o"      | none
+  negative  | "-5"      | none
+  too_large | "200000"  | none
+}
+
+type Row = Int where 0 <= it <= 1
+data SheetStep { row: Row, typed: Typed, then_seals: Bool }
+type SheetSteps = List<SheetStep> where it.size <= 5
+
+test "a sheet is said to be sealed just when the server has every amount that it shows" (
+  steps: SheetSteps,
+) with test_tabs {
+  set_time_limit(2m)
+  play(() => {
+    ann = bidding().ann
+    bid(ann, [30, 0, 0, 0, 0])
+    tab = ann.open_tab("/")
+    var shown: List<Int?> = [30, 0, 0, 0, 0]
+    for step in steps {
+      tab.type("Credits on {["Migration", "Checkout"][step.row]}", step.typed.text)
+      shown[step.row] = step.typed.credits
+      if step.then_seals and tab.is_enabled("Seal bids") { tab.click("Seal bids") }
+
+      is_sealed = shown == pledges_of(ann).map(credits => some(credits))
+      expect tab.is_visible("Sealed by ann") == is_sealed
+      expect tab.is_visible("Not sealed yet") == not is_sealed
+      expect tab.is_enabled("We're done") == is_sealed
+    }
+  })
+}
+
 test "two teammates' bids on different changes are both kept" with test_tabs {
   play(() => {
     ann = bidding().ann
