@@ -14,7 +14,10 @@ import ./terms_parts { Number, Prerequisites, color_class }
 pub view BidSheet(overview: Overview, team: TeamTag, own: OwnBids) {
   var draft = Draft.of(own.bids)
   live pledges = @draft.all.map(bid => Int(bid.credits.value() else 0))
-  live is_unsaved = @pledges != own.bids.all.map(bid => Int(bid.credits else 0))
+
+  // An amount that can't be read is 0 in `pledges`, and leaves the draft with no value.
+  live is_unsaved =
+    @draft.value() is none or @pledges != own.bids.all.map(bid => Int(bid.credits else 0))
 
   task warn_before_leaving {
     run while @is_unsaved
