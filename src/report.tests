@@ -33,6 +33,27 @@ test "the engineer closes early, and a team's bid sheet turns into the result" {
   })
 }
 
+test "an early closing is stopped if a team has taken back its word that it's done" {
+  play(() => {
+    Cast { engineer, ann, bo } = contested()
+    ann.send(Server.bids.set_finished(1, true))
+    bo.send(Server.bids.set_finished(1, true))
+    office = engineer.open_tab("/")
+    office.click("Close now")
+    expect office.screen().contains("Every team is done.")
+    ann.send(Server.bids.set_finished(1, false))
+    wait(1m)
+    office.click("Close and count")
+    expect current(engineer).phase is :bidding(_)
+    expect office.screen().contains("A team that was done now needs more time")
+
+    office.click("Close now")
+    expect office.screen().contains("Still deciding: Red.")
+    office.click("Close and count")
+    expect current(engineer).phase is :closed(_)
+  })
+}
+
 test "the result lists each change with its backers, and what each team pays" {
   play(() => {
     tab = result_tab(contested())
