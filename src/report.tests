@@ -54,6 +54,41 @@ test "an early closing is stopped if a team has taken back its word that it's do
   })
 }
 
+// Whether Red and Blue say that they're done.
+fn say_done(cast: Cast, words: [Bool]) {
+  cast.ann.send(Server.bids.set_finished(1, words[0]))
+  cast.bo.send(Server.bids.set_finished(1, words[1]))
+}
+
+test "an early closing goes ahead just when she was warned of every team that isn't done" (
+  before_asking: [Bool; 2],
+  at_closing: [Bool; 2],
+  is_on_its_way: Bool,
+) {
+  set_time_limit(2m)
+  play(() => {
+    cast = bidding()
+    say_done(cast, before_asking)
+    office = cast.engineer.open_tab("/")
+    office.click("Close now")
+    warning = office.texts(role(:dialog)).join(" ")
+    if is_on_its_way {
+      office.set_network(:late_request(1s))
+      office.click("Close and count")
+      say_done(cast, at_closing)
+    } else {
+      say_done(cast, at_closing)
+      wait(5s)
+      office.click("Close and count")
+    }
+
+    wait(10s)
+    was_warned =
+      (at_closing[0] or warning.contains("Red")) and (at_closing[1] or warning.contains("Blue"))
+    expect (current(cast.engineer).phase is :closed(_)) == was_warned
+  })
+}
+
 test "the result lists each change with its backers, and what each team pays" {
   play(() => {
     tab = result_tab(contested())
