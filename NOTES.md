@@ -32,7 +32,7 @@ The auction:
 
 ## Other rules that a user would notice
 - An auction opens only with a candidate, two teams and a deadline that's still to come.
-- The engineer can move the deadline later, but not earlier and not once it has passed. She can close early, whether or not every team is done.
+- The engineer can move the deadline later, but not earlier and not once it has passed. She can close early, whether or not every team is done. If a team that she was told is done has taken that back, she's stopped and has to ask again.
 - To mend the terms she calls the round off. They're copied to a new one, and the old bids are never opened.
 - "We're done" is a team's own word, and everyone sees it. The team can still change its bids.
 - Hours and credits are whole numbers, up to 9,999 and 100,000.

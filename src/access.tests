@@ -118,7 +118,7 @@ test "the bids of a round that was called off are never opened" with scenarios {
     engineer.send(Server.seats.assign(id_of(engineer, "bo"), current(engineer).teams[0].id))
     open_for(engineer, 1h)
     bid(bo, [0, 0, 30, 0, 0])
-    engineer.send(Server.closing.close_now(2))
+    engineer.send(Server.closing.close_now(2, []))
   })
 }
 
@@ -129,7 +129,7 @@ fn bidding_after(earlier: Earlier) -> Cast {
   if earlier is :called_off {
     cast.engineer.send(Server.auction.call_off(1))
   } else {
-    cast.engineer.send(Server.closing.close_now(1))
+    cast.engineer.send(Server.closing.close_now(1, []))
     cast.engineer.send(Server.closing.start_next(1))
     list_candidates(cast.engineer)
   }

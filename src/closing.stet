@@ -8,12 +8,20 @@ import ./outcome { TeamBids }
 import ./state { Auction, State, database }
 import ./terms { Credits, Terms }
 
-export mutation close_now(_: Staff, edit db: State, edit tx: Tx, number: Int) {
-  claim if (old db).takes_bids(number, tx.now) { succeeds }
+// `done` has the ids of the teams that the engineer was told need no more time.
+export mutation close_now(_: Staff, edit db: State, edit tx: Tx, number: Int, done: List<Text>) {
+  claim if (old db).takes_bids(number, tx.now) {
+    succeeds == every team_id in done { (old db).finished.row((number, team_id)) is not none }
+  }
+
   claim if succeeds { db.auctions.row(number)?.stage is some(:closed(_)) }
 
   if db.auctions.get(number)?.stage is some(:closed(_)) { return }
   _ = auction.open_auction(db, number, tx.now)
+  if not done.all(team_id => db.finished.has((number, team_id))) {
+    fail calls.invalid("A team that was done now needs more time, so bidding is still open.")
+  }
+
   close(edit db, tx.now)
 }
 

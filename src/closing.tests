@@ -30,7 +30,7 @@ fn paid(client: TestClient) -> List<Int> { report_for(client).bills.map(bill => 
 test "the best-backed set wins, and teams pay only for that" {
   play(() => {
     Cast { engineer, bo, .. } = contested()
-    engineer.send(Server.closing.close_now(1))
+    engineer.send(Server.closing.close_now(1, []))
     closed = report_for(bo)
     search = Shortfall { credits: 14, joins: [], displaces: [2, 4], lost_a_tie: false }
     expect closed.standings.map(it => it.verdict)
@@ -78,9 +78,9 @@ test "a second round counts its own bids, and none from the one that was called 
 test "only the engineer closes early or starts the next auction, and only in that order" {
   play(() => {
     Cast { engineer, ann, .. } = prepared()
-    expect ann.send(Server.closing.close_now(1)) fails e and e.kind is :forbidden
+    expect ann.send(Server.closing.close_now(1, [])) fails e and e.kind is :forbidden
     expect ann.send(Server.closing.start_next(1)) fails e and e.kind is :forbidden
-    expect engineer.send(Server.closing.close_now(1)) fails e
+    expect engineer.send(Server.closing.close_now(1, [])) fails e
       and e.message == "Bidding hasn't opened yet."
     expect engineer.send(Server.closing.start_next(1)) fails e
       and e.message == "This auction hasn't closed yet."
@@ -98,7 +98,7 @@ test "the next auction gives every team the same credits afresh, and has the sam
 
     open_for(engineer, 1h)
     bid(ann, [30, 0, 0, 0, 0])
-    engineer.send(Server.closing.close_now(1))
+    engineer.send(Server.closing.close_now(1, []))
     engineer.send(Server.closing.start_next(1))
     next = current(ann)
     expect (next.settings.hours, next.settings.credits) == (10, 70) and next.candidates.is_empty()
@@ -114,7 +114,7 @@ test "a bid that races the closing is either counted or refused" {
         if who == 0 {
           bo.post_call(raised)
         } else {
-          engineer.post_call(Server.closing.close_now(1))
+          engineer.post_call(Server.closing.close_now(1, []))
         }
       })
 
@@ -126,8 +126,8 @@ test "a bid that races the closing is either counted or refused" {
 test "a closing that meets a crash or a failing disk still gives the one result" {
   play(() => {
     engineer = contested().engineer
-    _ = simulate(() => engineer.post_call(Server.closing.close_now(1)))
-    engineer.send(Server.closing.close_now(1))
+    _ = simulate(() => engineer.post_call(Server.closing.close_now(1, [])))
+    engineer.send(Server.closing.close_now(1, []))
     expect paid(engineer) == [63, 10]
   })
 }
@@ -136,7 +136,7 @@ test "a result outlasts late bids, a call-off and changes to the teams" {
   play(() => {
     Cast { engineer, ann, .. } = contested()
     late = bidding_call(ann, [0, 0, 100, 0, 0])
-    engineer.send(Server.closing.close_now(1))
+    engineer.send(Server.closing.close_now(1, []))
     closed = report_for(ann)
     expect ann.send(late) fails e and e.message == "Bidding has closed."
     expect engineer.send(Server.auction.call_off(1)) fails e and e.message == "Bidding has closed."

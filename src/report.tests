@@ -12,7 +12,7 @@ import ./main { play }
 with scenarios, test_tabs
 
 pub fn result_tab(cast: Cast) -> BrowserTab {
-  cast.engineer.send(Server.closing.close_now(1))
+  cast.engineer.send(Server.closing.close_now(1, []))
   cast.ann.open_tab("/")
 }
 

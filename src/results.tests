@@ -10,7 +10,7 @@ with scenarios
 test "a result stays on file once the next auction has started" with test_tabs {
   play(() => {
     Cast { engineer, ann, .. } = contested()
-    engineer.send(Server.closing.close_now(1))
+    engineer.send(Server.closing.close_now(1, []))
     office = engineer.open_tab("/")
     office.click("Start the next auction")
     office.click("Start it")
@@ -33,7 +33,7 @@ test "there's no result during bidding or after a call-off, and never for a newc
       expect engineer.send(Server.results.one(1)) fails e and e.kind is :not_found
       expect engineer.send(Server.results.list()).is_empty()
     } else {
-      engineer.send(Server.closing.close_now(1))
+      engineer.send(Server.closing.close_now(1, []))
       expect newcomer.send(Server.results.one(1)) fails e and e.kind is :forbidden
       expect newcomer.send(Server.results.list()).is_empty()
     }

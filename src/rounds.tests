@@ -110,7 +110,7 @@ fn act(cast: Cast, edit model: Model, number: Int, action: Action) {
 fn end_round(engineer: TestClient, edit model: Model, number: Int, ending: Ending) {
   match ending {
     :deadline => wait(61m * model.hours_left)
-    :close_now => engineer.send(Server.closing.close_now(number))
+    :close_now => engineer.send(Server.closing.close_now(number, []))
     :call_off => {
       is_open = model.hours_left > 0
       expect is_accepted(() => engineer.send(Server.auction.call_off(number))) == is_open

@@ -83,13 +83,15 @@ pub fn bids_change_no_answer(db: State, other: State, user: User, query: Query) 
 // ## Mutations
 
 // The claims in main.stet show that no other mutation can reach a sheet.
-pub type Mutation = save_bids(number: Int, change: Edit<Bids>) | close_now(Staff, number: Int)
+pub type Mutation =
+  | save_bids(number: Int, change: Edit<Bids>)
+  | close_now(Staff, number: Int, done: List<Text>)
 
 fn run(edit db: State, edit tx: Tx, user: User, mutation: Mutation) -> Bids? {
   match mutation {
     :save_bids(number, change) => bids.save(user, edit db, edit tx, number, change)
-    :close_now(staff, number) => {
-      closing.close_now(staff, edit db, edit tx, number)
+    :close_now(staff, number, done) => {
+      closing.close_now(staff, edit db, edit tx, number, done)
       none
     }
   }
@@ -119,7 +121,7 @@ pub fn bids_change_no_mutation(
   second = reply_to_mutation(edit other, edit other_tx, user, mutation)
 
   // Nor does a later reply depend on them, unless this closed the auction and so published them.
-  spec was_published = mutation is :close_now(_, _) and first is :replied(_)
+  spec was_published = mutation is :close_now(_, _, _) and first is :replied(_)
   proof_only(
     if were_alike {
       identical(first, second)

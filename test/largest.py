@@ -72,7 +72,7 @@ try:
 
     open_auction(seconds=3600)
     started = time.monotonic()
-    call("closing/close_now", number=1)
+    call("closing/close_now", number=1, done=[])
     print(f"The count took {time.monotonic() - started:.1f} s.")
     check_result(1)
 

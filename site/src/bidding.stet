@@ -66,7 +66,7 @@ fn close_now(overview: Overview) {
     accept: "Close and count",
   )
 
-  if is_sure { await Server.closing.close_now(overview.number) }
+  if is_sure { await Server.closing.close_now(overview.number, overview.finished) }
 }
 
 fn call_off(number: Int) {
