@@ -3,7 +3,7 @@ import server/scenarios { TestClient, becomes_true, wait }
 import ./account { joined, signed_in }
 import ./candidates { change, current }
 import ./main { play }
-import ./people { id_of, invited }
+import ./people { id_of, invited, second_engineer }
 import ./seats
 
 with scenarios
@@ -222,5 +222,21 @@ test "the tie rule that the count follows is published before bidding, and durin
     expect ann.open_tab(each("/", "/rules")).is_visible(
       "The set with the most credits behind it wins. If two sets have equal credits, the one that takes fewer hours wins. If their hours are equal too, find the lowest-numbered change that's in only one of them, and that set wins."
     )
+  })
+}
+
+test "the engineer is stopped once if another has changed the terms on her screen" with test_tabs {
+  play(() => {
+    engineer = prepared().engineer
+    (other, office) = (second_engineer("cy").0, engineer.open_tab("/"))
+    id = current(other).candidates[2].id
+    _ = other.send(Server.candidates.update(id, Edit.of(change("Search", 6), change("Search", 9))))
+    wait(5s)
+    office.click("Open the bidding")
+    office.type("Bidding closes at", "2027-03-03T17:00")
+    office.click("Open it")
+    expect current(engineer).phase is :preparing
+    office.click("Open it")
+    expect current(engineer).phase is :bidding(_)
   })
 }
