@@ -240,3 +240,45 @@ test "the engineer is stopped once if another has changed the terms on her scree
     expect current(engineer).phase is :bidding(_)
   })
 }
+
+type Amendment = nothing | hours | new_candidate | removal | credits | new_team
+
+fn amend(engineer: TestClient, amendment: Amendment) {
+  seen = current(engineer)
+  search = seen.candidates[2].id
+  match amendment {
+    :nothing => {}
+    :hours => {
+      longer = Edit.of(change("Search", 6), change("Search", 9))
+      _ = engineer.send(Server.candidates.update(search, longer))
+    }
+    :new_candidate => _ = engineer.send(Server.candidates.add(change("Slipped in", 1)))
+    :removal => engineer.send(Server.candidates.remove(search, Seen.of("Search")))
+    :credits => {
+      richer = Edit.of(seen.settings, Settings { ..seen.settings, credits: 200 })
+      _ = engineer.send(Server.auction.change_settings(richer))
+    }
+    :new_team => _ = engineer.send(Server.teams.add("Green"))
+  }
+}
+
+test "her first press opens the bidding just when nobody else has changed the terms" (
+  amendment: Amendment,
+  is_dialog_open: Bool,
+) with test_tabs {
+  set_time_limit(2m)
+  play(() => {
+    engineer = prepared().engineer
+    (other, office) = (second_engineer("cy").0, engineer.open_tab("/"))
+    office.click("Set hours and credits")  // Her own change doesn't stop her.
+    office.type("Hours to verify in", "12")
+    office.click("Save")
+    if is_dialog_open { office.click("Open the bidding") }
+    amend(other, amendment)
+    wait(5s)
+    if not is_dialog_open { office.click("Open the bidding") }
+    office.type("Bidding closes at", "2027-03-03T17:00")
+    office.click("Open it")
+    expect (current(engineer).phase is :bidding(_)) == (amendment is :nothing)
+  })
+}
