@@ -66,7 +66,9 @@ fn close_now(overview: Overview) {
     accept: "Close and count",
   )
 
-  if is_sure { await Server.closing.close_now(overview.number, overview.finished) }
+  if is_sure {
+    await Server.closing.close_now(overview.number, overview.finished)
+  }
 }
 
 fn call_off(number: Int) {

@@ -1,13 +1,12 @@
 // The engineer's forms for opening the bidding and for extending it.
-import calls
+import calls { Seen }
 import locale
 import widgets/dialog
 import ../../src/auction { Overview }
 import ./layout { Field }
 import ../../src/teams
 
-pub view OpeningDialog(overview: Overview, on.close) {
-  live decision = calls.deciding_on(overview)
+pub view OpeningDialog(overview: Overview, seen: Seen<Overview>, on.close) {
   live rosters = Server.teams.list()
   live empty_teams =
     (@rosters else []).filter(it => it.members.is_empty()).map(it => Text(it.team.name))
@@ -18,7 +17,7 @@ pub view OpeningDialog(overview: Overview, on.close) {
     <h2>"Open the bidding"</h2>
     <form
       on.submit={
-        await Server.auction.open(@decision.seen, form)
+        await Server.auction.open(seen, form)
         on.close()
       }
     >

@@ -1,4 +1,5 @@
 // The auction before bidding opens. The engineer edits it, and the teams can read it.
+import calls
 import icons { Icon }
 import ../../src/auction { Overview }
 import ../../src/samples
@@ -11,6 +12,9 @@ type Editing = nothing | settings | new_candidate | candidate(id: Text) | openin
 
 pub view Preparing(overview: Overview, is_engineer: Bool) {
   var editing = Editing.nothing
+
+  // In the opening's dialog, this would miss a change that came before the dialog did.
+  live decision = calls.deciding_on(overview)
 
   <header>
     <hgroup>
@@ -52,7 +56,11 @@ pub view Preparing(overview: Overview, is_engineer: Bool) {
   <TieRule/>
   match @editing {
     :nothing => {}
-    :opening => <OpeningDialog overview={overview} on.close={@editing = :nothing}/>
+    :opening => <OpeningDialog
+      overview={overview}
+      seen={@decision.seen}
+      on.close={@editing = :nothing}
+    />
     :settings => <SettingsDialog settings={overview.settings} on.close={@editing = :nothing}/>
     :new_candidate => <CandidateDialog
       overview={overview}
