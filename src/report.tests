@@ -236,3 +236,12 @@ test "pointing at a change picks out the ones that it's joined to" {
     expect tab.texts(css(".labels .lit .title")) == ["Checkout", "Migration", "Rewrite"]
   })
 }
+
+test "the keyboard can pick out a change's threads too" {
+  play(() => {
+    tab = result_tab(contested())
+    tab.focus("Sign out")
+    tab.press("tab")
+    expect tab.texts(css(".labels .lit .title")) == ["Checkout", "Migration"]
+  })
+}
