@@ -245,3 +245,25 @@ test "the keyboard can pick out a change's threads too" {
     expect tab.texts(css(".labels .lit .title")) == ["Checkout", "Migration"]
   })
 }
+
+// The changes and the threads that stand out.
+fn picked_out(tab: BrowserTab) -> (List<Text>, Int) {
+  (tab.texts(css(".pointing .lit .title")), tab.count(css(".pointing .thread.lit")))
+}
+
+test "Tab picks out all that the pointer can, in the bar's order, and then lets go" {
+  play(() => {
+    ann = prepared().ann
+    (by_pointer, by_keys) = (ann.open_tab("/example"), ann.open_tab("/example"))
+    by_keys.focus("Sign out")
+    titles = by_pointer.texts(css(".label .title"))
+    for title in titles {
+      by_pointer.hover(css(".label .title", text: title))
+      by_keys.press("tab")
+      expect picked_out(by_keys) == picked_out(by_pointer) and picked_out(by_keys).0.has(title)
+    }
+
+    by_keys.press("tab")
+    expect titles.size == 12 and by_keys.count(css(".pointing")) == 0
+  })
+}
