@@ -23,11 +23,7 @@ pub view HoursBar(closed: Report) {
             style.left="{block.middle()}%"
             style.top="{(F64(row) + 0.5) * label_height}rem"
           ></span>
-          <Label
-            block={block}
-            style.margin-left="{block.middle()}%"
-            on.pointerenter={@pointed = block.number()}
-          />
+          <Label block={block} style.margin-left="{block.middle()}%" pointed={edit @pointed}/>
         </li>
       }
     </ol>
@@ -58,7 +54,7 @@ pub view HoursBar(closed: Report) {
             <Label
               block={block}
               style.margin-right="{100.0 - block.middle()}%"
-              on.pointerenter={@pointed = block.number()}
+              pointed={edit @pointed}
             />
           </li>
         }
@@ -72,7 +68,7 @@ fn is_on(thread: Thread, number: Int) -> Bool {
   thread.dependent.number() == number or thread.prerequisite.number() == number
 }
 
-// The change under the pointer, and those that a thread joins to it.
+// The change that has the pointer or the focus, and those that a thread joins to it.
 fn related_to(pointed: Int?, threads: [Thread]) -> List<Int> {
   number = pointed else return []
   var numbers: List<Int> = [number]
@@ -85,10 +81,17 @@ fn related_to(pointed: Int?, threads: [Thread]) -> List<Int> {
   numbers
 }
 
-view Label(block: Block, ...div) {
+view Label(block: Block, edit pointed: Int?, ...div) {
   live standing = block.standing
 
-  <div class="label" ...>
+  <div
+    class="label"
+    tabindex="0"
+    on.pointerenter={@pointed = block.number()}
+    on.focus={@pointed = block.number()}
+    on.blur={@pointed = none}
+    ...
+  >
     <Number listed={@standing.change}/>
     <span class="title">{@standing.change.title}</span>
     <span class="note">
