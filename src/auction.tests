@@ -1,4 +1,4 @@
-import test_tabs { role }
+import test_tabs { css, role }
 import server/scenarios { TestClient, becomes_true, wait }
 import ./account { joined, signed_in }
 import ./candidates { change, current }
@@ -281,4 +281,19 @@ test "her first press opens the bidding just when nobody else has changed the te
     office.click("Open it")
     expect (current(engineer).phase is :bidding(_)) == (amendment is :nothing)
   })
+}
+
+test "a release that's named like a branch fits on a phone" with test_tabs {
+  play(() => {
+    Cast { engineer, ann, .. } = prepared()
+    rename_release(engineer, "storefront_2027_final_before_freeze")
+    tab = ann.open_tab("/")
+    tab.resize(390, 800)
+    expect not tab.overflows_horizontally(css("html"))
+  })
+}
+
+fn rename_release(engineer: TestClient, title: terms.Title) {
+  seen = copy current(engineer).settings
+  _ = engineer.send(Server.auction.change_settings(Edit.of(seen, Settings { ..seen, title })))
 }
