@@ -1,7 +1,9 @@
 import test_tabs { css, role }
 import server/scenarios { TestClient, becomes_true, wait }
 import ./account { joined, signed_in }
-import ./candidates { change, current }
+import ./bids { bid }
+import ./candidates { Details, change, current }
+import ./closing
 import ./main { play }
 import ./people { id_of, invited, second_engineer }
 import ./seats
@@ -287,13 +289,40 @@ test "a release that's named like a branch fits on a phone" with test_tabs {
   play(() => {
     Cast { engineer, ann, .. } = prepared()
     rename_release(engineer, "storefront_2027_final_before_freeze")
-    tab = ann.open_tab("/")
-    tab.resize(390, 800)
-    expect not tab.overflows_horizontally(css("html"))
+    expect fits_on_a_phone(ann)
   })
 }
 
 fn rename_release(engineer: TestClient, title: terms.Title) {
   seen = copy current(engineer).settings
   _ = engineer.send(Server.auction.change_settings(Edit.of(seen, Settings { ..seen, title })))
+}
+
+test "the auction fits on a phone at every stage, with the longest names and no spaces"
+    with test_tabs {
+  set_time_limit(2m)
+  play(() => {
+    Cast { engineer, ann, .. } = prepared()
+    (red, wide) = (current(engineer).teams[0].id, "W".repeat(30))
+    rename_release(engineer, wide.repeat(2))
+    _ = engineer.send(Server.teams.rename(red, Edit.of("Red", wide)))
+    longest = Details { ..change(wide.repeat(2), 2), summary: wide.repeat(10), team_id: red }
+    base = engineer.send(Server.candidates.add(longest))
+    _ = engineer.send(Server.candidates.add(change("Top", 9, [base])))
+
+    expect fits_on_a_phone(ann) and fits_on_a_phone(engineer)
+    open_for(engineer, 1h)
+    bid(ann, [0, 0, 0, 0, 0, 50, 50])
+    expect fits_on_a_phone(ann) and fits_on_a_phone(engineer)
+    engineer.send(Server.closing.close_now(1, []))
+    expect fits_on_a_phone(ann)
+  })
+}
+
+fn fits_on_a_phone(client: TestClient) -> Bool {
+  tab = client.open_tab("/")
+  tab.resize(390, 800)
+  fits = not tab.overflows_horizontally(css("html"))
+  tab.close()
+  fits
 }
