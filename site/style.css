@@ -6,6 +6,7 @@
 :root { --font-heading: "Iowan Old Style", Charter, Georgia, "Liberation Serif", serif; --radius: 6px }
 h1 { font-size: clamp(1.75rem, 3.5vw, 2.5rem); line-height: 1.12 }
 h2 { font-family: var(--font-heading); font-size: 1.5rem }
+hgroup { overflow-wrap: anywhere }
 
 /* Each team has one of these, and whatever is inside takes its color from --team. */
 .team-0 { --team: light-dark(#1f6fb8, #5aa7ea) }
