@@ -36,6 +36,12 @@ claim never uses access.own_sheet except [bids.mine, bids.save]
 claim never uses state.State.seal except [bids.save]
 claim never uses closing.close except [closing.close_now, closing.close_when_due]
 
+// An export in another file could otherwise call one of those three on a copy of the data that it
+// has altered or won't save, as a preview of the result would.
+claim never uses bids.mine except [bids.add_routes]
+claim never uses bids.save except [bids.add_routes]
+claim never uses closing.close_now except [closing.add_routes]
+
 fn main() {
   system.private_file_modes()  // so that this machine's other users can't read what it saves
   host = settings.host("HOST") else "127.0.0.1"
