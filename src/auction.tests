@@ -264,11 +264,10 @@ fn amend(engineer: TestClient, amendment: Amendment) {
   }
 }
 
-test "her first press opens the bidding just when nobody else has changed the terms" (
-  amendment: Amendment,
-  is_dialog_open: Bool,
-) with test_tabs {
+test "her first press opens the bidding just when nobody else has changed the terms"
+    with test_tabs {
   set_time_limit(2m)
+  (amendment, is_dialog_open) = (Amendment.all[each(0..Amendment.all.size)], each(false, true))
   play(() => {
     engineer = prepared().engineer
     (other, office) = (second_engineer("cy").0, engineer.open_tab("/"))

@@ -60,12 +60,11 @@ fn say_done(cast: Cast, words: [Bool]) {
   cast.bo.send(Server.bids.set_finished(1, words[1]))
 }
 
-test "an early closing goes ahead just when she was warned of every team that isn't done" (
-  before_asking: [Bool; 2],
-  at_closing: [Bool; 2],
-  is_on_its_way: Bool,
-) {
+test "an early closing goes ahead just when she was warned of every team that isn't done" {
   set_time_limit(2m)
+  before_asking = [each(false, true), each(false, true)]
+  at_closing = [each(false, true), each(false, true)]
+  is_on_its_way = each(false, true)  // The teams speak while her call is in the network.
   play(() => {
     cast = bidding()
     say_done(cast, before_asking)
