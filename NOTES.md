@@ -1,13 +1,18 @@
 # Notes
 
 ## Open questions
-The brief is silent on these. Each has the answer that the app gives today.
+The brief is silent on these. Each has the answer that the app gives today. The first four let someone harm a team, so settle them before a real auction.
 
+- **Who vouches for a team's members?** The engineer. She can put a second account of her own on any team before bidding, or on an empty one during it, and read that team's bids. The team's only defense is to check the addresses under Teams. The alternative is that someone other than the engineer makes the teams.
+- **Does a person have to agree to join a team?** No. Any member can add anyone who is waiting, even someone meant for a rival, and during bidding they can't leave. The alternative is that they accept first.
+- **May the engineer disable a bidder's account during bidding?** Yes, for someone who has left. So she can keep a whole team from bidding, and no team's screen shows it. The alternative is to show it under Teams, or to refuse it for a team's last member.
+- **What if nobody on a team can sign in,** as after an invitation to a mistyped address? The team doesn't count as empty. So the opening gives no warning, and during bidding she can only call the round off. The alternative is to let her add someone to a team whose invitations are all unanswered.
 - **Are bids published after closing?** Yes, every team's, so that anyone can check the count.
 - **What does a winner cost?** Each team pays what it pledged on it, and not a second price.
 - **Do unspent credits carry over?** No. Every auction gives every team the same, afresh.
 - **Does a change that nobody backed fill spare hours?** No, unless a winner needs it.
-- **Are 20 candidates enough?** The count tries every set, so an auction takes no more than that.
+- **Are 20 candidates enough?** The count tries every set, so an auction takes no more than that. With 20, a slow server can refuse an early closing (README.md has the times).
+- **May two candidates have one title?** Yes, though a loser's sentence names the others by title alone.
 
 ## Rules that must always hold
 Who may see and do what:
@@ -32,14 +37,15 @@ The auction:
 
 ## Other rules that a user would notice
 - An auction opens only with a candidate, two teams and a deadline that's still to come.
+- If another engineer changes the terms while she has them on her screen, her first press to open the bidding is stopped.
 - The engineer can move the deadline later, but not earlier and not once it has passed. She can close early, whether or not every team is done. If a team that she was told is done has taken that back, she's stopped and has to ask again.
 - To mend the terms she calls the round off. They're copied to a new one, and the old bids are never opened.
 - "We're done" is a team's own word, and everyone sees it. The team can still change its bids.
 - Hours and credits are whole numbers, up to 9,999 and 100,000.
 - A change's number is its place in the list, and moves up if an earlier one is removed.
 - A change can't be removed while another needs it. One that can't fit may be listed, and bidders are warned.
-- The team that wrote a change gives it its color, and has no bearing on the count.
+- The team that wrote a change gives it its color, and has no bearing on the count. There are eight colors, so further teams share them.
 - A person is on at most one team. A team's addresses are shown only to it and to the engineer.
 - The samples only go into an empty list. They bring four teams if there are none.
 - The next auction starts with no candidates, and the same teams, hours and credits. Past results stay, for anyone who is on a team.
-- Bids that haven't been sealed aren't kept on the device, and don't count.
+- Bids that haven't been sealed aren't kept on the device, and don't count. The sheet only says "Sealed" while the server has every amount that it shows.

@@ -17,26 +17,26 @@ NOTES.md has the rules and the open questions. In the code, start at src/rules.s
 - **Each loser's sentence.** A recount with that many more credits on it would put it aboard, and any fewer wouldn't. The other winners would then change by just the changes that it names. It's only said to have lost a tie if that set has as many credits as the winners. One that's said not to fit loses with any backing.
 - **The rest of the report.** Each change has its saved fate, its total and its backers, the largest first. A team pays what it pledged on the winners and keeps the rest, and the bills add up to the winners' credits.
 - **Every mutation and job keeps these rules.** A team never pledges more than the credits that each is given. Only its own members change its bids or say that it's done, and only before the deadline. Once bidding opens, the terms don't change. Until it ends, the teams don't change, nobody leaves one, and the engineer can only add someone to an empty one. Every seat is on a team that exists. A result never changes.
-- **The engineer's steps.** Opening, extending, calling off and closing early are accepted whenever NOTES.md allows them, as long as the draft that she opens is the one that she saw. A deadline is saved as she sent it. The renumbering after a candidate is removed leaves the others their prerequisites.
-- **Sealed bids.** Only three exports can reach a sealed bid, or tell whether there is one: a team's own read, its save, and closing. No reply of theirs, or of any query that reads the data, depends on another team's bids or on a round that was called off, until closing publishes them. That includes refusals. It doesn't cover how long a reply takes. For the lists of teams and people, it leaves out the one line that fetches the data. For the other mutations, it relies on src/state.stet and its parts offering no other way to the bids.
+- **The engineer's steps.** Opening, extending, calling off and closing early are accepted whenever NOTES.md allows them, as long as the draft that she opens is the one that she saw. An early closing is refused if it names a team as done that isn't. A deadline is saved as she sent it. The renumbering after a candidate is removed leaves the others their prerequisites.
+- **Sealed bids.** Only three exports can reach a sealed bid, or tell whether there is one: a team's own read, its save, and closing. No reply of theirs, or of any query that reads the data, depends on another team's bids or on a round that was called off, until closing publishes them. That includes refusals. It doesn't cover how long a reply takes. For the lists of teams and people, it leaves out the one line that fetches the data. For the other exports, it relies on src/state.stet and its parts offering no other way to the bids, and on none in src/bids.stet or src/closing.stet calling one of those three. A test compares every export's replies with a bid and without.
 - **Newcomers.** Someone who isn't on a team gets nothing from the queries for the auction, the teams, the bids and the results, unless they're an engineer.
 
 ## What's only tested
 `stet test --scripts` covers the rest, mostly with the real page against the real server.
 
-- Everything on the page, including the bar, the words of each sentence and of the tie rule, and that a bid is sent as it was typed.
+- Everything on the page, including the bar, the words of each sentence and of the tie rule, that a bid is sent as it was typed and only then called sealed, and that an opening or an early closing is checked against what the engineer was shown.
 - That an auction closes at its deadline, even after a restart, and that whole runs of rounds agree with a plain model.
 - A change's hours with its prerequisites, which is the figure that's given for one that can't fit.
 - Editing the candidates and the teams, who sealed a bid and when, the list of past results, and which team wrote a change.
 - That only the engineer manages accounts, that she's never on a team, and that a team's addresses are kept from the others.
 - That no request makes the server panic. Three searches send generated requests to a draft, an opening and a round of bidding. Between them they get every mutation of the auction to save, and each notes those that it leaves to the others.
-- That the largest auction closes, early or at its deadline. Its count took 2 seconds here, and other saves wait meanwhile.
+- That the largest auction closes, early or at its deadline. Its count took 2 seconds here, or 6 under `stet run`, and other saves wait meanwhile. A server that needs over 10 seconds refuses to close it early, but still closes it at the deadline.
 
 ## What's checked as it runs
 - At every save, that no change needs itself, and that only the engineer sets someone else's name.
 - At a start on data that another release saved, that no change needs itself, and that every seat and every bid of an open round belongs to a team. The server won't start otherwise. Results that an earlier release saved aren't recounted.
 
-Bids are sealed from the app's users, and not from whoever can read the server's disk or its mail. So someone other than the engineer should run it. She also chooses who starts on each team, so every team is shown the addresses of its members.
+Bids are sealed from the app's users, and not from whoever can read the server's disk or its mail. Its log also shows who has sent a bid. So someone other than the engineer should run it. She also chooses who starts on each team, so every team is shown the addresses of its members.
 
 ## Stet's parts
 The tables are extra/data_table, and the dialogs, menus, toasts and the picker for prerequisites are Stet's widgets. The bid sheet isn't a data table, since it's one form that's saved whole, with its rows in a fixed order. Prerequisites aren't in extra/tree_view, since a change can have several and be needed by several. Nothing uses extra/sortable, since candidates keep the order that they were listed in.
