@@ -18,7 +18,7 @@ NOTES.md has the rules and the open questions. In the code, start at src/rules.s
 - **The rest of the report.** Each change has its saved fate, its total and its backers, the largest first. A team pays what it pledged on the winners and keeps the rest, and the bills add up to the winners' credits.
 - **Every mutation and job keeps these rules.** A team never pledges more than the credits that each is given. Only its own members change its bids or say that it's done, and only before the deadline. Once bidding opens, the terms don't change. Until it ends, the teams don't change, nobody leaves one, and the engineer can only add someone to an empty one. Every seat is on a team that exists. A result never changes.
 - **The engineer's steps.** Opening, extending, calling off and closing early are accepted whenever NOTES.md allows them, as long as the draft that she opens is the one that she saw. An early closing is refused if it names a team as done that isn't. A deadline is saved as she sent it. The renumbering after a candidate is removed leaves the others their prerequisites.
-- **Sealed bids.** Only three exports can reach a sealed bid, or tell whether there is one: a team's own read, its save, and closing. No reply of theirs, or of any query that reads the data, depends on another team's bids or on a round that was called off, until closing publishes them. That includes refusals. It doesn't cover how long a reply takes. For the lists of teams and people, it leaves out the one line that fetches the data. For the other exports, it relies on src/state.stet and its parts offering no other way to the bids, and on none in src/bids.stet or src/closing.stet calling one of those three. A test compares every export's replies with a bid and without.
+- **Sealed bids.** Only three exports can reach a sealed bid, or tell whether there is one: a team's own read, its save, and closing. No reply of theirs, or of any query that reads the data, depends on another team's bids or on a round that was called off, until closing publishes them. That includes refusals. It doesn't cover how long a reply takes. For the lists of teams and people, it leaves out the one line that fetches the data. For the other exports, it relies on src/state.stet and its parts offering no other way to the bids, and on none in src/bids.stet or src/closing.stet calling one of those three. A test compares their replies with a bid and without.
 - **Newcomers.** Someone who isn't on a team gets nothing from the queries for the auction, the teams, the bids and the results, unless they're an engineer.
 
 ## What's only tested
@@ -30,7 +30,7 @@ NOTES.md has the rules and the open questions. In the code, start at src/rules.s
 - Editing the candidates and the teams, who sealed a bid and when, the list of past results, and which team wrote a change.
 - That only the engineer manages accounts, that she's never on a team, and that a team's addresses are kept from the others.
 - That no request makes the server panic. Three searches send generated requests to a draft, an opening and a round of bidding. Between them they get every mutation of the auction to save, and each notes those that it leaves to the others.
-- That the largest auction closes, early or at its deadline. Its count took 2 seconds here, or 6 under `stet run`, and other saves wait meanwhile. A server that needs over 10 seconds refuses to close it early, but still closes it at the deadline.
+- That the largest auction closes, early or at its deadline. Its count took 2 seconds here, or 6 under `stet run`, and other saves wait meanwhile. In a trial by hand, a server that needed over 10 seconds refused to close it early, but still closed it at the deadline.
 
 ## What's checked as it runs
 - At every save, that no change needs itself, and that only the engineer sets someone else's name.
