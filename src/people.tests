@@ -7,10 +7,20 @@ import ./reset
 
 // Returns someone whom the engineer has invited, and their account's id.
 pub fn invited(name: Str, team_id: Text? = none) -> (TestClient, Text) {
-  (engineer, since) = (signed_in("engineer"), checkpoint())
+  engineer = signed_in("engineer")
+  (answered(name, invitation(engineer, name, team_id)), id_of(engineer, name))
+}
+
+// Invites someone, and returns the code in their link.
+pub fn invitation(engineer: TestClient, name: Str, team_id: Text?) -> Text {
+  since = checkpoint()
   engineer.send(Server.people.invite(name, "{name}@example.com", team_id))
-  anonymous().send(Server.reset.set_password(mailed_code(name, since), "a-password"))
-  (signed_in(name), id_of(engineer, name))
+  mailed_code(name, since)
+}
+
+pub fn answered(name: Str, code: Str) -> TestClient {
+  anonymous().send(Server.reset.set_password(code, "a-password"))
+  signed_in(name)
 }
 
 pub fn second_engineer(name: Str) -> (TestClient, Text) {
