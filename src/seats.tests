@@ -73,3 +73,98 @@ test "a team whose only invitation was mistyped is warned of, and can still bid"
       == [("Checkout", 0), ("Mobile", 0), ("Platform", 0), ("Search", 40)]
   })
 }
+
+// ## Every line-up of a team
+
+pub table Standing     | has_answered: Bool | is_disabled: Bool {
+  active               | true               | false
+  disabled             | true               | true
+  invited              | false              | false
+  invited_and_disabled | false              | true
+}
+
+pub data Seated { id: Text, name: Text, standing: Standing }
+
+// The tests try each way of having up to two people on a team.
+pub fn each_line_up() -> List<Standing> {
+  [each(0..=Standing.all.size), each(0..=Standing.all.size)].filter_map(at => Standing.all.get(at))
+}
+
+pub fn seat_all(engineer: TestClient, team: Str, line_up: [Standing]) -> List<Seated> {
+  var all = List<Seated>()
+  for at, standing in line_up {
+    name: Text = "person{at}"
+    code = invitation(engineer, name, team_id(engineer, team))
+    if standing.has_answered { _ = answered(name, code) }
+    id = id_of(engineer, name)
+    engineer.send(Server.people.set_disabled(id, standing.is_disabled))
+    all.push(Seated { id, name, standing })
+  }
+
+  all
+}
+
+fn headcount(engineer: TestClient, team: Str) -> Int {
+  engineer.send(Server.people.list()).count(it => it.team == team)
+}
+
+test "the opening warns of a team just when nobody on it can sign in" with test_tabs {
+  set_time_limit(2m)
+  line_up = each_line_up()
+  play(() => {
+    engineer = shop().engineer
+    _ = seat_all(engineer, "Platform", line_up)
+    office = engineer.open_tab("/")
+    office.click("Open the bidding")
+    stranded = if line_up.has(:active) { "Search" } else { "Platform and Search" }
+    expect office.texts(css("dialog .warning")) == ["Nobody can sign in to bid for {stranded}."]
+  })
+}
+
+test "during bidding, the engineer can add to a team just when nobody on it has answered"
+    with test_tabs {
+  set_time_limit(2m)
+  (line_up, is_by_invitation) = (each_line_up(), each(false, true))
+  play(() => {
+    engineer = shop().engineer
+    _ = seat_all(engineer, "Platform", line_up)
+    open_for(engineer, 1h)
+    may_add = line_up.all(it => not it.has_answered)
+    office = engineer.open_tab("/people")
+    office.click("Manage cy@example.com")
+    expect office.texts(role(:menuitem)).has("Put on Platform") == may_add
+
+    platform = team_id(engineer, "Platform")
+    reply = engineer.post_call(
+      if is_by_invitation {
+        Server.people.invite("dee", "dee@example.com", platform)
+      } else {
+        Server.seats.assign(id_of(engineer, "cy"), platform)
+      }
+    )
+
+    expect (reply.status() == 403) == not may_add
+    expect headcount(engineer, "Platform") == line_up.size + (if may_add { 1 } else { 0 })
+  })
+}
+
+test "during bidding, the only way off a team is for an unanswered invitation to be withdrawn" {
+  set_time_limit(2m)
+  line_up = each_line_up()
+  play(() => {
+    engineer = shop().engineer
+    seated = seat_all(engineer, "Platform", line_up)
+    open_for(engineer, 1h)
+    for person in seated {
+      for destination in [none, some(team_id(engineer, "Search"))] {
+        expect engineer.send(Server.seats.assign(person.id, destination)) fails e
+          and e.kind is :forbidden
+      }
+
+      reply = engineer.post_call(Server.people.withdraw(person.id))
+      expect reply.status() == (if person.standing.has_answered { 409 } else { 204 })
+    }
+
+    expect headcount(engineer, "Platform") == line_up.count(it => it.has_answered)
+  })
+}
