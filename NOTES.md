@@ -1,12 +1,11 @@
 # Notes
 
 ## Open questions
-The brief is silent on these. Each has the answer that the app gives today. The first four let someone harm a team, so settle them before a real auction.
+The brief is silent on these. Each has the answer that the app gives today. The first three let someone harm a team, so settle them before a real auction.
 
 - **Who vouches for a team's members?** The engineer. She can put a second account of her own on any team before bidding, or on an empty one during it, and read that team's bids. The team's only defense is to check the addresses under Teams. The alternative is that someone other than the engineer makes the teams.
 - **Does a person have to agree to join a team?** No. Any member can add anyone who is waiting, even someone meant for a rival, and during bidding they can't leave. The alternative is that they accept first.
 - **May the engineer disable a bidder's account during bidding?** Yes, for someone who has left. So she can keep a whole team from bidding, and no team's screen shows it. The alternative is to show it under Teams, or to refuse it for a team's last member.
-- **What if nobody on a team can sign in,** as after an invitation to a mistyped address? The team doesn't count as empty. So the opening gives no warning, and during bidding she can only call the round off. The alternative is to let her add someone to a team whose invitations are all unanswered.
 - **Are bids published after closing?** Yes, every team's, so that anyone can check the count.
 - **What does a winner cost?** Each team pays what it pledged on it, and not a second price.
 - **Do unspent credits carry over?** No. Every auction gives every team the same, afresh.
@@ -27,7 +26,7 @@ The auction:
 2. Only a team's own members change its bids, and only while bidding is open.
 3. Every team gets the same credits, and never pledges more than that.
 4. Once bidding opens, the candidates, their order, the hours and the credits don't change.
-5. While bidding is open, the teams don't change and nobody leaves one. Only a team's own members can add someone to it, unless it has none.
+5. While bidding is open, the teams don't change and nobody leaves one, though an unanswered invitation can be withdrawn at any time. The engineer can't put anyone on a team that could already have bid, so only on one that's empty or has only unanswered invitations.
 6. Nothing wins unless all its prerequisites win too.
 7. The winners fit the engineer's hours, and no other set that fits has more credits behind it.
 8. The tie rule is published before bidding. Of sets with equal credits, the one with fewer hours wins. If those are equal too, the one that has the lowest-numbered change that the other lacks wins.
@@ -36,7 +35,7 @@ The auction:
 11. A result is the count of every team's bids, as it sealed them for that round, and it never changes.
 
 ## Other rules that a user would notice
-- An auction opens only with a candidate, two teams and a deadline that's still to come.
+- An auction opens only with a candidate, two teams and a deadline that's still to come. The opening warns of each team where nobody can sign in, but she may go on.
 - If another engineer changes the terms while she has them on her screen, her first press to open the bidding is stopped.
 - The engineer can move the deadline later, but not earlier and not once it has passed. She can close early, whether or not every team is done. If a team that she was told is done has taken that back, she's stopped and has to ask again.
 - To mend the terms she calls the round off. They're copied to a new one, and the old bids are never opened.

@@ -119,7 +119,7 @@ test "during bidding a team lets people in, and the engineer only starts an empt
   })
 }
 
-test "withdrawing an invitation frees its seat, but not during bidding" {
+test "withdrawing an invitation frees its seat, before bidding and during it" {
   play(() => {
     Cast { engineer, ann, .. } = prepared()
     for name in ["cy", "di"] {
@@ -128,9 +128,9 @@ test "withdrawing an invitation frees its seat, but not during bidding" {
 
     engineer.send(Server.people.withdraw(id_of(engineer, "cy")))
     open_for(engineer, 1h)
-    expect engineer.send(Server.people.withdraw(id_of(engineer, "di"))) fails e
-      and e.kind is :forbidden
     expect ann.send(Server.teams.list())[0].members.map(it => it.name) == ["ann", "di"]
+    engineer.send(Server.people.withdraw(id_of(engineer, "di")))
+    expect ann.send(Server.teams.list())[0].members.map(it => it.name) == ["ann"]
   })
 }
 
@@ -167,7 +167,7 @@ test "the engineer opens, extends and calls off the bidding, as a team watches" 
     _ = engineer.send(Server.teams.add("Green"))
     (office, team) = (engineer.open_tab("/"), ann.open_tab("/"))
     office.click("Open the bidding")
-    expect office.is_visible("Nobody is on Green yet.")
+    expect office.is_visible("Nobody can sign in to bid for Green.")
     expect office.is_visible("Your hours are too few for Rewrite to win.")
     office.type("Bidding closes at", "2027-02-01T17:00")
     office.click("Open it")

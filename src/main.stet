@@ -10,6 +10,7 @@ import server/compression
 import server/config
 import server/earlier_pages
 import server/http
+import server/members
 import server/private_rows
 import server/saved_state
 import ./access
@@ -41,6 +42,11 @@ claim never uses closing.close except [closing.close_now, closing.close_when_due
 claim never uses bids.mine except [bids.add_routes]
 claim never uses bids.save except [bids.add_routes]
 claim never uses closing.close_now except [closing.add_routes]
+
+// The rules let a seat go during bidding if its account has gone, and trust that whoever is still
+// invited has never signed in. So only an invitation is removed, and no password is cleared.
+claim never uses members.remove_account except [members.withdraw_invitation]
+claim never uses members.set_password
 
 fn main() {
   system.private_file_modes()  // so that this machine's other users can't read what it saves

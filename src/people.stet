@@ -80,14 +80,16 @@ Invitation is backend.Change {
   fn save(self, staff: Staff, edit db: State, edit tx: Tx) {
     member = password_reset.invite(edit tx, @email, members.as_staff(staff), database)
     db.names.put(member.id, @name)
-    if @team_id is some(id) { seats.seat(edit db, member, id) }
+    if @team_id is some(id) { seats.seat(edit db, tx.members, member, id) }
   }
 }
 
-// Removes someone who hasn't accepted, which ends their link and frees their address.
+// Removes someone who hasn't accepted, which ends their link and frees their address. They can't
+// have bid, so this works during bidding too.
 export mutation withdraw(staff: Staff, edit db: State, edit tx: Tx, id: Text) {
   members.withdraw_invitation(edit tx, id, members.as_staff(staff), database)
-  seats.unseat(edit db, id)
+  if tx.members.get(id) is not none { panic("withdrawing an invitation removes its account") }
+  db.seats.remove(id)
   db.names.remove(id)
 }
 

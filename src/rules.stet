@@ -20,9 +20,29 @@ pub State is saved_state.Stored {
       tx.keeps_rule("only the engineer changes teams, and not during bidding", fixed_teams)
     proved require kept_teams
 
-    fixed_seats = seats.all_changes(before.seats, (_, from, to) => actor.may_move(before, from, to))
+    fixed_seats = seats.all_changes(before.seats, (id, from, to) => {
+      actor.may_move(before, tx.members, id, from, to)
+    })
+
     kept_seats = tx.keeps_rule("during bidding, a team decides who joins it", fixed_seats)
     proved require kept_seats
+
+    // The rule above goes by the accounts, and relies on an answered invitation staying answered.
+    // This one goes by the bids themselves.
+    no_new_readers = seats.all_new_values(
+      before.seats,
+      team_id => team_id,
+      team_id => {
+        not actor.is_engineer
+          or before.auction().stage is not :open(_)
+          or not before.sheets.has((before.current, team_id))
+      },
+    )
+
+    tx.guard_rule(
+      "during bidding, the engineer seats nobody on a team that has bid",
+      no_new_readers,
+    )
 
     in_order = auctions.all_changes(before.auctions, (number, was, becomes) => {
       (number == before.current or number == current)
@@ -106,11 +126,23 @@ fn Actor.may_arrange_teams(self, before: State) -> Bool {
 }
 
 // Whoever is on a team can read its bids. So during bidding the engineer can only seat someone on a
-// team that has no members, and therefore no bids.
-fn Actor.may_move(self, before: State, old_team: Text?, new_team: Text?) -> Bool {
+// team that can't have any yet. `accounts` is as the change left them, so it lacks an invitation
+// that was withdrawn.
+fn Actor.may_move(
+  self,
+  before: State,
+  accounts: Members,
+  person_id: Text,
+  old_team: Text?,
+  new_team: Text?,
+) -> Bool {
   if @may_arrange_teams(before) { return true }
-  (none, some(team_id)) = (old_team, new_team) else return false
-  if @is_engineer { not before.has_members(team_id) } else { before.seats.get(@id) == team_id }
+  match (old_team, new_team) {
+    (none, some(team_id)) if @is_engineer => before.is_unanswered(accounts, team_id)
+    (none, some(team_id)) => before.seats.get(@id) == team_id
+    (some(_), none) => @is_engineer and accounts.get(person_id) is none
+    else => false
+  }
 }
 
 fn Actor.may_change(self, was: Auction, becomes: Auction) -> Bool {

@@ -1,7 +1,7 @@
 // Who is on which team.
 import calls
 import server/backend { Staff, Tx, User }
-import server/members { Member }
+import server/members { Member, Members }
 import ./access
 import ./roles
 import ./state { State }
@@ -10,7 +10,7 @@ import ./state { State }
 export mutation assign(_: Staff, edit db: State, edit tx: Tx, person_id: Text, team_id: Text?) {
   person = tx.members.get(person_id) else fail calls.not_found("That account has been deleted.")
   match team_id {
-    some(id) => seat(edit db, person, id)
+    some(id) => seat(edit db, tx.members, person, id)
     none => unseat(edit db, person.id)
   }
 }
@@ -32,7 +32,7 @@ fn is_waiting(db: State, person: Member) -> Bool {
 
 // The engineer's way to seat someone. During bidding she could otherwise read a team's bids, by
 // adding an account of her own to it.
-pub fn seat(edit db: State, person: Member, team_id: Str) {
+pub fn seat(edit db: State, accounts: Members, person: Member, team_id: Str) {
   if not db.teams.has(team_id) { fail calls.not_found("That team has been removed.") }
   if roles.with_rank(person.role) is :engineer {
     fail calls.invalid("A release engineer can't be on a team.")
@@ -40,14 +40,14 @@ pub fn seat(edit db: State, person: Member, team_id: Str) {
 
   if db.seats.get(person.id) == team_id { return }
   unseat(edit db, person.id)
-  if db.auction().stage is :open(_) and db.has_members(team_id) {
+  if db.auction().stage is :open(_) and not db.is_unanswered(accounts, team_id) {
     fail calls.forbidden("While bidding is open, only a team's own members can add someone to it.")
   }
 
   db.seats.put(person.id, team_id)
 }
 
-pub fn unseat(edit db: State, person_id: Str) {
+fn unseat(edit db: State, person_id: Str) {
   if db.auction().stage is :open(_) and db.seats.has(person_id) {
     fail calls.forbidden(
       "Nobody leaves a team while bidding is open. You can disable their account."

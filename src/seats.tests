@@ -57,7 +57,8 @@ test "a team whose only invitation was mistyped is warned of, and can still bid"
     office.click("People")
     office.click("Manage typo@example.com")
     office.click("Withdraw invitation")
-    expect answered("typo", typo_code) fails e and e.code == "bad_code"
+    expect answered("typo", typo_code) fails e
+      and e.message == "This link has been used or has expired."
 
     since = checkpoint()
     office.type("Their name", "dee")
@@ -143,7 +144,7 @@ test "during bidding, the engineer can add to a team just when nobody on it has 
       }
     )
 
-    expect (reply.status() == 403) == not may_add
+    expect reply.status() == (if may_add { 200 } else { 403 })
     expect headcount(engineer, "Platform") == line_up.size + (if may_add { 1 } else { 0 })
   })
 }
@@ -162,7 +163,7 @@ test "during bidding, the only way off a team is for an unanswered invitation to
       }
 
       reply = engineer.post_call(Server.people.withdraw(person.id))
-      expect reply.status() == (if person.standing.has_answered { 409 } else { 204 })
+      expect reply.status() == (if person.standing.has_answered { 409 } else { 200 })
     }
 
     expect headcount(engineer, "Platform") == line_up.count(it => it.has_answered)

@@ -3,7 +3,7 @@
 part invariants
 part rules
 
-import server/members
+import server/members { Members }
 import server/private_rows { Private }
 import server/saved_state
 import server/store
@@ -110,13 +110,14 @@ pub fn State.members_of(self, team_id: Str) -> List<Text> {
   @seats.all_with_key(it => it.team, team_id).keys()
 }
 
-pub fn State.has_members(self, team_id: Str) -> Bool {
+// Whether the team is empty, or has only unanswered invitations. Nobody on it can have bid.
+pub fn State.is_unanswered(self, accounts: Members, team_id: Str) -> Bool {
   // The rules and the mutations both call this, so only this claim would notice a mistake in it.
-  claim every user_id: Text {
-    if @seats.row(user_id) == team_id { result }
+  claim result == every user_id: Text {
+    if @seats.row(user_id) == team_id { accounts.get(user_id)?.invited == true }
   }
 
-  @seats.count_by(it => it.team, team_id) > 0
+  @members_of(team_id).all(user_id => accounts.get(user_id)?.invited == true)
 }
 
 pub const database = saved_state.Database<State>.new()

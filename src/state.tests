@@ -1,5 +1,6 @@
 // These tests break each rule in `State.rules` on purpose. The mutations never do, so nothing else
 // would notice if a rule were weakened or removed.
+import server/password_reset
 import ./count { Fate }
 import ./terms { Candidate }
 
@@ -65,12 +66,36 @@ test "a member can only add a newcomer to their own team" {
   expect not is_allowed(stage, each("ann", "cy"), db => db.seats.remove("bo"))
 }
 
-test "during bidding the engineer can only seat a newcomer, on an empty team" {
+test "during bidding the engineer can only seat a newcomer, on a team where nobody has answered" {
   expect is_allowed(:draft, "engineer", db => db.seats.put("bo", "red"))
   expect is_allowed(bidding, "engineer", db => db.seats.put("cy", "green"))
   expect not is_allowed(bidding, "engineer", db => db.seats.put("cy", "red"))
   expect not is_allowed(bidding, "engineer", db => db.seats.put("bo", "green"))
-  expect not is_allowed(bidding, "engineer", db => db.seats.remove("bo"))
+}
+
+// Whether the engineer may make an edit during bidding, when this team has only an unanswered
+// invitation. The edit is given its id.
+fn is_allowed_with_invitation(team_id: Str, make_edit: fn(edit State, Text)) -> Bool {
+  var before = sample_state(bidding)
+  var tx = saved_state.fake_tx("engineer", noon, Role.engineer.rank())
+  guest = password_reset.invite(edit tx, "di@example.com", members.allowed_by_app(), database)
+  for id in before.members_of(team_id) { before.seats.remove(id) }
+  before.seats.put(guest.id, team_id)
+  var after = copy before
+  make_edit(edit after, guest.id)
+  saved_state.run_rules(before, after, edit tx)
+  tx.broken_rule is none
+}
+
+test "during bidding the engineer can seat someone beside an invitation, but not beside a bid" {
+  expect is_allowed_with_invitation("red", (db, _) => db.seats.put("cy", "red"))
+  expect not is_allowed_with_invitation("blue", (db, _) => db.seats.put("cy", "blue"))
+}
+
+// Nobody in `sample_state` has an account.
+test "during bidding a seat only goes with its account" {
+  expect is_allowed(bidding, "engineer", db => db.seats.remove("ann"))
+  expect not is_allowed_with_invitation("red", (db, id) => db.seats.remove(id))
 }
 
 test "only the engineer sets the terms, and only before bidding opens" {

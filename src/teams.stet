@@ -19,7 +19,7 @@ pub spec fn TeamTag.names(self, team: Team) -> Bool {
   @id == team.id and @name == team.name and @color == team.color
 }
 
-pub data Teammate { key id: Text, name: Text, email: Text? }
+pub data Teammate { key id: Text, name: Text, email: Text?, is_invited: Bool, is_disabled: Bool }
 pub data Roster { team: TeamTag, members: List<Teammate> }
 
 // secrecy.stet can't call a query that uses the database, so keep all its work in `rosters`.
@@ -35,10 +35,15 @@ pub fn rosters(user: User, db: State, accounts: Members) -> List<Roster> {
 }
 
 fn roster(db: State, accounts: Members, team: Team, has_addresses: Bool) -> Roster {
-  members = db.members_of(team.id).map(id => Teammate {
-    id,
-    name: account.name_of(db, id),
-    email: if has_addresses { accounts.get(id)?.name } else { none },
+  members = db.members_of(team.id).map(id => {
+    member = accounts.get(id)
+    Teammate {
+      id,
+      name: account.name_of(db, id),
+      email: if has_addresses { member?.name } else { none },
+      is_invited: member?.invited == true,
+      is_disabled: member?.disabled == true,
+    }
   })
 
   Roster { team: tag_of(team), members }

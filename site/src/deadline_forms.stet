@@ -8,8 +8,9 @@ import ../../src/teams
 
 pub view OpeningDialog(overview: Overview, seen: Seen<Overview>, on.close) {
   live rosters = Server.teams.list()
-  live empty_teams =
-    (@rosters else []).filter(it => it.members.is_empty()).map(it => Text(it.team.name))
+  live stranded = (@rosters else [])
+    .filter(it => it.members.all(member => member.is_invited or member.is_disabled))
+    .map(it => Text(it.team.name))
   live too_big =
     overview.candidates.filter(it => it.total_hours > overview.settings.hours).map(it => it.title)
 
@@ -24,8 +25,8 @@ pub view OpeningDialog(overview: Overview, seen: Seen<Overview>, on.close) {
       <p>
         "Each team gets {overview.settings.credits} credits, to bid for {overview.settings.hours} hours. From then on the candidates and the teams are fixed, and you can't see any bid until closing."
       </p>
-      if not @empty_teams.is_empty() {
-        <p class="alert warning">"Nobody is on {locale.list(@empty_teams)} yet."</p>
+      if not @stranded.is_empty() {
+        <p class="alert warning">"Nobody can sign in to bid for {locale.list(@stranded)}."</p>
       }
       if not @too_big.is_empty() {
         <p class="alert warning">"Your hours are too few for {locale.list(@too_big)} to win."</p>

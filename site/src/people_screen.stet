@@ -16,8 +16,10 @@ view PeopleScreen() at "/people" in Shell {
   live current = await Server.auction.current()
   live is_bidding = @current?.phase is some(:bidding(_))
 
-  // During bidding, the engineer can only put someone on a team that has no members.
-  live tags = @rosters.filter(it => not @is_bidding or it.members.is_empty()).map(it => it.team)
+  // During bidding, the engineer can only put someone on a team where nobody has answered.
+  live tags = @rosters
+    .filter(it => not @is_bidding or it.members.all(member => member.is_invited))
+    .map(it => it.team)
   live columns = [
     data_table.column("name", "Name"),
     data_table.column("email", "Email"),
@@ -90,7 +92,7 @@ view PersonMenu(person: Person, tags: List<TeamTag>, is_bidding: Bool) {
     <MenuItem on.click={await Server.people.set_disabled(@id, not person.is_disabled)}>
       if person.is_disabled { "Enable account" } else { "Disable account" }
     </MenuItem>
-    if person.is_invited and @may_move {
+    if person.is_invited {
       <MenuItem on.click={await Server.people.withdraw(@id)}>"Withdraw invitation"</MenuItem>
     }
   </menus.Menu>

@@ -40,7 +40,7 @@ view TeamsScreen() at "/teams" in Shell {
 
 pub view TeamsLocked() {
   <p class="alert">
-    "While bidding is open, nobody leaves a team, and only its own members can add someone."
+    "While bidding is open, nobody leaves a team, and only its own members can add someone. The engineer can still withdraw an unanswered invitation, and add to a team that has nobody else."
   </p>
 }
 
