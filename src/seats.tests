@@ -169,3 +169,48 @@ test "during bidding, the only way off a team is for an unanswered invitation to
     expect headcount(engineer, "Platform") == line_up.count(it => it.has_answered)
   })
 }
+
+// ## Disabling
+
+fn disable(engineer: TestClient, name: Str) {
+  engineer.send(Server.people.set_disabled(id_of(engineer, name), true))
+}
+
+const mobile_needs_them =
+  "Nobody else on Mobile can sign in, so it couldn't bid. Call the round off first."
+
+test "during bidding, a team's only member can't be disabled" with test_tabs {
+  play(() => {
+    Shop { engineer, bo, .. } = shop()
+    open_for(engineer, 1h)
+    office = engineer.open_tab("/people")
+    office.click("Manage bo@example.com")
+    office.click("Disable account")
+    expect office.screen().contains(mobile_needs_them)
+    bid_on_first_sample(bo, 10)
+
+    engineer.send(Server.auction.call_off(1))
+    disable(engineer, "bo")
+  })
+}
+
+test "a member who was disabled before bidding is marked, holds their team, and can be enabled"
+    with test_tabs {
+  play(() => {
+    Shop { engineer, ann, .. } = shop()
+    disable(engineer, "bo")
+    expect ann.open_tab("/teams").texts(css(".roster li"))
+      == ["ann ann@example.com", "bo Disabled", "typo Invited"]
+
+    office = engineer.open_tab("/")
+    office.click("Open the bidding")
+    expect office.texts(css("dialog .warning"))
+      == ["Nobody can sign in to bid for Mobile, Platform, and Search."]
+    open_for(engineer, 1h)
+    seating = Server.seats.assign(id_of(engineer, "cy"), team_id(engineer, "Mobile"))
+    expect engineer.send(seating) fails e and e.kind is :forbidden
+
+    engineer.send(Server.people.set_disabled(id_of(engineer, "bo"), false))
+    bid_on_first_sample(signed_in("bo"), 10)
+  })
+}
