@@ -1,12 +1,13 @@
+import tasks
 import test_tabs { css, role }
-import server/scenarios { TestClient, checkpoint }
+import server/scenarios { TestClient, anonymous, checkpoint }
 import ./account { joined, mailed_code, signed_in }
 import ./auction { open_for }
 import ./bids { bid }
 import ./candidates { current }
 import ./closing
 import ./main { play }
-import ./people { answered, id_of, invitation, invited }
+import ./people { answered, id_of, invitation, invited, second_engineer }
 import ./results
 import ./samples
 import ./terms
@@ -212,5 +213,64 @@ test "a member who was disabled before bidding is marked, holds their team, and 
 
     engineer.send(Server.people.set_disabled(id_of(engineer, "bo"), false))
     bid_on_first_sample(signed_in("bo"), 10)
+  })
+}
+
+// This goes by who really can sign in, and not by what the server says of them.
+fn can_sign_in(person: Seated) -> Bool {
+  anonymous().post_call(Server.account.sign_in("{person.name}@example.com", "a-password")).status()
+    == 200
+}
+
+test "during bidding, disabling is refused just when it would leave a team with no way to bid" {
+  set_time_limit(2m)
+  (line_up, is_bidding) = (each_line_up(), each(false, true))
+  play(() => {
+    engineer = shop().engineer
+    seated = seat_all(engineer, "Platform", line_up)
+    if is_bidding { open_for(engineer, 1h) }
+    for person in seated {
+      is_last = seated.filter(can_sign_in) == [person]
+      reply = engineer.post_call(Server.people.set_disabled(person.id, true))
+      expect reply.status() == (if is_bidding and is_last { 403 } else { 200 })
+      expect seated.any(can_sign_in) or not (is_bidding and line_up.has(:active))
+    }
+
+    for person in seated {
+      engineer.send(Server.people.set_disabled(person.id, false))
+      expect can_sign_in(person) == person.standing.has_answered
+    }
+  })
+}
+
+test "two engineers disable a team's two members at once, and one is left" {
+  play(() => {
+    simulate(only: [], () => {
+      engineers = [shop().engineer, second_engineer("di").0]
+      seated = seat_all(engineers[0], "Platform", [:active, :active])
+      open_for(engineers[0], 1h)
+      _ = tasks.map_index(2, who => {
+        engineers[who].post_call(Server.people.set_disabled(seated[who].id, true))
+      })
+
+      expect seated.count(can_sign_in) == 1
+    })
+  })
+}
+
+// How a list of a team's members ends this person's line.
+pub fn marks_of(standing: Standing) -> Text {
+  (if standing.has_answered { "" } else { " Invited" })
+    + (if standing.is_disabled { " Disabled" } else { "" })
+}
+
+test "under Teams, a rival sees who is invited and who is disabled, but no address" with test_tabs {
+  set_time_limit(2m)
+  line_up = each_line_up()
+  play(() => {
+    Shop { engineer, ann, .. } = shop()
+    seated = seat_all(engineer, "Platform", line_up)
+    expect ann.open_tab("/teams").texts(css(".roster:nth-child(3) li")).sorted()
+      == seated.map(it => it.name + marks_of(it.standing))
   })
 }
