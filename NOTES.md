@@ -1,11 +1,10 @@
 # Notes
 
 ## Open questions
-The brief is silent on these. Each has the answer that the app gives today. The first three let someone harm a team, so settle them before a real auction.
+The brief is silent on these. Each has the answer that the app gives today. The first two let someone harm a team, so settle them before a real auction.
 
 - **Who vouches for a team's members?** The engineer. She can put a second account of her own on any team before bidding, or on an empty one during it, and read that team's bids. The team's only defense is to check the addresses under Teams. The alternative is that someone other than the engineer makes the teams.
 - **Does a person have to agree to join a team?** No. Any member can add anyone who is waiting, even someone meant for a rival, and during bidding they can't leave. The alternative is that they accept first.
-- **May the engineer disable a bidder's account during bidding?** Yes, for someone who has left. So she can keep a whole team from bidding, and no team's screen shows it. The alternative is to show it under Teams, or to refuse it for a team's last member.
 - **Are bids published after closing?** Yes, every team's, so that anyone can check the count.
 - **What does a winner cost?** Each team pays what it pledged on it, and not a second price.
 - **Do unspent credits carry over?** No. Every auction gives every team the same, afresh.
@@ -33,6 +32,7 @@ The auction:
 9. A team pays what it pledged on the winners, and nothing else.
 10. Each loser is told the fewest extra credits on it that would have got it aboard, or that none would have.
 11. A result is the count of every team's bids, as it sealed them for that round, and it never changes.
+12. A team that can bid stays able to until the round ends. So during bidding, its last member who can sign in can't be disabled. Enabling is always allowed.
 
 ## Other rules that a user would notice
 - An auction opens only with a candidate, two teams and a deadline that's still to come. The opening warns of each team where nobody can sign in, but she may go on.
@@ -45,6 +45,7 @@ The auction:
 - A change can't be removed while another needs it. One that can't fit may be listed, and bidders are warned.
 - The team that wrote a change gives it its color, and has no bearing on the count. There are eight colors, so further teams share them.
 - A person is on at most one team. A team's addresses are shown only to it and to the engineer.
+- Under Teams, everyone sees "Invited" beside a person who hasn't answered, and "Disabled" beside one who is disabled.
 - The samples only go into an empty list. They bring four teams if there are none.
 - The next auction starts with no candidates, and the same teams, hours and credits. Past results stay, for anyone who is on a team.
 - Bids that haven't been sealed aren't kept on the device, and don't count. The sheet only says "Sealed" while the server has every amount that it shows.

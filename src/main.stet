@@ -48,6 +48,9 @@ claim never uses closing.close_now except [closing.add_routes]
 claim never uses members.remove_account except [members.withdraw_invitation]
 claim never uses members.set_password
 
+// The rules can't see who is disabled, so the one export that may do it has a claim of its own.
+claim never uses members.disable except [people.set_disabled]
+
 fn main() {
   system.private_file_modes()  // so that this machine's other users can't read what it saves
   host = settings.host("HOST") else "127.0.0.1"

@@ -50,9 +50,39 @@ pub fn seat(edit db: State, accounts: Members, person: Member, team_id: Str) {
 fn unseat(edit db: State, person_id: Str) {
   if db.auction().stage is :open(_) and db.seats.has(person_id) {
     fail calls.forbidden(
-      "Nobody leaves a team while bidding is open. You can disable their account."
+      "Nobody leaves a team while bidding is open. You can disable their account, if a teammate can sign in."
     )
   }
 
   db.seats.remove(person_id)
+}
+
+// Refuses if the person's team couldn't go on bidding without them.
+pub fn check_can_be_spared(db: State, accounts: Members, person_id: Str) {
+  // It refuses just when bidding is open, and they're the only bidder that their team has.
+  claim fails
+    == (db.auction().stage is :open(_)
+      and db.seats.row(person_id) is some(team_id)
+      and is_bidder(db, accounts, person_id, team_id)
+      and every other: Text {
+        if is_bidder(db, accounts, other, team_id) { other == person_id }
+      })
+
+  if db.auction().stage is not :open(_) or not can_sign_in(accounts, person_id) { return }
+  team_id = db.seats.get(person_id) else return
+  if db.members_of(team_id).any(id => id != person_id and can_sign_in(accounts, id)) { return }
+  team = db.teams.get(team_id) else panic("every seat is on a team")
+  fail calls.forbidden(
+    "Nobody else on {team.name} can sign in, so it couldn't bid. Call the round off first."
+  )
+}
+
+spec fn is_bidder(db: State, accounts: Members, person_id: Str, team_id: Text) -> Bool {
+  db.seats.row(person_id) == team_id
+    and accounts.get(person_id)?.invited == false
+    and accounts.get(person_id)?.disabled == false
+}
+
+fn can_sign_in(accounts: Members, person_id: Str) -> Bool {
+  accounts.get(person_id) is some(person) and not person.invited and not person.disabled
 }

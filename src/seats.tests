@@ -217,7 +217,7 @@ test "a member who was disabled before bidding is marked, holds their team, and 
 }
 
 // This goes by who really can sign in, and not by what the server says of them.
-fn can_sign_in(person: Seated) -> Bool {
+fn gets_in(person: Seated) -> Bool {
   anonymous().post_call(Server.account.sign_in("{person.name}@example.com", "a-password")).status()
     == 200
 }
@@ -230,15 +230,15 @@ test "during bidding, disabling is refused just when it would leave a team with 
     seated = seat_all(engineer, "Platform", line_up)
     if is_bidding { open_for(engineer, 1h) }
     for person in seated {
-      is_last = seated.filter(can_sign_in) == [person]
+      is_last = seated.filter(gets_in) == [person]
       reply = engineer.post_call(Server.people.set_disabled(person.id, true))
       expect reply.status() == (if is_bidding and is_last { 403 } else { 200 })
-      expect seated.any(can_sign_in) or not (is_bidding and line_up.has(:active))
+      expect seated.any(gets_in) or not (is_bidding and line_up.has(:active))
     }
 
     for person in seated {
       engineer.send(Server.people.set_disabled(person.id, false))
-      expect can_sign_in(person) == person.standing.has_answered
+      expect gets_in(person) == person.standing.has_answered
     }
   })
 }
@@ -253,7 +253,7 @@ test "two engineers disable a team's two members at once, and one is left" {
         engineers[who].post_call(Server.people.set_disabled(seated[who].id, true))
       })
 
-      expect seated.count(can_sign_in) == 1
+      expect seated.count(gets_in) == 1
     })
   })
 }

@@ -66,6 +66,8 @@ view RosterCard(roster: Roster, may_edit: Bool, is_own: Bool) {
           <div>
             {member.name} if member.email is some(email) { <small>{email}</small> }
           </div>
+          if member.is_invited { <span class="badge">"Invited"</span> }
+          if member.is_disabled { <span class="badge danger">"Disabled"</span> }
         </li>
       }
     </ul>
