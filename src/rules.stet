@@ -27,7 +27,11 @@ pub State is saved_state.Stored {
     kept_seats = tx.keeps_rule("during bidding, a team decides who joins it", fixed_seats)
     proved require kept_seats
 
-    // The rule above goes by the accounts, and relies on an answered invitation staying answered.
+    own_choice = seats.all_changes(before.seats, (id, _, _) => actor.is_engineer or id == actor.id)
+    kept_own_choice = tx.keeps_rule("only the engineer seats someone else", own_choice)
+    proved require kept_own_choice
+
+    // `may_move` goes by the accounts, and relies on an answered invitation staying answered.
     // This one goes by the bids themselves.
     no_new_readers = seats.all_new_values(
       before.seats,
