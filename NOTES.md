@@ -1,10 +1,10 @@
 # Notes
 
 ## Open questions
-The brief is silent on these. Each has the answer that the app gives today. The first two let someone harm a team, so settle them before a real auction.
+The brief is silent on these. Each has the answer that the app gives today. The first lets someone harm a team, so settle it before a real auction.
 
 - **Who vouches for a team's members?** The engineer. She can put a second account of her own on any team before bidding, or on an empty one during it, and read that team's bids. The team's only defense is to check the addresses under Teams. The alternative is that someone other than the engineer makes the teams.
-- **Does a person have to agree to join a team?** No. Any member can add anyone who is waiting, even someone meant for a rival, and during bidding they can't leave. The alternative is that they accept first.
+- **Does an offer outlast its asker's place on the team?** No, it ends when the engineer moves them or takes them off. She could otherwise have an account of hers make an offer to another, take the first off, and accept once the team had bid. An offer does outlast its asker's being disabled, since they're still listed on the team.
 - **Are bids published after closing?** Yes, every team's, so that anyone can check the count.
 - **What does a winner cost?** Each team pays what it pledged on it, and not a second price.
 - **Do unspent credits carry over?** No. Every auction gives every team the same, afresh.
@@ -15,8 +15,8 @@ The brief is silent on these. Each has the answer that the app gives today. The 
 ## Rules that must always hold
 Who may see and do what:
 
-- A **visitor** sees only the sign-in form. Someone who has joined, but isn't on a team, sees only the rules and the made-up example.
-- A **team member** sees the candidates, the teams and the results. They see and change their own team's bids, and can add a colleague to their own team.
+- A **visitor** sees only the sign-in form. Someone who has joined, but isn't on a team, sees only the rules, the made-up example and their own offers.
+- A **team member** sees the candidates, the teams and the results. They see and change their own team's bids, and can offer a waiting colleague a place on it.
 - The **release engineer** lists the candidates, sets the hours and the credits, makes the teams, and opens and closes the bidding. She is never on a team, and never bids.
 
 The auction:
@@ -33,6 +33,8 @@ The auction:
 10. Each loser is told the fewest extra credits on it that would have got it aboard, or that none would have.
 11. A result is the count of every team's bids, as it sealed them for that round, and it never changes.
 12. A team that can bid stays able to until the round ends. So during bidding, its last member who can sign in can't be disabled. Enabling is always allowed.
+13. Nobody joins a team at another member's asking without agreeing, and an offer shows them none of its bids. The engineer's seating needs no acceptance.
+14. No team learns of another's offer.
 
 ## Other rules that a user would notice
 - An auction opens only with a candidate, two teams and a deadline that's still to come. The opening warns of each team where nobody can sign in, but she may go on.
@@ -44,7 +46,10 @@ The auction:
 - A change's number is its place in the list, and moves up if an earlier one is removed.
 - A change can't be removed while another needs it. One that can't fit may be listed, and bidders are warned.
 - The team that wrote a change gives it its color, and has no bearing on the count. There are eight colors, so further teams share them.
-- A person is on at most one team. A team's addresses are shown only to it and to the engineer.
+- A person is on at most one team. A team's addresses are shown only to it and to the engineer, apart from an asker's in an offer.
+- A waiting person sees each offer, with the team's name and the asker's name and address, and accepts or declines it. That works at every stage. Several teams may ask one person, and if a team asks twice, its first offer stands.
+- A team sees its own open offers, and any member can take one back. Answering or taking back an offer that has ended is refused.
+- Joining a team in any way, becoming an engineer or having their invitation withdrawn ends all of a person's offers. Removing a team ends those that it made.
 - Under Teams, everyone sees "Invited" beside a person who hasn't answered, and "Disabled" beside one who is disabled.
 - The samples only go into an empty list. They bring four teams if there are none.
 - The next auction starts with no candidates, and the same teams, hours and credits. Past results stay, for anyone who is on a team.

@@ -24,6 +24,11 @@ pub fn is_admitted(db: State, user: User) -> Bool {
   is_engineer(user) or team_of(db, user) is not none
 }
 
+// An offer can only be seen and answered by someone who has no team.
+pub fn is_waiting(db: State, user: User) -> Bool {
+  not is_engineer(user) and not db.seats.has(user.id)
+}
+
 pub fn admit(db: State, user: User) {
   if not is_admitted(db, user) { fail calls.forbidden("You aren't on a team yet.") }
 }

@@ -9,9 +9,10 @@ import ./bids { bid, bidding_call, pledges_of, teammate_of }
 import ./candidates { change, current }
 import ./closing { contested }
 import ./main { play }
+import ./offers { offer }
 import ./people { id_of, invited }
 import ./teams
-import ./seats
+import ./seats { team_id }
 import ./samples
 import ./listing { Settings }
 
@@ -23,8 +24,9 @@ const shared: List<access_test.Exception> = [
   :shared("/_calls/results/*"),
 ]
 
-// The queries that are excepted answer a newcomer with nothing, or with the made-up example.
-const closed_to_newcomers = "/_calls/* except /_calls/account/* /_calls/reset/* /_calls/session /_calls/sign_out /_calls/auction/current /_calls/bids/mine /_calls/results/list /_calls/results/example"
+// The queries that are excepted answer a newcomer with nothing, with the made-up example, or with
+// their own offers, which they may answer.
+const closed_to_newcomers = "/_calls/* except /_calls/account/* /_calls/reset/* /_calls/session /_calls/sign_out /_calls/auction/current /_calls/bids/mine /_calls/results/list /_calls/results/example /_calls/offers/received /_calls/offers/sent /_calls/offers/accept /_calls/offers/decline"
 
 // These fail if a team can see or change what's another's, or use what's only for the engineer.
 // They find each export by themselves. Some exports only work before bidding and some only during
@@ -82,6 +84,19 @@ test "only the engineer and their team can tell what a member's address is" with
       () => engineer.post_call(Server.people.invite("Ann", "ann@example.com", red)),
       () => engineer.post_call(Server.people.invite("Ann", "amy@example.com", red)),
     )
+  })
+}
+
+test "no team can tell whether another has made someone an offer" with scenarios {
+  set_time_limit(5m)
+  two_worlds.run(play, worlds => {
+    (Cast { engineer, ann, bo }, _) = (bidding(), joined("cy"))
+    _ = worlds.secretly(owner: ann, outsiders: [bo, joined("mal")], () => {
+      ann.post_call(Server.seats.add_colleague("cy@example.com"))
+    })
+
+    offer(bo, "cy")
+    try_to_change_the_terms(engineer)
   })
 }
 
@@ -187,12 +202,17 @@ fn play_during_bidding(scene: fn()) {
 fn set_up_team(name: Str) -> Customer {
   (signed_out, engineer) = (joined("old-{name}"), signed_in("engineer"))
   expect signed_out.post("/_calls/sign_out", "").status() == 204
-  (member, _) =
-    invited(name, current(engineer).teams.first_where(it => it.name == "Team {name}")?.id)
+  own_id = team_id(engineer, "Team {name}")
+  for guest in ["gone-{name}", "due-{name}"] {
+    engineer.send(Server.people.invite(guest, "{guest}@example.com", own_id))
+  }
+
+  (member, _) = invited(name, own_id)
   leaver = teammate_of(member, "left-{name}")
+  (teammate, asked) = (teammate_of(member, "mate-{name}"), asked_by(member, "asked-{name}"))
   disabling = Server.people.set_disabled(id_of(engineer, "left-{name}"), true)
   Customer {
-    people: [member],
+    people: [member, teammate, asked],
     staff: [copy engineer],
     staff_only: [
       "/_calls/people/*", "/_calls/candidates/*", "/_calls/closing/*", "/_calls/samples/*",
@@ -203,6 +223,17 @@ fn set_up_team(name: Str) -> Customer {
     refused: [(signed_out, "/_calls/account/me"), (joined("new-{name}"), closed_to_newcomers)],
     leavers: [(leaver, engineer.new_call(disabling))],
   }
+}
+
+// Returns someone who has an open offer, after one that they declined and one that was taken back.
+fn asked_by(member: TestClient, name: Str) -> TestClient {
+  asked = joined(name)
+  offer(member, name)
+  asked.send(Server.offers.decline(asked.send(Server.offers.received())[0].team_id))
+  offer(member, name)
+  member.send(Server.offers.take_back(member.send(Server.offers.sent())[0].person_id))
+  offer(member, name)
+  asked
 }
 
 fn set_up_bidder(name: Str) -> Customer {
@@ -217,6 +248,7 @@ fn set_up_bidder(name: Str) -> Customer {
 // saved. So each edit is followed by one that undoes it.
 fn set_up_rebidder(name: Str) -> Customer {
   team = set_up_bidder(name)
+  team.staff[0].send(Server.people.withdraw(id_of(team.staff[0], "gone-{name}")))
   bid(team.people[0], [100, 0])
   bid(team.people[0], [10, 60])
   team
@@ -232,10 +264,6 @@ fn set_up_drafter(name: Str) -> Customer {
   _ = engineer.send(Server.candidates.update(top, Edit.of(loose, tied)))
   spare = engineer.send(Server.candidates.add(change("Top", 1)))
   engineer.send(Server.candidates.remove(spare, Seen.of("Top")))
-
-  for guest in ["gone-{name}", "due-{name}"] {
-    engineer.send(Server.people.invite(guest, "{guest}@example.com", none))
-  }
 
   engineer.send(Server.people.withdraw(id_of(engineer, "gone-{name}")))
 

@@ -1,7 +1,7 @@
 import test_tabs { css, role }
 import server/scenarios { TestClient, becomes_true, wait }
 import ./account { joined, signed_in }
-import ./bids { bid }
+import ./bids { bid, teammate_of }
 import ./candidates { Details, change, current }
 import ./closing
 import ./main { play }
@@ -102,7 +102,7 @@ test "during bidding a team lets people in, and the engineer only starts an empt
     Cast { engineer, ann, .. } = prepared()
     (red, green) = (current(engineer).teams[0].id, engineer.send(Server.teams.add("Green")))
     open_for(engineer, 1h)
-    _ = (joined("cy"), joined("di"))
+    _ = joined("cy")
     (ann_id, cy_id) = (id_of(engineer, "ann"), id_of(engineer, "cy"))
     for reply in [
       engineer.post_call(Server.seats.assign(cy_id, red)),
@@ -114,7 +114,7 @@ test "during bidding a team lets people in, and the engineer only starts an empt
     }
 
     engineer.send(Server.seats.assign(cy_id, green))
-    ann.send(Server.seats.add_colleague("di@example.com"))
+    _ = teammate_of(ann, "di")
     expect ann.send(Server.teams.list()).map(it => it.members.size) == [2, 1, 1]
   })
 }

@@ -6,7 +6,7 @@ import ./account { joined }
 import ./auction { Cast, bidding, open_for, prepared }
 import ./candidates { current }
 import ./main { play }
-import ./seats
+import ./offers { accepting, offer }
 
 with scenarios
 
@@ -31,7 +31,8 @@ pub fn bid(member: TestClient, pledges: [Credits]) {
 
 pub fn teammate_of(member: TestClient, name: Str) -> TestClient {
   colleague = joined(name)
-  member.send(Server.seats.add_colleague("{name}@example.com"))
+  offer(member, name)
+  colleague.send(accepting(colleague))
   colleague
 }
 

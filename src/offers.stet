@@ -1,1 +1,76 @@
-// A team's offers of a place to people who are waiting for one.
+// A team's offers of a place to people who are waiting for one. seats.add_colleague makes them.
+import calls { Seen }
+import server/backend { Tx, User }
+import server/members { Members }
+import ./access
+import ./account
+import ./state { State, database }
+
+// An offer as the waiting person sees it, which is all that they learn of the team.
+pub data Received { key team_id: Text, team: Text, asker: Text, asker_email: Text }
+
+// An offer as the team that made it sees it.
+pub data Sent { key person_id: Text, name: Text, email: Text }
+
+// secrecy.stet can't call a query that uses the database, so keep all its work in `received_by`.
+export query received(user: User) -> List<Received> {
+  received_by(user, database.state(), database.members())
+}
+
+pub fn received_by(user: User, db: State, accounts: Members) -> List<Received> {
+  db.offers.all().under(user.id).keys().filter_map(key => offer_to(user, db, accounts, key.1))
+}
+
+fn offer_to(user: User, db: State, accounts: Members, team_id: Str) -> Received? {
+  if not access.is_waiting(db, user) { return none }
+  asker_id = try db.offers.get((user.id, team_id))
+  Received {
+    team_id,
+    team: try db.teams.get(team_id)?.name,
+    asker: account.name_of(db, asker_id),
+    asker_email: try accounts.get(asker_id)?.name,
+  }
+}
+
+// The open offers of the user's own team. Keep all its work in `sent_by`, for the same reason.
+export query sent(user: User) -> List<Sent> { sent_by(user, database.state(), database.members()) }
+
+pub fn sent_by(user: User, db: State, accounts: Members) -> List<Sent> {
+  team = access.team_of(db, user) else return []
+  db.offers.all_with_key(it => it.team, team.id).keys().filter_map(((person_id, _)) => Sent {
+    person_id,
+    name: account.name_of(db, person_id),
+    email: try accounts.get(person_id)?.name,
+  })
+}
+
+// The person joins the team that they saw, since during bidding they can't leave it.
+export mutation accept(user: User, edit db: State, edit tx: Tx, seen: Seen<Received>) {
+  claim if succeeds {
+    (old db).offers.row((user.id, seen.value.team_id)) is not none
+      and db.seats.row(user.id) == seen.value.team_id
+      and every team_id: Text { db.offers.row((user.id, team_id)) is none }
+  }
+
+  offer = offer_to(user, db, tx.members, seen.value.team_id) else fail no_longer_open()
+  seen.check_unchanged(offer)
+  db.release(user.id)
+  db.seats.put(user.id, offer.team_id)
+}
+
+export mutation decline(user: User, edit db: State, team_id: Text) {
+  end(edit db, user.id, team_id)
+}
+
+export mutation take_back(user: User, edit db: State, person_id: Text) {
+  end(edit db, person_id, access.own_team_id(db, user))
+}
+
+// One that has just been accepted mustn't seem to have been taken back, so this doesn't pass over
+// it.
+fn end(edit db: State, person_id: Str, team_id: Str) {
+  if not db.offers.has((person_id, team_id)) { fail no_longer_open() }
+  db.offers.remove((person_id, team_id))
+}
+
+fn no_longer_open() -> calls.CallError { calls.not_found("That offer is no longer open.") }

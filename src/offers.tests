@@ -1,11 +1,36 @@
-import server/scenarios
+import calls { ExportCall }
+import tasks
+import server/scenarios { TestClient }
+import ./account { signed_in }
 import ./auction { open_for }
+import ./bids { teammate_of }
+import ./candidates { current }
+import ./closing
 import ./main { play }
-import ./seats { Shop, bid_on_first_sample, shop }
-import ./account
-import ./bids
+import ./people { id_of, invitation }
+import ./seats { Shop, bid_on_first_sample, disable, mobile_needs_them, shop, team_id }
+import ./teams
 
 with scenarios
+
+pub fn offer(member: TestClient, name: Str) {
+  member.send(Server.seats.add_colleague("{name}@example.com"))
+}
+
+// The call that would accept one of the offers that this person sees now.
+pub fn accepting(person: TestClient, at: Int = 0) -> ExportCall<()> {
+  Server.offers.accept(Seen.of(person.send(Server.offers.received())[at]))
+}
+
+fn offers_to(person: TestClient) -> List<Text> {
+  person.send(Server.offers.received()).map(it => it.team)
+}
+
+fn offers_from(member: TestClient) -> List<Text> {
+  member.send(Server.offers.sent()).map(it => it.name)
+}
+
+fn team_name(person: TestClient) -> Text? { person.send(Server.account.me()).team?.name }
 
 test "someone whom a team adds is still waiting, and sees none of its bids" {
   play(() => {
@@ -14,5 +39,132 @@ test "someone whom a team adds is still waiting, and sees none of its bids" {
     bid_on_first_sample(ann, 30)
     ann.send(Server.seats.add_colleague("cy@example.com"))
     expect cy.send(Server.account.me()).team is none and cy.send(Server.bids.mine()) is none
+  })
+}
+
+test "a team's last bidder can only be disabled once an offer has been accepted" {
+  play(() => {
+    Shop { engineer, ann, bo, cy, .. } = shop()
+    open_for(engineer, 1h)
+    offer(bo, "cy")
+    expect disable(engineer, "bo") fails e and e.message == mobile_needs_them
+    cy.send(accepting(cy))
+    disable(engineer, "bo")
+    expect ann.send(Server.teams.list())[1].members
+        .map(it => (it.name, it.is_disabled, it.email))
+        .sorted_by(it => it.0[..])
+      == [("bo", true, none), ("cy", false, none)]
+    expect disable(engineer, "cy") fails e and e.message == mobile_needs_them
+    engineer.send(Server.auction.call_off(1))
+    disable(engineer, "cy")
+  })
+}
+
+type Stage = before_bidding | bidding | called_off | closed
+
+test "an offer can be made, declined, taken back and accepted at every stage" {
+  stage = Stage.all[each(0..Stage.all.size)]
+  play(() => {
+    Shop { engineer, ann, cy, .. } = shop()
+    if stage is not :before_bidding { open_for(engineer, 1h) }
+    if stage is :called_off { engineer.send(Server.auction.call_off(1)) }
+    if stage is :closed { engineer.send(Server.closing.close_now(1, [])) }
+    offer(ann, "cy")
+    cy.send(Server.offers.decline(team_id(ann, "Checkout")))
+    offer(ann, "cy")
+    teammate_of(ann, "di").send(Server.offers.take_back(id_of(engineer, "cy")))
+    expect offers_to(cy).is_empty() and team_name(cy) is none
+    offer(ann, "cy")
+    cy.send(accepting(cy))
+    expect team_name(cy) == "Checkout"
+  })
+}
+
+// What happens while Cy has offers from Checkout and Mobile, and whether Mobile's outlasts it.
+table Ending     | spares_mobile: Bool {
+  declined       | true
+  taken_back     | true
+  team_removed   | true
+  asker_moved    | true
+  asker_unseated | true
+  joined_mobile  | false
+  seated         | false
+  made_engineer  | false
+}
+
+test "an offer that has ended can't be accepted, even if its person is waiting again" {
+  ending = Ending.all[each(0..Ending.all.size)]
+  play(() => {
+    Shop { engineer, ann, bo, cy, .. } = shop()
+    (ann_id, cy_id, checkout) =
+      (id_of(engineer, "ann"), id_of(engineer, "cy"), current(ann).teams[0])
+    offer(ann, "cy")
+    offer(bo, "cy")
+    late = accepting(cy)
+    match ending {
+      :declined => cy.send(Server.offers.decline(checkout.id))
+      :taken_back => ann.send(Server.offers.take_back(cy_id))
+      :team_removed => engineer.send(Server.teams.remove(Seen.of(checkout)))
+      :asker_moved => engineer.send(Server.seats.assign(ann_id, team_id(bo, "Platform")))
+      :asker_unseated => engineer.send(Server.seats.assign(ann_id, none))
+      :joined_mobile => cy.send(accepting(cy, at: 1))
+      :seated => engineer.send(Server.seats.assign(cy_id, team_id(bo, "Platform")))
+      :made_engineer => engineer.send(Server.people.set_role(cy_id, :engineer))
+    }
+
+    expect offers_from(ann).is_empty() and offers_from(bo).has("cy") == ending.spares_mobile
+    if not ending.spares_mobile {
+      engineer.send(Server.people.set_role(cy_id, :member))
+      engineer.send(Server.seats.assign(cy_id, none))
+    }
+
+    expect offers_to(cy) == (if ending.spares_mobile { ["Mobile"] } else { [] })
+    expect cy.send(late) fails e and e.message == "That offer is no longer open."
+  })
+}
+
+test "an offer to someone who is invited ends if they're seated by an invitation, or withdrawn" {
+  play(() => {
+    Shop { engineer, ann, .. } = shop()
+    _ = invitation(engineer, "dee", none)
+    offer(ann, "dee")
+    expect offers_from(ann) == ["dee"]
+    if each(false, true) {
+      engineer.send(Server.people.withdraw(id_of(engineer, "dee")))
+    } else {
+      _ = invitation(engineer, "dee", team_id(ann, "Platform"))
+    }
+
+    expect offers_from(ann).is_empty()
+  })
+}
+
+test "nobody joins a team under a name that they haven't seen" {
+  play(() => {
+    Shop { engineer, ann, cy, .. } = shop()
+    offer(ann, "cy")
+    late = accepting(cy)
+    _ = engineer.send(
+      Server.teams.rename(team_id(ann, "Checkout"), calls.Edit.of("Checkout", "Apps"))
+    )
+    expect cy.send(late) fails e and e.code == "changed_elsewhere"
+  })
+}
+
+test "two acceptances and a taking back race, and only one of them ends Checkout's offer" {
+  play(() => {
+    simulate(only: [], () => {
+      Shop { engineer, ann, bo, cy, .. } = shop()
+      offer(ann, "cy")
+      offer(bo, "cy")
+      sent = [accepting(cy), accepting(cy, at: 1), Server.offers.take_back(id_of(engineer, "cy"))]
+      worked = tasks.map_index(
+        3,
+        at => (if at < 2 { cy } else { ann }).post_call(sent[at]).status() == 200,
+      )
+      expect worked[0] != worked[1] and not (worked[0] and worked[2])
+      expect team_name(cy) == (if worked[0] { "Checkout" } else { "Mobile" })
+      expect offers_from(ann).is_empty() and offers_from(bo).is_empty()
+    })
   })
 }

@@ -89,7 +89,7 @@ Invitation is backend.Change {
 export mutation withdraw(staff: Staff, edit db: State, edit tx: Tx, id: Text) {
   members.withdraw_invitation(edit tx, id, members.as_staff(staff), database)
   if tx.members.get(id) is not none { panic("withdrawing an invitation removes its account") }
-  db.seats.remove(id)
+  db.release(id)
   db.names.remove(id)
 }
 
@@ -99,6 +99,7 @@ export mutation set_role(staff: Staff, edit db: State, edit tx: Tx, id: Text, ro
   }
 
   members.set_role(edit tx, id, role.rank(), members.as_staff(staff), database)
+  if role is :engineer { db.release(id) }
 }
 
 // For someone who has left. They're signed out and can't sign in, and their rows stay.

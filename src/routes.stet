@@ -7,6 +7,7 @@ import ./auction
 import ./bids
 import ./candidates
 import ./closing
+import ./offers
 import ./people
 import ./reset
 import ./results
@@ -29,6 +30,7 @@ pub fn add(edit router: backend.Router) {
   bids.add_routes(edit router)
   candidates.add_routes(edit router)
   closing.add_routes(edit router)
+  offers.add_routes(edit router)
   people.add_routes(edit router)
   reset.add_routes(edit router)
   results.add_routes(edit router)

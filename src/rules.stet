@@ -9,7 +9,7 @@ pub State is saved_state.Stored {
 
   fn rules(before: State, after: State, edit tx: saved_state.Tx) {
     // A new table won't compile until it's listed here. Give it a rule.
-    State { names, teams, seats, current, auctions, sheets, finished } = after
+    State { names, teams, seats, offers, current, auctions, sheets, finished } = after
     actor = Actor { id: tx.user_id, is_engineer: tx.role >= Role.engineer.rank(), now: tx.now }
 
     own_name = names.all_changes(before.names, (id, _, _) => id == actor.id or actor.is_engineer)
@@ -47,6 +47,13 @@ pub State is saved_state.Stored {
       "during bidding, the engineer seats nobody on a team that has bid",
       no_new_readers,
     )
+
+    own_offers = offers.all_changes(before.offers, (key, _, asker_id) => {
+      actor.may_set_offer(before, key, asker_id)
+    })
+
+    kept_own_offers = tx.keeps_rule("only a team's members make its offers", own_offers)
+    proved require kept_own_offers
 
     in_order = auctions.all_changes(before.auctions, (number, was, becomes) => {
       (number == before.current or number == current)
@@ -118,6 +125,21 @@ pub State is saved_state.Stored {
     // A start tests the stored rows against an empty `before`. Every change is proved to keep this.
     is_sound = before.teams.size() > 0 or after.has_valid_rows()
     checks.guard_rule("every seat and sealed bid belongs to a team", is_sound)
+
+    // Saving an offer can break this, and so can moving either of its people.
+    are_offers_sound = after.offers.all_changes(
+      before.offers,
+      (key, _, _) => after.is_sound_offer(key),
+    )
+      and after.seats.all_changes(before.seats, (id, old_team, _) => {
+        after.offers.all().under(id).keys().all(key => after.is_sound_offer(key))
+          and after.offers
+            .all_with_key(it => it.team, old_team else "")
+            .keys()
+            .all(key => after.is_sound_offer(key))
+      })
+
+    checks.guard_rule("an offer is from a team's member, to someone with no team", are_offers_sound)
     proved require if before.is_valid() and is_sound and checks.have_passed() { after.is_valid() }
   }
 }
@@ -143,9 +165,19 @@ fn Actor.may_move(
   if @may_arrange_teams(before) { return true }
   match (old_team, new_team) {
     (none, some(team_id)) if @is_engineer => before.is_unanswered(accounts, team_id)
-    (none, some(team_id)) => before.seats.get(@id) == team_id
+    (none, some(team_id)) => before.offers.has((person_id, team_id))
     (some(_), none) => @is_engineer and accounts.get(person_id) is none
     else => false
+  }
+}
+
+// `key` is a waiting person's id and a team's. With no asker, the offer is being ended.
+fn Actor.may_set_offer(self, before: State, key: (Text, Text), asker_id: Text?) -> Bool {
+  is_member = not @is_engineer and before.seats.get(@id) == key.1
+  if asker_id is none {
+    is_member or @is_engineer or @id == key.0
+  } else {
+    is_member and asker_id == @id
   }
 }
 
@@ -172,6 +204,12 @@ fn Actor.may_bid(self, before: State, key: (Int, Text)) -> Bool {
     and before.seats.get(@id) == key.1
     and before.auction().stage is :open(closes_at)
     and @now < closes_at
+}
+
+// This is true of an offer that has ended, too.
+fn State.is_sound_offer(self, key: (Text, Text)) -> Bool {
+  asker_id = @offers.get(key) else return true
+  @seats.get(asker_id) == key.1 and not @seats.has(key.0)
 }
 
 fn is_affordable(sealed: Private<Sheet>, given: Terms) -> Bool {

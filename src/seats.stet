@@ -15,11 +15,15 @@ export mutation assign(_: Staff, edit db: State, edit tx: Tx, person_id: Text, t
   }
 }
 
-// Lets a colleague who has an account into the caller's own team.
+// Offers a colleague who has an account a place on the caller's own team. offers.stet has the rest.
 export mutation add_colleague(user: User, edit db: State, edit tx: Tx, email: Text) {
   team_id = access.own_team_id(db, user)
   if tx.members.by_name(email.trim()) is some(colleague) and is_waiting(db, colleague) {
-    return db.seats.put(colleague.id, team_id)
+    if not db.offers.has((colleague.id, team_id)) {
+      db.offers.put((colleague.id, team_id), user.id)
+    }
+
+    return
   }
 
   // Every case gets these words, so that nobody can test guesses at another team's addresses.
@@ -54,7 +58,7 @@ fn unseat(edit db: State, person_id: Str) {
     )
   }
 
-  db.seats.remove(person_id)
+  db.release(person_id)
 }
 
 // Refuses if the person's team couldn't go on bidding without them.

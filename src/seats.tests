@@ -173,11 +173,11 @@ test "during bidding, the only way off a team is for an unanswered invitation to
 
 // ## Disabling
 
-fn disable(engineer: TestClient, name: Str) {
+pub fn disable(engineer: TestClient, name: Str) {
   engineer.send(Server.people.set_disabled(id_of(engineer, name), true))
 }
 
-const mobile_needs_them =
+pub const mobile_needs_them =
   "Nobody else on Mobile can sign in, so it couldn't bid. Call the round off first."
 
 test "during bidding, a team's only member can't be disabled" with test_tabs {

@@ -10,6 +10,7 @@ import ./account { Me }
 import ./auction { Overview }
 import ./bids { Bids, OwnBids }
 import ./closing
+import ./offers { Received, Sent }
 import ./people { Person }
 import ./report { Report }
 import ./results { Past }
@@ -40,6 +41,8 @@ pub type Query =
   | one_result(number: Int)
   | teams(Members)
   | people(Staff, Members)
+  | offers_received(Members)
+  | offers_sent(Members)
 
 type Answer =
   | me(Me)
@@ -49,6 +52,8 @@ type Answer =
   | one_result(Report)
   | teams(List<Roster>)
   | people(List<Person>)
+  | offers_received(List<Received>)
+  | offers_sent(List<Sent>)
 
 fn answer(db: State, user: User, query: Query) -> Answer {
   match query {
@@ -59,6 +64,8 @@ fn answer(db: State, user: User, query: Query) -> Answer {
     :one_result(number) => :one_result(results.one(user, db, number))
     :teams(accounts) => :teams(teams.rosters(user, db, accounts))
     :people(staff, accounts) => :people(people.everyone(staff, db, accounts))
+    :offers_received(accounts) => :offers_received(offers.received_by(user, db, accounts))
+    :offers_sent(accounts) => :offers_sent(offers.sent_by(user, db, accounts))
   }
 }
 

@@ -29,6 +29,12 @@ pub SeatIndexes is store.Indexes<Text, Text> {
   fn add_keys(edit self, _user_id: Text, team_id: Text) { @team.add(team_id) }
 }
 
+pub data OfferIndexes { team: store.Index<Text> }
+
+pub OfferIndexes is store.Indexes<(Text, Text), Text> {
+  fn add_keys(edit self, key: (Text, Text), _asker_id: Text) { @team.add(key.1) }
+}
+
 pub type Stage = draft | open(closes_at: Moment) | called_off | closed(Outcome)
 
 pub data Auction { terms: Terms = Terms {}, stage: Stage = :draft }
@@ -50,6 +56,9 @@ pub type State {
 
   // Each person's team id, by their user id.
   pub seats: store.Table<Text, Text, store.InMemory, SeatIndexes> = store.Table(),
+
+  // The user id of the member who made each open offer, by the waiting person's id and the team's.
+  pub offers: store.Table<(Text, Text), Text, store.InMemory, OfferIndexes> = store.Table(),
 
   // Auctions are numbered from 1, and only the current one can change.
   pub current: Int = 1,
@@ -108,6 +117,18 @@ pub spec fn State.differs_only_in_sheet(self, was: State, team_id: Text) -> Bool
 
 pub fn State.members_of(self, team_id: Str) -> List<Text> {
   @seats.all_with_key(it => it.team, team_id).keys()
+}
+
+// Takes away a person's seat, if they have one, and every offer that's to them or from them. The
+// engineer could otherwise leave an offer behind on a team, and take it up once the team had bid.
+pub fn State.release(edit self, user_id: Str) {
+  for key in @offers.all().under(user_id).keys() { @offers.remove(key) }
+  team_id = @seats.get(user_id) else return
+  for key in @offers.all_with_key(it => it.team, team_id).keys() {
+    if @offers.get(key) == user_id { @offers.remove(key) }
+  }
+
+  @seats.remove(user_id)
 }
 
 // Whether the team is empty, or has only unanswered invitations. Nobody on it can have bid.

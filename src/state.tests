@@ -20,13 +20,14 @@ const sample_terms = Terms {
   ],
 }
 
-// Ann is on Red and Bo is on Blue. Nobody is on Green, and Cy has no team. Once bidding has opened,
-// Blue has a bid.
+// Ann is on Red and Bo is on Blue. Nobody is on Green, and Cy and Di have no team. Ann has made Di
+// an offer. Once bidding has opened, Blue has a bid.
 fn sample_state(stage: Stage) -> State {
   var db = State {}
   for id in ["red", "blue", "green"] { db.teams.put(id, team_named(id)) }
   db.seats.put("ann", "red")
   db.seats.put("bo", "blue")
+  db.offers.put(("di", "red"), "ann")
   set_stage(edit db, stage)
   if stage is not :draft { put_sheet(edit db, "blue", [1, 4, 0]) }
   db
@@ -58,12 +59,37 @@ test "only the engineer changes the teams, and not during bidding" {
   expect not is_allowed(bidding, "engineer", db => db.teams.remove("green"))
 }
 
-test "a member can only add a newcomer to their own team" {
+fn move_in(edit db: State, user_id: Str, team_id: Str) {
+  db.release(user_id)
+  db.seats.put(user_id, team_id)
+}
+
+test "a newcomer can take a seat that was offered, and a member can't move anyone" {
   stage = each(Stage.draft, bidding)
-  expect is_allowed(stage, "ann", db => db.seats.put("cy", "red"))
-  expect not is_allowed(stage, each("bo", "cy"), db => db.seats.put("cy", "red"))
+  expect is_allowed(stage, "di", db => move_in(edit db, "di", "red"))
+  expect not is_allowed(stage, "di", db => move_in(edit db, "di", "blue"))
+  expect not is_allowed(stage, each("ann", "bo", "cy"), db => move_in(edit db, "di", "red"))
+  expect not is_allowed(stage, each("ann", "bo", "cy"), db => db.seats.put("cy", "red"))
   expect not is_allowed(stage, "ann", db => db.seats.put("bo", "red"))
   expect not is_allowed(stage, each("ann", "cy"), db => db.seats.remove("bo"))
+}
+
+test "only a team's members make its offers, and no other team ends them" {
+  expect is_allowed(bidding, "ann", db => db.offers.put(("cy", "red"), "ann"))
+  expect not is_allowed(
+    bidding,
+    each("bo", "cy", "engineer"),
+    db => db.offers.put(("cy", "red"), "ann"),
+  )
+  expect is_allowed(bidding, each("ann", "di", "engineer"), db => db.offers.remove(("di", "red")))
+  expect not is_allowed(bidding, each("bo", "cy"), db => db.offers.remove(("di", "red")))
+}
+
+test "an offer is from a team's member, to someone with no team" {
+  expect not is_allowed(:draft, "ann", db => db.offers.put(("bo", "red"), "ann"))
+  expect not is_allowed(:draft, "engineer", db => db.seats.put("di", "blue"))
+  expect not is_allowed(:draft, "engineer", db => db.seats.remove("ann"))
+  expect is_allowed(:draft, "engineer", db => move_in(edit db, each("di", "ann"), "blue"))
 }
 
 test "during bidding the engineer can only seat a newcomer, on a team where nobody has answered" {
@@ -79,7 +105,7 @@ fn is_allowed_with_invitation(team_id: Str, make_edit: fn(edit State, Text)) -> 
   var before = sample_state(bidding)
   var tx = saved_state.fake_tx("engineer", noon, Role.engineer.rank())
   guest = password_reset.invite(edit tx, "di@example.com", members.allowed_by_app(), database)
-  for id in before.members_of(team_id) { before.seats.remove(id) }
+  for id in before.members_of(team_id) { before.release(id) }
   before.seats.put(guest.id, team_id)
   var after = copy before
   make_edit(edit after, guest.id)
@@ -94,7 +120,7 @@ test "during bidding the engineer can seat someone beside an invitation, but not
 
 // Nobody in `sample_state` has an account.
 test "during bidding a seat only goes with its account" {
-  expect is_allowed(bidding, "engineer", db => db.seats.remove("ann"))
+  expect is_allowed(bidding, "engineer", db => db.release("ann"))
   expect not is_allowed_with_invitation("red", (db, id) => db.seats.remove(id))
 }
 

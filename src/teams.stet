@@ -70,12 +70,12 @@ export mutation rename(_: Staff, edit db: State, id: Text, name: Edit<TeamName>)
   team.name
 }
 
-// Its members keep their accounts, and wait to be put on another team.
+// Its members keep their accounts, and wait to be put on another team. Its offers end.
 export mutation remove(_: Staff, edit db: State, seen: Seen<TeamTag>) {
   check_not_bidding(db)
   team = db.teams.get(seen.value.id) else return
   seen.check_unchanged(tag_of(team))
-  for user_id in db.members_of(team.id) { db.seats.remove(user_id) }
+  for user_id in db.members_of(team.id) { db.release(user_id) }
   candidates.forget_team(edit db, team.id)
   db.teams.remove(team.id)
 }

@@ -1,7 +1,8 @@
 import test_tabs { css }
-import server/scenarios { becomes_true }
+import server/scenarios { becomes_true, wait }
 import ./account { joined, signed_in }
 import ./main { play }
+import ./offers { accepting }
 import ./people { id_of, invited }
 import ./seats
 
@@ -58,7 +59,7 @@ test "a member adds a colleague, but can't take someone from another team" with 
   play(() => {
     engineer = signed_in("engineer")
     (ann, _) = invited("ann", engineer.send(Server.teams.add("Red")))
-    _ = (invited("bo", engineer.send(Server.teams.add("Blue"))), joined("cy"))
+    (_, cy) = (invited("bo", engineer.send(Server.teams.add("Blue"))), joined("cy"))
     tab = ann.open_tab("/teams")
     for name in ["bo", "di", "engineer", "Cy"] {
       tab.type("A colleague's email", "{name}@example.com")
@@ -66,6 +67,8 @@ test "a member adds a colleague, but can't take someone from another team" with 
       expect tab.is_visible("Nobody with that address is waiting for a team.") == (name != "Cy")
     }
 
+    cy.send(accepting(cy))
+    wait(5s)
     expect tab.texts(css("main li small")).sorted() == ["ann@example.com", "cy@example.com"]
     expect tab.is_visible("bo")
   })
