@@ -1,7 +1,8 @@
 import calls { ExportCall }
 import tasks
-import server/scenarios { TestClient }
-import ./account { signed_in }
+import test_tabs { css }
+import server/scenarios { TestClient, becomes_true, kill, start }
+import ./account
 import ./auction { open_for }
 import ./bids { teammate_of }
 import ./candidates { current }
@@ -166,5 +167,62 @@ test "two acceptances and a taking back race, and only one of them ends Checkout
       expect team_name(cy) == (if worked[0] { "Checkout" } else { "Mobile" })
       expect offers_from(ann).is_empty() and offers_from(bo).is_empty()
     })
+  })
+}
+
+// ## Through the page
+
+test "two teams ask one person, who sees only their offers, and accepts one after a restart"
+    with test_tabs {
+  play(() => {
+    Shop { engineer, ann, bo, cy, .. } = shop()
+    open_for(engineer, 1h)
+    bid_on_first_sample(ann, 30)
+    (checkout, waiting) = (ann.open_tab("/teams"), cy.open_tab("/"))
+    for _ in 0..2 {
+      checkout.type("A colleague's email", "cy@example.com")
+      checkout.click("Add to your team")
+    }
+
+    offer(bo, "cy")
+    expect becomes_true(5s, () => waiting.count(css(".offers li")) == 2)
+    expect waiting.texts(css(".offers li div"))
+      == ["Checkout Asked by ann, ann@example.com", "Mobile Asked by bo, bo@example.com"]
+    for hidden in ["Ledger", "Platform", "credits"] {
+      expect not waiting.received_text().contains(hidden)
+    }
+
+    expect checkout.texts(css(".offers li div")) == ["cy cy@example.com"]
+
+    late = accepting(cy)
+    kill()
+    start([])
+    waiting.click("Accept Mobile's offer")
+    expect becomes_true(1m, () => waiting.is_visible("Mobile's bids"))
+    expect becomes_true(1m, () => not checkout.is_visible("Open offers"))
+    expect cy.send(late) fails e and e.message == "That offer is no longer open."
+    expect team_name(cy) == "Mobile"
+  })
+}
+
+test "one offer is declined, one is taken back, and the engineer's seating ends a third"
+    with test_tabs {
+  play(() => {
+    Shop { engineer, ann, cy, .. } = shop()
+    offer(ann, "cy")
+    waiting = cy.open_tab("/")
+    waiting.click("Decline Checkout's offer")
+    expect waiting.is_visible("You aren't on a team yet") and not waiting.is_visible("Your offers")
+
+    offer(ann, "cy")
+    (checkout, late) = (ann.open_tab("/teams"), accepting(cy))
+    checkout.click("Take back the offer to cy@example.com")
+    expect cy.send(late) fails e and e.message == "That offer is no longer open."
+
+    offer(ann, "cy")
+    expect becomes_true(5s, () => checkout.is_visible("Open offers"))
+    engineer.send(Server.seats.assign(id_of(engineer, "cy"), team_id(ann, "Platform")))
+    expect becomes_true(5s, () => not checkout.is_visible("Open offers"))
+    expect team_name(cy) == "Platform" and offers_to(cy).is_empty()
   })
 }

@@ -5,8 +5,10 @@ import ../../src/account
 import ../../src/auction
 import ../../src/bids
 import ../../src/closing
+import ../../src/offers
 import ./bidding { Bidding }
 import ./layout { Shell }
+import ./offer_lists { ReceivedOffers }
 import ./preparing { Preparing }
 import ./result { Result }
 
@@ -14,6 +16,7 @@ view AuctionScreen() at "/" in Shell {
   live me = await Server.account.me()
   live current = await Server.auction.current()
   live own = await Server.bids.mine()
+  live received = await Server.offers.received()
 
   if @current is some(overview) {
     <title>{overview.settings.title}</title>
@@ -33,6 +36,7 @@ view AuctionScreen() at "/" in Shell {
     }
   } else {
     <Waiting/>
+    if not @received.is_empty() { <ReceivedOffers all={@received}/> }
   }
 }
 
@@ -48,7 +52,7 @@ view Waiting() {
     <Icon name={icons.hourglass}/>
     <h1>"You aren't on a team yet"</h1>
     <p>
-      "Give your email address to a teammate or the release engineer. The auction appears here as soon as one of them adds you."
+      "Give your email address to a teammate or the release engineer. The auction appears here as soon as you accept a team's offer, or she puts you on one."
     </p>
   </div>
 }

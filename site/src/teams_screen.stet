@@ -5,13 +5,16 @@ import icons { Icon }
 import widgets/dialog
 import ../../src/account
 import ../../src/auction
+import ../../src/offers { Sent }
 import ../../src/seats
 import ../../src/teams { Roster, TeamTag }
 import ./layout { Field, Shell, TeamLabel }
+import ./offer_lists { SentOffers }
 
 view TeamsScreen() at "/teams" in Shell {
   live me = await Server.account.me()
   live rosters = await Server.teams.list()
+  live sent = await Server.offers.sent()
   live current = await Server.auction.current()
   live is_bidding = @current?.phase is some(:bidding(_))
   live may_edit = @me.is_engineer and not @is_bidding
@@ -30,7 +33,7 @@ view TeamsScreen() at "/teams" in Shell {
   }
   <div class="rosters">
     for roster in @rosters key roster.team.id {
-      <RosterCard roster={roster} may_edit={@may_edit} is_own={@me.team?.id == roster.team.id}/>
+      <RosterCard roster={roster} may_edit={@may_edit} is_own={@me.team?.id == roster.team.id} sent={@sent}/>
     }
   </div>
   if @me.is_engineer and not @rosters.is_empty() {
@@ -44,7 +47,7 @@ pub view TeamsLocked() {
   </p>
 }
 
-view RosterCard(roster: Roster, may_edit: Bool, is_own: Bool) {
+view RosterCard(roster: Roster, may_edit: Bool, is_own: Bool, sent: List<Sent>) {
   var is_renaming = false
 
   <article class="card stack roster team-{roster.team.color}">
@@ -71,7 +74,10 @@ view RosterCard(roster: Roster, may_edit: Bool, is_own: Bool) {
         </li>
       }
     </ul>
-    if is_own { <ColleagueForm/> }
+    if is_own {
+      if not sent.is_empty() { <SentOffers all={sent}/> }
+      <ColleagueForm/>
+    }
   </article>
 }
 
@@ -142,7 +148,7 @@ view ColleagueForm() {
     }
   >
     <Field label="A colleague's email" name="email" type="email" required autocomplete="off"/>
-    <small class="muted">"They need to have created an account."</small>
+    <small class="muted">"They need to have created an account, and only join if they accept."</small>
     <button>"Add to your team"</button>
   </form>
 }

@@ -1,0 +1,2 @@
+.offers { overflow-wrap: anywhere }
+.offers button { flex: none }
