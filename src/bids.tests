@@ -7,6 +7,8 @@ import ./auction { Cast, bidding, open_for, prepared }
 import ./candidates { current }
 import ./main { play }
 import ./offers { accepting, offer }
+import ./people { id_of, invited }
+import ./seats { shop, team_id }
 
 with scenarios
 
@@ -271,5 +273,24 @@ test "the engineer sees who says they're done, and has no bid sheet" with test_t
     expect becomes_true(5s, () => office.is_visible("Teams that are done: 1 of 2"))
     expect office.texts(css(".envelopes li")) == ["Red Still deciding", "Blue Done"]
     expect not office.is_visible("Seal bids")
+  })
+}
+
+// ## Who can read the bids
+
+fn readers_on(tab: test_tabs.BrowserTab) -> List<Text> { tab.texts(css(".readers li")).sorted() }
+
+test "the bid sheet lists an unanswered invitation, until it's withdrawn" with test_tabs {
+  play(() => {
+    engineer = shop().engineer
+    open_for(engineer, 1h)
+    (dee, dee_id) = invited("dee", team_id(engineer, "Search"))
+    tab = dee.open_tab("/")
+    expect readers_on(tab) == ["dee dee@example.com", "typo typo@example.com Invited"]
+    expect tab.is_visible("These people can read these bids")
+
+    engineer.send(Server.people.withdraw(id_of(engineer, "typo")))
+    expect becomes_true(5s, () => readers_on(tab) == ["dee dee@example.com"])
+    expect engineer.send(Server.people.withdraw(dee_id)) fails e and e.code == "in_use"
   })
 }
