@@ -7,8 +7,8 @@ import ./auction { Cast, bidding, open_for, prepared }
 import ./candidates { current }
 import ./main { play }
 import ./offers { accepting, offer }
-import ./people { id_of, invited }
-import ./seats { shop, team_id }
+import ./people { answered, id_of, invitation, invited }
+import ./seats { Shop, each_line_up, marks_of, seat_all, shop, team_id }
 
 with scenarios
 
@@ -292,5 +292,44 @@ test "the bid sheet lists an unanswered invitation, until it's withdrawn" with t
     engineer.send(Server.people.withdraw(id_of(engineer, "typo")))
     expect becomes_true(5s, () => readers_on(tab) == ["dee dee@example.com"])
     expect engineer.send(Server.people.withdraw(dee_id)) fails e and e.code == "in_use"
+  })
+}
+
+test "the bid sheet lists everyone on the team and nobody else, for every line-up" with test_tabs {
+  set_time_limit(2m)
+  line_up = each_line_up()
+  play(() => {
+    Shop { engineer, ann, .. } = shop()
+    seated = seat_all(engineer, "Checkout", line_up)
+    offer(ann, "cy")
+    open_for(engineer, 1h)
+    expect readers_on(ann.open_tab("/"))
+      == ["ann ann@example.com"]
+        + seated.map(it => "{it.name} {it.name}@example.com{marks_of(it.standing)}")
+  })
+}
+
+test "the list is above the amounts, and follows each change without losing what's typed"
+    with test_tabs {
+  play(() => {
+    Shop { engineer, ann, cy, .. } = shop()
+    code = invitation(engineer, "dee", team_id(ann, "Checkout"))
+    open_for(engineer, 1h)
+    tab = ann.open_tab("/")
+    expect tab.screen().cut_text("Credits on").0.contains("dee@example.com")
+    tab.type("Credits on Gift cards", "25")
+
+    _ = answered("dee", code)
+    expect becomes_true(5s, () => readers_on(tab).has("dee dee@example.com"))
+    offer(ann, "cy")
+    cy.send(accepting(cy))
+    expect becomes_true(5s, () => readers_on(tab).has("cy cy@example.com"))
+    for (is_disabled, mark) in [(true, " Disabled"), (false, "")] {
+      engineer.send(Server.people.set_disabled(id_of(engineer, "cy"), is_disabled))
+      expect becomes_true(5s, () => readers_on(tab).has("cy cy@example.com{mark}"))
+    }
+
+    tab.click("Seal bids")
+    expect pledges_of(cy)[3] == 25
   })
 }
