@@ -1,9 +1,8 @@
 # Notes
 
 ## Open questions
-The brief is silent on these. Each has the answer that the app gives today. The first lets someone harm a team, so settle it before a real auction.
+The brief and the tickets are silent on this. It has the answer that the app gives today.
 
-- **Who vouches for a team's members?** The engineer. She can put a second account of her own on any team before bidding, or on an empty one during it, and read that team's bids. The team's only defense is to check the addresses under Teams. The alternative is that someone other than the engineer makes the teams.
 - **Does an offer outlast its asker's place on the team?** No, it ends when the engineer moves them or takes them off. She could otherwise have an account of hers make an offer to another, take the first off, and accept once the team had bid. An offer does outlast its asker's being disabled, since they're still listed on the team.
 - **Are bids published after closing?** Yes, every team's, so that anyone can check the count.
 - **What does a winner cost?** Each team pays what it pledged on it, and not a second price.
@@ -53,4 +52,5 @@ The auction:
 - Under Teams, everyone sees "Invited" beside a person who hasn't answered, and "Disabled" beside one who is disabled.
 - The samples only go into an empty list. They bring four teams if there are none.
 - The next auction starts with no candidates, and the same teams, hours and credits. Past results stay, for anyone who is on a team.
+- Above its amounts, the bid sheet lists the name and address of everyone on the team, with the same marks as under Teams, and says that they can read these bids. The list follows changes without a reload.
 - Bids that haven't been sealed aren't kept on the device, and don't count. The sheet only says "Sealed" while the server has every amount that it shows.

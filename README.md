@@ -36,7 +36,7 @@ NOTES.md has the rules and the open questions. In the code, start at src/rules.s
 - At every save, that no change needs itself, and that only the engineer sets someone else's name.
 - At a start on data that another release saved, that no change needs itself, and that every seat and every bid of an open round belongs to a team. The server won't start otherwise. Results that an earlier release saved aren't recounted.
 
-Bids are sealed from the app's users, and not from whoever can read the server's disk or its mail. Its log also shows who has sent a bid. So someone other than the engineer should run it. She also chooses who starts on each team, so every team is shown the addresses of its members.
+Bids are sealed from the app's users, and not from whoever can read the server's disk or its mail. Its log also shows who has sent a bid. So someone other than the engineer should run it. The engineer also makes the teams, and the app can't know who owns an address, so she could put an account of her own on one. The bid sheet lists everyone who can read it, and each team should check that list before it bids.
 
 ## Stet's parts
 The tables are extra/data_table, and the dialogs, menus, toasts and the picker for prerequisites are Stet's widgets. The bid sheet isn't a data table, since it's one form that's saved whole, with its rows in a fixed order. Prerequisites aren't in extra/tree_view, since a change can have several and be needed by several. Nothing uses extra/sortable, since candidates keep the order that they were listed in.

@@ -26,7 +26,7 @@ const shared: List<access_test.Exception> = [
 
 // The queries that are excepted answer a newcomer with nothing, with the made-up example, or with
 // their own offers, which they may answer.
-const closed_to_newcomers = "/_calls/* except /_calls/account/* /_calls/reset/* /_calls/session /_calls/sign_out /_calls/auction/current /_calls/bids/mine /_calls/results/list /_calls/results/example /_calls/offers/received /_calls/offers/sent /_calls/offers/accept /_calls/offers/decline"
+const closed_to_newcomers = "/_calls/* except /_calls/account/* /_calls/reset/* /_calls/session /_calls/sign_out /_calls/auction/current /_calls/bids/mine /_calls/teams/own /_calls/results/list /_calls/results/example /_calls/offers/received /_calls/offers/sent /_calls/offers/accept /_calls/offers/decline"
 
 // These fail if a team can see or change what's another's, or use what's only for the engineer.
 // They find each export by themselves. Some exports only work before bidding and some only during

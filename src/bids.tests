@@ -330,6 +330,6 @@ test "the list is above the amounts, and follows each change without losing what
     }
 
     tab.click("Seal bids")
-    expect pledges_of(cy)[3] == 25
+    expect pledges_of(ann)[3] == 25
   })
 }

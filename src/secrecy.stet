@@ -40,6 +40,7 @@ pub type Query =
   | past_results
   | one_result(number: Int)
   | teams(Members)
+  | own_team(Members)
   | people(Staff, Members)
   | offers_received(Members)
   | offers_sent(Members)
@@ -51,6 +52,7 @@ type Answer =
   | past_results(List<Past>)
   | one_result(Report)
   | teams(List<Roster>)
+  | own_team(Roster?)
   | people(List<Person>)
   | offers_received(List<Received>)
   | offers_sent(List<Sent>)
@@ -63,6 +65,7 @@ fn answer(db: State, user: User, query: Query) -> Answer {
     :past_results => :past_results(results.list(user, db))
     :one_result(number) => :one_result(results.one(user, db, number))
     :teams(accounts) => :teams(teams.rosters(user, db, accounts))
+    :own_team(accounts) => :own_team(teams.own_roster(user, db, accounts))
     :people(staff, accounts) => :people(people.everyone(staff, db, accounts))
     :offers_received(accounts) => :offers_received(offers.received_by(user, db, accounts))
     :offers_sent(accounts) => :offers_sent(offers.sent_by(user, db, accounts))

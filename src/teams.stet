@@ -34,6 +34,27 @@ pub fn rosters(user: User, db: State, accounts: Members) -> List<Roster> {
     .map(team => roster(db, accounts, team, access.may_see_addresses(db, user, team.id)))
 }
 
+// This is none for someone who has no team. Keep all its work in `own_roster`, for the same reason.
+export query own(user: User) -> Roster? { own_roster(user, database.state(), database.members()) }
+
+pub fn own_roster(user: User, db: State, accounts: Members) -> Roster? {
+  // It lists just the people who share the user's seat, and so their bids, each with their address.
+  claim if db.is_valid() {
+    match result {
+      none => access.is_engineer(user) or db.seats.row(user.id) is none
+      some(shown) => db.seats.row(user.id) is some(team_id)
+        and (every member in shown.members {
+          db.seats.row(member.id) == team_id and member.email == accounts.get(member.id)?.name
+        })
+        and every id: Text {
+          if db.seats.row(id) == team_id { any member in shown.members { member.id == id } }
+        }
+    }
+  }
+
+  roster(db, accounts, try access.team_of(db, user), true)
+}
+
 fn roster(db: State, accounts: Members, team: Team, has_addresses: Bool) -> Roster {
   members = db.members_of(team.id).map(id => {
     member = accounts.get(id)

@@ -6,6 +6,7 @@ import ../../src/auction
 import ../../src/bids
 import ../../src/closing
 import ../../src/offers
+import ../../src/teams
 import ./bidding { Bidding }
 import ./layout { Shell }
 import ./offer_lists { ReceivedOffers }
@@ -16,6 +17,7 @@ view AuctionScreen() at "/" in Shell {
   live me = await Server.account.me()
   live current = await Server.auction.current()
   live own = await Server.bids.mine()
+  live roster = await Server.teams.own()
   live received = await Server.offers.received()
 
   if @current is some(overview) {
@@ -31,6 +33,7 @@ view AuctionScreen() at "/" in Shell {
         overview={overview}
         closes_at={closes_at}
         me={@me}
+        roster={@roster}
         own={@own}
       />
     }

@@ -1,5 +1,7 @@
 form { max-width: none }
 
+.readers { max-width: 28rem; overflow-wrap: anywhere }
+
 /* The balance stays in view, since every bid below changes it. */
 .purse {
   position: sticky; top: 3.25rem; z-index: 1;

@@ -7,11 +7,12 @@ import widgets/toasts
 import ../../src/auction { Overview }
 import ../../src/bids { OwnBids, Signature }
 import ../../src/listing { Listing }
-import ../../src/teams { TeamTag }
+import ../../src/teams { Roster }
 import ../../src/terms { Credits }
+import ./teams_screen { MemberItem }
 import ./terms_parts { Number, Prerequisites, color_class }
 
-pub view BidSheet(overview: Overview, team: TeamTag, own: OwnBids) {
+pub view BidSheet(overview: Overview, roster: Roster, own: OwnBids) {
   var draft = Draft.of(own.bids)
   live pledges = @draft.all.map(bid => Int(bid.credits.value() else 0))
 
@@ -27,11 +28,17 @@ pub view BidSheet(overview: Overview, team: TeamTag, own: OwnBids) {
 
   <section>
     <hgroup>
-      <h2>"{team.name}'s bids"</h2>
+      <h2>"{roster.team.name}'s bids"</h2>
       <p class="prose">
         "Back any change, whoever wrote it. You pay only for those that win, and nothing wins without its prerequisites."
       </p>
     </hgroup>
+    <div class="readers">
+      <h3>"These people can read these bids"</h3>
+      <ul class="list">
+        for member in roster.members { <MemberItem member={member}/> }
+      </ul>
+    </div>
 
     // Bids are secret, so the page doesn't keep what's typed on the device.
     <form
@@ -59,7 +66,7 @@ pub view BidSheet(overview: Overview, team: TeamTag, own: OwnBids) {
     </form>
     <DoneSwitch
       number={overview.number}
-      is_saved={overview.finished.has(team.id)}
+      is_saved={overview.finished.has(roster.team.id)}
       is_unsaved={@is_unsaved}
     />
   </section>

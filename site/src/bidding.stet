@@ -7,13 +7,14 @@ import ../../src/account { Me }
 import ../../src/auction { Overview }
 import ../../src/bids { OwnBids }
 import ../../src/closing
+import ../../src/teams { Roster }
 import ./bid_sheet { BidSheet }
 import ./candidate_table { CandidateTable }
 import ./deadline_forms { ExtendDialog }
 import ./layout { TeamLabel }
 import ./terms_parts { Figures, TieRule }
 
-pub view Bidding(overview: Overview, closes_at: Moment, me: Me, own: OwnBids?) {
+pub view Bidding(overview: Overview, closes_at: Moment, me: Me, roster: Roster?, own: OwnBids?) {
   <header>
     <hgroup>
       <p class="kicker">"Bidding is open"</p>
@@ -26,8 +27,8 @@ pub view Bidding(overview: Overview, closes_at: Moment, me: Me, own: OwnBids?) {
     <p class="alert">"This is a new round. Bids from the one that was called off don't count."</p>
   }
   <Figures overview={overview}/>
-  if me.team is some(team) and own is some(saved) {
-    <BidSheet overview={overview} team={team} own={saved} key={(overview.number, team.id)}/>
+  if roster is some(ours) and own is some(saved) {
+    <BidSheet overview={overview} roster={ours} own={saved} key={(overview.number, ours.team.id)}/>
     <Progress overview={overview}/>
   } else {
     <Progress overview={overview}/>

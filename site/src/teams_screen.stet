@@ -7,7 +7,7 @@ import ../../src/account
 import ../../src/auction
 import ../../src/offers { Sent }
 import ../../src/seats
-import ../../src/teams { Roster, TeamTag }
+import ../../src/teams { Roster, TeamTag, Teammate }
 import ./layout { Field, Shell, TeamLabel }
 import ./offer_lists { SentOffers }
 
@@ -64,21 +64,23 @@ view RosterCard(roster: Roster, may_edit: Bool, is_own: Bool, sent: List<Sent>) 
     }
     if roster.members.is_empty() { <p class="muted">"Nobody is on this team yet."</p> }
     <ul class="list" hidden={roster.members.is_empty()}>
-      for member in roster.members {
-        <li>
-          <div>
-            {member.name} if member.email is some(email) { <small>{email}</small> }
-          </div>
-          if member.is_invited { <span class="badge">"Invited"</span> }
-          if member.is_disabled { <span class="badge danger">"Disabled"</span> }
-        </li>
-      }
+      for member in roster.members { <MemberItem member={member}/> }
     </ul>
     if is_own {
       if not sent.is_empty() { <SentOffers all={sent}/> }
       <ColleagueForm/>
     }
   </article>
+}
+
+pub view MemberItem(member: Teammate) {
+  <li>
+    <div>
+      {member.name} if member.email is some(email) { <small>{email}</small> }
+    </div>
+    if member.is_invited { <span class="badge">"Invited"</span> }
+    if member.is_disabled { <span class="badge danger">"Disabled"</span> }
+  </li>
 }
 
 view TeamButtons(team: TeamTag, on.rename) {
