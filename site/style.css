@@ -42,6 +42,9 @@ hgroup { overflow-wrap: anywhere }
 .short { max-width: 28rem }
 .own-name { max-width: 12rem; overflow: hidden; text-overflow: ellipsis; white-space: nowrap }
 
+/* The look would cut an address short, and people go by those to tell who is who. */
+.list small { white-space: normal; overflow-wrap: anywhere }
+
 .sign-in { width: 100%; max-width: 24rem; margin-inline: auto }
 .signed-out { visibility: hidden }
 .sign-in-again { width: 26rem; border: 0; background: none; box-shadow: none }

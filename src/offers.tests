@@ -2,13 +2,13 @@ import calls { ExportCall }
 import tasks
 import test_tabs { css }
 import server/scenarios { TestClient, becomes_true, kill, start }
-import ./account
+import ./account { joined }
 import ./auction { open_for }
 import ./bids { teammate_of }
 import ./candidates { current }
 import ./closing
 import ./main { play }
-import ./people { id_of, invitation }
+import ./people { id_of, invitation, invited }
 import ./seats { Shop, bid_on_first_sample, disable, mobile_needs_them, shop, team_id }
 import ./teams
 
@@ -224,5 +224,29 @@ test "one offer is declined, one is taken back, and the engineer's seating ends 
     engineer.send(Server.seats.assign(id_of(engineer, "cy"), team_id(ann, "Platform")))
     expect becomes_true(5s, () => not checkout.is_visible("Open offers"))
     expect team_name(cy) == "Platform" and offers_to(cy).is_empty()
+  })
+}
+
+// An address that's cut short could pass for someone else's.
+test "the longest names and addresses are shown whole on a phone, in offers and lists of members"
+    with test_tabs {
+  set_time_limit(2m)
+  play(() => {
+    Shop { engineer, cy, .. } = shop()
+    (asker, _) = invited("w".repeat(64), team_id(engineer, "Search"))
+    _ = joined("m".repeat(64))
+    for name in ["cy", "m".repeat(64)] { offer(asker, name) }
+    open_for(engineer, 1h)
+    for (client, address, line) in [
+      (cy, "/", ".offers li"),
+      (asker, "/", ".readers li:last-child"),
+      (asker, "/teams", ".offers li:last-child"),
+    ] {
+      tab = client.open_tab(address)
+      tab.resize(390, 800)
+      expect tab.has_text(css("{line} small"), "@example.com")
+      expect not tab.overflows_horizontally(css("{line} small"))
+      expect not tab.overflows_horizontally(css("html"))
+    }
   })
 }

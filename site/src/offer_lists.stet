@@ -3,7 +3,7 @@ import calls
 import ../../src/offers { Received, Sent }
 
 pub view ReceivedOffers(all: List<Received>) {
-  <section class="short">
+  <section class="received">
     <hgroup>
       <h2>"Your offers"</h2>
       <p>"Accepting one ends any others. While bidding is open, nobody can leave a team."</p>
