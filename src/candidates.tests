@@ -1,11 +1,13 @@
 import test_tabs { BrowserTab, css, role }
 import server/scenarios { TestClient, becomes_true }
 import ./account { joined, signed_in }
-import ./auction { Overview }
+import ./auction { Overview, open_for }
+import ./closing
 import ./main { play }
 import ./people { invited }
 import ./teams
 import ./samples
+import ./seats { shop }
 
 with scenarios
 
@@ -123,5 +125,42 @@ test "the engineer loads the samples once, and edits and removes some" with test
     finder = copy current(engineer).candidates[5]
     expect (finder.title, finder.needs[0], finder.total_hours) == ("Holiday gift finder", 5, 25)
     expect finder.team?.name == "Search"
+  })
+}
+
+// ## Titles
+
+const title_is_taken = "There's already a candidate with that title."
+
+fn has_refused_title(tab: BrowserTab) -> Bool {
+  tab.texts(css(".field-error")) == [title_is_taken]
+    and tab.attribute("Title", "aria-invalid") == "true"
+}
+
+test "another candidate's title is refused at its field, until the next auction" with test_tabs {
+  play(() => {
+    engineer = shop().engineer
+    tab = engineer.open_tab("/")
+    add_by_form(tab, "ledger schema migration", 3)
+    tab.click("Save")
+    expect has_refused_title(tab)
+    tab.click("Cancel")
+
+    tab.click("Edit Gift cards")
+    tab.type("Title", "ledger schema migration")
+    tab.click("Save")
+    expect has_refused_title(tab)
+    tab.click("Cancel")
+
+    tab.click("Edit Ledger schema migration")
+    tab.type("Hours to verify", "11")
+    tab.click("Save")
+    listed = copy current(engineer).candidates
+    expect (listed.size, listed[0].hours, listed[3].title) == (12, 11, "Gift cards")
+
+    open_for(engineer, 1h)
+    engineer.send(Server.closing.close_now(1, []))
+    engineer.send(Server.closing.start_next(1))
+    _ = engineer.send(Server.candidates.add(change("ledger schema migration", 3)))
   })
 }
