@@ -164,3 +164,39 @@ test "another candidate's title is refused at its field, until the next auction"
     _ = engineer.send(Server.candidates.add(change("ledger schema migration", 3)))
   })
 }
+
+// Titles in one group differ only in case, in the spaces at their ends, or in how é was typed.
+table Spelling | title: Title       | group: Int {
+  plain        | "Café menu"        | 1
+  shouted      | "CAFÉ MENU"        | 1
+  padded       | " café menu\u{a0}" | 1
+  decomposed   | "Cafe\u{301} menu" | 1
+  unaccented   | "Cafe menu"        | 2
+}
+
+test "a title is refused just when it matches another's, as a team's name is" {
+  (first, second) =
+    (Spelling.all[each(0..Spelling.all.size)], Spelling.all[each(0..Spelling.all.size)])
+  is_renaming = each(false, true)
+  play(() => {
+    engineer = signed_in("engineer")
+    id = engineer.send(Server.candidates.add(change(first.title, 1)))
+    other = engineer.send(Server.candidates.add(change("Other", 1)))
+    reply = if is_renaming {
+      engineer.post_call(
+        Server.candidates.update(other, Edit.of(change("Other", 1), change(second.title, 1)))
+      )
+    } else {
+      engineer.post_call(Server.candidates.add(change(second.title, 1)))
+    }
+
+    expect reply.status() == (if first.group == second.group { 400 } else { 200 })
+
+    // A candidate doesn't clash with itself.
+    if first.group == second.group {
+      _ = engineer.send(
+        Server.candidates.update(id, Edit.of(change(first.title, 1), change(second.title, 2)))
+      )
+    }
+  })
+}

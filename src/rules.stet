@@ -65,6 +65,14 @@ pub State is saved_state.Stored {
       tx.keeps_rule("an auction only moves forward, on the terms it opened with", in_order)
     proved require kept_order
 
+    // This isn't an invariant, since an earlier release may have saved such a pair.
+    distinct_titles = auctions.all_changes(before.auctions, (_, _, auction) => {
+      some(changed) = auction else return true
+      adds_no_namesake(before.auction().terms.candidates, changed.terms.candidates)
+    })
+
+    tx.guard_rule("no candidate is given another's title", distinct_titles)
+
     in_turn = current == before.current
       or (actor.is_engineer and current - 1 == before.current and after.has_ended(before.current))
     kept_turn = tx.keeps_rule("an auction starts only once the last has ended", in_turn)
@@ -210,6 +218,14 @@ fn Actor.may_bid(self, before: State, key: (Int, Text)) -> Bool {
 fn State.is_sound_offer(self, key: (Text, Text)) -> Bool {
   asker_id = @offers.get(key) else return true
   @seats.get(asker_id) == key.1 and not @seats.has(key.0)
+}
+
+fn adds_no_namesake(earlier: [Candidate], candidates: [Candidate]) -> Bool {
+  keys = candidates.map(it => unicode.name_key(it.title))
+  candidates.all(candidate => {
+    earlier.any(it => it.id == candidate.id and it.title == candidate.title)
+      or keys.count(key => key == unicode.name_key(candidate.title)) == 1
+  })
 }
 
 fn is_affordable(sealed: Private<Sheet>, given: Terms) -> Bool {

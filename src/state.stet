@@ -3,13 +3,14 @@
 part invariants
 part rules
 
+import unicode
 import server/members { Members }
 import server/private_rows { Private }
 import server/saved_state
 import server/store
 import ./outcome { Outcome, TeamBids }
 import ./roles { Role }
-import ./terms { Credits, Terms }
+import ./terms { Candidate, Credits, Terms }
 
 // A form shows the message that follows each `where`.
 pub type UserName = Text

@@ -2,7 +2,6 @@
 // would notice if a rule were weakened or removed.
 import server/password_reset
 import ./count { Fate }
-import ./terms { Candidate }
 
 // Every change is made at `noon`.
 const noon = Moment.epoch() + 12h
@@ -138,6 +137,36 @@ test "every prerequisite is listed, and nothing needs itself" {
   expect not is_allowed(:draft, "engineer", db => {
     db.auctions.put(1, Auction { terms: Terms { candidates: [broken] } })
   })
+}
+
+fn set_titles(edit db: State, titles: [terms.Title], stage: Stage = :draft) {
+  candidates =
+    List.filled_by(titles.size, at => Candidate { id: "{at}", title: titles[at], hours: 1 })
+  db.auctions.put(db.current, Auction {
+    terms: Terms { candidates: terms.Candidates(candidates) },
+    stage,
+  })
+}
+
+test "no candidate is given another's title" {
+  expect is_allowed(:draft, "engineer", db => set_titles(edit db, ["Base", "Top"]))
+  expect not is_allowed(:draft, "engineer", db => set_titles(edit db, ["Base", "Top", " base"]))
+}
+
+test "a pair of titles that an earlier release saved can be opened, and copied to another round" {
+  var db = sample_state(:draft), tx = saved_state.fake_tx("engineer", noon, Role.engineer.rank())
+  set_titles(edit db, ["Top", "Top"])
+  for stage in [bidding, :called_off] {
+    before = copy db
+    set_titles(edit db, ["Top", "Top"], stage: stage)
+    if stage is :called_off {
+      db.current = 2
+      set_titles(edit db, ["Top", "Top"])
+    }
+
+    saved_state.run_rules(before, db, edit tx)
+    expect tx.broken_rule is none
+  }
 }
 
 test "an auction only moves forward" {
