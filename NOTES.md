@@ -4,12 +4,6 @@
 The brief and the tickets are silent on this. It has the answer that the app gives today.
 
 - **Does an offer outlast its asker's place on the team?** No, it ends when the engineer moves them or takes them off. She could otherwise have an account of hers make an offer to another, take the first off, and accept once the team had bid. An offer does outlast its asker's being disabled, since they're still listed on the team.
-- **Are bids published after closing?** Yes, every team's, so that anyone can check the count.
-- **What does a winner cost?** Each team pays what it pledged on it, and not a second price.
-- **Do unspent credits carry over?** No. Every auction gives every team the same, afresh.
-- **Does a change that nobody backed fill spare hours?** No, unless a winner needs it.
-- **Are 20 candidates enough?** The count tries every set, so an auction takes no more than that. With 20, a slow server can refuse an early closing (README.md has the times).
-- **May two candidates have one title?** Yes, though a loser's sentence names the others by title alone.
 
 ## Rules that must always hold
 Who may see and do what:
@@ -41,8 +35,13 @@ The auction:
 - The engineer can move the deadline later, but not earlier and not once it has passed. She can close early, whether or not every team is done. If a team that she was told is done has taken that back, she's stopped and has to ask again.
 - To mend the terms she calls the round off. They're copied to a new one, and the old bids are never opened.
 - "We're done" is a team's own word, and everyone sees it. The team can still change its bids.
+- Closing publishes every team's bids, so that anyone on a team can check the count.
+- Every auction gives every team the same credits afresh, and nothing carries over.
+- A change that nobody backed doesn't fill spare hours, unless a winner needs it.
+- An auction takes up to 20 candidates.
 - Hours and credits are whole numbers, up to 9,999 and 100,000.
 - A change's number is its place in the list, and moves up if an earlier one is removed.
+- Adding or renaming a candidate to another's title in the same auction is refused at the title's field. Titles are compared as teams' names are, ignoring case and the spaces at their ends. A pair that was saved before this rule can stay, and can be edited, opened and bid on.
 - A change can't be removed while another needs it. One that can't fit may be listed, and bidders are warned.
 - The team that wrote a change gives it its color, and has no bearing on the count. There are eight colors, so further teams share them.
 - A person is on at most one team. A team's addresses are shown only to it and to the engineer, apart from an asker's in an offer.

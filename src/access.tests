@@ -257,13 +257,13 @@ fn set_up_rebidder(name: Str) -> Customer {
 fn set_up_drafter(name: Str) -> Customer {
   team = set_up_team(name)
   engineer = team.staff[0]
-  base = engineer.send(Server.candidates.add(change("Base", 3)))
-  top = engineer.send(Server.candidates.add(change("Top", 4, [base])))
-  (tied, loose) = (change("Top", 4, [base]), change("Top", 5))
+  base = engineer.send(Server.candidates.add(change("Base {name}", 3)))
+  (tied, loose) = (change("Top {name}", 4, [base]), change("Top {name}", 5))
+  top = engineer.send(Server.candidates.add(tied))
   _ = engineer.send(Server.candidates.update(top, Edit.of(tied, loose)))
   _ = engineer.send(Server.candidates.update(top, Edit.of(loose, tied)))
-  spare = engineer.send(Server.candidates.add(change("Top", 1)))
-  engineer.send(Server.candidates.remove(spare, Seen.of("Top")))
+  spare = engineer.send(Server.candidates.add(change("Spare", 1)))
+  engineer.send(Server.candidates.remove(spare, Seen.of("Spare")))
 
   engineer.send(Server.people.withdraw(id_of(engineer, "gone-{name}")))
 

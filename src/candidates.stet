@@ -1,5 +1,6 @@
 // How the engineer lists the candidates.
 import calls { Edit, Seen }
+import unicode
 import server/backend { Staff, Tx }
 import ../share/limits { max_candidates }
 import ./auction
@@ -61,6 +62,7 @@ fn details_of(candidates: [Candidate], position: Int) -> Details {
 
 fn from_details(db: State, candidates: terms.Candidates, id: Str, details: Details) -> Candidate {
   Details { title, summary, hours, team_id, needs } = details
+  check_title_is_free(candidates, id, title)
   if team_id is some(team) and not db.teams.has(team) {
     fail calls.invalid("That team has been removed.")
   }
@@ -73,6 +75,15 @@ fn from_details(db: State, candidates: terms.Candidates, id: Str, details: Detai
   }
 
   Candidate { id, title, summary, hours, team_id, needs: positions.sorted() }
+}
+
+// A candidate can keep the title that it has, even if an earlier release gave another the same.
+fn check_title_is_free(candidates: [Candidate], id: Str, title: Str) {
+  if candidates.any(it => it.id == id and it.title == title) { return }
+  key = unicode.name_key(title)
+  if candidates.any(other => other.id != id and unicode.name_key(other.title) == key) {
+    fail calls.invalid("There's already a candidate with that title.", field: "title")
+  }
 }
 
 // For a team that's being removed. Its candidates stay in the list.

@@ -52,8 +52,8 @@ test "a change can't need itself, or one that has gone, and stays while another 
 test "the list takes twenty candidates, and no more" {
   play(() => {
     engineer = signed_in("engineer")
-    for _ in 0..20 {
-      _ = engineer.send(Server.candidates.add(change("One more", 1)))
+    for number in 1..=20 {
+      _ = engineer.send(Server.candidates.add(change("Change {number}", 1)))
     }
 
     expect engineer.send(Server.candidates.add(change("Too many", 1))) fails e
@@ -199,4 +199,15 @@ test "a title is refused just when it matches another's, as a team's name is" {
       )
     }
   })
+}
+
+test "either of a pair that an earlier release saved can keep its title, or take a free one" {
+  pair: terms.Candidates = [
+    Candidate { id: "first", title: "Top", hours: 1 },
+    Candidate { id: "second", title: "top", hours: 1 },
+  ]
+
+  check_title_is_free(pair, "first", "Top")
+  check_title_is_free(pair, "second", each("top", "Other"))
+  expect check_title_is_free(pair, "second", "Top") fails e and e.field == "title"
 }

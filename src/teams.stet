@@ -47,7 +47,9 @@ pub fn own_roster(user: User, db: State, accounts: Members) -> Roster? {
           db.seats.row(member.id) == team_id and member.email == accounts.get(member.id)?.name
         })
         and every id: Text {
-          if db.seats.row(id) == team_id { any member in shown.members { member.id == id } }
+          if db.seats.row(id) == team_id {
+            any member in shown.members { member.id == id }
+          }
         }
     }
   }

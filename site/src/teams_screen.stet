@@ -33,7 +33,12 @@ view TeamsScreen() at "/teams" in Shell {
   }
   <div class="rosters">
     for roster in @rosters key roster.team.id {
-      <RosterCard roster={roster} may_edit={@may_edit} is_own={@me.team?.id == roster.team.id} sent={@sent}/>
+      <RosterCard
+        roster={roster}
+        may_edit={@may_edit}
+        is_own={@me.team?.id == roster.team.id}
+        sent={@sent}
+      />
     }
   </div>
   if @me.is_engineer and not @rosters.is_empty() {
@@ -150,7 +155,9 @@ view ColleagueForm() {
     }
   >
     <Field label="A colleague's email" name="email" type="email" required autocomplete="off"/>
-    <small class="muted">"They need to have created an account, and only join if they accept."</small>
+    <small class="muted">
+      "They need to have created an account, and only join if they accept."
+    </small>
     <button>"Add to your team"</button>
   </form>
 }
