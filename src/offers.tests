@@ -140,6 +140,20 @@ test "an offer to someone who is invited ends if they're seated by an invitation
   })
 }
 
+test "an offer outlasts a second asking, its asker's being disabled, and moves that change nothing" {
+  play(() => {
+    Shop { engineer, ann, cy, .. } = shop()
+    offer(ann, "cy")
+    offer(teammate_of(ann, "di"), "cy")
+    engineer.send(Server.seats.assign(id_of(engineer, "cy"), none))
+    engineer.send(Server.people.set_role(id_of(engineer, "cy"), :member))
+    engineer.send(Server.seats.assign(id_of(engineer, "ann"), team_id(ann, "Checkout")))
+    engineer.send(Server.seats.assign(id_of(engineer, "di"), none))
+    disable(engineer, "ann")
+    expect cy.send(Server.offers.received()).map(it => it.asker) == ["ann"]
+  })
+}
+
 test "nobody joins a team under a name that they haven't seen" {
   play(() => {
     Shop { engineer, ann, cy, .. } = shop()

@@ -11,7 +11,7 @@ export mutation assign(_: Staff, edit db: State, edit tx: Tx, person_id: Text, t
   person = tx.members.get(person_id) else fail calls.not_found("That account has been deleted.")
   match team_id {
     some(id) => seat(edit db, tx.members, person, id)
-    none => unseat(edit db, person.id)
+    none => if db.seats.has(person.id) { unseat(edit db, person.id) }
   }
 }
 
