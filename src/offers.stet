@@ -37,7 +37,7 @@ export query sent(user: User) -> List<Sent> { sent_by(user, database.state(), da
 
 pub fn sent_by(user: User, db: State, accounts: Members) -> List<Sent> {
   team = access.team_of(db, user) else return []
-  db.offers.all_with_key(it => it.team, team.id).keys().filter_map(((person_id, _)) => Sent {
+  db.offers_from(team.id).filter_map(((person_id, _)) => Sent {
     person_id,
     name: account.name_of(db, person_id),
     email: try accounts.get(person_id)?.name,

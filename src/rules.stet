@@ -33,20 +33,14 @@ pub State is saved_state.Stored {
 
     // `may_move` goes by the accounts, and relies on an answered invitation staying answered.
     // This one goes by the bids themselves.
-    no_new_readers = seats.all_new_values(
-      before.seats,
-      team_id => team_id,
-      team_id => {
-        not actor.is_engineer
-          or before.auction().stage is not :open(_)
-          or not before.sheets.has((before.current, team_id))
-      },
-    )
+    no_new_readers = seats.all_changes(before.seats, (_, _, to) => {
+      some(team_id) = to else return true
+      not actor.is_engineer
+        or before.auction().stage is not :open(_)
+        or not before.sheets.has((before.current, team_id))
+    })
 
-    tx.guard_rule(
-      "during bidding, the engineer seats nobody on a team that has bid",
-      no_new_readers,
-    )
+    tx.guard_rule("the engineer seats nobody where there's a sealed bid", no_new_readers)
 
     own_offers = offers.all_changes(before.offers, (key, _, asker_id) => {
       actor.may_set_offer(before, key, asker_id)
@@ -134,20 +128,17 @@ pub State is saved_state.Stored {
     is_sound = before.teams.size() > 0 or after.has_valid_rows()
     checks.guard_rule("every seat and sealed bid belongs to a team", is_sound)
 
-    // Saving an offer can break this, and so can moving either of its people.
-    are_offers_sound = after.offers.all_changes(
-      before.offers,
-      (key, _, _) => after.is_sound_offer(key),
-    )
-      and after.seats.all_changes(before.seats, (id, old_team, _) => {
-        after.offers.all().under(id).keys().all(key => after.is_sound_offer(key))
-          and after.offers
-            .all_with_key(it => it.team, old_team else "")
-            .keys()
-            .all(key => after.is_sound_offer(key))
-      })
+    // Saving an offer can break this rule, and so can moving either of its people.
+    sound_if_saved =
+      after.offers.all_changes(before.offers, (key, _, _) => after.is_sound_offer(key))
+    sound_if_moved = after.seats.all_changes(before.seats, (id, old_team, _) => {
+      var keys = after.offers.all().under(id).keys()
+      if old_team is some(team_id) { keys += after.offers_from(team_id) }
+      keys.all(key => after.is_sound_offer(key))
+    })
 
-    checks.guard_rule("an offer is from a team's member, to someone with no team", are_offers_sound)
+    are_sound = sound_if_saved and sound_if_moved
+    checks.guard_rule("an offer is from a team's member, to someone with no team", are_sound)
     proved require if before.is_valid() and is_sound and checks.have_passed() { after.is_valid() }
   }
 }

@@ -120,12 +120,17 @@ pub fn State.members_of(self, team_id: Str) -> List<Text> {
   @seats.all_with_key(it => it.team, team_id).keys()
 }
 
+// The keys of a team's open offers.
+pub fn State.offers_from(self, team_id: Str) -> List<(Text, Text)> {
+  @offers.all_with_key(it => it.team, team_id).keys()
+}
+
 // Takes away a person's seat, if they have one, and every offer that's to them or from them. The
 // engineer could otherwise leave an offer behind on a team, and take it up once the team had bid.
 pub fn State.release(edit self, user_id: Str) {
   for key in @offers.all().under(user_id).keys() { @offers.remove(key) }
   team_id = @seats.get(user_id) else return
-  for key in @offers.all_with_key(it => it.team, team_id).keys() {
+  for key in @offers_from(team_id) {
     if @offers.get(key) == user_id { @offers.remove(key) }
   }
 
