@@ -16,9 +16,12 @@ NOTES.md has the rules and the open questions. In the code, start at src/rules.s
 - **The count.** The winners fit the hours and have all their prerequisites. No other such set has more credits, and a tie goes by the published rule.
 - **Each loser's sentence.** A recount with that many more credits on it would put it aboard, and any fewer wouldn't. The other winners would then change by just the changes that it names. It's only said to have lost a tie if that set has as many credits as the winners. One that's said not to fit loses with any backing.
 - **The rest of the report.** Each change has its saved fate, its total and its backers, the largest first. A team pays what it pledged on the winners and keeps the rest, and the bills add up to the winners' credits.
-- **Every mutation and job keeps these rules.** A team never pledges more than the credits that each is given. Only its own members change its bids or say that it's done, and only before the deadline. Once bidding opens, the terms don't change. Until it ends, the teams don't change, nobody leaves one, and the engineer can only add someone to an empty one. Every seat is on a team that exists. A result never changes.
+- **Every mutation and job keeps these rules.** A team never pledges more than the credits that each is given. Only its own members change its bids or say that it's done, and only before the deadline. Once bidding opens, the terms don't change. Until it ends, the teams don't change, nobody leaves one unless their account has gone, as a withdrawn invitation's has, and the engineer can only add someone to one that's empty or has only unanswered invitations. Every seat is on a team that exists. A result never changes.
+- **Joining a team.** Unless the engineer seats them, a person only joins by their own call, and only a team that has made them an offer. Only a team's members make its offers, each in their own name, and no other team can end one. Accepting one ends all the others. That an open offer can be accepted is only tested.
+- **Disabling.** Only one export disables anyone, and only after a check. That refuses just when bidding is open and they're the last on their team who has answered their invitation and isn't disabled. That nothing else locks a team out is only tested.
+- **Who can read a team's bids.** The list that's sent for the bid sheet has everyone on the team and nobody else, each with their address.
 - **The engineer's steps.** Opening, extending, calling off and closing early are accepted whenever NOTES.md allows them, as long as the draft that she opens is the one that she saw. An early closing is refused if it names a team as done that isn't. A deadline is saved as she sent it. The renumbering after a candidate is removed leaves the others their prerequisites.
-- **Sealed bids.** Only three exports can reach a sealed bid, or tell whether there is one: a team's own read, its save, and closing. No reply of theirs, or of any query that reads the data, depends on another team's bids or on a round that was called off, until closing publishes them. That includes refusals. It doesn't cover how long a reply takes. For the lists of teams and people, it leaves out the one line that fetches the data. For the other exports, it relies on src/state.stet and its parts offering no other way to the bids, and on none in src/bids.stet or src/closing.stet calling one of those three. A test compares their replies with a bid and without.
+- **Sealed bids.** Only three exports can reach a sealed bid, or tell whether there is one: a team's own read, its save, and closing. No reply of theirs, or of any query that reads the data, depends on another team's bids or on a round that was called off, until closing publishes them. That includes refusals. It doesn't cover how long a reply takes. For the lists of teams, people and offers, it leaves out the one line that fetches the data. For the other exports, it relies on src/state.stet and its parts offering no other way to the bids, and on none in src/bids.stet or src/closing.stet calling one of those three. A test compares their replies with a bid and without.
 - **Newcomers.** Someone who isn't on a team gets nothing from the queries for the auction, the teams, the bids and the results, unless they're an engineer.
 
 ## What's only tested
@@ -28,12 +31,16 @@ NOTES.md has the rules and the open questions. In the code, start at src/rules.s
 - That an auction closes at its deadline, even after a restart, and that whole runs of rounds agree with a plain model.
 - A change's hours with its prerequisites, which is the figure that's given for one that can't fit.
 - Editing the candidates and the teams, who sealed a bid and when, the list of past results, and which team wrote a change.
+- The opening's warning, the marks "Invited" and "Disabled", and that the engineer's seating and withdrawing are accepted when they should be. Each is tried with every line-up of up to two people.
+- What an offer shows to each side, each way that it ends, and that no team can tell whether another has made one.
 - That only the engineer manages accounts, that she's never on a team, and that a team's addresses are kept from the others.
 - That no request makes the server panic. Three searches send generated requests to a draft, an opening and a round of bidding. Between them they get every mutation of the auction to save, and each notes those that it leaves to the others.
 - That the largest auction closes, early or at its deadline. Its count took 2 seconds here, or 6 under `stet run`, and other saves wait meanwhile. In a trial by hand, a server that needed over 10 seconds refused to close it early, but still closed it at the deadline.
 
 ## What's checked as it runs
-- At every save, that no change needs itself, and that only the engineer sets someone else's name.
+- At every save, that no change needs itself or is given another's title, that only the engineer sets someone else's name, and that every offer is from a member of its team to someone who has none.
+- At every save during bidding, that the engineer seats nobody on a team that has sealed a bid. The proof only goes by who has answered their invitation.
+- At every withdrawal, that the invitation's account has gone.
 - At a start on data that another release saved, that no change needs itself, and that every seat and every bid of an open round belongs to a team. The server won't start otherwise. Results that an earlier release saved aren't recounted.
 
 Bids are sealed from the app's users, and not from whoever can read the server's disk or its mail. Its log also shows who has sent a bid. So someone other than the engineer should run it. The engineer also makes the teams, and the app can't know who owns an address, so she could put an account of her own on one. The bid sheet lists everyone who can read it, and each team should check that list before it bids.
@@ -42,7 +49,7 @@ Bids are sealed from the app's users, and not from whoever can read the server's
 The tables are extra/data_table, and the dialogs, menus, toasts and the picker for prerequisites are Stet's widgets. The bid sheet isn't a data table, since it's one form that's saved whole, with its rows in a fixed order. Prerequisites aren't in extra/tree_view, since a change can have several and be needed by several. Nothing uses extra/sortable, since candidates keep the order that they were listed in.
 
 ## Putting it online
-Stet's pages are experimental. Run `stet accept` after changing a saved type.
+Stet's pages are experimental. Run `stet accept` after changing a saved type. A release from before offers can't open data that has them, so back up before you upgrade from one.
 
 For a hosting service, run `stet release --verify --target x86_64-linux-gnu` and then `stet deploy docker`, which adds a Dockerfile and out/backup. Ship everything in out/, and give it these settings. `stet doc DEPLOY BACKUPS` has the rest.
 - HOST=0.0.0.0 serves other machines, and PORT is 8080 by default. HOSTS lists the names that people call it by, separated by commas, such as notes.example.com or a router's nas.lan or nas.fritz.box. The server refuses any other, apart from an address or a local name such as localhost.
