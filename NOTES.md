@@ -1,33 +1,34 @@
 # Notes
 
 ## Open questions
-The brief and the tickets are silent on this. It has the answer that the app gives today.
-
-- **Does an offer outlast its asker's place on the team?** No, it ends when the engineer moves them or takes them off. She could otherwise have an account of hers make an offer to another, take the first off, and accept once the team had bid. An offer does outlast its asker's being disabled, since they're still listed on the team.
+There are none.
 
 ## Rules that must always hold
 Who may see and do what:
 
 - A **visitor** sees only the sign-in form. Someone who has joined, but isn't on a team, sees only the rules, the made-up example and their own offers.
 - A **team member** sees the candidates, the teams and the results. They see and change their own team's bids, and can offer a waiting colleague a place on it.
-- The **release engineer** lists the candidates, sets the hours and the credits, makes the teams, and opens and closes the bidding. She is never on a team, and never bids.
+- The **release engineer** lists the candidates, sets the hours and the credits, makes the teams, opens and closes the bidding, and publishes recounts. She is never on a team, and never bids.
 
 The auction:
 
 1. Until closing, a team's bids are hidden from everyone else, the engineer included. So is whether it has bid at all.
 2. Only a team's own members change its bids, and only while bidding is open.
 3. Every team gets the same credits, and never pledges more than that.
-4. Once bidding opens, the candidates, their order, the hours and the credits don't change.
+4. Once bidding opens, the candidates, their order, the hours and the credits don't change. A recount has hours of its own, and leaves the auction's alone.
 5. While bidding is open, the teams don't change and nobody leaves one, though an unanswered invitation can be withdrawn at any time. The engineer can't put anyone on a team that could already have bid, so only on one that's empty or has only unanswered invitations.
 6. Nothing wins unless all its prerequisites win too.
-7. The winners fit the engineer's hours, and no other set that fits has more credits behind it.
+7. The winners fit the engineer's hours, and no other set that fits has more credits behind it. In a recount, that's of the sets that have every verified change and no pulled one, by that recount's hours.
 8. The tie rule is published before bidding. Of sets with equal credits, the one with fewer hours wins. If those are equal too, the one that has the lowest-numbered change that the other lacks wins.
-9. A team pays what it pledged on the winners, and nothing else.
-10. Each loser is told the fewest extra credits on it that would have got it aboard, or that none would have.
-11. A result is the count of every team's bids, as it sealed them for that round, and it never changes.
+9. In each count, a team pays what it pledged on that count's winners, and nothing else.
+10. Each loser is told the fewest extra credits on it that would have got it aboard in that count, or why none would have.
+11. A result is the count of every team's bids, as it sealed them for that round. A recount is of the same bids, candidates and prerequisites. The bids, the original result and each published recount never change.
 12. A team that can bid stays able to until the round ends. So during bidding, its last member who can sign in can't be disabled. Enabling is always allowed.
 13. Nobody joins a team at another member's asking without agreeing, and an offer shows them none of its bids. The engineer's seating needs no acceptance.
 14. No team learns of another's offer.
+15. Only an engineer previews or publishes a recount, and only from closing until the next auction starts. A preview saves nothing, and nobody else sees it.
+16. A change is only marked verified if it's aboard in the latest count and its prerequisites are marked verified too. The verified changes fit the hours, and none is also pulled.
+17. A recount is published just as it was previewed, with a reason. It differs from the latest count in a mark or a figure, and is refused if another was published since she began.
 
 ## Other rules that a user would notice
 - An auction opens only with a candidate, two teams and a deadline that's still to come. The opening warns of each team where nobody can sign in, but she may go on.
@@ -48,8 +49,20 @@ The auction:
 - A waiting person sees each offer, with the team's name and the asker's name and address, and accepts or declines it. That works at every stage. Several teams may ask one person, and if a team asks twice, its first offer stands.
 - A team sees its own open offers, and any member can take one back. Answering or taking back an offer that has ended is refused.
 - Joining a team in any way, becoming an engineer or having their invitation withdrawn ends all of a person's offers. Removing a team ends those that it made.
+- An offer ends when the engineer moves its asker or takes them off the team. It outlasts its asker's being disabled.
 - Under Teams, everyone sees "Invited" beside a person who hasn't answered, and "Disabled" beside one who is disabled.
 - The samples only go into an empty list. They bring four teams if there are none.
-- The next auction starts with no candidates, and the same teams, hours and credits. Past results stay, for anyone who is on a team.
+- The next auction starts with no candidates, the same teams and credits, and the hours that the last one opened with. Past results stay, for anyone who is on a team.
+- During bidding, the page gives the time left in days and hours, or under a day in hours and minutes, after rounding to the nearest minute. The deadline is in the reader's time zone, which is named.
 - Above its amounts, the bid sheet lists the name and address of everyone on the team, with the same marks as under Teams, and says that they can read these bids. The list follows changes without a reload.
 - Bids that haven't been sealed aren't kept on the device, and don't count. The sheet only says "Sealed" while the server has every amount that it shows.
+
+Recounts:
+
+- The form begins as the latest count stands, and any mark or figure can be changed or undone. A refusal names the change that's at fault.
+- A preview is refused for all that publishing would be, except that it needs no reason and may change nothing.
+- If another recount is published while her form is open, she's told, and her entries stay until she chooses to start from that one.
+- A reason has up to 300 characters, and isn't blank.
+- A loser is told the first of these that applies: it was pulled; it needs pulled changes, which are all named; it can't fit; how many credits it was short. If any change is verified, one that can't fit is given its hours with its unverified prerequisites, and the hours that the verified changes leave.
+- The auction's screen and /results/N show the latest count. The original is at /results/N/original, and each recount at /results/N/recounts/K. Each links to the others, and an earlier one says that it has been replaced.
+- A recount says who published it, when and why, which marks and figures differ from the count before, and which changes came aboard or left. It keeps the teams' names as they were at closing, and the engineer's as it was when she published.
