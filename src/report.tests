@@ -102,6 +102,7 @@ test "the result lists each change with its backers, and what each team pays" {
       "14 more credits would have got it aboard, in place of Checkout and Typo fix.",
       "No backing could have got it aboard: it takes 11 hours with its prerequisites, and the release has 10.",
     ]
+    expect tab.texts(css("thead th")) == ["Team", "Pledged", "Pays", "Unspent"]
     expect tab.texts(css("tbody td")) == ["Red", "93", "63", "37", "Blue", "55", "10", "90"]
   })
 }

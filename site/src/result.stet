@@ -110,7 +110,7 @@ view Bills(bills: List<Bill>) {
     data_table.column("team.name", "Team"),
     data_table.column("pledged", "Pledged"),
     data_table.column("paid", "Pays"),
-    data_table.column("kept", "Keeps"),
+    data_table.column("kept", "Unspent"),
   ]
   live table = data_table.table(bills, bill => bill.team.id, @columns)
 

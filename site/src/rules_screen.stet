@@ -32,7 +32,7 @@ view RulesScreen() at "/rules" in Shell {
       <li>
         "A change that nobody backs stays behind even if there's room, unless a winner needs it."
       </li>
-      <li>"Credits that you keep don't carry over to the next auction."</li>
+      <li>"Unspent credits don't carry over to the next auction."</li>
       <li>
         "The engineer can extend the deadline or close early. To mend the list she has to call the round off, and its bids are then never opened."
       </li>
