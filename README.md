@@ -46,7 +46,7 @@ NOTES.md has the rules and the open questions. In the code, start at src/rules.s
 Bids are sealed from the app's users, and not from whoever can read the server's disk or its mail. Its log also shows who has sent a bid. So someone other than the engineer should run it. The engineer also makes the teams, and the app can't know who owns an address, so she could put an account of her own on one. The bid sheet lists everyone who can read it, and each team should check that list before it bids.
 
 ## Stet's parts
-The tables are extra/data_table, and the dialogs, menus, toasts and the picker for prerequisites are Stet's widgets. The bid sheet isn't a data table, since it's one form that's saved whole, with its rows in a fixed order. Prerequisites aren't in extra/tree_view, since a change can have several and be needed by several. Nothing uses extra/sortable, since candidates keep the order that they were listed in.
+The tables are extra/data_table, and the dialogs, menus, toasts and the picker for prerequisites are Stet's widgets. The bid sheet isn't a data table, since it's one form that's saved whole, with its rows in a fixed order. Prerequisites aren't in extra/tree_view, since a change can have several and be needed by several. Nothing uses extra/sortable, since candidates keep the order that they were listed in. The time left to bid isn't widgets/relative_time, which gives only one unit.
 
 ## Putting it online
 Stet's pages are experimental. Run `stet accept` after changing a saved type. A release from before offers can't open data that has them, so back up before you upgrade from one.

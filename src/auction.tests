@@ -1,6 +1,6 @@
 import test_tabs { css, role }
 import server/scenarios { TestClient, becomes_true, wait }
-import ./account { joined, signed_in }
+import ./account { joined, sign_in_by_form, signed_in }
 import ./bids { bid, teammate_of }
 import ./candidates { Details, change, current }
 import ./closing
@@ -184,6 +184,22 @@ test "the engineer opens, extends and calls off the bidding, as a team watches" 
     office.click("Call off")
     office.click("Call it off")
     expect becomes_true(5s, () => team.screen().contains("The last round was called off"))
+  })
+}
+
+test "the time left has two units and keeps up, and the deadline names its zone" with test_tabs {
+  play(() => {
+    open_for(prepared().engineer, 47h)
+    office = test_tabs.open_blank_tab()
+    office.set_time_zone("America/New_York")
+    office.visit("/")
+    sign_in_by_form(office, "engineer", "a-password")
+    expect office.screen().contains("Closes in 1 day 23 hours, on Mar 3, 2027, 3:00:")
+    expect office.has_text(css("main > header"), "AM EST.")
+    wait(1h)
+    expect office.screen().contains("Closes in 1 day 22 hours,")
+    office.click("Extend the deadline")
+    expect office.has_text(role(:dialog), "AM EST.")
   })
 }
 

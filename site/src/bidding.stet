@@ -2,7 +2,6 @@
 import icons { Icon }
 import locale
 import widgets/dialog
-import widgets/relative_time { RelativeTime }
 import ../../src/account { Me }
 import ../../src/auction { Overview }
 import ../../src/bids { OwnBids }
@@ -10,6 +9,7 @@ import ../../src/closing
 import ../../src/teams { Roster }
 import ./bid_sheet { BidSheet }
 import ./candidate_table { CandidateTable }
+import ./deadline { Countdown }
 import ./deadline_forms { ExtendDialog }
 import ./layout { TeamLabel }
 import ./terms_parts { Figures, TieRule }
@@ -19,7 +19,7 @@ pub view Bidding(overview: Overview, closes_at: Moment, me: Me, roster: Roster?,
     <hgroup>
       <p class="kicker">"Bidding is open"</p>
       <h1>{overview.settings.title}</h1>
-      <p>"Closes " <RelativeTime at={closes_at}/> ", on {locale.date_time(closes_at)}."</p>
+      <p>"Closes " <Countdown closes_at={closes_at}/> ", on {deadline.with_zone(closes_at)}."</p>
     </hgroup>
     if me.is_engineer { <Controls overview={overview} closes_at={closes_at}/> }
   </header>

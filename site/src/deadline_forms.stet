@@ -3,6 +3,7 @@ import calls { Seen }
 import locale
 import widgets/dialog
 import ../../src/auction { Overview }
+import ./deadline
 import ./layout { Field }
 import ../../src/teams
 
@@ -49,7 +50,7 @@ pub view ExtendDialog(number: Int, closes_at: Moment, on.close) {
         on.close()
       }
     >
-      <p>"Bidding now closes on {locale.date_time(closes_at)}."</p>
+      <p>"Bidding now closes on {deadline.with_zone(closes_at)}."</p>
       <Field label="New deadline" name="closes_at" type="datetime-local" required/>
       <footer>
         <button class="primary">"Extend"</button>
