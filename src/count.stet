@@ -5,8 +5,11 @@ part count_proofs
 import ../share/limits { max_candidates }
 import ./terms { Hours, Position }
 
+// In a recount, a pulled change can't win, and a verified one can't lose.
+pub type Mark = unmarked | pulled | verified
+
 // A candidate, with the credits that all the teams together put on it.
-pub data Entry { hours: Hours, credits: Size, needs: List<Position> }
+pub data Entry { hours: Hours, credits: Size, needs: List<Position>, mark: Mark = :unmarked }
 
 pub data Ballot { entries: List<Entry>, hours: Hours } where entries.size <= max_candidates
 
@@ -48,18 +51,42 @@ pub fn Ballot.credits_of(self, slate: Slate) -> Int {
 pub fn Ballot.allows(self, slate: Slate) -> Bool {
   claim result
     == (@hours_of(slate) <= @hours and every at, entry in @entries {
-      every need in entry.needs {
-        if has(slate, at) { has(slate, need) }
+      if has(slate, at) {
+        entry.mark is not :pulled and every need in entry.needs { has(slate, need) }
+      } else {
+        entry.mark is not :verified
       }
     })
 
   if @hours_of(slate) > @hours { return false }
   for at, entry in @entries {
-    if has(slate, at) and not entry.needs.all(need => has(slate, need)) { return false }
+    is_fine = if has(slate, at) {
+      entry.mark is not :pulled and entry.needs.all(need => has(slate, need))
+    } else {
+      entry.mark is not :verified
+    }
+
+    if not is_fine { return false }
   }
 
   true
 }
+
+// The slate that has just the verified candidates. With no marks, it's empty.
+pub fn Ballot.verified(self) -> Slate {
+  claim result < @slate_count()
+  claim every at, entry in @entries { has(result, at) == (entry.mark is :verified) }
+
+  var slate: Slate = 0
+  for at, entry in @entries {
+    if entry.mark is :verified { slate |= u32(1) << at }
+  }
+
+  slate
+}
+
+// Whether the verified candidates could ship by themselves, so that some slate is sure to win.
+pub fn Ballot.is_countable(self) -> Bool { @allows(@verified()) }
 
 pub fn Ballot.beats(self, slate: Slate, other: Slate) -> Bool {
   lead = @credits_of(slate) - @credits_of(other)
@@ -86,8 +113,9 @@ fn has_first_difference(slate: Slate, other: Slate) -> Bool {
   slate & differences & ~(differences -% 1) != 0
 }
 
-// The slate that wins. There always is one, since the empty slate is allowed.
+// The slate that wins.
 pub fn Ballot.winner(self) -> Slate {
+  require @is_countable()
   claim result < @slate_count() and @allows(result)
   claim every other in 0..@slate_count() {
     if @allows(other) and other != result { @beats(result, other) }
@@ -103,7 +131,7 @@ pub fn Ballot.winner(self) -> Slate {
     }
   }
 
-  var best: Slate = 0
+  var best = @verified()
   for slate in 0..@slate_count() {
     invariant every other in 0..slate {
       if @allows(other) and other != best { @beats(best, other) }
@@ -164,7 +192,8 @@ pub type Fate =
   | aboard
   // With this many more credits on the candidate, `rival` would have won.
   | short(credits: Int, rival: Slate)
-  // It doesn't fit with its prerequisites, so no backing would have helped.
+  // No backing would have helped. It doesn't fit with its prerequisites, or else it or one of
+  // them was pulled.
   | too_big
 
 // More credits on one candidate lift every slate that has it by the same amount. So the best of

@@ -34,6 +34,26 @@ test "with no bids nothing wins, and one credit would have done" {
   expect Ballot { hours: 5, entries: [] }.fates().is_empty()
 }
 
+fn marked(ballot: Ballot, position: Int, mark: Mark) -> Ballot {
+  var entries = copy ballot.entries
+  entries[position].mark = mark
+  Ballot { ..ballot, entries }
+}
+
+test "a pulled change can't win, and nor can anything that needs it" {
+  chain = Ballot {
+    hours: 9,
+    entries: [entry(2, 50, [1]), entry(3, 0, [2]), entry(4, 0), entry(5, 1)],
+  }
+
+  expect marked(chain, 2, :pulled).fates() == [:too_big, :too_big, :too_big, :aboard]
+}
+
+test "a verified change stays aboard with no backing, and the others share the hours that it leaves" {
+  ballot = Ballot { hours: 10, entries: [entry(5, 0), entry(6, 70), entry(5, 9), entry(5, 4)] }
+  expect marked(ballot, 0, :verified).fates() == [:aboard, :too_big, :aboard, :short(6, 0b1001)]
+}
+
 // ## Against a plain model
 // The numbers are small, so that ties are common. A prerequisite may come before or after.
 
@@ -41,17 +61,25 @@ data Drawn {
   hours: Int where 1 <= it <= 4,
   credits: Int where 0 <= it <= 4,
   need: Int where 0 <= it <= 11,
+  mark: Mark,
 }
 
 type FewHours = Int where 1 <= it <= 14
 
-fn ballot_of(drawn: [Drawn], hours: Hours) -> Ballot {
+// If it has marks, a verified one is left off wherever a recount would refuse it.
+fn ballot_of(drawn: [Drawn], hours: Hours, has_marks: Bool) -> Ballot {
   size = min(drawn.size, 7)
   entries = drawn[..size].map(it => {
     entry(it.hours, it.credits, if it.need < size { [Position(it.need)] } else { [] })
   })
 
-  Ballot { entries, hours }
+  var ballot = Ballot { entries, hours }
+  for position in 0..size {
+    with_mark = marked(ballot, position, drawn[position].mark)
+    if has_marks and with_mark.is_countable() { ballot = with_mark }
+  }
+
+  ballot
 }
 
 // Lists every set as its positions, and ranks them by the rules as they're worded.
@@ -60,6 +88,11 @@ fn model_winners(ballot: Ballot) -> List<Int> {
   for position in 0..ballot.entries.size { sets = sets + sets.map(set => set + [position]) }
   sets.retain(set => set.sum(at => Int(ballot.entries[at].hours)) <= ballot.hours)
   sets.retain(set => set.all(at => ballot.entries[at].needs.all(need => set.has(need))))
+  for position, it in ballot.entries {
+    if it.mark is :pulled { sets.retain(set => not set.has(position)) }
+    if it.mark is :verified { sets.retain(set => set.has(position)) }
+  }
+
   sets.sort_by(
     set => (
       -set.sum(at => Int(ballot.entries[at].credits)),
@@ -80,7 +113,7 @@ test "the winners are the model's, and each shortfall is just enough" (
   drawn: List<Drawn>,
   hours: FewHours,
 ) {
-  ballot = ballot_of(drawn, hours)
+  ballot = ballot_of(drawn, hours, each(false, true))
   expect winners(ballot) == model_winners(ballot)
   for position, fate in ballot.fates() {
     match fate {

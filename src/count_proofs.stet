@@ -31,6 +31,7 @@ pub spec fn is_topped_up(ballot: Ballot, recount: Ballot, position: Int, extra: 
     and every at, entry in ballot.entries {
       recount.entries[at].hours == entry.hours
         and recount.entries[at].needs == entry.needs
+        and recount.entries[at].mark == entry.mark
         and recount.entries[at].credits == entry.credits + (if at == position { extra } else { 0 })
     }
 }
