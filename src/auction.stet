@@ -3,6 +3,7 @@ import calls { Edit, Seen }
 import server/backend { Staff, Tx, User }
 import ./access
 import ./listing { Listing, Settings }
+import ./recount
 import ./report { Report }
 import ./state { Auction, State }
 import ./teams { TeamTag }
@@ -27,8 +28,12 @@ export query current(user: User, db: State) -> Overview? {
     match db.auction().stage {
       :draft | :called_off => shown.phase is :preparing
       :open(closes_at) => shown.phase is :bidding(deadline) and deadline == closes_at
-      :closed(decided) =>
-        shown.phase is :closed(closed) and closed.reports(db.auction().terms, decided)
+      :closed(decided) => shown.phase is :closed(closed)
+        and closed.reports(
+          db.auction().terms,
+          decided,
+          recount.original(db.auction().terms, decided),
+        )
     }
   }
 
@@ -43,7 +48,8 @@ fn overview(db: State) -> Overview {
     phase: match auction.stage {
       :draft | :called_off => :preparing
       :open(closes_at) => :bidding(closes_at)
-      :closed(decided) => :closed(report.report_of(auction.terms, decided))
+      :closed(decided) =>
+        :closed(report.report_of(auction.terms, decided, recount.original(auction.terms, decided)))
     },
     is_rerun: db.auctions.get(db.current - 1)?.stage is some(:called_off),
     settings: listing.settings_of(auction.terms),

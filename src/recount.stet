@@ -25,6 +25,10 @@ pub fn original(given: Terms, decided: Outcome) -> Tally {
   Tally { basis: Basis { hours: given.hours, findings }, fates: decided.fates }
 }
 
+pub fn Basis.is_pulled(self, position: Int) -> Bool {
+  0 <= position < @findings.size and @findings[position].mark is :pulled
+}
+
 pub fn Basis.is_verified(self, position: Int) -> Bool {
   0 <= position < @findings.size and @findings[position].mark is :verified
 }

@@ -1,3 +1,4 @@
+import ./report { Verdict }
 import ./state { Team }
 import ./terms { Candidate }
 
@@ -15,7 +16,8 @@ const bids: List<TeamBids> = [
   TeamBids { team: Team { id: "red", name: "Red", color: 0 }, pledges: [0, 9, 4] },
 ]
 
-const first = original(given, outcome.decide(given, bids, Moment.epoch()))
+const closed = outcome.decide(given, bids, Moment.epoch())
+const first = original(given, closed)
 
 fn marking(marks: [Mark], hours: Hours = 5) -> Basis {
   findings = List.filled_by(3, at => Finding { ..first.basis.findings[at], mark: marks[at] })
@@ -59,4 +61,16 @@ test "winners that ignore a mark or the recount's hours can't ship" {
   ] {
     expect not Tally { basis, fates: first.fates }.can_ship(given)
   }
+}
+
+fn verdicts(basis: Basis) -> List<Verdict> {
+  report.report_of(given, closed, decide(given, bids, basis)).standings.map(it => it.verdict)
+}
+
+test "a loser is told first that it was pulled, then what it needs, and then that it can't fit" {
+  expect verdicts(marking([:pulled, :pulled, :pulled], hours: 1)) == [:pulled, :pulled, :pulled]
+  expect verdicts(marking([:pulled, :unmarked, :unmarked], hours: 1))
+    == [:pulled, :needs_pulled([1]), :too_big]
+  expect verdicts(marking([:verified, :unmarked, :unmarked], hours: 4))
+    == [:aboard, :no_room(3, 2), :no_room(3, 2)]
 }

@@ -1,10 +1,11 @@
-// A closed auction, as the page shows it.
+// One count of a closed auction, as the page shows it.
 part report_proofs
 
 import fields
-import ./count { Ballot, Fate, Slate }
+import ./count { Ballot, Fate, Mark, Slate }
 import ./listing { Listing, Settings }
 import ./outcome { Outcome, TeamBids }
+import ./recount { Basis, Tally }
 import ./teams { TeamTag }
 import ./terms { Position, Terms }
 
@@ -12,10 +13,26 @@ import ./terms { Position, Terms }
 // aboard with it, and those in `displaces` would have stayed behind.
 pub data Shortfall { credits: Int, joins: List<Int>, displaces: List<Int>, lost_a_tie: Bool }
 
-pub type Verdict = aboard | short(Shortfall) | too_big
+pub type Verdict =
+  | aboard
+  | short(Shortfall)
+  | pulled
+  // These are the numbers of the pulled changes that it needs, however indirectly.
+  | needs_pulled(List<Int>)
+  // It doesn't fit with its prerequisites, and no change is verified.
+  | too_big
+  // It takes `hours` with its unverified prerequisites, and the verified changes leave `left`.
+  | no_room(hours: Int, left: Int)
 
 pub data Backer { team: TeamTag, credits: Int }
-pub data Standing { change: Listing, credits: Int, backers: List<Backer>, verdict: Verdict }
+
+pub data Standing {
+  change: Listing,
+  mark: Mark,
+  credits: Int,
+  backers: List<Backer>,
+  verdict: Verdict,
+}
 
 pub data Bill { team: TeamTag, pledged: Int, paid: Int, kept: Int }
 pub Bill is fields.Fields
@@ -27,24 +44,28 @@ pub data Report {
   bills: List<Bill>,
 }
 
-pub fn report_of(given: Terms, decided: Outcome) -> Report {
-  require decided.has_every_pledge() and decided.fates.size == given.candidates.size
-  claim result.reports(given, decided)
+// The bids and the teams are those of `closed`, and the hours and the fates are the tally's.
+pub fn report_of(given: Terms, closed: Outcome, tally: Tally) -> Report {
+  require closed.has_every_pledge() and closed.fates.size == given.candidates.size
+  require tally.fates.size == tally.basis.findings.size == given.candidates.size
+  claim result.reports(given, closed, tally)
 
-  changes = listing.listings(given.candidates, decided.bids.map(it => it.team))
+  (corrected, decided) = (tally.basis.corrected(given), Outcome { ..closed, fates: tally.fates })
+  changes = listing.listings(corrected.candidates, decided.bids.map(it => it.team))
   Report {
-    settings: listing.settings_of(given),
+    settings: listing.settings_of(corrected),
     closed_at: decided.closed_at,
-    standings: changes.map(change => standing_of(decided, change)),
+    standings: changes.map(change => standing_of(given, decided, tally.basis, change)),
     bills: decided.bids.map(team_bids => bill_of(given, decided, team_bids)),
   }
 }
 
-fn standing_of(decided: Outcome, change: Listing) -> Standing {
+fn standing_of(given: Terms, decided: Outcome, basis: Basis, change: Listing) -> Standing {
   require decided.has_every_pledge()
-  claim result.change == change
+  claim result.change == change and result.mark == basis.findings[change.number - 1].mark
   claim result.shows_backing(decided.bids, change.number - 1)
   claim result.verdict.tells(decided, change.number - 1)
+  claim result.verdict.gives_first_obstacle(given, basis, change.number - 1)
 
   position = change.number - 1
   backers = decided.bids
@@ -54,10 +75,27 @@ fn standing_of(decided: Outcome, change: Listing) -> Standing {
   verdict: Verdict = match decided.fates[position] {
     :aboard => :aboard
     :short(credits, rival) => :short(shortfall_of(decided, position, credits, rival))
-    :too_big => :too_big
+    :too_big => obstacle_to(given, basis, position)
   }
 
-  Standing { change, credits: outcome.backing(decided.bids, position), backers, verdict }
+  mark = basis.findings[position].mark
+  Standing { change, mark, credits: outcome.backing(decided.bids, position), backers, verdict }
+}
+
+// Why no backing could have got a change aboard.
+fn obstacle_to(given: Terms, basis: Basis, position: Int) -> Verdict {
+  claim result is not :aboard | :short(_) and result.gives_first_obstacle(given, basis, position)
+
+  if basis.is_pulled(position) { return :pulled }
+  prerequisites = terms.all_prerequisites(given.candidates, position)
+  pulled = prerequisites.filter(need => basis.is_pulled(need))
+  if not pulled.is_empty() { return :needs_pulled(pulled.map(need => need + 1)) }
+  if not basis.findings.any(it => it.mark is :verified) { return :too_big }
+  unverified = prerequisites.filter(need => not basis.is_verified(need))
+  :no_room(
+    basis.findings[position].hours + unverified.sum(need => Int(basis.findings[need].hours)),
+    basis.hours - basis.verified_hours(),
+  )
 }
 
 fn shortfall_of(decided: Outcome, loser: Int, credits: Int, rival: Slate) -> Shortfall {
@@ -102,15 +140,18 @@ fn bill_of(given: Terms, decided: Outcome, team_bids: TeamBids) -> Bill {
 // ## What a report has to say
 
 // It has a standing for each candidate and a bill for each team, in their saved order.
-pub spec fn Report.reports(self, given: Terms, decided: Outcome) -> Bool {
+pub spec fn Report.reports(self, given: Terms, closed: Outcome, tally: Tally) -> Bool {
+  (basis, decided) = (tally.basis, Outcome { ..closed, fates: tally.fates })
   @closed_at == decided.closed_at
-    and @settings == Settings { title: given.title, hours: given.hours, credits: given.credits }
+    and @settings == Settings { title: given.title, hours: basis.hours, credits: given.credits }
     and @standings.size == given.candidates.size
     and @bills.size == decided.bids.size
     and (every at, standing in @standings {
-      standing.change.describes(given.candidates, at)
+      standing.change.describes(basis.corrected(given).candidates, at)
+        and standing.mark == basis.findings[at].mark
         and standing.shows_backing(decided.bids, at)
         and standing.verdict.tells(decided, at)
+        and standing.verdict.gives_first_obstacle(given, basis, at)
     })
     and every at, bill in @bills { bill.charges(given, decided.fates, decided.bids[at]) }
 }
@@ -137,10 +178,34 @@ pub spec fn Standing.shows_backing(self, bids: [TeamBids], position: Int) -> Boo
 pub spec fn Verdict.tells(self, decided: Outcome, position: Int) -> Bool {
   match decided.fates[position] {
     :aboard => self is :aboard
-    :too_big => self is :too_big
+    :too_big => self is :pulled | :needs_pulled(_) | :too_big | :no_room(_, _)
     :short(credits, rival) => self is :short(shortfall)
       and shortfall.credits == credits
       and shortfall.explains(decided, position, rival)
+  }
+}
+
+// A change that no backing could help is told the first of these that applies: it was pulled, it
+// needs pulled changes, or it can't fit.
+pub spec fn Verdict.gives_first_obstacle(self, given: Terms, basis: Basis, position: Int) -> Bool {
+  prerequisites = terms.all_prerequisites(given.candidates, position)
+  pulled = prerequisites.filter(need => basis.is_pulled(need))
+  is_clear = not basis.is_pulled(position) and pulled.is_empty()
+  has_verified = any finding in basis.findings { finding.mark is :verified }
+  match self {
+    :aboard | :short(_) => true
+    :pulled => basis.is_pulled(position)
+    :needs_pulled(numbers) =>
+      not basis.is_pulled(position) and not is_clear and numbers == pulled.map(need => need + 1)
+    :too_big => is_clear and not has_verified
+    :no_room(hours, left) => is_clear
+      and has_verified
+      and left == basis.hours - basis.verified_hours()
+      and hours
+        == basis.findings[position].hours
+          + prerequisites
+            .filter(need => not basis.is_verified(need))
+            .sum(need => Int(basis.findings[need].hours))
   }
 }
 

@@ -3,6 +3,7 @@ import calls
 import server/backend { User }
 import ./access
 import ./outcome { TeamBids }
+import ./recount
 import ./report { Report }
 import ./samples
 import ./state { State, Team }
@@ -27,12 +28,12 @@ export query one(user: User, db: State, number: Int) -> Report {
   claim if succeeds {
     db.auctions.row(number) is some(auction)
       and auction.stage is :closed(decided)
-      and result.reports(auction.terms, decided)
+      and result.reports(auction.terms, decided, recount.original(auction.terms, decided))
   }
 
   access.admit(db, user)
   if db.auctions.get(number) is some(auction) and auction.stage is :closed(decided) {
-    return report.report_of(auction.terms, decided)
+    return report.report_of(auction.terms, decided, recount.original(auction.terms, decided))
   }
 
   fail calls.not_found("There's no such result.")
@@ -56,5 +57,6 @@ const example_report = {
     TeamBids { team: Team { id: name, name, color: row }, pledges: example_pledges[row] }
   })
 
-  report.report_of(example_terms, outcome.decide(example_terms, bids, Moment.epoch()))
+  decided = outcome.decide(example_terms, bids, Moment.epoch())
+  report.report_of(example_terms, decided, recount.original(example_terms, decided))
 }

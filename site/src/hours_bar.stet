@@ -3,7 +3,7 @@
 import ../../src/report { Report }
 import ./bar_layout { BarLayout, Block, Thread }
 import ./layout { TeamLabel }
-import ./terms_parts { Number, color_class }
+import ./terms_parts { MarkBadge, Number, color_class }
 import ./wording
 
 const label_height = 1.75  // in rem, as in hours_bar.css
@@ -94,11 +94,14 @@ view Label(block: Block, edit pointed: Int?, ...div) {
   >
     <Number listed={@standing.change}/>
     <span class="title">{@standing.change.title}</span>
+    <MarkBadge mark={@standing.mark}/>
     <span class="note">
       match @standing.verdict {
         :aboard => "{wording.credits(@standing.credits)}"
         :short(shortfall) => "{wording.credits(shortfall.credits)} short"
-        :too_big => "can't fit"
+        :pulled => {}
+        :needs_pulled(_) => "needs a pulled change"
+        :too_big | :no_room(_, _) => "can't fit"
       }
     </span>
   </div>

@@ -4,7 +4,7 @@ import extra/data_table
 import ../../src/report { Bill, Report, Standing }
 import ./hours_bar { HoursBar }
 import ./layout { TeamLabel }
-import ./terms_parts { Number, TieRule }
+import ./terms_parts { MarkBadge, Number, TieRule }
 import ./wording
 
 // `children` are the buttons beside the headline.
@@ -68,6 +68,7 @@ view Standings(closed: Report, standings: List<Standing>, empty: Str, ...ol) {
         <div class="told">
           <div class="row">
             <strong>{standing.change.title}</strong>
+            <MarkBadge mark={standing.mark}/>
             <span class="muted end figures">
               "{wording.credits(standing.credits)} · {standing.change.hours} h"
             </span>

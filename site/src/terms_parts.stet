@@ -1,5 +1,6 @@
 // The parts of an auction's terms that several screens show.
 import ../../src/auction { Overview }
+import ../../src/count { Mark }
 import ../../src/listing { Listing }
 
 // The class that gives a candidate its team's color.
@@ -9,6 +10,14 @@ pub fn color_class(listed: Listing) -> HtmlName {
 
 pub view Number(listed: Listing) {
   <span class="ticket {color_class(listed)}">"{listed.number}"</span>
+}
+
+pub view MarkBadge(mark: Mark) {
+  match mark {
+    :unmarked => {}
+    :pulled => <span class="badge danger">"Pulled"</span>
+    :verified => <span class="badge success">"Verified"</span>
+  }
 }
 
 pub view Prerequisites(listed: Listing, candidates: List<Listing>) {

@@ -11,7 +11,7 @@ pub fn winners(closed: Report) -> List<Standing> {
 pub fn losers(closed: Report) -> List<Standing> {
   closed.standings
     .filter(it => it.verdict is not :aboard)
-    .sorted_by(it => (it.verdict is :too_big, credits_short(it)))
+    .sorted_by(it => (it.verdict is not :short(_), credits_short(it)))
 }
 
 // This is 0 for a winner, and for a change that no credits could have helped.
@@ -36,7 +36,9 @@ pub fn summary(closed: Report) -> Text {
   (aboard, pledged) = (winners(closed), closed.bills.sum(bill => bill.pledged))
   if pledged == 0 { return "No team placed a bid." }
   if aboard.is_empty() {
-    return "Nothing that the teams backed fits in {hours(closed.settings.hours)}."
+    is_any_pulled = closed.standings.any(it => it.mark is :pulled)
+    without = if is_any_pulled { " without a pulled change" } else { "" }
+    return "Nothing that the teams backed fits in {hours(closed.settings.hours)}{without}."
   }
 
   (used, behind) = (aboard.sum(it => it.change.hours), aboard.sum(it => it.credits))
@@ -45,11 +47,20 @@ pub fn summary(closed: Report) -> Text {
 
 // For a loser, how much more backing would have got it aboard. For a winner, what it carries.
 pub fn sentence(closed: Report, standing: Standing) -> Text {
+  change = standing.change
   match standing.verdict {
-    :aboard => needed_by(closed, standing.change.number)
+    :aboard => needed_by(closed, change.number)
     :short(shortfall) => near_miss(closed, shortfall)
+    :pulled => "It was pulled, so no backing could have got it aboard."
+    :needs_pulled(numbers) => {
+      were = if numbers.size == 1 { "was" } else { "were" }
+      "No backing could have got it aboard: it needs {titles(closed, numbers)}, which {were} pulled."
+    }
+    :no_room(needed, left) => {
+      with_others = if needed > change.hours { " with its unverified prerequisites" } else { "" }
+      "No backing could have got it aboard: it takes {hours(needed)}{with_others}, and the verified changes leave {left.with_commas()}."
+    }
     :too_big => {
-      change = standing.change
       with_others = if change.needs.is_empty() { "" } else { " with its prerequisites" }
       "No backing could have got it aboard: it takes {hours(change.total_hours)}{with_others}, and the release has {closed.settings.hours.with_commas()}."
     }
