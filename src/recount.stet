@@ -13,6 +13,13 @@ pub data Basis { hours: Hours, findings: List<Finding> }
 // One count of an auction's bids, whether it's the original or a recount.
 pub data Tally { basis: Basis, fates: List<Fate> }
 
+// A form shows the message that follows the `where`.
+pub type Reason = Text
+  where not it.is_blank() and it.char_count() <= 300, "Give a reason of up to 300 characters."
+
+// What's saved when one is published. `published_by` is the engineer's name as it was then.
+pub data Recount { tally: Tally, reason: Reason, published_by: Text, published_at: Moment }
+
 // The original count had no marks, and the hours that the auction opened with.
 pub fn original(given: Terms, decided: Outcome) -> Tally {
   claim result.fates == decided.fates and result.basis.hours == given.hours

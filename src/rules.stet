@@ -9,7 +9,7 @@ pub State is saved_state.Stored {
 
   fn rules(before: State, after: State, edit tx: saved_state.Tx) {
     // A new table won't compile until it's listed here. Give it a rule.
-    State { names, teams, seats, offers, current, auctions, sheets, finished } = after
+    State { names, teams, seats, offers, current, auctions, recounts, sheets, finished } = after
     actor = Actor { id: tx.user_id, is_engineer: tx.role >= Role.engineer.rank(), now: tx.now }
 
     own_name = names.all_changes(before.names, (id, _, _) => id == actor.id or actor.is_engineer)
@@ -106,11 +106,44 @@ pub State is saved_state.Stored {
     kept_as_sealed = tx.keeps_rule("a result has each team's bids, as it sealed them", as_sealed)
     proved require kept_as_sealed
 
+    fixed_recounts = recounts.all_old_rows(before.recounts, _ => false)
+    kept_recounts = tx.keeps_rule("a published recount never changes", fixed_recounts)
+    proved require kept_recounts
+
+    own_recounts = recounts.all_changes(before.recounts, (key, _, published) => {
+      published is some(new) and actor.may_publish(before, key, new)
+    })
+
+    kept_own_recounts =
+      tx.keeps_rule("only the engineer recounts, until the next auction starts", own_recounts)
+    proved require kept_own_recounts
+
+    follows_on = recounts.all_changes(before.recounts, (key, _, published) => {
+      published is some(new) and before.may_follow_latest(key, new.tally.basis)
+    })
+
+    kept_follows_on =
+      tx.keeps_rule("a recount amends the latest count, and verifies only its winners", follows_on)
+    proved require kept_follows_on
+
+    obeys_marks = recounts.all_changes(before.recounts, (_, _, published) => {
+      published is some(new) and new.tally.can_ship(before.auction().terms)
+    })
+
+    kept_marks = tx.keeps_rule("a recount's winners obey its marks, and can ship", obeys_marks)
+    proved require kept_marks
+
     if not tx.skips_proof {
-      // This has no guard, since counting a second time would double the wait at closing.
+      // These have no guard, since counting a second time would double the wait.
       proved require every number: Int {
         if after.auctions.row(number) is some(auction) and before.auctions.row(number) != auction {
           auction.is_counted()
+        }
+      }
+
+      proved require every key: (Int, Int) {
+        if recounts.row(key) is some(new) and before.recounts.row(key) is none {
+          after.auctions.row(key.0) is some(auction) and auction.is_recounted_by(new.tally)
         }
       }
     }
@@ -205,6 +238,24 @@ fn Actor.may_bid(self, before: State, key: (Int, Text)) -> Bool {
     and @now < closes_at
 }
 
+// `key` is an auction's number and the recount's.
+fn Actor.may_publish(self, before: State, key: (Int, Int), published: Recount) -> Bool {
+  @is_engineer
+    and key.0 == before.current
+    and before.auction().stage is :closed(_)
+    and published.published_by == (before.names.get(@id) else "")
+    and published.published_at == @now
+}
+
+fn State.may_follow_latest(self, key: (Int, Int), basis: recount.Basis) -> Bool {
+  (given, which) = (@auction().terms, @latest_count(key.0))
+  key.1 - 1 == which
+    and @tally(key.0, which) is some(latest)
+    and basis != latest.basis
+    and basis.findings.size == given.candidates.size == latest.fates.size
+    and basis.fault(given, latest.fates) is none
+}
+
 // This is true of an offer that has ended, too.
 fn State.is_sound_offer(self, key: (Text, Text)) -> Bool {
   asker_id = @offers.get(key) else return true
@@ -240,6 +291,11 @@ spec fn Auction.is_counted(self) -> Bool {
   if @stage is :closed(decided) {
     decided.fates == outcome.ballot_of(@terms, decided.bids).fates()
   }
+}
+
+// The tally is the count of the bids that it saved at closing, by the tally's marks and hours.
+spec fn Auction.is_recounted_by(self, tally: Tally) -> Bool {
+  @stage is :closed(decided) and tally.fates == tally.basis.ballot(@terms, decided.bids).fates()
 }
 
 fn State.has_ended(self, number: Int) -> Bool {

@@ -9,6 +9,7 @@ import server/private_rows { Private }
 import server/saved_state
 import server/store
 import ./outcome { Outcome, TeamBids }
+import ./recount { Recount, Tally }
 import ./roles { Role }
 import ./terms { Candidate, Credits, Terms }
 
@@ -65,6 +66,9 @@ pub type State {
   pub current: Int = 1,
   pub auctions: store.Table<Int, Auction, store.InMemory, AuctionIndexes> = store.Table(),
 
+  // By the auction's number and their own, which counts from 1 in each auction.
+  pub recounts: store.Table<(Int, Int), Recount> = store.Table(),
+
   // These are by auction and team id. A sheet's owner is its team. Even whether it's there is a
   // secret, so add no way to the sheets besides `sheet_of` and `seal`, whose users main.stet lists.
   sheets: store.Table<(Int, Text), Private<Sheet>> = store.Table(),
@@ -86,6 +90,15 @@ pub fn State.auction(self) -> Auction {
 
 pub spec fn State.takes_bids(self, number: Int, now: Moment) -> Bool {
   number == @current and @auctions.row(number)?.stage is some(:open(closes_at)) and now < closes_at
+}
+
+// The number of an auction's latest recount. The original count is number 0.
+pub fn State.latest_count(self, number: Int) -> Int { @recounts.count_under(number) }
+
+// One of a closed auction's counts.
+pub fn State.tally(self, number: Int, which: Int) -> Tally? {
+  Auction { terms: given, stage: :closed(decided) } = try @auctions.get(number) else return none
+  if which == 0 { recount.original(given, decided) } else { @recounts.get((number, which))?.tally }
 }
 
 // Only the current auction's sheets can be reached, so those of one that was called off stay shut.

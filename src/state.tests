@@ -1,7 +1,8 @@
 // These tests break each rule in `State.rules` on purpose. The mutations never do, so nothing else
 // would notice if a rule were weakened or removed.
 import server/password_reset
-import ./count { Fate }
+import ./count { Fate, Mark }
+import ./recount { Basis, Finding }
 
 // Every change is made at `noon`.
 const noon = Moment.epoch() + 12h
@@ -39,7 +40,10 @@ fn set_stage(edit db: State, stage: Stage) {
 }
 
 fn is_allowed(stage: Stage, user_id: Str, make_edit: fn(edit State)) -> Bool {
-  before = sample_state(stage)
+  is_allowed_from(sample_state(stage), user_id, make_edit)
+}
+
+fn is_allowed_from(before: State, user_id: Str, make_edit: fn(edit State)) -> Bool {
   role = if user_id == "engineer" { Role.engineer } else { Role.member }
   var after = copy before, tx = saved_state.fake_tx(user_id, noon, role.rank())
   make_edit(edit after)
@@ -307,4 +311,79 @@ test "a result never changes" {
   other = each(Stage.draft, bidding, closed_with([:aboard, lost, :aboard]))
   expect not is_allowed(base_and_top, "engineer", db => set_stage(edit db, other))
   expect not is_allowed(base_and_top, "ann", db => put_sheet(edit db, "red", [1, 2, 3]))
+}
+
+// ## Recounts
+
+fn recount_with(marks: [Mark], fates: List<Fate>, hours: terms.Hours = 5) -> Recount {
+  findings = List.filled_by(marks.size, at => Finding {
+    hours: sample_terms.candidates[at].hours,
+    mark: marks[at],
+  })
+
+  tally = Tally { basis: Basis { hours, findings }, fates }
+  Recount { tally, reason: "It failed", published_by: "", published_at: noon }
+}
+
+const top_pulled = recount_with([:unmarked, :pulled, :unmarked], [:aboard, lost, lost])
+const base_verified = recount_with([:verified, :unmarked, :unmarked], [:aboard, :aboard, lost])
+
+fn may_publish_first(published: Recount) -> Bool {
+  is_allowed(base_and_top, "engineer", db => db.recounts.put((1, 1), published))
+}
+
+test "only the engineer recounts, from closing until the next auction starts" {
+  expect may_publish_first(top_pulled)
+  expect not is_allowed(base_and_top, each("ann", ""), db => db.recounts.put((1, 1), top_pulled))
+  expect not is_allowed(each(Stage.draft, bidding, overdue, :called_off), "engineer", db => {
+    db.recounts.put((1, 1), top_pulled)
+  })
+
+  var moved_on = sample_state(base_and_top)
+  moved_on.current = 2
+  moved_on.auctions.put(2, moved_on.auctions.get(1) else panic("it was saved"))
+  expect not is_allowed_from(moved_on, "engineer", db => db.recounts.put((1, 1), top_pulled))
+}
+
+test "a recount says who published it, and when" {
+  expect not may_publish_first(Recount { ..top_pulled, published_by: "Ann" })
+  expect not may_publish_first(Recount { ..top_pulled, published_at: noon - 1m })
+}
+
+test "a published recount never changes, and the next follows on from it" {
+  var before = sample_state(base_and_top)
+  before.recounts.put((1, 1), top_pulled)
+  expect is_allowed_from(before, "engineer", db => db.recounts.put((1, 2), base_verified))
+  expect not is_allowed_from(before, "engineer", db => db.recounts.remove((1, 1)))
+  expect not is_allowed_from(before, "engineer", db => {
+    db.recounts.put((1, each(0, 1, 3)), base_verified)
+  })
+
+  // Top won the original, but isn't aboard in the latest count.
+  both_verified = recount_with([:verified, :verified, :unmarked], [:aboard, :aboard, lost])
+  expect may_publish_first(both_verified)
+  expect not is_allowed_from(before, "engineer", db => db.recounts.put((1, 2), both_verified))
+  expect not is_allowed_from(before, "engineer", db => db.recounts.put((1, 2), top_pulled))
+}
+
+test "a recount changes something, and verifies only winners whose prerequisites are verified" {
+  expect not may_publish_first(
+    each(
+      recount_with([:unmarked, :unmarked, :unmarked], [:aboard, :aboard, lost]),
+      recount_with([:unmarked, :verified, :unmarked], [:aboard, :aboard, lost]),
+      recount_with([:unmarked, :unmarked, :verified], [lost, lost, :aboard]),
+      recount_with([:verified, :unmarked], [:aboard, :aboard, lost]),
+    )
+  )
+}
+
+test "a recount's winners obey its marks, fit its hours and have their prerequisites" {
+  expect not may_publish_first(
+    each(
+      recount_with([:unmarked, :pulled, :unmarked], [:aboard, :aboard, lost]),
+      recount_with([:verified, :unmarked, :unmarked], [lost, lost, :aboard]),
+      recount_with([:pulled, :unmarked, :unmarked], [lost, :aboard, lost]),
+      recount_with([:unmarked, :unmarked, :unmarked], [:aboard, :aboard, lost], hours: 4),
+    )
+  )
 }
