@@ -218,7 +218,7 @@ fn set_up_team(name: Str) -> Customer {
       "/_calls/people/*", "/_calls/candidates/*", "/_calls/closing/*", "/_calls/samples/*",
       "/_calls/auction/change_settings", "/_calls/auction/open", "/_calls/auction/extend",
       "/_calls/auction/call_off", "/_calls/teams/add", "/_calls/teams/rename",
-      "/_calls/teams/remove", "/_calls/seats/assign",
+      "/_calls/teams/remove", "/_calls/seats/assign", "/_calls/recounting/*",
     ],
     refused: [(signed_out, "/_calls/account/me"), (joined("new-{name}"), closed_to_newcomers)],
     leavers: [(leaver, engineer.new_call(disabling))],

@@ -3,13 +3,12 @@ import calls { Edit, Seen }
 import server/backend { Staff, Tx, User }
 import ./access
 import ./listing { Listing, Settings }
-import ./recount
-import ./report { Report }
+import ./results { Published }
 import ./state { Auction, State }
 import ./teams { TeamTag }
 import ./terms { Terms }
 
-pub type Phase = preparing | bidding(closes_at: Moment) | closed(Report)
+pub type Phase = preparing | bidding(closes_at: Moment) | closed(Published)
 
 pub data Overview {
   number: Int,
@@ -28,12 +27,8 @@ export query current(user: User, db: State) -> Overview? {
     match db.auction().stage {
       :draft | :called_off => shown.phase is :preparing
       :open(closes_at) => shown.phase is :bidding(deadline) and deadline == closes_at
-      :closed(decided) => shown.phase is :closed(closed)
-        and closed.reports(
-          db.auction().terms,
-          decided,
-          recount.original(db.auction().terms, decided),
-        )
+      :closed(_) =>
+        shown.phase is :closed(latest) and latest.shows(db, db.current, db.latest_count(db.current))
     }
   }
 
@@ -48,8 +43,7 @@ fn overview(db: State) -> Overview {
     phase: match auction.stage {
       :draft | :called_off => :preparing
       :open(closes_at) => :bidding(closes_at)
-      :closed(decided) =>
-        :closed(report.report_of(auction.terms, decided, recount.original(auction.terms, decided)))
+      :closed(_) => :closed(results.published(db, db.current, db.latest_count(db.current)))
     },
     is_rerun: db.auctions.get(db.current - 1)?.stage is some(:called_off),
     settings: listing.settings_of(auction.terms),

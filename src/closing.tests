@@ -22,7 +22,7 @@ pub fn contested() -> Cast {
 
 fn report_for(client: TestClient) -> Report {
   :closed(closed) = current(client).phase else panic("it hasn't closed")
-  closed
+  closed.report
 }
 
 fn paid(client: TestClient) -> List<Int> { report_for(client).bills.map(bill => bill.paid) }

@@ -2,11 +2,12 @@
 import calls
 import server/backend { User }
 import ./access
+import ./differences { Differences }
 import ./outcome { TeamBids }
-import ./recount
+import ./recount { Recount }
 import ./report { Report }
 import ./samples
-import ./state { State, Team }
+import ./state { Auction, State, Team }
 import ./terms { Credits, Terms }
 
 pub data Past { key number: Int, title: Text, closed_at: Moment }
@@ -22,21 +23,64 @@ export query list(user: User, db: State) -> List<Past> {
   })
 }
 
-export query one(user: User, db: State, number: Int) -> Report {
+// What a recount says about itself.
+pub data Notice { published_by: Text, published_at: Moment, reason: Text, differences: Differences }
+
+// One count of the auction that has this number. `which` and `latest` are the numbers of counts,
+// and the original is 0. It alone has no notice.
+pub data Published { number: Int, which: Int, latest: Int, report: Report, notice: Notice? }
+
+// An auction's latest count.
+export query one(user: User, db: State, number: Int) -> Published {
   claim succeeds
     == (access.is_admitted(db, user) and db.auctions.row(number)?.stage is some(:closed(_)))
-  claim if succeeds {
-    db.auctions.row(number) is some(auction)
-      and auction.stage is :closed(decided)
-      and result.reports(auction.terms, decided, recount.original(auction.terms, decided))
-  }
+  claim if succeeds { result.shows(db, number, db.latest_count(number)) }
 
   access.admit(db, user)
-  if db.auctions.get(number) is some(auction) and auction.stage is :closed(decided) {
-    return report.report_of(auction.terms, decided, recount.original(auction.terms, decided))
-  }
+  published(db, number, db.latest_count(number))
+}
 
-  fail calls.not_found("There's no such result.")
+export query one_count(user: User, db: State, number: Int, which: Int) -> Published {
+  claim succeeds == (access.is_admitted(db, user) and db.tally(number, which) is not none)
+  claim if succeeds { result.shows(db, number, which) }
+
+  access.admit(db, user)
+  published(db, number, which)
+}
+
+pub fn published(db: State, number: Int, which: Int) -> Published {
+  claim succeeds == (db.tally(number, which) is not none)
+  claim if succeeds { result.shows(db, number, which) }
+
+  (some(Auction { terms: given, stage: :closed(closed) }), some(tally)) = (
+    db.auctions.get(number),
+    db.tally(number, which),
+  ) else fail calls.not_found("There's no such result.")
+  Published {
+    number,
+    which,
+    latest: db.latest_count(number),
+    report: report.report_of(given, closed, tally),
+    notice: notice_of(db, number, which),
+  }
+}
+
+fn notice_of(db: State, number: Int, which: Int) -> Notice? {
+  Recount { tally, reason, published_by, published_at } = try db.recounts.get((number, which))
+  earlier = db.tally(number, which - 1) else panic("recounts are numbered in order")
+  Notice { published_by, published_at, reason, differences: differences.between(earlier, tally) }
+}
+
+pub spec fn Published.shows(self, db: State, number: Int, which: Int) -> Bool {
+  (@number, @which, @latest) == (number, which, db.latest_count(number))
+    and db.auctions.row(number) is some(auction)
+    and auction.stage is :closed(closed)
+    and if which == 0 {
+      @report.reports(auction.terms, closed, recount.original(auction.terms, closed))
+    } else {
+      db.recounts.row((number, which)) is some(saved)
+        and @report.reports(auction.terms, closed, saved.tally)
+    }
 }
 
 export query example(_: User) -> Report { example_report }

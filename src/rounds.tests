@@ -63,7 +63,7 @@ test "any run of rounds agrees with a plain model" (rounds: Rounds) with scenari
       expect cast.bo.send(Server.results.list()).map(it => it.number).reversed()
         == model.results.map(it => it.0)
       for (number, pledges) in model.results {
-        check_report(cast.ann.send(Server.results.one(number)), pledges)
+        check_report(cast.ann.send(Server.results.one(number)).report, pledges)
       }
     }
   })

@@ -9,6 +9,7 @@ import ./candidates
 import ./closing
 import ./offers
 import ./people
+import ./recounting
 import ./reset
 import ./results
 import ./samples
@@ -32,6 +33,7 @@ pub fn add(edit router: backend.Router) {
   closing.add_routes(edit router)
   offers.add_routes(edit router)
   people.add_routes(edit router)
+  recounting.add_routes(edit router)
   reset.add_routes(edit router)
   results.add_routes(edit router)
   samples.add_routes(edit router)

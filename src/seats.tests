@@ -71,7 +71,8 @@ test "a team whose only invitation was mistyped is warned of, and can still bid"
     seating = Server.seats.assign(id_of(engineer, "cy"), team_id(engineer, "Search"))
     expect engineer.send(seating) fails e and e.kind is :forbidden
     engineer.send(Server.closing.close_now(1, []))
-    expect engineer.send(Server.results.one(1)).bills.map(it => (Text(it.team.name), it.pledged))
+    expect engineer.send(Server.results.one(1)).report.bills
+        .map(it => (Text(it.team.name), it.pledged))
       == [("Checkout", 0), ("Mobile", 0), ("Platform", 0), ("Search", 40)]
   })
 }

@@ -12,8 +12,8 @@ import ./bids { Bids, OwnBids }
 import ./closing
 import ./offers { Received, Sent }
 import ./people { Person }
-import ./report { Report }
-import ./results { Past }
+import ./recounting { Preview, Proposal }
+import ./results { Past, Published }
 import ./roles { Role }
 import ./state { State }
 import ./teams { Roster }
@@ -39,6 +39,9 @@ pub type Query =
   | own_bids
   | past_results
   | one_result(number: Int)
+  | one_count(number: Int, which: Int)
+  | count_to_amend(Staff, number: Int)
+  | preview(Staff, number: Int, began_from: Int, Proposal)
   | teams(Members)
   | own_team(Members)
   | people(Staff, Members)
@@ -50,7 +53,8 @@ type Answer =
   | current_auction(Overview?)
   | own_bids(OwnBids?)
   | past_results(List<Past>)
-  | one_result(Report)
+  | one_result(Published)
+  | preview(Preview)
   | teams(List<Roster>)
   | own_team(Roster?)
   | people(List<Person>)
@@ -64,6 +68,10 @@ fn answer(db: State, user: User, query: Query) -> Answer {
     :own_bids => :own_bids(bids.mine(user, db))
     :past_results => :past_results(results.list(user, db))
     :one_result(number) => :one_result(results.one(user, db, number))
+    :one_count(number, which) => :one_result(results.one_count(user, db, number, which))
+    :count_to_amend(staff, number) => :one_result(recounting.latest(staff, db, number))
+    :preview(staff, number, began_from, proposal) =>
+      :preview(recounting.preview(staff, db, number, began_from, proposal))
     :teams(accounts) => :teams(teams.rosters(user, db, accounts))
     :own_team(accounts) => :own_team(teams.own_roster(user, db, accounts))
     :people(staff, accounts) => :people(people.everyone(staff, db, accounts))

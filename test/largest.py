@@ -57,7 +57,7 @@ def wait_for_result(number):
 
 
 def check_result(number):
-    verdicts = [standing["verdict"] for standing in call("results/one", number=number)["standings"]]
+    verdicts = [standing["verdict"] for standing in call("results/one", number=number)["report"]["standings"]]
     one_short = {"short": {"credits": 1, "joins": [], "displaces": [], "lost_a_tie": False}}
     assert verdicts == [one_short] * 20, verdicts
 

@@ -23,7 +23,7 @@ view AuctionScreen() at "/" in Shell {
   if @current is some(overview) {
     <title>{overview.settings.title}</title>
     match overview.phase {
-      :closed(closed) => <Result closed={closed} kicker={result.kicker_for(closed)}>
+      :closed(latest) => <Result closed={latest.report} kicker={result.kicker_for(latest.report)}>
         if @me.is_engineer {
           <button on.click={await start_next(overview.number)}>"Start the next auction"</button>
         }

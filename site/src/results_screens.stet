@@ -28,10 +28,10 @@ view PastResults() at "/results" in Shell {
 }
 
 view PastResult(number: Int) at "/results/{number}" in Shell {
-  live closed = await Server.results.one(number)
+  live latest = await Server.results.one(number)
 
-  <title>{@closed.settings.title}</title>
-  <Result closed={@closed} kicker={kicker_for(@closed)}/>
+  <title>{@latest.report.settings.title}</title>
+  <Result closed={@latest.report} kicker={kicker_for(@latest.report)}/>
 }
 
 view ExampleResult() at "/example" in Shell {

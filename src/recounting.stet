@@ -1,0 +1,123 @@
+// How the engineer previews a recount, and publishes it.
+import calls { CallError }
+import server/backend { Staff, Tx }
+import ./account
+import ./count { Mark }
+import ./differences { Differences }
+import ./outcome { Outcome }
+import ./recount { Basis, Fault, Finding, Reason, Recount, Tally }
+import ./report { Report }
+import ./results { Published }
+import ./state { State }
+import ./terms { Hours, Terms }
+
+// What she enters for the change that has this number.
+pub data Line { key number: Int, hours: Hours, is_pulled: Bool, is_verified: Bool }
+
+// This has the release's hours, and a line for each change in the list's order.
+pub data Proposal { hours: Hours, lines: List<Line> }
+
+pub data Preview { report: Report, differences: Differences }
+
+// The count that her form begins from.
+export query latest(_: Staff, db: State, number: Int) -> Published {
+  _ = recountable(db, number)
+  results.published(db, number, db.latest_count(number))
+}
+
+// `began_from` is the number of the count that was the latest when she began.
+export query preview(
+  _: Staff,
+  db: State,
+  number: Int,
+  began_from: Int,
+  proposal: Proposal,
+) -> Preview {
+  (given, closed) = recountable(db, number)
+  earlier = still_latest(db, number, began_from)
+  tally = recount.decide(given, closed.bids, basis_of(proposal, given, earlier))
+  Preview {
+    report: report.report_of(given, closed, tally),
+    differences: differences.between(earlier, tally),
+  }
+}
+
+// Nothing that a preview depends on can change while its count is still the latest, so the same
+// arguments publish just what it showed.
+export mutation publish(
+  _: Staff,
+  edit db: State,
+  edit tx: Tx,
+  number: Int,
+  began_from: Int,
+  proposal: Proposal,
+  reason: Reason,
+) {
+  (given, closed) = recountable(db, number)
+  earlier = still_latest(db, number, began_from)
+  basis = basis_of(proposal, given, earlier)
+  if basis == earlier.basis {
+    fail calls.invalid("No mark or figure differs from the latest count's.")
+  }
+
+  db.recounts.insert((number, began_from + 1), Recount {
+    tally: recount.decide(given, closed.bids, basis),
+    reason,
+    published_by: account.name_of(db, tx.user_id),
+    published_at: tx.now,
+  })
+}
+
+// Returns the auction's terms and its original outcome, if it can be recounted now.
+fn recountable(db: State, number: Int) -> (Terms, Outcome) {
+  auction = db.auctions.get(number) else state.Auction {}
+  match auction.stage {
+    :closed(decided) if number == db.current => (auction.terms, decided)
+    :closed(_) =>
+      fail calls.invalid("The next auction has started, so this one can't be recounted.")
+    :called_off => fail calls.invalid("That round of bidding was called off.")
+    :draft | :open(_) => fail calls.invalid("This auction hasn't closed yet.")
+  }
+}
+
+fn still_latest(db: State, number: Int, began_from: Int) -> Tally {
+  which = db.latest_count(number)
+  if began_from != which {
+    fail calls.invalid("Another recount has been published since you began. Start from that one.")
+  }
+
+  db.tally(number, which) else panic("recounts are numbered in order")
+}
+
+fn basis_of(proposal: Proposal, given: Terms, earlier: Tally) -> Basis {
+  if proposal.lines.map(line => line.number)
+      != List.filled_by(given.candidates.size, at => at + 1) {
+    fail calls.invalid("Those entries don't match the changes. Reload the page, and try again.")
+  }
+
+  if proposal.lines.find_where(line => line.is_pulled and line.is_verified) is some(position) {
+    fail calls.invalid("{named(given, position)} can't be marked both pulled and verified.")
+  }
+
+  findings = proposal.lines.map(line => Finding { hours: line.hours, mark: line.mark() })
+  basis = Basis { hours: proposal.hours, findings }
+  if basis.fault(given, earlier.fates) is some(fault) { fail refusal_for(fault, given, basis) }
+  basis
+}
+
+fn Line.mark(self) -> Mark {
+  if @is_pulled { :pulled } else if @is_verified { :verified } else { :unmarked }
+}
+
+fn refusal_for(fault: Fault, given: Terms, basis: Basis) -> CallError {
+  calls.invalid(match fault {
+    :not_aboard(position) => "{named(given, position)} can't be marked verified, since it isn't aboard in the latest count."
+    :unverified_prerequisite(position, need) => "{named(given, position)} can't be marked verified unless its prerequisite {named(given, need)} is too."
+    :too_few_hours => "The verified changes alone take {basis.verified_hours().with_commas()} hours, and the release has {basis.hours.with_commas()}."
+  })
+}
+
+// This has the number too, since an earlier release may have saved two of one title.
+fn named(given: Terms, position: Int) -> Text {
+  "“{given.candidates[position].title}” (change {position + 1})"
+}

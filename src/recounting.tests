@@ -1,0 +1,266 @@
+// The ticket's cases, by the server's replies. The original winners are 1, 2, 3, 5, 6 and 8.
+import calls { Edit }
+import server/scenarios { TestClient, kill, start }
+import ./auction { Cast, open_for }
+import ./bids { bid }
+import ./candidates { current }
+import ./closing { contested }
+import ./main { play }
+import ./people { answered, invited }
+import ./report { Shortfall, Verdict }
+import ./samples
+import ./seats { Shop, shop, team_id }
+import ./teams
+
+with scenarios
+
+// The samples have 40 hours, and have closed with the example's bids.
+pub fn closed_shop() -> Shop {
+  people = shop()
+  engineer = people.engineer
+  (platform, search) =
+    (invited("di", team_id(engineer, "Platform")).0, answered("typo", people.typo_code))
+  open_for(engineer, 1h)
+  bid(people.ann, [10, 5, 55, 16, 0, 0, 0, 0, 0, 0, 14, 0])
+  bid(people.bo, [6, 0, 0, 0, 0, 0, 0, 5, 34, 35, 0, 20])
+  bid(platform, [35, 18, 0, 0, 12, 0, 0, 22, 0, 0, 3, 0])
+  bid(search, [0, 0, 0, 0, 15, 48, 37, 0, 0, 0, 0, 0])
+  engineer.send(Server.closing.close_now(1, []))
+  people
+}
+
+// The samples with these marks. `ledger` is the hours of change 1.
+pub fn proposing(
+  pulled: List<Int> = [],
+  verified: List<Int> = [],
+  hours: Hours = 40,
+  ledger: Hours = 10,
+) -> Proposal {
+  lines = List.filled_by(12, at => Line {
+    number: at + 1,
+    hours: if at == 0 { ledger } else { samples.candidates[at].hours },
+    is_pulled: pulled.has(at + 1),
+    is_verified: verified.has(at + 1),
+  })
+
+  Proposal { hours, lines }
+}
+
+pub fn latest_for(client: TestClient) -> Published { client.send(Server.results.one(1)) }
+
+// Publishes it, and checks that everyone then reads what she previewed.
+pub fn published_by(
+  engineer: TestClient,
+  proposal: Proposal,
+  reason: Reason = "Why not",
+) -> Report {
+  began_from = latest_for(engineer).which
+  shown = engineer.send(Server.recounting.preview(1, began_from, proposal))
+  engineer.send(Server.recounting.publish(1, began_from, proposal, reason))
+  after = latest_for(engineer)
+  expect after.which == began_from + 1 and current(engineer).phase == :closed(after)
+  expect after.report == shown.report and after.notice?.differences == shown.differences
+  shown.report
+}
+
+fn previewed(engineer: TestClient, proposal: Proposal) -> Report {
+  engineer.send(Server.recounting.preview(1, latest_for(engineer).which, proposal)).report
+}
+
+// The winners' numbers, hours and credits.
+fn won(closed: Report) -> (List<Int>, Int, Int) {
+  aboard = closed.standings.filter(it => it.verdict is :aboard)
+  (
+    aboard.map(it => it.change.number),
+    aboard.sum(it => it.change.hours),
+    aboard.sum(it => it.credits),
+  )
+}
+
+fn paid(closed: Report) -> List<Int> { closed.bills.map(bill => bill.paid) }
+fn told(closed: Report, number: Int) -> Verdict { closed.standings[number - 1].verdict }
+
+fn short(credits: Int, in_place_of: List<Int>) -> Verdict {
+  :short(Shortfall { credits, joins: [], displaces: in_place_of, lost_a_tie: false })
+}
+
+// What came aboard in the latest recount, and what left.
+fn moves(client: TestClient) -> (List<Int>, List<Int>) {
+  moved = (latest_for(client).notice else panic("there's no recount")).differences
+  (moved.came_aboard, moved.left)
+}
+
+test "pulling a winner frees its hours, later recounts undo that, and every count lasts" {
+  play(() => {
+    Shop { engineer, ann, .. } = closed_shop()
+    original = copy latest_for(ann).report
+    expect won(original) == ([1, 2, 3, 5, 6, 8], 40, 231) and paid(original) == [70, 11, 87, 63]
+
+    first = published_by(engineer, proposing(pulled: [2]))
+    expect won(first) == ([1, 5, 6, 8, 9, 12], 39, 207) and moves(ann) == ([9, 12], [2, 3])
+    expect (told(first, 2), told(first, 3)) == (:pulled, :needs_pulled([2]))
+    expect (told(first, 11), told(first, 7)) == (short(3, [12]), short(15, [1]))
+    expect paid(first) == [10, 65, 69, 63]
+
+    second = published_by(engineer, proposing(pulled: [2], verified: [1], hours: 35))
+    expect won(second) == ([1, 5, 6, 8, 9], 32, 187) and moves(ann) == ([], [12])
+    expect (told(second, 12), told(second, 7)) == (short(15, [9]), short(25, [8, 9]))
+    expect published_by(engineer, proposing()) == original
+
+    counts = List.filled_by(4, which => ann.send(Server.results.one_count(1, which)))
+    expect counts.map(it => it.report) == [original, first, second, original]
+    kill()
+    start([])
+    expect List.filled_by(4, which => ann.send(Server.results.one_count(1, which))) == counts
+    expect ann.send(Server.results.one_count(1, each(-1, 4))) fails e and e.kind is :not_found
+  })
+}
+
+test "a change is told of every pulled one that it needs, however indirectly" {
+  play(() => {
+    engineer = closed_shop().engineer
+    one = previewed(engineer, proposing(pulled: [5]))
+    expect (told(one, 6), told(one, 7)) == (:needs_pulled([5]), :needs_pulled([5]))
+    expect won(one) == ([1, 2, 3, 8, 9, 12], 40, 210) and paid(one)[3] == 0
+    two = previewed(engineer, proposing(pulled: [5, 6]))
+    expect (told(two, 6), told(two, 7)) == (:pulled, :needs_pulled([5, 6]))
+    all = published_by(engineer, proposing(pulled: List.filled_by(12, at => at + 1)))
+    expect won(all) == ([], 0, 0) and paid(all) == [0, 0, 0, 0]
+  })
+}
+
+test "verified changes keep their places when the hours are cut" {
+  play(() => {
+    engineer = closed_shop().engineer
+    cut = previewed(engineer, proposing(verified: [1, 2, 3], hours: 30))
+    expect won(cut) == ([1, 2, 3, 8], 27, 156) and told(cut, 11) == short(11, [8])
+    expect (told(cut, 4), told(cut, 9)) == (:no_room(8, 6), :no_room(9, 6))
+    expect won(previewed(engineer, proposing(verified: [1, 2, 3], hours: 24))).0 == [1, 2, 3]
+    expect won(previewed(engineer, proposing(hours: 30))).0 == [1, 5, 6, 8, 11]
+  })
+}
+
+test "a change's hours can be corrected, and the original keeps its own" {
+  play(() => {
+    Shop { engineer, ann, .. } = closed_shop()
+    slower = previewed(engineer, proposing(ledger: 16))
+    expect won(slower) == ([2, 5, 6, 7, 8, 9], 38, 196)
+    expect told(slower, 11) is :short(shortfall) and shortfall.lost_a_tie
+    kept = published_by(engineer, proposing(verified: [1], ledger: 16))
+    expect won(kept) == ([1, 2, 3, 8, 9], 39, 190) and moves(ann) == ([9], [5, 6])
+    expect ann.send(Server.results.one_count(1, 0)).report.standings[0].change.hours == 10
+  })
+}
+
+test "marks that can't stand are refused by name, and save nothing" {
+  play(() => {
+    engineer = closed_shop().engineer
+    reversed = Proposal { hours: 30, lines: proposing().lines.reversed() }
+    refusals: List<(Proposal, Text)> = [
+      (
+        proposing(verified: [9]),
+        "“Delivery alerts” (change 9) can't be marked verified, since it isn't aboard in the latest count.",
+      ),
+      (
+        proposing(verified: [1, 3]),
+        "“One-click checkout” (change 3) can't be marked verified unless its prerequisite “Payments library upgrade” (change 2) is too.",
+      ),
+      (
+        proposing(pulled: [8], verified: [8]),
+        "“Push certificate rotation” (change 8) can't be marked both pulled and verified.",
+      ),
+      (
+        proposing(verified: [1, 2, 3], hours: 23),
+        "The verified changes alone take 24 hours, and the release has 23.",
+      ),
+      (
+        proposing(verified: [1], ledger: 41),
+        "The verified changes alone take 41 hours, and the release has 40.",
+      ),
+      (reversed, "Those entries don't match the changes. Reload the page, and try again."),
+    ]
+
+    for (proposal, message) in refusals {
+      expect previewed(engineer, proposal) fails e and e.message == message
+      expect engineer.send(Server.recounting.publish(1, 0, proposal, "Why not")) fails e
+        and e.message == message
+    }
+
+    expect engineer.send(Server.recounting.publish(1, 0, proposing(), "Why not")) fails e
+      and e.message == "No mark or figure differs from the latest count's."
+    expect latest_for(engineer).latest == 0
+  })
+}
+
+test "verified marks and differences go by the latest count, and not by the original" {
+  play(() => {
+    engineer = closed_shop().engineer
+    _ = published_by(engineer, proposing(pulled: [2]))
+    expect previewed(engineer, proposing(verified: [2])) fails e
+      and e.message.contains("(change 2)")
+    expect published_by(engineer, proposing(pulled: [2])) fails e and e.message.contains("No mark")
+    _ = published_by(engineer, proposing(pulled: [2], verified: [12]))
+    expect moves(engineer) == ([], [])
+  })
+}
+
+test "only an engineer recounts, and someone with no team sees none" {
+  play(() => {
+    Shop { engineer, ann, cy, .. } = closed_shop()
+    (outsider, proposal) = (each(ann, cy), proposing(pulled: [2]))
+    for reply in [
+      outsider.post_call(Server.recounting.latest(1)),
+      outsider.post_call(Server.recounting.preview(1, 0, proposal)),
+      outsider.post_call(Server.recounting.publish(1, 0, proposal, "Why not")),
+    ] {
+      expect reply.status() == 403
+    }
+
+    expect latest_for(engineer).latest == 0
+    _ = published_by(engineer, proposal)
+    expect latest_for(cy) fails e and e.kind is :forbidden
+    expect cy.send(Server.results.one_count(1, 1)) fails e and e.kind is :forbidden
+    expect cy.send(Server.auction.current()) is none
+  })
+}
+
+test "a recount keeps the teams' names as they were at closing" {
+  play(() => {
+    engineer = closed_shop().engineer
+    _ = engineer.send(Server.teams.rename(team_id(engineer, "Mobile"), Edit.of("Mobile", "Apps")))
+    recounted = published_by(engineer, proposing(pulled: [2]))
+    expect recounted.bills[1].team.name == "Mobile"
+    expect recounted.standings[8].change.team?.name == "Mobile"
+  })
+}
+
+fn expect_no_recount(engineer: TestClient, number: Int, began_from: Int, message: Str) {
+  for reply in [
+    engineer.post_call(Server.recounting.latest(number)),
+    engineer.post_call(Server.recounting.preview(number, began_from, proposing(hours: 9))),
+    engineer.post_call(Server.recounting.publish(number, began_from, proposing(hours: 9), "Late")),
+  ] {
+    expect reply.status() == 400 and reply.contains(message)
+  }
+}
+
+test "there's no recount before closing, or of a round that was called off" {
+  play(() => {
+    engineer = contested().engineer
+    expect_no_recount(engineer, 1, 0, "hasn't closed yet")
+    engineer.send(Server.auction.call_off(1))
+    expect_no_recount(engineer, 1, 0, "was called off")
+    expect_no_recount(engineer, 2, 0, "hasn't closed yet")
+  })
+}
+
+test "the next auction has the hours that this one opened with, and ends its recounts" {
+  play(() => {
+    Shop { engineer, ann, .. } = closed_shop()
+    longer = published_by(engineer, proposing(hours: 46))
+    expect moves(ann) == ([9], [])
+    engineer.send(Server.closing.start_next(1))
+    expect current(ann).settings.hours == 40 and latest_for(ann).report == longer
+    expect_no_recount(engineer, 1, 1, "The next auction has started")
+  })
+}
