@@ -1,5 +1,6 @@
 #!/usr/bin/env python3
-"""Closes the slowest auction that there can be, on the built server, early and at its deadline.
+"""Closes the slowest auction that there can be, on the built server, early and at its deadline,
+and recounts it.
 
 Twenty one-hour candidates compete for nineteen hours, and nobody bids. So nearly every set is
 allowed, and all twenty lose and need a search of their own.
@@ -62,6 +63,20 @@ def check_result(number):
     assert verdicts == [one_short] * 20, verdicts
 
 
+def recount(number):
+    """With twenty hours, every set is allowed."""
+    lines = [{"number": at + 1, "hours": 1, "is_pulled": False, "is_verified": False} for at in range(20)]
+    arguments = {"number": number, "began_from": 0, "proposal": {"hours": 20, "lines": lines}}
+    started = time.monotonic()
+    preview = call("recounting/preview", **arguments)
+    previewed = time.monotonic()
+    call("recounting/publish", reason="An hour more", **arguments)
+    print(f"The preview took {previewed - started:.1f} s, and publishing {time.monotonic() - previewed:.1f} s.")
+    latest = call("results/one", number=number)
+    assert latest["which"] == 1 and latest["report"] == preview["report"], latest
+    check_result(number)
+
+
 settings = {**os.environ, "ADMIN_EMAIL": EMAIL, "ADMIN_PASSWORD": PASSWORD}
 server = subprocess.Popen([os.environ["PROGRAM"]], env=settings)
 try:
@@ -75,6 +90,7 @@ try:
     call("closing/close_now", number=1, done=[])
     print(f"The count took {time.monotonic() - started:.1f} s.")
     check_result(1)
+    recount(1)
 
     # The deadline's job has limits of its own, and nobody can close the auction in its place.
     call("closing/start_next", number=1)
