@@ -10,7 +10,8 @@ import ./samples
 import ./state { Auction, State, Team }
 import ./terms { Credits, Terms }
 
-pub data Past { key number: Int, title: Text, closed_at: Moment }
+// `latest` is the number of its latest recount, or 0 if it has none.
+pub data Past { key number: Int, title: Text, closed_at: Moment, latest: Int }
 
 // The newest comes first.
 export query list(user: User, db: State) -> List<Past> {
@@ -19,7 +20,12 @@ export query list(user: User, db: State) -> List<Past> {
   if not access.is_admitted(db, user) { return [] }
   db.auctions.all().reversed().to_list().filter_map(((number, auction)) => {
     :closed(decided) = auction.stage else return none
-    Past { number, title: auction.terms.title, closed_at: decided.closed_at }
+    Past {
+      number,
+      title: auction.terms.title,
+      closed_at: decided.closed_at,
+      latest: db.latest_count(number),
+    }
   })
 }
 

@@ -8,10 +8,10 @@ import ../../src/closing
 import ../../src/offers
 import ../../src/teams
 import ./bidding { Bidding }
+import ./counts { PublishedCount }
 import ./layout { Shell }
 import ./offer_lists { ReceivedOffers }
 import ./preparing { Preparing }
-import ./result { Result }
 
 view AuctionScreen() at "/" in Shell {
   live me = await Server.account.me()
@@ -23,11 +23,11 @@ view AuctionScreen() at "/" in Shell {
   if @current is some(overview) {
     <title>{overview.settings.title}</title>
     match overview.phase {
-      :closed(latest) => <Result closed={latest.report} kicker={result.kicker_for(latest.report)}>
+      :closed(latest) => <PublishedCount shown={latest}>
         if @me.is_engineer {
           <button on.click={await start_next(overview.number)}>"Start the next auction"</button>
         }
-      </Result>
+      </PublishedCount>
       :preparing => <Preparing overview={overview} is_engineer={@me.is_engineer}/>
       :bidding(closes_at) => <Bidding
         overview={overview}

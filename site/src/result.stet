@@ -8,7 +8,7 @@ import ./terms_parts { MarkBadge, Number, TieRule }
 import ./wording
 
 // `children` are the buttons beside the headline.
-pub view Result(closed: Report, kicker: Str, children: view()) {
+pub view Result(closed: Report, kicker: Str, children: view(), above_bar: view() = view() {}) {
   live winners = wording.winners(closed)
   live losers = wording.losers(closed)
 
@@ -20,6 +20,7 @@ pub view Result(closed: Report, kicker: Str, children: view()) {
     </hgroup>
     children()
   </header>
+  above_bar()
   <HoursBar closed={closed}/>
   <div class="columns">
     <section>

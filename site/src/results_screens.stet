@@ -1,8 +1,10 @@
 // Past results, and the example.
 import locale
 import ../../src/results
+import ./counts { PublishedCount }
 import ./layout { Shell }
-import ./result { Result, kicker_for }
+import ./result { Result }
+import ./wording
 
 view PastResults() at "/results" in Shell {
   live past = await Server.results.list()
@@ -20,18 +22,36 @@ view PastResults() at "/results" in Shell {
       <li>
         <div>
           <a href="/results/{auction.number}">{auction.title}</a>
-          <small>"Closed {locale.date_time(auction.closed_at)}"</small>
+          <small>
+            "Closed {locale.date_time(auction.closed_at)}"
+            if auction.latest > 0 { " · {wording.count_name(auction.latest)}" }
+          </small>
         </div>
       </li>
     }
   </ul>
 }
 
+// This follows the latest count, while the next two screens stay on theirs.
 view PastResult(number: Int) at "/results/{number}" in Shell {
   live latest = await Server.results.one(number)
 
   <title>{@latest.report.settings.title}</title>
-  <Result closed={@latest.report} kicker={kicker_for(@latest.report)}/>
+  <PublishedCount shown={@latest}/>
+}
+
+view OriginalResult(number: Int) at "/results/{number}/original" in Shell {
+  live original = await Server.results.one_count(number, 0)
+
+  <title>"{@original.report.settings.title} · {wording.count_name(0)}"</title>
+  <PublishedCount shown={@original}/>
+}
+
+view RecountResult(number: Int, which: Int) at "/results/{number}/recounts/{which}" in Shell {
+  live recount = await Server.results.one_count(number, which)
+
+  <title>"{@recount.report.settings.title} · {wording.count_name(which)}"</title>
+  <PublishedCount shown={@recount}/>
 }
 
 view ExampleResult() at "/example" in Shell {

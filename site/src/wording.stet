@@ -1,5 +1,7 @@
 // The order in which a result is told, and its sentences.
 import locale
+import ../../src/count { Mark }
+import ../../src/differences { Differences }
 import ../../src/report { Report, Shortfall, Standing }
 
 // The best-backed come first.
@@ -82,4 +84,51 @@ fn needed_by(closed: Report, number: Int) -> Text {
 
 fn titles(closed: Report, numbers: [Int]) -> Text {
   locale.list(numbers.map(number => closed.standings[number - 1].change.title))
+}
+
+// ## Recounts
+
+pub fn count_name(which: Int) -> Text {
+  if which == 0 { "The original result" } else { "Recount {which}" }
+}
+
+// A sentence for each mark and figure that differs from the count before.
+pub fn amendments(closed: Report, changed: Differences) -> List<Text> {
+  var sentences = List<Text>()
+  if changed.old_hours is some(was) {
+    sentences.push("The release {went(was, closed.settings.hours)}.")
+  }
+
+  for it in changed.amendments {
+    title = titles(closed, [it.number])
+    if it.was.mark != it.now.mark {
+      sentences.push("{title} {marked(it.was.mark, it.now.mark)}.")
+    }
+
+    if it.was.hours != it.now.hours {
+      sentences.push("{title} {went(it.was.hours, it.now.hours)}.")
+    }
+  }
+
+  sentences
+}
+
+fn went(was: Int, now: Int) -> Text { "went from {hours(was)} to {now.with_commas()}" }
+
+fn marked(was: Mark, now: Mark) -> Text {
+  match (was, now) {
+    (:unmarked, _) => "was marked {now.name}"
+    (_, :unmarked) => "is no longer marked {was.name}"
+    else => "was marked {now.name}, in place of {was.name}"
+  }
+}
+
+pub fn moves(closed: Report, changed: Differences) -> Text {
+  (came, left) = (titles(closed, changed.came_aboard), titles(closed, changed.left))
+  match (changed.came_aboard.is_empty(), changed.left.is_empty()) {
+    (true, true) => "No change came aboard or left."
+    (true, false) => "Nothing came aboard. {left} left."
+    (false, true) => "{came} came aboard. Nothing left."
+    (false, false) => "{came} came aboard. {left} left."
+  }
 }
