@@ -6,6 +6,7 @@ import ./candidates { Details, change, current }
 import ./closing
 import ./main { play }
 import ./people { id_of, invited, second_engineer }
+import ./recounting
 import ./seats
 
 with scenarios
@@ -331,11 +332,17 @@ test "the auction fits on a phone at every stage, with the longest names and no 
     expect fits_on_a_phone(ann) and fits_on_a_phone(engineer)
     engineer.send(Server.closing.close_now(1, []))
     expect fits_on_a_phone(ann)
+
+    var proposal = recounting.as_it_stands(engineer)
+    proposal.lines[5].is_verified = true
+    proposal.lines[6].is_pulled = true
+    engineer.send(Server.recounting.publish(1, 0, proposal, wide.repeat(10)))
+    expect fits_on_a_phone(ann) and fits_on_a_phone(engineer, address: "/results/1/recount")
   })
 }
 
-fn fits_on_a_phone(client: TestClient) -> Bool {
-  tab = client.open_tab("/")
+fn fits_on_a_phone(client: TestClient, address: Str = "/") -> Bool {
+  tab = client.open_tab(address)
   tab.resize(390, 800)
   fits = not tab.overflows_horizontally(css("html"))
   tab.close()

@@ -1,12 +1,14 @@
-// The ticket's cases, by the server's replies. The original winners are 1, 2, 3, 5, 6 and 8.
+// Recounts of the example, whose original winners are 1, 2, 3, 5, 6 and 8.
 import calls { Edit }
-import server/scenarios { TestClient, kill, start }
+import test_tabs { BrowserTab, css }
+import server/scenarios { TestClient, becomes_true, kill, start, wait }
 import ./auction { Cast, open_for }
 import ./bids { bid }
 import ./candidates { current }
 import ./closing { contested }
+import ./differences { told_differences }
 import ./main { play }
-import ./people { answered, invited }
+import ./people { answered, invited, second_engineer }
 import ./report { Shortfall, Verdict }
 import ./samples
 import ./seats { Shop, shop, team_id }
@@ -44,6 +46,19 @@ pub fn proposing(
   })
 
   Proposal { hours, lines }
+}
+
+// The current auction's latest count, with nothing changed.
+pub fn as_it_stands(engineer: TestClient) -> Proposal {
+  closed = copy engineer.send(Server.recounting.latest(current(engineer).number)).report
+  lines = closed.standings.map(it => Line {
+    number: it.change.number,
+    hours: it.change.hours,
+    is_pulled: it.mark is :pulled,
+    is_verified: it.mark is :verified,
+  })
+
+  Proposal { hours: closed.settings.hours, lines }
 }
 
 pub fn latest_for(client: TestClient) -> Published { client.send(Server.results.one(1)) }
@@ -262,5 +277,176 @@ test "the next auction has the hours that this one opened with, and ends its rec
     engineer.send(Server.closing.start_next(1))
     expect current(ann).settings.hours == 40 and latest_for(ann).report == longer
     expect_no_recount(engineer, 1, 1, "The next auction has started")
+  })
+}
+
+// ## Through the page
+
+fn form_tab(engineer: TestClient) -> BrowserTab {
+  office = engineer.open_tab("/")
+  office.click("Recount")
+  office
+}
+
+fn press_publish(office: BrowserTab, reason: Str) {
+  office.type("Reason for the recount", reason)
+  office.click("Publish")
+}
+
+test "she previews a recount that nobody else sees, publishes it, and begins the next from it"
+    with test_tabs {
+  play(() => {
+    Shop { engineer, ann, .. } = closed_shop()
+    (office, tab) = (form_tab(engineer), ann.open_tab("/"))
+    office.click("Pulled: Payments library upgrade")
+    office.click("Preview")
+    expect office.screen().contains("backed by 207 of") and office.count(css(".behind li")) == 6
+    expect told_differences(office)[0] == "Payments library upgrade was marked pulled."
+    wait(5s)
+    expect tab.screen().contains("backed by 231 of") and not tab.is_visible("Recount")
+    expect latest_for(ann).latest == 0
+
+    press_publish(office, "Stored cards fail")
+    expect becomes_true(5s, () => tab.is_visible("Stored cards fail"))
+    expect office.address() == "/" and office.texts(css(".recount h2")) == ["Recount 1"]
+
+    office.click("Recount")
+    expect office.is_checked("Pulled: Payments library upgrade")
+    office.click("Verified: Ledger schema migration")
+    office.type("Hours to verify in", "35")
+    office.click("Preview")
+    press_publish(office, "A day off")
+    expect won(latest_for(ann).report) == ([1, 5, 6, 8, 9], 32, 187)
+
+    office.click("Recount")
+    expect office.value("Hours to verify in") == "35"
+    office.click("Pulled: Payments library upgrade")
+    office.click("Verified: Ledger schema migration")
+    office.type("Hours to verify in", "40")
+    office.click("Preview")
+    press_publish(office, "All is well")
+    expect latest_for(ann).which == 3
+    expect latest_for(ann).report == ann.send(Server.results.one_count(1, 0)).report
+  })
+}
+
+test "she can go back from a preview, and what's published is the one that she saw last"
+    with test_tabs {
+  play(() => {
+    engineer = closed_shop().engineer
+    office = form_tab(engineer)
+    office.type("Hours for Ledger schema migration", "16")
+    office.click("Preview")
+    expect office.screen().contains("It lost only on the tie rule")
+    office.type("Reason for the recount", "The ledger is slower")
+    office.click("Back to the form")
+    expect office.value("Hours for Ledger schema migration") == "16"
+    expect not office.is_visible("Publish")
+    office.click("Verified: Ledger schema migration")
+    office.click("Preview")
+    seen = office.texts(css(".labels li, .sentence, tbody td"))
+    office.click("Publish")
+    expect office.address() == "/" and office.is_visible("The ledger is slower")
+    expect office.texts(css(".labels li, .sentence, tbody td")) == seen
+    expect won(latest_for(engineer).report) == ([1, 2, 3, 8, 9], 39, 190)
+  })
+}
+
+test "the form refuses bad hours, bad marks, a bad reason and a recount that changes nothing"
+    with test_tabs {
+  play(() => {
+    engineer = closed_shop().engineer
+    office = form_tab(engineer)
+    for (field, usual) in [("Hours to verify in", "40"), ("Hours for Dark mode", "7")] {
+      for hours in ["0", "10000"] {
+        office.type(field, hours)
+        office.click("Preview")
+        expect office.is_visible("Enter a whole number of hours, from 1 to 9,999.")
+      }
+
+      office.type(field, usual)
+    }
+
+    office.click("Preview")
+    press_publish(office, "No reason")
+    expect office.is_visible("No mark or figure differs from the latest count's.")
+    office.click("Back to the form")
+    office.click("Pulled: Push certificate rotation")
+    office.click("Verified: Push certificate rotation")
+    office.click("Preview")
+    expect office.screen().contains("(change 8) can't be marked both pulled and verified.")
+
+    office.click("Pulled: Push certificate rotation")
+    office.click("Preview")
+    for reason in ["", " \n ", "é".repeat(301)] {
+      press_publish(office, reason)
+      expect office.is_visible("Give a reason of up to 300 characters.")
+    }
+
+    expect latest_for(engineer).latest == 0
+    press_publish(office, "é".repeat(300))
+    expect office.address() == "/" and office.is_visible("No change came aboard or left.")
+  })
+}
+
+test "a second engineer is refused until she starts from the first one's recount" with test_tabs {
+  play(() => {
+    engineer = closed_shop().engineer
+    (first, second) = (form_tab(engineer), form_tab(second_engineer("eve").0))
+    first.click("Pulled: Payments library upgrade")
+    first.click("Preview")
+    second.click("Pulled: Dark mode")
+    second.click("Preview")
+    press_publish(first, "Stored cards fail")
+    wait(5s)
+    expect second.screen().contains("Recount 1 has been published since you began.")
+    for _ in 0..2 {
+      press_publish(second, "It's too dark")
+      expect second.screen().contains("Another recount has been published since you began.")
+      wait(1s)
+    }
+
+    second.click("Start from Recount 1")
+    expect second.is_checked("Pulled: Payments library upgrade")
+    expect not second.is_checked("Pulled: Dark mode") and latest_for(engineer).latest == 1
+    second.click("Pulled: Dark mode")
+    second.click("Preview")
+    press_publish(second, "It's too dark")
+    expect second.texts(css(".recount h2")) == ["Recount 2"]
+    expect second.screen().contains("Published by eve on")
+  })
+}
+
+test "pressing twice publishes one recount, even if the first reply is lost" with test_tabs {
+  play(() => {
+    engineer = closed_shop().engineer
+    office = form_tab(engineer)
+    office.click("Pulled: Payments library upgrade")
+    office.click("Preview")
+    office.type("Reason for the recount", "Stored cards fail")
+    if each(true, false) { office.set_network(:lost_reply(1)) }
+    office.double_click("Publish")
+    wait(1m)
+    expect office.address() == "/" and latest_for(engineer).latest == 1
+    again = Server.recounting.publish(1, 0, proposing(pulled: [2]), "Stored cards fail")
+    expect engineer.send(again) fails e and e.kind is :invalid
+    expect latest_for(engineer).latest == 1
+  })
+}
+
+test "a reloaded form begins from the latest count, and not from entries made for an earlier one"
+    with test_tabs {
+  play(() => {
+    engineer = closed_shop().engineer
+    office = form_tab(engineer)
+    office.click("Pulled: Dark mode")
+    office.type("Hours for Gift cards", "3")
+    _ = published_by(engineer, proposing(pulled: [2]))
+    wait(5s)
+    expect office.is_checked("Pulled: Dark mode")
+    office.reload()
+    expect not office.is_checked("Pulled: Dark mode")
+      and office.value("Hours for Gift cards") == "8"
+    expect office.is_checked("Pulled: Payments library upgrade")
   })
 }

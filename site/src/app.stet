@@ -6,6 +6,7 @@ import ./layout { Layout }
 import ./account_screen
 import ./auction_screen
 import ./people_screen
+import ./recount_screen
 import ./reset_screens
 import ./results_screens
 import ./rules_screen

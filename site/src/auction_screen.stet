@@ -25,7 +25,10 @@ view AuctionScreen() at "/" in Shell {
     match overview.phase {
       :closed(latest) => <PublishedCount shown={latest}>
         if @me.is_engineer {
-          <button on.click={await start_next(overview.number)}>"Start the next auction"</button>
+          <div class="row">
+            <a class="button" href="/results/{overview.number}/recount">"Recount"</a>
+            <button on.click={await start_next(overview.number)}>"Start the next auction"</button>
+          </div>
         }
       </PublishedCount>
       :preparing => <Preparing overview={overview} is_engineer={@me.is_engineer}/>

@@ -31,7 +31,7 @@ pub view Shell(children: view()) in Layout {
 
   task live { await Server.follow_changes() }
 
-  <div class="shell">
+  <div class="shell" id="top">
     <header>
       <a class="brand" href="/"><Icon name={icons.snowflake}/>"Last Release"</a>
       <nav>
