@@ -13,6 +13,7 @@ test "a result stays on file once the next auction has started" with test_tabs {
     engineer.send(Server.closing.close_now(1, []))
     office = engineer.open_tab("/")
     office.click("Start the next auction")
+    expect office.screen().contains("can no longer be recounted")
     office.click("Start it")
     expect office.texts(css(".stats dd")) == ["10", "0", "2", "100"]
     expect engineer.send(Server.closing.start_next(1)) fails e
@@ -37,6 +38,14 @@ test "there's no result during bidding or after a call-off, and never for a newc
       expect newcomer.send(Server.results.one(1)) fails e and e.kind is :forbidden
       expect newcomer.send(Server.results.list()).is_empty()
     }
+  })
+}
+
+test "the rules explain recounts before anyone bids" with test_tabs {
+  play(() => {
+    tab = joined("ann").open_tab("/rules")
+    expect tab.is_visible("Recounts")
+    expect tab.screen().contains("So a winner that isn't verified can lose its place")
   })
 }
 

@@ -47,7 +47,7 @@ view AuctionScreen() at "/" in Shell {
 }
 
 fn start_next(number: Int) {
-  detail = "The new list takes this screen's place for everyone. The result stays under Results."
+  detail = "The new list takes this screen's place for everyone. The result stays under Results, but can no longer be recounted."
   if await dialog.confirm("Start the next auction?", detail: detail, accept: "Start it") {
     await Server.closing.start_next(number)
   }

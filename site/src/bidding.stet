@@ -63,7 +63,7 @@ fn close_now(overview: Overview) {
 
   is_sure = await dialog.confirm(
     "Close the bidding early?",
-    detail: "{warning} Closing opens all the bids and picks the winners, for good.",
+    detail: "{warning} Closing opens all the bids for good, and picks the winners.",
     accept: "Close and count",
   )
 

@@ -10,7 +10,7 @@ view RulesScreen() at "/rules" in Shell {
   </header>
   <div class="columns">
     <Step title="1. The list">
-      "The release engineer lists the changes, with the hours that each takes to verify and the others that it needs. She says how many hours she has, and gives every team the same credits. None of that changes once bidding opens."
+      "The release engineer lists the changes, with the hours that each takes to verify and the others that it needs. She says how many hours she has, and gives every team the same credits. None of that changes while bidding is open."
     </Step>
     <Step title="2. The bids">
       "Each team divides its credits as it likes, among its own changes or anyone else's. It can change its bids until closing. Until then nobody outside the team can see them, not even the engineer."
@@ -20,6 +20,7 @@ view RulesScreen() at "/rules" in Shell {
     </Step>
   </div>
   <TieRule/>
+  <Recounts/>
   <section>
     <h2>"Worth knowing"</h2>
     <ul class="prose">
@@ -37,6 +38,28 @@ view RulesScreen() at "/rules" in Shell {
         "The engineer can extend the deadline or close early. To mend the list she has to call the round off, and its bids are then never opened."
       </li>
     </ul>
+  </section>
+}
+
+view Recounts() {
+  <section>
+    <h2>"Recounts"</h2>
+    <p class="prose">
+      "From closing until the next auction starts, the engineer can recount from the same bids. Nobody bids again, and the changes and their prerequisites stay as they are."
+    </p>
+    <ul class="prose">
+      <li>"She can mark a change pulled. It can't win, nor can anything that needs it."</li>
+      <li>
+        "She can mark a winner verified, along with its prerequisites. It stays aboard, whatever its backing."
+      </li>
+      <li>"She can correct any change's hours, or the release's."</li>
+    </ul>
+    <p class="prose">
+      "Of the sets that obey her marks, fit the hours and have their prerequisites, the one with the most credits wins, by the same tie rule. So a winner that isn't verified can lose its place, and a loser can come aboard. Teams pay what they pledged on the latest count's winners."
+    </p>
+    <p class="prose">
+      "She publishes each recount with her reason, and a later one can undo any mark or figure. The original result and every recount stay on file."
+    </p>
   </section>
 }
 
