@@ -11,6 +11,7 @@ import ./closing { contested }
 import ./main { play }
 import ./offers { offer }
 import ./people { id_of, invited }
+import ./recounting { Proposal, as_it_stands }
 import ./teams
 import ./seats { team_id }
 import ./samples
@@ -68,6 +69,11 @@ test "no request breaks a rule as bidding opens" (seed: request_search.Seed) wit
 test "no request breaks a rule during bidding" (seed: request_search.Seed) with scenarios {
   set_time_limit(5m)
   request_search.run(play_during_bidding, seed, set_up_rebidder)
+}
+
+test "no request breaks a rule after closing" (seed: request_search.Seed) with scenarios {
+  set_time_limit(5m)
+  request_search.run(play_after_closing, seed, set_up_recounter)
 }
 
 // This plays a scene twice, changing only a secret, and fails if any route then sends an outsider
@@ -130,6 +136,7 @@ test "the bids of a round that was called off are never opened" with scenarios {
 
     _ = pledges_of(ann)  // The test insists that the owner can tell the worlds apart.
     engineer.send(Server.auction.call_off(1))
+    try_to_recount(engineer, 1)
     engineer.send(Server.seats.assign(id_of(engineer, "bo"), current(engineer).teams[0].id))
     open_for(engineer, 1h)
     bid(bo, [0, 0, 30, 0, 0])
@@ -169,6 +176,26 @@ fn try_to_change_the_terms(engineer: TestClient) {
   ] {
     expect reply.status() == 400
   }
+
+  try_to_recount(engineer, seen.number)
+}
+
+// A preview would open the bids, if it could be had before closing or after a call-off.
+fn try_to_recount(engineer: TestClient, number: Int) {
+  lines = List.filled_by(5, at => recounting.Line {
+    number: at + 1,
+    hours: 1,
+    is_pulled: false,
+    is_verified: false,
+  })
+
+  for reply in [
+    engineer.post_call(Server.recounting.latest(number)),
+    engineer.post_call(Server.recounting.preview(number, 0, Proposal { hours: 3, lines })),
+    engineer.post_call(Server.recounting.publish(number, 0, Proposal { hours: 3, lines }, "Early")),
+  ] {
+    expect reply.status() == 400
+  }
 }
 
 fn play_with_teams(scene: fn()) {
@@ -194,6 +221,13 @@ fn play_during_bidding(scene: fn()) {
     base = engineer.send(Server.candidates.add(change("Base", 3)))
     _ = engineer.send(Server.candidates.add(change("Top", 4, [base])))
     open_for(engineer, 48h)
+    scene()
+  })
+}
+
+fn play_after_closing(scene: fn()) {
+  play_during_bidding(() => {
+    signed_in("engineer").send(Server.closing.close_now(1, []))
     scene()
   })
 }
@@ -251,6 +285,18 @@ fn set_up_rebidder(name: Str) -> Customer {
   team.staff[0].send(Server.people.withdraw(id_of(team.staff[0], "gone-{name}")))
   bid(team.people[0], [100, 0])
   bid(team.people[0], [10, 60])
+  team
+}
+
+// This publishes one recount, and previews another that a search can vary.
+fn set_up_recounter(name: Str) -> Customer {
+  team = set_up_team(name)
+  engineer = team.staff[0]
+  began_from = engineer.send(Server.recounting.latest(1)).which
+  var proposal = as_it_stands(engineer)
+  proposal.lines[0].is_pulled = not proposal.lines[0].is_pulled
+  engineer.send(Server.recounting.publish(1, began_from, proposal, "Found by {name}"))
+  _ = engineer.send(Server.recounting.preview(1, began_from + 1, Proposal { ..proposal, hours: 5 }))
   team
 }
 

@@ -1,5 +1,6 @@
 // Recounts of the example, whose original winners are 1, 2, 3, 5, 6 and 8.
 import calls { Edit }
+import tasks
 import test_tabs { BrowserTab, css }
 import server/scenarios { TestClient, becomes_true, kill, start, wait }
 import ./auction { Cast, open_for }
@@ -277,6 +278,57 @@ test "the next auction has the hours that this one opened with, and ends its rec
     engineer.send(Server.closing.start_next(1))
     expect current(ann).settings.hours == 40 and latest_for(ann).report == longer
     expect_no_recount(engineer, 1, 1, "The next auction has started")
+  })
+}
+
+test "of two recounts that race, one is published and the other is refused" {
+  play(() => {
+    simulate(only: [], () => {
+      engineer = contested().engineer
+      engineer.send(Server.closing.close_now(1, []))
+      (callers, unchanged) = ([engineer, second_engineer("eve").0], as_it_stands(engineer))
+      replies = tasks.map_index(2, who => {
+        proposal = Proposal { ..unchanged, hours: 5 + who }
+        callers[who].post_call(Server.recounting.publish(1, 0, proposal, "Why not"))
+      })
+
+      statuses = replies.map(reply => reply.status())
+      expect statuses.sorted() == [200, 400] and latest_for(engineer).latest == 1
+      expect latest_for(engineer).report.settings.hours == (if statuses[0] == 400 { 6 } else { 5 })
+    })
+  })
+}
+
+test "a recount that races the next auction is either published or refused" {
+  play(() => {
+    simulate(only: [], () => {
+      engineer = contested().engineer
+      engineer.send(Server.closing.close_now(1, []))
+      shorter = Proposal { ..as_it_stands(engineer), hours: 5 }
+      replies = tasks.map_index(2, who => {
+        if who == 0 {
+          engineer.post_call(Server.recounting.publish(1, 0, shorter, "Why not"))
+        } else {
+          engineer.post_call(Server.closing.start_next(1))
+        }
+      })
+
+      expect (replies[0].status(), latest_for(engineer).latest) is (200, 1) | (400, 0)
+      expect (current(engineer).number, current(engineer).settings.hours) == (2, 10)
+    })
+  })
+}
+
+test "a recount that meets a crash or a failing disk is published once" {
+  play(() => {
+    engineer = contested().engineer
+    engineer.send(Server.closing.close_now(1, []))
+    (original, shorter) = (latest_for(engineer), Proposal { ..as_it_stands(engineer), hours: 5 })
+    publishing = Server.recounting.publish(1, 0, shorter, "Why not")
+    _ = simulate(() => engineer.post_call(publishing))
+    _ = engineer.post_call(publishing)
+    expect latest_for(engineer).latest == 1 and won(latest_for(engineer).report) == ([1, 4], 5, 23)
+    expect engineer.send(Server.results.one_count(1, 0)).report == original.report
   })
 }
 
