@@ -4,7 +4,9 @@ part of count
 // Recounts with `extra` more credits on one candidate. It wins just when that's as many as it was
 // said to be short, and then so does the rest of its rival slate.
 pub proof fn shortfall_is_exact(ballot: Ballot, recount: Ballot, position: Position, extra: Size) {
+  require ballot.is_countable()
   require position < ballot.entries.size and is_topped_up(ballot, recount, position, extra)
+  claim recount.is_countable()
   claim match ballot.fate(ballot.winner(), position) {
     :aboard => has(recount.winner(), position)
     :short(credits, rival) => if extra >= credits {
@@ -23,6 +25,9 @@ pub proof fn shortfall_is_exact(ballot: Ballot, recount: Ballot, position: Posit
   } by {
     top_up_lifts_slate(ballot, recount, position, extra, slate)
   }
+
+  prove every at in 0..max_candidates { has(recount.verified(), at) == has(ballot.verified(), at) }
+  prove recount.verified() == ballot.verified()
 }
 
 pub spec fn is_topped_up(ballot: Ballot, recount: Ballot, position: Int, extra: Int) -> Bool {

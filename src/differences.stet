@@ -13,6 +13,13 @@ pub data Differences {
 }
 
 pub fn between(was: Tally, now: Tally) -> Differences {
+  claim result.old_hours
+    == (if was.basis.hours == now.basis.hours { none } else { some(was.basis.hours) })
+  claim every at in 0..now.basis.findings.size {
+    result.came_aboard.has(at + 1) == (now.fates[at] is :aboard and was.fates[at] is not :aboard)
+      and result.left.has(at + 1) == (was.fates[at] is :aboard and now.fates[at] is not :aboard)
+  }
+
   var amendments = List<Amendment>(), came_aboard = List<Int>(), left = List<Int>()
   for position, finding in now.basis.findings {
     (number, earlier) = (position + 1, was.basis.findings[position])

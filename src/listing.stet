@@ -25,18 +25,18 @@ pub data Listing {
 
 pub Listing is fields.Fields
 
-pub spec fn Listing.describes(self, candidates: [Candidate], position: Int) -> Bool {
+pub spec fn Listing.describes(self, candidates: [Candidate], position: Int, hours: Int) -> Bool {
   candidate = candidates[position]
   @number == position + 1
     and @id == candidate.id
     and @title == candidate.title
-    and @hours == candidate.hours
+    and @hours == hours
     and is_permutation(@needs, candidate.needs.map(need => need + 1))
 }
 
 pub fn listings(candidates: [Candidate], all_teams: [Team]) -> List<Listing> {
   claim result.size == candidates.size
-  claim every at, listed in result { listed.describes(candidates, at) }
+  claim every at, listed in result { listed.describes(candidates, at, candidates[at].hours) }
 
   List.filled_by(candidates.size, position => {
     candidate = candidates[position]

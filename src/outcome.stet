@@ -21,8 +21,10 @@ pub fn decide(given: Terms, take bids: List<TeamBids>, now: Moment) -> Outcome {
 
 pub fn ballot_of(given: Terms, bids: [TeamBids]) -> Ballot {
   claim result.hours == given.hours and result.entries.size == given.candidates.size
+  claim result.is_countable()
   claim every at, entry in result.entries {
     entry.hours == given.candidates[at].hours
+      and entry.mark is :unmarked
       and entry.needs == given.candidates[at].needs
       and entry.credits == bids.sum(team_bids => Int(team_bids.pledges[at]))
   }

@@ -104,7 +104,21 @@ pub fn Basis.ballot(self, given: Terms, bids: [TeamBids]) -> Ballot {
   Ballot { entries, hours: @hours }
 }
 
+// Marks that are accepted always leave a set that can win, so the count never gives up on them.
+pub proof fn sound_basis_is_countable(basis: Basis, given: Terms, latest: [Fate], ballot: Ballot) {
+  require basis.is_sound(given, latest)
+  require ballot.hours == basis.hours and ballot.entries.size == given.candidates.size
+  require every at, entry in ballot.entries {
+    entry.hours == basis.findings[at].hours
+      and entry.mark == basis.findings[at].mark
+      and entry.needs == given.candidates[at].needs
+  }
+
+  claim ballot.is_countable()
+}
+
 pub fn decide(given: Terms, bids: [TeamBids], basis: Basis) -> Tally {
+  require basis.findings.size == given.candidates.size
   claim result.basis == basis and result.fates == basis.ballot(given, bids).fates()
   claim result.can_ship(given)
 
@@ -131,11 +145,17 @@ pub fn Basis.corrected(self, given: Terms) -> Terms {
 // fit the hours. This shares no code with the count, since it's what the count is checked against.
 pub fn Tally.can_ship(self, given: Terms) -> Bool {
   claim result
-    == (@basis.findings.size == given.candidates.size
-      and outcome.can_ship(@basis.corrected(given), @fates)
-      and every at, finding in @basis.findings {
-        (if finding.mark is :verified { @fates[at] is :aboard })
-          and if finding.mark is :pulled { @fates[at] is not :aboard }
+    == (@basis.findings.size == given.candidates.size == @fates.size
+      and range_list(0, @fates.size)
+          .sum(at => if @fates[at] is :aboard { Int(@basis.findings[at].hours) } else { 0 })
+        <= @basis.hours
+      and every at, candidate in given.candidates {
+        if @fates[at] is :aboard {
+          not @basis.is_pulled(at)
+            and every need in candidate.needs { need < @fates.size and @fates[need] is :aboard }
+        } else {
+          not @basis.is_verified(at)
+        }
       })
 
   if @basis.findings.size != given.candidates.size { return false }

@@ -8,7 +8,7 @@ import ./outcome { Outcome }
 import ./recount { Basis, Fault, Finding, Reason, Recount, Tally }
 import ./report { Report }
 import ./results { Published }
-import ./state { State }
+import ./state { Auction, State }
 import ./terms { Hours, Terms }
 
 // What she enters for the change that has this number.
@@ -33,9 +33,15 @@ export query preview(
   began_from: Int,
   proposal: Proposal,
 ) -> Preview {
+  claim succeeds == is_allowed(db, number, began_from, proposal)
+  claim if succeeds {
+    db.auction() is Auction { terms: given, stage: :closed(closed) }
+      and result.report.reports(given, closed, recount.decide(given, closed.bids, proposal.basis()))
+  }
+
   (given, closed) = recountable(db, number)
   earlier = still_latest(db, number, began_from)
-  tally = recount.decide(given, closed.bids, basis_of(proposal, given, earlier))
+  tally = recount.decide(given, closed.bids, checked_basis(proposal, given, earlier))
   Preview {
     report: report.report_of(given, closed, tally),
     differences: differences.between(earlier, tally),
@@ -53,9 +59,21 @@ export mutation publish(
   proposal: Proposal,
   reason: Reason,
 ) {
+  claim succeeds
+    == (is_allowed(old db, number, began_from, proposal)
+      and (old db).tally(number, began_from)?.basis != proposal.basis())
+
+  // It saves the very tally that `preview` reports.
+  claim if succeeds {
+    (old db).auction() is Auction { terms: given, stage: :closed(closed) }
+      and db.recounts.row((number, began_from + 1)) is some(saved)
+      and saved.tally == recount.decide(given, closed.bids, proposal.basis())
+      and saved.reason == reason
+  }
+
   (given, closed) = recountable(db, number)
   earlier = still_latest(db, number, began_from)
-  basis = basis_of(proposal, given, earlier)
+  basis = checked_basis(proposal, given, earlier)
   if basis == earlier.basis {
     fail calls.invalid("No mark or figure differs from the latest count's.")
   }
@@ -68,9 +86,26 @@ export mutation publish(
   })
 }
 
+// The current auction has closed, she began from its latest count, and her marks can stand.
+spec fn is_allowed(db: State, number: Int, began_from: Int, proposal: Proposal) -> Bool {
+  number == db.current
+    and db.auction().stage is :closed(_)
+    and began_from == db.latest_count(number)
+    and db.tally(number, began_from) is some(earlier)
+    and proposal.is_sound(db.auction().terms, earlier)
+}
+
+spec fn Proposal.is_sound(self, given: Terms, earlier: Tally) -> Bool {
+  @lines.size == given.candidates.size
+    and (every at, line in @lines {
+      line.number == at + 1 and not (line.is_pulled and line.is_verified)
+    })
+    and @basis().is_sound(given, earlier.fates)
+}
+
 // Returns the auction's terms and its original outcome, if it can be recounted now.
 fn recountable(db: State, number: Int) -> (Terms, Outcome) {
-  auction = db.auctions.get(number) else state.Auction {}
+  auction = db.auctions.get(number) else Auction {}
   match auction.stage {
     :closed(decided) if number == db.current => (auction.terms, decided)
     :closed(_) =>
@@ -89,7 +124,10 @@ fn still_latest(db: State, number: Int, began_from: Int) -> Tally {
   db.tally(number, which) else panic("recounts are numbered in order")
 }
 
-fn basis_of(proposal: Proposal, given: Terms, earlier: Tally) -> Basis {
+fn checked_basis(proposal: Proposal, given: Terms, earlier: Tally) -> Basis {
+  claim succeeds == proposal.is_sound(given, earlier)
+  claim if succeeds { result == proposal.basis() }
+
   if proposal.lines.map(line => line.number)
       != List.filled_by(given.candidates.size, at => at + 1) {
     fail calls.invalid("Those entries don't match the changes. Reload the page, and try again.")
@@ -99,10 +137,23 @@ fn basis_of(proposal: Proposal, given: Terms, earlier: Tally) -> Basis {
     fail calls.invalid("{named(given, position)} can't be marked both pulled and verified.")
   }
 
-  findings = proposal.lines.map(line => Finding { hours: line.hours, mark: line.mark() })
-  basis = Basis { hours: proposal.hours, findings }
+  basis = proposal.basis()
   if basis.fault(given, earlier.fates) is some(fault) { fail refusal_for(fault, given, basis) }
   basis
+}
+
+fn Proposal.basis(self) -> Basis {
+  claim result.hours == @hours and result.findings.size == @lines.size
+  claim every at, line in @lines {
+    result.findings[at].hours == line.hours
+      and result.is_pulled(at) == line.is_pulled
+      and result.is_verified(at) == (line.is_verified and not line.is_pulled)
+  }
+
+  Basis {
+    hours: @hours,
+    findings: @lines.map(line => Finding { hours: line.hours, mark: line.mark() }),
+  }
 }
 
 fn Line.mark(self) -> Mark {

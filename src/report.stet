@@ -142,12 +142,14 @@ fn bill_of(given: Terms, decided: Outcome, team_bids: TeamBids) -> Bill {
 // It has a standing for each candidate and a bill for each team, in their saved order.
 pub spec fn Report.reports(self, given: Terms, closed: Outcome, tally: Tally) -> Bool {
   (basis, decided) = (tally.basis, Outcome { ..closed, fates: tally.fates })
-  @closed_at == decided.closed_at
+  decided.has_every_pledge()
+    and decided.fates.size == basis.findings.size == given.candidates.size
+    and @closed_at == decided.closed_at
     and @settings == Settings { title: given.title, hours: basis.hours, credits: given.credits }
     and @standings.size == given.candidates.size
     and @bills.size == decided.bids.size
     and (every at, standing in @standings {
-      standing.change.describes(basis.corrected(given).candidates, at)
+      standing.change.describes(given.candidates, at, basis.findings[at].hours)
         and standing.mark == basis.findings[at].mark
         and standing.shows_backing(decided.bids, at)
         and standing.verdict.tells(decided, at)
@@ -205,7 +207,7 @@ pub spec fn Verdict.gives_first_obstacle(self, given: Terms, basis: Basis, posit
         == basis.findings[position].hours
           + prerequisites
             .filter(need => not basis.is_verified(need))
-            .sum(need => Int(basis.findings[need].hours))
+            .sum(need => Int(basis.findings.get(need)?.hours else 0))
   }
 }
 

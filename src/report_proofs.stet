@@ -10,7 +10,7 @@ pub proof fn sentence_comes_true(
   shortfall: Shortfall,
   recount: Ballot,
 ) {
-  require decided.fates == ballot.fates() and loser < decided.fates.size
+  require ballot.is_countable() and decided.fates == ballot.fates() and loser < decided.fates.size
   require Verdict.short(shortfall).tells(decided, loser)
   require count.is_topped_up(ballot, recount, loser, shortfall.credits)
   claim shortfall.credits >= 1

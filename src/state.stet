@@ -93,7 +93,14 @@ pub spec fn State.takes_bids(self, number: Int, now: Moment) -> Bool {
 }
 
 // The number of an auction's latest recount. The original count is number 0.
-pub fn State.latest_count(self, number: Int) -> Int { @recounts.count_under(number) }
+pub fn State.latest_count(self, number: Int) -> Int {
+  claim result == 0 or @recounts.row((number, result)) is not none
+  claim every which: Int {
+    if @recounts.row((number, which)) is not none { which <= result }
+  }
+
+  @recounts.all().under(number).keys().map(key => key.1).max() else 0
+}
 
 // One of a closed auction's counts.
 pub fn State.tally(self, number: Int, which: Int) -> Tally? {

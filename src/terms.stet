@@ -35,9 +35,28 @@ pub data Terms {
 
 // Everything that a candidate needs, however indirectly, in the list's order.
 pub fn all_prerequisites(candidates: [Candidate], position: Int) -> List<Int> {
+  claim is_complete(candidates, result, position) and are_all_needed(candidates, result, position)
+
   var found = List<Int>(), waiting: List<Int> = [position]
   while waiting.pop() is some(next) {
-    for need in candidates[next].needs {
+    invariant waiting.has(position) or has_needs_of(candidates, found, position)
+    invariant every at in found { waiting.has(at) or has_needs_of(candidates, found, at) }
+    invariant every at in waiting { at == position or found.has(at) }
+    invariant are_all_needed(candidates, found, position)
+
+    for done, need in candidates[next].needs {
+      invariant every earlier in candidates[next].needs[..done] { found.has(earlier) }
+      invariant position == next
+        or waiting.has(position)
+        or has_needs_of(candidates, found, position)
+      invariant every at in found {
+        at == next or waiting.has(at) or has_needs_of(candidates, found, at)
+      }
+
+      invariant every at in waiting { at == position or found.has(at) }
+      invariant next == position or found.has(next)
+      invariant are_all_needed(candidates, found, position)
+
       if found.has(need) { continue }
       found.push(need)
       waiting.push(need)
@@ -45,6 +64,27 @@ pub fn all_prerequisites(candidates: [Candidate], position: Int) -> List<Int> {
   }
 
   found.sorted()
+}
+
+// The positions include the candidate's prerequisites, and those of each of them.
+spec fn is_complete(candidates: [Candidate], positions: [Int], position: Int) -> Bool {
+  has_needs_of(candidates, positions, position)
+    and every at in positions { has_needs_of(candidates, positions, at) }
+}
+
+// No complete list can do without any of them.
+spec fn are_all_needed(candidates: [Candidate], positions: [Int], position: Int) -> Bool {
+  every other: List<Int> {
+    if is_complete(candidates, other, position) {
+      every at in positions { other.has(at) }
+    }
+  }
+}
+
+spec fn has_needs_of(candidates: [Candidate], positions: [Int], position: Int) -> Bool {
+  if 0 <= position < candidates.size {
+    every need in candidates[position].needs { positions.has(need) }
+  }
 }
 
 // The fewest hours in which a candidate could ship.
