@@ -33,12 +33,16 @@ pub fn add(edit router: backend.Router) {
   closing.add_routes(edit router)
   offers.add_routes(edit router)
   people.add_routes(edit router)
-  recounting.add_routes(edit router)
   reset.add_routes(edit router)
   results.add_routes(edit router)
   samples.add_routes(edit router)
   seats.add_routes(edit router)
   teams.add_routes(edit router)
+
+  // A slow server may need more than the usual 10 seconds for the largest count, and a recount has
+  // no deadline's job to fall back on. The page waits for 30.
+  router.with(http.Options { cpu: 30s }, group => recounting.add_routes(edit group))
+
   backend.add_sign_out(edit router, database)
   router.background(() => closing.close_at_deadlines())
   router.background(() => account_mail.send_codes(database))
