@@ -104,6 +104,14 @@ pub fn State.latest_count(self, number: Int) -> Int {
 
 // One of a closed auction's counts.
 pub fn State.tally(self, number: Int, which: Int) -> Tally? {
+  // The exports and their claims both call this, so only this claim would notice a mistake in it.
+  claim result == match @auctions.row(number) {
+    some(Auction { terms: given, stage: :closed(decided) }) if which == 0 =>
+      some(recount.original(given, decided))
+    some(Auction { stage: :closed(_), .. }) => @recounts.row((number, which))?.tally
+    else => none
+  }
+
   Auction { terms: given, stage: :closed(decided) } = try @auctions.get(number) else return none
   if which == 0 { recount.original(given, decided) } else { @recounts.get((number, which))?.tally }
 }
