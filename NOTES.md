@@ -1,14 +1,14 @@
 # Notes
 
 ## Open questions
-There are none.
+- Should a reminder also go to a member who is disabled, or hasn't answered their invitation? For now it doesn't. The mail says whether their team has bid (rule 1), and one has left while the other's address may be mistyped, or the engineer's own. So a team where nobody can sign in gets no reminder.
 
 ## Rules that must always hold
 Who may see and do what:
 
 - A **visitor** sees only the sign-in form. Someone who has joined, but isn't on a team, sees only the rules, the made-up example and their own offers.
 - A **team member** sees the candidates, the teams and the results. They see and change their own team's bids, and can offer a waiting colleague a place on it.
-- The **release engineer** lists the candidates, sets the hours and the credits, makes the teams, opens and closes the bidding, and publishes recounts. She is never on a team, and never bids.
+- The **release engineer** lists the candidates, sets the hours and the credits, makes the teams, opens and closes the bidding, sends reminders, and publishes recounts. She is never on a team, and never bids.
 
 The auction:
 
@@ -29,6 +29,9 @@ The auction:
 15. Only an engineer previews or publishes a recount, and only from closing until the next auction starts. A preview saves nothing, and nobody else sees it.
 16. A change is only marked verified if it's aboard in the latest count and its prerequisites are marked verified too. The verified changes fit the hours, and none is also pulled.
 17. A recount is published just as it was previewed, with a reason. It differs from the latest count in a mark or a figure, and is refused if another was published since she began.
+18. A round has at most one reminder an hour. Only an engineer sends it, and only while bidding is open.
+19. A reminder changes no bid and no deadline.
+20. Only a team's own members learn whether it was reminded. By rule 1, the engineer is told that the reminder is on its way, but never to whom, to how many, or whether any mail was needed or arrived.
 
 ## Other rules that a user would notice
 - An auction opens only with a candidate, two teams and a deadline that's still to come. The opening warns of each team where nobody can sign in, but she may go on.
@@ -53,9 +56,17 @@ The auction:
 - Under Teams, everyone sees "Invited" beside a person who hasn't answered, and "Disabled" beside one who is disabled.
 - The samples only go into an empty list. They bring four teams if there are none.
 - The next auction starts with no candidates, the same teams and credits, and the hours that the last one opened with. Past results stay, for anyone who is on a team.
-- During bidding, the page gives the time left in days and hours, or under a day in hours and minutes, after rounding to the nearest minute. The deadline is in the reader's time zone, which is named.
+- During bidding, the page gives the time left in days and hours, or under a day in hours and minutes, after rounding to the nearest minute. The deadline is given to the minute, in the reader's time zone, which is named.
 - Above its amounts, the bid sheet lists the name and address of everyone on the team, with the same marks as under Teams, and says that they can read these bids. The list follows changes without a reload.
 - Bids that haven't been sealed aren't kept on the device, and don't count. The sheet only says "Sealed" while the server has every amount that it shows.
+
+Reminders:
+
+- A reminder mails each member of each team that has sealed no credits in this round, even if it has said that it's done. A sheet that was sealed with nothing on it counts as no bids.
+- Each mail is to one person. It says that their team has no bids sealed, and gives the auction's title, the team's name, the deadline in UTC and a link to the auction.
+- If the relay doesn't take a mail, it's tried again until the round ends, however long that is. Each try goes by how things stand then, so it gives the latest deadline, and is dropped if the team has since bid. A later reminder replaces any mail that's still waiting.
+- The engineers' screen shows when this round's last reminder was sent. Another within the hour is refused with the time when it may be sent, even if the last one mailed nobody. A new round starts with none.
+- On a site that can't send mail, a reminder is refused as an invitation is.
 
 Recounts:
 
