@@ -195,12 +195,11 @@ test "the time left has two units and keeps up, and the deadline names its zone"
     office.set_time_zone("America/New_York")
     office.visit("/")
     sign_in_by_form(office, "engineer", "a-password")
-    expect office.screen().contains("Closes in 1 day 23 hours, on Mar 3, 2027, 3:00:")
-    expect office.has_text(css("main > header"), "AM EST.")
+    expect office.screen().contains("Closes in 1 day 23 hours, on Mar 3, 2027, 3:00 AM EST.")
     wait(1h)
     expect office.screen().contains("Closes in 1 day 22 hours,")
     office.click("Extend the deadline")
-    expect office.has_text(role(:dialog), "AM EST.")
+    expect office.has_text(role(:dialog), "Bidding now closes on Mar 3, 2027, 3:00 AM EST.")
   })
 }
 

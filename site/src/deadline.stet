@@ -1,8 +1,12 @@
 // How the deadline is told.
 import locale
 
-// The long style names the reader's time zone, since teams may be in several.
-pub fn with_zone(closes_at: Moment) -> Text { locale.date_time(closes_at, time_style: :long) }
+// This names the reader's time zone, since teams may be in several. Only the long style does that,
+// and it has seconds, so its time of day is swapped for the short style's.
+pub fn with_zone(at: Moment) -> Text {
+  locale.date_time(at, time_style: :long)
+    .replace(locale.moment_time(at, style: :medium), locale.moment_time(at, style: :short))
+}
 
 pub view Countdown(closes_at: Moment) {
   var now = Clock.now()
