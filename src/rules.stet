@@ -9,7 +9,8 @@ pub State is saved_state.Stored {
 
   fn rules(before: State, after: State, edit tx: saved_state.Tx) {
     // A new table won't compile until it's listed here. Give it a rule.
-    State { names, teams, seats, offers, current, auctions, recounts, sheets, finished } = after
+    State { names, teams, seats, offers, current, auctions, recounts, reminded, sheets, finished } =
+      after
     actor = Actor { id: tx.user_id, is_engineer: tx.role >= Role.engineer.rank(), now: tx.now }
 
     own_name = names.all_changes(before.names, (id, _, _) => id == actor.id or actor.is_engineer)
@@ -89,6 +90,13 @@ pub State is saved_state.Stored {
     own_word = finished.all_changes(before.finished, (key, _, _) => actor.may_bid(before, key))
     kept_own_word = tx.keeps_rule("only a team says that it has finished", own_word)
     proved require kept_own_word
+
+    hourly = reminded.all_changes(before.reminded, (number, last, sent_at) => {
+      sent_at == actor.now and actor.may_remind(before, number, last)
+    })
+
+    kept_hourly = tx.keeps_rule("only the engineer reminds, in time and once an hour", hourly)
+    proved require kept_hourly
 
     shippable = auctions.all_changes(before.auctions, (_, _, auction) => {
       some(Auction { terms: given, stage: :closed(decided) }) = auction else return true
@@ -236,6 +244,15 @@ fn Actor.may_bid(self, before: State, key: (Int, Text)) -> Bool {
     and before.seats.get(@id) == key.1
     and before.auction().stage is :open(closes_at)
     and @now < closes_at
+}
+
+// `last` is when that auction's last reminder was sent.
+fn Actor.may_remind(self, before: State, number: Int, last: Moment?) -> Bool {
+  @is_engineer
+    and number == before.current
+    and before.auction().stage is :open(closes_at)
+    and @now < closes_at
+    and (last is not some(sent_at) or sent_at + 1h <= @now)
 }
 
 // `key` is an auction's number and the recount's.

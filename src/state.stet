@@ -69,6 +69,9 @@ pub type State {
   // By the auction's number and their own, which counts from 1 in each auction.
   pub recounts: store.Table<(Int, Int), Recount> = store.Table(),
 
+  // When each auction's last reminder was sent. Who it went to is a secret, and isn't kept here.
+  pub reminded: store.Table<Int, Moment> = store.Table(),
+
   // These are by auction and team id. A sheet's owner is its team. Even whether it's there is a
   // secret, so add no way to the sheets besides `sheet_of` and `seal`, whose users main.stet lists.
   sheets: store.Table<(Int, Text), Private<Sheet>> = store.Table(),

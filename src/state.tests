@@ -252,6 +252,29 @@ test "only a team says that it has finished" {
   expect not is_allowed(bidding, each("bo", "engineer"), db => db.finished.put((1, "red"), noon))
 }
 
+test "only the engineer reminds, and only while that round is taking bids" {
+  expect is_allowed(bidding, "engineer", db => db.reminded.put(1, noon))
+  expect not is_allowed(bidding, each("ann", "cy", ""), db => db.reminded.put(1, noon))
+  expect not is_allowed(bidding, "engineer", db => db.reminded.put(2, noon))
+  expect not is_allowed(each(Stage.draft, overdue, :called_off, base_and_top), "engineer", db => {
+    db.reminded.put(1, noon)
+  })
+}
+
+fn reminded_at(sent_at: Moment) -> State {
+  var db = sample_state(bidding)
+  db.reminded.put(1, sent_at)
+  db
+}
+
+test "a reminder comes an hour or more after the last, which can't be backdated or forgotten" {
+  expect is_allowed_from(reminded_at(noon - 1h), "engineer", db => db.reminded.put(1, noon))
+  too_late = each(noon - 1h + 1ms, noon + 2h)  // The clock may have been put back.
+  expect not is_allowed_from(reminded_at(too_late), "engineer", db => db.reminded.put(1, noon))
+  expect not is_allowed_from(reminded_at(noon - 2h), "engineer", db => db.reminded.remove(1))
+  expect not is_allowed(bidding, "engineer", db => db.reminded.put(1, noon - 1h))
+}
+
 fn bids_of(name: TeamName, pledges: List<Credits>) -> TeamBids {
   TeamBids { team: team_named(name), pledges }
 }
