@@ -2,8 +2,10 @@
 // themselves.
 import calls
 import server/backend { User }
+import server/members { Members }
 import server/private_rows
 import ./roles
+import ./seats
 import ./state { Sheet, State, Team }
 
 pub fn is_engineer(user: User) -> Bool { roles.with_rank(user.role) is :engineer }
@@ -62,4 +64,21 @@ pub fn own_sheet(db: State, user: User) -> Sheet? {
   team_id = try seat_of(db, user)
   sealed = try db.sheet_of(team_id)
   sealed.read(private_rows.read_as(team_id))
+}
+
+// Someone's team, if they may be told that it has sealed no credits. That's as secret as its bids,
+// so it's only for someone who could sign in and read those.
+pub fn team_to_remind(db: State, accounts: Members, person_id: Str) -> Team? {
+  person = try accounts.get(person_id)
+  if roles.with_rank(person.role) is :engineer or not seats.can_sign_in(accounts, person_id) {
+    return none
+  }
+
+  team_id = try db.seats.get(person_id)
+  if db.sheet_of(team_id) is some(sealed) {
+    sheet = sealed.read(private_rows.read_as(team_id)) else panic("a sheet's owner is its team")
+    if sheet.pledges.any(credits => credits > 0) { return none }
+  }
+
+  db.teams.get(team_id)
 }

@@ -16,6 +16,7 @@ import ./teams
 import ./seats { team_id }
 import ./samples
 import ./listing { Settings }
+import ./reminders
 
 const shared: List<access_test.Exception> = [
   :shared("/_calls/account/join"),
@@ -252,7 +253,7 @@ fn set_up_team(name: Str) -> Customer {
       "/_calls/people/*", "/_calls/candidates/*", "/_calls/closing/*", "/_calls/samples/*",
       "/_calls/auction/change_settings", "/_calls/auction/open", "/_calls/auction/extend",
       "/_calls/auction/call_off", "/_calls/teams/add", "/_calls/teams/rename",
-      "/_calls/teams/remove", "/_calls/seats/assign", "/_calls/recounting/*",
+      "/_calls/teams/remove", "/_calls/seats/assign", "/_calls/recounting/*", "/_calls/reminders/*",
     ],
     refused: [(signed_out, "/_calls/account/me"), (joined("new-{name}"), closed_to_newcomers)],
     leavers: [(leaver, engineer.new_call(disabling))],
@@ -275,6 +276,8 @@ fn set_up_bidder(name: Str) -> Customer {
   bid(team.people[0], [10, 60])
   team.people[0].send(Server.bids.set_finished(1, true))
   team.staff[0].send(Server.auction.extend(1, Clock.now() + 72h))
+  scenarios.move_clock(1h)  // since the other team's set-up sends a reminder too
+  team.staff[0].send(Server.reminders.send(1))
   team
 }
 

@@ -17,14 +17,17 @@ import ./access
 import ./bids
 import ./closing
 import ./people
+import ./reminder_mail
 import ./routes
 import ./secrecy
 import ./state { database }
 
 // Only these can look inside a team's bids. The first gives a user their own team's, the second
-// closes the auction as it opens them, and the rules and invariants keep nothing that they read.
+// says whether a team's own member is to be reminded, the third closes the auction as it opens
+// them, and the rules and invariants keep nothing that they read.
 claim never uses private_rows.read_as except [
   access.own_sheet,
+  access.team_to_remind,
   closing.close,
   state.State.rules,
   state.State.invariants,
@@ -32,12 +35,15 @@ claim never uses private_rows.read_as except [
 
 // Nothing else can even tell whether a team has bid, which covers any export that's added later.
 // secrecy.stet proves that the three exports listed here give nothing away.
-claim never uses state.State.sheet_of except [access.own_sheet, closing.close]
+claim never uses state.State.sheet_of except [access.own_sheet, access.team_to_remind, closing.close]
 claim never uses access.own_sheet except [bids.mine, bids.save]
 claim never uses state.State.seal except [bids.save]
 claim never uses closing.close except [closing.close_now, closing.close_when_due]
 
-// An export in another file could otherwise call one of those three on a copy of the data that it
+// Only the mail's queue asks who is to be reminded. It returns nothing, so no reply can tell.
+claim never uses access.team_to_remind except [reminder_mail.send_queued]
+
+// An export in another file could otherwise call one of the three on a copy of the data that it
 // has altered or won't save, as a preview of the result would.
 claim never uses bids.mine except [bids.add_routes]
 claim never uses bids.save except [bids.add_routes]

@@ -10,6 +10,8 @@ import ./closing
 import ./offers
 import ./people
 import ./recounting
+import ./reminder_mail
+import ./reminders
 import ./reset
 import ./results
 import ./samples
@@ -33,6 +35,7 @@ pub fn add(edit router: backend.Router) {
   closing.add_routes(edit router)
   offers.add_routes(edit router)
   people.add_routes(edit router)
+  reminders.add_routes(edit router)
   reset.add_routes(edit router)
   results.add_routes(edit router)
   samples.add_routes(edit router)
@@ -47,6 +50,7 @@ pub fn add(edit router: backend.Router) {
   router.background(() => closing.close_at_deadlines())
   router.background(() => account_mail.send_codes(database))
   router.background(() => account_mail.send_links(database))
+  router.background(() => reminder_mail.send_queued())
 }
 
 // Says who sent each request.

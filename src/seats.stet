@@ -87,6 +87,6 @@ spec fn is_bidder(db: State, accounts: Members, person_id: Str, team_id: Text) -
     and accounts.get(person_id)?.disabled == false
 }
 
-fn can_sign_in(accounts: Members, person_id: Str) -> Bool {
+pub fn can_sign_in(accounts: Members, person_id: Str) -> Bool {
   accounts.get(person_id) is some(person) and not person.invited and not person.disabled
 }

@@ -1,0 +1,70 @@
+// The mail that tells someone that their team has no bids sealed.
+import error
+import json { Json }
+import smtp
+import zone
+import server/jobs
+import server/mail
+import server/members { Members }
+import ./access
+import ./account_mail
+import ./mail_settings { Mailer }
+import ./state { database, State }
+
+// Someone who was on a team when the engineer sent this auction a reminder.
+pub data Addressee { person_id: Text, number: Int, sent_at: Moment }
+pub Addressee is Json { is_saved = true }
+
+pub data Outbox {}
+
+pub Outbox is jobs.Queue {
+  name = "reminders"
+  Value = Addressee
+}
+
+data Letter { address: Text, title: Text, team_name: Text, closes_at: Moment }
+
+// The mail that someone is owed now, if any. Each try asks again, so that a late one is still true.
+fn letter_for(db: State, accounts: Members, addressee: Addressee, now: Moment) -> Letter? {
+  auction = db.auction()
+  :open(closes_at) = auction.stage else return none
+  if addressee.number != db.current or now >= closes_at { return none }
+  team = try access.team_to_remind(db, accounts, addressee.person_id)
+  person = try accounts.get(addressee.person_id)
+  Letter { address: person.name, title: auction.terms.title, team_name: team.name, closes_at }
+}
+
+// Sends the mail until the server stops. `account_mail.send_links` logs what's wrong with the
+// settings.
+pub fn send_queued() {
+  (mailer, site_url) = account_mail.read_settings() catch _ { return }
+  Outbox {}.run_calls(database, :one_peer, job => deliver(mailer, site_url, job))
+}
+
+// If this fails, it's called again later.
+fn deliver(mailer: Mailer, site_url: Href, job: jobs.Job<Addressee>) {
+  letter = letter_for(database.state(), database.members(), job.value, Clock.now()) else return
+  jobs.require_sent(mail.try_send_smtp(mailer.relay, "", message(letter, mailer.sender, site_url)))
+}
+
+fn message(letter: Letter, sender: smtp.Address, site_url: Href) -> smtp.Mail {
+  address = smtp.Address.parse_international(letter.address)
+    else fail jobs.give_up(error.other("a member's address can't be mailed"))
+  link: Href = "{site_url}/"
+  smtp.Mail {
+    sender: smtp.Mailbox { name: "", address: sender },
+    to: [smtp.Mailbox { name: "", address }],
+    subject: "Reminder to bid: {letter.title}",
+    text: """
+      Your team, {letter.team_name}, has no bids sealed in the auction "{letter.title}".
+
+      Bidding closes on {zone.format("%B %-d, %Y at %-I:%M %p UTC", letter.closes_at)}. Bids only count once they're sealed.
+
+      {link}
+
+      """,
+
+    // An out-of-office reply would tell whoever reads the sender's mailbox that the team hasn't bid.
+    headers: [smtp.Header { name: "Auto-Submitted", value: "auto-generated" }],
+  }
+}

@@ -1,0 +1,47 @@
+// The engineer's reminder to the teams that haven't bid.
+//
+// Whether a team has bid is a secret from her. So nothing here looks at a bid: a mail is queued for
+// everyone who is on a team, and reminder_mail.stet later drops those that aren't needed.
+import calls
+import zone
+import server/backend { After, Staff, Tx }
+import server/jobs { Queue }
+import ./account_mail
+import ./auction
+import ./reminder_mail { Addressee, Outbox }
+import ./state { State }
+
+// Checking the mail settings needs a port, so Reminder's `save` is the transaction.
+export mutation send(_: Staff, number: Int) -> After<Reminder, ()> {
+  account_mail.check_can_send()
+  After(Reminder { number })
+}
+
+data Reminder { number: Int }
+
+Reminder is backend.Change {
+  fn save(self, _: Staff, edit db: State, edit tx: Tx) {
+    _ = auction.open_auction(db, @number, tx.now)
+    if db.reminded.get(@number) is some(last) and tx.now < last + 1h {
+      fail calls.invalid(too_soon(last + 1h, tx.now))
+    }
+
+    db.reminded.put(@number, tx.now)
+    for person_id in db.seats.all().keys() {
+      Outbox {}.add(edit tx, "{@number}", Addressee { person_id, number: @number, sent_at: tx.now })
+    }
+  }
+}
+
+// This gives the wait too, since she may be in another zone, and the time leaves out its seconds.
+fn too_soon(allowed_at: Moment, now: Moment) -> Text {
+  seconds = (allowed_at - now).ms().ceil_div(1s.ms())
+  wait = if seconds < 60 {
+    seconds.with_noun("second", "seconds")
+  } else {
+    seconds.ceil_div(60).with_noun("minute", "minutes")
+  }
+
+  time = zone.format("%-I:%M %p UTC", allowed_at)
+  "A reminder was sent less than an hour ago. Another can't be sent for {wait}, until {time}."
+}
