@@ -29,6 +29,7 @@ fn letter_for(db: State, accounts: Members, addressee: Addressee, now: Moment) -
   auction = db.auction()
   :open(closes_at) = auction.stage else return none
   if addressee.number != db.current or now >= closes_at { return none }
+  if db.reminded.get(db.current) != addressee.sent_at { return none }  // A later one replaced it.
   team = try access.team_to_remind(db, accounts, addressee.person_id)
   person = try accounts.get(addressee.person_id)
   Letter { address: person.name, title: auction.terms.title, team_name: team.name, closes_at }
@@ -38,13 +39,29 @@ fn letter_for(db: State, accounts: Members, addressee: Addressee, now: Moment) -
 // settings.
 pub fn send_queued() {
   (mailer, site_url) = account_mail.read_settings() catch _ { return }
-  Outbox {}.run_calls(database, :one_peer, job => deliver(mailer, site_url, job))
+
+  // A round can outlast any limit on the tries, so only `letter_for` ends them. The usual ten
+  // minutes between tries could miss a deadline that's near.
+  options = jobs.Options { give_up: :not_ever, waits: jobs.doubling(1s, 1m) }
+  Outbox {}.run_calls(database, :one_peer, job => deliver(mailer, site_url, job), options: options)
 }
 
 // If this fails, it's called again later.
 fn deliver(mailer: Mailer, site_url: Href, job: jobs.Job<Addressee>) {
-  letter = letter_for(database.state(), database.members(), job.value, Clock.now()) else return
-  jobs.require_sent(mail.try_send_smtp(mailer.relay, "", message(letter, mailer.sender, site_url)))
+  letter = owed_now(job.value) else return
+
+  // A mailbox hides a second mail with the same key. Only the deadline can differ between tries.
+  key: Text = "{job.idempotency_key}-{letter.closes_at.ms()}"
+  email = message(letter, mailer.sender, site_url)
+
+  // The round may end while a slow relay is being reached, so this asks again at the last moment.
+  jobs.require_sent(
+    mail.try_send_smtp_if(mailer.relay, key, email, () => owed_now(job.value) == letter)
+  )
+}
+
+fn owed_now(addressee: Addressee) -> Letter? {
+  letter_for(database.state(), database.members(), addressee, Clock.now())
 }
 
 fn message(letter: Letter, sender: smtp.Address, site_url: Href) -> smtp.Mail {

@@ -3,7 +3,7 @@ import tasks
 import test_tabs
 import time
 import server/scenarios {
-  Checkpoint, TestClient, anonymous, checkpoint, kill, last_as_reply, start, wait,
+  Checkpoint, TestClient, anonymous, checkpoint, kill, last_as_reply, set_peer, start, wait,
 }
 import ./account { joined, signed_in }
 import ./auction { open_for }
@@ -191,4 +191,124 @@ test "two engineers press at once an hour after the last, and each member gets o
       expect mailed(since) == everyone
     })
   })
+}
+
+// ## When the relay is down
+
+// The engineer has sent a reminder, and none of its mail has got through.
+fn firm_in_outage() -> Firm {
+  cast = bidding_firm()
+  set_peer("smtp", :down)
+  remind(cast.engineer)
+  cast
+}
+
+fn mailed_on_recovery(since: Checkpoint) -> List<Text> {
+  set_peer("smtp", :ok)
+  wait(2m)
+  mailed(since)
+}
+
+test "a reminder arrives once the relay is back, even after a restart" {
+  play(() => {
+    (_, since) = (firm_in_outage(), checkpoint())
+    wait(5m)
+    if each(false, true) {
+      kill()
+      start([])
+    }
+
+    expect mailed(since) == [] and mailed_on_recovery(since) == everyone
+  })
+}
+
+test "a reminder is tried for as long as the round lasts" {
+  set_time_limit(2m)
+  play(() => {
+    (engineer, since) = (firm_in_outage().engineer, checkpoint())
+    engineer.send(Server.auction.extend(1, march(9, "17:00")))
+    wait(5 * 24h)
+    expect mailed_on_recovery(since) == everyone
+    expect mail_to("bo", since).body.contains("closes on March 9, 2027 at 5:00 PM UTC.")
+  })
+}
+
+type Ending = close_now | deadline | call_off | call_off_and_reopen
+
+fn end_round(engineer: TestClient, ending: Ending) {
+  match ending {
+    :close_now => engineer.send(Server.closing.close_now(1, []))
+    :deadline => scenarios.move_clock(march(3, "17:00") - Clock.now())
+    :call_off | :call_off_and_reopen => engineer.send(Server.auction.call_off(1))
+  }
+
+  if ending is :call_off_and_reopen { open_for(engineer, 1h) }
+}
+
+test "a reminder that's still waiting is dropped, however the round ends" {
+  play(() => {
+    (engineer, since) = (firm_in_outage().engineer, checkpoint())
+    wait(5m)
+    end_round(engineer, Ending.all[each(0..Ending.all.size)])
+    expect mailed_on_recovery(since) == []
+  })
+}
+
+test "a waiting mail is dropped if the team has since bid, or the member has been disabled" {
+  play(() => {
+    (Firm { engineer, bo, .. }, since) = (firm_in_outage(), checkpoint())
+    bid_on_first_sample(bo, 1)
+    engineer.send(Server.people.set_disabled(people.id_of(engineer, "al"), true))
+    expect mailed_on_recovery(since) == ["ann", "di", "sam"]
+  })
+}
+
+test "two reminders in one outage arrive as one mail" {
+  play(() => {
+    (engineer, since) = (firm_in_outage().engineer, checkpoint())
+    wait(1h)
+    remind(engineer)
+    expect mailed_on_recovery(since) == everyone
+  })
+}
+
+test "whatever fails, a reminder reaches just the teams with no bids, and a repeat can be told" {
+  set_time_limit(2m)
+  play(() => {
+    (Firm { engineer, ann, .. }, since) = (bidding_firm(), checkpoint())
+    bid_on_first_sample(ann, 10)
+    simulate(() => {
+      _ = engineer.post_call(Server.reminders.send(1))
+      wait(1s)
+    })
+
+    _ = engineer.post_call(Server.reminders.send(1))  // It's refused if the first was saved.
+    wait(20m)
+    for name in everyone {
+      ids = since.outgoing_calls("MAIL {name}@example.com").map(call => call.header("message-id"))
+      expect Set.of(ids).size == (if name is "ann" | "al" { 0 } else { 1 })
+    }
+  })
+}
+
+// The usual fake is only slow once it has the whole mail, so this test plays the relay itself.
+test "a mail is never completed if the round ends while a slow relay is being reached" {
+  play(() => {
+    (Firm { engineer, ann, di, sam, .. }, closes) = (bidding_firm(), each(false, true))
+    for member in [ann, di, sam] { bid_on_first_sample(member, 1) }
+    scenarios.listen_at("relay", 2525)
+    start(["SMTP=127.0.0.1:2525"])
+    remind(engineer)
+    expect relay_says("220 Hello").starts_with("EHLO")
+    if closes { engineer.send(Server.closing.close_now(1, [])) }
+    expect relay_says("250 OK").starts_with("MAIL FROM")
+    expect relay_says("250 OK").starts_with("RCPT TO:<bo@example.com>")
+    expect relay_says("250 OK").starts_with("DATA")
+    expect relay_says("354 Go on").ends_with("\r\n.\r\n") == not closes
+  })
+}
+
+// Sends a line as the relay, and returns the server's answer.
+fn relay_says(line: Str) -> Text {
+  scenarios.write("relay", "{line}\r\n", 2s).map(reply => reply.body).join("")
 }
