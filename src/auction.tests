@@ -8,6 +8,7 @@ import ./main { play }
 import ./people { id_of, invited, second_engineer }
 import ./recounting
 import ./seats
+import ./reminders
 
 with scenarios
 
@@ -328,6 +329,7 @@ test "the auction fits on a phone at every stage, with the longest names and no 
     expect fits_on_a_phone(ann) and fits_on_a_phone(engineer)
     open_for(engineer, 1h)
     bid(ann, [0, 0, 0, 0, 0, 50, 50])
+    engineer.send(Server.reminders.send(1))
     expect fits_on_a_phone(ann) and fits_on_a_phone(engineer)
     engineer.send(Server.closing.close_now(1, []))
     expect fits_on_a_phone(ann)

@@ -11,6 +11,9 @@ import ./auction
 import ./reminder_mail { Addressee, Outbox }
 import ./state { State }
 
+// When the last reminder of the auction with this number was sent.
+export query last(_: Staff, db: State, number: Int) -> Moment? { db.reminded.get(number) }
+
 // Checking the mail settings needs a port, so Reminder's `save` is the transaction.
 export mutation send(_: Staff, number: Int) -> After<Reminder, ()> {
   account_mail.check_can_send()
@@ -22,8 +25,8 @@ data Reminder { number: Int }
 Reminder is backend.Change {
   fn save(self, _: Staff, edit db: State, edit tx: Tx) {
     _ = auction.open_auction(db, @number, tx.now)
-    if db.reminded.get(@number) is some(last) and tx.now < last + 1h {
-      fail calls.invalid(too_soon(last + 1h, tx.now))
+    if db.reminded.get(@number) is some(sent_at) and tx.now < sent_at + 1h {
+      fail calls.invalid(too_soon(sent_at + 1h, tx.now))
     }
 
     db.reminded.put(@number, tx.now)

@@ -312,3 +312,67 @@ test "a mail is never completed if the round ends while a slow relay is being re
 fn relay_says(line: Str) -> Text {
   scenarios.write("relay", "{line}\r\n", 2s).map(reply => reply.body).join("")
 }
+
+// ## Through the page
+
+const on_its_way = "The reminder is on its way to any team with no bids sealed. You aren't told which, or how many, since bids are secret until closing."
+
+fn shows_a_reminder(tab: test_tabs.BrowserTab) -> Bool { tab.screen().contains("last reminder") }
+
+test "both engineers see the last reminder after a restart, and are told when the next may go"
+    with test_tabs {
+  play(() => {
+    (Firm { engineer, ann, .. }, eve) = (bidding_firm(), second_engineer("eve").0)
+    wait_until(march(1, "10:00"))
+    (offices, since) = ([engineer.open_tab("/"), eve.open_tab("/")], checkpoint())
+    expect not shows_a_reminder(offices[0])
+    offices[0].click("Send a reminder")
+    expect offices[0].is_visible(on_its_way) and mailed(since) == everyone
+    sent = "The last reminder was sent on Mar 1, 2027, 10:00 AM UTC."
+    for office in offices { expect office.is_visible(sent) }
+
+    kill()
+    start([])
+    wait_until(march(1, "10:59") + 30s)
+    for office in offices {
+      office.reload()
+      expect office.is_visible(sent)
+      office.click("Send a reminder")
+      expect office.screen().contains("until 11:00 AM UTC.") and not office.is_visible(on_its_way)
+    }
+
+    team = ann.open_tab("/")
+    expect not team.is_visible("Send a reminder") and not shows_a_reminder(team)
+    expect mailed(since) == everyone
+  })
+}
+
+test "a new round has no last reminder, and the old round's bids spare nobody" with test_tabs {
+  play(() => {
+    Firm { engineer, ann, .. } = bidding_firm()
+    bid_on_first_sample(ann, 10)
+    office = engineer.open_tab("/")
+    office.click("Send a reminder")
+    wait(10m)
+    expect shows_a_reminder(office)
+    engineer.send(Server.auction.call_off(1))
+    open_for(engineer, 1h)
+    wait(5s)
+    expect not shows_a_reminder(office)
+
+    since = checkpoint()
+    office.click("Send a reminder")
+    expect mailed(since) == everyone
+    expect office.is_visible("The last reminder was sent on Mar 1, 2027, 9:10 AM UTC.")
+  })
+}
+
+test "one press sends one reminder and says so, whatever the network does" with test_tabs {
+  play(() => {
+    (office, since) = (bidding_firm().engineer.open_tab("/"), checkpoint())
+    office.set_network(each(:lost_request(1), :lost_reply(1), :repeat(5s)))
+    office.click("Send a reminder")
+    expect scenarios.becomes_true(45s, () => office.is_visible(on_its_way))
+    expect mailed(since) == everyone
+  })
+}

@@ -13,6 +13,7 @@ import ./closing
 import ./offers { Received, Sent }
 import ./people { Person }
 import ./recounting { Preview, Proposal }
+import ./reminders
 import ./results { Past, Published }
 import ./roles { Role }
 import ./state { State }
@@ -37,6 +38,7 @@ pub type Query =
   | me
   | current_auction
   | own_bids
+  | last_reminder(Staff, number: Int)
   | past_results
   | one_result(number: Int)
   | one_count(number: Int, which: Int)
@@ -52,6 +54,7 @@ type Answer =
   | me(Me)
   | current_auction(Overview?)
   | own_bids(OwnBids?)
+  | last_reminder(Moment?)
   | past_results(List<Past>)
   | one_result(Published)
   | preview(Preview)
@@ -66,6 +69,7 @@ fn answer(db: State, user: User, query: Query) -> Answer {
     :me => :me(account.me(user, db))
     :current_auction => :current_auction(auction.current(user, db))
     :own_bids => :own_bids(bids.mine(user, db))
+    :last_reminder(staff, number) => :last_reminder(reminders.last(staff, db, number))
     :past_results => :past_results(results.list(user, db))
     :one_result(number) => :one_result(results.one(user, db, number))
     :one_count(number, which) => :one_result(results.one_count(user, db, number, which))

@@ -2,10 +2,12 @@
 import icons { Icon }
 import locale
 import widgets/dialog
+import widgets/toasts
 import ../../src/account { Me }
 import ../../src/auction { Overview }
 import ../../src/bids { OwnBids }
 import ../../src/closing
+import ../../src/reminders
 import ../../src/teams { Roster }
 import ./bid_sheet { BidSheet }
 import ./candidate_table { CandidateTable }
@@ -20,6 +22,7 @@ pub view Bidding(overview: Overview, closes_at: Moment, me: Me, roster: Roster?,
       <p class="kicker">"Bidding is open"</p>
       <h1>{overview.settings.title}</h1>
       <p>"Closes " <Countdown closes_at={closes_at}/> ", on {deadline.with_zone(closes_at)}."</p>
+      if me.is_engineer { <LastReminder number={overview.number}/> }
     </hgroup>
     if me.is_engineer { <Controls overview={overview} closes_at={closes_at}/> }
   </header>
@@ -46,11 +49,29 @@ view Controls(overview: Overview, closes_at: Moment) {
   <div class="row">
     <button class="ghost" on.click={await call_off(overview.number)}>"Call off"</button>
     <button on.click={@is_extending = true}>"Extend the deadline"</button>
+    <button on.click={await remind(overview.number)}>"Send a reminder"</button>
     <button class="primary" on.click={await close_now(overview)}>"Close now"</button>
   </div>
   if @is_extending {
     <ExtendDialog number={overview.number} closes_at={closes_at} on.close={@is_extending = false}/>
   }
+}
+
+view LastReminder(number: Int) {
+  live last = Server.reminders.last(number)
+
+  if @last is some(some(sent_at)) {
+    <p>"The last reminder was sent on {deadline.with_zone(sent_at)}."</p>
+  }
+}
+
+fn remind(number: Int) {
+  await Server.reminders.send(number)
+  toasts.show(
+    "The reminder is on its way to any team with no bids sealed. You aren't told which, or how many, since bids are secret until closing.",
+    kind: :success,
+    duration: 10s,
+  )
 }
 
 fn close_now(overview: Overview) {

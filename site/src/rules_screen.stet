@@ -33,6 +33,9 @@ view RulesScreen() at "/rules" in Shell {
       <li>
         "A change that nobody backs stays behind even if there's room, unless a winner needs it."
       </li>
+      <li>
+        "The engineer can mail a reminder to the teams that have sealed no credits, at most once an hour. She isn't told which teams those are."
+      </li>
       <li>"Unspent credits don't carry over to the next auction."</li>
       <li>
         "The engineer can extend the deadline or close early. To mend the list she has to call the round off, and its bids are then never opened."
