@@ -126,6 +126,33 @@ test "nobody else can tell whether a team has bid, or what" with scenarios {
   })
 }
 
+// Blue has bid, so the secret decides whether any mail is needed. The test doesn't compare mail,
+// but it would notice if the tries left a trace, as in the id of someone who is invited after them.
+test "a reminder tells nobody else whether a team has bid, even if the relay is down"
+    with scenarios {
+  set_time_limit(5m)
+  relay = each(scenarios.PeerResponse.ok, :down)
+  two_worlds.run(play, except: ["POST /_calls/closing/close_now"], worlds => {
+    Cast { engineer, ann, bo } = bidding()
+    bid(bo, [0, 0, 30, 0, 0])
+    _ = worlds.secretly(owner: ann, outsiders: [bo, engineer], () => {
+      ann.post_call(bidding_call(ann, [10, 60, 0, 5, 0]))
+    })
+
+    scenarios.set_peer("smtp", relay)
+    engineer.send(Server.reminders.send(1))
+    scenarios.wait(1m)
+    expect engineer.post_call(Server.reminders.send(1)).status() == 400
+    engineer.send(Server.people.invite("Cy", "cy@example.com", none))
+    _ = (engineer.send(Server.reminders.last(1)), current(engineer), id_of(engineer, "cy"))
+
+    // A try draws on the scene's random numbers, so one that's still to come would give the worlds
+    // different session tokens.
+    scenarios.set_peer("smtp", :ok)
+    scenarios.wait(2m)
+  })
+}
+
 // Bo has moved to Ann's team by the end, and sees the next round's result.
 test "the bids of a round that was called off are never opened" with scenarios {
   set_time_limit(5m)

@@ -54,7 +54,7 @@ fn remind(engineer: TestClient) {
 }
 
 // Lets the queue run, and returns a name for each mail that has arrived.
-fn mailed(since: Checkpoint) -> List<Text> {
+pub fn mailed(since: Checkpoint) -> List<Text> {
   wait(10s)
   since.outgoing_calls("MAIL").map(call => call.text.cut('@').0.replace("MAIL ", "")).sorted()
 }

@@ -1,12 +1,13 @@
 // Plays generated rounds on the real server, beside a plain model that's written from NOTES.md.
 import calls { CallError }
-import server/scenarios { TestClient, kill, start, wait }
+import server/scenarios { TestClient, checkpoint, kill, start, wait }
 import ./auction { Cast, list_candidates, open_for, prepared }
 import ./bids { bid, pledges_of }
 import ./candidates { current }
 import ./closing
 import ./main { play }
 import ./people { id_of }
+import ./reminders { mailed }
 import ./report { Report }
 import ./results
 import ./seats
@@ -16,7 +17,7 @@ type Who = ann | bo
 
 // Pledges go in steps of 20, so that ties and overspending are both common.
 type Steps = Int where 0 <= it <= 2
-type Action = bid(Who, [Steps; 5]) | extend | let_an_hour_pass | swap_teams | crash
+type Action = bid(Who, [Steps; 5]) | extend | remind | let_an_hour_pass | swap_teams | crash
 type Ending = deadline | close_now | call_off
 data Round { actions: List<Action> where it.size <= 6, ending: Ending }
 type Rounds = List<Round> where 1 <= it.size <= 3
@@ -27,6 +28,7 @@ type Pledges = List<List<Int>>
 data Model {
   is_swapped: Bool = false,  // Ann is on Blue, and Bo is on Red.
   hours_left: Int = 0,
+  has_reminded: Bool = false,  // in this round, and within the hour
   pledges: Pledges = [],
   results: List<(Int, Pledges)> = [],  // by auction number
 }
@@ -51,6 +53,7 @@ test "any run of rounds agrees with a plain model" (rounds: Rounds) with scenari
     for index, round in rounds {
       open_for(cast.engineer, 1h)
       model.hours_left = 1
+      model.has_reminded = false
       model.pledges = List.filled(2, List.filled(5, 0))
       for action in round.actions {
         act(cast, edit model, index + 1, action)
@@ -86,8 +89,16 @@ fn act(cast: Cast, edit model: Model, number: Int, action: Action) {
       expect is_accepted(() => engineer.send(Server.auction.extend(number, later))) == is_open
       if is_open { model.hours_left += 1 }
     }
+    :remind => {
+      (since, is_due) = (checkpoint(), is_open and not model.has_reminded)
+      expect is_accepted(() => engineer.send(Server.reminders.send(number))) == is_due
+      if is_due { model.has_reminded = true }
+      idle = Who.all.filter(who => is_due and model.pledges[model.team_of(who)].sum() == 0)
+      expect mailed(since) == idle.map(who => Text(who.name))
+    }
     :let_an_hour_pass => {
       wait(61m)
+      model.has_reminded = false
       model.hours_left = max(model.hours_left - 1, 0)
     }
     :swap_teams => {
