@@ -18,6 +18,7 @@ import ./bids
 import ./closing
 import ./people
 import ./reminder_mail
+import ./reminders
 import ./routes
 import ./secrecy
 import ./state { database }
@@ -35,13 +36,21 @@ claim never uses private_rows.read_as except [
 
 // Nothing else can even tell whether a team has bid, which covers any export that's added later.
 // secrecy.stet proves that the three exports listed here give nothing away.
-claim never uses state.State.sheet_of except [access.own_sheet, access.team_to_remind, closing.close]
+claim never uses state.State.sheet_of except [
+  access.own_sheet,
+  access.team_to_remind,
+  closing.close,
+]
+
 claim never uses access.own_sheet except [bids.mine, bids.save]
 claim never uses state.State.seal except [bids.save]
 claim never uses closing.close except [closing.close_now, closing.close_when_due]
 
 // Only the mail's queue asks who is to be reminded. It returns nothing, so no reply can tell.
 claim never uses access.team_to_remind except [reminder_mail.send_queued]
+
+// The rules limit a reminder to one an hour by its saved time, so nothing else may queue its mail.
+claim never uses reminder_mail.enqueue except [reminders.Reminder.save]
 
 // An export in another file could otherwise call one of the three on a copy of the data that it
 // has altered or won't save, as a preview of the result would.

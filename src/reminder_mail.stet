@@ -3,29 +3,58 @@ import error
 import json { Json }
 import smtp
 import zone
+import server/backend { Tx }
 import server/jobs
 import server/mail
 import server/members { Members }
 import ./access
 import ./account_mail
 import ./mail_settings { Mailer }
+import ./roles { Role }
 import ./state { database, State }
 
 // Someone who was on a team when the engineer sent this auction a reminder.
 pub data Addressee { person_id: Text, number: Int, sent_at: Moment }
 pub Addressee is Json { is_saved = true }
 
-pub data Outbox {}
+data Outbox {}
 
-pub Outbox is jobs.Queue {
+Outbox is jobs.Queue {
   name = "reminders"
   Value = Addressee
+}
+
+pub fn enqueue(edit tx: Tx, addressee: Addressee) {
+  Outbox {}.add(edit tx, "{addressee.number}", addressee)
 }
 
 data Letter { address: Text, title: Text, team_name: Text, closes_at: Moment }
 
 // The mail that someone is owed now, if any. Each try asks again, so that a late one is still true.
 fn letter_for(db: State, accounts: Members, addressee: Addressee, now: Moment) -> Letter? {
+  spec person_id = addressee.person_id
+  claim if db.is_valid() {
+    (result is not none)
+      == (db.takes_bids(addressee.number, now)
+        and db.reminded.row(addressee.number) == addressee.sent_at
+        and accounts.get(person_id) is some(member)
+        and member.role < Role.engineer.rank()
+        and not member.invited
+        and not member.disabled
+        and db.seats.row(person_id) is some(team_id)
+        and not db.has_bid(team_id))
+  }
+
+  // Nobody is told about a team that isn't theirs, or given a deadline that's wrong or has passed.
+  claim if result is some(letter) {
+    accounts.get(person_id)?.name == letter.address
+      and db.seats.row(person_id) is some(team_id)
+      and db.teams.row(team_id)?.name == letter.team_name
+      and letter.title == db.auction().terms.title
+      and db.auction().stage == :open(letter.closes_at)
+      and now < letter.closes_at
+  }
+
   auction = db.auction()
   :open(closes_at) = auction.stage else return none
   if addressee.number != db.current or now >= closes_at { return none }
@@ -81,7 +110,8 @@ fn message(letter: Letter, sender: smtp.Address, site_url: Href) -> smtp.Mail {
 
       """,
 
-    // An out-of-office reply would tell whoever reads the sender's mailbox that the team hasn't bid.
+    // An out-of-office reply would tell whoever reads the sender's mailbox that the team hasn't
+    // bid.
     headers: [smtp.Header { name: "Auto-Submitted", value: "auto-generated" }],
   }
 }

@@ -5,10 +5,9 @@
 import calls
 import zone
 import server/backend { After, Staff, Tx }
-import server/jobs { Queue }
 import ./account_mail
 import ./auction
-import ./reminder_mail { Addressee, Outbox }
+import ./reminder_mail { Addressee }
 import ./state { State }
 
 // When the last reminder of the auction with this number was sent.
@@ -24,6 +23,12 @@ data Reminder { number: Int }
 
 Reminder is backend.Change {
   fn save(self, _: Staff, edit db: State, edit tx: Tx) {
+    claim succeeds
+      == ((old db).takes_bids(@number, tx.now)
+        and if (old db).reminded.row(@number) is some(earlier) { tx.now - earlier >= 1h })
+    claim if succeeds { db.reminded.row(@number) == tx.now }
+    claim db.differs_only_in_reminded(old db)  // so no bid and no deadline changes
+
     _ = auction.open_auction(db, @number, tx.now)
     if db.reminded.get(@number) is some(sent_at) and tx.now < sent_at + 1h {
       fail calls.invalid(too_soon(sent_at + 1h, tx.now))
@@ -31,7 +36,7 @@ Reminder is backend.Change {
 
     db.reminded.put(@number, tx.now)
     for person_id in db.seats.all().keys() {
-      Outbox {}.add(edit tx, "{@number}", Addressee { person_id, number: @number, sent_at: tx.now })
+      reminder_mail.enqueue(edit tx, Addressee { person_id, number: @number, sent_at: tx.now })
     }
   }
 }

@@ -139,12 +139,23 @@ pub spec fn State.has_pledged(self, team_id: Text, pledges: [Credits]) -> Bool {
   }
 }
 
+// Whether a team has any credits sealed in the current auction.
+pub spec fn State.has_bid(self, team_id: Text) -> Bool {
+  @sealed(team_id) is some(sealed)
+    and sealed.read(private_rows.read_as(team_id)) is some(sheet)
+    and any credits in sheet.pledges { credits != 0 }
+}
+
 pub spec fn State.differs_only_in_sheets(self, other: State) -> Bool {
   identical(self, State { ..other, sheets: @sheets })
 }
 
 pub spec fn State.differs_only_in_sheet(self, was: State, team_id: Text) -> Bool {
   @differs_only_in_sheets(was) and @sheets.differs_only_at(was.sheets, (@current, team_id))
+}
+
+pub spec fn State.differs_only_in_reminded(self, other: State) -> Bool {
+  identical(self, State { ..other, reminded: @reminded })
 }
 
 pub fn State.members_of(self, team_id: Str) -> List<Text> {
