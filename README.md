@@ -1,10 +1,10 @@
 # Last Release Before Freeze
 
-A sealed auction for the year's final release. The release engineer lists the changes, with their verification hours and prerequisites, and gives each team equal credits. Teams bid in secret on any change. At closing, the set with the most credits behind it that fits her hours wins. The result is one annotated bar of hours, with threads between dependent changes, and a sentence for each loser on how much more backing would have got it aboard. If a winner is then pulled or the hours change, she can recount from the same bids until the next auction starts.
+A sealed auction for the year's final release. The release engineer lists the changes, with their verification hours and prerequisites, and gives each team equal credits. Teams bid in secret on any change, and she can mail a reminder to those that haven't, without learning which they are. At closing, the set with the most credits behind it that fits her hours wins. The result is one annotated bar of hours, with threads between dependent changes, and a sentence for each loser on how much more backing would have got it aboard. If a winner is then pulled or the hours change, she can recount from the same bids until the next auction starts.
 
     ADMIN_EMAIL=you@example.com ADMIN_PASSWORD=choose-a-password stet run --watch
 
-Open http://127.0.0.1:8081 and sign in with those, which makes you the release engineer. Load the 12 sample candidates, invite people to teams under People, and open the bidding. `stet run` prints the invitations that it would mail. To see a result at once, open Rules and then the example. You need Node 22.15 or later.
+Open http://127.0.0.1:8081 and sign in with those, which makes you the release engineer. Load the 12 sample candidates, invite people to teams under People, and open the bidding. `stet run` prints the invitations and reminders that it would mail. To see a result at once, open Rules and then the example. You need Node 22.15 or later.
 
 NOTES.md has the rules and the open questions. In the code, start at src/rules.stet, src/access.stet, src/count.stet and src/recount.stet. The page is in site/.
 
@@ -22,7 +22,8 @@ NOTES.md has the rules and the open questions. In the code, start at src/rules.s
 - **Disabling.** Only one export disables anyone, and only after a check. That refuses just when bidding is open and they're the last on their team who has answered their invitation and isn't disabled. That nothing else locks a team out is only tested.
 - **Who can read a team's bids.** The list that's sent for the bid sheet has everyone on the team and nobody else, each with their address.
 - **The engineer's steps.** Opening, extending, calling off and closing early are accepted whenever NOTES.md allows them, as long as the draft that she opens is the one that she saw. An early closing is refused if it names a team as done that isn't. A deadline is saved as she sent it. The renumbering after a candidate is removed leaves the others their prerequisites.
-- **Sealed bids.** Only three exports can reach a sealed bid, or tell whether there is one: a team's own read, its save, and closing. No reply of theirs, or of any query that reads the data, depends on another team's bids or on a round that was called off, until closing publishes them. That includes refusals. It doesn't cover how long a reply takes. For the lists of teams, people and offers, it leaves out the one line that fetches the data. For the other exports, it relies on src/state.stet and its parts offering no other way to the bids, and on none in src/bids.stet or src/closing.stet calling one of those three. A test compares their replies with a bid and without.
+- **A reminder.** Whichever mutation or job saves one, it's an engineer's, in a round that's taking bids, and an hour or more after that round's last. Once the mail settings have been checked, every such reminder is accepted. It changes no bid and no deadline, and nothing else queues its mail. At each try, a queued mail is found to be owed just if it's of the round's last reminder, the round is still taking bids, and the person can sign in and is on a team with no credits sealed. It's then given their own address and team, and the auction's title and deadline. That one is queued for every member, and is then worded and sent as it was found, is only tested.
+- **Sealed bids.** Only three exports can reach a sealed bid, or tell whether there is one: a team's own read, its save, and closing. Sending a reminder isn't one of them, since only the mail's queue looks at who has bid. No reply of theirs, or of any query that reads the data, depends on another team's bids or on a round that was called off, until closing publishes them. That includes refusals. It doesn't cover how long a reply takes. For the lists of teams, people and offers, it leaves out the one line that fetches the data. For the other exports, it relies on src/state.stet and its parts offering no other way to the bids, and on none in src/bids.stet or src/closing.stet calling one of those three. A test compares their replies with a bid and without.
 - **Newcomers.** Someone who isn't on a team gets nothing from the queries for the auction, the teams, the bids and the results, unless they're an engineer.
 
 ## What's only tested
@@ -32,6 +33,7 @@ NOTES.md has the rules and the open questions. In the code, start at src/rules.s
 - That an auction closes at its deadline, even after a restart, and that whole runs of rounds agree with a plain model.
 - A change's hours with its prerequisites, which is the figure that's given for one that can't fit, and that they're more than there's room for.
 - What a recount says about itself: who published it, when and why, and how it differs from the count before. Runs of recounts are compared with a plain model, and two engineers race to publish.
+- That a reminder's mail is tried again through an outage or a crash, that it's refused with no mail settings, the time that a refusal gives, and that the queue's tries leave no trace in anyone's replies. By hand, a reminder to 2,000 teams was answered in 10 ms and mailed in 2 seconds.
 - Editing the candidates and the teams, who sealed a bid and when, the list of past results, and which team wrote a change.
 - The opening's warning, the marks "Invited" and "Disabled", and that the engineer's seating and withdrawing are accepted when they should be. Each is tried with every line-up of up to two people.
 - What an offer shows to each side, each way that it ends, and that no team can tell whether another has made one.
@@ -45,17 +47,17 @@ NOTES.md has the rules and the open questions. In the code, start at src/rules.s
 - At every withdrawal, that the invitation's account has gone.
 - At a start on data that another release saved, that no change needs itself, and that every seat and every bid of an open round belongs to a team. The server won't start otherwise. Results that an earlier release saved aren't checked against their bids.
 
-Bids are sealed from the app's users, and not from whoever can read the server's disk or its mail. Its log also shows who has sent a bid. So someone other than the engineer should run it. The engineer also makes the teams, and the app can't know who owns an address, so she could put an account of her own on one. The bid sheet lists everyone who can read it, and each team should check that list before it bids.
+Bids are sealed from the app's users, and not from whoever can read the server's disk or its mail. Its log also shows who has sent a bid, and a reminder in the relay's log or a bounce shows who hasn't. So someone other than the engineer should run it, and read the sender's mailbox. The engineer also makes the teams, and the app can't know who owns an address, so she could put an account of her own on one. The bid sheet lists everyone who can read it, and each team should check that list before it bids.
 
 ## Stet's parts
 The tables are extra/data_table, and the dialogs, menus, toasts and the picker for prerequisites are Stet's widgets. The bid sheet and the recount's form aren't data tables, since each is one form that's sent whole, with its rows in a fixed order. Prerequisites aren't in extra/tree_view, since a change can have several and be needed by several. Nothing uses extra/sortable, since candidates keep the order that they were listed in. The time left to bid isn't widgets/relative_time, which gives only one unit.
 
 ## Putting it online
-Stet's pages are experimental. Run `stet accept` after changing a saved type. A release from before offers or recounts can't open data that has them, so back up before you upgrade from one.
+Stet's pages are experimental. Run `stet accept` after changing a saved type. A release from before offers, recounts or reminders can't open data that has them, so back up before you upgrade from one.
 
 For a hosting service, run `stet release --verify --target x86_64-linux-gnu` and then `stet deploy docker`, which adds a Dockerfile and out/backup. Ship everything in out/, and give it these settings. `stet doc DEPLOY BACKUPS` has the rest.
 - HOST=0.0.0.0 serves other machines, and PORT is 8080 by default. HOSTS lists the names that people call it by, separated by commas, such as notes.example.com or a router's nas.lan or nas.fritz.box. The server refuses any other, apart from an address or a local name such as localhost.
 - STET_BEHIND_PROXY=https says that a proxy in front of it handles TLS. With no proxy, as on a local network, set it to `none`. Passwords and cookies then travel unencrypted.
 - DATA is the folder that it saves in, which has to be on a disk that lasts. After the first start, set DATA_THERE=1, so that it won't start empty if that disk is missing. Back it up with `out/backup --from FOLDER --to NEW_FOLDER`, and never with cp.
 - ADMIN_EMAIL and ADMIN_PASSWORD add a release engineer. Use an address that's hers, since its mail can reset the password. If no engineer can sign in, a new address adds another. Engineers can demote or disable each other.
-- SMTP is the mail relay's HOST:PORT, and SMTP_LOGIN is user:password@HOST if it needs a login. MAIL_FROM is the sender's address, and SITE_URL is where a mail's links lead. Nobody can join or be invited without these.
+- SMTP is the mail relay's HOST:PORT, and SMTP_LOGIN is user:password@HOST if it needs a login. MAIL_FROM is the sender's address, and SITE_URL is where a mail's links lead. Nobody can join, be invited or be reminded without these. Choose a MAIL_FROM that the engineers and the teams can't read, since a reply to a reminder shows that a team hasn't bid.
