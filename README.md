@@ -9,27 +9,61 @@ Open http://127.0.0.1:8081 and sign in with those, which makes you the release e
 NOTES.md has the rules and the open questions. In the code, start at src/rules.stet, src/access.stet, src/count.stet and src/recount.stet. The page is in site/.
 
 ## What's proved
-`stet prove` shows these for every input, of calls that don't panic. It takes Stet's store, its sign-in and its check for an edit that's out of date on trust. The proofs stop at the server's replies.
+`stet prove` shows the rules below for every input. They share these limits:
 
-- **A bid.** One is accepted if it's from a team's member before the deadline, lists the candidates, is within the team's credits, and wasn't overtaken by a teammate's. No other is. It's sealed as it was sent, under the sender's team, and nothing else changes. During bidding, that's what the team is shown.
-- **Closing.** Whichever mutation or job closes an auction, the result lists the teams, each with the pledges that it sealed for that round, or zeros if it sealed none. The winners are the count of those. Today's closing leaves no bid out and counts none twice.
-- **The count.** The winners fit the hours and have all their prerequisites. In a recount they also have every verified change and no pulled one, and go by that recount's hours. No other such set has more credits, and a tie goes by the published rule.
-- **Each loser's sentence.** In the original and in each recount, that many more credits on it would put it aboard, and any fewer wouldn't. The other winners would then change by just the changes that it names. It's only said to have lost a tie if that set has as many credits as the winners. One that's given no figure in credits loses with any backing. It's told first if it was pulled, and next of just the pulled changes that it needs, however indirectly.
-- **A recount.** A preview is given just when the current auction has closed, she began from its latest count, and her marks can stand: none is both pulled and verified, and the verified changes are aboard in that count, have verified prerequisites and fit. Such marks always leave a set that can win. Publishing is accepted on the same terms if a mark or figure differs, and saves the count that a preview of those entries reports, with her reason. That the page sends the entries that it previewed is only tested.
-- **The rest of the report.** The auction's screen and Results are sent the latest count, and each count can be read by its number. Each change has that count's fate, mark and hours, its total and its backers, the largest first. A team pays what it pledged on the winners and the rest is unspent, and the bills add up to the winners' credits.
-- **Every mutation and job keeps these rules.** A team never pledges more than the credits that each is given. Only its own members change its bids or say that it's done, and only before the deadline. Once bidding opens, the terms don't change. Until it ends, the teams don't change, nobody leaves one unless their account has gone, as a withdrawn invitation's has, and the engineer can only add someone to one that's empty or has only unanswered invitations. Every seat is on a team that exists. A result never changes, and nor does a published recount. Only the engineer adds one, to the current auction once it has closed, and it's the count of the bids that were saved at closing.
-- **Joining a team.** Unless the engineer seats them, a person only joins by their own call, and only a team that has made them an offer. Only a team's members make its offers, each in their own name, and no other team can end one. Accepting one ends all the others. That an open offer can be accepted is only tested.
-- **Disabling.** Only one export disables anyone, and only after a check. That refuses just when bidding is open and they're the last on their team who has answered their invitation and isn't disabled. That nothing else locks a team out is only tested.
-- **Who can read a team's bids.** The list that's sent for the bid sheet has everyone on the team and nobody else, each with their address.
-- **The engineer's steps.** Opening, extending, calling off and closing early are accepted whenever NOTES.md allows them, as long as the draft that she opens is the one that she saw. An early closing is refused if it names a team as done that isn't. A deadline is saved as she sent it. The renumbering after a candidate is removed leaves the others their prerequisites.
-- **A reminder.** Whichever mutation or job saves one, it's an engineer's, in a round that's taking bids, and an hour or more after that round's last. Once the mail settings have been checked, every such reminder is accepted. It changes no bid and no deadline, and nothing else queues its mail. At each try, a queued mail is found to be owed just if it's of the round's last reminder, the round is still taking bids, and the person can sign in and is on a team with no credits sealed. It's then given their own address and team, and the auction's title and deadline. That one is queued for every member, and is then worded and sent as it was found, is only tested.
-- **Sealed bids.** Only three exports can reach a sealed bid, or tell whether there is one: a team's own read, its save, and closing. Sending a reminder isn't one of them, since only the mail's queue looks at who has bid. No reply of theirs, or of any query that reads the data, depends on another team's bids or on a round that was called off, until closing publishes them. That includes refusals. It doesn't cover how long a reply takes. For the lists of teams, people and offers, it leaves out the one line that fetches the data. For the other exports, it relies on src/state.stet and its parts offering no other way to the bids, and on none in src/bids.stet or src/closing.stet calling one of those three. A test compares their replies with a bid and without.
-- **Newcomers.** Someone who isn't on a team gets nothing from the queries for the auction, the teams, the bids and the results, unless they're an engineer.
+- They're about the server, and calls that don't panic. The page is only tested.
+- They trust Stet's store, its sign-in, and its check for an edit that's out of date.
+- "Accepted" means that the step's own checks let it through. The checks under "What's checked as it runs", or the server's time limit, could still stop it being saved. That they let a valid step through is only tested.
+- They're about accounts, and not people. A second account of the engineer's counts as an ordinary member (see "Who can still see the bids").
+
+**Bidding**
+- A bid is accepted just when a team's member sends it before the deadline, it lists the candidates, the team can afford it, and no teammate has saved another meanwhile.
+- It's sealed as it was sent, under the sender's team, and nothing else changes. During bidding, the team is shown just what it sealed.
+- A team never pledges more than its credits. Only its own members change its bids or say that it's done, and only before the deadline.
+- Once bidding opens, the candidates, the hours and the credits never change.
+- Opening, extending, calling off and closing early are accepted whenever NOTES.md allows them. A deadline is saved as the engineer sent it. An early closing is refused if it names a team as done that isn't.
+- The renumbering after a candidate is removed leaves the others their prerequisites.
+
+**Secrecy**
+- Only three calls can reach a sealed bid, or tell whether there is one: a team's read of its own, its save, and closing. That src/state.stet offers no other way in, and that nothing in src/bids.stet or src/closing.stet reuses one of the three, is only tested.
+- Until closing, no reply to those three or to any query depends on another team's bids, even if it's a refusal. No reply to them ever depends on the bids of a round that was called off. How long a reply or a mail takes isn't covered.
+- The checks at each save and the reminders' queue also look at bids. That they give nothing away is only tested.
+- The bid sheet's list of readers has everyone on the team and nobody else, each with their address.
+- Someone who isn't on a team gets nothing about the auction, the teams, the bids or the results, unless they're an engineer.
+- For the lists of teams, people and offers, these proofs leave out the one line that fetches the data.
+
+**The result**
+- A result lists every team once, with the bids that it sealed in that round, or zeros if it sealed none. The winners are counted from those. A result never changes.
+- The winners fit the hours and have all their prerequisites. No other such set has more credits, and a tie goes by the published rule.
+- A loser's figure is exact. With the other bids unchanged, that many more credits would put it aboard, and any fewer wouldn't. The other winners would then differ by just the changes that its sentence names. It's only said to have lost a tie if the two sets have equal credits.
+- A loser that's given no such figure loses with any backing. If it was pulled, it's told that. Otherwise it's told of every pulled change that it needs, however indirectly.
+- Each change is reported with its fate, mark, hours and total, and its backers, the largest first.
+- A team pays what it pledged on the winners, and the rest is unspent. The bills add up to the winners' credits.
+
+**Recounts**
+- Only an engineer publishes one, from closing until the next auction starts. It counts the bids that were saved at closing, and never changes.
+- Its winners include every verified change and no pulled one. Within that, the rules above for winners, losers and bills hold, by the recount's own hours.
+- A preview is given just when the current auction has closed, she began from its latest count, and her marks can stand. They can if no change is both pulled and verified, and the verified ones are aboard in that count, have verified prerequisites and fit. Such marks always leave a set that can win.
+- Publishing is accepted on the same terms, if a mark or figure differs. It saves her reason, and the count that a preview of those entries gives.
+- The auction's screen and its page under Results get the latest count, and each earlier one can be read by its number.
+
+**Teams**
+- During bidding, the teams don't change, and nobody leaves one unless their account has gone, as when an invitation is withdrawn. The engineer can then only add to a team that's empty or has only unanswered invitations.
+- Unless the engineer seats them, a person only joins by their own choice, and only a team that has made them an offer. Accepting one ends their other offers. That an open offer can be accepted is only tested.
+- Only a team's members make its offers, each in their own name, and no other team can end one.
+- Nobody is on a team that doesn't exist.
+- During bidding, a team's last member who can sign in can't be disabled. That rule refuses nobody else. That nothing else locks a team out is only tested.
+
+**Reminders**
+- Only an engineer sends one, while bidding is open, and an hour or more after that round's last. Every such reminder is accepted, once the mail settings have been checked.
+- A reminder changes no bid and no deadline, and nothing else queues its mail.
+- At each try, the server decides afresh whether a mail is owed. One is owed just when the round is still taking bids, no later reminder has replaced it, and the person can sign in and is on a team with no credits sealed. The address, team, title and deadline that it finds are the right ones.
+- The mailing itself is only tested: that every member is considered, that only those who are owed a mail get one, and its words. The hourly limit is on her reminders, and not on the mail, which can arrive twice after a crash or a lost reply from the relay.
 
 ## What's only tested
 `stet test --scripts` covers the rest, mostly with the real page against the real server.
 
-- Everything on the page, including the bar, the words of each sentence and of the tie rule, that a bid is sent as it was typed and only then called sealed, and that an opening or an early closing is checked against what the engineer was shown.
+- Everything on the page, including the bar, the words of each sentence and of the tie rule, that a bid is sent as it was typed and only then called sealed, that a recount is published with the entries that were previewed, and that an opening or an early closing is checked against what the engineer was shown.
 - That an auction closes at its deadline, even after a restart, and that whole runs of rounds agree with a plain model.
 - A change's hours with its prerequisites, which is the figure that's given for one that can't fit, and that they're more than there's room for.
 - What a recount says about itself: who published it, when and why, and how it differs from the count before. Runs of recounts are compared with a plain model, and two engineers race to publish.
@@ -47,7 +81,10 @@ NOTES.md has the rules and the open questions. In the code, start at src/rules.s
 - At every withdrawal, that the invitation's account has gone.
 - At a start on data that another release saved, that no change needs itself, and that every seat and every bid of an open round belongs to a team. The server won't start otherwise. Results that an earlier release saved aren't checked against their bids.
 
-Bids are sealed from the app's users, and not from whoever can read the server's disk or its mail. Its log also shows who has sent a bid, and a reminder in the relay's log or a bounce shows who hasn't. So someone other than the engineer should run it, and read the sender's mailbox. The engineer also makes the teams, and the app can't know who owns an address, so she could put an account of her own on one. The bid sheet lists everyone who can read it, and each team should check that list before it bids.
+## Who can still see the bids
+Bids are sealed from the app's users, and not from whoever can read the server's disk or its mail. Its log also shows who has sent a bid, and a reminder in the relay's log or a bounce shows who hasn't. So someone other than the engineer should run it, and read the sender's mailbox. If the relay is slow, she can also tell how many reminders it has to send by timing a mail to herself.
+
+The engineer also makes the teams, and the app can't know who owns an address, so she could put an account of her own on one. The bid sheet lists everyone who can read it now, and each team should check that list before it bids. Anyone who is marked "Invited" or "Disabled" there, or has an open offer under Teams, may be able to read and change the bids later.
 
 ## Stet's parts
 The tables are extra/data_table, and the dialogs, menus, toasts and the picker for prerequisites are Stet's widgets. The bid sheet and the recount's form aren't data tables, since each is one form that's sent whole, with its rows in a fixed order. Prerequisites aren't in extra/tree_view, since a change can have several and be needed by several. Nothing uses extra/sortable, since candidates keep the order that they were listed in. The time left to bid isn't widgets/relative_time, which gives only one unit.
