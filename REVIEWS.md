@@ -20,3 +20,28 @@ Each of these was seen. The worst come first.
 6. **Previewing a recount makes its entries easy to lose.** She pulled Gift cards, set 30 hours, pressed Preview, opened Rules and went Back. The form was unmarked and at 40 hours, with no warning. A reload does the same. If she hasn't pressed Preview, Back keeps both entries.
 7. **A refusal can name a time when no reminder can be sent.** With bidding closing at 9:44, a second press at 9:14 was told "Another can't be sent for 60 minutes, until 10:14 AM UTC."
 8. **A reminder can arrive twice.** When the relay took each mail and hung up before confirming it, everyone got two, with the same Message-ID.
+
+## 2027-01-09, at 0c8ecca
+**One bug found.** This review looked where the last one didn't.
+
+Tried on the built server, with a local relay and Chromium:
+- Long lists: 26 and 304 teams, 65 people and 120 recounts.
+- An upgrade in the middle of bidding, on data that 13ec227 saved, which kept the result and the sealed bids. Each data file cut short, which was logged whenever a save was lost. A second server on the same data, which waited.
+- The engineer's forms: the picker for prerequisites, a loop of them, odd hours, removing from a sorted list, two engineers in one form, a team that leaves the invitation's choices, and deadlines in the years 9999 and 20270.
+- Open screens as a round is called off or closed, as their reader is taken off a team, and as another tab signs out. Going back and forth in a recount, and made-up addresses of results.
+- Accounts: joining with an invited address, inviting twice, a changed password, and restarts with a member's address as ADMIN_EMAIL.
+
+### Bug
+1. **With more than 25 teams, "What each team pays" leaves the rest out, and doesn't say so.**
+   - **Input:** Load the samples, and add "Team 5" to "Team 26". Checkout seals 10 on Refund rounding fix, and Team 26 seals 60 on Dark mode. Close the bidding, and open the result as a member of Team 26.
+   - **Right answer:** All 26 teams have a bill, and Team 26's says that it pledged 60, pays 60 and has 40 unspent. README.md says that a result lists every team once, and that the bills add up to the winners' credits. Nothing limits the number of teams.
+   - **What it did:** The table ended at Team 25, with no count of rows and no way to a next page. Its Pays column added up to 10, under a summary that said the winners were backed by 70. /results/1 had 25 rows too, and so did a result with 304 teams. Sorting by Pays, largest first, brought Team 26 in and dropped Team 25. The server's reply did have Team 26's bill.
+
+### For the owner to decide
+Each of these was seen. The worst come first.
+
+1. **A prerequisite that's typed and not picked is dropped without warning.** She added "Dark mode for tablets", typed "Dark mode" in full under Prerequisites, pressed Tab and then Save. The field still showed those words, but the change was saved with no prerequisite. Unless she notices that in the list, it can win alone, and once bidding opens she can only mend it by calling the round off. Should Save stop while that field has text?
+2. **One wrong click under People can cost the round.** During bidding, she chose "Put on Platform", which was empty, on the wrong person's row. It asked for no confirmation. She then couldn't take him off, disable him or invite the right person, so Platform's credits were his unless she called the round off. That follows from rules 5 and 12. Should she be asked first?
+3. **An outage across the deadline can't be made up.** The server was down from before the deadline until after it. On its return it closed the auction and opened every bid, so she had no chance to extend for teams that couldn't seal theirs. The result's closing time was the restart's, and not the deadline. Is that wanted?
+4. **An invitation doesn't say what it's for.** Its subject is "You're invited", and it has only a link, how long that lasts, and "If you didn't expect this email, ignore it." It doesn't name the app, the auction, the team or the engineer. Someone who ignores it gets no reminder either.
+5. **Disabling an invited person ends their link, and enabling them doesn't bring it back.** The link then said that it had been used or had expired. The engineer isn't told to invite them again.
