@@ -211,3 +211,48 @@ test "either of a pair that an earlier release saved can keep its title, or take
   check_title_is_free(pair, "second", each("top", "Other"))
   expect check_title_is_free(pair, "second", "Top") fails e and e.field == "title"
 }
+
+// ## Prerequisites that are typed and not picked
+
+fn has_refused_prerequisites(tab: BrowserTab) -> Bool {
+  tab.texts(css(".field-error")) == ["Pick a change from the list, or clear this text."]
+    and tab.attribute("Prerequisites", "aria-invalid") == "true"
+}
+
+test "a new change isn't saved until the prerequisite that was typed is picked" with test_tabs {
+  play(() => {
+    engineer = shop().engineer
+    tab = engineer.open_tab("/")
+    add_by_form(tab, "Dark mode for tablets", 2)
+    tab.type("Prerequisites", "Dark mode")
+    tab.press("tab")
+    tab.click("Save")
+    expect current(engineer).candidates.size == 12 and has_refused_prerequisites(tab)
+    expect ["Title", "Hours to verify", "Prerequisites"].map(field => tab.value(field))
+      == ["Dark mode for tablets", "2", "Dark mode"]
+
+    tab.press_in("Prerequisites", "down")
+    tab.click(role(:option, "Dark mode"))
+    expect tab.count(css(".field-error")) == 0
+    tab.click("Save")
+    added = copy current(engineer).candidates[12]
+    expect (added.number, added.total_hours) == (13, 9) and added.needs == [12]
+  })
+}
+
+test "an edit isn't saved while Prerequisites holds text, and spaces don't count" with test_tabs {
+  play(() => {
+    engineer = shop().engineer
+    tab = engineer.open_tab("/")
+    tab.click("Edit Gift cards")
+    tab.type("Hours to verify", "9")
+    tab.type("Prerequisites", "pay")
+    tab.click("Save")
+    expect current(engineer).candidates[3].hours == 8 and has_refused_prerequisites(tab)
+
+    tab.type("Prerequisites", "  ")
+    tab.click("Save")
+    edited = copy current(engineer).candidates[3]
+    expect edited.hours == 9 and edited.needs == [1]
+  })
+}
