@@ -256,3 +256,56 @@ test "an edit isn't saved while Prerequisites holds text, and spaces don't count
     expect edited.hours == 9 and edited.needs == [1]
   })
 }
+
+// These are a whole title, part of several, one that Gift cards already needs, none, and spaces.
+const typings: List<Text> = ["Dark mode", "ar", "Ledger schema migration", " zz ", " \u{a0}"]
+
+type Move = pick | pick_and_retype | dismiss_list | erase | remove_chip | leave
+
+fn make_move(tab: BrowserTab, move: Move, typed: Str) {
+  match move {
+    :pick | :pick_and_retype => {
+      tab.press("down")
+      if tab.texts(role(:option)).has("Dark mode") { tab.click(role(:option, "Dark mode")) }
+      if move is :pick_and_retype { tab.type("Prerequisites", typed) }
+    }
+    :dismiss_list => if tab.attribute("Prerequisites", "aria-expanded") == "true" {
+      tab.press("escape")
+    }
+    :erase => for _ in typed.chars { tab.press("backspace") }
+    :remove_chip => for title in chips(tab) { tab.press_in("Remove: {title}", "enter") }
+    :leave => tab.press("tab")
+  }
+}
+
+fn chips(tab: BrowserTab) -> List<Text> {
+  tab.texts(css(".chip")).map(chip => Text(chip.replace("×", "").trim()))
+}
+
+// This goes by what's on the screen, and not by what the page remembers of it.
+test "whatever is done under Prerequisites, a change is saved with just those that its form shows"
+    with test_tabs {
+  set_time_limit(2m)
+  (is_new, typed) = (each(false, true), typings[each(0..typings.size)])
+  move = Move.all[each(0..Move.all.size)]
+  play(() => {
+    engineer = signed_in("engineer")
+    engineer.send(Server.samples.load())
+    (tab, before) = (engineer.open_tab("/"), current(engineer).candidates)
+    if is_new { add_by_form(tab, "New", 1) } else { tab.click("Edit Gift cards") }
+    tab.type("Prerequisites", typed)
+    make_move(tab, move, typed)
+
+    (shown, has_text) = (chips(tab), not tab.value("Prerequisites").is_blank())
+    tab.press_in("Title", "enter")
+    if has_text {
+      expect current(engineer).candidates == before and has_refused_prerequisites(tab)
+      tab.type("Prerequisites", "")
+      tab.press_in("Title", "enter")
+    }
+
+    after = copy current(engineer).candidates
+    needs = after[if is_new { 12 } else { 3 }].needs.map(number => Text(after[number - 1].title))
+    expect needs.sorted() == shown.sorted() and not tab.is_visible("Save")
+  })
+}
