@@ -32,6 +32,7 @@ The auction:
 18. A round has at most one reminder an hour. Only an engineer sends it, and only while bidding is open.
 19. A reminder changes no bid and no deadline.
 20. Only a team's own members learn whether it was reminded. By rule 1, the engineer is told that the reminder is on its way, but never to whom, to how many, or whether any mail was needed or arrived.
+21. A change is never saved without a prerequisite that its form shows.
 
 ## Other rules that a user would notice
 - An auction opens only with a candidate, two teams and a deadline that's still to come. The opening warns of each team where nobody can sign in, but she may go on.
@@ -46,6 +47,7 @@ The auction:
 - Hours and credits are whole numbers, up to 9,999 and 100,000.
 - A change's number is its place in the list, and moves up if an earlier one is removed.
 - Adding or renaming a candidate to another's title in the same auction is refused at the title's field. Titles are compared as teams' names are, ignoring case and the spaces at their ends. A pair that was saved before this rule can stay, and can be edited, opened and bid on.
+- While Prerequisites holds text that hasn't been picked, other than spaces, adding or editing a candidate is refused at that field, and all her entries stay.
 - A change can't be removed while another needs it. One that can't fit may be listed, and bidders are warned.
 - The team that wrote a change gives it its color, and has no bearing on the count. There are eight colors, so further teams share them.
 - A person is on at most one team. A team's addresses are shown only to it and to the engineer, apart from an asker's in an offer.

@@ -40,6 +40,7 @@ hgroup { overflow-wrap: anywhere }
 .prose { max-width: 44rem }
 .pair { --column-width: 9rem; --gap: 1rem }
 .short { max-width: 28rem }
+.multi-select .field-error { flex-basis: 100%; padding-inline: .4rem }
 .own-name { max-width: 12rem; overflow: hidden; text-overflow: ellipsis; white-space: nowrap }
 
 /* The look would cut an address short, and people go by those to tell who is who. */

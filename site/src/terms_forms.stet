@@ -116,10 +116,15 @@ view CandidateFields(edit draft: Draft<Details>, overview: Overview, own_id: Str
   </div>
   <div>
     <label for="prerequisites">"Prerequisites"</label>
+    // The form only heeds a `form-problem` on a field that it reads, which `form-part` makes this.
     <combobox.MultiSelect
       id="prerequisites"
       chosen={@chosen}
       options={@others.filter(option => text_search.contains(option.label, @search))}
+      form-part={edit @draft.needs}
+      form-problem={
+        if not @search.is_blank() { "Pick a change from the list, or clear this text." }
+      }
       on.search={@search = value}
       on.change={@draft.needs.set(value.map(option => option.value))}
     />
