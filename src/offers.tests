@@ -4,7 +4,7 @@ import test_tabs { css }
 import server/scenarios { TestClient, becomes_true, kill, start }
 import ./account { joined }
 import ./auction { open_for }
-import ./bids { teammate_of }
+import ./bids { pledges_of, teammate_of }
 import ./candidates { current }
 import ./closing
 import ./main { play }
@@ -58,6 +58,23 @@ test "a team's last bidder can only be disabled once an offer has been accepted"
     expect disable(engineer, "cy") fails e and e.message == mobile_needs_them
     engineer.send(Server.auction.call_off(1))
     disable(engineer, "cy")
+  })
+}
+
+test "a disabling that's refused ends no offer, and one that works does" {
+  is_bidding = each(true, false)
+  play(() => {
+    Shop { engineer, bo, cy, .. } = shop()
+    if is_bidding { open_for(engineer, 1h) }
+    offer(bo, "cy")
+    if is_bidding {
+      expect disable(engineer, "bo") fails e and e.message == mobile_needs_them
+      cy.send(accepting(cy))
+      expect team_name(cy) == "Mobile"
+    } else {
+      disable(engineer, "bo")
+      expect offers_to(cy).is_empty()
+    }
   })
 }
 
@@ -140,7 +157,7 @@ test "an offer to someone who is invited ends if they're seated by an invitation
   })
 }
 
-test "an offer outlasts a second asking, its asker's being disabled, and moves that change nothing" {
+test "an offer outlasts a second asking, and steps that change nothing" {
   play(() => {
     Shop { engineer, ann, cy, .. } = shop()
     offer(ann, "cy")
@@ -149,7 +166,7 @@ test "an offer outlasts a second asking, its asker's being disabled, and moves t
     engineer.send(Server.people.set_role(id_of(engineer, "cy"), :member))
     engineer.send(Server.seats.assign(id_of(engineer, "ann"), team_id(ann, "Checkout")))
     engineer.send(Server.seats.assign(id_of(engineer, "di"), none))
-    disable(engineer, "ann")
+    engineer.send(Server.people.set_disabled(id_of(engineer, "ann"), false))
     expect cy.send(Server.offers.received()).map(it => it.asker) == ["ann"]
   })
 }
@@ -238,6 +255,35 @@ test "one offer is declined, one is taken back, and the engineer's seating ends 
     engineer.send(Server.seats.assign(id_of(engineer, "cy"), team_id(ann, "Platform")))
     expect becomes_true(5s, () => not checkout.is_visible("Open offers"))
     expect team_name(cy) == "Platform" and offers_to(cy).is_empty()
+  })
+}
+
+test "disabling someone ends their offers for good, and leaves their teammate's" with test_tabs {
+  play(() => {
+    Shop { engineer, ann, bo, cy, .. } = shop()
+    ((al, al_id), _) = (invited("al", team_id(ann, "Checkout")), joined("di"))
+    open_for(engineer, 1h)
+    offer(al, "cy")
+    offer(ann, "di")
+    offer(bo, "cy")
+    bid_on_first_sample(ann, 50)
+    (waiting, late) = (cy.open_tab("/"), accepting(cy))
+    disable(engineer, "al")
+    expect cy.send(late) fails e and e.message == "That offer is no longer open."
+    expect becomes_true(5s, () => {
+      waiting.texts(css(".offers li div")) == ["Mobile Asked by bo, bo@example.com"]
+    })
+
+    expect ann.open_tab("/teams").texts(css(".offers li div")) == ["di di@example.com"]
+    expect team_name(cy) is none and pledges_of(ann)[0] == 50
+
+    engineer.send(Server.people.set_disabled(al_id, false))
+    kill()
+    start([])
+    expect offers_to(cy) == ["Mobile"]
+    offer(ann, "cy")
+    cy.send(accepting(cy))
+    expect team_name(cy) == "Checkout"
   })
 }
 
