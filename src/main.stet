@@ -63,8 +63,10 @@ claim never uses closing.close_now except [closing.add_routes]
 claim never uses members.remove_account except [members.withdraw_invitation]
 claim never uses members.set_password
 
-// The rules can't see who is disabled, so the one export that may do it has a claim of its own.
+// The rules can't see whom a change disables or enables, so the one export that may do either has
+// claims of its own.
 claim never uses members.disable except [people.set_disabled]
+claim never uses members.enable except [people.set_disabled]
 
 fn main() {
   system.private_file_modes()  // so that this machine's other users can't read what it saves

@@ -1,8 +1,11 @@
 import calls { ExportCall }
 import tasks
 import test_tabs { css }
-import server/scenarios { TestClient, becomes_true, kill, start }
-import ./account { joined }
+import server/members
+import server/rules
+import server/saved_state
+import server/scenarios { TestClient, becomes_true, kill, main_host, start }
+import ./account { joined, signed_in }
 import ./auction { open_for }
 import ./bids { pledges_of, teammate_of }
 import ./candidates { current }
@@ -10,6 +13,7 @@ import ./closing
 import ./main { play }
 import ./people { id_of, invitation, invited }
 import ./seats { Shop, bid_on_first_sample, disable, mobile_needs_them, shop, team_id }
+import ./state
 import ./teams
 
 with scenarios
@@ -105,6 +109,7 @@ table Ending     | spares_mobile: Bool {
   team_removed   | true
   asker_moved    | true
   asker_unseated | true
+  asker_disabled | true
   joined_mobile  | false
   seated         | false
   made_engineer  | false
@@ -125,12 +130,15 @@ test "an offer that has ended can't be accepted, even if its person is waiting a
       :team_removed => engineer.send(Server.teams.remove(Seen.of(checkout)))
       :asker_moved => engineer.send(Server.seats.assign(ann_id, team_id(bo, "Platform")))
       :asker_unseated => engineer.send(Server.seats.assign(ann_id, none))
+      :asker_disabled => disable(engineer, "ann")
       :joined_mobile => cy.send(accepting(cy, at: 1))
       :seated => engineer.send(Server.seats.assign(cy_id, team_id(bo, "Platform")))
       :made_engineer => engineer.send(Server.people.set_role(cy_id, :engineer))
     }
 
-    expect offers_from(ann).is_empty() and offers_from(bo).has("cy") == ending.spares_mobile
+    engineer.send(Server.people.set_disabled(ann_id, false))
+    expect offers_from(signed_in("ann")).is_empty()
+    expect offers_from(bo).has("cy") == ending.spares_mobile
     if not ending.spares_mobile {
       engineer.send(Server.people.set_role(cy_id, :member))
       engineer.send(Server.seats.assign(cy_id, none))
@@ -198,6 +206,69 @@ test "two acceptances and a taking back race, and only one of them ends Checkout
       expect team_name(cy) == (if worked[0] { "Checkout" } else { "Mobile" })
       expect offers_from(ann).is_empty() and offers_from(bo).is_empty()
     })
+  })
+}
+
+test "accepting and making offers race with the asker's being disabled, and none is left open" {
+  play(() => {
+    simulate(only: [], () => {
+      Shop { engineer, ann, cy, .. } = shop()
+      _ = joined("di")
+      offer(ann, "cy")
+      ann_id = id_of(engineer, "ann")
+      sent = [
+        (cy, accepting(cy)),
+        (engineer, Server.people.set_disabled(ann_id, true)),
+        (ann, Server.seats.add_colleague("di@example.com")),
+      ]
+      statuses = tasks.map_index(3, at => sent[at].0.post_call(sent[at].1).status())
+      expect statuses[0] == (if team_name(cy) == "Checkout" { 200 } else { 404 })
+      expect statuses[1] == 200
+      engineer.send(Server.people.set_disabled(ann_id, false))
+      expect offers_from(signed_in("ann")).is_empty()
+    })
+  })
+}
+
+// Restarts the server on data like an earlier release's, which left a disabled person's offers.
+fn disable_and_keep_offers(person_id: Str) {
+  kill()
+  main_host().run_function(() => {
+    with saved_state.Store = database.open_in("data", state.store_options) {
+      database.change(rules.no_caller(), (_, tx) => {
+        members.disable(edit tx, person_id, members.allowed_by_app(), database)
+      })
+
+      database.close()
+    }
+  })
+
+  start([])
+}
+
+test "an offer that an earlier release kept for a disabled asker has ended, and can be made again" {
+  is_enabled_again = each(false, true)
+  play(() => {
+    Shop { engineer, ann, bo, cy, .. } = shop()
+    (al, al_id) = invited("al", team_id(ann, "Checkout"))
+    offer(al, "cy")
+    offer(bo, "cy")
+    late = accepting(cy)
+    disable_and_keep_offers(al_id)
+    if is_enabled_again { engineer.send(Server.people.set_disabled(al_id, false)) }
+    for (client, call) in [
+      (cy, late),
+      (cy, Server.offers.decline(team_id(ann, "Checkout"))),
+      (ann, Server.offers.take_back(id_of(engineer, "cy"))),
+    ] {
+      expect client.send(call) fails e and e.message == "That offer is no longer open."
+    }
+
+    expect offers_to(cy) == ["Mobile"] and offers_from(ann).is_empty()
+    offer(ann, "cy")
+    expect cy.send(Server.offers.received()).map(it => it.asker) == ["ann", "bo"]
+    cy.send(accepting(cy))
+    expect team_name(cy) == "Checkout"
   })
 }
 

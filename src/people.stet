@@ -114,6 +114,18 @@ export mutation set_disabled(
     seats.check_can_be_spared(old db, (old tx).members, disabled) returned _
   }
 
+  // If they're disabled before or after, their offers end. No other offer changes.
+  claim if succeeds {
+    every key: (Text, Text) {
+      is_theirs = (old db).offers.row(key) == id and (old db).seats.row(id) == key.1
+      if is_theirs and (is_disabled or (old tx).members.get(id)?.disabled == true) {
+        db.offers.row(key) is none
+      } else {
+        db.offers.row(key) == (old db).offers.row(key)
+      }
+    }
+  }
+
   if is_disabled {
     seats.check_can_be_spared(db, tx.members, id)
     members.disable(edit tx, id, members.as_staff(staff), database)

@@ -32,6 +32,16 @@ pub State is saved_state.Stored {
     kept_own_choice = tx.keeps_rule("only the engineer seats someone else", own_choice)
     proved require kept_own_choice
 
+    asker_enabled = seats.all_changes(before.seats, (id, _, to) => {
+      some(team_id) = to else return true
+      actor.is_engineer
+        or (before.offers.get((id, team_id)) is some(asker_id)
+          and tx.members.get(asker_id)?.disabled != true)
+    })
+
+    kept_asker_enabled = tx.keeps_rule("nobody joins by a disabled person's offer", asker_enabled)
+    proved require kept_asker_enabled
+
     // `may_move` goes by the accounts, and relies on an answered invitation staying answered.
     // This one goes by the bids themselves.
     no_new_readers = seats.all_changes(before.seats, (_, _, to) => {

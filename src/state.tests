@@ -77,6 +77,22 @@ test "a newcomer can take a seat that was offered, and a member can't move anyon
   expect not is_allowed(stage, each("ann", "cy"), db => db.seats.remove("bo"))
 }
 
+test "nobody joins by an offer from someone who is disabled" {
+  (stage, is_disabled) = (each(Stage.draft, bidding), each(false, true))
+  var before = sample_state(stage), tx = saved_state.fake_tx("cy", noon)
+  asker = password_reset.invite(edit tx, "al@example.com", members.allowed_by_app(), database)
+  if is_disabled {
+    members.disable(edit tx, asker.id, members.allowed_by_app(), database)
+  }
+
+  before.seats.put(asker.id, "red")
+  before.offers.put(("cy", "red"), asker.id)
+  var after = copy before
+  move_in(edit after, "cy", "red")
+  saved_state.run_rules(before, after, edit tx)
+  expect (tx.broken_rule is none) == not is_disabled
+}
+
 test "only a team's members make its offers, and no other team ends them" {
   expect is_allowed(bidding, "ann", db => db.offers.put(("cy", "red"), "ann"))
   expect not is_allowed(
