@@ -33,6 +33,7 @@ The auction:
 19. A reminder changes no bid and no deadline.
 20. Only a team's own members learn whether it was reminded. By rule 1, the engineer is told that the reminder is on its way, but never to whom, to how many, or whether any mail was needed or arrived.
 21. A change is never saved without a prerequisite that its form shows.
+22. Nobody joins a team through an offer from someone who is disabled.
 
 ## Other rules that a user would notice
 - An auction opens only with a candidate, two teams and a deadline that's still to come. The opening warns of each team where nobody can sign in, but she may go on.
@@ -54,7 +55,7 @@ The auction:
 - A waiting person sees each offer, with the team's name and the asker's name and address, and accepts or declines it. That works at every stage. Several teams may ask one person, and if a team asks twice, its first offer stands.
 - A team sees its own open offers, and any member can take one back. Answering or taking back an offer that has ended is refused.
 - Joining a team in any way, becoming an engineer or having their invitation withdrawn ends all of a person's offers. Removing a team ends those that it made.
-- An offer ends when the engineer moves its asker or takes them off the team. It outlasts its asker's being disabled.
+- An offer ends when the engineer moves its asker, takes them off the team or disables them. Enabling them brings none back, and the team can ask again. One that an earlier release kept for a disabled asker counts as ended.
 - Under Teams, everyone sees "Invited" beside a person who hasn't answered, and "Disabled" beside one who is disabled.
 - The samples only go into an empty list. They bring four teams if there are none.
 - The next auction starts with no candidates, the same teams and credits, and the hours that the last one opened with. Past results stay, for anyone who is on a team.

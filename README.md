@@ -51,6 +51,7 @@ NOTES.md has the rules and the open questions. In the code, start at src/rules.s
 - During bidding, the teams don't change, and nobody leaves one unless their account has gone, as when an invitation is withdrawn. The engineer can then only add to a team that's empty or has only unanswered invitations.
 - Unless the engineer seats them, a person only joins by their own choice, and only a team that has made them an offer. Accepting one ends their other offers. That an open offer can be accepted is only tested.
 - Only a team's members make its offers, each in their own name, and no other team can end one.
+- Nobody joins by an offer from someone who is disabled. Disabling someone ends the offers that they made for their team and no others, and enabling them brings none back. That they have none for another team is checked at every save.
 - Nobody is on a team that doesn't exist.
 - During bidding, a team's last member who can sign in can't be disabled. That rule refuses nobody else. That nothing else locks a team out is only tested.
 
@@ -70,7 +71,7 @@ NOTES.md has the rules and the open questions. In the code, start at src/rules.s
 - That a reminder's mail is tried again through an outage or a crash, that it's refused with no mail settings, the time that a refusal gives, and that the queue's tries leave no trace in anyone's replies. By hand, a reminder to 2,000 teams was answered in 10 ms and mailed in 2 seconds.
 - Editing the candidates and the teams, who sealed a bid and when, the list of past results, and which team wrote a change.
 - The opening's warning, the marks "Invited" and "Disabled", and that the engineer's seating and withdrawing are accepted when they should be. Each is tried with every line-up of up to two people.
-- What an offer shows to each side, each way that it ends, and that no team can tell whether another has made one.
+- What an offer shows to each side, each way that it ends, that one which an earlier release kept for a disabled asker is hidden and can be made again, and that no team can tell whether another has made one.
 - That only the engineer manages accounts, that she's never on a team, and that a team's addresses are kept from the others.
 - That no request makes the server panic. Four searches send generated requests to a draft, an opening, a round of bidding and a closed auction. Between them they get every mutation of the auction to save, and each notes those that it leaves to the others.
 - That the largest auction closes, early or at its deadline, and can be previewed and recounted. Each count of it took 2 seconds here, or 8 under `stet run`, and other saves wait while one is closed or published. In a trial by hand, a server that needed over 10 seconds refused to close it early, but still closed it at the deadline. A recount may take 30.

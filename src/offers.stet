@@ -23,7 +23,7 @@ pub fn received_by(user: User, db: State, accounts: Members) -> List<Received> {
 
 fn offer_to(user: User, db: State, accounts: Members, team_id: Str) -> Received? {
   if not access.is_waiting(db, user) { return none }
-  asker_id = try db.offers.get((user.id, team_id))
+  asker_id = try db.asker_of(accounts, (user.id, team_id))
   Received {
     team_id,
     team: try db.teams.get(team_id)?.name,
@@ -37,7 +37,8 @@ export query sent(user: User) -> List<Sent> { sent_by(user, database.state(), da
 
 pub fn sent_by(user: User, db: State, accounts: Members) -> List<Sent> {
   team = access.team_of(db, user) else return []
-  db.offers_from(team.id).filter_map(((person_id, _)) => Sent {
+  open = db.offers_from(team.id).filter(key => db.asker_of(accounts, key) is not none)
+  open.filter_map(((person_id, _)) => Sent {
     person_id,
     name: account.name_of(db, person_id),
     email: try accounts.get(person_id)?.name,
@@ -58,18 +59,18 @@ export mutation accept(user: User, edit db: State, edit tx: Tx, seen: Seen<Recei
   db.seats.put(user.id, offer.team_id)
 }
 
-export mutation decline(user: User, edit db: State, team_id: Text) {
-  end(edit db, user.id, team_id)
+export mutation decline(user: User, edit db: State, edit tx: Tx, team_id: Text) {
+  end(edit db, tx.members, user.id, team_id)
 }
 
-export mutation take_back(user: User, edit db: State, person_id: Text) {
-  end(edit db, person_id, access.own_team_id(db, user))
+export mutation take_back(user: User, edit db: State, edit tx: Tx, person_id: Text) {
+  end(edit db, tx.members, person_id, access.own_team_id(db, user))
 }
 
 // One that has just been accepted mustn't seem to have been taken back, so this doesn't pass over
 // it.
-fn end(edit db: State, person_id: Str, team_id: Str) {
-  if not db.offers.has((person_id, team_id)) { fail no_longer_open() }
+fn end(edit db: State, accounts: Members, person_id: Str, team_id: Str) {
+  if db.asker_of(accounts, (person_id, team_id)) is none { fail no_longer_open() }
   db.offers.remove((person_id, team_id))
 }
 

@@ -102,7 +102,8 @@ export mutation set_role(staff: Staff, edit db: State, edit tx: Tx, id: Text, ro
   if role is :engineer { db.release(id) }
 }
 
-// For someone who has left. They're signed out and can't sign in, and their rows stay.
+// For someone who has left. They're signed out and can't sign in. Their offers end, and their other
+// rows stay.
 export mutation set_disabled(
   staff: Staff,
   edit db: State,
@@ -129,7 +130,10 @@ export mutation set_disabled(
   if is_disabled {
     seats.check_can_be_spared(db, tx.members, id)
     members.disable(edit tx, id, members.as_staff(staff), database)
+    db.end_offers_by(id)
   } else {
+    // An earlier release may have kept their offers, and those mustn't come back.
+    if tx.members.get(id)?.disabled == true { db.end_offers_by(id) }
     members.enable(edit tx, id, members.as_staff(staff), database)
   }
 }

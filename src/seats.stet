@@ -19,7 +19,7 @@ export mutation assign(_: Staff, edit db: State, edit tx: Tx, person_id: Text, t
 export mutation add_colleague(user: User, edit db: State, edit tx: Tx, email: Text) {
   team_id = access.own_team_id(db, user)
   if tx.members.by_name(email.trim()) is some(colleague) and is_waiting(db, colleague) {
-    if not db.offers.has((colleague.id, team_id)) {
+    if db.asker_of(tx.members, (colleague.id, team_id)) is none {
       db.offers.put((colleague.id, team_id), user.id)
     }
 

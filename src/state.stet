@@ -162,7 +162,14 @@ pub fn State.members_of(self, team_id: Str) -> List<Text> {
   @seats.all_with_key(it => it.team, team_id).keys()
 }
 
-// The keys of a team's open offers.
+// Who made this offer, if it's open. Saved data may have one from someone who is disabled, since an
+// earlier release kept those, and it counts as ended.
+pub fn State.asker_of(self, accounts: Members, key: (Text, Text)) -> Text? {
+  asker_id = try @offers.get(key)
+  if accounts.get(asker_id)?.disabled == true { none } else { asker_id }
+}
+
+// The keys of a team's offers.
 pub fn State.offers_from(self, team_id: Str) -> List<(Text, Text)> {
   @offers.all_with_key(it => it.team, team_id).keys()
 }
@@ -171,12 +178,26 @@ pub fn State.offers_from(self, team_id: Str) -> List<(Text, Text)> {
 // engineer could otherwise leave an offer behind on a team, and take it up once the team had bid.
 pub fn State.release(edit self, user_id: Str) {
   for key in @offers.all().under(user_id).keys() { @offers.remove(key) }
-  team_id = @seats.get(user_id) else return
-  for key in @offers_from(team_id) {
-    if @offers.get(key) == user_id { @offers.remove(key) }
+  @end_offers_by(user_id)
+  @seats.remove(user_id)
+}
+
+pub fn State.end_offers_by(edit self, asker_id: Str) {
+  claim every key: (Text, Text) {
+    is_theirs = (old @offers).row(key) == asker_id and @seats.row(asker_id) == key.1
+    @offers.row(key) == if is_theirs { none } else { (old @offers).row(key) }
   }
 
-  @seats.remove(user_id)
+  team_id = @seats.get(asker_id) else return
+  keys = @offers_from(team_id)
+  for done, key in keys {
+    invariant every other: (Text, Text) {
+      has_ended = (old @offers).row(other) == asker_id and keys[..done].has(other)
+      @offers.row(other) == if has_ended { none } else { (old @offers).row(other) }
+    }
+
+    if @offers.get(key) == asker_id { @offers.remove(key) }
+  }
 }
 
 // Whether the team is empty, or has only unanswered invitations. Nobody on it can have bid.
