@@ -334,13 +334,13 @@ test "a recount that meets a crash or a failing disk is published once" {
 
 // ## Through the page
 
-fn form_tab(engineer: TestClient) -> BrowserTab {
+pub fn form_tab(engineer: TestClient) -> BrowserTab {
   office = engineer.open_tab("/")
   office.click("Recount")
   office
 }
 
-fn press_publish(office: BrowserTab, reason: Str) {
+pub fn press_publish(office: BrowserTab, reason: Str) {
   office.type("Reason for the recount", reason)
   office.click("Publish")
 }

@@ -8,6 +8,10 @@ import ./candidates { current }
 import ./closing { contested }
 import ./listing { Settings }
 import ./main { play }
+import ./people { invited }
+import ./recounting { form_tab, press_publish }
+import ./seats { Shop, shop, team_id }
+import ./teams { TeamName }
 
 with scenarios, test_tabs
 
@@ -265,5 +269,61 @@ test "Tab picks out all that the pointer can, in the bar's order, and then lets 
 
     by_keys.press("tab")
     expect titles.size == 12 and by_keys.count(css(".pointing")) == 0
+  })
+}
+
+// ## The bills of many teams
+
+// The samples have closed with this many teams. Checkout sealed 10 on Refund rounding fix, and the
+// last team 60 on Dark mode.
+fn closed_with_teams(count: Int) -> Shop {
+  people = shop()
+  engineer = people.engineer
+  for number in 5..=count {
+    _ = engineer.send(Server.teams.add(TeamName("Team {number}")))
+  }
+
+  (di, _) = invited("di", team_id(engineer, "Team {count}"))
+  open_for(engineer, 1h)
+  bid(people.ann, [0, 0, 0, 0, 0, 0, 0, 0, 0, 0, 10, 0])
+  bid(di, [0, 0, 0, 0, 0, 0, 0, 0, 0, 0, 0, 60])
+  engineer.send(Server.closing.close_now(1, []))
+  people
+}
+
+// Each bill's team, and what it pledged, pays and has unspent.
+fn bills(tab: BrowserTab) -> List<List<Text>> {
+  tab.texts(css("[aria-label='What each team pays'] tbody td"))
+    .chunks(4)
+    .map(row => row.map(cell => copy cell))
+}
+
+fn total_paid(tab: BrowserTab) -> Int {
+  bills(tab).sum(bill => bill[2].to_int() else panic("a bill has a figure"))
+}
+
+fn check_26_bills(tab: BrowserTab, last_team: List<Text>, total: Int) {
+  expect bills(tab).size == 26
+  expect bills(tab).has(last_team) and total_paid(tab) == total
+}
+
+test "the 26th team has a bill in a result, a preview and a recount" {
+  play(() => {
+    Shop { engineer, ann, .. } = closed_with_teams(26)
+    for address in ["/", "/results/1"] {
+      tab = ann.open_tab(address)
+      for _ in 0..3 {
+        check_26_bills(tab, ["Team 26", "60", "60", "40"], 70)
+        tab.click("Pays")
+      }
+    }
+
+    office = form_tab(engineer)
+    office.click("Pulled: Dark mode")
+    office.click("Preview")
+    check_26_bills(office, ["Team 26", "60", "0", "100"], 10)
+    press_publish(office, "It flickers")
+    check_26_bills(ann.open_tab("/results/1/recounts/1"), ["Team 26", "60", "0", "100"], 10)
+    check_26_bills(ann.open_tab("/results/1/original"), ["Team 26", "60", "60", "40"], 70)
   })
 }
