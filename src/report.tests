@@ -327,3 +327,25 @@ test "the 26th team has a bill in a result, a preview and a recount" {
     check_26_bills(ann.open_tab("/results/1/original"), ["Team 26", "60", "60", "40"], 70)
   })
 }
+
+// The counts are on both sides of the sizes that a table's pages usually have.
+test "however many teams there are and however they're sorted, each has one bill, and they add up" {
+  set_time_limit(2m)
+  count = each(5, 25, 26, 51, 101, 251)
+  play(() => {
+    ann = closed_with_teams(count).ann
+    (tab, names) = (ann.open_tab("/"), current(ann).teams.map(team => Text(team.name)).sorted())
+    expect names.size == count and tab.screen().contains("backed by 70 of")
+
+    // A heading's clicks sort one way, then the other, and then not at all.
+    for heading in ["Team", "Pledged", "Pays", "Unspent"] {
+      for _ in 0..3 {
+        tab.click(heading)
+        expect bills(tab).map(bill => copy bill[0]).sorted() == names and total_paid(tab) == 70
+      }
+    }
+
+    for _ in 0..2 { tab.click("Pays") }
+    expect bills(tab)[..2] == [["Team {count}", "60", "60", "40"], ["Checkout", "10", "10", "90"]]
+  })
+}
