@@ -34,6 +34,7 @@ The auction:
 20. Only a team's own members learn whether it was reminded. By rule 1, the engineer is told that the reminder is on its way, but never to whom, to how many, or whether any mail was needed or arrived.
 21. A change is never saved without a prerequisite that its form shows.
 22. Nobody joins a team through an offer from someone who is disabled.
+23. Every count and preview shows each team's bill once, all in one table however it's sorted, and the bills shown add up to the winners' credits.
 
 ## Other rules that a user would notice
 - An auction opens only with a candidate, two teams and a deadline that's still to come. The opening warns of each team where nobody can sign in, but she may go on.

@@ -64,7 +64,7 @@ NOTES.md has the rules and the open questions. In the code, start at src/rules.s
 ## What's only tested
 `stet test --scripts` covers the rest, mostly with the real page against the real server.
 
-- Everything on the page, including the bar, the words of each sentence and of the tie rule, that a change is saved with the prerequisites that its form shows, that a bid is sent as it was typed and only then called sealed, that a recount is published with the entries that were previewed, and that an opening or an early closing is checked against what the engineer was shown.
+- Everything on the page, including the bar, the words of each sentence and of the tie rule, that every team's bill is shown, that a change is saved with the prerequisites that its form shows, that a bid is sent as it was typed and only then called sealed, that a recount is published with the entries that were previewed, and that an opening or an early closing is checked against what the engineer was shown.
 - That an auction closes at its deadline, even after a restart, and that whole runs of rounds agree with a plain model.
 - A change's hours with its prerequisites, which is the figure that's given for one that can't fit, and that they're more than there's room for.
 - What a recount says about itself: who published it, when and why, and how it differs from the count before. Runs of recounts are compared with a plain model, and two engineers race to publish.

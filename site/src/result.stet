@@ -108,13 +108,17 @@ view Backing(standing: Standing, longest: Int) {
 fn percent(part: Int, whole: Int) -> F64 { F64(part) * 100.0 / F64(whole) }
 
 view Bills(bills: List<Bill>) {
+  var sort = ""
   live columns = [
     data_table.column("team.name", "Team"),
     data_table.column("pledged", "Pledged"),
     data_table.column("paid", "Pays"),
     data_table.column("kept", "Unspent"),
   ]
-  live table = data_table.table(bills, bill => bill.team.id, @columns)
+
+  // One page holds every bill. With `is_paged: false`, only those in view would be drawn.
+  live query = data_table.Query { sort: @sort, page_size: bills.size }
+  live table = data_table.table(bills, bill => bill.team.id, @columns, @query, on.query: @sort = value.sort)
 
   <data_table.Table table={@table} label="What each team pays" cards={false}>
     view cell(bill, field) {
