@@ -1,5 +1,5 @@
 import tasks
-import test_tabs { css, role }
+import test_tabs { BrowserTab, css, role }
 import server/scenarios { TestClient, anonymous, checkpoint }
 import ./account { joined, mailed_code, signed_in }
 import ./auction { open_for }
@@ -74,6 +74,40 @@ test "a team whose only invitation was mistyped is warned of, and can still bid"
     expect engineer.send(Server.results.one(1)).report.bills
         .map(it => (Text(it.team.name), it.pledged))
       == [("Checkout", 0), ("Mobile", 0), ("Platform", 0), ("Search", 40)]
+  })
+}
+
+fn choose_put_on(office: BrowserTab, name: Str, team: Str) {
+  office.click("Manage {name}@example.com")
+  office.click("Put on {team}")
+}
+
+fn team_of(engineer: TestClient, name: Str) -> Text? {
+  engineer.send(Server.people.list()).first_where(it => it.name == name)?.team
+}
+
+test "during bidding, she's asked before someone is put on a team" with test_tabs {
+  play(() => {
+    (engineer, di) = (shop().engineer, joined("di"))
+    open_for(engineer, 1h)
+    office = engineer.open_tab("/people")
+    choose_put_on(office, "cy", "Platform")
+    expect team_of(engineer, "cy") is none
+    expect office.is_visible("Put cy on Platform?")
+    expect office.is_visible(
+      "cy (cy@example.com) can't be taken off Platform while bidding is open."
+    )
+    office.click("Cancel")
+    expect team_of(engineer, "cy") is none
+
+    choose_put_on(office, "di", "Platform")
+    office.click("Put them on")
+    expect team_of(engineer, "di") == "Platform"
+    bid_on_first_sample(di, 10)
+
+    engineer.send(Server.auction.call_off(1))
+    choose_put_on(office, "cy", "Search")
+    expect not office.is_visible(css("dialog")) and team_of(engineer, "cy") == "Search"
   })
 }
 
