@@ -9,10 +9,9 @@ import ./account { joined, signed_in }
 import ./auction { open_for }
 import ./bids { pledges_of, teammate_of }
 import ./candidates { current }
-import ./closing
 import ./main { play }
 import ./people { id_of, invitation, invited }
-import ./seats { Shop, bid_on_first_sample, disable, mobile_needs_them, shop, team_id }
+import ./seats { Shop, Stage, advance_to, bid_on_first_sample, disable, mobile_needs_them, shop, team_id }
 import ./state
 import ./teams
 
@@ -82,15 +81,11 @@ test "a disabling that's refused ends no offer, and one that works does" {
   })
 }
 
-type Stage = before_bidding | bidding | called_off | closed
-
 test "an offer can be made, declined, taken back and accepted at every stage" {
   stage = Stage.all[each(0..Stage.all.size)]
   play(() => {
     Shop { engineer, ann, cy, .. } = shop()
-    if stage is not :before_bidding { open_for(engineer, 1h) }
-    if stage is :called_off { engineer.send(Server.auction.call_off(1)) }
-    if stage is :closed { engineer.send(Server.closing.close_now(1, [])) }
+    advance_to(engineer, stage)
     offer(ann, "cy")
     cy.send(Server.offers.decline(team_id(ann, "Checkout")))
     offer(ann, "cy")

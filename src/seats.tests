@@ -1,6 +1,6 @@
 import tasks
 import test_tabs { BrowserTab, css, role }
-import server/scenarios { TestClient, anonymous, checkpoint }
+import server/scenarios { TestClient, anonymous, checkpoint, wait }
 import ./account { joined, mailed_code, signed_in }
 import ./auction { open_for }
 import ./bids { bid }
@@ -43,6 +43,14 @@ pub fn team_id(client: TestClient, name: Str) -> Text {
 
 pub fn bid_on_first_sample(member: TestClient, credits: terms.Credits) {
   bid(member, List.filled_by(12, at => if at == 0 { credits } else { 0 }))
+}
+
+pub type Stage = before_bidding | bidding | called_off | closed
+
+pub fn advance_to(engineer: TestClient, stage: Stage) {
+  if stage is not :before_bidding { open_for(engineer, 1h) }
+  if stage is :called_off { engineer.send(Server.auction.call_off(1)) }
+  if stage is :closed { engineer.send(Server.closing.close_now(1, [])) }
 }
 
 test "a team whose only invitation was mistyped is warned of, and can still bid" with test_tabs {
@@ -108,6 +116,38 @@ test "during bidding, she's asked before someone is put on a team" with test_tab
     engineer.send(Server.auction.call_off(1))
     choose_put_on(office, "cy", "Search")
     expect not office.is_visible(css("dialog")) and team_of(engineer, "cy") == "Search"
+  })
+}
+
+// This goes by whether she really can take them off, and not by the stage that her screen shows.
+test "she's asked before a seating just when she couldn't undo it, even on an out-of-date screen"
+    with test_tabs {
+  set_time_limit(2m)
+  (stage, team) = (Stage.all[each(0..Stage.all.size)], each("Platform", "Search"))
+  is_out_of_date = each(false, true)
+  play(() => {
+    engineer = shop().engineer
+    office = engineer.open_tab("/people")
+    if is_out_of_date { office.set_network(:offline) }
+    advance_to(engineer, stage)
+    wait(5s)
+    office.click("Manage cy@example.com")
+    office.set_network(:ok)
+    expect office.screen().contains("While bidding is open")
+      == (stage is :bidding and not is_out_of_date)
+    office.click("Put on {team}")
+    was_asked = office.is_visible("Put cy on {team}?")
+    if was_asked {
+      // Someone who joins meanwhile takes Cy's place in the list, but not in the question.
+      _ = joined("bz")
+      wait(5s)
+      expect team_of(engineer, "cy") is none
+      office.click("Put them on")
+    }
+
+    expect team_of(engineer, "cy") == team
+    undoing = engineer.post_call(Server.seats.assign(id_of(engineer, "cy"), none))
+    expect undoing.status() == (if was_asked { 403 } else { 200 })
   })
 }
 
