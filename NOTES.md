@@ -53,6 +53,7 @@ The auction:
 - A change can't be removed while another needs it. One that can't fit may be listed, and bidders are warned.
 - The team that wrote a change gives it its color, and has no bearing on the count. There are eight colors, so further teams share them.
 - A person is on at most one team. A team's addresses are shown only to it and to the engineer, apart from an asker's in an offer.
+- During bidding, "Put on" first asks the engineer, even if her screen hasn't yet heard that bidding has opened. The question gives the person's name and address and the team, and says that they can't be taken off it while bidding is open. At other times she isn't asked.
 - A waiting person sees each offer, with the team's name and the asker's name and address, and accepts or declines it. That works at every stage. Several teams may ask one person, and if a team asks twice, its first offer stands.
 - A team sees its own open offers, and any member can take one back. Answering or taking back an offer that has ended is refused.
 - Joining a team in any way, becoming an engineer or having their invitation withdrawn ends all of a person's offers. Removing a team ends those that it made.

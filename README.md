@@ -71,6 +71,7 @@ NOTES.md has the rules and the open questions. In the code, start at src/rules.s
 - That a reminder's mail is tried again through an outage or a crash, that it's refused with no mail settings, the time that a refusal gives, and that the queue's tries leave no trace in anyone's replies. By hand, a reminder to 2,000 teams was answered in 10 ms and mailed in 2 seconds.
 - Editing the candidates and the teams, who sealed a bid and when, the list of past results, and which team wrote a change.
 - The opening's warning, the marks "Invited" and "Disabled", and that the engineer's seating and withdrawing are accepted when they should be. Each is tried with every line-up of up to two people.
+- That she's asked before "Put on" just when she couldn't take the person off again.
 - What an offer shows to each side, each way that it ends, that one which an earlier release kept for a disabled asker is hidden and can be made again, and that no team can tell whether another has made one.
 - That only the engineer manages accounts, that she's never on a team, and that a team's addresses are kept from the others.
 - That no request makes the server panic. Four searches send generated requests to a draft, an opening, a round of bidding and a closed auction. Between them they get every mutation of the auction to save, and each notes those that it leaves to the others.

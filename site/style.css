@@ -45,6 +45,7 @@ hgroup { overflow-wrap: anywhere }
 
 /* The look would cut an address short, and people go by those to tell who is who. */
 .list small { white-space: normal; overflow-wrap: anywhere }
+dialog :is(h2, p) { overflow-wrap: anywhere }
 
 .sign-in { width: 100%; max-width: 24rem; margin-inline: auto }
 .signed-out { visibility: hidden }

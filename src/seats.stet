@@ -6,8 +6,20 @@ import ./access
 import ./roles
 import ./state { State }
 
-// Puts someone on a team, moves them to another, or with none takes them off theirs.
-export mutation assign(_: Staff, edit db: State, edit tx: Tx, person_id: Text, team_id: Text?) {
+// Puts someone on a team, moves them to another, or with none takes them off theirs. A seating
+// can't be undone during bidding, so the page says `unless_bidding` until the engineer has agreed.
+export mutation assign(
+  _: Staff,
+  edit db: State,
+  edit tx: Tx,
+  person_id: Text,
+  team_id: Text?,
+  unless_bidding: Bool = false,
+) {
+  if unless_bidding and db.auction().stage is :open(_) {
+    fail calls.invalid("Bidding is open, so this couldn't be undone.").with_code("bidding_is_open")
+  }
+
   person = tx.members.get(person_id) else fail calls.not_found("That account has been deleted.")
   match team_id {
     some(id) => seat(edit db, tx.members, person, id)

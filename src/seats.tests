@@ -105,6 +105,7 @@ test "during bidding, she's asked before someone is put on a team" with test_tab
     expect office.is_visible(
       "cy (cy@example.com) can't be taken off Platform while bidding is open."
     )
+    expect not office.screen().contains("couldn't be undone")
     office.click("Cancel")
     expect team_of(engineer, "cy") is none
 
@@ -131,11 +132,11 @@ test "she's asked before a seating just when she couldn't undo it, even on an ou
     if is_out_of_date { office.set_network(:offline) }
     advance_to(engineer, stage)
     wait(5s)
-    office.click("Manage cy@example.com")
-    office.set_network(:ok)
     expect office.screen().contains("While bidding is open")
       == (stage is :bidding and not is_out_of_date)
-    office.click("Put on {team}")
+    choose_put_on(office, "cy", team)
+    office.set_network(:ok)
+    wait(5s)
     was_asked = office.is_visible("Put cy on {team}?")
     if was_asked {
       // Someone who joins meanwhile takes Cy's place in the list, but not in the question.
@@ -148,6 +149,33 @@ test "she's asked before a seating just when she couldn't undo it, even on an ou
     expect team_of(engineer, "cy") == team
     undoing = engineer.post_call(Server.seats.assign(id_of(engineer, "cy"), none))
     expect undoing.status() == (if was_asked { 403 } else { 200 })
+  })
+}
+
+test "she's told if the team was taken while she was being asked" with test_tabs {
+  play(() => {
+    engineer = shop().engineer
+    open_for(engineer, 1h)
+    office = engineer.open_tab("/people")
+    choose_put_on(office, "cy", "Platform")
+    _ = invited("di", team_id(engineer, "Platform"))
+    wait(5s)
+    office.click("Put them on")
+    expect office.screen().contains("only a team's own members can add someone to it.")
+    expect team_of(engineer, "cy") is none
+  })
+}
+
+test "the question shows the longest address whole on a phone" with test_tabs {
+  play(() => {
+    (engineer, name) = (shop().engineer, "w".repeat(64))
+    _ = joined(name)
+    open_for(engineer, 1h)
+    office = engineer.open_tab("/people")
+    office.resize(390, 800)
+    choose_put_on(office, name, "Platform")
+    expect office.has_text(css("dialog"), "{name}@example.com")
+    expect not office.overflows_horizontally(css("dialog"))
   })
 }
 

@@ -2,6 +2,7 @@
 // page.
 import icons { Icon }
 import extra/data_table
+import widgets/dialog
 import widgets/menus { MenuItem }
 import ../../src/auction
 import ../../src/people { Person }
@@ -79,7 +80,7 @@ view PersonMenu(person: Person, tags: List<TeamTag>, is_bidding: Bool) {
       </MenuItem>
     } else if @may_move {
       for team in tags if person.team != team.name {
-        <MenuItem on.click={await Server.seats.assign(@id, team.id)}>"Put on {team.name}"</MenuItem>
+        <MenuItem on.click={put_on(person, team)}>"Put on {team.name}"</MenuItem>
       }
       if person.team is some(team) {
         <MenuItem on.click={await Server.seats.assign(@id, none)}>"Take off {team}"</MenuItem>
@@ -96,6 +97,23 @@ view PersonMenu(person: Person, tags: List<TeamTag>, is_bidding: Bool) {
       <MenuItem on.click={await Server.people.withdraw(@id)}>"Withdraw invitation"</MenuItem>
     }
   </menus.Menu>
+}
+
+// The server says whether to ask, since bidding may open before this screen hears of it. This is an
+// action so that it outlives the menu, or the page would show the refusal that it catches.
+action put_on(person: Person, team: TeamTag) {
+  overlap if running
+
+  await Server.seats.assign(person.id, team.id, unless_bidding: true) catch refusal {
+    if refusal.code != "bidding_is_open" { fail refusal }
+    is_sure = await dialog.confirm(
+      "Put {person.name} on {team.name}?",
+      detail: "{person.name} ({person.email}) can't be taken off {team.name} while bidding is open.",
+      accept: "Put them on",
+    )
+
+    if is_sure { await Server.seats.assign(person.id, team.id) }
+  }
 }
 
 view InvitationForm(tags: List<TeamTag>) {
