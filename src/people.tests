@@ -3,7 +3,9 @@ import server/scenarios { TestClient, anonymous, checkpoint }
 import ./account { mailed_code, signed_in }
 import ./main { play }
 import ./people
+import ./reminders { mail_to }
 import ./reset
+import ./seats { shop, team_id }
 
 // Returns someone whom the engineer has invited, and their account's id.
 pub fn invited(name: Str, team_id: Text? = none) -> (TestClient, Text) {
@@ -53,6 +55,30 @@ test "the engineer invites another, demotes them, and disables them" with scenar
     office.click("Manage ann@example.com")
     office.click("Disable account")
     expect ann.send(Server.people.list()) fails e and e.kind is :signed_out
+  })
+}
+
+const app_name = "Last Release Before Freeze"
+
+test "an invitation says what it's for, and a mail to reset a password doesn't speak of one"
+    with scenarios {
+  play(() => {
+    (engineer, since) = (shop().engineer, checkpoint())
+    code = invitation(engineer, "dee", team_id(engineer, "Search"))
+    mail = mail_to("dee", since)
+    expect mail.header("subject") == "You're invited to {app_name}"
+    expect mail.body.lines().filter(line => not line.is_empty()) == [
+      "https://app.example/reset#{code}",
+      "The release engineer has invited you to {app_name}, an auction in which teams bid on the changes for the year's final release.",
+      "To choose a password, open that link within a week of being invited. If this wasn't meant for you, ignore it.",
+    ]
+    expect answered("dee", code).send(Server.account.me()).team?.name == "Search"
+
+    anonymous().send(Server.reset.send_link("ann@example.com"))
+    _ = mailed_code("ann", since)
+    reset_mail = mail_to("ann", since)
+    expect reset_mail.header("subject") == "Reset your password"
+    expect not reset_mail.body.lower_ascii().contains("invit")
   })
 }
 

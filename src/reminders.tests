@@ -59,7 +59,7 @@ pub fn mailed(since: Checkpoint) -> List<Text> {
   since.outgoing_calls("MAIL").map(call => call.text.cut('@').0.replace("MAIL ", "")).sorted()
 }
 
-fn mail_to(name: Str, since: Checkpoint) -> scenarios.Reply {
+pub fn mail_to(name: Str, since: Checkpoint) -> scenarios.Reply {
   last_as_reply(since.outgoing_calls("MAIL {name}@example.com"))
 }
 
