@@ -1,11 +1,12 @@
 import test_tabs { open_tab }
-import server/scenarios { TestClient, anonymous, checkpoint }
-import ./account { mailed_code, signed_in }
+import server/scenarios { TestClient, anonymous, checkpoint, wait }
+import ./account { joined, mailed_code, signed_in }
 import ./main { play }
 import ./people
 import ./reminders { mail_to }
 import ./reset
 import ./seats { shop, team_id }
+import ./teams
 
 // Returns someone whom the engineer has invited, and their account's id.
 pub fn invited(name: Str, team_id: Text? = none) -> (TestClient, Text) {
@@ -79,6 +80,59 @@ test "an invitation says what it's for, and a mail to reset a password doesn't s
     reset_mail = mail_to("ann", since)
     expect reset_mail.header("subject") == "Reset your password"
     expect not reset_mail.body.lower_ascii().contains("invit")
+  })
+}
+
+// Each way to be mailed a link, and whether it finds the person still without a password.
+table Occasion           | is_invitation: Bool {
+  invited_to_a_team      | true
+  invited_to_no_team     | true
+  invited_again          | true
+  lost_the_invitation    | true
+  forgot_after_answering | false
+  forgot_after_joining   | false
+}
+
+test "a mailed link says what the auction is just when it's an invitation, however it came about"
+    with scenarios {
+  occasion = Occasion.all[each(0..Occasion.all.size)]
+  play(() => {
+    engineer = signed_in("engineer")
+    match occasion {
+      :invited_to_a_team | :invited_to_no_team => {}
+      :invited_again | :lost_the_invitation => _ = invitation(engineer, "dee", none)
+      :forgot_after_answering => _ = invited("dee")
+      :forgot_after_joining => _ = joined("dee")
+    }
+
+    wait(11m)  // One address gets at most one link in ten minutes.
+    since = checkpoint()
+    engineer.send(match occasion {
+      :invited_to_a_team =>
+        Server.people.invite("dee", "dee@example.com", engineer.send(Server.teams.add("Red")))
+      :invited_to_no_team | :invited_again => Server.people.invite("dee", "dee@example.com", none)
+      else => Server.reset.send_link("dee@example.com")
+    })
+
+    code = mailed_code("dee", since)
+    mail = mail_to("dee", since)
+    (subject, text) = (mail.header("subject"), mail.body)
+    if occasion.is_invitation {
+      expect subject.contains(app_name)
+      for words in [
+        app_name,
+        "release engineer has invited you",
+        "teams bid",
+        "final release",
+        "a week",
+      ] {
+        expect text.contains(words)
+      }
+    } else {
+      expect text.contains("an hour") and not "{subject} {text}".lower_ascii().contains("invit")
+    }
+
+    expect answered("dee", code).send(Server.account.me()).name == "dee"
   })
 }
 
