@@ -58,6 +58,7 @@ The auction:
 - A team sees its own open offers, and any member can take one back. Answering or taking back an offer that has ended is refused.
 - Joining a team in any way, becoming an engineer or having their invitation withdrawn ends all of a person's offers. Removing a team ends those that it made.
 - An offer ends when the engineer moves its asker, takes them off the team or disables them. Enabling them brings none back, and the team can ask again. One that an earlier release kept for a disabled asker counts as ended.
+- An invitation's subject and text name Last Release Before Freeze, and its text says that the release engineer has invited them, what the auction is for, and that the link lasts a week. A mail to reset a password doesn't speak of an invitation. Someone who asks for one before answering their invitation has no password yet, and gets the invitation again.
 - Under Teams, everyone sees "Invited" beside a person who hasn't answered, and "Disabled" beside one who is disabled.
 - The samples only go into an empty list. They bring four teams if there are none.
 - The next auction starts with no candidates, the same teams and credits, and the hours that the last one opened with. Past results stay, for anyone who is on a team.

@@ -73,6 +73,7 @@ NOTES.md has the rules and the open questions. In the code, start at src/rules.s
 - The opening's warning, the marks "Invited" and "Disabled", and that the engineer's seating and withdrawing are accepted when they should be. Each is tried with every line-up of up to two people.
 - That she's asked before "Put on" just when she couldn't take the person off again.
 - What an offer shows to each side, each way that it ends, that one which an earlier release kept for a disabled asker is hidden and can be made again, and that no team can tell whether another has made one.
+- The words of an invitation, and of a mail to reset a password.
 - That only the engineer manages accounts, that she's never on a team, and that a team's addresses are kept from the others.
 - That no request makes the server panic. Four searches send generated requests to a draft, an opening, a round of bidding and a closed auction. Between them they get every mutation of the auction to save, and each notes those that it leaves to the others.
 - That the largest auction closes, early or at its deadline, and can be previewed and recounted. Each count of it took 2 seconds here, or 8 under `stet run`, and other saves wait while one is closed or published. In a trial by hand, a server that needed over 10 seconds refused to close it early, but still closed it at the deadline. A recount may take 30.

@@ -46,18 +46,32 @@ pub fn send_links<D: members.Database>(database: D) {
     password_reset.mail_codes(
       mailer.sender.as_str(),
       database,
-      code => link_text(site_url, code, "an hour"),
+      code => reset_text(site_url, code),
       subject: "Reset your password",
-      invitation_text: code => link_text(site_url, code, "a week of being invited"),
-      invitation_subject: "You're invited",
+      invitation_text: code => invitation_text(site_url, code),
+      invitation_subject: "You're invited to {app_name}",
     )
   }
 }
 
-// A browser doesn't send what follows the # to any server, so the code stays out of access logs.
-fn link_text(site_url: Href, code: Str, limit: Str) -> Text {
-  link: Href = "{site_url}/reset#{code}"
-  "{link}\n\nTo choose a password, open that link within {limit}. {closing}"
+fn reset_text(site_url: Href, code: Str) -> Text {
+  "{link(site_url, code)}\n\nTo choose a password, open that link within an hour. {closing}"
 }
 
+// Nobody asks for this mail, so it says what it's for, and doesn't end as the others do.
+fn invitation_text(site_url: Href, code: Str) -> Text {
+  """
+    {link(site_url, code)}
+
+    The release engineer has invited you to {app_name}, an auction in which teams bid on the changes for the year's final release.
+
+    To choose a password, open that link within a week of being invited. If this wasn't meant for you, ignore it.
+
+    """
+}
+
+// A browser doesn't send what follows the # to any server, so the code stays out of access logs.
+fn link(site_url: Href, code: Str) -> Href { "{site_url}/reset#{code}" }
+
+const app_name = "Last Release Before Freeze"
 const closing = "If you didn't expect this email, ignore it.\n"
