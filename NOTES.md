@@ -1,7 +1,7 @@
 # Notes
 
 ## Open questions
-- Should a reminder also go to a member who is disabled, or hasn't answered their invitation? For now it doesn't. The mail says whether their team has bid (rule 1), and one has left while the other's address may be mistyped, or the engineer's own. So a team where nobody can sign in gets no reminder.
+None.
 
 ## Rules that must always hold
 Who may see and do what:
@@ -69,6 +69,7 @@ The auction:
 Reminders:
 
 - A reminder mails each member of each team that has sealed no credits in this round, even if it has said that it's done. A sheet that was sealed with nothing on it counts as no bids.
+- A member who is disabled, or hasn't answered their invitation, gets no reminder. So a team where nobody can sign in gets none.
 - Each mail is to one person. It says that their team has no bids sealed, and gives the auction's title, the team's name, the deadline in UTC and a link to the auction.
 - If the relay doesn't take a mail, it's tried again until the round ends, however long that is. Each try goes by how things stand then, so it gives the latest deadline, and is dropped if the team has since bid. A later reminder replaces any mail that's still waiting.
 - The engineers' screen shows when this round's last reminder was sent. Another within the hour is refused with the time when it may be sent, even if the last one mailed nobody. A new round starts with none.
