@@ -106,7 +106,8 @@ test "the engineer sets the terms, and a team watches them change" with test_tab
 // Their table has no way to a second page, so this fails if the limit outgrows the first.
 test "the longest list of candidates is shown whole" with test_tabs {
   play(() => {
-    (engineer, titles) = (signed_in("engineer"), List.filled_by(max_candidates, at => Title("Change {at}")))
+    (engineer, titles) =
+      (signed_in("engineer"), List.filled_by(max_candidates, at => Title("Change {at}")))
     for title in titles { _ = engineer.send(Server.candidates.add(change(title, 1))) }
     expect engineer.open_tab("/").texts(css("tbody strong")) == titles.map(title => Text(title))
   })

@@ -11,7 +11,9 @@ import ./bids { pledges_of, teammate_of }
 import ./candidates { current }
 import ./main { play }
 import ./people { id_of, invitation, invited }
-import ./seats { Shop, Stage, advance_to, bid_on_first_sample, disable, mobile_needs_them, shop, team_id }
+import ./seats {
+  Shop, Stage, advance_to, bid_on_first_sample, disable, mobile_needs_them, shop, team_id,
+}
 import ./state
 import ./teams
 

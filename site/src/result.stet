@@ -118,7 +118,8 @@ view Bills(bills: List<Bill>) {
 
   // One page holds every bill. With `is_paged: false`, only those in view would be drawn.
   live query = data_table.Query { sort: @sort, page_size: bills.size }
-  live table = data_table.table(bills, bill => bill.team.id, @columns, @query, on.query: @sort = value.sort)
+  live table =
+    data_table.table(bills, bill => bill.team.id, @columns, @query, on.query: @sort = value.sort)
 
   <data_table.Table table={@table} label="What each team pays" cards={false}>
     view cell(bill, field) {
