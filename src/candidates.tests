@@ -4,7 +4,7 @@ import ./account { joined, signed_in }
 import ./auction { Overview, open_for }
 import ./closing
 import ./main { play }
-import ./people { invited }
+import ./people { invited, second_engineer }
 import ./teams
 import ./samples
 import ./seats { shop }
@@ -317,5 +317,35 @@ test "whatever is done under Prerequisites, a change is saved with just those th
     after = copy current(engineer).candidates
     needs = after[if is_new { 12 } else { 3 }].needs.map(number => Text(after[number - 1].title))
     expect needs.sorted() == shown.sorted() and not tab.is_visible("Save")
+  })
+}
+
+// ## Changes that are removed while a form is open
+
+fn remove_by(engineer: TestClient, title: Str) {
+  listed = current(engineer).candidates.first_where(it => it.title == title) else panic("no such")
+  engineer.send(Server.candidates.remove(listed.id, Seen.of(listed.title)))
+}
+
+test "a form says when another engineer has removed its prerequisite, or its change"
+    with test_tabs {
+  play(() => {
+    (engineer, eve) = (shop().engineer, second_engineer("eve").0)
+    tab = engineer.open_tab("/")
+    tab.click("Edit Gift cards")
+    tab.type("Prerequisites", "Dark")
+    tab.click(role(:option, "Dark mode"))
+    remove_by(eve, "Dark mode")
+    expect becomes_true(5s, () => chips(tab) == ["Ledger schema migration", "(removed)"])
+    tab.click("Save")
+    expect tab.has_text(role(:dialog), "One of those prerequisites has been removed.")
+
+    tab.press_in("Remove: (removed)", "enter")
+    tab.click("Save")
+    expect not tab.is_visible("Save") and current(engineer).candidates[3].needs == [1]
+
+    tab.click("Edit Refund rounding fix")
+    remove_by(eve, "Refund rounding fix")
+    expect becomes_true(5s, () => tab.has_text(role(:dialog), "That change has been removed."))
   })
 }

@@ -13,7 +13,7 @@ pub fn told_differences(tab: BrowserTab) -> List<Text> {
   tab.texts(css(".differences li, .differences .moves"))
 }
 
-fn sentence_for(tab: BrowserTab, title: Str) -> Text {
+pub fn sentence_for(tab: BrowserTab, title: Str) -> Text {
   at = tab.texts(css(".behind strong")).find(title) else panic("it isn't left behind")
   copy tab.texts(css(".behind .sentence"))[at]
 }

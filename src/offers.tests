@@ -176,6 +176,19 @@ test "an offer outlasts a second asking, and steps that change nothing" {
   })
 }
 
+test "someone who is disabled can be made an offer, and accepts it once they're enabled" {
+  play(() => {
+    Shop { engineer, ann, .. } = shop()
+    disable(engineer, "cy")
+    offer(ann, "cy")
+    expect offers_from(ann) == ["cy"]
+    engineer.send(Server.people.set_disabled(id_of(engineer, "cy"), false))
+    cy = signed_in("cy")
+    cy.send(accepting(cy))
+    expect team_name(cy) == "Checkout"
+  })
+}
+
 test "nobody joins a team under a name that they haven't seen" {
   play(() => {
     Shop { engineer, ann, cy, .. } = shop()

@@ -136,6 +136,21 @@ test "a mailed link says what the auction is just when it's an invitation, howev
   })
 }
 
+test "disabling an invited person ends their link, and a second invitation keeps their team"
+    with scenarios {
+  play(() => {
+    engineer = shop().engineer
+    code = invitation(engineer, "dee", team_id(engineer, "Search"))
+    for is_disabled in [true, false] {
+      engineer.send(Server.people.set_disabled(id_of(engineer, "dee"), is_disabled))
+    }
+
+    expect answered("dee", code) fails e and e.message == "This link has been used or has expired."
+    dee = answered("dee", invitation(engineer, "dee", none))
+    expect dee.send(Server.account.me()).team?.name == "Search"
+  })
+}
+
 test "an engineer can disable another, even the first, but not themselves" with scenarios {
   play(() => {
     ((ann, ann_id), first) = (second_engineer("ann"), signed_in("engineer"))

@@ -7,7 +7,7 @@ import ./auction { Cast, open_for }
 import ./bids { bid }
 import ./candidates { current }
 import ./closing { contested }
-import ./differences { told_differences }
+import ./differences { sentence_for, told_differences }
 import ./main { play }
 import ./people { answered, invited, second_engineer }
 import ./report { Shortfall, Verdict }
@@ -329,6 +329,58 @@ test "a recount that meets a crash or a failing disk is published once" {
     _ = engineer.post_call(publishing)
     expect latest_for(engineer).latest == 1 and won(latest_for(engineer).report) == ([1, 4], 5, 23)
     expect engineer.send(Server.results.one_count(1, 0)).report == original.report
+  })
+}
+
+// ## After a round that was called off
+
+// Ann sealed 100 on Dark mode in the first round. In the second she sealed 30 on Gift cards, and Bo
+// 50 on Offline basket and 20 on Dark mode.
+fn closed_second_round() -> Shop {
+  people = shop()
+  open_for(people.engineer, 1h)
+  bid(people.ann, [0, 0, 0, 0, 0, 0, 0, 0, 0, 0, 0, 100])
+  people.engineer.send(Server.auction.call_off(1))
+  open_for(people.engineer, 1h)
+  bid(people.ann, [0, 0, 0, 30, 0, 0, 0, 0, 0, 0, 0, 0])
+  bid(people.bo, [0, 0, 0, 0, 0, 0, 0, 0, 0, 50, 0, 20])
+  people.engineer.send(Server.closing.close_now(2, []))
+  people
+}
+
+test "only the second round has a result, which has none of the first one's bids" with test_tabs {
+  play(() => {
+    ann = closed_second_round().ann
+    result = copy ann.send(Server.results.one(2)).report
+    expect won(result) == ([1, 4, 10, 12], 39, 100) and paid(result) == [30, 70, 0, 0]
+    tab = ann.open_tab("/results")
+    expect tab.count(css(".list li")) == 1 and tab.attribute(css(".list a"), "href") == "/results/2"
+    tab.visit("/results/1")
+    expect tab.is_visible("There's no such result.")
+  })
+}
+
+test "a second round's recount outlasts its engineer's role, and leaves the original alone"
+    with test_tabs {
+  play(() => {
+    (Shop { engineer, ann, .. }, (eve, eve_id)) = (closed_second_round(), second_engineer("eve"))
+    original = copy ann.send(Server.results.one(2)).report
+    told_at_first = ann.open_tab("/results/2").texts(css(".labels li, .sentence, tbody td"))
+    eve.send(Server.recounting.publish(2, 0, proposing(hours: 20), "Half the time"))
+    engineer.send(Server.people.set_role(eve_id, :member))
+
+    recounted = copy ann.send(Server.results.one_count(2, 1)).report
+    expect won(recounted).0 == [1, 4] and paid(recounted) == [30, 0, 0, 0]
+    tab = ann.open_tab("/results/2/recounts/1")
+    expect tab.screen().contains("Published by eve on")
+    expect sentence_for(tab, "Dark mode")
+      == "10 more credits would have got it aboard, in place of Ledger schema migration and Gift cards."
+    expect sentence_for(tab, "Offline basket")
+      == "No backing could have got it aboard: it takes 24 hours with its prerequisites, and the release has 20."
+
+    tab.visit("/results/2/original")
+    expect tab.texts(css(".labels li, .sentence, tbody td")) == told_at_first
+    expect ann.send(Server.results.one_count(2, 0)).report == original
   })
 }
 

@@ -1,10 +1,11 @@
 import test_tabs { css }
 import server/scenarios { becomes_true, wait }
 import ./account { joined, signed_in }
+import ./candidates { current }
 import ./main { play }
 import ./offers { accepting }
 import ./people { id_of, invited }
-import ./seats
+import ./seats { shop }
 
 with scenarios
 
@@ -82,5 +83,23 @@ test "nobody is both an engineer and on a team" {
     expect engineer.send(Server.people.set_role(ann_id, :engineer)) fails e and e.kind is :invalid
     expect engineer.send(Server.seats.assign(id_of(engineer, "engineer"), red)) fails e
       and e.kind is :invalid
+  })
+}
+
+test "eight teams have eight colors, the ninth shares one, and a removed team's is used again" {
+  play(() => {
+    engineer = shop().engineer
+    for number in 5..=9 {
+      _ = engineer.send(Server.teams.add(TeamName("Team {number}")))
+    }
+
+    all = copy current(engineer).teams
+    (checkout, platform, ninth) = (all[0], all[2], all[8])
+    expect [checkout.name, platform.name, ninth.name] == ["Checkout", "Platform", "Team 9"]
+    expect Set.of(all[..8].map(team => team.color)).size == 8 and ninth.color == checkout.color
+
+    engineer.send(Server.teams.remove(Seen.of(platform)))
+    ops = engineer.send(Server.teams.add("Ops"))
+    expect current(engineer).teams.first_where(team => team.id == ops)?.color == platform.color
   })
 }
