@@ -4,8 +4,9 @@ import server/backend { Staff, Tx }
 import server/jobs
 import server/private_rows
 import ./auction
-import ./outcome { TeamBids }
+import ./outcome { Outcome, TeamBids }
 import ./state { Auction, State, database }
+import ./tally { Basis }
 import ./terms { Credits, Terms }
 
 // `done` has the ids of the teams that the engineer was told need no more time.
@@ -46,7 +47,8 @@ pub fn close(edit db: State, now: Moment) {
   claim db.auction().terms == (old db).auction().terms
   claim db.auction().stage is :closed(decided)
     and decided.closed_at == now
-    and decided.fates == outcome.ballot_of(db.auction().terms, decided.bids).fates()
+    and decided.fates
+      == Basis.original(db.auction().terms).ballot(db.auction().terms, decided.bids).fates()
     and decided.bids.map(it => it.team) == db.teams.entries().map(entry => entry.1)
     and every it in decided.bids { db.has_pledged(it.team.id, it.pledges) }
 
@@ -67,9 +69,10 @@ pub fn close(edit db: State, now: Moment) {
 
   given = db.auction().terms
   bids = db.teams.all().values().map(team => TeamBids { team, pledges: unseal(db, team.id) })
+  fates = Basis.original(given).decide(given, bids).fates
   db.auctions.put(db.current, Auction {
     terms: given,
-    stage: :closed(outcome.decide(given, bids, now)),
+    stage: :closed(Outcome { closed_at: now, bids, fates }),
   })
 }
 

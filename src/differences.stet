@@ -1,5 +1,5 @@
 // How a recount differs from the count before it.
-import ./recount { Finding, Tally }
+import ./tally { Finding, Tally }
 
 // A change whose mark or hours differ.
 pub data Amendment { key number: Int, was: Finding, now: Finding }

@@ -1,5 +1,5 @@
 // What's saved when an auction closes: every team's bids, and each candidate's fate.
-import ./count { Ballot, Entry, Fate }
+import ./count { Fate }
 import ./state { Team }
 import ./terms { Credits, Terms }
 
@@ -10,33 +10,6 @@ pub data TeamBids { team: Team, pledges: List<Credits> }
 pub data Outcome { closed_at: Moment, bids: List<TeamBids>, fates: List<Fate> }
 
 pub fn Outcome.has_every_pledge(self) -> Bool { @bids.all(it => it.pledges.size == @fates.size) }
-
-pub fn decide(given: Terms, take bids: List<TeamBids>, now: Moment) -> Outcome {
-  claim can_ship(given, result.fates)
-  claim result.bids == bids and result.fates == ballot_of(given, bids).fates()
-
-  fates = ballot_of(given, bids).fates()
-  Outcome { closed_at: now, bids, fates }
-}
-
-pub fn ballot_of(given: Terms, bids: [TeamBids]) -> Ballot {
-  claim result.hours == given.hours and result.entries.size == given.candidates.size
-  claim result.is_countable()
-  claim every at, entry in result.entries {
-    entry.hours == given.candidates[at].hours
-      and entry.mark is :unmarked
-      and entry.needs == given.candidates[at].needs
-      and entry.credits == bids.sum(team_bids => Int(team_bids.pledges[at]))
-  }
-
-  entries = List.filled_by(given.candidates.size, position => Entry {
-    hours: given.candidates[position].hours,
-    credits: backing(bids, position),
-    needs: given.candidates[position].needs,
-  })
-
-  Ballot { entries, hours: given.hours }
-}
 
 // The credits that all the teams together put on one candidate.
 pub fn backing(bids: [TeamBids], position: Int) -> Int {

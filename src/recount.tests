@@ -1,7 +1,10 @@
+import ./count { Mark }
 import ./differences
+import ./outcome { Outcome, TeamBids }
 import ./report { Verdict }
 import ./state { Team }
-import ./terms { Candidate }
+import ./tally { Finding }
+import ./terms { Candidate, Hours }
 
 // Top needs Base, and those two won.
 const given = Terms {
@@ -17,8 +20,8 @@ const bids: List<TeamBids> = [
   TeamBids { team: Team { id: "red", name: "Red", color: 0 }, pledges: [0, 9, 4] },
 ]
 
-const closed = outcome.decide(given, bids, Moment.epoch())
-const first = original(given, closed)
+const first = Basis.original(given).decide(given, bids)
+const closed = Outcome { closed_at: Moment.epoch(), bids, fates: first.fates }
 
 fn marking(marks: [Mark], hours: Hours = 5) -> Basis {
   findings = List.filled_by(3, at => Finding { ..first.basis.findings[at], mark: marks[at] })
@@ -26,13 +29,13 @@ fn marking(marks: [Mark], hours: Hours = 5) -> Basis {
 }
 
 fn winners(basis: Basis) -> List<Int> {
-  tally = decide(given, bids, basis)
+  tally = basis.decide(given, bids)
   expect tally.can_ship(given)
   [0, 1, 2].filter(at => tally.fates[at] is :aboard)
 }
 
 test "a recount that changes nothing gives the original" {
-  expect decide(given, bids, first.basis) == first
+  expect first.basis.decide(given, bids) == Tally.original(given, closed)
 }
 
 test "a recount goes by its own marks and hours" {
@@ -44,14 +47,14 @@ test "a recount goes by its own marks and hours" {
   expect winners(slower) == [2]
 }
 
-fn fault_in(basis: Basis) -> Fault? { basis.fault(given, first.fates) }
+fn first_fault(basis: Basis) -> Fault? { fault_in(basis, given, first.fates) }
 
 test "verified changes are aboard, have verified prerequisites, and fit" {
-  expect fault_in(marking([:verified, :verified, :pulled])) is none
-  expect fault_in(marking([:unmarked, :unmarked, :verified])) == :not_aboard(2)
-  expect fault_in(marking([each(Mark.unmarked, :pulled), :verified, :unmarked]))
+  expect first_fault(marking([:verified, :verified, :pulled])) is none
+  expect first_fault(marking([:unmarked, :unmarked, :verified])) == :not_aboard(2)
+  expect first_fault(marking([each(Mark.unmarked, :pulled), :verified, :unmarked]))
     == :unverified_prerequisite(1, 0)
-  expect fault_in(marking([:verified, :verified, :unmarked], hours: 4)) == :too_few_hours
+  expect first_fault(marking([:verified, :verified, :unmarked], hours: 4)) == :too_few_hours
 }
 
 test "winners that ignore a mark or the recount's hours can't ship" {
@@ -65,7 +68,7 @@ test "winners that ignore a mark or the recount's hours can't ship" {
 }
 
 fn verdicts(basis: Basis) -> List<Verdict> {
-  report.report_of(given, closed, decide(given, bids, basis)).standings.map(it => it.verdict)
+  report.report_of(given, closed, basis.decide(given, bids)).standings.map(it => it.verdict)
 }
 
 test "a loser is told first that it was pulled, then what it needs, and then that it can't fit" {
@@ -180,8 +183,8 @@ test "any run of recounts agrees with a plain model" (
     pledges: drawn.map(it => terms.Credits(it.pledges[team])),
   })
 
-  decided = outcome.decide(opened, sealed, Moment.epoch())
-  var latest = original(opened, decided)
+  var latest = Basis.original(opened).decide(opened, sealed)
+  decided = Outcome { closed_at: Moment.epoch(), bids: sealed, fates: latest.fates }
   var model = Model {
     needs: opened.candidates.map(it => it.needs.map(need => need + 1)),
     credits: drawn.map(it => it.pledges[0] + it.pledges[1]),
@@ -200,10 +203,10 @@ test "any run of recounts agrees with a plain model" (
     is_accepted = verified.all(it => were_aboard.has(it))
       and next.is_complete(verified)
       and next.hours_of(verified) <= next.basis.hours
-    expect (next.basis.fault(opened, latest.fates) is none) == is_accepted
+    expect (fault_in(next.basis, opened, latest.fates) is none) == is_accepted
     if not is_accepted { continue }
 
-    (tally, aboard) = (decide(opened, sealed, next.basis), next.winners())
+    (tally, aboard) = (next.basis.decide(opened, sealed), next.winners())
     shown = report.report_of(opened, decided, tally)
     for standing in shown.standings { next.check_verdict(standing.change.number, standing.verdict) }
     for team, bill in shown.bills {

@@ -5,10 +5,11 @@ import ./account
 import ./count { Mark }
 import ./differences { Differences }
 import ./outcome { Outcome }
-import ./recount { Basis, Fault, Finding, Reason, Recount, Tally }
+import ./recount { Fault, Reason, Recount }
 import ./report { Report }
 import ./results { Published }
 import ./state { Auction, State }
+import ./tally { Basis, Finding, Tally }
 import ./terms { Hours, Terms }
 
 // What she enters for the change that has this number.
@@ -36,12 +37,12 @@ export query preview(
   claim succeeds == is_allowed(db, number, began_from, proposal)
   claim if succeeds {
     db.auction() is Auction { terms: given, stage: :closed(closed) }
-      and result.report.reports(given, closed, recount.decide(given, closed.bids, proposal.basis()))
+      and result.report.reports(given, closed, proposal.basis().decide(given, closed.bids))
   }
 
   (given, closed) = recountable(db, number)
   earlier = still_latest(db, number, began_from)
-  tally = recount.decide(given, closed.bids, checked_basis(proposal, given, earlier))
+  tally = checked_basis(proposal, given, earlier).decide(given, closed.bids)
   Preview {
     report: report.report_of(given, closed, tally),
     differences: differences.between(earlier, tally),
@@ -67,7 +68,7 @@ export mutation publish(
   claim if succeeds {
     (old db).auction() is Auction { terms: given, stage: :closed(closed) }
       and db.recounts.row((number, began_from + 1)) is some(saved)
-      and saved.tally == recount.decide(given, closed.bids, proposal.basis())
+      and saved.tally == proposal.basis().decide(given, closed.bids)
       and saved.reason == reason
   }
 
@@ -79,7 +80,7 @@ export mutation publish(
   }
 
   db.recounts.insert((number, began_from + 1), Recount {
-    tally: recount.decide(given, closed.bids, basis),
+    tally: basis.decide(given, closed.bids),
     reason,
     published_by: account.name_of(db, tx.user_id),
     published_at: tx.now,
@@ -100,7 +101,7 @@ spec fn Proposal.is_sound(self, given: Terms, earlier: Tally) -> Bool {
     and (every at, line in @lines {
       line.number == at + 1 and not (line.is_pulled and line.is_verified)
     })
-    and @basis().is_sound(given, earlier.fates)
+    and recount.is_sound(@basis(), given, earlier.fates)
 }
 
 // Returns the auction's terms and its original outcome, if it can be recounted now.
@@ -138,7 +139,10 @@ fn checked_basis(proposal: Proposal, given: Terms, earlier: Tally) -> Basis {
   }
 
   basis = proposal.basis()
-  if basis.fault(given, earlier.fates) is some(fault) { fail refusal_for(fault, given, basis) }
+  if recount.fault_in(basis, given, earlier.fates) is some(fault) {
+    fail refusal_for(fault, given, basis)
+  }
+
   basis
 }
 

@@ -5,7 +5,7 @@ import fields
 import ./count { Ballot, Fate, Mark, Slate }
 import ./listing { Listing, Settings }
 import ./outcome { Outcome, TeamBids }
-import ./recount { Basis, Tally }
+import ./tally { Basis, Tally }
 import ./teams { TeamTag }
 import ./terms { Position, Terms }
 

@@ -3,11 +3,12 @@ import calls
 import server/backend { User }
 import ./access
 import ./differences { Differences }
-import ./outcome { TeamBids }
+import ./outcome { Outcome, TeamBids }
 import ./recount { Recount }
 import ./report { Report }
 import ./samples
 import ./state { Auction, State, Team }
+import ./tally { Basis, Tally }
 import ./terms { Credits, Terms }
 
 // `latest` is the number of its latest recount, or 0 if it has none.
@@ -82,7 +83,7 @@ pub spec fn Published.shows(self, db: State, number: Int, which: Int) -> Bool {
     and db.auctions.row(number) is some(auction)
     and auction.stage is :closed(closed)
     and if which == 0 {
-      @report.reports(auction.terms, closed, recount.original(auction.terms, closed))
+      @report.reports(auction.terms, closed, Tally.original(auction.terms, closed))
     } else {
       db.recounts.row((number, which)) is some(saved)
         and @report.reports(auction.terms, closed, saved.tally)
@@ -107,6 +108,7 @@ const example_report = {
     TeamBids { team: Team { id: name, name, color: row }, pledges: example_pledges[row] }
   })
 
-  decided = outcome.decide(example_terms, bids, Moment.epoch())
-  report.report_of(example_terms, decided, recount.original(example_terms, decided))
+  counted = Basis.original(example_terms).decide(example_terms, bids)
+  decided = Outcome { closed_at: Moment.epoch(), bids, fates: counted.fates }
+  report.report_of(example_terms, decided, counted)
 }

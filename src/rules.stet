@@ -274,13 +274,13 @@ fn Actor.may_publish(self, before: State, key: (Int, Int), published: Recount) -
     and published.published_at == @now
 }
 
-fn State.may_follow_latest(self, key: (Int, Int), basis: recount.Basis) -> Bool {
+fn State.may_follow_latest(self, key: (Int, Int), basis: Basis) -> Bool {
   (given, which) = (@auction().terms, @latest_count(key.0))
   key.1 - 1 == which
     and @tally(key.0, which) is some(latest)
     and basis != latest.basis
     and basis.findings.size == given.candidates.size == latest.fates.size
-    and basis.fault(given, latest.fates) is none
+    and recount.fault_in(basis, given, latest.fates) is none
 }
 
 // This is true of an offer that has ended, too.
@@ -316,7 +316,7 @@ fn State.are_sealed_bids(self, number: Int, given: Terms, bids: [TeamBids]) -> B
 // If it has closed, its fates are the count of the bids that it saved.
 spec fn Auction.is_counted(self) -> Bool {
   if @stage is :closed(decided) {
-    decided.fates == outcome.ballot_of(@terms, decided.bids).fates()
+    decided.fates == Basis.original(@terms).ballot(@terms, decided.bids).fates()
   }
 }
 

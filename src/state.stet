@@ -9,8 +9,9 @@ import server/private_rows { Private }
 import server/saved_state
 import server/store
 import ./outcome { Outcome, TeamBids }
-import ./recount { Recount, Tally }
+import ./recount { Recount }
 import ./roles { Role }
+import ./tally { Basis, Tally }
 import ./terms { Candidate, Credits, Terms }
 
 // A form shows the message that follows each `where`.
@@ -110,13 +111,13 @@ pub fn State.tally(self, number: Int, which: Int) -> Tally? {
   // The exports and their claims both call this, so only this claim would notice a mistake in it.
   claim result == match @auctions.row(number) {
     some(Auction { terms: given, stage: :closed(decided) }) if which == 0 =>
-      some(recount.original(given, decided))
+      some(Tally.original(given, decided))
     some(Auction { stage: :closed(_), .. }) => @recounts.row((number, which))?.tally
     else => none
   }
 
   Auction { terms: given, stage: :closed(decided) } = try @auctions.get(number) else return none
-  if which == 0 { recount.original(given, decided) } else { @recounts.get((number, which))?.tally }
+  if which == 0 { Tally.original(given, decided) } else { @recounts.get((number, which))?.tally }
 }
 
 // Only the current auction's sheets can be reached, so those of one that was called off stay shut.

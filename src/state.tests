@@ -2,7 +2,7 @@
 // would notice if a rule were weakened or removed.
 import server/password_reset
 import ./count { Fate, Mark }
-import ./recount { Basis, Finding }
+import ./tally { Finding }
 
 // Every change is made at `noon`.
 const noon = Moment.epoch() + 12h

@@ -1,4 +1,4 @@
-import ./outcome
+import ./tally { Basis }
 
 // Candidate 0 takes 1 hour, the next 10, the next 100 and so on, so a total shows what it counted.
 fn needing(needs: [List<Position>]) -> Candidates {
@@ -68,7 +68,8 @@ test "a change's hours with its prerequisites are the fewest in which the count 
     linked(links.filter(link => link.from != link.to and not leads_to(links, link.to, link.from)))
   fewest = hours_with_prerequisites(candidates, at)
   for hours in max(fewest - 1, 1)..=fewest {
-    fate = outcome.ballot_of(Terms { hours, candidates }, []).fates()[at]
+    given = Terms { hours, candidates }
+    fate = Basis.original(given).decide(given, []).fates[at]
     expect (fate is :too_big) == (hours < fewest)
   }
 }
