@@ -9,8 +9,6 @@ pub data TeamBids { team: Team, pledges: List<Credits> }
 // `fates` and each team's `pledges` are in the order of the candidates.
 pub data Outcome { closed_at: Moment, bids: List<TeamBids>, fates: List<Fate> }
 
-pub fn Outcome.has_every_pledge(self) -> Bool { @bids.all(it => it.pledges.size == @fates.size) }
-
 // The credits that all the teams together put on one candidate.
 pub fn backing(bids: [TeamBids], position: Int) -> Int {
   bids.sum(team_bids => Int(team_bids.pledges[position]))

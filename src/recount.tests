@@ -21,7 +21,6 @@ const bids: List<TeamBids> = [
 ]
 
 const first = Basis.original(given).decide(given, bids)
-const closed = Outcome { closed_at: Moment.epoch(), bids, fates: first.fates }
 
 fn marking(marks: [Mark], hours: Hours = 5) -> Basis {
   findings = List.filled_by(3, at => Finding { ..first.basis.findings[at], mark: marks[at] })
@@ -35,7 +34,8 @@ fn winners(basis: Basis) -> List<Int> {
 }
 
 test "a recount that changes nothing gives the original" {
-  expect first.basis.decide(given, bids) == Tally.original(given, closed)
+  decided = Outcome { closed_at: Moment.epoch(), bids, fates: first.fates }
+  expect first.basis.decide(given, bids) == Tally.original(given, decided)
 }
 
 test "a recount goes by its own marks and hours" {
@@ -68,7 +68,8 @@ test "winners that ignore a mark or the recount's hours can't ship" {
 }
 
 fn verdicts(basis: Basis) -> List<Verdict> {
-  report.report_of(given, closed, basis.decide(given, bids)).standings.map(it => it.verdict)
+  report.report_of(given, bids, Moment.epoch(), basis.decide(given, bids)).standings
+    .map(it => it.verdict)
 }
 
 test "a loser is told first that it was pulled, then what it needs, and then that it can't fit" {
@@ -184,7 +185,6 @@ test "any run of recounts agrees with a plain model" (
   })
 
   var latest = Basis.original(opened).decide(opened, sealed)
-  decided = Outcome { closed_at: Moment.epoch(), bids: sealed, fates: latest.fates }
   var model = Model {
     needs: opened.candidates.map(it => it.needs.map(need => need + 1)),
     credits: drawn.map(it => it.pledges[0] + it.pledges[1]),
@@ -207,7 +207,7 @@ test "any run of recounts agrees with a plain model" (
     if not is_accepted { continue }
 
     (tally, aboard) = (next.basis.decide(opened, sealed), next.winners())
-    shown = report.report_of(opened, decided, tally)
+    shown = report.report_of(opened, sealed, Moment.epoch(), tally)
     for standing in shown.standings { next.check_verdict(standing.change.number, standing.verdict) }
     for team, bill in shown.bills {
       expect bill.paid == aboard.sum(it => Int(drawn[it - 1].pledges[team]))

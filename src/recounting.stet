@@ -36,15 +36,15 @@ export query preview(
 ) -> Preview {
   claim succeeds == is_allowed(db, number, began_from, proposal)
   claim if succeeds {
-    db.auction() is Auction { terms: given, stage: :closed(closed) }
-      and result.report.reports(given, closed, proposal.basis().decide(given, closed.bids))
+    db.auction() is Auction { terms: given, stage: :closed(decided) }
+      and result.report.reports(given, decided.bids, decided.closed_at, proposal.basis().decide(given, decided.bids))
   }
 
-  (given, closed) = recountable(db, number)
+  (given, decided) = recountable(db, number)
   earlier = still_latest(db, number, began_from)
-  tally = checked_basis(proposal, given, earlier).decide(given, closed.bids)
+  tally = checked_basis(proposal, given, earlier).decide(given, decided.bids)
   Preview {
-    report: report.report_of(given, closed, tally),
+    report: report.report_of(given, decided.bids, decided.closed_at, tally),
     differences: differences.between(earlier, tally),
   }
 }
@@ -66,13 +66,13 @@ export mutation publish(
 
   // It saves the very tally that `preview` reports.
   claim if succeeds {
-    (old db).auction() is Auction { terms: given, stage: :closed(closed) }
+    (old db).auction() is Auction { terms: given, stage: :closed(decided) }
       and db.recounts.row((number, began_from + 1)) is some(saved)
-      and saved.tally == proposal.basis().decide(given, closed.bids)
+      and saved.tally == proposal.basis().decide(given, decided.bids)
       and saved.reason == reason
   }
 
-  (given, closed) = recountable(db, number)
+  (given, decided) = recountable(db, number)
   earlier = still_latest(db, number, began_from)
   basis = checked_basis(proposal, given, earlier)
   if basis == earlier.basis {
@@ -80,7 +80,7 @@ export mutation publish(
   }
 
   db.recounts.insert((number, began_from + 1), Recount {
-    tally: basis.decide(given, closed.bids),
+    tally: basis.decide(given, decided.bids),
     reason,
     published_by: account.name_of(db, tx.user_id),
     published_at: tx.now,

@@ -4,7 +4,7 @@ part report_proofs
 import fields
 import ./count { Ballot, Fate, Mark, Slate }
 import ./listing { Listing, Settings }
-import ./outcome { Outcome, TeamBids }
+import ./outcome { TeamBids }
 import ./tally { Basis, Tally }
 import ./teams { TeamTag }
 import ./terms { Position, Terms }
@@ -44,42 +44,45 @@ pub data Report {
   bills: List<Bill>,
 }
 
-// The bids and the teams are those of `closed`, and the hours and the fates are the tally's.
-pub fn report_of(given: Terms, closed: Outcome, tally: Tally) -> Report {
-  require closed.has_every_pledge() and closed.fates.size == given.candidates.size
+pub fn report_of(given: Terms, bids: [TeamBids], closed_at: Moment, tally: Tally) -> Report {
+  require has_every_pledge(bids, tally.fates)
   require tally.fates.size == tally.basis.findings.size == given.candidates.size
-  claim result.reports(given, closed, tally)
+  claim result.reports(given, bids, closed_at, tally)
 
-  (corrected, decided) = (tally.basis.corrected(given), Outcome { ..closed, fates: tally.fates })
-  changes = listing.listings(corrected.candidates, decided.bids.map(it => it.team))
+  corrected = tally.basis.corrected(given)
+  changes = listing.listings(corrected.candidates, bids.map(it => it.team))
   Report {
     settings: listing.settings_of(corrected),
-    closed_at: decided.closed_at,
-    standings: changes.map(change => standing_of(given, decided, tally.basis, change)),
-    bills: decided.bids.map(team_bids => bill_of(given, decided, team_bids)),
+    closed_at,
+    standings: changes.map(change => standing_of(given, bids, tally, change)),
+    bills: bids.map(team_bids => bill_of(given, tally.fates, team_bids)),
   }
 }
 
-fn standing_of(given: Terms, decided: Outcome, basis: Basis, change: Listing) -> Standing {
-  require decided.has_every_pledge()
-  claim result.change == change and result.mark == basis.findings[change.number - 1].mark
-  claim result.shows_backing(decided.bids, change.number - 1)
-  claim result.verdict.tells(decided, change.number - 1)
-  claim result.verdict.gives_first_obstacle(given, basis, change.number - 1)
+pub fn has_every_pledge(bids: [TeamBids], fates: [Fate]) -> Bool {
+  bids.all(it => it.pledges.size == fates.size)
+}
+
+fn standing_of(given: Terms, bids: [TeamBids], tally: Tally, change: Listing) -> Standing {
+  require has_every_pledge(bids, tally.fates)
+  claim result.change == change and result.mark == tally.basis.findings[change.number - 1].mark
+  claim result.shows_backing(bids, change.number - 1)
+  claim result.verdict.tells(bids, tally.fates, change.number - 1)
+  claim result.verdict.gives_first_obstacle(given, tally.basis, change.number - 1)
 
   position = change.number - 1
-  backers = decided.bids
+  backers = bids
     .map(it => Backer { team: teams.tag_of(it.team), credits: it.pledges[position] })
     .filter(backer => backer.credits > 0)
     .sorted_by(backer => -backer.credits)
-  verdict: Verdict = match decided.fates[position] {
+  verdict: Verdict = match tally.fates[position] {
     :aboard => :aboard
-    :short(credits, rival) => :short(shortfall_of(decided, position, credits, rival))
-    :too_big => obstacle_to(given, basis, position)
+    :short(credits, rival) => :short(shortfall_of(bids, tally.fates, position, credits, rival))
+    :too_big => obstacle_to(given, tally.basis, position)
   }
 
-  mark = basis.findings[position].mark
-  Standing { change, mark, credits: outcome.backing(decided.bids, position), backers, verdict }
+  mark = tally.basis.findings[position].mark
+  Standing { change, mark, credits: outcome.backing(bids, position), backers, verdict }
 }
 
 // Why no backing could have got a change aboard.
@@ -98,21 +101,21 @@ fn obstacle_to(given: Terms, basis: Basis, position: Int) -> Verdict {
   )
 }
 
-fn shortfall_of(decided: Outcome, loser: Int, credits: Int, rival: Slate) -> Shortfall {
-  require decided.has_every_pledge()
-  claim result.credits == credits and result.explains(decided, loser, rival)
+fn shortfall_of(bids: [TeamBids], fates: [Fate], loser: Int, credits: Int, rival: Slate) -> Shortfall {
+  require has_every_pledge(bids, fates)
+  claim result.credits == credits and result.explains(bids, fates, loser, rival)
 
   var joins = List<Int>(), displaces = List<Int>(), winners_lead = 0
-  for position, fate in decided.fates {
+  for position, fate in fates {
     invariant winners_lead
       == range_list(0, position)
-          .sum(at => if decided.fates[at] is :aboard { credits_on(decided.bids, at) } else { 0 })
+          .sum(at => if fates[at] is :aboard { credits_on(bids, at) } else { 0 })
         - range_list(0, position)
-          .sum(at => if count.has(rival, at) { credits_on(decided.bids, at) } else { 0 })
+          .sum(at => if count.has(rival, at) { credits_on(bids, at) } else { 0 })
 
     is_winner = fate is :aboard
     if is_winner == count.has(rival, position) { continue }
-    backing = outcome.backing(decided.bids, position)
+    backing = outcome.backing(bids, position)
     winners_lead += if is_winner { backing } else { -backing }
     if is_winner {
       displaces.push(position + 1)
@@ -125,10 +128,10 @@ fn shortfall_of(decided: Outcome, loser: Int, credits: Int, rival: Slate) -> Sho
   Shortfall { credits, joins, displaces, lost_a_tie }
 }
 
-fn bill_of(given: Terms, decided: Outcome, team_bids: TeamBids) -> Bill {
-  claim result.charges(given, decided.fates, team_bids)
+fn bill_of(given: Terms, fates: [Fate], team_bids: TeamBids) -> Bill {
+  claim result.charges(given, fates, team_bids)
 
-  paid = outcome.price(team_bids.pledges, decided.fates)
+  paid = outcome.price(team_bids.pledges, fates)
   Bill {
     team: teams.tag_of(team_bids.team),
     pledged: team_bids.pledges.sum(),
@@ -140,22 +143,22 @@ fn bill_of(given: Terms, decided: Outcome, team_bids: TeamBids) -> Bill {
 // ## What a report has to say
 
 // It has a standing for each candidate and a bill for each team, in their saved order.
-pub spec fn Report.reports(self, given: Terms, closed: Outcome, tally: Tally) -> Bool {
-  (basis, decided) = (tally.basis, Outcome { ..closed, fates: tally.fates })
-  decided.has_every_pledge()
-    and decided.fates.size == basis.findings.size == given.candidates.size
-    and @closed_at == decided.closed_at
+pub spec fn Report.reports(self, given: Terms, bids: [TeamBids], closed_at: Moment, tally: Tally) -> Bool {
+  Tally { basis, fates } = tally
+  has_every_pledge(bids, fates)
+    and fates.size == basis.findings.size == given.candidates.size
+    and @closed_at == closed_at
     and @settings == Settings { title: given.title, hours: basis.hours, credits: given.credits }
     and @standings.size == given.candidates.size
-    and @bills.size == decided.bids.size
+    and @bills.size == bids.size
     and (every at, standing in @standings {
       standing.change.describes(given.candidates, at, basis.findings[at].hours)
         and standing.mark == basis.findings[at].mark
-        and standing.shows_backing(decided.bids, at)
-        and standing.verdict.tells(decided, at)
+        and standing.shows_backing(bids, at)
+        and standing.verdict.tells(bids, fates, at)
         and standing.verdict.gives_first_obstacle(given, basis, at)
     })
-    and every at, bill in @bills { bill.charges(given, decided.fates, decided.bids[at]) }
+    and every at, bill in @bills { bill.charges(given, fates, bids[at]) }
 }
 
 // Each team that pledged on it is listed with that pledge, the largest first, and no other is.
@@ -177,13 +180,13 @@ pub spec fn Standing.shows_backing(self, bids: [TeamBids], position: Int) -> Boo
     and every at in 1..@backers.size { @backers[at - 1].credits >= @backers[at].credits }
 }
 
-pub spec fn Verdict.tells(self, decided: Outcome, position: Int) -> Bool {
-  match decided.fates[position] {
+pub spec fn Verdict.tells(self, bids: [TeamBids], fates: [Fate], position: Int) -> Bool {
+  match fates[position] {
     :aboard => self is :aboard
     :too_big => self is :pulled | :needs_pulled(_) | :too_big | :no_room(_, _)
     :short(credits, rival) => self is :short(shortfall)
       and shortfall.credits == credits
-      and shortfall.explains(decided, position, rival)
+      and shortfall.explains(bids, fates, position, rival)
   }
 }
 
@@ -213,25 +216,25 @@ pub spec fn Verdict.gives_first_obstacle(self, given: Terms, basis: Basis, posit
 
 // It names just the changes in which the rival slate differs from the winners, each once. It speaks
 // of a tie just when the two have equal credits, and the rival would have pushed a winner out.
-pub spec fn Shortfall.explains(self, decided: Outcome, loser: Int, rival: Slate) -> Bool {
-  positions = range_list(0, decided.fates.size)
+pub spec fn Shortfall.explains(self, bids: [TeamBids], fates: [Fate], loser: Int, rival: Slate) -> Bool {
+  positions = range_list(0, fates.size)
   @joins
       == positions
-        .filter(at => at != loser and count.has(rival, at) and decided.fates[at] is not :aboard)
+        .filter(at => at != loser and count.has(rival, at) and fates[at] is not :aboard)
         .map(at => at + 1)
     and @displaces
       == positions
-        .filter(at => not count.has(rival, at) and decided.fates[at] is :aboard)
+        .filter(at => not count.has(rival, at) and fates[at] is :aboard)
         .map(at => at + 1)
     and @lost_a_tie
       == (not @displaces.is_empty()
-        and positions.sum(at => if decided.fates[at] is :aboard {
-          credits_on(decided.bids, at)
+        and positions.sum(at => if fates[at] is :aboard {
+          credits_on(bids, at)
         } else {
           0
         })
           == positions.sum(at => if count.has(rival, at) {
-            credits_on(decided.bids, at)
+            credits_on(bids, at)
           } else {
             0
           }))

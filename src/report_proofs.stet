@@ -5,16 +5,17 @@ part of report
 // other winners change by just the changes that the sentence names.
 pub proof fn sentence_comes_true(
   ballot: Ballot,
-  decided: Outcome,
+  bids: [TeamBids],
+  fates: [Fate],
   loser: Position,
   shortfall: Shortfall,
   recount: Ballot,
 ) {
-  require ballot.is_countable() and decided.fates == ballot.fates() and loser < decided.fates.size
-  require Verdict.short(shortfall).tells(decided, loser)
+  require ballot.is_countable() and fates == ballot.fates() and loser < fates.size
+  require Verdict.short(shortfall).tells(bids, fates, loser)
   require count.is_topped_up(ballot, recount, loser, shortfall.credits)
   claim shortfall.credits >= 1
-  claim every at, fate in decided.fates {
+  claim every at, fate in fates {
     count.has(recount.winner(), at)
       == (at == loser
         or shortfall.joins.has(at + 1)
@@ -23,31 +24,32 @@ pub proof fn sentence_comes_true(
 
   count.shortfall_is_exact(ballot, ballot, loser, 0)
   count.shortfall_is_exact(ballot, recount, loser, shortfall.credits)
-  :short(_, rival) = decided.fates[loser] else return
-  prove every at in 0..decided.fates.size {
+  :short(_, rival) = fates[loser] else return
+  prove every at in 0..fates.size {
     shortfall.joins.has(at + 1)
-        == (at != loser and count.has(rival, at) and decided.fates[at] is not :aboard)
+        == (at != loser and count.has(rival, at) and fates[at] is not :aboard)
       and shortfall.displaces.has(at + 1)
-        == (not count.has(rival, at) and decided.fates[at] is :aboard)
+        == (not count.has(rival, at) and fates[at] is :aboard)
   } by {
-    names_each_difference(decided, loser, shortfall, rival, at)
+    names_each_difference(bids, fates, loser, shortfall, rival, at)
   }
 }
 
 proof fn names_each_difference(
-  decided: Outcome,
+  bids: [TeamBids],
+  fates: [Fate],
   loser: Int,
   shortfall: Shortfall,
   rival: Slate,
   at: Int,
 ) {
-  require 0 <= at < decided.fates.size and shortfall.explains(decided, loser, rival)
+  require 0 <= at < fates.size and shortfall.explains(bids, fates, loser, rival)
 
-  spec is_winner = decided.fates[at] is :aboard
+  spec is_winner = fates[at] is :aboard
   claim shortfall.joins.has(at + 1) == (at != loser and count.has(rival, at) and not is_winner)
   claim shortfall.displaces.has(at + 1) == (not count.has(rival, at) and is_winner)
 
-  prove range_list(0, decided.fates.size)[at] == at
+  prove range_list(0, fates.size)[at] == at
 }
 
 // Together the teams pay just the credits that are behind the winners.

@@ -3,7 +3,7 @@ import calls
 import server/backend { User }
 import ./access
 import ./differences { Differences }
-import ./outcome { Outcome, TeamBids }
+import ./outcome { TeamBids }
 import ./recount { Recount }
 import ./report { Report }
 import ./samples
@@ -59,7 +59,7 @@ pub fn published(db: State, number: Int, which: Int) -> Published {
   claim succeeds == (db.tally(number, which) is not none)
   claim if succeeds { result.shows(db, number, which) }
 
-  (some(Auction { terms: given, stage: :closed(closed) }), some(tally)) = (
+  (some(Auction { terms: given, stage: :closed(decided) }), some(tally)) = (
     db.auctions.get(number),
     db.tally(number, which),
   ) else fail calls.not_found("There's no such result.")
@@ -67,7 +67,7 @@ pub fn published(db: State, number: Int, which: Int) -> Published {
     number,
     which,
     latest: db.latest_count(number),
-    report: report.report_of(given, closed, tally),
+    report: report.report_of(given, decided.bids, decided.closed_at, tally),
     notice: notice_of(db, number, which),
   }
 }
@@ -81,12 +81,17 @@ fn notice_of(db: State, number: Int, which: Int) -> Notice? {
 pub spec fn Published.shows(self, db: State, number: Int, which: Int) -> Bool {
   (@number, @which, @latest) == (number, which, db.latest_count(number))
     and db.auctions.row(number) is some(auction)
-    and auction.stage is :closed(closed)
+    and auction.stage is :closed(decided)
     and if which == 0 {
-      @report.reports(auction.terms, closed, Tally.original(auction.terms, closed))
+      @report.reports(
+        auction.terms,
+        decided.bids,
+        decided.closed_at,
+        Tally.original(auction.terms, decided),
+      )
     } else {
       db.recounts.row((number, which)) is some(saved)
-        and @report.reports(auction.terms, closed, saved.tally)
+        and @report.reports(auction.terms, decided.bids, decided.closed_at, saved.tally)
     }
 }
 
@@ -109,6 +114,5 @@ const example_report = {
   })
 
   counted = Basis.original(example_terms).decide(example_terms, bids)
-  decided = Outcome { closed_at: Moment.epoch(), bids, fates: counted.fates }
-  report.report_of(example_terms, decided, counted)
+  report.report_of(example_terms, bids, Moment.epoch(), counted)
 }
