@@ -24,15 +24,15 @@ pub data BarLayout {
 const nearest_limit = 36.0
 const farthest_limit = 68.0
 
-pub fn lay_out(closed: Report) -> BarLayout {
-  (winners, losers) = (wording.winners(closed), wording.losers(closed))
-  (capacity, lost_hours) = (F64(closed.settings.hours), F64(hours_of(losers)))
+pub fn lay_out(report: Report) -> BarLayout {
+  (winners, losers) = (wording.winners(report), wording.losers(report))
+  (capacity, lost_hours) = (F64(report.settings.hours), F64(hours_of(losers)))
   true_limit = 100.0 * capacity / (capacity + lost_hours)
   limit = true_limit.clamp(nearest_limit, farthest_limit)
   is_squeezed = true_limit < nearest_limit
 
   per_hour = limit / capacity
-  spare_hours = closed.settings.hours - hours_of(winners)
+  spare_hours = report.settings.hours - hours_of(winners)
   BarLayout {
     limit,
     aboard: in_a_row(winners, 0.0, per_hour),

@@ -8,7 +8,7 @@ import ./wording
 
 // `children` are the buttons beside the headline.
 pub view PublishedCount(shown: Published, children: view()) {
-  <Result closed={shown.report} kicker={result.kicker_for(shown.report)}>
+  <Result report={shown.report} kicker={result.kicker_for(shown.report)}>
     children()
     view above_bar() {
       if shown.which < shown.latest {
@@ -31,16 +31,16 @@ view RecountNotice(shown: Published, notice: Notice) {
       </hgroup>
       <p class="reason">{notice.reason}</p>
     </div>
-    <DifferenceList closed={shown.report} changed={notice.differences}/>
+    <DifferenceList report={shown.report} changed={notice.differences}/>
   </div>
 }
 
-pub view DifferenceList(closed: Report, changed: Differences) {
+pub view DifferenceList(report: Report, changed: Differences) {
   <div class="differences">
     <ul>
-      for at, sentence in wording.amendments(closed, changed) key at { <li>{sentence}</li> }
+      for at, sentence in wording.amendments(report, changed) key at { <li>{sentence}</li> }
     </ul>
-    <p class="moves">{wording.moves(closed, changed)}</p>
+    <p class="moves">{wording.moves(report, changed)}</p>
   </div>
 }
 

@@ -8,8 +8,8 @@ import ./wording
 
 const label_height = 1.75  // in rem, as in hours_bar.css
 
-pub view HoursBar(closed: Report) {
-  live bar = bar_layout.lay_out(closed)
+pub view HoursBar(report: Report) {
+  live bar = bar_layout.lay_out(report)
   live threads = @bar.threads()
   var pointed: Int? = none
   live lit = related_to(@pointed, @threads)
@@ -35,7 +35,7 @@ pub view HoursBar(closed: Report) {
           on.pointerenter={@pointed = block.number()}
         />
       }
-      <Limit bar={@bar} hours={closed.settings.hours}/>
+      <Limit bar={@bar} hours={report.settings.hours}/>
     </div>
     <div class="under">
       <div class="threads" class.none={@threads.is_empty()}>
@@ -60,7 +60,7 @@ pub view HoursBar(closed: Report) {
         }
       </ol>
     </div>
-    <Key closed={closed} is_squeezed={@bar.is_squeezed}/>
+    <Key report={report} is_squeezed={@bar.is_squeezed}/>
   </figure>
 }
 
@@ -155,13 +155,13 @@ view Arc(thread: Thread, ...div) {
   ></div>
 }
 
-view Key(closed: Report, is_squeezed: Bool) {
-  live authors = closed.standings.map(it => it.change.team)
+view Key(report: Report, is_squeezed: Bool) {
+  live authors = report.standings.map(it => it.change.team)
 
   <figcaption>
     <p>
       "Written by"
-      for bill in closed.bills key bill.team.id {
+      for bill in report.bills key bill.team.id {
         if @authors.has(bill.team) { <TeamLabel team={bill.team}/> }
       }
       if @authors.has(none) { <span class="team-label no-team">"No one team"</span> }

@@ -53,7 +53,7 @@ view Recounting(began_from: Published, on.published) {
   }
 
   if @previewed is some(shown) {
-    <Result closed={shown.report} kicker="A preview, which only you can see">
+    <Result report={shown.report} kicker="A preview, which only you can see">
       view above_bar() {
         <div class="card columns">
           <form
@@ -74,7 +74,7 @@ view Recounting(began_from: Published, on.published) {
               <button type="button" on.click={@previewed = none}>"Back to the form"</button>
             </footer>
           </form>
-          <DifferenceList closed={shown.report} changed={shown.differences}/>
+          <DifferenceList report={shown.report} changed={shown.differences}/>
         </div>
       }
     </Result>
@@ -83,15 +83,15 @@ view Recounting(began_from: Published, on.published) {
   }
 }
 
-fn proposal_of(closed: Report) -> Proposal {
-  lines = closed.standings.map(it => Line {
+fn proposal_of(report: Report) -> Proposal {
+  lines = report.standings.map(it => Line {
     number: it.change.number,
     hours: it.change.hours,
     is_pulled: it.mark is :pulled,
     is_verified: it.mark is :verified,
   })
 
-  Proposal { hours: closed.settings.hours, lines }
+  Proposal { hours: report.settings.hours, lines }
 }
 
 view ProposalForm(began_from: Published, proposal: Proposal, on.preview: Proposal) {

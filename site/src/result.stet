@@ -8,29 +8,29 @@ import ./terms_parts { MarkBadge, Number, TieRule }
 import ./wording
 
 // `children` are the buttons beside the headline.
-pub view Result(closed: Report, kicker: Str, children: view(), above_bar: view() = view() {}) {
-  live winners = wording.winners(closed)
-  live losers = wording.losers(closed)
+pub view Result(report: Report, kicker: Str, children: view(), above_bar: view() = view() {}) {
+  live winners = wording.winners(report)
+  live losers = wording.losers(report)
 
   <header>
     <hgroup>
       <p class="kicker">{kicker}</p>
-      <h1>{wording.headline(closed)}</h1>
-      <p>{wording.summary(closed)}</p>
+      <h1>{wording.headline(report)}</h1>
+      <p>{wording.summary(report)}</p>
     </hgroup>
     children()
   </header>
   above_bar()
-  <HoursBar closed={closed}/>
+  <HoursBar report={report}/>
   <div class="columns">
     <section>
       <h2>"Aboard"</h2>
-      <Standings closed={closed} standings={@winners} class="aboard" empty="Nothing won."/>
+      <Standings report={report} standings={@winners} class="aboard" empty="Nothing won."/>
     </section>
     <section>
       <h2>"Left behind"</h2>
       <Standings
-        closed={closed}
+        report={report}
         standings={@losers}
         class="behind"
         empty="There was room for everything."
@@ -42,28 +42,28 @@ pub view Result(closed: Report, kicker: Str, children: view(), above_bar: view()
       <hgroup>
         <h2>"What each team pays"</h2>
         <p>
-          "Each had {wording.credits(closed.settings.credits)}, and pays only what it pledged on the winners."
+          "Each had {wording.credits(report.settings.credits)}, and pays only what it pledged on the winners."
         </p>
       </hgroup>
-      <Bills bills={closed.bills}/>
+      <Bills bills={report.bills}/>
     </section>
     <TieRule/>
   </div>
 }
 
-pub fn kicker_for(closed: Report) -> Text {
-  "{closed.settings.title} · closed {locale.date_time(closed.closed_at)}"
+pub fn kicker_for(report: Report) -> Text {
+  "{report.settings.title} · closed {locale.date_time(report.closed_at)}"
 }
 
-view Standings(closed: Report, standings: List<Standing>, empty: Str, ...ol) {
+view Standings(report: Report, standings: List<Standing>, empty: Str, ...ol) {
   // Every bar of credits is drawn to the same scale.
   live longest =
-    max(1, closed.standings.map(it => it.credits + wording.credits_short(it)).max() else 1)
+    max(1, report.standings.map(it => it.credits + wording.credits_short(it)).max() else 1)
 
   if standings.is_empty() { <p class="muted">{empty}</p> }
   <ol ...>
     for standing in standings key standing.change.id {
-      sentence = wording.sentence(closed, standing)
+      sentence = wording.sentence(report, standing)
       <li class="change">
         <Number listed={standing.change}/>
         <div class="told">

@@ -55,8 +55,8 @@ view RecountResult(number: Int, which: Int) at "/results/{number}/recounts/{whic
 }
 
 view ExampleResult() at "/example" in Shell {
-  live closed = await Server.results.example()
+  live example = await Server.results.example()
 
   <title>"An example result"</title>
-  <Result closed={@closed} kicker="An example, with made-up bids"/>
+  <Result report={@example} kicker="An example, with made-up bids"/>
 }

@@ -5,13 +5,13 @@ import ../../src/differences { Differences }
 import ../../src/report { Report, Shortfall, Standing }
 
 // The best-backed come first.
-pub fn winners(closed: Report) -> List<Standing> {
-  closed.standings.filter(it => it.verdict is :aboard).sorted_by(it => -it.credits)
+pub fn winners(report: Report) -> List<Standing> {
+  report.standings.filter(it => it.verdict is :aboard).sorted_by(it => -it.credits)
 }
 
 // The nearest misses come first.
-pub fn losers(closed: Report) -> List<Standing> {
-  closed.standings
+pub fn losers(report: Report) -> List<Standing> {
+  report.standings
     .filter(it => it.verdict is not :aboard)
     .sorted_by(it => (it.verdict is not :short(_), credits_short(it)))
 }
@@ -24,8 +24,8 @@ pub fn credits_short(standing: Standing) -> Int {
 pub fn credits(count: Int) -> Text { count.with_noun("credit", "credits") }
 pub fn hours(count: Int) -> Text { count.with_noun("hour", "hours") }
 
-pub fn headline(closed: Report) -> Text {
-  (won, all) = (winners(closed).size, closed.standings.size)
+pub fn headline(report: Report) -> Text {
+  (won, all) = (winners(report).size, report.standings.size)
   match won {
     0 => "No change makes the release"
     _ if won == all => "Every change makes the release"
@@ -34,29 +34,29 @@ pub fn headline(closed: Report) -> Text {
   }
 }
 
-pub fn summary(closed: Report) -> Text {
-  (aboard, pledged) = (winners(closed), closed.bills.sum(bill => bill.pledged))
+pub fn summary(report: Report) -> Text {
+  (aboard, pledged) = (winners(report), report.bills.sum(bill => bill.pledged))
   if pledged == 0 { return "No team placed a bid." }
   if aboard.is_empty() {
-    is_any_pulled = closed.standings.any(it => it.mark is :pulled)
+    is_any_pulled = report.standings.any(it => it.mark is :pulled)
     without = if is_any_pulled { " without a pulled change" } else { "" }
-    return "Nothing that the teams backed fits in {hours(closed.settings.hours)}{without}."
+    return "Nothing that the teams backed fits in {hours(report.settings.hours)}{without}."
   }
 
   (used, behind) = (aboard.sum(it => it.change.hours), aboard.sum(it => it.credits))
-  "The winning set takes {used.with_commas()} of the {hours(closed.settings.hours)}, and is backed by {behind.with_commas()} of the {credits(pledged)} that were pledged."
+  "The winning set takes {used.with_commas()} of the {hours(report.settings.hours)}, and is backed by {behind.with_commas()} of the {credits(pledged)} that were pledged."
 }
 
 // For a loser, how much more backing would have got it aboard. For a winner, what it carries.
-pub fn sentence(closed: Report, standing: Standing) -> Text {
+pub fn sentence(report: Report, standing: Standing) -> Text {
   change = standing.change
   match standing.verdict {
-    :aboard => needed_by(closed, change.number)
-    :short(shortfall) => near_miss(closed, shortfall)
+    :aboard => needed_by(report, change.number)
+    :short(shortfall) => near_miss(report, shortfall)
     :pulled => "It was pulled, so no backing could have got it aboard."
     :needs_pulled(numbers) => {
       were = if numbers.size == 1 { "was" } else { "were" }
-      "No backing could have got it aboard: it needs {titles(closed, numbers)}, which {were} pulled."
+      "No backing could have got it aboard: it needs {titles(report, numbers)}, which {were} pulled."
     }
     :no_room(needed, left) => {
       with_others = if needed > change.hours { " with its unverified prerequisites" } else { "" }
@@ -64,26 +64,26 @@ pub fn sentence(closed: Report, standing: Standing) -> Text {
     }
     :too_big => {
       with_others = if change.needs.is_empty() { "" } else { " with its prerequisites" }
-      "No backing could have got it aboard: it takes {hours(change.total_hours)}{with_others}, and the release has {closed.settings.hours.with_commas()}."
+      "No backing could have got it aboard: it takes {hours(change.total_hours)}{with_others}, and the release has {report.settings.hours.with_commas()}."
     }
   }
 }
 
-fn near_miss(closed: Report, shortfall: Shortfall) -> Text {
+fn near_miss(report: Report, shortfall: Shortfall) -> Text {
   var words = if shortfall.lost_a_tie { "It lost only on the tie rule, so " } else { "" }
   words += "{shortfall.credits.with_noun("more credit", "more credits")} would have got it aboard"
-  if not shortfall.joins.is_empty() { words += ", along with {titles(closed, shortfall.joins)}" }
+  if not shortfall.joins.is_empty() { words += ", along with {titles(report, shortfall.joins)}" }
   if shortfall.displaces.is_empty() { return "{words}, in the hours that were spare." }
-  "{words}, in place of {titles(closed, shortfall.displaces)}."
+  "{words}, in place of {titles(report, shortfall.displaces)}."
 }
 
-fn needed_by(closed: Report, number: Int) -> Text {
-  dependents = winners(closed).filter(it => it.change.needs.has(number)).map(it => it.change.number)
-  if dependents.is_empty() { "" } else { "Needed by {titles(closed, dependents)}." }
+fn needed_by(report: Report, number: Int) -> Text {
+  dependents = winners(report).filter(it => it.change.needs.has(number)).map(it => it.change.number)
+  if dependents.is_empty() { "" } else { "Needed by {titles(report, dependents)}." }
 }
 
-fn titles(closed: Report, numbers: [Int]) -> Text {
-  locale.list(numbers.map(number => closed.standings[number - 1].change.title))
+fn titles(report: Report, numbers: [Int]) -> Text {
+  locale.list(numbers.map(number => report.standings[number - 1].change.title))
 }
 
 // ## Recounts
@@ -93,14 +93,14 @@ pub fn count_name(which: Int) -> Text {
 }
 
 // A sentence for each mark and figure that differs from the count before.
-pub fn amendments(closed: Report, changed: Differences) -> List<Text> {
+pub fn amendments(report: Report, changed: Differences) -> List<Text> {
   var sentences = List<Text>()
   if changed.old_hours is some(was) {
-    sentences.push("The release {went(was, closed.settings.hours)}.")
+    sentences.push("The release {went(was, report.settings.hours)}.")
   }
 
   for it in changed.amendments {
-    title = titles(closed, [it.number])
+    title = titles(report, [it.number])
     if it.was.mark != it.now.mark {
       sentences.push("{title} {marked(it.was.mark, it.now.mark)}.")
     }
@@ -123,8 +123,8 @@ fn marked(was: Mark, now: Mark) -> Text {
   }
 }
 
-pub fn moves(closed: Report, changed: Differences) -> Text {
-  (came, left) = (titles(closed, changed.came_aboard), titles(closed, changed.left))
+pub fn moves(report: Report, changed: Differences) -> Text {
+  (came, left) = (titles(report, changed.came_aboard), titles(report, changed.left))
   match (changed.came_aboard.is_empty(), changed.left.is_empty()) {
     (true, true) => "No change came aboard or left."
     (true, false) => "Nothing came aboard. {left} left."
