@@ -2,6 +2,7 @@
 // of candidates, so its answer is exact.
 part count_proofs
 
+import server/store
 import ../share/limits { max_candidates }
 import ./terms { Hours, Position }
 
@@ -194,13 +195,16 @@ pub type Fate =
   | short(credits: Int, rival: Slate)
   // No backing would have helped. It doesn't fit with its prerequisites, or else it or one of
   // them was pulled.
-  | too_big
+  | ruled_out
+
+// Earlier releases saved that case under another name.
+pub Fate is store.Row { ruled_out as "too_big" }
 
 // More credits on one candidate lift every slate that has it by the same amount. So the best of
 // those is the first to overtake the winner.
 pub fn Ballot.fate(self, winner: Slate, position: Position) -> Fate {
   if has(winner, position) { return :aboard }
-  rival = @best_with(position) else return :too_big
+  rival = @best_with(position) else return :ruled_out
   gap = @credits_of(winner) - @credits_of(rival)
   :short(if @wins_tie(rival, winner) { gap } else { gap + 1 }, rival)
 }

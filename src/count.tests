@@ -19,7 +19,7 @@ test "two small changes beat a larger one that has more credits than either" {
 test "a feature pulls its unbacked prerequisites aboard, and has to pay for their hours" {
   chain: List<Entry> = [entry(2, 50, [1]), entry(3, 0, [2]), entry(4, 0), entry(5, 49)]
   expect winners(Ballot { hours: 9, entries: chain }) == [0, 1, 2]
-  expect Ballot { hours: 8, entries: chain }.fates()[0] == :too_big
+  expect Ballot { hours: 8, entries: chain }.fates()[0] == :ruled_out
 }
 
 test "a tie goes to fewer hours, and then to the lowest number that only one set has" {
@@ -46,12 +46,12 @@ test "a pulled change can't win, and nor can anything that needs it" {
     entries: [entry(2, 50, [1]), entry(3, 0, [2]), entry(4, 0), entry(5, 1)],
   }
 
-  expect marked(chain, 2, :pulled).fates() == [:too_big, :too_big, :too_big, :aboard]
+  expect marked(chain, 2, :pulled).fates() == [:ruled_out, :ruled_out, :ruled_out, :aboard]
 }
 
 test "a verified change stays aboard with no backing, and the others share the hours that it leaves" {
   ballot = Ballot { hours: 10, entries: [entry(5, 0), entry(6, 70), entry(5, 9), entry(5, 4)] }
-  expect marked(ballot, 0, :verified).fates() == [:aboard, :too_big, :aboard, :short(6, 0b1001)]
+  expect marked(ballot, 0, :verified).fates() == [:aboard, :ruled_out, :aboard, :short(6, 0b1001)]
 }
 
 // ## Against a plain model
@@ -118,7 +118,7 @@ test "the winners are the model's, and each shortfall is just enough" (
   for position, fate in ballot.fates() {
     match fate {
       :aboard => {}
-      :too_big => expect not model_winners(with_more(ballot, position, 1_000)).has(position)
+      :ruled_out => expect not model_winners(with_more(ballot, position, 1_000)).has(position)
       :short(credits, rival) => {
         expect not model_winners(with_more(ballot, position, credits - 1)).has(position)
         would_win = model_winners(with_more(ballot, position, credits))

@@ -78,7 +78,7 @@ fn standing_of(given: Terms, bids: [TeamBids], tally: Tally, change: Listing) ->
   verdict: Verdict = match tally.fates[position] {
     :aboard => :aboard
     :short(credits, rival) => :short(shortfall_of(bids, tally.fates, position, credits, rival))
-    :too_big => obstacle_to(given, tally.basis, position)
+    :ruled_out => obstacle_to(given, tally.basis, position)
   }
 
   mark = tally.basis.findings[position].mark
@@ -183,7 +183,7 @@ pub spec fn Standing.shows_backing(self, bids: [TeamBids], position: Int) -> Boo
 pub spec fn Verdict.tells(self, bids: [TeamBids], fates: [Fate], position: Int) -> Bool {
   match fates[position] {
     :aboard => self is :aboard
-    :too_big => self is :pulled | :needs_pulled(_) | :too_big | :no_room(_, _)
+    :ruled_out => self is :pulled | :needs_pulled(_) | :too_big | :no_room(_, _)
     :short(credits, rival) => self is :short(shortfall)
       and shortfall.credits == credits
       and shortfall.explains(bids, fates, position, rival)

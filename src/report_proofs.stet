@@ -1,7 +1,7 @@
 // Proves that a report's figures agree with the count, and with one another.
 part of report
 
-// Recounts with as many more credits as a loser's sentence asks for. The loser then wins, and the
+// `topped_up` is the ballot with as many more credits as a loser's sentence asks for. The loser then wins, and the
 // other winners change by just the changes that the sentence names.
 pub proof fn sentence_comes_true(
   ballot: Ballot,
@@ -9,21 +9,21 @@ pub proof fn sentence_comes_true(
   fates: [Fate],
   loser: Position,
   shortfall: Shortfall,
-  recount: Ballot,
+  topped_up: Ballot,
 ) {
   require ballot.is_countable() and fates == ballot.fates() and loser < fates.size
   require Verdict.short(shortfall).tells(bids, fates, loser)
-  require count.is_topped_up(ballot, recount, loser, shortfall.credits)
+  require count.is_topped_up(ballot, topped_up, loser, shortfall.credits)
   claim shortfall.credits >= 1
   claim every at, fate in fates {
-    count.has(recount.winner(), at)
+    count.has(topped_up.winner(), at)
       == (at == loser
         or shortfall.joins.has(at + 1)
         or (fate is :aboard and not shortfall.displaces.has(at + 1)))
   }
 
   count.shortfall_is_exact(ballot, ballot, loser, 0)
-  count.shortfall_is_exact(ballot, recount, loser, shortfall.credits)
+  count.shortfall_is_exact(ballot, topped_up, loser, shortfall.credits)
   :short(_, rival) = fates[loser] else return
   prove every at in 0..fates.size {
     shortfall.joins.has(at + 1)

@@ -70,6 +70,6 @@ test "a change's hours with its prerequisites are the fewest in which the count 
   for hours in max(fewest - 1, 1)..=fewest {
     given = Terms { hours, candidates }
     fate = Basis.original(given).decide(given, []).fates[at]
-    expect (fate is :too_big) == (hours < fewest)
+    expect (fate is :ruled_out) == (hours < fewest)
   }
 }
