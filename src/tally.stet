@@ -52,6 +52,9 @@ pub fn Basis.ballot(self, given: Terms, bids: [TeamBids]) -> Ballot {
       and entry.credits == bids.sum(team_bids => Int(team_bids.pledges[at]))
   }
 
+  // With no marks there's always a set that can win, so closing never gives up.
+  claim if @findings.all(it => it.mark is :unmarked) { result.is_countable() }
+
   entries = List.filled_by(given.candidates.size, position => Entry {
     hours: @findings[position].hours,
     credits: outcome.backing(bids, position),
@@ -68,11 +71,6 @@ pub fn Basis.decide(self, given: Terms, bids: [TeamBids]) -> Tally {
   claim result.can_ship(given)
 
   Tally { basis: self, fates: @ballot(given, bids).fates() }
-}
-
-// With no marks there's always a set that can win, so closing never gives up.
-pub proof fn original_is_countable(given: Terms, bids: [TeamBids]) {
-  claim Basis.original(given).ballot(given, bids).is_countable()
 }
 
 // The terms, with this count's hours in place of those that the auction opened with.
