@@ -4,7 +4,7 @@ import server/backend { Tx, User }
 import server/members { Members }
 import ./access
 import ./account
-import ./state { State, database }
+import ./state { Offer, State, database }
 
 // An offer as the waiting person sees it, which is all that they learn of the team.
 pub data Received { key team_id: Text, team: Text, asker: Text, asker_email: Text }
@@ -18,17 +18,16 @@ export query received(user: User) -> List<Received> {
 }
 
 pub fn received_by(user: User, db: State, accounts: Members) -> List<Received> {
-  db.offers.all().under(user.id).keys().filter_map(key => offer_to(user, db, accounts, key.1))
+  db.offers_to(accounts, user.id).filter_map(offer => as_received(user, db, accounts, offer))
 }
 
-fn offer_to(user: User, db: State, accounts: Members, team_id: Str) -> Received? {
+fn as_received(user: User, db: State, accounts: Members, offer: Offer) -> Received? {
   if not access.is_waiting(db, user) { return none }
-  asker_id = try db.asker_of(accounts, (user.id, team_id))
   Received {
-    team_id,
-    team: try db.teams.get(team_id)?.name,
-    asker: account.name_of(db, asker_id),
-    asker_email: try accounts.get(asker_id)?.name,
+    team_id: offer.team_id,
+    team: try db.teams.get(offer.team_id)?.name,
+    asker: account.name_of(db, offer.asker_id),
+    asker_email: try accounts.get(offer.asker_id)?.name,
   }
 }
 
@@ -37,25 +36,25 @@ export query sent(user: User) -> List<Sent> { sent_by(user, database.state(), da
 
 pub fn sent_by(user: User, db: State, accounts: Members) -> List<Sent> {
   team = access.team_of(db, user) else return []
-  open = db.offers_from(team.id).filter(key => db.asker_of(accounts, key) is not none)
-  open.filter_map(((person_id, _)) => Sent {
-    person_id,
-    name: account.name_of(db, person_id),
-    email: try accounts.get(person_id)?.name,
+  db.offers_from(accounts, team.id).filter_map(offer => Sent {
+    person_id: offer.person_id,
+    name: account.name_of(db, offer.person_id),
+    email: try accounts.get(offer.person_id)?.name,
   })
 }
 
 // The person joins the team that they saw, since during bidding they can't leave it.
 export mutation accept(user: User, edit db: State, edit tx: Tx, seen: Seen<Received>) {
   claim if succeeds {
-    (old db).offers.row((user.id, seen.value.team_id)) is not none
+    (old db).saved_asker((user.id, seen.value.team_id)) is not none
       and db.seats.row(user.id) == seen.value.team_id
-      and every team_id: Text { db.offers.row((user.id, team_id)) is none }
+      and every team_id: Text { db.saved_asker((user.id, team_id)) is none }
   }
 
-  offer = offer_to(user, db, tx.members, seen.value.team_id) else fail no_longer_open()
-  seen.check_unchanged(offer)
-  db.release(user.id)
+  offer = db.open_offer(tx.members, user.id, seen.value.team_id) else fail no_longer_open()
+  shown = as_received(user, db, tx.members, offer) else fail no_longer_open()
+  seen.check_unchanged(shown)
+  db.vacate_seat(user.id)
   db.seats.put(user.id, offer.team_id)
 }
 
@@ -70,8 +69,8 @@ export mutation take_back(user: User, edit db: State, edit tx: Tx, person_id: Te
 // One that has just been accepted mustn't seem to have been taken back, so this doesn't pass over
 // it.
 fn end(edit db: State, accounts: Members, person_id: Str, team_id: Str) {
-  if db.asker_of(accounts, (person_id, team_id)) is none { fail no_longer_open() }
-  db.offers.remove((person_id, team_id))
+  offer = db.open_offer(accounts, person_id, team_id) else fail no_longer_open()
+  db.end_offer(offer)
 }
 
 fn no_longer_open() -> calls.CallError { calls.not_found("That offer is no longer open.") }

@@ -89,7 +89,7 @@ Invitation is backend.Change {
 export mutation withdraw(staff: Staff, edit db: State, edit tx: Tx, id: Text) {
   members.withdraw_invitation(edit tx, id, members.as_staff(staff), database)
   if tx.members.get(id) is not none { panic("withdrawing an invitation removes its account") }
-  db.release(id)
+  db.vacate_seat(id)
   db.names.remove(id)
 }
 
@@ -99,7 +99,7 @@ export mutation set_role(staff: Staff, edit db: State, edit tx: Tx, id: Text, ro
   }
 
   members.set_role(edit tx, id, role.rank(), members.as_staff(staff), database)
-  if role is :engineer { db.release(id) }
+  if role is :engineer { db.vacate_seat(id) }
 }
 
 // For someone who has left. They're signed out and can't sign in. Their offers end, and their other
@@ -118,11 +118,11 @@ export mutation set_disabled(
   // If they're disabled before or after, their offers end. No other offer changes.
   claim if succeeds {
     every key: (Text, Text) {
-      is_theirs = (old db).offers.row(key) == id and (old db).seats.row(id) == key.1
+      is_theirs = (old db).saved_asker(key) == id and (old db).seats.row(id) == key.1
       if is_theirs and (is_disabled or (old tx).members.get(id)?.disabled == true) {
-        db.offers.row(key) is none
+        db.saved_asker(key) is none
       } else {
-        db.offers.row(key) == (old db).offers.row(key)
+        db.saved_asker(key) == (old db).saved_asker(key)
       }
     }
   }

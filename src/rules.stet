@@ -149,7 +149,7 @@ fn offer_invariants(before: State, after: State, edit checks: saved_state.Checks
   sound_if_saved = after.offers.all_changes(before.offers, (key, _, _) => after.is_sound_offer(key))
   sound_if_moved = after.seats.all_changes(before.seats, (id, old_team, _) => {
     var keys = after.offers.all().under(id).keys()
-    if old_team is some(team_id) { keys += after.offers_from(team_id) }
+    if old_team is some(team_id) { keys += after.offer_keys_of(team_id) }
     keys.all(key => after.is_sound_offer(key))
   })
 

@@ -4,7 +4,7 @@ import server/backend { Staff, Tx, User }
 import server/members { Member, Members }
 import ./access
 import ./roles
-import ./state { State }
+import ./state { Offer, State }
 
 // Puts someone on a team, moves them to another, or with none takes them off theirs. A seating
 // can't be undone during bidding, so the page says `unless_bidding` until the engineer has agreed.
@@ -31,10 +31,7 @@ export mutation assign(
 export mutation add_colleague(user: User, edit db: State, edit tx: Tx, email: Text) {
   team_id = access.own_team_id(db, user)
   if tx.members.by_name(email.trim()) is some(colleague) and is_waiting(db, colleague) {
-    if db.asker_of(tx.members, (colleague.id, team_id)) is none {
-      db.offers.put((colleague.id, team_id), user.id)
-    }
-
+    db.add_offer(tx.members, Offer { person_id: colleague.id, team_id, asker_id: user.id })
     return
   }
 
@@ -70,7 +67,7 @@ fn unseat(edit db: State, person_id: Str) {
     )
   }
 
-  db.release(person_id)
+  db.vacate_seat(person_id)
 }
 
 // Refuses if the person's team couldn't go on bidding without them.

@@ -2,6 +2,7 @@
 // the reply is sent. rules.stet has the rules that every change has to follow.
 part invariants
 part rules
+part seat_tables
 
 import unicode
 import server/members { Members }
@@ -60,8 +61,10 @@ pub type State {
   // Each person's team id, by their user id.
   pub seats: store.Table<Text, Text, store.InMemory, SeatIndexes> = store.Table(),
 
-  // The user id of the member who made each open offer, by the waiting person's id and the team's.
-  pub offers: store.Table<(Text, Text), Text, store.InMemory, OfferIndexes> = store.Table(),
+  // The user id of the member who made each offer, by the waiting person's id and the team's. An
+  // earlier release may have left some here that have ended, so other modules go through
+  // seat_tables.stet, which only gives out open ones.
+  offers: store.Table<(Text, Text), Text, store.InMemory, OfferIndexes> = store.Table(),
 
   // Auctions are numbered from 1, and only the current one can change.
   pub current: Int = 1,
@@ -157,58 +160,6 @@ pub spec fn State.differs_only_in_sheet(self, was: State, team_id: Text) -> Bool
 
 pub spec fn State.differs_only_in_reminded(self, other: State) -> Bool {
   identical(self, State { ..other, reminded: @reminded })
-}
-
-pub fn State.members_of(self, team_id: Str) -> List<Text> {
-  @seats.all_with_key(it => it.team, team_id).keys()
-}
-
-// Who made this offer, if it's open. Saved data may have one from someone who is disabled, since an
-// earlier release kept those, and it counts as ended.
-pub fn State.asker_of(self, accounts: Members, key: (Text, Text)) -> Text? {
-  asker_id = try @offers.get(key)
-  if accounts.get(asker_id)?.disabled == true { none } else { asker_id }
-}
-
-// The keys of a team's offers.
-pub fn State.offers_from(self, team_id: Str) -> List<(Text, Text)> {
-  @offers.all_with_key(it => it.team, team_id).keys()
-}
-
-// Takes away a person's seat, if they have one, and every offer that's to them or from them. The
-// engineer could otherwise leave an offer behind on a team, and take it up once the team had bid.
-pub fn State.release(edit self, user_id: Str) {
-  for key in @offers.all().under(user_id).keys() { @offers.remove(key) }
-  @end_offers_by(user_id)
-  @seats.remove(user_id)
-}
-
-pub fn State.end_offers_by(edit self, asker_id: Str) {
-  claim every key: (Text, Text) {
-    is_theirs = (old @offers).row(key) == asker_id and @seats.row(asker_id) == key.1
-    @offers.row(key) == if is_theirs { none } else { (old @offers).row(key) }
-  }
-
-  team_id = @seats.get(asker_id) else return
-  keys = @offers_from(team_id)
-  for done, key in keys {
-    invariant every other: (Text, Text) {
-      has_ended = (old @offers).row(other) == asker_id and keys[..done].has(other)
-      @offers.row(other) == if has_ended { none } else { (old @offers).row(other) }
-    }
-
-    if @offers.get(key) == asker_id { @offers.remove(key) }
-  }
-}
-
-// Whether the team is empty, or has only unanswered invitations. Nobody on it can have bid.
-pub fn State.is_unanswered(self, accounts: Members, team_id: Str) -> Bool {
-  // The rules and the mutations both call this, so only this claim would notice a mistake in it.
-  claim result == every user_id: Text {
-    if @seats.row(user_id) == team_id { accounts.get(user_id)?.invited == true }
-  }
-
-  @members_of(team_id).all(user_id => accounts.get(user_id)?.invited == true)
 }
 
 pub const database = saved_state.Database<State>.new()

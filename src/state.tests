@@ -63,7 +63,7 @@ test "only the engineer changes the teams, and not during bidding" {
 }
 
 fn move_in(edit db: State, user_id: Str, team_id: Str) {
-  db.release(user_id)
+  db.vacate_seat(user_id)
   db.seats.put(user_id, team_id)
 }
 
@@ -124,7 +124,7 @@ fn is_allowed_with_invitation(team_id: Str, make_edit: fn(edit State, Text)) -> 
   var before = sample_state(bidding)
   var tx = saved_state.fake_tx("engineer", noon, Role.engineer.rank())
   guest = password_reset.invite(edit tx, "di@example.com", members.allowed_by_app(), database)
-  for id in before.members_of(team_id) { before.release(id) }
+  for id in before.members_of(team_id) { before.vacate_seat(id) }
   before.seats.put(guest.id, team_id)
   var after = copy before
   make_edit(edit after, guest.id)
@@ -139,7 +139,7 @@ test "during bidding the engineer can seat someone beside an invitation, but not
 
 // Nobody in `sample_state` has an account.
 test "during bidding a seat only goes with its account" {
-  expect is_allowed(bidding, "engineer", db => db.release("ann"))
+  expect is_allowed(bidding, "engineer", db => db.vacate_seat("ann"))
   expect not is_allowed_with_invitation("red", (db, id) => db.seats.remove(id))
 }
 

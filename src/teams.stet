@@ -98,8 +98,7 @@ export mutation remove(_: Staff, edit db: State, seen: Seen<TeamTag>) {
   check_not_bidding(db)
   team = db.teams.get(seen.value.id) else return
   seen.check_unchanged(tag_of(team))
-  for user_id in db.members_of(team.id) { db.seats.remove(user_id) }
-  for key in db.offers_from(team.id) { db.offers.remove(key) }
+  db.vacate_team(team.id)
   candidates.forget_team(edit db, team.id)
   db.teams.remove(team.id)
 }
