@@ -5,7 +5,6 @@ import server/backend { User }
 import server/members { Members }
 import server/private_rows
 import ./roles
-import ./seats
 import ./state { Sheet, State, Team }
 
 pub fn is_engineer(user: User) -> Bool { roles.with_rank(user.role) is :engineer }
@@ -26,9 +25,13 @@ pub fn is_admitted(db: State, user: User) -> Bool {
   is_engineer(user) or team_of(db, user) is not none
 }
 
-// An offer can only be seen and answered by someone who has no team.
-pub fn is_waiting(db: State, user: User) -> Bool {
-  not is_engineer(user) and not db.seats.has(user.id)
+// Only someone who is waiting for a team can be made an offer, see one or accept one.
+pub fn is_waiting(db: State, person_id: Str, rank: Int) -> Bool {
+  roles.with_rank(rank) is :member and not db.seats.has(person_id)
+}
+
+pub fn can_sign_in(accounts: Members, person_id: Str) -> Bool {
+  accounts.get(person_id) is some(person) and not person.invited and not person.disabled
 }
 
 pub fn admit(db: State, user: User) {
@@ -70,7 +73,7 @@ pub fn own_sheet(db: State, user: User) -> Sheet? {
 // so it's only for someone who could sign in and read those.
 pub fn team_to_remind(db: State, accounts: Members, person_id: Str) -> Team? {
   person = try accounts.get(person_id)
-  if roles.with_rank(person.role) is :engineer or not seats.can_sign_in(accounts, person_id) {
+  if roles.with_rank(person.role) is :engineer or not can_sign_in(accounts, person_id) {
     return none
   }
 

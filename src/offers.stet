@@ -1,4 +1,5 @@
-// A team's offers of a place to people who are waiting for one. seats.add_colleague makes them.
+// A team's offers of a place to people who are waiting for one. The page calls `make` as
+// seats.add_colleague, and seat_tables.stet saves and ends them.
 import calls { Seen }
 import server/backend { Tx, User }
 import server/members { Members }
@@ -22,7 +23,7 @@ pub fn received_by(user: User, db: State, accounts: Members) -> List<Received> {
 }
 
 fn as_received(user: User, db: State, accounts: Members, offer: Offer) -> Received? {
-  if not access.is_waiting(db, user) { return none }
+  if not access.is_waiting(db, user.id, user.role) { return none }
   Received {
     team_id: offer.team_id,
     team: try db.teams.get(offer.team_id)?.name,
@@ -41,6 +42,19 @@ pub fn sent_by(user: User, db: State, accounts: Members) -> List<Sent> {
     name: account.name_of(db, offer.person_id),
     email: try accounts.get(offer.person_id)?.name,
   })
+}
+
+// Offers a colleague who has an account a place on the user's own team.
+pub fn make(user: User, edit db: State, accounts: Members, email: Str) {
+  team_id = access.own_team_id(db, user)
+  if accounts.by_name(email.trim()) is some(colleague)
+      and access.is_waiting(db, colleague.id, colleague.role) {
+    db.add_offer(accounts, Offer { person_id: colleague.id, team_id, asker_id: user.id })
+    return
+  }
+
+  // Every case gets these words, so that nobody can test guesses at another team's addresses.
+  fail calls.invalid("Nobody with that address is waiting for a team.", field: "email")
 }
 
 // The person joins the team that they saw, since during bidding they can't leave it.

@@ -3,8 +3,9 @@ import calls
 import server/backend { Staff, Tx, User }
 import server/members { Member, Members }
 import ./access
+import ./offers
 import ./roles
-import ./state { Offer, State }
+import ./state { State }
 
 // Puts someone on a team, moves them to another, or with none takes them off theirs. A seating
 // can't be undone during bidding, so the page says `unless_bidding` until the engineer has agreed.
@@ -27,20 +28,9 @@ export mutation assign(
   }
 }
 
-// Offers a colleague who has an account a place on the caller's own team. offers.stet has the rest.
+// This makes an offer, and seats nobody. It keeps its name and its file, since those are the call's address.
 export mutation add_colleague(user: User, edit db: State, edit tx: Tx, email: Text) {
-  team_id = access.own_team_id(db, user)
-  if tx.members.by_name(email.trim()) is some(colleague) and is_waiting(db, colleague) {
-    db.add_offer(tx.members, Offer { person_id: colleague.id, team_id, asker_id: user.id })
-    return
-  }
-
-  // Every case gets these words, so that nobody can test guesses at another team's addresses.
-  fail calls.invalid("Nobody with that address is waiting for a team.", field: "email")
-}
-
-fn is_waiting(db: State, person: Member) -> Bool {
-  roles.with_rank(person.role) is :member and not db.seats.has(person.id)
+  offers.make(user, edit db, tx.members, email)
 }
 
 // The engineer's way to seat someone. During bidding she could otherwise read a team's bids, by
@@ -81,9 +71,9 @@ pub fn check_can_be_spared(db: State, accounts: Members, person_id: Str) {
         if is_bidder(db, accounts, other, team_id) { other == person_id }
       })
 
-  if db.auction().stage is not :open(_) or not can_sign_in(accounts, person_id) { return }
+  if db.auction().stage is not :open(_) or not access.can_sign_in(accounts, person_id) { return }
   team_id = db.seats.get(person_id) else return
-  if db.members_of(team_id).any(id => id != person_id and can_sign_in(accounts, id)) { return }
+  if db.members_of(team_id).any(id => id != person_id and access.can_sign_in(accounts, id)) { return }
   team = db.teams.get(team_id) else panic("every seat is on a team")
   fail calls.forbidden(
     "Nobody else on {team.name} can sign in, so it couldn't bid. Call the round off first."
@@ -94,8 +84,4 @@ spec fn is_bidder(db: State, accounts: Members, person_id: Str, team_id: Text) -
   db.seats.row(person_id) == team_id
     and accounts.get(person_id)?.invited == false
     and accounts.get(person_id)?.disabled == false
-}
-
-pub fn can_sign_in(accounts: Members, person_id: Str) -> Bool {
-  accounts.get(person_id) is some(person) and not person.invited and not person.disabled
 }
