@@ -1,7 +1,7 @@
 // Joining, signing in, and a user's own account.
 import server/backend { Password, Session, User }
 import ./access
-import ./account_mail
+import ./mail_settings
 import ./state { database, State }
 import ./teams { TeamTag }
 
@@ -33,7 +33,7 @@ export mutation join(
 ) by anyone {
   safe to repeat
 
-  account_mail.check_can_send()
+  mail_settings.check_can_send()
   backend.sign_up_with_code(edit session, email, password, code, database, (draft, user) => {
     draft.state.names.insert(user.id, name)
   })

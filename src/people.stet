@@ -10,7 +10,7 @@ import server/members
 import server/password_reset
 import ./account
 import ./account { UserName }
-import ./account_mail
+import ./mail_settings
 import ./roles
 import ./roles { Role }
 import ./seats
@@ -70,7 +70,7 @@ export mutation invite(
   email: Text,
   team_id: Text?,
 ) -> After<Invitation, ()> {
-  account_mail.check_can_send()
+  mail_settings.check_can_send()
   After(Invitation { name, email, team_id })
 }
 

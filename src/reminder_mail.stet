@@ -8,7 +8,6 @@ import server/jobs
 import server/mail
 import server/members { Members }
 import ./access
-import ./account_mail
 import ./mail_settings { Mailer }
 import ./roles { Role }
 import ./state { database, State }
@@ -67,7 +66,7 @@ fn letter_for(db: State, accounts: Members, addressee: Addressee, now: Moment) -
 // Sends the mail until the server stops. `account_mail.send_links` logs what's wrong with the
 // settings.
 pub fn send_queued() {
-  (mailer, site_url) = account_mail.read_settings() catch _ { return }
+  (mailer, site_url) = mail_settings.read_settings() catch _ { return }
 
   // A round can outlast any limit on the tries, so only `letter_for` ends them. The usual ten
   // minutes between tries could miss a deadline that's near.

@@ -5,8 +5,8 @@
 import calls
 import zone
 import server/backend { After, Staff, Tx }
-import ./account_mail
 import ./auction
+import ./mail_settings
 import ./reminder_mail { Addressee }
 import ./state { State }
 
@@ -15,7 +15,7 @@ export query last(_: Staff, db: State, number: Int) -> Moment? { db.reminded.get
 
 // Checking the mail settings needs a port, so Reminder's `save` is the transaction.
 export mutation send(_: Staff, number: Int) -> After<Reminder, ()> {
-  account_mail.check_can_send()
+  mail_settings.check_can_send()
   After(Reminder { number })
 }
 
