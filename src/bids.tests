@@ -305,7 +305,7 @@ test "the bid sheet lists everyone on the team and nobody else, for every line-u
     open_for(engineer, 1h)
     expect readers_on(ann.open_tab("/"))
       == ["ann ann@example.com"]
-        + seated.map(it => "{it.name} {it.name}@example.com{marks_of(it.standing)}")
+        + seated.map(it => "{it.name} {it.name}@example.com{marks_of(it.account)}")
   })
 }
 

@@ -113,7 +113,7 @@ test "a member who can't sign in isn't told that their team has no bids, for eve
     open_for(engineer, 1h)
     since = checkpoint()
     remind(engineer)
-    active = seated.filter(it => it.standing is :active).map(it => it.name)
+    active = seated.filter(it => it.account is :active).map(it => it.name)
     expect mailed(since) == (everyone + active).sorted()
   })
 }

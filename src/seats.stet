@@ -28,7 +28,8 @@ export mutation assign(
   }
 }
 
-// This makes an offer, and seats nobody. It keeps its name and its file, since those are the call's address.
+// This makes an offer, and seats nobody. It keeps its name and its file, since those are the call's
+// address.
 export mutation add_colleague(user: User, edit db: State, edit tx: Tx, email: Text) {
   offers.make(user, edit db, tx.members, email)
 }
@@ -73,7 +74,10 @@ pub fn check_can_be_spared(db: State, accounts: Members, person_id: Str) {
 
   if db.auction().stage is not :open(_) or not access.can_sign_in(accounts, person_id) { return }
   team_id = db.seats.get(person_id) else return
-  if db.members_of(team_id).any(id => id != person_id and access.can_sign_in(accounts, id)) { return }
+  if db.members_of(team_id).any(id => id != person_id and access.can_sign_in(accounts, id)) {
+    return
+  }
+
   team = db.teams.get(team_id) else panic("every seat is on a team")
   fail calls.forbidden(
     "Nobody else on {team.name} can sign in, so it couldn't bid. Call the round off first."

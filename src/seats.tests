@@ -181,29 +181,31 @@ test "the question shows the longest address whole on a phone" with test_tabs {
 
 // ## Every line-up of a team
 
-pub table Standing     | has_answered: Bool | is_disabled: Bool {
+pub table AccountState | has_answered: Bool | is_disabled: Bool {
   active               | true               | false
   disabled             | true               | true
   invited              | false              | false
   invited_and_disabled | false              | true
 }
 
-pub data Seated { id: Text, name: Text, standing: Standing }
+pub data Seated { id: Text, name: Text, account: AccountState }
 
 // The tests try each way of having up to two people on a team.
-pub fn each_line_up() -> List<Standing> {
-  [each(0..=Standing.all.size), each(0..=Standing.all.size)].filter_map(at => Standing.all.get(at))
+pub fn each_line_up() -> List<AccountState> {
+  [each(0..=AccountState.all.size), each(0..=AccountState.all.size)].filter_map(
+    at => AccountState.all.get(at)
+  )
 }
 
-pub fn seat_all(engineer: TestClient, team: Str, line_up: [Standing]) -> List<Seated> {
+pub fn seat_all(engineer: TestClient, team: Str, line_up: [AccountState]) -> List<Seated> {
   var all = List<Seated>()
-  for at, standing in line_up {
+  for at, account in line_up {
     name: Text = "person{at}"
     code = invitation(engineer, name, team_id(engineer, team))
-    if standing.has_answered { _ = answered(name, code) }
+    if account.has_answered { _ = answered(name, code) }
     id = id_of(engineer, name)
-    engineer.send(Server.people.set_disabled(id, standing.is_disabled))
-    all.push(Seated { id, name, standing })
+    engineer.send(Server.people.set_disabled(id, account.is_disabled))
+    all.push(Seated { id, name, account })
   }
 
   all
@@ -267,7 +269,7 @@ test "during bidding, the only way off a team is for an unanswered invitation to
       }
 
       reply = engineer.post_call(Server.people.withdraw(person.id))
-      expect reply.status() == (if person.standing.has_answered { 409 } else { 200 })
+      expect reply.status() == (if person.account.has_answered { 409 } else { 200 })
     }
 
     expect headcount(engineer, "Platform") == line_up.count(it => it.has_answered)
@@ -341,7 +343,7 @@ test "during bidding, disabling is refused just when it would leave a team with 
 
     for person in seated {
       engineer.send(Server.people.set_disabled(person.id, false))
-      expect gets_in(person) == person.standing.has_answered
+      expect gets_in(person) == person.account.has_answered
     }
   })
 }
@@ -362,9 +364,18 @@ test "two engineers disable a team's two members at once, and one is left" {
 }
 
 // How a list of a team's members ends this person's line.
-pub fn marks_of(standing: Standing) -> Text {
-  (if standing.has_answered { "" } else { " Invited" })
-    + (if standing.is_disabled { " Disabled" } else { "" })
+pub fn marks_of(account: AccountState) -> Text {
+  (if account.has_answered { "" } else { " Invited" })
+    + (if account.is_disabled { " Disabled" } else { "" })
+}
+
+test "under People, the engineer sees who is invited and who is disabled" with test_tabs {
+  account = AccountState.all[each(0..AccountState.all.size)]
+  play(() => {
+    engineer = shop().engineer
+    _ = seat_all(engineer, "Platform", [account])
+    expect engineer.open_tab("/people").texts(css("td .row")).has("Platform{marks_of(account)}")
+  })
 }
 
 test "under Teams, a rival sees who is invited and who is disabled, but no address" with test_tabs {
@@ -374,6 +385,6 @@ test "under Teams, a rival sees who is invited and who is disabled, but no addre
     Shop { engineer, ann, .. } = shop()
     seated = seat_all(engineer, "Platform", line_up)
     expect ann.open_tab("/teams").texts(css(".roster:nth-child(3) li")).sorted()
-      == seated.map(it => it.name + marks_of(it.standing))
+      == seated.map(it => it.name + marks_of(it.account))
   })
 }

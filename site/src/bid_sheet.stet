@@ -9,7 +9,7 @@ import ../../src/bids { OwnBids, Signature }
 import ../../src/listing { Listing }
 import ../../src/teams { Roster }
 import ../../src/terms { Credits }
-import ./teams_screen { MemberItem }
+import ./team_parts { MemberItem }
 import ./terms_parts { Number, Prerequisites, color_class }
 
 pub view BidSheet(overview: Overview, roster: Roster, own: OwnBids) {

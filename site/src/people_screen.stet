@@ -9,7 +9,7 @@ import ../../src/people { Person }
 import ../../src/seats
 import ../../src/teams { TeamTag }
 import ./layout { Field, Shell }
-import ./teams_screen { TeamsLocked }
+import ./team_parts { AccountBadges, TeamsLocked }
 
 view PeopleScreen() at "/people" in Shell {
   live everyone = await Server.people.list()
@@ -40,7 +40,7 @@ view PeopleScreen() at "/people" in Shell {
   <data_table.DataTable table={@table} label="People">
     view cell(person, field) {
       match field {
-        "team" => <Standing person={person}/>
+        "team" => <TeamCell person={person}/>
         "actions" => if person.may_change {
           <PersonMenu person={person} tags={@tags} is_bidding={@is_bidding}/>
         }
@@ -54,7 +54,7 @@ view PeopleScreen() at "/people" in Shell {
   </section>
 }
 
-view Standing(person: Person) {
+view TeamCell(person: Person) {
   <span class="row">
     if person.role is :engineer {
       <span class="badge primary">"Release engineer"</span>
@@ -63,8 +63,7 @@ view Standing(person: Person) {
     } else {
       <span class="badge warning">"Needs a team"</span>
     }
-    if person.is_invited { <span class="badge">"Invited"</span> }
-    if person.is_disabled { <span class="badge danger">"Disabled"</span> }
+    <AccountBadges is_invited={person.is_invited} is_disabled={person.is_disabled}/>
   </span>
 }
 

@@ -7,9 +7,10 @@ import ../../src/account
 import ../../src/auction
 import ../../src/offers { Sent }
 import ../../src/seats
-import ../../src/teams { Roster, TeamTag, Teammate }
+import ../../src/teams { Roster, TeamTag }
 import ./layout { Field, Shell, TeamLabel }
 import ./offer_lists { SentOffers }
+import ./team_parts { MemberItem, TeamsLocked }
 
 view TeamsScreen() at "/teams" in Shell {
   live me = await Server.account.me()
@@ -46,12 +47,6 @@ view TeamsScreen() at "/teams" in Shell {
   }
 }
 
-pub view TeamsLocked() {
-  <p class="alert">
-    "While bidding is open, nobody leaves a team, and only its own members can add someone. The engineer can still withdraw an unanswered invitation, and add to a team that has nobody else."
-  </p>
-}
-
 view RosterCard(roster: Roster, may_edit: Bool, is_own: Bool, sent: List<Sent>) {
   var is_renaming = false
 
@@ -76,16 +71,6 @@ view RosterCard(roster: Roster, may_edit: Bool, is_own: Bool, sent: List<Sent>) 
       <ColleagueForm/>
     }
   </article>
-}
-
-pub view MemberItem(member: Teammate) {
-  <li>
-    <div>
-      {member.name} if member.email is some(email) { <small>{email}</small> }
-    </div>
-    if member.is_invited { <span class="badge">"Invited"</span> }
-    if member.is_disabled { <span class="badge danger">"Disabled"</span> }
-  </li>
 }
 
 view TeamButtons(team: TeamTag, on.rename) {
