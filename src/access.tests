@@ -3,20 +3,22 @@ import server/access_test { Customer }
 import server/request_search
 import server/scenarios { TestClient, anonymous }
 import server/two_worlds
-import ./account { joined, signed_in }
-import ./auction { Cast, bidding, list_candidates, open_for }
-import ./bids { bid, bidding_call, pledges_of, teammate_of }
-import ./candidates { change, current }
+import ./account
+import ./auction { Cast, bidding, list_candidates }
+import ./bids { teammate_of }
+import ./candidates
 import ./closing { contested }
+import ./listing { Settings }
 import ./main { play }
 import ./offers { offer }
-import ./people { id_of, invited }
+import ./people
 import ./recounting { Proposal, as_it_stands }
-import ./teams
-import ./seats { team_id }
-import ./samples
-import ./listing { Settings }
 import ./reminders
+import ./samples
+import ./seats { team_id }
+import ./teams
+import ./helpers/accounts { id_of, invited, joined, signed_in }
+import ./helpers/auctions { bid, bidding_call, change, current, open_for, pledges_of }
 
 const shared: List<access_test.Exception> = [
   :shared("/_calls/account/join"),

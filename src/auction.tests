@@ -1,14 +1,15 @@
 import test_tabs { css, role }
 import server/scenarios { TestClient, becomes_true, wait }
-import ./account { joined, sign_in_by_form, signed_in }
-import ./bids { bid, teammate_of }
-import ./candidates { Details, change, current }
+import ./bids { teammate_of }
+import ./candidates { Details }
 import ./closing
 import ./main { play }
-import ./people { id_of, invited, second_engineer }
+import ./people
 import ./recounting
-import ./seats
 import ./reminders
+import ./seats
+import ./helpers/accounts { id_of, invited, joined, second_engineer, sign_in_by_form, signed_in }
+import ./helpers/auctions { bid, change, current, open_for }
 
 with scenarios
 
@@ -49,10 +50,6 @@ pub fn bidding() -> Cast {
   cast = prepared()
   open_for(cast.engineer, 1h)
   cast
-}
-
-pub fn open_for(engineer: TestClient, time: Duration) {
-  engineer.send(Server.auction.open(Seen.of(current(engineer)), Clock.now() + time))
 }
 
 test "bidding opens only with a candidate, two teams and a deadline that's still to come" {

@@ -1,35 +1,16 @@
-import calls { ExportCall }
+import calls
 import tasks
 import test_tabs { css }
 import server/scenarios { TestClient, anonymous, becomes_true, kill, start, wait }
-import ./account { joined }
-import ./auction { Cast, bidding, open_for, prepared }
-import ./candidates { current }
+import ./auction { Cast, bidding, prepared }
 import ./main { play }
 import ./offers { accepting, offer }
-import ./people { answered, id_of, invitation, invited }
+import ./people
 import ./seats { Shop, each_line_up, marks_of, seat_all, shop, team_id }
+import ./helpers/accounts { answered, id_of, invitation, invited, joined }
+import ./helpers/auctions { bid, bidding_call, current, open_for, pledges_of }
 
 with scenarios
-
-fn own_bids(member: TestClient) -> Bids {
-  (member.send(Server.bids.mine()) else panic("they aren't on a team")).bids
-}
-
-pub fn pledges_of(member: TestClient) -> List<Int> {
-  own_bids(member).all.map(it => Int(it.credits else 0))
-}
-
-// The call that the member's page would make now, with a pledge for each candidate.
-pub fn bidding_call(member: TestClient, pledges: [Credits]) -> ExportCall<Bids> {
-  seen = own_bids(member)
-  all = List.filled_by(pledges.size, at => Bid { id: seen.all[at].id, credits: pledges[at] })
-  Server.bids.save(current(member).number, Edit.of(seen, Bids { all }))
-}
-
-pub fn bid(member: TestClient, pledges: [Credits]) {
-  _ = member.send(bidding_call(member, pledges))
-}
 
 pub fn teammate_of(member: TestClient, name: Str) -> TestClient {
   colleague = joined(name)

@@ -1,23 +1,15 @@
 import test_tabs { BrowserTab, css, role }
 import server/scenarios { TestClient, becomes_true }
-import ./account { joined, signed_in }
-import ./auction { Overview, open_for }
+import ./auction
 import ./closing
 import ./main { play }
-import ./people { invited, second_engineer }
-import ./teams
 import ./samples
 import ./seats { shop }
+import ./teams
+import ./helpers/accounts { invited, joined, second_engineer, signed_in }
+import ./helpers/auctions { change, current, open_for }
 
 with scenarios
-
-pub fn change(title: Title, hours: Hours, needs: List<Text> = []) -> Details {
-  Details { title, summary: "", hours, team_id: none, needs }
-}
-
-pub fn current(client: TestClient) -> Overview {
-  client.send(Server.auction.current()) else panic("they aren't on a team")
-}
 
 test "a team sees the list but can't change it, and a newcomer sees nothing" {
   play(() => {

@@ -1,12 +1,11 @@
 import tasks
 import server/scenarios { TestClient, becomes_true, kill, start, wait }
-import ./auction { Cast, bidding, open_for, prepared }
-import ./bids { bid, bidding_call }
-import ./candidates { current }
+import ./auction { Cast, bidding, prepared }
 import ./listing { Settings }
 import ./main { play }
 import ./report { Report, Shortfall }
 import ./teams
+import ./helpers/auctions { bid, bidding_call, current, open_for }
 
 with scenarios
 

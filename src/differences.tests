@@ -1,10 +1,10 @@
 // These read recounts off the page. recounting.tests has their figures.
 import test_tabs { BrowserTab, css }
 import server/scenarios { becomes_true }
+import ./closing
 import ./main { play }
 import ./recounting { closed_shop, proposing, published_by }
 import ./seats { Shop }
-import ./closing
 
 with scenarios, test_tabs
 

@@ -5,17 +5,16 @@ import server/members
 import server/rules
 import server/saved_state
 import server/scenarios { TestClient, becomes_true, kill, main_host, start }
-import ./account { joined, signed_in }
-import ./auction { open_for }
-import ./bids { pledges_of, teammate_of }
-import ./candidates { current }
+import ./account
+import ./auction
+import ./bids { teammate_of }
 import ./main { play }
-import ./people { id_of, invitation, invited }
-import ./seats {
-  Shop, Stage, advance_to, bid_on_first_sample, disable, mobile_needs_them, shop, team_id,
-}
+import ./people
+import ./seats { Shop, mobile_needs_them, shop, team_id }
 import ./state
 import ./teams
+import ./helpers/accounts { disable, id_of, invitation, invited, joined, signed_in }
+import ./helpers/auctions { Stage, advance_to, bid_on_first_sample, current, open_for, pledges_of }
 
 with scenarios
 

@@ -1,41 +1,15 @@
-import test_tabs { open_tab }
-import server/scenarios { TestClient, anonymous, checkpoint, wait }
-import ./account { joined, mailed_code, signed_in }
+import test_tabs
+import server/scenarios { anonymous, checkpoint, wait }
+import ./account
 import ./main { play }
 import ./people
-import ./reminders { mail_to }
 import ./reset
 import ./seats { shop, team_id }
 import ./teams
-
-// Returns someone whom the engineer has invited, and their account's id.
-pub fn invited(name: Str, team_id: Text? = none) -> (TestClient, Text) {
-  engineer = signed_in("engineer")
-  (answered(name, invitation(engineer, name, team_id)), id_of(engineer, name))
+import ./helpers/accounts {
+  answered, id_of, invitation, invited, joined, second_engineer, signed_in,
 }
-
-// Invites someone, and returns the code in their link.
-pub fn invitation(engineer: TestClient, name: Str, team_id: Text?) -> Text {
-  since = checkpoint()
-  engineer.send(Server.people.invite(name, "{name}@example.com", team_id))
-  mailed_code(name, since)
-}
-
-pub fn answered(name: Str, code: Str) -> TestClient {
-  anonymous().send(Server.reset.set_password(code, "a-password"))
-  signed_in(name)
-}
-
-pub fn second_engineer(name: Str) -> (TestClient, Text) {
-  (person, id) = invited(name)
-  signed_in("engineer").send(Server.people.set_role(id, :engineer))
-  (person, id)
-}
-
-pub fn id_of(engineer: TestClient, name: Str) -> Text {
-  everyone = engineer.send(Server.people.list())
-  copy (everyone.first_where(it => it.email == "{name}@example.com") else panic("not listed")).id
-}
+import ./helpers/mailbox { mail_to, mailed_code }
 
 test "the engineer invites another, demotes them, and disables them" with scenarios, test_tabs {
   play(() => {

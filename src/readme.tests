@@ -1,9 +1,10 @@
 // Follows the example in README.md through the page. Change the two together.
 import test_tabs { css, open_tab }
 import server/scenarios { checkpoint }
-import ./account { mailed_code, sign_in_by_form }
 import ./differences { sentence_for }
 import ./main { play }
+import ./helpers/accounts { sign_in_by_form }
+import ./helpers/mailbox { mailed_code }
 
 fn seal_by_link(name: Str, code: Str, bids: [(Str, Int)]) {
   tab = open_tab("/reset#{code}", browser: "private")

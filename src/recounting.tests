@@ -3,17 +3,17 @@ import calls { Edit }
 import tasks
 import test_tabs { BrowserTab, css }
 import server/scenarios { TestClient, becomes_true, kill, start, wait }
-import ./auction { Cast, open_for }
-import ./bids { bid }
-import ./candidates { current }
+import ./auction
 import ./closing { contested }
 import ./differences { sentence_for, told_differences }
 import ./main { play }
-import ./people { answered, invited, second_engineer }
+import ./people
 import ./report { Shortfall, Verdict }
 import ./samples
 import ./seats { Shop, shop, team_id }
 import ./teams
+import ./helpers/accounts { answered, invited, second_engineer }
+import ./helpers/auctions { bid, current, open_for }
 
 with scenarios
 

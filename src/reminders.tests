@@ -2,18 +2,17 @@ import calls { Seen }
 import tasks
 import test_tabs
 import time
-import server/scenarios {
-  Checkpoint, TestClient, anonymous, checkpoint, kill, last_as_reply, set_peer, start, wait,
-}
-import ./account { joined, signed_in }
-import ./auction { open_for }
-import ./bids { pledges_of }
-import ./candidates { current }
+import server/scenarios { Checkpoint, TestClient, anonymous, checkpoint, kill, set_peer, start, wait }
+import ./auction
+import ./bids
 import ./closing
 import ./main { play }
-import ./people { invited, second_engineer }
+import ./people
 import ./samples
-import ./seats { bid_on_first_sample, each_line_up, seat_all, team_id }
+import ./seats { each_line_up, seat_all, team_id }
+import ./helpers/accounts { disable, invited, joined, second_engineer, signed_in }
+import ./helpers/auctions { bid_on_first_sample, current, open_for, pledges_of }
+import ./helpers/mailbox { mail_to, mailed }
 
 with scenarios
 
@@ -51,16 +50,6 @@ fn wait_until(moment: Moment) { wait(moment - Clock.now()) }
 
 fn remind(engineer: TestClient) {
   engineer.send(Server.reminders.send(current(engineer).number))
-}
-
-// Lets the queue run, and returns a name for each mail that has arrived.
-pub fn mailed(since: Checkpoint) -> List<Text> {
-  wait(10s)
-  since.outgoing_calls("MAIL").map(call => call.text.cut('@').0.replace("MAIL ", "")).sorted()
-}
-
-pub fn mail_to(name: Str, since: Checkpoint) -> scenarios.Reply {
-  last_as_reply(since.outgoing_calls("MAIL {name}@example.com"))
 }
 
 test "each member of a team with no bids gets a mail of their own" with test_tabs {
@@ -258,7 +247,7 @@ test "a waiting mail is dropped if the team has since bid, or the member has bee
   play(() => {
     (Firm { engineer, bo, .. }, since) = (firm_in_outage(), checkpoint())
     bid_on_first_sample(bo, 1)
-    engineer.send(Server.people.set_disabled(people.id_of(engineer, "al"), true))
+    disable(engineer, "al")
     expect mailed_on_recovery(since) == ["ann", "di", "sam"]
   })
 }

@@ -2,16 +2,17 @@
 import calls { Edit }
 import test_tabs { BrowserTab, css, role }
 import server/scenarios { becomes_true, wait }
-import ./auction { Cast, bidding, open_for, prepared }
-import ./bids { bid }
-import ./candidates { current }
+import ./auction { Cast, bidding, prepared }
+import ./bids
 import ./closing { contested }
 import ./listing { Settings }
 import ./main { play }
-import ./people { invited }
+import ./people
 import ./recounting { form_tab, press_publish }
 import ./seats { Shop, shop, team_id }
 import ./teams { TeamName }
+import ./helpers/accounts { invited }
+import ./helpers/auctions { bid, current, open_for }
 
 with scenarios, test_tabs
 

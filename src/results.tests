@@ -1,9 +1,9 @@
 import test_tabs { css }
 import server/scenarios
-import ./account { joined }
 import ./auction { Cast }
 import ./closing { contested }
 import ./main { play }
+import ./helpers/accounts { joined }
 
 with scenarios
 

@@ -1,17 +1,17 @@
 // Plays generated rounds on the real server, beside a plain model that's written from NOTES.md.
 import calls { CallError }
 import server/scenarios { TestClient, checkpoint, kill, start, wait }
-import ./auction { Cast, list_candidates, open_for, prepared }
-import ./bids { bid, pledges_of }
-import ./candidates { current }
+import ./auction { Cast, list_candidates, prepared }
 import ./closing
 import ./main { play }
-import ./people { id_of }
-import ./reminders { mailed }
+import ./reminders
 import ./report { Report }
 import ./results
 import ./seats
 import ./terms { Credits }
+import ./helpers/accounts { id_of }
+import ./helpers/auctions { bid, current, open_for, pledges_of }
+import ./helpers/mailbox { mailed }
 
 type Who = ann | bo
 

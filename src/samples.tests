@@ -1,7 +1,7 @@
 import server/scenarios
-import ./account { signed_in }
-import ./candidates { current }
 import ./main { play }
+import ./helpers/accounts { signed_in }
+import ./helpers/auctions { current }
 
 test "the samples bring no teams if there are some, and go to those that have their names"
     with scenarios {

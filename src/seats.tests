@@ -1,16 +1,16 @@
 import tasks
 import test_tabs { BrowserTab, css, role }
 import server/scenarios { TestClient, anonymous, checkpoint, wait }
-import ./account { joined, mailed_code, signed_in }
-import ./auction { open_for }
-import ./bids { bid }
-import ./candidates { current }
+import ./account
+import ./auction
 import ./closing
 import ./main { play }
-import ./people { answered, id_of, invitation, invited, second_engineer }
+import ./people
 import ./results
 import ./samples
-import ./terms
+import ./helpers/accounts { answered, disable, id_of, invitation, invited, joined, second_engineer, signed_in }
+import ./helpers/auctions { Stage, advance_to, bid_on_first_sample, current, open_for }
+import ./helpers/mailbox { mailed_code }
 
 with scenarios
 
@@ -39,18 +39,6 @@ pub fn shop() -> Shop {
 
 pub fn team_id(client: TestClient, name: Str) -> Text {
   copy (current(client).teams.first_where(it => it.name == name) else panic("no such team")).id
-}
-
-pub fn bid_on_first_sample(member: TestClient, credits: terms.Credits) {
-  bid(member, List.filled_by(12, at => if at == 0 { credits } else { 0 }))
-}
-
-pub type Stage = before_bidding | bidding | called_off | closed
-
-pub fn advance_to(engineer: TestClient, stage: Stage) {
-  if stage is not :before_bidding { open_for(engineer, 1h) }
-  if stage is :called_off { engineer.send(Server.auction.call_off(1)) }
-  if stage is :closed { engineer.send(Server.closing.close_now(1, [])) }
 }
 
 test "a team whose only invitation was mistyped is warned of, and can still bid" with test_tabs {
@@ -277,10 +265,6 @@ test "during bidding, the only way off a team is for an unanswered invitation to
 }
 
 // ## Disabling
-
-pub fn disable(engineer: TestClient, name: Str) {
-  engineer.send(Server.people.set_disabled(id_of(engineer, name), true))
-}
 
 pub const mobile_needs_them =
   "Nobody else on Mobile can sign in, so it couldn't bid. Call the round off first."

@@ -1,11 +1,12 @@
 import test_tabs { css }
 import server/scenarios { becomes_true, wait }
-import ./account { joined, signed_in }
-import ./candidates { current }
+import ./account
 import ./main { play }
 import ./offers { accepting }
-import ./people { id_of, invited }
+import ./people
 import ./seats { shop }
+import ./helpers/accounts { id_of, invited, joined, signed_in }
+import ./helpers/auctions { current }
 
 with scenarios
 
