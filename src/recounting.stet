@@ -37,7 +37,12 @@ export query preview(
   claim succeeds == is_allowed(db, number, began_from, proposal)
   claim if succeeds {
     db.auction() is Auction { terms: given, stage: :closed(decided) }
-      and result.report.reports(given, decided.bids, decided.closed_at, proposal.basis().decide(given, decided.bids))
+      and result.report.reports(
+        given,
+        decided.bids,
+        decided.closed_at,
+        proposal.basis().decide(given, decided.bids),
+      )
   }
 
   (given, decided) = recountable(db, number)

@@ -101,7 +101,13 @@ fn obstacle_to(given: Terms, basis: Basis, position: Int) -> Verdict {
   )
 }
 
-fn shortfall_of(bids: [TeamBids], fates: [Fate], loser: Int, credits: Int, rival: Slate) -> Shortfall {
+fn shortfall_of(
+  bids: [TeamBids],
+  fates: [Fate],
+  loser: Int,
+  credits: Int,
+  rival: Slate,
+) -> Shortfall {
   require has_every_pledge(bids, fates)
   claim result.credits == credits and result.explains(bids, fates, loser, rival)
 
@@ -143,7 +149,13 @@ fn bill_of(given: Terms, fates: [Fate], team_bids: TeamBids) -> Bill {
 // ## What a report has to say
 
 // It has a standing for each candidate and a bill for each team, in their saved order.
-pub spec fn Report.reports(self, given: Terms, bids: [TeamBids], closed_at: Moment, tally: Tally) -> Bool {
+pub spec fn Report.reports(
+  self,
+  given: Terms,
+  bids: [TeamBids],
+  closed_at: Moment,
+  tally: Tally,
+) -> Bool {
   Tally { basis, fates } = tally
   has_every_pledge(bids, fates)
     and fates.size == basis.findings.size == given.candidates.size
@@ -216,28 +228,24 @@ pub spec fn Verdict.gives_first_obstacle(self, given: Terms, basis: Basis, posit
 
 // It names just the changes in which the rival slate differs from the winners, each once. It speaks
 // of a tie just when the two have equal credits, and the rival would have pushed a winner out.
-pub spec fn Shortfall.explains(self, bids: [TeamBids], fates: [Fate], loser: Int, rival: Slate) -> Bool {
+pub spec fn Shortfall.explains(
+  self,
+  bids: [TeamBids],
+  fates: [Fate],
+  loser: Int,
+  rival: Slate,
+) -> Bool {
   positions = range_list(0, fates.size)
   @joins
       == positions
         .filter(at => at != loser and count.has(rival, at) and fates[at] is not :aboard)
         .map(at => at + 1)
     and @displaces
-      == positions
-        .filter(at => not count.has(rival, at) and fates[at] is :aboard)
-        .map(at => at + 1)
+      == positions.filter(at => not count.has(rival, at) and fates[at] is :aboard).map(at => at + 1)
     and @lost_a_tie
       == (not @displaces.is_empty()
-        and positions.sum(at => if fates[at] is :aboard {
-          credits_on(bids, at)
-        } else {
-          0
-        })
-          == positions.sum(at => if count.has(rival, at) {
-            credits_on(bids, at)
-          } else {
-            0
-          }))
+        and positions.sum(at => if fates[at] is :aboard { credits_on(bids, at) } else { 0 })
+          == positions.sum(at => if count.has(rival, at) { credits_on(bids, at) } else { 0 }))
 }
 
 pub spec fn credits_on(bids: [TeamBids], position: Int) -> Int {

@@ -1,8 +1,8 @@
 // Proves that a report's figures agree with the count, and with one another.
 part of report
 
-// `topped_up` is the ballot with as many more credits as a loser's sentence asks for. The loser then wins, and the
-// other winners change by just the changes that the sentence names.
+// `topped_up` is the ballot with as many more credits as a loser's sentence asks for. The loser
+// then wins, and the other winners change by just the changes that the sentence names.
 pub proof fn sentence_comes_true(
   ballot: Ballot,
   bids: [TeamBids],
@@ -28,8 +28,7 @@ pub proof fn sentence_comes_true(
   prove every at in 0..fates.size {
     shortfall.joins.has(at + 1)
         == (at != loser and count.has(rival, at) and fates[at] is not :aboard)
-      and shortfall.displaces.has(at + 1)
-        == (not count.has(rival, at) and fates[at] is :aboard)
+      and shortfall.displaces.has(at + 1) == (not count.has(rival, at) and fates[at] is :aboard)
   } by {
     names_each_difference(bids, fates, loser, shortfall, rival, at)
   }
