@@ -4,21 +4,24 @@ import server/request_search
 import server/scenarios { TestClient, anonymous }
 import server/two_worlds
 import ./account
-import ./auction { Cast, bidding, list_candidates }
-import ./bids { teammate_of }
+import ./auction
+import ./bids
 import ./candidates
-import ./closing { contested }
+import ./closing
 import ./listing { Settings }
 import ./main { play }
-import ./offers { offer }
+import ./offers
 import ./people
-import ./recounting { Proposal, as_it_stands }
+import ./recounting { Proposal }
 import ./reminders
 import ./samples
-import ./seats { team_id }
+import ./seats
 import ./teams
 import ./helpers/accounts { id_of, invited, joined, signed_in }
 import ./helpers/auctions { bid, bidding_call, change, current, open_for, pledges_of }
+import ./helpers/casts { Cast, bidding, contested, list_candidates }
+import ./helpers/counts { as_it_stands }
+import ./helpers/membership { offer, team_id, teammate_of }
 
 const shared: List<access_test.Exception> = [
   :shared("/_calls/account/join"),

@@ -1,6 +1,5 @@
 import test_tabs { css, role }
 import server/scenarios { TestClient, becomes_true, wait }
-import ./bids { teammate_of }
 import ./candidates { Details }
 import ./closing
 import ./main { play }
@@ -8,49 +7,13 @@ import ./people
 import ./recounting
 import ./reminders
 import ./seats
-import ./helpers/accounts { id_of, invited, joined, second_engineer, sign_in_by_form, signed_in }
+import ./helpers/accounts { id_of, joined, second_engineer, sign_in_by_form, signed_in }
 import ./helpers/auctions { bid, change, current, open_for }
+import ./helpers/casts { Cast, bidding, prepared }
+import ./helpers/counts { as_it_stands }
+import ./helpers/membership { teammate_of }
 
 with scenarios
-
-// Ann is on Red, and Bo is on Blue.
-pub data Cast { engineer: TestClient, ann: TestClient, bo: TestClient }
-
-// There are 10 hours, and each team has 100 credits for these:
-//
-//     1 Migration  4 hours
-//     2 Checkout   5 hours, needs 1
-//     3 Search     6 hours
-//     4 Typo fix   1 hour
-//     5 Rewrite    7 hours, needs 1
-pub fn prepared() -> Cast {
-  engineer = signed_in("engineer")
-  (ann, _) = invited("ann", engineer.send(Server.teams.add("Red")))
-  (bo, _) = invited("bo", engineer.send(Server.teams.add("Blue")))
-  settings = Settings { title: "Release 9", hours: 10, credits: 100 }
-  _ = engineer.send(Server.auction.change_settings(Edit.of(current(engineer).settings, settings)))
-  list_candidates(engineer)
-  Cast { engineer, ann, bo }
-}
-
-pub fn list_candidates(engineer: TestClient) {
-  migration = engineer.send(Server.candidates.add(change("Migration", 4)))
-  for details in [
-    change("Checkout", 5, [migration]),
-    change("Search", 6),
-    change("Typo fix", 1),
-    change("Rewrite", 7, [migration]),
-  ] {
-    _ = engineer.send(Server.candidates.add(details))
-  }
-}
-
-// The same as `prepared`, with bidding open for an hour.
-pub fn bidding() -> Cast {
-  cast = prepared()
-  open_for(cast.engineer, 1h)
-  cast
-}
 
 test "bidding opens only with a candidate, two teams and a deadline that's still to come" {
   play(() => {
@@ -331,7 +294,7 @@ test "the auction fits on a phone at every stage, with the longest names and no 
     engineer.send(Server.closing.close_now(1, []))
     expect fits_on_a_phone(ann)
 
-    var proposal = recounting.as_it_stands(engineer)
+    var proposal = as_it_stands(engineer)
     proposal.lines[5].is_verified = true
     proposal.lines[6].is_pulled = true
     engineer.send(Server.recounting.publish(1, 0, proposal, wide.repeat(10)))

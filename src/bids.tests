@@ -1,23 +1,18 @@
 import calls
 import tasks
 import test_tabs { css }
-import server/scenarios { TestClient, anonymous, becomes_true, kill, start, wait }
-import ./auction { Cast, bidding, prepared }
+import server/scenarios { anonymous, becomes_true, kill, start, wait }
+import ./auction
 import ./main { play }
-import ./offers { accepting, offer }
 import ./people
-import ./seats { Shop, each_line_up, marks_of, seat_all, shop, team_id }
 import ./helpers/accounts { answered, id_of, invitation, invited, joined }
 import ./helpers/auctions { bid, bidding_call, current, open_for, pledges_of }
+import ./helpers/casts { Cast, Shop, bidding, prepared, shop }
+import ./helpers/membership {
+  accepting, each_line_up, marks_of, offer, seat_all, team_id, teammate_of,
+}
 
 with scenarios
-
-pub fn teammate_of(member: TestClient, name: Str) -> TestClient {
-  colleague = joined(name)
-  offer(member, name)
-  colleague.send(accepting(colleague))
-  colleague
-}
 
 test "a team can pledge all its credits and change its mind, but not pledge one more" {
   play(() => {

@@ -4,10 +4,10 @@ import ./auction
 import ./closing
 import ./main { play }
 import ./samples
-import ./seats { shop }
 import ./teams
 import ./helpers/accounts { invited, joined, second_engineer, signed_in }
 import ./helpers/auctions { change, current, open_for }
+import ./helpers/casts { shop }
 
 with scenarios
 

@@ -1,23 +1,14 @@
 import tasks
 import server/scenarios { TestClient, becomes_true, kill, start, wait }
-import ./auction { Cast, bidding, prepared }
+import ./auction
 import ./listing { Settings }
 import ./main { play }
 import ./report { Report, Shortfall }
 import ./teams
 import ./helpers/auctions { bid, bidding_call, current, open_for }
+import ./helpers/casts { Cast, contested, prepared }
 
 with scenarios
-
-// Migration, Checkout and Typo fix fill the 10 hours with 15 + 50 + 8 = 73 credits. The best set
-// with Search has Migration too, and 15 + 45 = 60 credits for the same hours. It loses a tie, since
-// number 2 is in the other set, so Search is 14 short. Rewrite needs 11 hours.
-pub fn contested() -> Cast {
-  cast = bidding()
-  bid(cast.ann, [10, 50, 0, 3, 30])
-  bid(cast.bo, [5, 0, 45, 5, 0])
-  cast
-}
 
 fn report_for(client: TestClient) -> Report {
   :closed(closed) = current(client).phase else panic("it hasn't closed")

@@ -3,20 +3,10 @@ import test_tabs { BrowserTab, css }
 import server/scenarios { becomes_true }
 import ./closing
 import ./main { play }
-import ./recounting { closed_shop, proposing, published_by }
-import ./seats { Shop }
+import ./helpers/casts { Shop, closed_shop }
+import ./helpers/counts { proposing, published_by, sentence_for, told_differences }
 
 with scenarios, test_tabs
-
-// What the page says above the bar about the marks, the figures and the moves.
-pub fn told_differences(tab: BrowserTab) -> List<Text> {
-  tab.texts(css(".differences li, .differences .moves"))
-}
-
-pub fn sentence_for(tab: BrowserTab, title: Str) -> Text {
-  at = tab.texts(css(".behind strong")).find(title) else panic("it isn't left behind")
-  copy tab.texts(css(".behind .sentence"))[at]
-}
 
 fn payments(tab: BrowserTab) -> List<Text> { tab.texts(css("tbody td:nth-child(3)")) }
 

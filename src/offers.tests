@@ -1,4 +1,4 @@
-import calls { ExportCall }
+import calls
 import tasks
 import test_tabs { css }
 import server/members
@@ -7,25 +7,18 @@ import server/saved_state
 import server/scenarios { TestClient, becomes_true, kill, main_host, start }
 import ./account
 import ./auction
-import ./bids { teammate_of }
+import ./bids
 import ./main { play }
 import ./people
-import ./seats { Shop, mobile_needs_them, shop, team_id }
+import ./seats
 import ./state
 import ./teams
 import ./helpers/accounts { disable, id_of, invitation, invited, joined, signed_in }
 import ./helpers/auctions { Stage, advance_to, bid_on_first_sample, current, open_for, pledges_of }
+import ./helpers/casts { Shop, shop }
+import ./helpers/membership { accepting, mobile_needs_them, offer, team_id, teammate_of }
 
 with scenarios
-
-pub fn offer(member: TestClient, name: Str) {
-  member.send(Server.seats.add_colleague("{name}@example.com"))
-}
-
-// The call that would accept one of the offers that this person sees now.
-pub fn accepting(person: TestClient, at: Int = 0) -> ExportCall<()> {
-  Server.offers.accept(Seen.of(person.send(Server.offers.received())[at]))
-}
 
 fn offers_to(person: TestClient) -> List<Text> {
   person.send(Server.offers.received()).map(it => it.team)

@@ -4,12 +4,13 @@ import ./account
 import ./main { play }
 import ./people
 import ./reset
-import ./seats { shop, team_id }
 import ./teams
 import ./helpers/accounts {
   answered, id_of, invitation, invited, joined, second_engineer, signed_in,
 }
+import ./helpers/casts { shop }
 import ./helpers/mailbox { mail_to, mailed_code }
+import ./helpers/membership { team_id }
 
 test "the engineer invites another, demotes them, and disables them" with scenarios, test_tabs {
   play(() => {

@@ -1,9 +1,9 @@
 // Follows the example in README.md through the page. Change the two together.
 import test_tabs { css, open_tab }
 import server/scenarios { checkpoint }
-import ./differences { sentence_for }
 import ./main { play }
 import ./helpers/accounts { sign_in_by_form }
+import ./helpers/counts { sentence_for }
 import ./helpers/mailbox { mailed_code }
 
 fn seal_by_link(name: Str, code: Str, bids: [(Str, Int)]) {

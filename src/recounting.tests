@@ -1,96 +1,27 @@
 // Recounts of the example, whose original winners are 1, 2, 3, 5, 6 and 8.
 import calls { Edit }
 import tasks
-import test_tabs { BrowserTab, css }
+import test_tabs { css }
 import server/scenarios { TestClient, becomes_true, kill, start, wait }
 import ./auction
-import ./closing { contested }
-import ./differences { sentence_for, told_differences }
+import ./closing
 import ./main { play }
 import ./people
 import ./report { Shortfall, Verdict }
-import ./samples
-import ./seats { Shop, shop, team_id }
 import ./teams
-import ./helpers/accounts { answered, invited, second_engineer }
+import ./helpers/accounts { second_engineer }
 import ./helpers/auctions { bid, current, open_for }
+import ./helpers/casts { Shop, closed_shop, contested, shop }
+import ./helpers/counts {
+  as_it_stands, form_tab, latest_for, press_publish, proposing, published_by, sentence_for,
+  told_differences, won,
+}
+import ./helpers/membership { team_id }
 
 with scenarios
 
-// The samples have 40 hours, and have closed with the example's bids.
-pub fn closed_shop() -> Shop {
-  people = shop()
-  engineer = people.engineer
-  (platform, search) =
-    (invited("di", team_id(engineer, "Platform")).0, answered("typo", people.typo_code))
-  open_for(engineer, 1h)
-  bid(people.ann, [10, 5, 55, 16, 0, 0, 0, 0, 0, 0, 14, 0])
-  bid(people.bo, [6, 0, 0, 0, 0, 0, 0, 5, 34, 35, 0, 20])
-  bid(platform, [35, 18, 0, 0, 12, 0, 0, 22, 0, 0, 3, 0])
-  bid(search, [0, 0, 0, 0, 15, 48, 37, 0, 0, 0, 0, 0])
-  engineer.send(Server.closing.close_now(1, []))
-  people
-}
-
-// The samples with these marks. `ledger` is the hours of change 1.
-pub fn proposing(
-  pulled: List<Int> = [],
-  verified: List<Int> = [],
-  hours: Hours = 40,
-  ledger: Hours = 10,
-) -> Proposal {
-  lines = List.filled_by(12, at => Line {
-    number: at + 1,
-    hours: if at == 0 { ledger } else { samples.candidates[at].hours },
-    is_pulled: pulled.has(at + 1),
-    is_verified: verified.has(at + 1),
-  })
-
-  Proposal { hours, lines }
-}
-
-// The current auction's latest count, with nothing changed.
-pub fn as_it_stands(engineer: TestClient) -> Proposal {
-  closed = copy engineer.send(Server.recounting.latest(current(engineer).number)).report
-  lines = closed.standings.map(it => Line {
-    number: it.change.number,
-    hours: it.change.hours,
-    is_pulled: it.mark is :pulled,
-    is_verified: it.mark is :verified,
-  })
-
-  Proposal { hours: closed.settings.hours, lines }
-}
-
-pub fn latest_for(client: TestClient) -> Published { client.send(Server.results.one(1)) }
-
-// Publishes it, and checks that everyone then reads what she previewed.
-pub fn published_by(
-  engineer: TestClient,
-  proposal: Proposal,
-  reason: Reason = "Why not",
-) -> Report {
-  began_from = latest_for(engineer).which
-  shown = engineer.send(Server.recounting.preview(1, began_from, proposal))
-  engineer.send(Server.recounting.publish(1, began_from, proposal, reason))
-  after = latest_for(engineer)
-  expect after.which == began_from + 1 and current(engineer).phase == :closed(after)
-  expect after.report == shown.report and after.notice?.differences == shown.differences
-  shown.report
-}
-
 fn previewed(engineer: TestClient, proposal: Proposal) -> Report {
   engineer.send(Server.recounting.preview(1, latest_for(engineer).which, proposal)).report
-}
-
-// The winners' numbers, hours and credits.
-fn won(closed: Report) -> (List<Int>, Int, Int) {
-  aboard = closed.standings.filter(it => it.verdict is :aboard)
-  (
-    aboard.map(it => it.change.number),
-    aboard.sum(it => it.change.hours),
-    aboard.sum(it => it.credits),
-  )
 }
 
 fn paid(closed: Report) -> List<Int> { closed.bills.map(bill => bill.paid) }
@@ -385,17 +316,6 @@ test "a second round's recount outlasts its engineer's role, and leaves the orig
 }
 
 // ## Through the page
-
-pub fn form_tab(engineer: TestClient) -> BrowserTab {
-  office = engineer.open_tab("/")
-  office.click("Recount")
-  office
-}
-
-pub fn press_publish(office: BrowserTab, reason: Str) {
-  office.type("Reason for the recount", reason)
-  office.click("Publish")
-}
 
 test "she previews a recount that nobody else sees, publishes it, and begins the next from it"
     with test_tabs {

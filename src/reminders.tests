@@ -2,17 +2,19 @@ import calls { Seen }
 import tasks
 import test_tabs
 import time
-import server/scenarios { Checkpoint, TestClient, anonymous, checkpoint, kill, set_peer, start, wait }
+import server/scenarios {
+  Checkpoint, TestClient, anonymous, checkpoint, kill, set_peer, start, wait,
+}
 import ./auction
 import ./bids
 import ./closing
 import ./main { play }
 import ./people
 import ./samples
-import ./seats { each_line_up, seat_all, team_id }
 import ./helpers/accounts { disable, invited, joined, second_engineer, signed_in }
 import ./helpers/auctions { bid_on_first_sample, current, open_for, pledges_of }
 import ./helpers/mailbox { mail_to, mailed }
+import ./helpers/membership { each_line_up, seat_all, team_id }
 
 with scenarios
 

@@ -1,22 +1,22 @@
-// These read the result off the page. closing.tests works out the figures for `contested`.
+// These read the result off the page. helpers/casts.tests works out the figures for `contested`.
 import calls { Edit }
 import test_tabs { BrowserTab, css, role }
 import server/scenarios { becomes_true, wait }
-import ./auction { Cast, bidding, prepared }
+import ./auction
 import ./bids
-import ./closing { contested }
+import ./closing
 import ./listing { Settings }
 import ./main { play }
-import ./people
-import ./recounting { form_tab, press_publish }
-import ./seats { Shop, shop, team_id }
 import ./teams { TeamName }
 import ./helpers/accounts { invited }
 import ./helpers/auctions { bid, current, open_for }
+import ./helpers/casts { Cast, Shop, bidding, contested, prepared, shop }
+import ./helpers/counts { form_tab, press_publish }
+import ./helpers/membership { team_id }
 
 with scenarios, test_tabs
 
-pub fn result_tab(cast: Cast) -> BrowserTab {
+fn result_tab(cast: Cast) -> BrowserTab {
   cast.engineer.send(Server.closing.close_now(1, []))
   cast.ann.open_tab("/")
 }

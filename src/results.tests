@@ -1,9 +1,10 @@
 import test_tabs { css }
 import server/scenarios
-import ./auction { Cast }
-import ./closing { contested }
+import ./auction
+import ./closing
 import ./main { play }
 import ./helpers/accounts { joined }
+import ./helpers/casts { Cast, contested }
 
 with scenarios
 

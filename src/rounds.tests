@@ -1,7 +1,7 @@
 // Plays generated rounds on the real server, beside a plain model that's written from NOTES.md.
 import calls { CallError }
 import server/scenarios { TestClient, checkpoint, kill, start, wait }
-import ./auction { Cast, list_candidates, prepared }
+import ./auction
 import ./closing
 import ./main { play }
 import ./reminders
@@ -11,6 +11,7 @@ import ./seats
 import ./terms { Credits }
 import ./helpers/accounts { id_of }
 import ./helpers/auctions { bid, current, open_for, pledges_of }
+import ./helpers/casts { Cast, list_candidates, prepared }
 import ./helpers/mailbox { mailed }
 
 type Who = ann | bo

@@ -7,39 +7,15 @@ import ./closing
 import ./main { play }
 import ./people
 import ./results
-import ./samples
-import ./helpers/accounts { answered, disable, id_of, invitation, invited, joined, second_engineer, signed_in }
-import ./helpers/auctions { Stage, advance_to, bid_on_first_sample, current, open_for }
+import ./helpers/accounts { answered, disable, id_of, invited, joined, second_engineer, signed_in }
+import ./helpers/auctions { Stage, advance_to, bid_on_first_sample, open_for }
+import ./helpers/casts { Shop, shop }
 import ./helpers/mailbox { mailed_code }
+import ./helpers/membership {
+  AccountState, Seated, each_line_up, marks_of, mobile_needs_them, seat_all, team_id,
+}
 
 with scenarios
-
-// Ann is on Checkout, Bo is on Mobile, and Cy has no team. Platform is empty, and Search has only
-// an unanswered invitation to typo@example.com, whose link has `typo_code`.
-pub data Shop {
-  engineer: TestClient,
-  ann: TestClient,
-  bo: TestClient,
-  cy: TestClient,
-  typo_code: Text,
-}
-
-// The samples are loaded, and bidding hasn't opened.
-pub fn shop() -> Shop {
-  engineer = signed_in("engineer")
-  engineer.send(Server.samples.load())
-  Shop {
-    engineer,
-    ann: invited("ann", team_id(engineer, "Checkout")).0,
-    bo: invited("bo", team_id(engineer, "Mobile")).0,
-    cy: joined("cy"),
-    typo_code: invitation(engineer, "typo", team_id(engineer, "Search")),
-  }
-}
-
-pub fn team_id(client: TestClient, name: Str) -> Text {
-  copy (current(client).teams.first_where(it => it.name == name) else panic("no such team")).id
-}
 
 test "a team whose only invitation was mistyped is warned of, and can still bid" with test_tabs {
   play(() => {
@@ -169,36 +145,6 @@ test "the question shows the longest address whole on a phone" with test_tabs {
 
 // ## Every line-up of a team
 
-pub table AccountState | has_answered: Bool | is_disabled: Bool {
-  active               | true               | false
-  disabled             | true               | true
-  invited              | false              | false
-  invited_and_disabled | false              | true
-}
-
-pub data Seated { id: Text, name: Text, account: AccountState }
-
-// The tests try each way of having up to two people on a team.
-pub fn each_line_up() -> List<AccountState> {
-  [each(0..=AccountState.all.size), each(0..=AccountState.all.size)].filter_map(
-    at => AccountState.all.get(at)
-  )
-}
-
-pub fn seat_all(engineer: TestClient, team: Str, line_up: [AccountState]) -> List<Seated> {
-  var all = List<Seated>()
-  for at, account in line_up {
-    name: Text = "person{at}"
-    code = invitation(engineer, name, team_id(engineer, team))
-    if account.has_answered { _ = answered(name, code) }
-    id = id_of(engineer, name)
-    engineer.send(Server.people.set_disabled(id, account.is_disabled))
-    all.push(Seated { id, name, account })
-  }
-
-  all
-}
-
 fn headcount(engineer: TestClient, team: Str) -> Int {
   engineer.send(Server.people.list()).count(it => it.team == team)
 }
@@ -265,9 +211,6 @@ test "during bidding, the only way off a team is for an unanswered invitation to
 }
 
 // ## Disabling
-
-pub const mobile_needs_them =
-  "Nobody else on Mobile can sign in, so it couldn't bid. Call the round off first."
 
 test "during bidding, a team's only member can't be disabled" with test_tabs {
   play(() => {
@@ -345,12 +288,6 @@ test "two engineers disable a team's two members at once, and one is left" {
       expect seated.count(gets_in) == 1
     })
   })
-}
-
-// How a list of a team's members ends this person's line.
-pub fn marks_of(account: AccountState) -> Text {
-  (if account.has_answered { "" } else { " Invited" })
-    + (if account.is_disabled { " Disabled" } else { "" })
 }
 
 test "under People, the engineer sees who is invited and who is disabled" with test_tabs {

@@ -2,11 +2,12 @@ import test_tabs { css }
 import server/scenarios { becomes_true, wait }
 import ./account
 import ./main { play }
-import ./offers { accepting }
 import ./people
-import ./seats { shop }
+import ./seats
 import ./helpers/accounts { id_of, invited, joined, signed_in }
 import ./helpers/auctions { current }
+import ./helpers/casts { shop }
+import ./helpers/membership { accepting }
 
 with scenarios
 

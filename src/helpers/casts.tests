@@ -1,0 +1,103 @@
+// The auctions that scenes begin from, with their people.
+import calls { Edit }
+import server/scenarios { TestClient }
+import ../auction
+import ../candidates
+import ../closing
+import ../listing { Settings }
+import ../samples
+import ../teams
+import ./accounts { answered, invitation, invited, joined, signed_in }
+import ./auctions { bid, change, current, open_for }
+import ./membership { team_id }
+
+// ## Five candidates and two teams
+
+// Ann is on Red, and Bo is on Blue.
+pub data Cast { engineer: TestClient, ann: TestClient, bo: TestClient }
+
+// There are 10 hours, and each team has 100 credits for these:
+//
+//     1 Migration  4 hours
+//     2 Checkout   5 hours, needs 1
+//     3 Search     6 hours
+//     4 Typo fix   1 hour
+//     5 Rewrite    7 hours, needs 1
+pub fn prepared() -> Cast {
+  engineer = signed_in("engineer")
+  (ann, _) = invited("ann", engineer.send(Server.teams.add("Red")))
+  (bo, _) = invited("bo", engineer.send(Server.teams.add("Blue")))
+  settings = Settings { title: "Release 9", hours: 10, credits: 100 }
+  _ = engineer.send(Server.auction.change_settings(Edit.of(current(engineer).settings, settings)))
+  list_candidates(engineer)
+  Cast { engineer, ann, bo }
+}
+
+pub fn list_candidates(engineer: TestClient) {
+  migration = engineer.send(Server.candidates.add(change("Migration", 4)))
+  for details in [
+    change("Checkout", 5, [migration]),
+    change("Search", 6),
+    change("Typo fix", 1),
+    change("Rewrite", 7, [migration]),
+  ] {
+    _ = engineer.send(Server.candidates.add(details))
+  }
+}
+
+// The same as `prepared`, with bidding open for an hour.
+pub fn bidding() -> Cast {
+  cast = prepared()
+  open_for(cast.engineer, 1h)
+  cast
+}
+
+// Migration, Checkout and Typo fix fill the 10 hours with 15 + 50 + 8 = 73 credits. The best set
+// with Search has Migration too, and 15 + 45 = 60 credits for the same hours. It loses a tie, since
+// number 2 is in the other set, so Search is 14 short. Rewrite needs 11 hours.
+pub fn contested() -> Cast {
+  cast = bidding()
+  bid(cast.ann, [10, 50, 0, 3, 30])
+  bid(cast.bo, [5, 0, 45, 5, 0])
+  cast
+}
+
+// ## The samples
+
+// Ann is on Checkout, Bo is on Mobile, and Cy has no team. Platform is empty, and Search has only
+// an unanswered invitation to typo@example.com, whose link has `typo_code`.
+pub data Shop {
+  engineer: TestClient,
+  ann: TestClient,
+  bo: TestClient,
+  cy: TestClient,
+  typo_code: Text,
+}
+
+// The samples are loaded, and bidding hasn't opened.
+pub fn shop() -> Shop {
+  engineer = signed_in("engineer")
+  engineer.send(Server.samples.load())
+  Shop {
+    engineer,
+    ann: invited("ann", team_id(engineer, "Checkout")).0,
+    bo: invited("bo", team_id(engineer, "Mobile")).0,
+    cy: joined("cy"),
+    typo_code: invitation(engineer, "typo", team_id(engineer, "Search")),
+  }
+}
+
+// The samples have 40 hours, and have closed with the example's bids.
+pub fn closed_shop() -> Shop {
+  people = shop()
+  engineer = people.engineer
+  (platform, search) =
+    (invited("di", team_id(engineer, "Platform")).0, answered("typo", people.typo_code))
+  open_for(engineer, 1h)
+  bid(people.ann, [10, 5, 55, 16, 0, 0, 0, 0, 0, 0, 14, 0])
+  bid(people.bo, [6, 0, 0, 0, 0, 0, 0, 5, 34, 35, 0, 20])
+  bid(platform, [35, 18, 0, 0, 12, 0, 0, 22, 0, 0, 3, 0])
+  bid(search, [0, 0, 0, 0, 15, 48, 37, 0, 0, 0, 0, 0])
+  engineer.send(Server.closing.close_now(1, []))
+  people
+}
