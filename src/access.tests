@@ -18,7 +18,7 @@ import ./samples
 import ./seats
 import ./teams
 import ./helpers/accounts { id_of, invited, joined, signed_in }
-import ./helpers/auctions { bid, bidding_call, change, current, open_for, pledges_of }
+import ./helpers/auctions { bid, bidding_call, change, close_early, current, open_for, pledges_of }
 import ./helpers/casts { Cast, bidding, contested, list_candidates }
 import ./helpers/counts { as_it_stands }
 import ./helpers/membership { offer, team_id, teammate_of }
@@ -173,7 +173,7 @@ test "the bids of a round that was called off are never opened" with scenarios {
     engineer.send(Server.seats.assign(id_of(engineer, "bo"), current(engineer).teams[0].id))
     open_for(engineer, 1h)
     bid(bo, [0, 0, 30, 0, 0])
-    engineer.send(Server.closing.close_now(2, []))
+    close_early(engineer, number: 2)
   })
 }
 
@@ -184,7 +184,7 @@ fn bidding_after(earlier: Earlier) -> Cast {
   if earlier is :called_off {
     cast.engineer.send(Server.auction.call_off(1))
   } else {
-    cast.engineer.send(Server.closing.close_now(1, []))
+    close_early(cast.engineer)
     cast.engineer.send(Server.closing.start_next(1))
     list_candidates(cast.engineer)
   }
@@ -260,7 +260,7 @@ fn play_during_bidding(scene: fn()) {
 
 fn play_after_closing(scene: fn()) {
   play_during_bidding(() => {
-    signed_in("engineer").send(Server.closing.close_now(1, []))
+    close_early(signed_in("engineer"))
     scene()
   })
 }

@@ -1,14 +1,13 @@
 import test_tabs { css, role }
 import server/scenarios { TestClient, becomes_true, wait }
 import ./candidates { Details }
-import ./closing
 import ./main { play }
 import ./people
 import ./recounting
 import ./reminders
 import ./seats
 import ./helpers/accounts { id_of, joined, second_engineer, sign_in_by_form, signed_in }
-import ./helpers/auctions { bid, change, current, open_for }
+import ./helpers/auctions { bid, change, close_early, current, open_for }
 import ./helpers/casts { Cast, bidding, prepared }
 import ./helpers/counts { as_it_stands }
 import ./helpers/membership { teammate_of }
@@ -291,7 +290,7 @@ test "the auction fits on a phone at every stage, with the longest names and no 
     bid(ann, [0, 0, 0, 0, 0, 50, 50])
     engineer.send(Server.reminders.send(1))
     expect fits_on_a_phone(ann) and fits_on_a_phone(engineer)
-    engineer.send(Server.closing.close_now(1, []))
+    close_early(engineer)
     expect fits_on_a_phone(ann)
 
     var proposal = as_it_stands(engineer)

@@ -6,7 +6,7 @@ import ./main { play }
 import ./samples
 import ./teams
 import ./helpers/accounts { invited, joined, second_engineer, signed_in }
-import ./helpers/auctions { change, current, open_for }
+import ./helpers/auctions { change, close_early, current, open_for }
 import ./helpers/casts { shop }
 
 with scenarios
@@ -161,7 +161,7 @@ test "another candidate's title is refused at its field, until the next auction"
     expect (listed.size, listed[0].hours, listed[3].title) == (12, 11, "Gift cards")
 
     open_for(engineer, 1h)
-    engineer.send(Server.closing.close_now(1, []))
+    close_early(engineer)
     engineer.send(Server.closing.start_next(1))
     _ = engineer.send(Server.candidates.add(change("ledger schema migration", 3)))
   })

@@ -5,28 +5,27 @@ import ./listing { Settings }
 import ./main { play }
 import ./report { Report, Shortfall }
 import ./teams
-import ./helpers/auctions { bid, bidding_call, current, open_for }
+import ./helpers/auctions { bid, bidding_call, close_early, closing_call, current, open_for }
 import ./helpers/casts { Cast, contested, prepared }
+import ./helpers/counts { paid }
 
 with scenarios
 
 fn report_for(client: TestClient) -> Report {
-  :closed(closed) = current(client).phase else panic("it hasn't closed")
-  closed.report
+  :closed(latest) = current(client).phase else panic("it hasn't closed")
+  latest.report
 }
-
-fn paid(client: TestClient) -> List<Int> { report_for(client).bills.map(bill => bill.paid) }
 
 test "the best-backed set wins, and teams pay only for that" {
   play(() => {
     Cast { engineer, bo, .. } = contested()
-    engineer.send(Server.closing.close_now(1, []))
-    closed = report_for(bo)
+    close_early(engineer)
+    result = report_for(bo)
     search = Shortfall { credits: 14, joins: [], displaces: [2, 4], lost_a_tie: false }
-    expect closed.standings.map(it => it.verdict)
+    expect result.standings.map(it => it.verdict)
       == [:aboard, :aboard, :short(search), :aboard, :too_big]
-    expect closed.standings.map(it => it.credits) == [15, 50, 45, 8, 30]
-    expect closed.bills.map(it => (it.pledged, it.paid, it.kept)) == [(93, 63, 37), (55, 10, 90)]
+    expect result.standings.map(it => it.credits) == [15, 50, 45, 8, 30]
+    expect result.bills.map(it => (it.pledged, it.paid, it.kept)) == [(93, 63, 37), (55, 10, 90)]
   })
 }
 
@@ -41,7 +40,8 @@ test "it closes by itself at the deadline, even if the server was down then" {
       start([])
     }
 
-    expect becomes_true(2m, () => current(ann).phase is :closed(_)) and paid(ann) == [63, 10]
+    expect becomes_true(2m, () => current(ann).phase is :closed(_))
+      and paid(report_for(ann)) == [63, 10]
   })
 }
 
@@ -61,17 +61,17 @@ test "a second round counts its own bids, and none from the one that was called 
     open_for(engineer, 1h)
     bid(bo, [0, 0, 7, 0, 0])
     wait(61m)
-    expect report_for(bo).standings.map(it => it.credits) == [0, 0, 7, 0, 0] and paid(bo) == [0, 7]
+    expect report_for(bo).standings.map(it => it.credits) == [0, 0, 7, 0, 0]
+      and paid(report_for(bo)) == [0, 7]
   })
 }
 
 test "only the engineer closes early or starts the next auction, and only in that order" {
   play(() => {
     Cast { engineer, ann, .. } = prepared()
-    expect ann.send(Server.closing.close_now(1, [])) fails e and e.kind is :forbidden
+    expect close_early(ann) fails e and e.kind is :forbidden
     expect ann.send(Server.closing.start_next(1)) fails e and e.kind is :forbidden
-    expect engineer.send(Server.closing.close_now(1, [])) fails e
-      and e.message == "Bidding hasn't opened yet."
+    expect close_early(engineer) fails e and e.message == "Bidding hasn't opened yet."
     expect engineer.send(Server.closing.start_next(1)) fails e
       and e.message == "This auction hasn't closed yet."
   })
@@ -88,7 +88,7 @@ test "the next auction gives every team the same credits afresh, and has the sam
 
     open_for(engineer, 1h)
     bid(ann, [30, 0, 0, 0, 0])
-    engineer.send(Server.closing.close_now(1, []))
+    close_early(engineer)
     engineer.send(Server.closing.start_next(1))
     next = current(ann)
     expect (next.settings.hours, next.settings.credits) == (10, 70) and next.candidates.is_empty()
@@ -101,14 +101,10 @@ test "a bid that races the closing is either counted or refused" {
       Cast { engineer, bo, .. } = contested()
       raised = bidding_call(bo, [5, 0, 59, 5, 0])
       replies = tasks.map_index(2, who => {
-        if who == 0 {
-          bo.post_call(raised)
-        } else {
-          engineer.post_call(Server.closing.close_now(1, []))
-        }
+        if who == 0 { bo.post_call(raised) } else { engineer.post_call(closing_call()) }
       })
 
-      expect paid(bo) == (if replies[0].status() == 200 { [10, 64] } else { [63, 10] })
+      expect paid(report_for(bo)) == (if replies[0].status() == 200 { [10, 64] } else { [63, 10] })
     })
   })
 }
@@ -116,9 +112,9 @@ test "a bid that races the closing is either counted or refused" {
 test "a closing that meets a crash or a failing disk still gives the one result" {
   play(() => {
     engineer = contested().engineer
-    _ = simulate(() => engineer.post_call(Server.closing.close_now(1, [])))
-    engineer.send(Server.closing.close_now(1, []))
-    expect paid(engineer) == [63, 10]
+    _ = simulate(() => engineer.post_call(closing_call()))
+    close_early(engineer)
+    expect paid(report_for(engineer)) == [63, 10]
   })
 }
 
@@ -126,11 +122,11 @@ test "a result outlasts late bids, a call-off and changes to the teams" {
   play(() => {
     Cast { engineer, ann, .. } = contested()
     late = bidding_call(ann, [0, 0, 100, 0, 0])
-    engineer.send(Server.closing.close_now(1, []))
-    closed = report_for(ann)
+    close_early(engineer)
+    result = report_for(ann)
     expect ann.send(late) fails e and e.message == "Bidding has closed."
     expect engineer.send(Server.auction.call_off(1)) fails e and e.message == "Bidding has closed."
     engineer.send(Server.teams.remove(calls.Seen.of(current(engineer).teams[1])))
-    expect report_for(ann) == closed
+    expect report_for(ann) == result
   })
 }

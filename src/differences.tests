@@ -1,14 +1,12 @@
 // These read recounts off the page. recounting.tests has their figures.
-import test_tabs { BrowserTab, css }
+import test_tabs { css }
 import server/scenarios { becomes_true }
 import ./closing
 import ./main { play }
 import ./helpers/casts { Shop, closed_shop }
-import ./helpers/counts { proposing, published_by, sentence_for, told_differences }
+import ./helpers/counts { bills, proposing, published_by, sentence_for, told_differences }
 
 with scenarios, test_tabs
-
-fn payments(tab: BrowserTab) -> List<Text> { tab.texts(css("tbody td:nth-child(3)")) }
 
 test "an open screen shows a recount without a reload, and links to the original" {
   play(() => {
@@ -33,13 +31,14 @@ test "an open screen shows a recount without a reload, and links to the original
       == "No backing could have got it aboard: it needs Payments library upgrade, which was pulled."
     expect sentence_for(tab, "Refund rounding fix")
       == "3 more credits would have got it aboard, in place of Dark mode."
-    expect payments(tab) == ["10", "65", "69", "63"]
+    expect bills(tab).map(it => it.paid) == [10, 65, 69, 63]
 
     scenarios.wait(1s)
     tab.click("The original result")
     expect tab.address() == "/results/1/original" and tab.count(css(".recount, .badge")) == 0
     expect tab.is_visible("The original result has been replaced by Recount 1.")
-    expect tab.screen().contains("backed by 231 of") and payments(tab) == ["70", "11", "87", "63"]
+    expect tab.screen().contains("backed by 231 of")
+      and bills(tab).map(it => it.paid) == [70, 11, 87, 63]
   })
 }
 

@@ -16,7 +16,7 @@ import ./teams
 import ./helpers/accounts { disable, id_of, invitation, invited, joined, signed_in }
 import ./helpers/auctions { Stage, advance_to, bid_on_first_sample, current, open_for, pledges_of }
 import ./helpers/casts { Shop, shop }
-import ./helpers/membership { accepting, mobile_needs_them, offer, team_id, teammate_of }
+import ./helpers/membership { accepting, mobile_needs_them, offer, team_id, team_of, teammate_of }
 
 with scenarios
 
@@ -27,8 +27,6 @@ fn offers_to(person: TestClient) -> List<Text> {
 fn offers_from(member: TestClient) -> List<Text> {
   member.send(Server.offers.sent()).map(it => it.name)
 }
-
-fn team_name(person: TestClient) -> Text? { person.send(Server.account.me()).team?.name }
 
 test "someone whom a team adds is still waiting, and sees none of its bids" {
   play(() => {
@@ -67,7 +65,7 @@ test "a disabling that's refused ends no offer, and one that works does" {
     if is_bidding {
       expect disable(engineer, "bo") fails e and e.message == mobile_needs_them
       cy.send(accepting(cy))
-      expect team_name(cy) == "Mobile"
+      expect team_of(engineer, cy) == "Mobile"
     } else {
       disable(engineer, "bo")
       expect offers_to(cy).is_empty()
@@ -84,10 +82,10 @@ test "an offer can be made, declined, taken back and accepted at every stage" {
     cy.send(Server.offers.decline(team_id(ann, "Checkout")))
     offer(ann, "cy")
     teammate_of(ann, "di").send(Server.offers.take_back(id_of(engineer, "cy")))
-    expect offers_to(cy).is_empty() and team_name(cy) is none
+    expect offers_to(cy).is_empty() and team_of(engineer, cy) is none
     offer(ann, "cy")
     cy.send(accepting(cy))
-    expect team_name(cy) == "Checkout"
+    expect team_of(engineer, cy) == "Checkout"
   })
 }
 
@@ -177,7 +175,7 @@ test "someone who is disabled can be made an offer, and accepts it once they're 
     engineer.send(Server.people.set_disabled(id_of(engineer, "cy"), false))
     cy = signed_in("cy")
     cy.send(accepting(cy))
-    expect team_name(cy) == "Checkout"
+    expect team_of(engineer, cy) == "Checkout"
   })
 }
 
@@ -205,7 +203,7 @@ test "two acceptances and a taking back race, and only one of them ends Checkout
         at => (if at < 2 { cy } else { ann }).post_call(sent[at]).status() == 200,
       )
       expect worked[0] != worked[1] and not (worked[0] and worked[2])
-      expect team_name(cy) == (if worked[0] { "Checkout" } else { "Mobile" })
+      expect team_of(engineer, cy) == (if worked[0] { "Checkout" } else { "Mobile" })
       expect offers_from(ann).is_empty() and offers_from(bo).is_empty()
     })
   })
@@ -224,7 +222,7 @@ test "accepting and making offers race with the asker's being disabled, and none
         (ann, Server.seats.add_colleague("di@example.com")),
       ]
       statuses = tasks.map_index(3, at => sent[at].0.post_call(sent[at].1).status())
-      expect statuses[0] == (if team_name(cy) == "Checkout" { 200 } else { 404 })
+      expect statuses[0] == (if team_of(engineer, cy) == "Checkout" { 200 } else { 404 })
       expect statuses[1] == 200
       engineer.send(Server.people.set_disabled(ann_id, false))
       expect offers_from(signed_in("ann")).is_empty()
@@ -270,7 +268,7 @@ test "an offer that an earlier release kept for a disabled asker has ended, and 
     offer(ann, "cy")
     expect cy.send(Server.offers.received()).map(it => it.asker) == ["ann", "bo"]
     cy.send(accepting(cy))
-    expect team_name(cy) == "Checkout"
+    expect team_of(engineer, cy) == "Checkout"
   })
 }
 
@@ -305,7 +303,7 @@ test "two teams ask one person, who sees only their offers, and accepts one afte
     expect becomes_true(1m, () => waiting.is_visible("Mobile's bids"))
     expect becomes_true(1m, () => not checkout.is_visible("Open offers"))
     expect cy.send(late) fails e and e.message == "That offer is no longer open."
-    expect team_name(cy) == "Mobile"
+    expect team_of(engineer, cy) == "Mobile"
   })
 }
 
@@ -327,7 +325,7 @@ test "one offer is declined, one is taken back, and the engineer's seating ends 
     expect becomes_true(5s, () => checkout.is_visible("Open offers"))
     engineer.send(Server.seats.assign(id_of(engineer, "cy"), team_id(ann, "Platform")))
     expect becomes_true(5s, () => not checkout.is_visible("Open offers"))
-    expect team_name(cy) == "Platform" and offers_to(cy).is_empty()
+    expect team_of(engineer, cy) == "Platform" and offers_to(cy).is_empty()
   })
 }
 
@@ -348,7 +346,7 @@ test "disabling someone ends their offers for good, and leaves their teammate's"
     })
 
     expect ann.open_tab("/teams").texts(css(".offers li div")) == ["di di@example.com"]
-    expect team_name(cy) is none and pledges_of(ann)[0] == 50
+    expect team_of(engineer, cy) is none and pledges_of(ann)[0] == 50
 
     engineer.send(Server.people.set_disabled(al_id, false))
     kill()
@@ -356,7 +354,7 @@ test "disabling someone ends their offers for good, and leaves their teammate's"
     expect offers_to(cy) == ["Mobile"]
     offer(ann, "cy")
     cy.send(accepting(cy))
-    expect team_name(cy) == "Checkout"
+    expect team_of(engineer, cy) == "Checkout"
   })
 }
 

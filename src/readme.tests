@@ -3,7 +3,7 @@ import test_tabs { css, open_tab }
 import server/scenarios { checkpoint }
 import ./main { play }
 import ./helpers/accounts { sign_in_by_form }
-import ./helpers/counts { sentence_for }
+import ./helpers/counts { bills, sentence_for }
 import ./helpers/mailbox { mailed_code }
 
 fn seal_by_link(name: Str, code: Str, bids: [(Str, Int)]) {
@@ -44,7 +44,7 @@ test "the README's example runs as it's shown" with scenarios, test_tabs {
     expect office.texts(css(".aboard strong"))
       == ["Offline basket", "Gift cards", "Dark mode", "Ledger schema migration"]
     expect office.screen().contains("takes 39 of the 40 hours, and is backed by 140 of")
-    expect office.texts(css("tbody td:nth-child(3)")) == ["40", "100", "0", "0"]
+    expect bills(office).map(it => it.paid) == [40, 100, 0, 0]
     expect sentence_for(office, "One-click checkout")
       == "10 more credits would have got it aboard, along with Payments library upgrade, in place of Gift cards and Dark mode."
   })

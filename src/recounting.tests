@@ -10,10 +10,10 @@ import ./people
 import ./report { Shortfall, Verdict }
 import ./teams
 import ./helpers/accounts { second_engineer }
-import ./helpers/auctions { bid, current, open_for }
+import ./helpers/auctions { bid, close_early, current, open_for }
 import ./helpers/casts { Shop, closed_shop, contested, shop }
 import ./helpers/counts {
-  as_it_stands, form_tab, latest_for, press_publish, proposing, published_by, sentence_for,
+  as_it_stands, form_tab, latest_for, paid, press_publish, proposing, published_by, sentence_for,
   told_differences, won,
 }
 import ./helpers/membership { team_id }
@@ -24,8 +24,7 @@ fn previewed(engineer: TestClient, proposal: Proposal) -> Report {
   engineer.send(Server.recounting.preview(1, latest_for(engineer).which, proposal)).report
 }
 
-fn paid(closed: Report) -> List<Int> { closed.bills.map(bill => bill.paid) }
-fn told(closed: Report, number: Int) -> Verdict { closed.standings[number - 1].verdict }
+fn told(report: Report, number: Int) -> Verdict { report.standings[number - 1].verdict }
 
 fn short(credits: Int, in_place_of: List<Int>) -> Verdict {
   :short(Shortfall { credits, joins: [], displaces: in_place_of, lost_a_tie: false })
@@ -216,7 +215,7 @@ test "of two recounts that race, one is published and the other is refused" {
   play(() => {
     simulate(only: [], () => {
       engineer = contested().engineer
-      engineer.send(Server.closing.close_now(1, []))
+      close_early(engineer)
       (callers, unchanged) = ([engineer, second_engineer("eve").0], as_it_stands(engineer))
       replies = tasks.map_index(2, who => {
         proposal = Proposal { ..unchanged, hours: 5 + who }
@@ -234,7 +233,7 @@ test "a recount that races the next auction is either published or refused" {
   play(() => {
     simulate(only: [], () => {
       engineer = contested().engineer
-      engineer.send(Server.closing.close_now(1, []))
+      close_early(engineer)
       shorter = Proposal { ..as_it_stands(engineer), hours: 5 }
       replies = tasks.map_index(2, who => {
         if who == 0 {
@@ -253,7 +252,7 @@ test "a recount that races the next auction is either published or refused" {
 test "a recount that meets a crash or a failing disk is published once" {
   play(() => {
     engineer = contested().engineer
-    engineer.send(Server.closing.close_now(1, []))
+    close_early(engineer)
     (original, shorter) = (latest_for(engineer), Proposal { ..as_it_stands(engineer), hours: 5 })
     publishing = Server.recounting.publish(1, 0, shorter, "Why not")
     _ = simulate(() => engineer.post_call(publishing))
@@ -275,7 +274,7 @@ fn closed_second_round() -> Shop {
   open_for(people.engineer, 1h)
   bid(people.ann, [0, 0, 0, 30, 0, 0, 0, 0, 0, 0, 0, 0])
   bid(people.bo, [0, 0, 0, 0, 0, 0, 0, 0, 0, 50, 0, 20])
-  people.engineer.send(Server.closing.close_now(2, []))
+  close_early(people.engineer, number: 2)
   people
 }
 

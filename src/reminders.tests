@@ -7,12 +7,11 @@ import server/scenarios {
 }
 import ./auction
 import ./bids
-import ./closing
 import ./main { play }
 import ./people
 import ./samples
 import ./helpers/accounts { disable, invited, joined, second_engineer, signed_in }
-import ./helpers/auctions { bid_on_first_sample, current, open_for, pledges_of }
+import ./helpers/auctions { bid_on_first_sample, close_early, current, open_for, pledges_of }
 import ./helpers/mailbox { mail_to, mailed }
 import ./helpers/membership { each_line_up, seat_all, team_id }
 
@@ -228,7 +227,7 @@ type Ending = close_now | deadline | call_off | call_off_and_reopen
 
 fn end_round(engineer: TestClient, ending: Ending) {
   match ending {
-    :close_now => engineer.send(Server.closing.close_now(1, []))
+    :close_now => close_early(engineer)
     :deadline => scenarios.move_clock(march(3, "17:00") - Clock.now())
     :call_off | :call_off_and_reopen => engineer.send(Server.auction.call_off(1))
   }
@@ -291,7 +290,7 @@ test "a mail is never completed if the round ends while a slow relay is being re
     start(["SMTP=127.0.0.1:2525"])
     remind(engineer)
     expect relay_says("220 Hello").starts_with("EHLO")
-    if closes { engineer.send(Server.closing.close_now(1, [])) }
+    if closes { close_early(engineer) }
     expect relay_says("250 OK").starts_with("MAIL FROM")
     expect relay_says("250 OK").starts_with("RCPT TO:<bo@example.com>")
     expect relay_says("250 OK").starts_with("DATA")

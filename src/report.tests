@@ -4,20 +4,19 @@ import test_tabs { BrowserTab, css, role }
 import server/scenarios { becomes_true, wait }
 import ./auction
 import ./bids
-import ./closing
 import ./listing { Settings }
 import ./main { play }
 import ./teams { TeamName }
 import ./helpers/accounts { invited }
-import ./helpers/auctions { bid, current, open_for }
+import ./helpers/auctions { bid, close_early, current, open_for }
 import ./helpers/casts { Cast, Shop, bidding, contested, prepared, shop }
-import ./helpers/counts { form_tab, press_publish }
+import ./helpers/counts { ShownBill, bills, form_tab, press_publish }
 import ./helpers/membership { team_id }
 
 with scenarios, test_tabs
 
 fn result_tab(cast: Cast) -> BrowserTab {
-  cast.engineer.send(Server.closing.close_now(1, []))
+  close_early(cast.engineer)
   cast.ann.open_tab("/")
 }
 
@@ -288,24 +287,15 @@ fn closed_with_teams(count: Int) -> Shop {
   open_for(engineer, 1h)
   bid(people.ann, [0, 0, 0, 0, 0, 0, 0, 0, 0, 0, 10, 0])
   bid(di, [0, 0, 0, 0, 0, 0, 0, 0, 0, 0, 0, 60])
-  engineer.send(Server.closing.close_now(1, []))
+  close_early(engineer)
   people
 }
 
-// Each bill's team, and what it pledged, pays and has unspent.
-fn bills(tab: BrowserTab) -> List<List<Text>> {
-  tab.texts(css("[aria-label='What each team pays'] tbody td"))
-    .chunks(4)
-    .map(row => row.map(cell => copy cell))
-}
-
-fn total_paid(tab: BrowserTab) -> Int {
-  bills(tab).sum(bill => bill[2].to_int() else panic("a bill has a figure"))
-}
-
-fn check_26_bills(tab: BrowserTab, last_team: List<Text>, total: Int) {
+// `paid` and `kept` are Team 26's, and `total` is what all the teams pay.
+fn check_26_bills(tab: BrowserTab, paid: Int, kept: Int, total: Int) {
+  last_team = ShownBill { team: "Team 26", pledged: 60, paid, kept }
   expect bills(tab).size == 26
-  expect bills(tab).has(last_team) and total_paid(tab) == total
+  expect bills(tab).has(last_team) and bills(tab).sum(it => it.paid) == total
 }
 
 test "the 26th team has a bill in a result, a preview and a recount" {
@@ -314,7 +304,7 @@ test "the 26th team has a bill in a result, a preview and a recount" {
     for address in ["/", "/results/1"] {
       tab = ann.open_tab(address)
       for _ in 0..3 {
-        check_26_bills(tab, ["Team 26", "60", "60", "40"], 70)
+        check_26_bills(tab, 60, 40, 70)
         tab.click("Pays")
       }
     }
@@ -322,10 +312,10 @@ test "the 26th team has a bill in a result, a preview and a recount" {
     office = form_tab(engineer)
     office.click("Pulled: Dark mode")
     office.click("Preview")
-    check_26_bills(office, ["Team 26", "60", "0", "100"], 10)
+    check_26_bills(office, 0, 100, 10)
     press_publish(office, "It flickers")
-    check_26_bills(ann.open_tab("/results/1/recounts/1"), ["Team 26", "60", "0", "100"], 10)
-    check_26_bills(ann.open_tab("/results/1/original"), ["Team 26", "60", "60", "40"], 70)
+    check_26_bills(ann.open_tab("/results/1/recounts/1"), 0, 100, 10)
+    check_26_bills(ann.open_tab("/results/1/original"), 60, 40, 70)
   })
 }
 
@@ -342,11 +332,15 @@ test "however many teams there are and however they're sorted, each has one bill
     for heading in ["Team", "Pledged", "Pays", "Unspent"] {
       for _ in 0..3 {
         tab.click(heading)
-        expect bills(tab).map(bill => copy bill[0]).sorted() == names and total_paid(tab) == 70
+        expect bills(tab).map(bill => copy bill.team).sorted() == names
+          and bills(tab).sum(it => it.paid) == 70
       }
     }
 
     for _ in 0..2 { tab.click("Pays") }
-    expect bills(tab)[..2] == [["Team {count}", "60", "60", "40"], ["Checkout", "10", "10", "90"]]
+    expect bills(tab)[..2] == [
+      ShownBill { team: "Team {count}", pledged: 60, paid: 60, kept: 40 },
+      ShownBill { team: "Checkout", pledged: 10, paid: 10, kept: 90 },
+    ]
   })
 }

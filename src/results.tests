@@ -4,6 +4,7 @@ import ./auction
 import ./closing
 import ./main { play }
 import ./helpers/accounts { joined }
+import ./helpers/auctions { close_early }
 import ./helpers/casts { Cast, contested }
 
 with scenarios
@@ -11,7 +12,7 @@ with scenarios
 test "a result stays on file once the next auction has started" with test_tabs {
   play(() => {
     Cast { engineer, ann, .. } = contested()
-    engineer.send(Server.closing.close_now(1, []))
+    close_early(engineer)
     office = engineer.open_tab("/")
     office.click("Start the next auction")
     expect office.screen().contains("can no longer be recounted")
@@ -35,7 +36,7 @@ test "there's no result during bidding or after a call-off, and never for a newc
       expect engineer.send(Server.results.one(1)) fails e and e.kind is :not_found
       expect engineer.send(Server.results.list()).is_empty()
     } else {
-      engineer.send(Server.closing.close_now(1, []))
+      close_early(engineer)
       expect newcomer.send(Server.results.one(1)) fails e and e.kind is :forbidden
       expect newcomer.send(Server.results.list()).is_empty()
     }

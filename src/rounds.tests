@@ -10,7 +10,7 @@ import ./results
 import ./seats
 import ./terms { Credits }
 import ./helpers/accounts { id_of }
-import ./helpers/auctions { bid, current, open_for, pledges_of }
+import ./helpers/auctions { bid, close_early, current, open_for, pledges_of }
 import ./helpers/casts { Cast, list_candidates, prepared }
 import ./helpers/mailbox { mailed }
 
@@ -122,7 +122,7 @@ fn act(cast: Cast, edit model: Model, number: Int, action: Action) {
 fn end_round(engineer: TestClient, edit model: Model, number: Int, ending: Ending) {
   match ending {
     :deadline => wait(61m * model.hours_left)
-    :close_now => engineer.send(Server.closing.close_now(number, []))
+    :close_now => close_early(engineer, number: number)
     :call_off => {
       is_open = model.hours_left > 0
       expect is_accepted(() => engineer.send(Server.auction.call_off(number))) == is_open
@@ -135,11 +135,11 @@ fn end_round(engineer: TestClient, edit model: Model, number: Int, ending: Endin
   list_candidates(engineer)
 }
 
-fn check_report(closed: Report, pledges: Pledges) {
+fn check_report(report: Report, pledges: Pledges) {
   winners = model_winners(pledges)
-  expect closed.standings.filter(it => it.verdict is :aboard).map(it => it.change.number) == winners
-  expect closed.bills.map(bill => Text(bill.team.name)) == ["Red", "Blue"]
-  for team, bill in closed.bills {
+  expect report.standings.filter(it => it.verdict is :aboard).map(it => it.change.number) == winners
+  expect report.bills.map(bill => Text(bill.team.name)) == ["Red", "Blue"]
+  for team, bill in report.bills {
     paid = winners.sum(number => pledges[team][number - 1])
     expect (bill.pledged, bill.paid, bill.kept) == (pledges[team].sum(), paid, 100 - paid)
   }

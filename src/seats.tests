@@ -3,16 +3,15 @@ import test_tabs { BrowserTab, css, role }
 import server/scenarios { TestClient, anonymous, checkpoint, wait }
 import ./account
 import ./auction
-import ./closing
 import ./main { play }
 import ./people
 import ./results
 import ./helpers/accounts { answered, disable, id_of, invited, joined, second_engineer, signed_in }
-import ./helpers/auctions { Stage, advance_to, bid_on_first_sample, open_for }
+import ./helpers/auctions { Stage, advance_to, bid_on_first_sample, close_early, open_for }
 import ./helpers/casts { Shop, shop }
 import ./helpers/mailbox { mailed_code }
 import ./helpers/membership {
-  AccountState, Seated, each_line_up, marks_of, mobile_needs_them, seat_all, team_id,
+  AccountState, Seated, each_line_up, marks_of, mobile_needs_them, seat_all, team_id, team_of,
 }
 
 with scenarios
@@ -42,7 +41,7 @@ test "a team whose only invitation was mistyped is warned of, and can still bid"
 
     seating = Server.seats.assign(id_of(engineer, "cy"), team_id(engineer, "Search"))
     expect engineer.send(seating) fails e and e.kind is :forbidden
-    engineer.send(Server.closing.close_now(1, []))
+    close_early(engineer)
     expect engineer.send(Server.results.one(1)).report.bills
         .map(it => (Text(it.team.name), it.pledged))
       == [("Checkout", 0), ("Mobile", 0), ("Platform", 0), ("Search", 40)]
@@ -54,33 +53,29 @@ fn choose_put_on(office: BrowserTab, name: Str, team: Str) {
   office.click("Put on {team}")
 }
 
-fn team_of(engineer: TestClient, name: Str) -> Text? {
-  engineer.send(Server.people.list()).first_where(it => it.name == name)?.team
-}
-
 test "during bidding, she's asked before someone is put on a team" with test_tabs {
   play(() => {
-    (engineer, di) = (shop().engineer, joined("di"))
+    (Shop { engineer, cy, .. }, di) = (shop(), joined("di"))
     open_for(engineer, 1h)
     office = engineer.open_tab("/people")
     choose_put_on(office, "cy", "Platform")
-    expect team_of(engineer, "cy") is none
+    expect team_of(engineer, cy) is none
     expect office.is_visible("Put cy on Platform?")
     expect office.is_visible(
       "cy (cy@example.com) can't be taken off Platform while bidding is open."
     )
     expect not office.screen().contains("couldn't be undone")
     office.click("Cancel")
-    expect team_of(engineer, "cy") is none
+    expect team_of(engineer, cy) is none
 
     choose_put_on(office, "di", "Platform")
     office.click("Put them on")
-    expect team_of(engineer, "di") == "Platform"
+    expect team_of(engineer, di) == "Platform"
     bid_on_first_sample(di, 10)
 
     engineer.send(Server.auction.call_off(1))
     choose_put_on(office, "cy", "Search")
-    expect not office.is_visible(css("dialog")) and team_of(engineer, "cy") == "Search"
+    expect not office.is_visible(css("dialog")) and team_of(engineer, cy) == "Search"
   })
 }
 
@@ -91,7 +86,7 @@ test "she's asked before a seating just when she couldn't undo it, even on an ou
   (stage, team) = (Stage.all[each(0..Stage.all.size)], each("Platform", "Search"))
   is_out_of_date = each(false, true)
   play(() => {
-    engineer = shop().engineer
+    Shop { engineer, cy, .. } = shop()
     office = engineer.open_tab("/people")
     if is_out_of_date { office.set_network(:offline) }
     advance_to(engineer, stage)
@@ -106,11 +101,11 @@ test "she's asked before a seating just when she couldn't undo it, even on an ou
       // Someone who joins meanwhile takes Cy's place in the list, but not in the question.
       _ = joined("bz")
       wait(5s)
-      expect team_of(engineer, "cy") is none
+      expect team_of(engineer, cy) is none
       office.click("Put them on")
     }
 
-    expect team_of(engineer, "cy") == team
+    expect team_of(engineer, cy) == team
     undoing = engineer.post_call(Server.seats.assign(id_of(engineer, "cy"), none))
     expect undoing.status() == (if was_asked { 403 } else { 200 })
   })
@@ -118,7 +113,7 @@ test "she's asked before a seating just when she couldn't undo it, even on an ou
 
 test "she's told if the team was taken while she was being asked" with test_tabs {
   play(() => {
-    engineer = shop().engineer
+    Shop { engineer, cy, .. } = shop()
     open_for(engineer, 1h)
     office = engineer.open_tab("/people")
     choose_put_on(office, "cy", "Platform")
@@ -126,7 +121,7 @@ test "she's told if the team was taken while she was being asked" with test_tabs
     wait(5s)
     office.click("Put them on")
     expect office.screen().contains("only a team's own members can add someone to it.")
-    expect team_of(engineer, "cy") is none
+    expect team_of(engineer, cy) is none
   })
 }
 

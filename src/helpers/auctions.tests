@@ -19,12 +19,19 @@ pub fn open_for(engineer: TestClient, time: Duration) {
   engineer.send(Server.auction.open(Seen.of(current(engineer)), Clock.now() + time))
 }
 
+// The call that closes this auction now, whichever teams are done.
+pub fn closing_call(number: Int = 1) -> ExportCall<()> { Server.closing.close_now(number, []) }
+
+pub fn close_early(engineer: TestClient, number: Int = 1) {
+  engineer.send(closing_call(number: number))
+}
+
 pub type Stage = before_bidding | bidding | called_off | closed
 
 pub fn advance_to(engineer: TestClient, stage: Stage) {
   if stage is not :before_bidding { open_for(engineer, 1h) }
   if stage is :called_off { engineer.send(Server.auction.call_off(1)) }
-  if stage is :closed { engineer.send(Server.closing.close_now(1, [])) }
+  if stage is :closed { close_early(engineer) }
 }
 
 // ## Bids

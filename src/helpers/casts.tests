@@ -3,12 +3,11 @@ import calls { Edit }
 import server/scenarios { TestClient }
 import ../auction
 import ../candidates
-import ../closing
 import ../listing { Settings }
 import ../samples
 import ../teams
 import ./accounts { answered, invitation, invited, joined, signed_in }
-import ./auctions { bid, change, current, open_for }
+import ./auctions { bid, change, close_early, current, open_for }
 import ./membership { team_id }
 
 // ## Five candidates and two teams
@@ -98,6 +97,6 @@ pub fn closed_shop() -> Shop {
   bid(people.bo, [6, 0, 0, 0, 0, 0, 0, 5, 34, 35, 0, 20])
   bid(platform, [35, 18, 0, 0, 12, 0, 0, 22, 0, 0, 3, 0])
   bid(search, [0, 0, 0, 0, 15, 48, 37, 0, 0, 0, 0, 0])
-  engineer.send(Server.closing.close_now(1, []))
+  close_early(engineer)
   people
 }

@@ -12,14 +12,17 @@ import ./auctions { current }
 pub fn latest_for(client: TestClient) -> Published { client.send(Server.results.one(1)) }
 
 // The winners' numbers, hours and credits.
-pub fn won(closed: Report) -> (List<Int>, Int, Int) {
-  aboard = closed.standings.filter(it => it.verdict is :aboard)
+pub fn won(report: Report) -> (List<Int>, Int, Int) {
+  aboard = report.standings.filter(it => it.verdict is :aboard)
   (
     aboard.map(it => it.change.number),
     aboard.sum(it => it.change.hours),
     aboard.sum(it => it.credits),
   )
 }
+
+// What each team pays.
+pub fn paid(report: Report) -> List<Int> { report.bills.map(bill => bill.paid) }
 
 // The samples with these marks. `ledger` is the hours of change 1.
 pub fn proposing(
@@ -40,15 +43,15 @@ pub fn proposing(
 
 // The current auction's latest count, with nothing changed.
 pub fn as_it_stands(engineer: TestClient) -> Proposal {
-  closed = copy engineer.send(Server.recounting.latest(current(engineer).number)).report
-  lines = closed.standings.map(it => Line {
+  report = copy engineer.send(Server.recounting.latest(current(engineer).number)).report
+  lines = report.standings.map(it => Line {
     number: it.change.number,
     hours: it.change.hours,
     is_pulled: it.mark is :pulled,
     is_verified: it.mark is :verified,
   })
 
-  Proposal { hours: closed.settings.hours, lines }
+  Proposal { hours: report.settings.hours, lines }
 }
 
 // Publishes it, and checks that everyone then reads what she previewed.
@@ -67,6 +70,21 @@ pub fn published_by(
 }
 
 // ## Through the page
+
+pub data ShownBill { team: Text, pledged: Int, paid: Int, kept: Int }
+
+// The rows of the table of what each team pays.
+pub fn bills(tab: BrowserTab) -> List<ShownBill> {
+  tab.texts(css("[aria-label='What each team pays'] tbody td")).chunks(4).map(row => {
+    ShownBill { team: row[0], pledged: figure(row[1]), paid: figure(row[2]), kept: figure(row[3]) }
+  })
+}
+
+fn figure(cell: Str) -> Int {
+  number = cell.to_int() else panic("a bill has a figure")
+  expect cell == "{number}"
+  number
+}
 
 pub fn sentence_for(tab: BrowserTab, title: Str) -> Text {
   at = tab.texts(css(".behind strong")).find(title) else panic("it isn't left behind")

@@ -1,6 +1,7 @@
 // Finding the teams, and getting people onto them.
 import calls { ExportCall, Seen }
 import server/scenarios { TestClient }
+import ../account
 import ../offers
 import ../people
 import ../seats
@@ -9,6 +10,15 @@ import ./auctions { current }
 
 pub fn team_id(client: TestClient, name: Str) -> Text {
   copy (current(client).teams.first_where(it => it.name == name) else panic("no such team")).id
+}
+
+// The name of someone's team. They and the engineer have to be told the same.
+pub fn team_of(engineer: TestClient, person: TestClient) -> Text? {
+  me = person.send(Server.account.me())
+  listed = engineer.send(Server.people.list()).first_where(it => it.name == me.name)
+    else panic("they aren't listed")
+  expect listed.team == me.team?.name
+  listed.team
 }
 
 pub fn offer(member: TestClient, name: Str) {
