@@ -9,36 +9,20 @@ import ./auction
 import ./bids
 import ./main { play }
 import ./people
-import ./samples
-import ./helpers/accounts { disable, invited, joined, second_engineer, signed_in }
+import ./helpers/accounts { disable, second_engineer, signed_in }
 import ./helpers/auctions { bid_on_first_sample, close_early, current, open_for, pledges_of }
+import ./helpers/casts { Shop, full_shop }
 import ./helpers/mailbox { mail_to, mailed }
 import ./helpers/membership { each_line_up, seat_all, team_id }
 
 with scenarios
 
-// Ann and Al are on Checkout, Bo is on Mobile, Di on Platform and Sam on Search. Cy has no team.
-data Firm { engineer: TestClient, ann: TestClient, bo: TestClient, di: TestClient, sam: TestClient }
-
+// Everyone in `full_shop` who is on a team and can sign in.
 const everyone: List<Text> = ["al", "ann", "bo", "di", "sam"]
 
-// The samples are loaded, and bidding hasn't opened.
-fn firm() -> Firm {
-  engineer = signed_in("engineer")
-  engineer.send(Server.samples.load())
-  _ = (invited("al", team_id(engineer, "Checkout")), joined("cy"))
-  Firm {
-    engineer,
-    ann: invited("ann", team_id(engineer, "Checkout")).0,
-    bo: invited("bo", team_id(engineer, "Mobile")).0,
-    di: invited("di", team_id(engineer, "Platform")).0,
-    sam: invited("sam", team_id(engineer, "Search")).0,
-  }
-}
-
-// The same, with bidding open from March 1 at 9:00 AM until March 3 at 5:00 PM.
-fn bidding_firm() -> Firm {
-  cast = firm()
+// `full_shop`, with bidding open from March 1 at 9:00 AM until March 3 at 5:00 PM.
+fn bidding_shop() -> Shop {
+  cast = full_shop()
   cast.engineer.send(Server.auction.open(Seen.of(current(cast.engineer)), march(3, "17:00")))
   cast
 }
@@ -55,7 +39,7 @@ fn remind(engineer: TestClient) {
 
 test "each member of a team with no bids gets a mail of their own" with test_tabs {
   play(() => {
-    (Firm { engineer, ann, .. }, since) = (bidding_firm(), checkpoint())
+    (Shop { engineer, ann, .. }, since) = (bidding_shop(), checkpoint())
     remind(engineer)
     expect mailed(since) == everyone
     for name in everyone {
@@ -79,7 +63,8 @@ test "each member of a team with no bids gets a mail of their own" with test_tab
 
 test "only sealed credits spare a team, and a reminder changes nothing" with test_tabs {
   play(() => {
-    Firm { engineer, ann, bo, di, sam } = bidding_firm()
+    Shop { engineer, ann, bo, .. } = bidding_shop()
+    (di, sam) = (signed_in("di"), signed_in("sam"))
     bid_on_first_sample(ann, 10)
     bo.open_tab("/").type("Credits on Ledger schema migration", "20")
     bid_on_first_sample(di, 5)
@@ -98,7 +83,7 @@ test "a member who can't sign in isn't told that their team has no bids, for eve
   set_time_limit(2m)
   line_up = each_line_up()
   play(() => {
-    engineer = firm().engineer
+    engineer = full_shop().engineer
     seated = seat_all(engineer, "Search", line_up)
     open_for(engineer, 1h)
     since = checkpoint()
@@ -110,7 +95,7 @@ test "a member who can't sign in isn't told that their team has no bids, for eve
 
 test "a reminder gives the deadline as it was extended" {
   play(() => {
-    (engineer, since) = (bidding_firm().engineer, checkpoint())
+    (engineer, since) = (bidding_shop().engineer, checkpoint())
     engineer.send(Server.auction.extend(1, march(4, "12:00")))
     remind(engineer)
     expect mailed(since) == everyone
@@ -120,7 +105,7 @@ test "a reminder gives the deadline as it was extended" {
 
 test "only an engineer sends a reminder, and only while that round is taking bids" {
   play(() => {
-    (Firm { engineer, ann, .. }, since) = (firm(), checkpoint())
+    (Shop { engineer, ann, .. }, since) = (full_shop(), checkpoint())
     expect remind(engineer) fails e and e.message == "Bidding hasn't opened yet."
     open_for(engineer, 1h)
     expect remind(ann) fails e and e.kind is :forbidden
@@ -137,7 +122,7 @@ test "only an engineer sends a reminder, and only while that round is taking bid
 
 test "a site that can't send mail refuses a reminder, which doesn't use up the hour" {
   play(() => {
-    (engineer, since) = (bidding_firm().engineer, checkpoint())
+    (engineer, since) = (bidding_shop().engineer, checkpoint())
     kill()
     start(["SMTP="])
     expect remind(engineer) fails e and e.message == "This site can't send email yet."
@@ -153,7 +138,7 @@ test "a site that can't send mail refuses a reminder, which doesn't use up the h
 
 test "another reminder is refused for a whole hour, with the time that's left" {
   play(() => {
-    (engineer, since) = (bidding_firm().engineer, checkpoint())
+    (engineer, since) = (bidding_shop().engineer, checkpoint())
     wait_until(march(1, "10:00") + 29.5s)  // A call takes a few milliseconds to arrive.
     remind(engineer)
     for (clock, left) in [
@@ -170,7 +155,7 @@ test "another reminder is refused for a whole hour, with the time that's left" {
 
 test "two engineers press at once an hour after the last, and each member gets one more mail" {
   play(() => {
-    engineers = [bidding_firm().engineer, second_engineer("eve").0]
+    engineers = [bidding_shop().engineer, second_engineer("eve").0]
     wait_until(march(1, "10:00"))
     remind(engineers[0])
     wait(1h)
@@ -186,8 +171,8 @@ test "two engineers press at once an hour after the last, and each member gets o
 // ## When the relay is down
 
 // The engineer has sent a reminder, and none of its mail has got through.
-fn firm_in_outage() -> Firm {
-  cast = bidding_firm()
+fn shop_in_outage() -> Shop {
+  cast = bidding_shop()
   set_peer("smtp", :down)
   remind(cast.engineer)
   cast
@@ -201,7 +186,7 @@ fn mailed_on_recovery(since: Checkpoint) -> List<Text> {
 
 test "a reminder arrives once the relay is back, even after a restart" {
   play(() => {
-    (_, since) = (firm_in_outage(), checkpoint())
+    (_, since) = (shop_in_outage(), checkpoint())
     wait(5m)
     if each(false, true) {
       kill()
@@ -215,7 +200,7 @@ test "a reminder arrives once the relay is back, even after a restart" {
 test "a reminder is tried for as long as the round lasts" {
   set_time_limit(2m)
   play(() => {
-    (engineer, since) = (firm_in_outage().engineer, checkpoint())
+    (engineer, since) = (shop_in_outage().engineer, checkpoint())
     engineer.send(Server.auction.extend(1, march(9, "17:00")))
     wait(5 * 24h)
     expect mailed_on_recovery(since) == everyone
@@ -237,7 +222,7 @@ fn end_round(engineer: TestClient, ending: Ending) {
 
 test "a reminder that's still waiting is dropped, however the round ends" {
   play(() => {
-    (engineer, since) = (firm_in_outage().engineer, checkpoint())
+    (engineer, since) = (shop_in_outage().engineer, checkpoint())
     wait(5m)
     end_round(engineer, Ending.all[each(0..Ending.all.size)])
     expect mailed_on_recovery(since) == []
@@ -246,7 +231,7 @@ test "a reminder that's still waiting is dropped, however the round ends" {
 
 test "a waiting mail is dropped if the team has since bid, or the member has been disabled" {
   play(() => {
-    (Firm { engineer, bo, .. }, since) = (firm_in_outage(), checkpoint())
+    (Shop { engineer, bo, .. }, since) = (shop_in_outage(), checkpoint())
     bid_on_first_sample(bo, 1)
     disable(engineer, "al")
     expect mailed_on_recovery(since) == ["ann", "di", "sam"]
@@ -255,7 +240,7 @@ test "a waiting mail is dropped if the team has since bid, or the member has bee
 
 test "two reminders in one outage arrive as one mail" {
   play(() => {
-    (engineer, since) = (firm_in_outage().engineer, checkpoint())
+    (engineer, since) = (shop_in_outage().engineer, checkpoint())
     wait(1h)
     remind(engineer)
     expect mailed_on_recovery(since) == everyone
@@ -265,7 +250,7 @@ test "two reminders in one outage arrive as one mail" {
 test "whatever fails, a reminder reaches just the teams with no bids, and a repeat can be told" {
   set_time_limit(2m)
   play(() => {
-    (Firm { engineer, ann, .. }, since) = (bidding_firm(), checkpoint())
+    (Shop { engineer, ann, .. }, since) = (bidding_shop(), checkpoint())
     bid_on_first_sample(ann, 10)
     simulate(() => {
       _ = engineer.post_call(Server.reminders.send(1))
@@ -284,8 +269,8 @@ test "whatever fails, a reminder reaches just the teams with no bids, and a repe
 // The usual fake is only slow once it has the whole mail, so this test plays the relay itself.
 test "a mail is never completed if the round ends while a slow relay is being reached" {
   play(() => {
-    (Firm { engineer, ann, di, sam, .. }, closes) = (bidding_firm(), each(false, true))
-    for member in [ann, di, sam] { bid_on_first_sample(member, 1) }
+    (Shop { engineer, ann, .. }, closes) = (bidding_shop(), each(false, true))
+    for member in [ann, signed_in("di"), signed_in("sam")] { bid_on_first_sample(member, 1) }
     scenarios.listen_at("relay", 2525)
     start(["SMTP=127.0.0.1:2525"])
     remind(engineer)
@@ -312,7 +297,7 @@ fn shows_a_reminder(tab: test_tabs.BrowserTab) -> Bool { tab.screen().contains("
 test "both engineers see the last reminder after a restart, and are told when the next may go"
     with test_tabs {
   play(() => {
-    (Firm { engineer, ann, .. }, eve) = (bidding_firm(), second_engineer("eve").0)
+    (Shop { engineer, ann, .. }, eve) = (bidding_shop(), second_engineer("eve").0)
     wait_until(march(1, "10:00"))
     (offices, since) = ([engineer.open_tab("/"), eve.open_tab("/")], checkpoint())
     expect not shows_a_reminder(offices[0])
@@ -339,7 +324,7 @@ test "both engineers see the last reminder after a restart, and are told when th
 
 test "a new round has no last reminder, and the old round's bids spare nobody" with test_tabs {
   play(() => {
-    Firm { engineer, ann, .. } = bidding_firm()
+    Shop { engineer, ann, .. } = bidding_shop()
     bid_on_first_sample(ann, 10)
     office = engineer.open_tab("/")
     office.click("Send a reminder")
@@ -359,7 +344,7 @@ test "a new round has no last reminder, and the old round's bids spare nobody" w
 
 test "one press sends one reminder and says so, whatever the network does" with test_tabs {
   play(() => {
-    (office, since) = (bidding_firm().engineer.open_tab("/"), checkpoint())
+    (office, since) = (bidding_shop().engineer.open_tab("/"), checkpoint())
     office.set_network(each(:lost_request(1), :lost_reply(1), :repeat(5s)))
     office.click("Send a reminder")
     expect scenarios.becomes_true(45s, () => office.is_visible(on_its_way))

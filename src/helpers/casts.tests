@@ -6,7 +6,7 @@ import ../candidates
 import ../listing { Settings }
 import ../samples
 import ../teams
-import ./accounts { answered, invitation, invited, joined, signed_in }
+import ./accounts { invitation, invited, joined, signed_in }
 import ./auctions { bid, change, close_early, current, open_for }
 import ./membership { team_id }
 
@@ -86,17 +86,25 @@ pub fn shop() -> Shop {
   }
 }
 
+// The same, with someone on every team who can bid: Al on Checkout too, Di on Platform and Sam on
+// Search. `signed_in` gives their clients.
+pub fn full_shop() -> Shop {
+  people = shop()
+  for (name, team) in [("al", "Checkout"), ("di", "Platform"), ("sam", "Search")] {
+    _ = invited(name, team_id(people.engineer, team))
+  }
+
+  people
+}
+
 // The samples have 40 hours, and have closed with the example's bids.
 pub fn closed_shop() -> Shop {
-  people = shop()
-  engineer = people.engineer
-  (platform, search) =
-    (invited("di", team_id(engineer, "Platform")).0, answered("typo", people.typo_code))
-  open_for(engineer, 1h)
+  people = full_shop()
+  open_for(people.engineer, 1h)
   bid(people.ann, [10, 5, 55, 16, 0, 0, 0, 0, 0, 0, 14, 0])
   bid(people.bo, [6, 0, 0, 0, 0, 0, 0, 5, 34, 35, 0, 20])
-  bid(platform, [35, 18, 0, 0, 12, 0, 0, 22, 0, 0, 3, 0])
-  bid(search, [0, 0, 0, 0, 15, 48, 37, 0, 0, 0, 0, 0])
-  close_early(engineer)
+  bid(signed_in("di"), [35, 18, 0, 0, 12, 0, 0, 22, 0, 0, 3, 0])
+  bid(signed_in("sam"), [0, 0, 0, 0, 15, 48, 37, 0, 0, 0, 0, 0])
+  close_early(people.engineer)
   people
 }
