@@ -2,15 +2,12 @@ import test_tabs { css, role }
 import server/scenarios { TestClient, becomes_true, wait }
 import ./candidates { Details }
 import ./main { play }
-import ./people
 import ./recounting
 import ./reminders
-import ./seats
-import ./helpers/accounts { id_of, joined, second_engineer, sign_in_by_form, signed_in }
+import ./helpers/accounts { second_engineer, sign_in_by_form, signed_in }
 import ./helpers/auctions { bid, change, close_early, current, open_for }
 import ./helpers/casts { Cast, bidding, prepared }
 import ./helpers/counts { as_it_stands }
-import ./helpers/membership { teammate_of }
 
 with scenarios
 
@@ -55,43 +52,6 @@ test "once bidding opens, the terms and the teams are fixed" {
     ] {
       expect reply.status() == 400 and reply.contains("are fixed")
     }
-  })
-}
-
-test "during bidding a team lets people in, and the engineer only starts an empty one" {
-  play(() => {
-    Cast { engineer, ann, .. } = prepared()
-    (red, green) = (current(engineer).teams[0].id, engineer.send(Server.teams.add("Green")))
-    open_for(engineer, 1h)
-    _ = joined("cy")
-    (ann_id, cy_id) = (id_of(engineer, "ann"), id_of(engineer, "cy"))
-    for reply in [
-      engineer.post_call(Server.seats.assign(cy_id, red)),
-      engineer.post_call(Server.people.invite("Spy", "spy@example.com", red)),
-      engineer.post_call(Server.seats.assign(ann_id, green)),
-      engineer.post_call(Server.seats.assign(ann_id, none)),
-    ] {
-      expect reply.status() == 403 and reply.contains("bidding is open")
-    }
-
-    engineer.send(Server.seats.assign(cy_id, green))
-    _ = teammate_of(ann, "di")
-    expect ann.send(Server.teams.list()).map(it => it.members.size) == [2, 1, 1]
-  })
-}
-
-test "withdrawing an invitation frees its seat, before bidding and during it" {
-  play(() => {
-    Cast { engineer, ann, .. } = prepared()
-    for name in ["cy", "di"] {
-      engineer.send(Server.people.invite(name, "{name}@example.com", current(engineer).teams[0].id))
-    }
-
-    engineer.send(Server.people.withdraw(id_of(engineer, "cy")))
-    open_for(engineer, 1h)
-    expect ann.send(Server.teams.list())[0].members.map(it => it.name) == ["ann", "di"]
-    engineer.send(Server.people.withdraw(id_of(engineer, "di")))
-    expect ann.send(Server.teams.list())[0].members.map(it => it.name) == ["ann"]
   })
 }
 
@@ -172,23 +132,6 @@ test "a deadline with a mistyped year is shown, and the engineer can still close
     office.click("Close now")
     office.click("Close and count")
     expect office.is_visible("No change makes the release")
-  })
-}
-
-test "during bidding, the engineer's page offers only the moves that she may make" with test_tabs {
-  play(() => {
-    engineer = prepared().engineer
-    _ = (engineer.send(Server.teams.add("Green")), joined("cy"))
-    open_for(engineer, 1h)
-    office = engineer.open_tab("/people")
-    office.click("Manage ann@example.com")
-    expect office.texts(role(:menuitem)) == ["Disable account"]
-    office.press("escape")
-    office.click("Manage cy@example.com")
-    expect office.texts(role(:menuitem))
-      == ["Put on Green", "Make release engineer", "Disable account"]
-    office.visit("/teams")
-    expect not office.is_visible("Add team") and not office.is_visible("Remove Red")
   })
 }
 

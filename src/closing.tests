@@ -1,12 +1,14 @@
 import tasks
+import test_tabs { css, role }
 import server/scenarios { TestClient, becomes_true, kill, start, wait }
 import ./auction
+import ./bids
 import ./listing { Settings }
 import ./main { play }
 import ./report { Report, Shortfall }
 import ./teams
 import ./helpers/auctions { bid, bidding_call, close_early, closing_call, current, open_for }
-import ./helpers/casts { Cast, contested, prepared }
+import ./helpers/casts { Cast, bidding, contested, prepared }
 import ./helpers/counts { paid }
 
 with scenarios
@@ -128,5 +130,90 @@ test "a result outlasts late bids, a call-off and changes to the teams" {
     expect engineer.send(Server.auction.call_off(1)) fails e and e.message == "Bidding has closed."
     engineer.send(Server.teams.remove(calls.Seen.of(current(engineer).teams[1])))
     expect report_for(ann) == result
+  })
+}
+
+// ## Through the page
+
+test "the engineer closes early, and a team's bid sheet turns into the result" with test_tabs {
+  play(() => {
+    Cast { engineer, ann, bo } = contested()
+    bo.send(Server.bids.set_finished(1, true))
+    (office, tab) = (engineer.open_tab("/"), ann.open_tab("/"))
+    office.click("Close now")
+    expect office.screen().contains("Still deciding: Red.")
+    office.click("Close and count")
+
+    expect becomes_true(5s, () => tab.is_visible("3 of 5 changes make the release"))
+    expect tab.is_visible(
+      "The winning set takes 10 of the 10 hours, and is backed by 73 of the 148 credits that were pledged."
+    )
+    expect not tab.is_visible("Start the next auction") and not tab.is_visible("Seal bids")
+  })
+}
+
+test "an early closing is stopped if a team has taken back its word that it's done" with test_tabs {
+  play(() => {
+    Cast { engineer, ann, bo } = contested()
+    ann.send(Server.bids.set_finished(1, true))
+    bo.send(Server.bids.set_finished(1, true))
+    office = engineer.open_tab("/")
+    office.click("Close now")
+    expect office.screen().contains("Every team is done.")
+    ann.send(Server.bids.set_finished(1, false))
+    wait(1m)
+    office.click("Close and count")
+    expect current(engineer).phase is :bidding(_)
+    expect office.screen().contains("A team that was done now needs more time")
+
+    office.click("Close now")
+    expect office.screen().contains("Still deciding: Red.")
+    office.click("Close and count")
+    expect current(engineer).phase is :closed(_)
+  })
+}
+
+// Whether Red and Blue say that they're done.
+fn say_done(cast: Cast, words: [Bool]) {
+  cast.ann.send(Server.bids.set_finished(1, words[0]))
+  cast.bo.send(Server.bids.set_finished(1, words[1]))
+}
+
+test "an early closing goes ahead just when she was warned of every team that isn't done"
+    with test_tabs {
+  set_time_limit(2m)
+  before_asking = [each(false, true), each(false, true)]
+  at_closing = [each(false, true), each(false, true)]
+  is_on_its_way = each(false, true)  // The teams speak while her call is in the network.
+  play(() => {
+    cast = bidding()
+    say_done(cast, before_asking)
+    office = cast.engineer.open_tab("/")
+    office.click("Close now")
+    warning = office.texts(role(:dialog)).join(" ")
+    if is_on_its_way {
+      office.set_network(:late_request(1s))
+      office.click("Close and count")
+      say_done(cast, at_closing)
+    } else {
+      say_done(cast, at_closing)
+      wait(5s)
+      office.click("Close and count")
+    }
+
+    wait(10s)
+    was_warned =
+      (at_closing[0] or warning.contains("Red")) and (at_closing[1] or warning.contains("Blue"))
+    expect (current(cast.engineer).phase is :closed(_)) == was_warned
+  })
+}
+
+test "someone who is still typing at the deadline gets the result, without those bids"
+    with test_tabs {
+  play(() => {
+    tab = contested().bo.open_tab("/")
+    tab.type("Credits on Search", "90")
+    wait(61m)
+    expect tab.texts(css(".behind strong")) == ["Search", "Rewrite"]
   })
 }

@@ -4,7 +4,7 @@ import test_tabs { css }
 import server/members
 import server/rules
 import server/saved_state
-import server/scenarios { TestClient, becomes_true, kill, main_host, start }
+import server/scenarios { TestClient, becomes_true, kill, main_host, start, wait }
 import ./account
 import ./auction
 import ./bids
@@ -273,6 +273,25 @@ test "an offer that an earlier release kept for a disabled asker has ended, and 
 }
 
 // ## Through the page
+
+test "a member adds a colleague, but can't take someone from another team" with test_tabs {
+  play(() => {
+    engineer = signed_in("engineer")
+    (ann, _) = invited("ann", engineer.send(Server.teams.add("Red")))
+    (_, cy) = (invited("bo", engineer.send(Server.teams.add("Blue"))), joined("cy"))
+    tab = ann.open_tab("/teams")
+    for name in ["bo", "di", "engineer", "Cy"] {
+      tab.type("A colleague's email", "{name}@example.com")
+      tab.click("Add to your team")
+      expect tab.is_visible("Nobody with that address is waiting for a team.") == (name != "Cy")
+    }
+
+    cy.send(accepting(cy))
+    wait(5s)
+    expect tab.texts(css("main li small")).sorted() == ["ann@example.com", "cy@example.com"]
+    expect tab.is_visible("bo")
+  })
+}
 
 test "two teams ask one person, who sees only their offers, and accepts one after a restart"
     with test_tabs {

@@ -10,8 +10,8 @@ import ./people
 import ./report { Shortfall, Verdict }
 import ./teams
 import ./helpers/accounts { second_engineer }
-import ./helpers/auctions { bid, close_early, current, open_for }
-import ./helpers/casts { Shop, closed_shop, contested, shop }
+import ./helpers/auctions { close_early, current }
+import ./helpers/casts { Shop, closed_second_round, closed_shop, contested }
 import ./helpers/counts {
   as_it_stands, form_tab, latest_for, paid, press_publish, proposing, published_by, sentence_for,
   told_differences, won,
@@ -262,58 +262,6 @@ test "a recount that meets a crash or a failing disk is published once" {
   })
 }
 
-// ## After a round that was called off
-
-// Ann sealed 100 on Dark mode in the first round. In the second she sealed 30 on Gift cards, and Bo
-// 50 on Offline basket and 20 on Dark mode.
-fn closed_second_round() -> Shop {
-  people = shop()
-  open_for(people.engineer, 1h)
-  bid(people.ann, [0, 0, 0, 0, 0, 0, 0, 0, 0, 0, 0, 100])
-  people.engineer.send(Server.auction.call_off(1))
-  open_for(people.engineer, 1h)
-  bid(people.ann, [0, 0, 0, 30, 0, 0, 0, 0, 0, 0, 0, 0])
-  bid(people.bo, [0, 0, 0, 0, 0, 0, 0, 0, 0, 50, 0, 20])
-  close_early(people.engineer, number: 2)
-  people
-}
-
-test "only the second round has a result, which has none of the first one's bids" with test_tabs {
-  play(() => {
-    ann = closed_second_round().ann
-    result = copy ann.send(Server.results.one(2)).report
-    expect won(result) == ([1, 4, 10, 12], 39, 100) and paid(result) == [30, 70, 0, 0]
-    tab = ann.open_tab("/results")
-    expect tab.count(css(".list li")) == 1 and tab.attribute(css(".list a"), "href") == "/results/2"
-    tab.visit("/results/1")
-    expect tab.is_visible("There's no such result.")
-  })
-}
-
-test "a second round's recount outlasts its engineer's role, and leaves the original alone"
-    with test_tabs {
-  play(() => {
-    (Shop { engineer, ann, .. }, (eve, eve_id)) = (closed_second_round(), second_engineer("eve"))
-    original = copy ann.send(Server.results.one(2)).report
-    told_at_first = ann.open_tab("/results/2").texts(css(".labels li, .sentence, tbody td"))
-    eve.send(Server.recounting.publish(2, 0, proposing(hours: 20), "Half the time"))
-    engineer.send(Server.people.set_role(eve_id, :member))
-
-    recounted = copy ann.send(Server.results.one_count(2, 1)).report
-    expect won(recounted).0 == [1, 4] and paid(recounted) == [30, 0, 0, 0]
-    tab = ann.open_tab("/results/2/recounts/1")
-    expect tab.screen().contains("Published by eve on")
-    expect sentence_for(tab, "Dark mode")
-      == "10 more credits would have got it aboard, in place of Ledger schema migration and Gift cards."
-    expect sentence_for(tab, "Offline basket")
-      == "No backing could have got it aboard: it takes 24 hours with its prerequisites, and the release has 20."
-
-    tab.visit("/results/2/original")
-    expect tab.texts(css(".labels li, .sentence, tbody td")) == told_at_first
-    expect ann.send(Server.results.one_count(2, 0)).report == original
-  })
-}
-
 // ## Through the page
 
 test "she previews a recount that nobody else sees, publishes it, and begins the next from it"
@@ -471,5 +419,29 @@ test "a reloaded form begins from the latest count, and not from entries made fo
     expect not office.is_checked("Pulled: Dark mode")
       and office.value("Hours for Gift cards") == "8"
     expect office.is_checked("Pulled: Payments library upgrade")
+  })
+}
+
+test "a second round's recount outlasts its engineer's role, and leaves the original alone"
+    with test_tabs {
+  play(() => {
+    (Shop { engineer, ann, .. }, (eve, eve_id)) = (closed_second_round(), second_engineer("eve"))
+    original = copy ann.send(Server.results.one(2)).report
+    told_at_first = ann.open_tab("/results/2").texts(css(".labels li, .sentence, tbody td"))
+    eve.send(Server.recounting.publish(2, 0, proposing(hours: 20), "Half the time"))
+    engineer.send(Server.people.set_role(eve_id, :member))
+
+    recounted = copy ann.send(Server.results.one_count(2, 1)).report
+    expect won(recounted).0 == [1, 4] and paid(recounted) == [30, 0, 0, 0]
+    tab = ann.open_tab("/results/2/recounts/1")
+    expect tab.screen().contains("Published by eve on")
+    expect sentence_for(tab, "Dark mode")
+      == "10 more credits would have got it aboard, in place of Ledger schema migration and Gift cards."
+    expect sentence_for(tab, "Offline basket")
+      == "No backing could have got it aboard: it takes 24 hours with its prerequisites, and the release has 20."
+
+    tab.visit("/results/2/original")
+    expect tab.texts(css(".labels li, .sentence, tbody td")) == told_at_first
+    expect ann.send(Server.results.one_count(2, 0)).report == original
   })
 }

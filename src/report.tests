@@ -1,9 +1,8 @@
 // These read the result off the page. helpers/casts.tests works out the figures for `contested`.
 import calls { Edit }
 import test_tabs { BrowserTab, css, role }
-import server/scenarios { becomes_true, wait }
+import server/scenarios
 import ./auction
-import ./bids
 import ./listing { Settings }
 import ./main { play }
 import ./teams { TeamName }
@@ -18,78 +17,6 @@ with scenarios, test_tabs
 fn result_tab(cast: Cast) -> BrowserTab {
   close_early(cast.engineer)
   cast.ann.open_tab("/")
-}
-
-test "the engineer closes early, and a team's bid sheet turns into the result" {
-  play(() => {
-    Cast { engineer, ann, bo } = contested()
-    bo.send(Server.bids.set_finished(1, true))
-    (office, tab) = (engineer.open_tab("/"), ann.open_tab("/"))
-    office.click("Close now")
-    expect office.screen().contains("Still deciding: Red.")
-    office.click("Close and count")
-
-    expect becomes_true(5s, () => tab.is_visible("3 of 5 changes make the release"))
-    expect tab.is_visible(
-      "The winning set takes 10 of the 10 hours, and is backed by 73 of the 148 credits that were pledged."
-    )
-    expect not tab.is_visible("Start the next auction") and not tab.is_visible("Seal bids")
-  })
-}
-
-test "an early closing is stopped if a team has taken back its word that it's done" {
-  play(() => {
-    Cast { engineer, ann, bo } = contested()
-    ann.send(Server.bids.set_finished(1, true))
-    bo.send(Server.bids.set_finished(1, true))
-    office = engineer.open_tab("/")
-    office.click("Close now")
-    expect office.screen().contains("Every team is done.")
-    ann.send(Server.bids.set_finished(1, false))
-    wait(1m)
-    office.click("Close and count")
-    expect current(engineer).phase is :bidding(_)
-    expect office.screen().contains("A team that was done now needs more time")
-
-    office.click("Close now")
-    expect office.screen().contains("Still deciding: Red.")
-    office.click("Close and count")
-    expect current(engineer).phase is :closed(_)
-  })
-}
-
-// Whether Red and Blue say that they're done.
-fn say_done(cast: Cast, words: [Bool]) {
-  cast.ann.send(Server.bids.set_finished(1, words[0]))
-  cast.bo.send(Server.bids.set_finished(1, words[1]))
-}
-
-test "an early closing goes ahead just when she was warned of every team that isn't done" {
-  set_time_limit(2m)
-  before_asking = [each(false, true), each(false, true)]
-  at_closing = [each(false, true), each(false, true)]
-  is_on_its_way = each(false, true)  // The teams speak while her call is in the network.
-  play(() => {
-    cast = bidding()
-    say_done(cast, before_asking)
-    office = cast.engineer.open_tab("/")
-    office.click("Close now")
-    warning = office.texts(role(:dialog)).join(" ")
-    if is_on_its_way {
-      office.set_network(:late_request(1s))
-      office.click("Close and count")
-      say_done(cast, at_closing)
-    } else {
-      say_done(cast, at_closing)
-      wait(5s)
-      office.click("Close and count")
-    }
-
-    wait(10s)
-    was_warned =
-      (at_closing[0] or warning.contains("Red")) and (at_closing[1] or warning.contains("Blue"))
-    expect (current(cast.engineer).phase is :closed(_)) == was_warned
-  })
 }
 
 test "the result lists each change with its backers, and what each team pays" {
@@ -174,15 +101,6 @@ test "the result says so when nothing that was backed fits, and when everything 
         "The winning set takes 23 of the 30 hours, and is backed by 10 of the 10 credits that were pledged."
       )
     }
-  })
-}
-
-test "someone who is still typing at the deadline gets the result, without those bids" {
-  play(() => {
-    tab = contested().bo.open_tab("/")
-    tab.type("Credits on Search", "90")
-    wait(61m)
-    expect tab.texts(css(".behind strong")) == ["Search", "Rewrite"]
   })
 }
 

@@ -5,7 +5,8 @@ import ./closing
 import ./main { play }
 import ./helpers/accounts { joined }
 import ./helpers/auctions { close_early }
-import ./helpers/casts { Cast, contested }
+import ./helpers/casts { Cast, closed_second_round, contested }
+import ./helpers/counts { paid, won }
 
 with scenarios
 
@@ -40,6 +41,18 @@ test "there's no result during bidding or after a call-off, and never for a newc
       expect newcomer.send(Server.results.one(1)) fails e and e.kind is :forbidden
       expect newcomer.send(Server.results.list()).is_empty()
     }
+  })
+}
+
+test "only the second round has a result, which has none of the first one's bids" with test_tabs {
+  play(() => {
+    ann = closed_second_round().ann
+    result = copy ann.send(Server.results.one(2)).report
+    expect won(result) == ([1, 4, 10, 12], 39, 100) and paid(result) == [30, 70, 0, 0]
+    tab = ann.open_tab("/results")
+    expect tab.count(css(".list li")) == 1 and tab.attribute(css(".list a"), "href") == "/results/2"
+    tab.visit("/results/1")
+    expect tab.is_visible("There's no such result.")
   })
 }
 

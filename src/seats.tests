@@ -1,20 +1,100 @@
 import tasks
 import test_tabs { BrowserTab, css, role }
-import server/scenarios { TestClient, anonymous, checkpoint, wait }
+import server/scenarios { TestClient, anonymous, becomes_true, checkpoint, wait }
 import ./account
 import ./auction
 import ./main { play }
 import ./people
 import ./results
+import ./teams
 import ./helpers/accounts { answered, disable, id_of, invited, joined, second_engineer, signed_in }
-import ./helpers/auctions { Stage, advance_to, bid_on_first_sample, close_early, open_for }
-import ./helpers/casts { Shop, shop }
+import ./helpers/auctions { Stage, advance_to, bid_on_first_sample, close_early, current, open_for }
+import ./helpers/casts { Cast, Shop, prepared, shop }
 import ./helpers/mailbox { mailed_code }
 import ./helpers/membership {
   AccountState, Seated, each_line_up, marks_of, mobile_needs_them, seat_all, team_id, team_of,
+  teammate_of,
 }
 
 with scenarios
+
+test "a newcomer waits until the engineer puts them on a team" with test_tabs {
+  play(() => {
+    (engineer, newcomer) = (signed_in("engineer"), joined("ann").open_tab("/"))
+    expect newcomer.is_visible("You aren't on a team yet") and not newcomer.is_visible("Teams")
+    _ = engineer.send(Server.teams.add("Red"))
+    office = engineer.open_tab("/people")
+    expect office.is_visible("Needs a team")
+    office.click("Manage ann@example.com")
+    office.click("Put on Red")
+    expect becomes_true(5s, () => newcomer.is_visible("Teams"))
+  })
+}
+
+test "nobody is both an engineer and on a team" {
+  play(() => {
+    engineer = signed_in("engineer")
+    red = engineer.send(Server.teams.add("Red"))
+    (_, ann_id) = invited("ann", red)
+    expect engineer.send(Server.people.set_role(ann_id, :engineer)) fails e and e.kind is :invalid
+    expect engineer.send(Server.seats.assign(id_of(engineer, "engineer"), red)) fails e
+      and e.kind is :invalid
+  })
+}
+
+test "during bidding a team lets people in, and the engineer only starts an empty one" {
+  play(() => {
+    Cast { engineer, ann, .. } = prepared()
+    (red, green) = (current(engineer).teams[0].id, engineer.send(Server.teams.add("Green")))
+    open_for(engineer, 1h)
+    _ = joined("cy")
+    (ann_id, cy_id) = (id_of(engineer, "ann"), id_of(engineer, "cy"))
+    for reply in [
+      engineer.post_call(Server.seats.assign(cy_id, red)),
+      engineer.post_call(Server.people.invite("Spy", "spy@example.com", red)),
+      engineer.post_call(Server.seats.assign(ann_id, green)),
+      engineer.post_call(Server.seats.assign(ann_id, none)),
+    ] {
+      expect reply.status() == 403 and reply.contains("bidding is open")
+    }
+
+    engineer.send(Server.seats.assign(cy_id, green))
+    _ = teammate_of(ann, "di")
+    expect ann.send(Server.teams.list()).map(it => it.members.size) == [2, 1, 1]
+  })
+}
+
+test "withdrawing an invitation frees its seat, before bidding and during it" {
+  play(() => {
+    Cast { engineer, ann, .. } = prepared()
+    for name in ["cy", "di"] {
+      engineer.send(Server.people.invite(name, "{name}@example.com", current(engineer).teams[0].id))
+    }
+
+    engineer.send(Server.people.withdraw(id_of(engineer, "cy")))
+    open_for(engineer, 1h)
+    expect ann.send(Server.teams.list())[0].members.map(it => it.name) == ["ann", "di"]
+    engineer.send(Server.people.withdraw(id_of(engineer, "di")))
+    expect ann.send(Server.teams.list())[0].members.map(it => it.name) == ["ann"]
+  })
+}
+
+test "during bidding, the engineer's page offers only the moves that she may make" with test_tabs {
+  play(() => {
+    engineer = prepared().engineer
+    _ = (engineer.send(Server.teams.add("Green")), joined("cy"))
+    open_for(engineer, 1h)
+    office = engineer.open_tab("/people")
+    office.click("Manage ann@example.com")
+    expect office.texts(role(:menuitem)) == ["Disable account"]
+    office.press("escape")
+    office.click("Manage cy@example.com")
+    expect office.texts(role(:menuitem))
+      == ["Put on Green", "Make release engineer", "Disable account"]
+    office.visit("/teams")
+    expect not office.is_visible("Add team") and not office.is_visible("Remove Red")
+  })
+}
 
 test "a team whose only invitation was mistyped is warned of, and can still bid" with test_tabs {
   play(() => {

@@ -1,13 +1,10 @@
 import test_tabs { css }
-import server/scenarios { becomes_true, wait }
+import server/scenarios
 import ./account
 import ./main { play }
-import ./people
-import ./seats
-import ./helpers/accounts { id_of, invited, joined, signed_in }
+import ./helpers/accounts { invited, signed_in }
 import ./helpers/auctions { current }
 import ./helpers/casts { shop }
-import ./helpers/membership { accepting }
 
 with scenarios
 
@@ -42,49 +39,6 @@ test "the engineer renames a team, and removing it leaves its members waiting" w
     tab.click("Remove")
     expect tab.texts(css("main h2")) == ["Blue"]
     expect ann.send(Server.teams.list()) fails e and e.message == "You aren't on a team yet."
-  })
-}
-
-test "a newcomer waits until the engineer puts them on a team" with test_tabs {
-  play(() => {
-    (engineer, newcomer) = (signed_in("engineer"), joined("ann").open_tab("/"))
-    expect newcomer.is_visible("You aren't on a team yet") and not newcomer.is_visible("Teams")
-    _ = engineer.send(Server.teams.add("Red"))
-    office = engineer.open_tab("/people")
-    expect office.is_visible("Needs a team")
-    office.click("Manage ann@example.com")
-    office.click("Put on Red")
-    expect becomes_true(5s, () => newcomer.is_visible("Teams"))
-  })
-}
-
-test "a member adds a colleague, but can't take someone from another team" with test_tabs {
-  play(() => {
-    engineer = signed_in("engineer")
-    (ann, _) = invited("ann", engineer.send(Server.teams.add("Red")))
-    (_, cy) = (invited("bo", engineer.send(Server.teams.add("Blue"))), joined("cy"))
-    tab = ann.open_tab("/teams")
-    for name in ["bo", "di", "engineer", "Cy"] {
-      tab.type("A colleague's email", "{name}@example.com")
-      tab.click("Add to your team")
-      expect tab.is_visible("Nobody with that address is waiting for a team.") == (name != "Cy")
-    }
-
-    cy.send(accepting(cy))
-    wait(5s)
-    expect tab.texts(css("main li small")).sorted() == ["ann@example.com", "cy@example.com"]
-    expect tab.is_visible("bo")
-  })
-}
-
-test "nobody is both an engineer and on a team" {
-  play(() => {
-    engineer = signed_in("engineer")
-    red = engineer.send(Server.teams.add("Red"))
-    (_, ann_id) = invited("ann", red)
-    expect engineer.send(Server.people.set_role(ann_id, :engineer)) fails e and e.kind is :invalid
-    expect engineer.send(Server.seats.assign(id_of(engineer, "engineer"), red)) fails e
-      and e.kind is :invalid
   })
 }
 

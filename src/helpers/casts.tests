@@ -108,3 +108,17 @@ pub fn closed_shop() -> Shop {
   close_early(people.engineer)
   people
 }
+
+// Ann sealed 100 on Dark mode in a round that was called off. In the second she sealed 30 on Gift
+// cards, and Bo 50 on Offline basket and 20 on Dark mode.
+pub fn closed_second_round() -> Shop {
+  people = shop()
+  open_for(people.engineer, 1h)
+  bid(people.ann, [0, 0, 0, 0, 0, 0, 0, 0, 0, 0, 0, 100])
+  people.engineer.send(Server.auction.call_off(1))
+  open_for(people.engineer, 1h)
+  bid(people.ann, [0, 0, 0, 30, 0, 0, 0, 0, 0, 0, 0, 0])
+  bid(people.bo, [0, 0, 0, 0, 0, 0, 0, 0, 0, 50, 0, 20])
+  close_early(people.engineer, number: 2)
+  people
+}
