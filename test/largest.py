@@ -6,37 +6,9 @@ Twenty one-hour candidates compete for nineteen hours, and nobody bids. So nearl
 allowed, and all twenty lose and need a search of their own.
 """
 import datetime
-import json
-import os
-import subprocess
 import time
-import urllib.request
 
-URL = os.environ["URL"]
-EMAIL, PASSWORD = "engineer@example.com", "a-long-password"
-cookies = {}
-
-
-def call(export, **arguments):
-    headers = {
-        "content-type": "application/json",
-        "origin": URL,
-        "cookie": "; ".join(cookies.values()),
-    }
-    request = urllib.request.Request(f"{URL}/_calls/{export}", json.dumps(arguments).encode(), headers)
-    with urllib.request.urlopen(request, timeout=60) as reply:
-        for header in reply.headers.get_all("set-cookie", []):
-            cookies[header.split("=")[0]] = header.split(";")[0]
-        return json.loads(reply.read() or "null")
-
-
-def wait_for_server():
-    for _ in range(300):
-        try:
-            return urllib.request.urlopen(f"{URL}/healthz", timeout=5).close()
-        except OSError:
-            time.sleep(0.1)
-    raise SystemExit("the server didn't start")
+from built_server import call, running
 
 
 def open_auction(seconds):
@@ -77,11 +49,7 @@ def recount(number):
     check_result(number)
 
 
-settings = {**os.environ, "ADMIN_EMAIL": EMAIL, "ADMIN_PASSWORD": PASSWORD}
-server = subprocess.Popen([os.environ["PROGRAM"]], env=settings)
-try:
-    wait_for_server()
-    call("account/sign_in", email=EMAIL, password=PASSWORD)
+with running():
     for name in ["Red", "Blue"]:
         call("teams/add", name=name)
 
@@ -97,6 +65,3 @@ try:
     open_auction(seconds=6)
     wait_for_result(2)
     check_result(2)
-finally:
-    server.terminate()
-    server.wait()

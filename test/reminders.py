@@ -5,20 +5,17 @@ It first tries with no mail settings. A scene can't, since a test's build then p
 """
 import email
 import json
-import os
 import queue
 import socketserver
-import subprocess
 import sys
 import threading
 import time
 import urllib.error
-import urllib.request
 
-URL = os.environ["URL"]
-EMAIL, PASSWORD = "engineer@example.com", "a-long-password"
+from built_server import PASSWORD, call, running
+
 TEAM_COUNT = int(sys.argv[1]) if len(sys.argv) > 1 else 20
-cookies, inbox = {}, queue.Queue()
+inbox = queue.Queue()
 
 
 class Relay(socketserver.StreamRequestHandler):
@@ -29,32 +26,6 @@ class Relay(socketserver.StreamRequestHandler):
                 self.wfile.write(b"354 Go on\r\n")
                 inbox.put(email.message_from_bytes(b"".join(iter(self.rfile.__next__, b".\r\n"))))
             self.wfile.write(b"250 OK\r\n")
-
-
-def call(export, **arguments):
-    headers = {"content-type": "application/json", "origin": URL, "cookie": "; ".join(cookies.values())}
-    request = urllib.request.Request(f"{URL}/_calls/{export}", json.dumps(arguments).encode(), headers)
-    with urllib.request.urlopen(request, timeout=60) as reply:
-        for header in reply.headers.get_all("set-cookie", []):
-            cookies[header.split("=")[0]] = header.split(";")[0]
-        return json.loads(reply.read() or "null")
-
-
-def with_server(settings, work):
-    settings = {**os.environ, "ADMIN_EMAIL": EMAIL, "ADMIN_PASSWORD": PASSWORD, **settings}
-    server = subprocess.Popen([os.environ["PROGRAM"]], env=settings)
-    try:
-        for _ in range(300):
-            try:
-                urllib.request.urlopen(f"{URL}/healthz", timeout=5).close()
-                break
-            except OSError:
-                time.sleep(0.1)
-        call("account/sign_in", email=EMAIL, password=PASSWORD)
-        work()
-    finally:
-        server.terminate()
-        server.wait()
 
 
 def open_bidding():
@@ -95,6 +66,9 @@ with socketserver.ThreadingTCPServer(("127.0.0.1", 0), Relay) as relay:
         "MAIL_FROM": "app@example.com",
         "SITE_URL": "https://app.example",
     }
-    with_server(mail_settings, open_bidding)
-    with_server({}, be_refused)
-    with_server(mail_settings, remind)
+    with running(**mail_settings):
+        open_bidding()
+    with running():
+        be_refused()
+    with running(**mail_settings):
+        remind()
