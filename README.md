@@ -5,9 +5,9 @@ More changes want to be in the year's final release than the release engineer ha
 ## Running an auction
 You need Stet, and Node 22.15 or later. Start the app with this command:
 
-    ADMIN_EMAIL=you@example.com ADMIN_PASSWORD=choose-a-password stet run --watch
+    ADMIN_EMAIL=you@example.com ADMIN_PASSWORD=choose-a-password stet run
 
-Open http://127.0.0.1:8081 and sign in with those, which makes you the release engineer. On your own machine, each mail is printed in the terminal and isn't sent.
+Open http://127.0.0.1:8080 and sign in with those, which makes you the release engineer. On your own machine, each mail is printed in the terminal and isn't sent.
 
 1. **List the candidates.** Under Auction, add up to 20 changes, each with its hours and its prerequisites, or load the samples. Then set your hours and each team's credits.
 2. **Make the teams.** Add them under Teams, and invite their members under People. Someone can also create an account, and then be put on a team by you, or accept an offer from one of its members.
@@ -47,7 +47,7 @@ The engineer also makes the teams, and the app can't know who owns an address, s
 ## What's proved
 `stet prove` shows these rules for every input. They're about the server's calls that don't panic, and about accounts and not people. They trust Stet's store, its sign-in, and its check for an edit that's out of date. That an accepted step also passes the checks at each save, in time, is only tested.
 
-- **Bids.** A bid is accepted just when a team's member sends it in time, it lists the candidates, the team can afford it, and no teammate has saved another meanwhile. It's sealed as it was sent, and nobody else can change it. Once bidding opens, the candidates, the hours and the credits never change.
+- **Bids.** A bid is accepted just when a team's member sends it in time, it lists the candidates, the team can afford it, and no teammate has saved another meanwhile. It's sealed as it was sent, and nobody outside the team can change it. Once bidding opens, the candidates, the hours and the credits never change.
 - **Secrecy.** Until closing, no reply to a query, a bid or a closing depends on another team's bids, and no other call can reach them. No such reply ever depends on the bids of a round that was called off. Someone with no team gets nothing about the auction, unless they're an engineer. These proofs leave out how long a reply takes, and the one line that fetches each list of teams, people or offers.
 - **The result.** It counts every team's bids as they were sealed, and never changes. The winners fit the hours and have all their prerequisites. No other such set has more credits, and a tie goes by the published rule. Each team pays what it pledged on the winners.
 - **The losers.** The credits that a loser is said to be short would have put it aboard, and any fewer wouldn't. A loser that's given no figure loses with any backing.
@@ -62,7 +62,7 @@ The engineer also makes the teams, and the app can't know who owns an address, s
 - So is all mail: who gets it, what it says, and that a reminder is tried again through an outage.
 - Tests show that an auction closes at its deadline, that the largest one can be counted, and that runs of rounds and of recounts agree with plain models.
 - They cover editing the candidates and the teams, managing accounts, what each side sees of an offer, the ways in which one ends, and that addresses are kept from other teams.
-- The checks at each save and the reminders' queue look at bids. That they give nothing away is only tested, and so is that src/state.stet, src/bids.stet and src/closing.stet offer no other way to them.
+- The checks at each save and the reminders' queue look at bids. That they give nothing away is only tested, and so is that src/state.stet with its parts, src/bids.stet and src/closing.stet offer no other way to them.
 - Generated requests, at each stage of an auction, look for a call that panics or breaks a rule.
 
 A few rules aren't proved, but are checked at every save. No change needs itself or is given another's title, and only the engineer sets someone else's name. Every offer is from a member of its team to someone who has none, and during bidding the engineer seats nobody beside a sealed bid. The server also won't start on data in which a change needs itself, or a seat or an open round's bid has no team. It doesn't check an earlier release's results against their bids.
